@@ -1,0 +1,57 @@
+// These tests run the real server on a simulated network, disk and clock.
+import server/access_test { Customer }
+import server/request_search
+import server/scenarios { anonymous, day, kill, start, wait }
+import ./clients { create_wedding, details, log_in, sign_up }
+
+fn with_server(scenario: fn()) { scenarios.run(main, scenario) }
+
+// ## Accounts and weddings
+
+test "an old session needs the password to delete the account" with scenarios {
+  with_server(() => {
+    ann = sign_up("ann")
+    wait(day)
+    expect ann.delete("/me").status() == 403
+    expect ann.call("DELETE", "/me", `{"password":"ann password"}`).status() == 204
+  })
+}
+
+test "a wedding is saved once for each idempotency key, even across a crash" with scenarios {
+  with_server(() => {
+    pat = sign_up("pat").with_header("idempotency-key", "k")
+    id = pat.post("/weddings", details("Ann and Bo", 4)).text_at("id")
+    kill()
+    start([])
+    expect pat.post("/weddings", details("Ann and Bo", 4)).text_at("id") == id
+  })
+}
+
+test "a wedding needs an account, a title and 1 to 200 pages" with scenarios {
+  with_server(() => {
+    pat = sign_up("pat")
+    expect anonymous().post("/weddings", details("Ann and Bo", 4)).status() == 401
+    expect pat.post("/weddings", details(" ", 4)).status() == 400
+    for (pages, status) in [(0, 400), (1, 201), (200, 201), (201, 400)] {
+      expect pat.post("/weddings", details("Ann and Bo", pages)).status() == status
+    }
+  })
+}
+
+// ## Every route
+
+// Creates one wedding and its people. The tests below find each route by themselves.
+fn set_up_customer(name: Str) -> Customer {
+  (photographer, spare) = (sign_up(name), log_in(name))
+  _ = create_wedding(photographer)
+  Customer { people: [photographer], leavers: [(spare, spare.new_request("POST", "/logout", ""))] }
+}
+
+test "each route keeps weddings apart" with scenarios {
+  set_time_limit(5m)
+  access_test.run(with_server, set_up_customer)
+}
+
+test "no sequence of requests breaks a rule" (seed: request_search.Seed) with scenarios {
+  request_search.run(with_server, seed, set_up_customer)
+}

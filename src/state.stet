@@ -1,0 +1,49 @@
+// The stored data, and the rules that every change to it has to follow.
+import server/saved_state { Tx }
+import server/store
+
+pub type Title = Text where not it.is_blank() and it.char_count() <= 200
+pub type PageCount = Int where 1 <= it <= 200
+
+pub data Wedding { photographer: Text, title: Title, page_count: PageCount }
+
+pub data WeddingIndexes { photographer: store.Index<Text> }
+
+pub WeddingIndexes is store.Indexes<Text, Wedding> {
+  fn add_keys(edit self, _id: Text, wedding: Wedding) { @photographer.add(wedding.photographer) }
+}
+
+pub type State {
+  pub weddings: store.Table<Text, Wedding, store.InMemory, WeddingIndexes> = store.Table(),
+}
+
+pub State is store.Tables
+
+pub const database = saved_state.Database<State>.new()
+
+// Deletes a removed member's weddings. The library calls it as that member.
+pub fn State.remove_member(edit self, edit tx: Tx, _member_id: Str) {
+  for id in @weddings.all_with_key(it => it.photographer, tx.user_id).keys() {
+    @weddings.remove(id)
+  }
+}
+
+pub State is saved_state.Stored {
+  keeps_members = true
+
+  // This runs after every change, whichever route made it. If a rule is broken, nothing is saved.
+  fn rules(before: State, after: State, edit tx: Tx) {
+    // A new table won't compile until it's listed here.
+    State { weddings } = after
+
+    only_own_weddings = weddings.all_old_rows(before.weddings, it => it.photographer == tx.user_id)
+      and weddings.all_new_values(before.weddings, it => it.photographer, id => id == tx.user_id)
+    tx.guard_rule("only its photographer changes a wedding", only_own_weddings)
+
+    tx.guard_rule(
+      "a photographer has at most 100 weddings",
+      weddings.count_by(it => it.photographer, tx.user_id) <= 100,
+      message: "You have 100 weddings. Delete one first.",
+    )
+  }
+}

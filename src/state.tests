@@ -1,0 +1,46 @@
+// These tests break each rule in `State.rules` on purpose. The routes never do, so nothing else
+// would notice if a rule were weakened or removed.
+
+fn wedding_by(photographer: Str) -> Wedding {
+  Wedding { photographer, title: "Ann and Bo", page_count: 2 }
+}
+
+// Pat photographs the wedding "w".
+fn open_wedding() -> State {
+  var state = State {}
+  state.weddings.put("w", wedding_by("pat"))
+  state
+}
+
+// Returns the name or message of the rule that stops `user_id` from making this edit, if any.
+fn State.refusal(self, user_id: Str, make_edit: fn(edit State)) -> Text? {
+  var after = copy self, tx = saved_state.fake_tx(user_id, Moment.epoch())
+  make_edit(edit after)
+  saved_state.run_rules(self, after, edit tx)
+  tx.broken_rule.map(rule => "{rule.text()}")
+}
+
+test "only its photographer changes a wedding" {
+  (state, rule) = (open_wedding(), "only its photographer changes a wedding")
+  expect state.refusal("pat", it => it.weddings.remove("w")) is none
+  expect state.refusal("eve", it => it.weddings.remove("w")) == rule
+  expect state.refusal("eve", it => it.weddings.put("w", wedding_by("eve"))) == rule
+  expect state.refusal("eve", it => it.weddings.put("new", wedding_by("pat"))) == rule
+}
+
+fn add_weddings(edit state: State, count: Int) {
+  for i in 0..count { state.weddings.put("{i}", wedding_by("pat")) }
+}
+
+test "a photographer has at most 100 weddings" {
+  expect State {}.refusal("pat", it => add_weddings(edit it, 100)) is none
+  expect State {}.refusal("pat", it => add_weddings(edit it, 101))
+    == "You have 100 weddings. Delete one first."
+}
+
+test "a removed photographer's weddings are deleted, and nobody else's are" {
+  var state = open_wedding(), tx = saved_state.fake_tx("pat", Moment.epoch())
+  state.weddings.put("other", wedding_by("eve"))
+  state.remove_member(edit tx, "pat")
+  expect state.weddings.all().keys() == ["other"]
+}
