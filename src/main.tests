@@ -38,6 +38,24 @@ test "a wedding needs an account, a title and 1 to 200 pages" with scenarios {
   })
 }
 
+test "a photographer lists, changes and deletes her own weddings, and nobody else's"
+    with scenarios {
+  with_server(() => {
+    (pat, eve) = (sign_up("pat"), sign_up("eve"))
+    wedding = create_wedding(pat)
+    expect eve.get("/weddings").int_at("weddings.size") == 0
+    expect eve.get(wedding).status() == 404
+    expect eve.put(wedding, details("Mine", 8)).status() == 404
+    expect eve.delete(wedding).status() == 404
+
+    expect pat.put(wedding, details("Ann and Bo", 8)).status() == 200
+    expect pat.get(wedding).int_at("page_count") == 8
+    expect pat.get("/weddings").text_at("weddings.0.title") == "Ann and Bo"
+    expect pat.delete(wedding).status() == 204
+    expect pat.get(wedding).status() == 404
+  })
+}
+
 // ## Every route
 
 // Creates one wedding and its people. The tests below find each route by themselves.

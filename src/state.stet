@@ -5,6 +5,8 @@ import server/store
 pub type Title = Text where not it.is_blank() and it.char_count() <= 200
 pub type PageCount = Int where 1 <= it <= 200
 
+pub type Role = photographer
+
 pub data Wedding { photographer: Text, title: Title, page_count: PageCount }
 
 pub data WeddingIndexes { photographer: store.Index<Text> }
@@ -21,11 +23,24 @@ pub State is store.Tables
 
 pub const database = saved_state.Database<State>.new()
 
+// Returns none if the member has no part in this wedding.
+pub fn State.role(self, wedding_id: Str, member_id: Str) -> Role? {
+  wedding = try @weddings.get(wedding_id)
+  if wedding.photographer == member_id { :photographer } else { none }
+}
+
+pub fn State.weddings_photographed_by(self, member_id: Str) -> List<Text> {
+  @weddings.all_with_key(it => it.photographer, member_id).keys()
+}
+
+pub fn State.remove_wedding(edit self, wedding_id: Str) {
+  State { weddings: _ } = self  // A new table won't compile until it's listed here.
+  @weddings.remove(wedding_id)
+}
+
 // Deletes a removed member's weddings. The library calls it as that member.
 pub fn State.remove_member(edit self, edit tx: Tx, _member_id: Str) {
-  for id in @weddings.all_with_key(it => it.photographer, tx.user_id).keys() {
-    @weddings.remove(id)
-  }
+  for wedding_id in @weddings_photographed_by(tx.user_id) { @remove_wedding(wedding_id) }
 }
 
 pub State is saved_state.Stored {

@@ -2,12 +2,25 @@
 import json { Json }
 import server/http { Created, Reply, Request, Response, SignedIn }
 import server/verbs { Verbs }
-import ./state { database, PageCount, Title, Wedding }
+import ./access { Viewer }
+import ./state { database, PageCount, Role, State, Title, Wedding }
 
-pub fn add_routes(edit router: http.Router<Text>) { router.write("POST /weddings", create) }
+pub fn add_routes(edit router: http.Router<Text>) {
+  router.write("POST /weddings", create)
+  router.read("GET /weddings", list)
+  router.read("GET /weddings/:wedding_id", show)
+  router.write("PUT /weddings/:wedding_id", change_details)
+  router.write("DELETE /weddings/:wedding_id", delete)
+}
 
 data Details is Json { title: Title, page_count: PageCount }
-data WeddingResponse is Json { id: Text, title: Text, page_count: Int }
+data WeddingResponse is Json { id: Text, title: Text, page_count: Int, role: Role }
+data WeddingsResponse is Json { weddings: List<WeddingResponse> }
+
+fn describe(state: State, viewer: Viewer) -> WeddingResponse {
+  Wedding { title, page_count, .. } = viewer.wedding(state)
+  WeddingResponse { id: viewer.wedding_id(), title, page_count, role: viewer.role }
+}
 
 // Whoever creates a wedding is its photographer.
 fn create(caller: SignedIn<Text>, request: Request, details: Details) -> Response {
@@ -15,6 +28,48 @@ fn create(caller: SignedIn<Text>, request: Request, details: Details) -> Respons
   database.write(request, caller, (state, tx) => {
     id = tx.new_id()
     state.weddings.insert(id, Wedding { photographer: tx.user_id, title, page_count })
-    Created(WeddingResponse { id, title, page_count }).respond()
+    Created(describe(state, access.writer_for(state, tx, id, :see_wedding))).respond()
+  })
+}
+
+fn list(caller: SignedIn<Text>, request: Request) -> WeddingsResponse {
+  database.read(request, state => {
+    ids = state.weddings_photographed_by(caller.id)
+    WeddingsResponse {
+      weddings: ids.map(id => describe(state, access.viewer_for(state, caller, id, :see_wedding))),
+    }
+  })
+}
+
+fn show(caller: SignedIn<Text>, request: Request, wedding_id: Str) -> WeddingResponse {
+  database.read(request, state => {
+    describe(state, access.viewer_for(state, caller, wedding_id, :see_wedding))
+  })
+}
+
+fn change_details(
+  caller: SignedIn<Text>,
+  request: Request,
+  wedding_id: Str,
+  details: Details,
+) -> Response {
+  database.write(request, caller, (state, tx) => {
+    viewer = access.writer_for(state, tx, wedding_id, :manage)
+    wedding = viewer.wedding(state)
+    state.weddings.put(wedding_id, Wedding {
+      ..wedding,
+      title: details.title,
+      page_count: details.page_count,
+    })
+
+    http.json_of(200, describe(state, viewer))
+  })
+}
+
+fn delete(caller: SignedIn<Text>, request: Request, wedding_id: Str) -> Response {
+  database.write(request, caller, (state, tx) => {
+    _ = access.writer_for(state, tx, wedding_id, :manage)
+    state.remove_wedding(wedding_id)
+    http.empty(204)
   })
 }

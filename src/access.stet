@@ -1,0 +1,53 @@
+// Who may do what. Handlers reach a wedding only through a Viewer, and don't test the caller
+// themselves.
+import error
+import server/http { SignedIn }
+import server/private_rows { Reader }
+import server/saved_state { Tx }
+import ./state { Role, State, Wedding }
+
+// One of a wedding's people. The reader is for the rows that belong to that wedding.
+pub check Viewer { reader: Reader, member_id: Text, pub readonly role: Role }
+
+// Someone else's wedding gets 404, as if it didn't exist.
+fn admit(state: State, member_id: Str, wedding_id: Str) -> Viewer {
+  claim succeeds == (state.role(wedding_id, member_id) is not none)
+  claim if succeeds {
+    result.member_id == member_id and result.reader.owner == wedding_id
+  }
+
+  claim if succeeds { state.role(wedding_id, member_id) == result.role }
+
+  role = error.found(state.role(wedding_id, member_id))
+  Viewer { reader: private_rows.read_as(wedding_id), member_id, role }
+}
+
+pub type Action = see_wedding | manage
+
+table may(role: Role, action: Action) -> Bool {
+  _             | :see_wedding => true
+  :photographer | :manage      => true
+}
+
+fn Viewer.permit(self, action: Action) {
+  if not may(@role, action) { fail error.forbidden(code: "not_allowed") }
+}
+
+pub fn viewer_for(state: State, caller: SignedIn<Text>, wedding_id: Str, action: Action) -> Viewer {
+  viewer = admit(state, caller.id, wedding_id)
+  viewer.permit(action)
+  viewer
+}
+
+// Use this inside a change, so that a proof of the rules knows who the change is for.
+pub fn writer_for(state: State, tx: Tx, wedding_id: Str, action: Action) -> Viewer {
+  viewer = admit(state, tx.user_id, wedding_id)
+  viewer.permit(action)
+  viewer
+}
+
+pub fn Viewer.wedding_id(self) -> Str { @reader.owner }
+
+pub fn Viewer.wedding(self, state: State) -> Wedding {
+  state.weddings.get(@wedding_id()) else panic("a Viewer's wedding exists")
+}
