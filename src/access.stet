@@ -4,6 +4,7 @@ import error
 import server/http { SignedIn }
 import server/private_rows { Reader }
 import server/saved_state { Tx }
+import ./catalog { Catalog, Name, Photo }
 import ./state { Role, State, Wedding }
 
 // One of a wedding's people. The reader is for the rows that belong to that wedding.
@@ -50,4 +51,16 @@ pub fn Viewer.wedding_id(self) -> Str { @reader.owner }
 
 pub fn Viewer.wedding(self, state: State) -> Wedding {
   state.weddings.get(@wedding_id()) else panic("a Viewer's wedding exists")
+}
+
+fn Viewer.catalog(self, state: State) -> Catalog {
+  stored = state.catalogs.get(@wedding_id()) else return Catalog { photos: [] }
+  stored.read(@reader) else panic("a catalog belongs to its wedding")
+}
+
+pub fn Viewer.photos(self, state: State) -> List<Photo> { @catalog(state).photos }
+
+// The family isn't shown which of them were thought important.
+pub fn Viewer.required_guests(self, state: State) -> List<Name>? {
+  if may(@role, :manage) { @catalog(state).required_guests } else { none }
 }

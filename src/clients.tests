@@ -18,3 +18,17 @@ pub fn create_wedding(photographer: TestClient, page_count: Int = 4) -> Text {
   reply = photographer.post("/weddings", details("Shot by {photographer.name}", page_count))
   "/weddings/{reply.text_at("id")}"
 }
+
+// "kiss" and "kiss-2" are near duplicates, and Uncle Al is in no photo.
+pub const six_photos = """
+  \{"required_guests": ["Gran", "Uncle Al"], "photos": [
+    \{"id": "cake", "taken_at": "2027-06-05T19:00:00Z", "orientation": "landscape"},
+    \{"id": "dress", "taken_at": "2027-06-05T11:00:00+02:00", "orientation": "portrait", "people": ["Ann"]},
+    \{"id": "suit", "taken_at": "2027-06-05T10:00:00Z", "orientation": "portrait", "people": ["Bo"]},
+    \{"id": "kiss", "taken_at": "2027-06-05T14:00:00Z", "orientation": "landscape",
+      "people": ["Ann", "Bo"], "duplicate_group": "kiss"},
+    \{"id": "kiss-2", "taken_at": "2027-06-05T14:00:01Z", "orientation": "landscape",
+      "people": ["Ann", "Bo"], "duplicate_group": "kiss"},
+    \{"id": "toast", "taken_at": "2027-06-05T18:00:00Z", "orientation": "landscape", "people": ["Gran"]}
+  ]}
+  """

@@ -2,7 +2,7 @@
 import server/access_test { Customer }
 import server/request_search
 import server/scenarios { anonymous, day, kill, start, wait }
-import ./clients { create_wedding, details, log_in, sign_up }
+import ./clients { create_wedding, details, log_in, sign_up, six_photos }
 
 fn with_server(scenario: fn()) { scenarios.run(main, scenario) }
 
@@ -56,12 +56,65 @@ test "a photographer lists, changes and deletes her own weddings, and nobody els
   })
 }
 
+// ## Photos
+
+test "a new list of photos replaces the old, and names the required guests that it lacks"
+    with scenarios {
+  with_server(() => {
+    pat = sign_up("pat")
+    photos = "{create_wedding(pat)}/photos"
+    expect pat.get(photos).body == `{"photos":[],"required_guests":[]}`
+    expect pat.put(photos, six_photos).body
+      == `{"photo_count":6,"required_guests_in_no_photo":["Uncle Al"]}`
+    expect pat.get(photos).json_at("photos.1")
+      == `{"id":"dress","taken_at":"2027-06-05T09:00:00.000Z","orientation":"portrait","people":["Ann"]}`
+
+    expect pat.put(photos, `{"photos":[]}`).status() == 200
+    expect pat.get(photos).int_at("photos.size") == 0
+  })
+}
+
+test "a list with a mistake in it is refused whole" with scenarios {
+  with_server(() => {
+    pat = sign_up("pat")
+    photos = "{create_wedding(pat)}/photos"
+    for (right, wrong, field) in [
+      (`"id": "suit"`, `"id": "cake"`, "photos"),
+      (`"id": "suit"`, `"id": " "`, "photos[2].id"),
+      (`["Bo"]`, `["Bo", "Bo"]`, "photos[2].people"),
+      (`"Uncle Al"`, `"Gran"`, "required_guests"),
+      ("19:00:00Z", "19:00:00", "photos[0].taken_at"),
+      ("portrait", "round", "photos[1].orientation"),
+    ] {
+      reply = pat.put(photos, six_photos.replace(right, wrong))
+      expect reply.status() == 400 and reply.text_at("field") == field
+    }
+
+    expect pat.get(photos).int_at("photos.size") == 0
+  })
+}
+
+test "photos survive a crash, even from a camera whose clock was far out" with scenarios {
+  with_server(() => {
+    pat = sign_up("pat")
+    photos = "{create_wedding(pat)}/photos"
+    time = each("0000-01-01T00:00:00+23:00", "9999-12-31T23:59:59-23:00")
+    expect pat.put(photos, six_photos.replace("2027-06-05T19:00:00Z", time)).status() == 200
+    listed = pat.get(photos).body
+    kill()
+    start([])
+    expect pat.get(photos).body == listed
+  })
+}
+
 // ## Every route
 
 // Creates one wedding and its people. The tests below find each route by themselves.
 fn set_up_customer(name: Str) -> Customer {
   (photographer, spare) = (sign_up(name), log_in(name))
-  _ = create_wedding(photographer)
+  wedding = create_wedding(photographer)
+  expect photographer.put("{wedding}/photos", six_photos.replace("Gran", "{name}'s gran")).status()
+    == 200
   Customer { people: [photographer], leavers: [(spare, spare.new_request("POST", "/logout", ""))] }
 }
 

@@ -1,6 +1,8 @@
 // The stored data, and the rules that every change to it has to follow.
+import server/private_rows { Private }
 import server/saved_state { Tx }
 import server/store
+import ./catalog { Catalog }
 
 pub type Title = Text where not it.is_blank() and it.char_count() <= 200
 pub type PageCount = Int where 1 <= it <= 200
@@ -15,8 +17,11 @@ pub WeddingIndexes is store.Indexes<Text, Wedding> {
   fn add_keys(edit self, _id: Text, wedding: Wedding) { @photographer.add(wedding.photographer) }
 }
 
+// Every key begins with a wedding's id. Only access.stet can look inside a `Private` row, whose
+// owner is its wedding.
 pub type State {
   pub weddings: store.Table<Text, Wedding, store.InMemory, WeddingIndexes> = store.Table(),
+  pub catalogs: store.Table<Text, Private<Catalog>> = store.Table(),
 }
 
 pub State is store.Tables
@@ -34,8 +39,9 @@ pub fn State.weddings_photographed_by(self, member_id: Str) -> List<Text> {
 }
 
 pub fn State.remove_wedding(edit self, wedding_id: Str) {
-  State { weddings: _ } = self  // A new table won't compile until it's listed here.
+  State { weddings: _, catalogs: _ } = self  // A new table won't compile until it's listed here.
   @weddings.remove(wedding_id)
+  @catalogs.remove(wedding_id)
 }
 
 // Deletes a removed member's weddings. The library calls it as that member.
@@ -49,11 +55,17 @@ pub State is saved_state.Stored {
   // This runs after every change, whichever route made it. If a rule is broken, nothing is saved.
   fn rules(before: State, after: State, edit tx: Tx) {
     // A new table won't compile until it's listed here.
-    State { weddings } = after
+    State { weddings, catalogs } = after
 
     only_own_weddings = weddings.all_old_rows(before.weddings, it => it.photographer == tx.user_id)
       and weddings.all_new_values(before.weddings, it => it.photographer, id => id == tx.user_id)
     tx.guard_rule("only its photographer changes a wedding", only_own_weddings)
+
+    only_own_photos = catalogs.all_changes(before.catalogs, (wedding_id, _, _) => {
+      before.role(wedding_id, tx.user_id) == :photographer
+    })
+
+    tx.guard_rule("only its photographer lists a wedding's photos", only_own_photos)
 
     tx.guard_rule(
       "a photographer has at most 100 weddings",

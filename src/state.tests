@@ -44,3 +44,13 @@ test "a removed photographer's weddings are deleted, and nobody else's are" {
   state.remove_member(edit tx, "pat")
   expect state.weddings.all().keys() == ["other"]
 }
+
+fn list_no_photos(edit state: State) {
+  state.catalogs.put("w", Private("w", Catalog { photos: [] }))
+}
+
+test "only its photographer lists a wedding's photos" {
+  expect open_wedding().refusal("pat", it => list_no_photos(edit it)) is none
+  expect open_wedding().refusal("eve", it => list_no_photos(edit it))
+    == "only its photographer lists a wedding's photos"
+}
