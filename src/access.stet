@@ -28,6 +28,7 @@ pub type Action = see_wedding | manage
 table may(role: Role, action: Action) -> Bool {
   _             | :see_wedding => true
   :photographer | :manage      => true
+  _             | _            => false
 }
 
 fn Viewer.permit(self, action: Action) {

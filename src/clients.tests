@@ -1,6 +1,6 @@
 // The people and steps that the scenes in main.tests share.
 import json
-import server/scenarios { TestClient, anonymous, as_user }
+import server/scenarios { Reply, TestClient, anonymous, as_user }
 
 fn enter(path: Str, name: Str) -> TestClient {
   as_user(name).with_login(anonymous().post(path, "name={name}&password={name}+password", :form))
@@ -32,3 +32,36 @@ pub const six_photos = """
     \{"id": "toast", "taken_at": "2027-06-05T18:00:00Z", "orientation": "landscape", "people": ["Gran"]}
   ]}
   """
+
+pub fn invite(photographer: TestClient, wedding: Str, name: Str, role: Str) -> Reply {
+  photographer.post(
+    "{wedding}/invitations",
+    json.object().put("name", name).put("role", role).finish(),
+  )
+}
+
+pub fn accept(client: TestClient, invitation: Reply) -> Reply {
+  client.post("/invitations/accept", json.object().put("code", invitation.text_at("code")).finish())
+}
+
+pub fn add_voter(photographer: TestClient, wedding: Str, name: Str, role: Str) -> TestClient {
+  voter = sign_up(name)
+  expect accept(voter, invite(photographer, wedding, name, role)).status() == 200
+  voter
+}
+
+// Pat photographs the wedding of Ann and Bo, and Cy is their relative.
+pub data Family { wedding: Text, pat: TestClient, ann: TestClient, bo: TestClient, cy: TestClient }
+
+pub fn gather_family(page_count: Int = 4) -> Family {
+  pat = sign_up("pat")
+  wedding = create_wedding(pat, page_count)
+  expect pat.put("{wedding}/photos", six_photos).status() == 200
+  Family {
+    wedding,
+    pat,
+    ann: add_voter(pat, wedding, "ann", "partner"),
+    bo: add_voter(pat, wedding, "bo", "partner"),
+    cy: add_voter(pat, wedding, "cy", "relative"),
+  }
+}

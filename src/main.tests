@@ -1,8 +1,12 @@
 // These tests run the real server on a simulated network, disk and clock.
+import tasks
 import server/access_test { Customer }
 import server/request_search
 import server/scenarios { anonymous, day, kill, start, wait }
-import ./clients { create_wedding, details, log_in, sign_up, six_photos }
+import ./clients {
+  accept, add_voter, create_wedding, details, Family, gather_family, invite, log_in, sign_up,
+  six_photos,
+}
 
 fn with_server(scenario: fn()) { scenarios.run(main, scenario) }
 
@@ -107,6 +111,44 @@ test "photos survive a crash, even from a camera whose clock was far out" with s
   })
 }
 
+// ## People
+
+test "the family sees the photos but not who is required, and manages nothing" with scenarios {
+  with_server(() => {
+    Family { wedding, ann, cy, .. } = gather_family()
+    for (voter, role) in [(ann, "partner"), (cy, "relative")] {
+      expect voter.get("/weddings").text_at("weddings.0.role") == role
+      photos = voter.get("{wedding}/photos")
+      expect photos.int_at("photos.size") == 6 and not photos.contains("required_guests")
+      expect voter.put("{wedding}/photos", six_photos).status() == 403
+      expect voter.put(wedding, details("Mine", 8)).status() == 403
+      expect voter.delete(wedding).status() == 403
+      expect invite(voter, wedding, "Di", "relative").status() == 403
+    }
+  })
+}
+
+test "nobody has two parts in a wedding, and it has no third partner" with scenarios {
+  with_server(() => {
+    Family { wedding, pat, cy, .. } = gather_family()
+    expect invite(pat, wedding, "Di", "partner").status() == 409
+    expect invite(pat, wedding, "Di", "photographer").status() == 400
+    invitation = invite(pat, wedding, "Di", "relative")
+    expect accept(pat, invitation).status() == 409 and accept(cy, invitation).status() == 409
+    expect accept(sign_up("di"), invitation).status() == 200
+  })
+}
+
+test "when two people accept one invitation at once, only one joins" with scenarios {
+  with_server(() => {
+    (pat, rivals) = (sign_up("pat"), [sign_up("ann"), sign_up("eve")])
+    invitation = invite(pat, create_wedding(pat), "Ann", "partner")
+    statuses =
+      simulate(only: [], () => tasks.map_index(2, i => accept(rivals[i], invitation).status()))
+    expect statuses.sorted() == [200, 404]
+  })
+}
+
 // ## Every route
 
 // Creates one wedding and its people. The tests below find each route by themselves.
@@ -115,12 +157,19 @@ fn set_up_customer(name: Str) -> Customer {
   wedding = create_wedding(photographer)
   expect photographer.put("{wedding}/photos", six_photos.replace("Gran", "{name}'s gran")).status()
     == 200
-  Customer { people: [photographer], leavers: [(spare, spare.new_request("POST", "/logout", ""))] }
+  partner = add_voter(photographer, wedding, "{name}-partner", "partner")
+  relative = add_voter(photographer, wedding, "{name}-relative", "relative")
+  Customer {
+    people: [photographer, partner, relative],
+    leavers: [(spare, spare.new_request("POST", "/logout", ""))],
+  }
 }
 
 test "each route keeps weddings apart" with scenarios {
   set_time_limit(5m)
-  access_test.run(with_server, set_up_customer)
+
+  // An invitation is meant to work for whoever was given its code.
+  access_test.run(with_server, set_up_customer, [:shared_input("POST /invitations/accept", "code")])
 }
 
 test "no sequence of requests breaks a rule" (seed: request_search.Seed) with scenarios {

@@ -2,12 +2,14 @@
 import server/private_rows { Private }
 import server/saved_state { Tx }
 import server/store
-import ./catalog { Catalog }
+import ./catalog { Catalog, Name }
 
 pub type Title = Text where not it.is_blank() and it.char_count() <= 200
 pub type PageCount = Int where 1 <= it <= 200
 
-pub type Role = photographer
+// A partner is one of the couple.
+pub type Role = photographer | partner | relative
+pub type VoterRole = Role where it != :photographer, "must be partner or relative"
 
 pub data Wedding { photographer: Text, title: Title, page_count: PageCount }
 
@@ -17,10 +19,32 @@ pub WeddingIndexes is store.Indexes<Text, Wedding> {
   fn add_keys(edit self, _id: Text, wedding: Wedding) { @photographer.add(wedding.photographer) }
 }
 
-// Every key begins with a wedding's id. Only access.stet can look inside a `Private` row, whose
-// owner is its wedding.
+// One of the couple or a relative, under the name that the photographer gave them.
+pub data Voter { name: Name, role: VoterRole }
+
+pub data VoterIndexes { member: store.Index<Text> }
+
+pub VoterIndexes is store.Indexes<(Text, Text), Voter> {
+  fn add_keys(edit self, key: (Text, Text), _voter: Voter) { @member.add(key.1) }
+}
+
+pub data Invitation { voter: Voter, code_hash: Text }
+
+pub data InvitationIndexes { code_hash: store.Index<Text> }
+
+pub InvitationIndexes is store.Indexes<(Text, Text), Invitation> {
+  fn add_keys(edit self, _key: (Text, Text), invitation: Invitation) {
+    @code_hash.add_unique(invitation.code_hash)
+  }
+}
+
+// Every key begins with a wedding's id, and a voter's goes on with their member id. Only
+// access.stet can look inside a `Private` row, whose owner is its wedding.
 pub type State {
   pub weddings: store.Table<Text, Wedding, store.InMemory, WeddingIndexes> = store.Table(),
+  pub voters: store.Table<(Text, Text), Voter, store.InMemory, VoterIndexes> = store.Table(),
+  pub invitations: store.Table<(Text, Text), Invitation, store.InMemory, InvitationIndexes> =
+    store.Table(),
   pub catalogs: store.Table<Text, Private<Catalog>> = store.Table(),
 }
 
@@ -31,22 +55,38 @@ pub const database = saved_state.Database<State>.new()
 // Returns none if the member has no part in this wedding.
 pub fn State.role(self, wedding_id: Str, member_id: Str) -> Role? {
   wedding = try @weddings.get(wedding_id)
-  if wedding.photographer == member_id { :photographer } else { none }
+  if wedding.photographer == member_id { return :photographer }
+  @voters.get((wedding_id, member_id))?.role
 }
 
 pub fn State.weddings_photographed_by(self, member_id: Str) -> List<Text> {
   @weddings.all_with_key(it => it.photographer, member_id).keys()
 }
 
+pub fn State.weddings_joined_by(self, member_id: Str) -> List<Text> {
+  @voters.all_with_key(it => it.member, member_id).keys().map(key => key.0)
+}
+
+// Those who have joined a wedding, and those who are invited to.
+fn State.seats(self, wedding_id: Str) -> List<Voter> {
+  @voters.all().under(wedding_id).values()
+    + @invitations.all().under(wedding_id).map(row => row.value().voter)
+}
+
 pub fn State.remove_wedding(edit self, wedding_id: Str) {
-  State { weddings: _, catalogs: _ } = self  // A new table won't compile until it's listed here.
+  // A new table won't compile until it's listed here.
+  State { weddings: _, voters: _, invitations: _, catalogs: _ } = self
   @weddings.remove(wedding_id)
+  _ = @voters.remove_range(:under(wedding_id))
+  _ = @invitations.remove_range(:under(wedding_id))
   @catalogs.remove(wedding_id)
 }
 
-// Deletes a removed member's weddings. The library calls it as that member.
+// Deletes a removed member's weddings, and their seats at others. The library calls it as that
+// member.
 pub fn State.remove_member(edit self, edit tx: Tx, _member_id: Str) {
   for wedding_id in @weddings_photographed_by(tx.user_id) { @remove_wedding(wedding_id) }
+  for wedding_id in @weddings_joined_by(tx.user_id) { @voters.remove((wedding_id, tx.user_id)) }
 }
 
 pub State is saved_state.Stored {
@@ -55,7 +95,7 @@ pub State is saved_state.Stored {
   // This runs after every change, whichever route made it. If a rule is broken, nothing is saved.
   fn rules(before: State, after: State, edit tx: Tx) {
     // A new table won't compile until it's listed here.
-    State { weddings, catalogs } = after
+    State { weddings, voters, invitations, catalogs } = after
 
     only_own_weddings = weddings.all_old_rows(before.weddings, it => it.photographer == tx.user_id)
       and weddings.all_new_values(before.weddings, it => it.photographer, id => id == tx.user_id)
@@ -66,6 +106,35 @@ pub State is saved_state.Stored {
     })
 
     tx.guard_rule("only its photographer lists a wedding's photos", only_own_photos)
+
+    only_photographer_invites = invitations.all_changes(
+      before.invitations,
+      ((wedding_id, _), _, new) => {
+        new is none or before.role(wedding_id, tx.user_id) == :photographer
+      },
+    )
+    tx.guard_rule("only its photographer invites people to a wedding", only_photographer_invites)
+
+    joined_as_invited = voters.all_changes(before.voters, ((wedding_id, member_id), _, new) => {
+      voter = new else return true
+      member_id == tx.user_id
+        and before.invitations.all()
+          .under(wedding_id)
+          .to_list()
+          .any(((key, invitation)) => { invitation.voter == voter and not invitations.has(key) })
+    })
+
+    tx.guard_rule("joining uses up an invitation to that role", joined_as_invited)
+
+    // A request may break the rules below, so each has a message, which is sent with a 409.
+    tx.guard_rule(
+      "a wedding has at most two partners and 100 voters",
+      invitations.all_changes(before.invitations, ((wedding_id, _), _, _) => {
+        seats = after.seats(wedding_id)
+        seats.count(seat => seat.role == :partner) <= 2 and seats.size <= 100
+      }),
+      message: "A wedding has at most two partners, and 100 voters in all.",
+    )
 
     tx.guard_rule(
       "a photographer has at most 100 weddings",

@@ -5,10 +5,15 @@ fn wedding_by(photographer: Str) -> Wedding {
   Wedding { photographer, title: "Ann and Bo", page_count: 2 }
 }
 
-// Pat photographs the wedding "w".
+// Pat photographs the wedding "w" of Ann and Bo, and Cy is their relative.
 fn open_wedding() -> State {
   var state = State {}
   state.weddings.put("w", wedding_by("pat"))
+  for name in ["ann", "bo"] {
+    state.voters.put(("w", name), Voter { name, role: :partner })
+  }
+
+  state.voters.put(("w", "cy"), Voter { name: "cy", role: :relative })
   state
 }
 
@@ -53,4 +58,37 @@ test "only its photographer lists a wedding's photos" {
   expect open_wedding().refusal("pat", it => list_no_photos(edit it)) is none
   expect open_wedding().refusal("eve", it => list_no_photos(edit it))
     == "only its photographer lists a wedding's photos"
+}
+
+fn invite(edit state: State, id: Str, role: VoterRole) {
+  state.invitations.put(("w", id), Invitation { voter: Voter { name: "Di", role }, code_hash: id })
+}
+
+test "only its photographer invites people to a wedding" {
+  expect open_wedding().refusal("pat", it => invite(edit it, "i", :relative)) is none
+  expect open_wedding().refusal("ann", it => invite(edit it, "i", :relative))
+    == "only its photographer invites people to a wedding"
+}
+
+fn join(edit state: State, role: VoterRole, invitation_id: Str) {
+  state.invitations.remove(("w", invitation_id))
+  state.voters.put(("w", "di"), Voter { name: "Di", role })
+}
+
+test "joining uses up an invitation to that role" {
+  var state = open_wedding()
+  invite(edit state, "i", :relative)
+  rule = "joining uses up an invitation to that role"
+  expect state.refusal("di", it => join(edit it, :relative, "i")) is none
+  expect state.refusal("di", it => join(edit it, :partner, "i")) == rule
+  expect state.refusal("di", it => join(edit it, :relative, "another")) == rule
+  expect state.refusal("pat", it => join(edit it, :relative, "i")) == rule
+}
+
+test "a wedding has at most two partners and 100 voters" {
+  (state, message) = (open_wedding(), "A wedding has at most two partners, and 100 voters in all.")
+  expect state.refusal("pat", it => invite(edit it, "i", :partner)) == message
+  expect state.refusal("pat", it => for i in 3..100 { invite(edit it, "{i}", :relative) }) is none
+  expect state.refusal("pat", it => for i in 3..101 { invite(edit it, "{i}", :relative) })
+    == message
 }

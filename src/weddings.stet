@@ -14,10 +14,10 @@ pub fn add_routes(edit router: http.Router<Text>) {
 }
 
 data Details is Json { title: Title, page_count: PageCount }
-data WeddingResponse is Json { id: Text, title: Text, page_count: Int, role: Role }
+pub data WeddingResponse is Json { id: Text, title: Text, page_count: Int, role: Role }
 data WeddingsResponse is Json { weddings: List<WeddingResponse> }
 
-fn describe(state: State, viewer: Viewer) -> WeddingResponse {
+pub fn describe(state: State, viewer: Viewer) -> WeddingResponse {
   Wedding { title, page_count, .. } = viewer.wedding(state)
   WeddingResponse { id: viewer.wedding_id(), title, page_count, role: viewer.role }
 }
@@ -34,7 +34,7 @@ fn create(caller: SignedIn<Text>, request: Request, details: Details) -> Respons
 
 fn list(caller: SignedIn<Text>, request: Request) -> WeddingsResponse {
   database.read(request, state => {
-    ids = state.weddings_photographed_by(caller.id)
+    ids = state.weddings_photographed_by(caller.id) + state.weddings_joined_by(caller.id)
     WeddingsResponse {
       weddings: ids.map(id => describe(state, access.viewer_for(state, caller, id, :see_wedding))),
     }

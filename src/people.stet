@@ -1,0 +1,63 @@
+// The routes by which the couple and their relatives join a wedding.
+//
+// An invitation's code works once, and only ties a seat to the account that accepts it. So although
+// the photographer sees the code, it never lets her act as that person.
+import codec
+import error
+import json { Json }
+import sha256
+import server/http { Created, Reply, Request, Response, SignedIn }
+import server/verbs { Verbs }
+import ./access
+import ./catalog { Name }
+import ./state { database, Invitation, Voter, VoterRole }
+import ./weddings
+
+pub fn add_routes(edit router: http.Router<Text>) {
+  router.write("POST /weddings/:wedding_id/invitations", invite)
+  router.with(
+    http.Options { sensitive: true },
+    group => group.write("POST /invitations/accept", accept),
+  )
+}
+
+fn hash_of(code: Str) -> Text { codec.hex(sha256.sha256(code)) }
+
+data NewInvitation is Json { name: Name, role: VoterRole }
+data InvitationCode is Json { id: Text, code: Text }
+
+fn invite(
+  caller: SignedIn<Text>,
+  request: Request,
+  wedding_id: Str,
+  new: NewInvitation,
+) -> Response {
+  code = codec.hex(Random.bytes(16))
+  database.write(request, caller, (state, tx) => {
+    _ = access.writer_for(state, tx, wedding_id, :manage)
+    id = tx.new_id()
+    voter = Voter { name: new.name, role: new.role }
+    state.invitations.insert((wedding_id, id), Invitation { voter, code_hash: hash_of(code) })
+    tx.mark_response_secret()
+    Created(InvitationCode { id, code }).respond()
+  })
+}
+
+data Acceptance is Json { code: Text }
+
+fn accept(caller: SignedIn<Text>, request: Request, given: Acceptance) -> Response {
+  database.write(request, caller, (state, tx) => {
+    (key, invitation) = error.found(state.invitations.find(it => it.code_hash, hash_of(given.code)))
+    (wedding_id, _) = key
+    if state.role(wedding_id, tx.user_id) is not none {
+      fail error.conflict("You already have a part in this wedding.", code: "already_joined")
+    }
+
+    state.invitations.remove(key)
+    state.voters.insert((wedding_id, tx.user_id), invitation.voter)
+    http.json_of(
+      200,
+      weddings.describe(state, access.writer_for(state, tx, wedding_id, :see_wedding)),
+    )
+  })
+}
