@@ -65,3 +65,15 @@ pub fn gather_family(page_count: Int = 4) -> Family {
     cy: add_voter(pat, wedding, "cy", "relative"),
   }
 }
+
+// Returns the path of the voter whom the photographer invited under this name.
+pub fn voter_path(photographer: TestClient, wedding: Str, name: Str) -> Text {
+  people = photographer.get("{wedding}/people")
+  for i in 0..people.int_at("voters.size") {
+    if people.text_at("voters.{i}.name") == name {
+      return "{wedding}/voters/{people.text_at("voters.{i}.id")}"
+    }
+  }
+
+  panic("{name} hasn't joined")
+}

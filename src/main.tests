@@ -5,7 +5,7 @@ import server/request_search
 import server/scenarios { anonymous, day, kill, start, wait }
 import ./clients {
   accept, add_voter, create_wedding, details, Family, gather_family, invite, log_in, sign_up,
-  six_photos,
+  six_photos, voter_path,
 }
 
 fn with_server(scenario: fn()) { scenarios.run(main, scenario) }
@@ -149,6 +149,30 @@ test "when two people accept one invitation at once, only one joins" with scenar
   })
 }
 
+test "an invitation is listed until it's withdrawn, and then its code doesn't work" with scenarios {
+  with_server(() => {
+    Family { wedding, pat, ann, .. } = gather_family()
+    invitation = invite(pat, wedding, "Di", "relative")
+    expect pat.get("{wedding}/people").text_at("invitations.0.name") == "Di"
+    expect ann.get("{wedding}/people").status() == 403
+
+    path = "{wedding}/invitations/{invitation.text_at("id")}"
+    expect ann.delete(path).status() == 403 and pat.delete(path).status() == 204
+    expect pat.get("{wedding}/people").int_at("invitations.size") == 0
+    expect accept(sign_up("di"), invitation).status() == 404
+  })
+}
+
+test "the photographer can remove a relative, but not a partner" with scenarios {
+  with_server(() => {
+    Family { wedding, pat, ann, cy, .. } = gather_family()
+    expect pat.delete(voter_path(pat, wedding, "ann")).status() == 409
+    expect ann.delete(voter_path(pat, wedding, "cy")).status() == 403
+    expect pat.delete(voter_path(pat, wedding, "cy")).status() == 204
+    expect ann.get(wedding).status() == 200 and cy.get(wedding).status() == 404
+  })
+}
+
 // ## Every route
 
 // Creates one wedding and its people. The tests below find each route by themselves.
@@ -157,11 +181,15 @@ fn set_up_customer(name: Str) -> Customer {
   wedding = create_wedding(photographer)
   expect photographer.put("{wedding}/photos", six_photos.replace("Gran", "{name}'s gran")).status()
     == 200
-  partner = add_voter(photographer, wedding, "{name}-partner", "partner")
   relative = add_voter(photographer, wedding, "{name}-relative", "relative")
+  partner = add_voter(photographer, wedding, "{name}-partner", "partner")
+  cousin = add_voter(photographer, wedding, "{name}-cousin", "relative")
+  removal =
+    photographer.new_request("DELETE", voter_path(photographer, wedding, "{name}-cousin"), "")
+  _ = invite(photographer, wedding, "{name}-aunt", "relative")
   Customer {
     people: [photographer, partner, relative],
-    leavers: [(spare, spare.new_request("POST", "/logout", ""))],
+    leavers: [(spare, spare.new_request("POST", "/logout", "")), (cousin, removal)],
   }
 }
 

@@ -1,4 +1,4 @@
-// The routes by which the couple and their relatives join a wedding.
+// The routes by which the couple and their relatives join a wedding, and leave it.
 //
 // An invitation's code works once, and only ties a seat to the account that accepts it. So although
 // the photographer sees the code, it never lets her act as that person.
@@ -15,6 +15,9 @@ import ./weddings
 
 pub fn add_routes(edit router: http.Router<Text>) {
   router.write("POST /weddings/:wedding_id/invitations", invite)
+  router.read("GET /weddings/:wedding_id/people", list)
+  router.write("DELETE /weddings/:wedding_id/invitations/:id", withdraw)
+  router.write("DELETE /weddings/:wedding_id/voters/:id", remove_relative)
   router.with(
     http.Options { sensitive: true },
     group => group.write("POST /invitations/accept", accept),
@@ -59,5 +62,47 @@ fn accept(caller: SignedIn<Text>, request: Request, given: Acceptance) -> Respon
       200,
       weddings.describe(state, access.writer_for(state, tx, wedding_id, :see_wedding)),
     )
+  })
+}
+
+data Person is Json { id: Text, name: Text, role: VoterRole }
+data PeopleResponse is Json { voters: List<Person>, invitations: List<Person> }
+
+fn person(id: Str, voter: Voter) -> Person { Person { id, name: voter.name, role: voter.role } }
+
+// This doesn't say who has marked anything, since even that could give a veto away.
+fn list(caller: SignedIn<Text>, request: Request, wedding_id: Str) -> PeopleResponse {
+  database.read(request, state => {
+    _ = access.viewer_for(state, caller, wedding_id, :manage)
+    PeopleResponse {
+      voters: state.voters.all().under(wedding_id).map(row => person(row.key().1, row.value())),
+      invitations: state.invitations.all()
+        .under(wedding_id)
+        .map(row => person(row.key().1, row.value().voter)),
+    }
+  })
+}
+
+fn withdraw(caller: SignedIn<Text>, request: Request, wedding_id: Str, id: Str) -> Response {
+  database.write(request, caller, (state, tx) => {
+    _ = access.writer_for(state, tx, wedding_id, :manage)
+    if not state.invitations.has((wedding_id, id)) { fail error.not_found() }
+    state.invitations.remove((wedding_id, id))
+    http.empty(204)
+  })
+}
+
+// A partner can't be removed, or the photographer could overrule the couple.
+fn remove_relative(caller: SignedIn<Text>, request: Request, wedding_id: Str, id: Str) -> Response {
+  database.write(request, caller, (state, tx) => {
+    _ = access.writer_for(state, tx, wedding_id, :manage)
+    voter = error.found(state.voters.get((wedding_id, id)))
+    if voter.role == :partner {
+      fail error.conflict("A partner who has joined can't be removed.", code: "is_partner")
+    }
+
+    state.remove_voter(wedding_id, id)
+    tx.withhold_stored_responses(id)
+    http.empty(204)
   })
 }

@@ -73,6 +73,10 @@ fn State.seats(self, wedding_id: Str) -> List<Voter> {
     + @invitations.all().under(wedding_id).map(row => row.value().voter)
 }
 
+pub fn State.remove_voter(edit self, wedding_id: Str, member_id: Str) {
+  @voters.remove((wedding_id, member_id))
+}
+
 pub fn State.remove_wedding(edit self, wedding_id: Str) {
   // A new table won't compile until it's listed here.
   State { weddings: _, voters: _, invitations: _, catalogs: _ } = self
@@ -86,7 +90,7 @@ pub fn State.remove_wedding(edit self, wedding_id: Str) {
 // member.
 pub fn State.remove_member(edit self, edit tx: Tx, _member_id: Str) {
   for wedding_id in @weddings_photographed_by(tx.user_id) { @remove_wedding(wedding_id) }
-  for wedding_id in @weddings_joined_by(tx.user_id) { @voters.remove((wedding_id, tx.user_id)) }
+  for wedding_id in @weddings_joined_by(tx.user_id) { @remove_voter(wedding_id, tx.user_id) }
 }
 
 pub State is saved_state.Stored {
@@ -125,6 +129,18 @@ pub State is saved_state.Stored {
     })
 
     tx.guard_rule("joining uses up an invitation to that role", joined_as_invited)
+
+    rightly_removed = voters.all_changes(before.voters, ((wedding_id, member_id), was, _) => {
+      voter = was else return true
+      member_id == tx.user_id
+        or (before.role(wedding_id, tx.user_id) == :photographer
+          and (voter.role == :relative or not weddings.has(wedding_id)))
+    })
+
+    tx.guard_rule(
+      "a partner stays unless they leave, and only the photographer removes a relative",
+      rightly_removed,
+    )
 
     // A request may break the rules below, so each has a message, which is sent with a 409.
     tx.guard_rule(

@@ -85,6 +85,18 @@ test "joining uses up an invitation to that role" {
   expect state.refusal("pat", it => join(edit it, :relative, "i")) == rule
 }
 
+test "a partner stays unless they leave, and only the photographer removes a relative" {
+  (state, rule) = (
+    open_wedding(),
+    "a partner stays unless they leave, and only the photographer removes a relative",
+  )
+  expect state.refusal("pat", it => it.remove_voter("w", "cy")) is none
+  expect state.refusal("ann", it => it.remove_voter("w", "ann")) is none
+  expect state.refusal("pat", it => it.remove_wedding("w")) is none
+  expect state.refusal("pat", it => it.remove_voter("w", "ann")) == rule
+  expect state.refusal("ann", it => it.remove_voter("w", "cy")) == rule
+}
+
 test "a wedding has at most two partners and 100 voters" {
   (state, message) = (open_wedding(), "A wedding has at most two partners, and 100 voters in all.")
   expect state.refusal("pat", it => invite(edit it, "i", :partner)) == message
