@@ -4,7 +4,8 @@ import error
 import server/http { SignedIn }
 import server/private_rows { Reader }
 import server/saved_state { Tx }
-import ./catalog { Catalog, Name, Photo }
+import ./ballot { Ballot, Mark }
+import ./catalog { Catalog, Name, Photo, PhotoId }
 import ./state { Role, State, Wedding }
 
 // One of a wedding's people. The reader is for the rows that belong to that wedding.
@@ -23,16 +24,25 @@ fn admit(state: State, member_id: Str, wedding_id: Str) -> Viewer {
   Viewer { reader: private_rows.read_as(wedding_id), member_id, role }
 }
 
-pub type Action = see_wedding | manage
+pub type Action = see_wedding | manage | vote | overrule
 
 table may(role: Role, action: Action) -> Bool {
-  _             | :see_wedding => true
-  :photographer | :manage      => true
-  _             | _            => false
+  _                     | :see_wedding => true
+  :photographer         | :manage      => true
+  :partner or :relative | :vote        => true
+  :partner              | :overrule    => true
+  _                     | _            => false
 }
 
 fn Viewer.permit(self, action: Action) {
   if not may(@role, action) { fail error.forbidden(code: "not_allowed") }
+}
+
+pub fn Viewer.permit_mark(self, mark: Mark) {
+  @permit(match mark {
+    :favorite => :vote
+    :must_have | :veto => :overrule
+  })
 }
 
 pub fn viewer_for(state: State, caller: SignedIn<Text>, wedding_id: Str, action: Action) -> Viewer {
@@ -61,7 +71,16 @@ fn Viewer.catalog(self, state: State) -> Catalog {
 
 pub fn Viewer.photos(self, state: State) -> List<Photo> { @catalog(state).photos }
 
+pub fn Viewer.photo_ids(self, state: State) -> Set<PhotoId> {
+  Set.of(@catalog(state).photos.map(photo => photo.id))
+}
+
 // The family isn't shown which of them were thought important.
 pub fn Viewer.required_guests(self, state: State) -> List<Name>? {
   if may(@role, :manage) { @catalog(state).required_guests } else { none }
+}
+
+pub fn Viewer.own_ballot(self, state: State) -> Ballot {
+  stored = state.ballots.get((@wedding_id(), @member_id)) else return Ballot {}
+  stored.read(private_rows.read_as(@member_id)) else panic("a ballot belongs to its voter")
 }

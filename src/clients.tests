@@ -77,3 +77,8 @@ pub fn voter_path(photographer: TestClient, wedding: Str, name: Str) -> Text {
 
   panic("{name} hasn't joined")
 }
+
+// `marks` is the inside of a JSON object, such as `"kiss":"veto"`.
+pub fn mark(voter: TestClient, wedding: Str, marks: Str) -> Reply {
+  voter.patch("{wedding}/marks", `{"marks":{` + marks + "}}")
+}

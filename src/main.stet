@@ -12,19 +12,27 @@ import server/private_rows
 import server/saved_state
 import ./access
 import ./accounts
+import ./marks
 import ./people
 import ./photos
 import ./state { database }
 import ./weddings
 
 // A `Private` row is only ever opened by these functions.
-claim never uses private_rows.read_as except [access.viewer_for, access.writer_for]
+claim never uses private_rows.read_as except [
+  access.viewer_for,
+  access.writer_for,
+  access.Viewer.own_ballot,
+  state.State.remove_voter,
+  state.State.rules,
+]
 
 fn add_routes(edit router: http.Router<Text>) {
   accounts.add_routes(edit router)
   weddings.add_routes(edit router)
   photos.add_routes(edit router)
   people.add_routes(edit router)
+  marks.add_routes(edit router)
   router.health("/healthz", () => true)
 }
 

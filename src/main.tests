@@ -3,8 +3,9 @@ import tasks
 import server/access_test { Customer }
 import server/request_search
 import server/scenarios { anonymous, day, kill, start, wait }
+import server/two_worlds
 import ./clients {
-  accept, add_voter, create_wedding, details, Family, gather_family, invite, log_in, sign_up,
+  accept, add_voter, create_wedding, details, Family, gather_family, invite, log_in, mark, sign_up,
   six_photos, voter_path,
 }
 
@@ -173,6 +174,59 @@ test "the photographer can remove a relative, but not a partner" with scenarios 
   })
 }
 
+// ## Marks
+
+test "a voter sets, changes and clears their own marks" with scenarios {
+  with_server(() => {
+    Family { wedding, ann, bo, .. } = gather_family()
+    expect mark(ann, wedding, `"kiss":"veto","cake":"favorite","suit":"favorite"`).status() == 204
+    expect mark(ann, wedding, `"cake":"must_have","suit":null`).status() == 204
+    expect ann.get("{wedding}/marks").body == `{"marks":{"kiss":"veto","cake":"must_have"}}`
+    expect bo.get("{wedding}/marks").body == `{"marks":{}}`
+  })
+}
+
+test "a relative has only favorites, the photographer has no marks, and a refusal saves nothing"
+    with scenarios {
+  with_server(() => {
+    Family { wedding, pat, cy, .. } = gather_family()
+    expect mark(cy, wedding, `"cake":"favorite","kiss":"veto"`).status() == 403
+    expect mark(cy, wedding, `"cake":"favorite","kiss":"must_have"`).status() == 403
+    expect mark(cy, wedding, `"cake":"favorite","moon":"favorite"`).status() == 422
+    expect mark(cy, wedding, `"cake":"favorite","cake":null`).status() == 400
+    expect cy.get("{wedding}/marks").body == `{"marks":{}}`
+    expect mark(pat, wedding, `"cake":"favorite"`).status() == 403
+    expect pat.get("{wedding}/marks").status() == 403
+  })
+}
+
+test "marks that are sent at the same time are all kept" with scenarios {
+  with_server(() => {
+    Family { wedding, ann, bo, .. } = gather_family()
+    sent = [(ann, `"kiss":"veto"`), (ann, `"cake":"veto"`), (bo, `"kiss":"favorite"`)]
+    statuses = simulate(
+      only: [],
+      () => tasks.map_index(3, i => mark(sent[i].0, wedding, sent[i].1).status()),
+    )
+    expect statuses == [204, 204, 204]
+    for (voter, marks) in sent { expect voter.get("{wedding}/marks").body.contains(marks) }
+  })
+}
+
+// This runs in two worlds, and Ann marks in only one. Then the others try every route, and the test
+// fails if they're sent anything different.
+test "until closing, nobody else can tell that Ann has marked anything" with scenarios {
+  set_time_limit(2m)
+  two_worlds.run(with_server, worlds => {
+    Family { wedding, pat, ann, bo, cy } = gather_family()
+    _ = worlds.secretly(
+      owner: ann,
+      outsiders: [pat, bo, cy, anonymous()],
+      () => mark(ann, wedding, `"kiss":"veto","cake":"must_have","suit":"favorite"`),
+    )
+  })
+}
+
 // ## Every route
 
 // Creates one wedding and its people. The tests below find each route by themselves.
@@ -183,10 +237,13 @@ fn set_up_customer(name: Str) -> Customer {
     == 200
   relative = add_voter(photographer, wedding, "{name}-relative", "relative")
   partner = add_voter(photographer, wedding, "{name}-partner", "partner")
+  expect mark(relative, wedding, `"cake":"favorite"`).status() == 204
+  expect mark(partner, wedding, `"kiss":"veto","suit":"must_have"`).status() == 204
   cousin = add_voter(photographer, wedding, "{name}-cousin", "relative")
   removal =
     photographer.new_request("DELETE", voter_path(photographer, wedding, "{name}-cousin"), "")
   _ = invite(photographer, wedding, "{name}-aunt", "relative")
+  _ = invite(photographer, wedding, "{name}-other-partner", "partner")
   Customer {
     people: [photographer, partner, relative],
     leavers: [(spare, spare.new_request("POST", "/logout", "")), (cousin, removal)],

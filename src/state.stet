@@ -2,6 +2,7 @@
 import server/private_rows { Private }
 import server/saved_state { Tx }
 import server/store
+import ./ballot { Ballot }
 import ./catalog { Catalog, Name }
 
 pub type Title = Text where not it.is_blank() and it.char_count() <= 200
@@ -38,14 +39,15 @@ pub InvitationIndexes is store.Indexes<(Text, Text), Invitation> {
   }
 }
 
-// Every key begins with a wedding's id, and a voter's goes on with their member id. Only
-// access.stet can look inside a `Private` row, whose owner is its wedding.
+// Every key begins with a wedding's id, and a voter's or a ballot's goes on with a member's. A
+// ballot is private to that member, and the other `Private` rows to their wedding.
 pub type State {
   pub weddings: store.Table<Text, Wedding, store.InMemory, WeddingIndexes> = store.Table(),
   pub voters: store.Table<(Text, Text), Voter, store.InMemory, VoterIndexes> = store.Table(),
   pub invitations: store.Table<(Text, Text), Invitation, store.InMemory, InvitationIndexes> =
     store.Table(),
   pub catalogs: store.Table<Text, Private<Catalog>> = store.Table(),
+  pub ballots: store.Table<(Text, Text), Private<Ballot>> = store.Table(),
 }
 
 pub State is store.Tables
@@ -73,17 +75,31 @@ fn State.seats(self, wedding_id: Str) -> List<Voter> {
     + @invitations.all().under(wedding_id).map(row => row.value().voter)
 }
 
+// A partner's vetoes stay behind, with no name on them. Every other mark goes with its voter.
 pub fn State.remove_voter(edit self, wedding_id: Str, member_id: Str) {
-  @voters.remove((wedding_id, member_id))
+  key: (Text, Text) = (wedding_id, member_id)
+  @voters.remove(key)
+  vetoes = unseal(@ballots.get(key) else return).only_vetoes()
+  if vetoes.marks.is_empty() {
+    @ballots.remove(key)
+  } else {
+    @ballots.put(key, Private(member_id, vetoes))
+  }
+}
+
+// Only the functions that main.stet lists may call this.
+fn unseal<T: Copy + Owned>(stored: Private<T>) -> T {
+  stored.read(private_rows.read_as(stored.owner)) else panic("an owner can read their own row")
 }
 
 pub fn State.remove_wedding(edit self, wedding_id: Str) {
   // A new table won't compile until it's listed here.
-  State { weddings: _, voters: _, invitations: _, catalogs: _ } = self
+  State { weddings: _, voters: _, invitations: _, catalogs: _, ballots: _ } = self
   @weddings.remove(wedding_id)
   _ = @voters.remove_range(:under(wedding_id))
   _ = @invitations.remove_range(:under(wedding_id))
   @catalogs.remove(wedding_id)
+  _ = @ballots.remove_range(:under(wedding_id))
 }
 
 // Deletes a removed member's weddings, and their seats at others. The library calls it as that
@@ -99,7 +115,7 @@ pub State is saved_state.Stored {
   // This runs after every change, whichever route made it. If a rule is broken, nothing is saved.
   fn rules(before: State, after: State, edit tx: Tx) {
     // A new table won't compile until it's listed here.
-    State { weddings, voters, invitations, catalogs } = after
+    State { weddings, voters, invitations, catalogs, ballots } = after
 
     only_own_weddings = weddings.all_old_rows(before.weddings, it => it.photographer == tx.user_id)
       and weddings.all_new_values(before.weddings, it => it.photographer, id => id == tx.user_id)
@@ -141,6 +157,34 @@ pub State is saved_state.Stored {
       "a partner stays unless they leave, and only the photographer removes a relative",
       rightly_removed,
     )
+
+    only_own_marks = ballots.all_changes(before.ballots, ((wedding_id, member_id), _, new) => {
+      role = before.role(wedding_id, member_id)
+      if new is some(stored) {
+        return member_id == tx.user_id
+          and stored.owner == member_id
+          and role is some(:partner | :relative)
+      }
+
+      member_id == tx.user_id
+        or not weddings.has(wedding_id)
+        or (role == :relative and not voters.has((wedding_id, member_id)))
+    })
+
+    tx.guard_rule(
+      "only its voter changes a ballot, unless it goes with a wedding or a relative",
+      only_own_marks,
+    )
+
+    only_couple_overrules = ballots.all_changes(
+      before.ballots,
+      ((wedding_id, member_id), _, new) => {
+        stored = new else return true
+        before.role(wedding_id, member_id) == :partner
+          or unseal(stored).marks.all((_, mark) => mark == :favorite)
+      },
+    )
+    tx.guard_rule("only the couple have vetoes and must-haves", only_couple_overrules)
 
     // A request may break the rules below, so each has a message, which is sent with a 409.
     tx.guard_rule(

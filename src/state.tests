@@ -1,6 +1,9 @@
 // These tests break each rule in `State.rules` on purpose. The routes never do, so nothing else
 // would notice if a rule were weakened or removed.
 
+import ./ballot { Mark }
+import ./catalog { PhotoId }
+
 fn wedding_by(photographer: Str) -> Wedding {
   Wedding { photographer, title: "Ann and Bo", page_count: 2 }
 }
@@ -95,6 +98,40 @@ test "a partner stays unless they leave, and only the photographer removes a rel
   expect state.refusal("pat", it => it.remove_wedding("w")) is none
   expect state.refusal("pat", it => it.remove_voter("w", "ann")) == rule
   expect state.refusal("ann", it => it.remove_voter("w", "cy")) == rule
+}
+
+fn mark(edit state: State, voter: Str, marks: [(PhotoId, Mark)]) {
+  state.ballots.put(("w", voter), Private(voter, Ballot { marks: Map.of_pairs(marks) }))
+}
+
+test "only its voter changes a ballot, unless it goes with a wedding or a relative" {
+  var state = open_wedding()
+  mark(edit state, "ann", [("kiss", :veto)])
+  mark(edit state, "cy", [("kiss", :favorite)])
+  rule = "only its voter changes a ballot, unless it goes with a wedding or a relative"
+  expect state.refusal("ann", it => mark(edit it, "ann", [])) is none
+  expect state.refusal("pat", it => it.remove_voter("w", "cy")) is none
+  expect state.refusal("pat", it => it.remove_wedding("w")) is none
+  expect state.refusal("bo", it => mark(edit it, "ann", [])) == rule
+  expect state.refusal("pat", it => it.ballots.remove(("w", each("ann", "cy")))) == rule
+  expect state.refusal("pat", it => mark(edit it, "pat", [])) == rule
+  expect state.refusal("ann", it => it.ballots.put(("w", "ann"), Private("bo", Ballot {}))) == rule
+}
+
+test "only the couple have vetoes and must-haves" {
+  marks: List<(PhotoId, Mark)> = [("kiss", each(Mark.veto, Mark.must_have))]
+  expect open_wedding().refusal("ann", it => mark(edit it, "ann", marks)) is none
+  expect open_wedding().refusal("cy", it => mark(edit it, "cy", marks))
+    == "only the couple have vetoes and must-haves"
+}
+
+test "a partner who deletes their account leaves only their vetoes" {
+  var state = open_wedding(), tx = saved_state.fake_tx("ann", Moment.epoch())
+  mark(edit state, "ann", [("kiss", :veto), ("cake", :must_have), ("suit", :favorite)])
+  state.remove_member(edit tx, "ann")
+  expect state.role("w", "ann") is none
+  expect state.ballots.get(("w", "ann"))
+    == Private("ann", Ballot { marks: Map.of_pairs([("kiss", :veto)]) })
 }
 
 test "a wedding has at most two partners and 100 voters" {

@@ -1,0 +1,20 @@
+// One person's private marks.
+import ./catalog { PhotoId }
+
+pub type Mark = favorite | must_have | veto
+
+// A mark stays while its photo is off the list, so that listing the photo again can't shed a veto.
+pub data Ballot { marks: Map<PhotoId, Mark> = Map() }
+
+// A photo that's given none loses its mark.
+pub fn Ballot.apply(edit self, changes: Map<PhotoId, Mark?>) {
+  for id, change in changes {
+    if change is some(mark) { @marks[id] = mark } else { _ = @marks.swap_remove(id) }
+  }
+}
+
+pub fn Ballot.only_vetoes(self) -> Ballot {
+  var marks = copy @marks
+  marks.retain((_, mark) => mark == :veto)
+  Ballot { marks }
+}
