@@ -1,0 +1,31 @@
+// How photos fall onto pages.
+import ./catalog { Orientation }
+
+// Returns each photo's page, counting from 1. A landscape photo takes a page, and a portrait shares
+// its page with the next photo if that's a portrait too.
+pub fn page_numbers(orientations: [Orientation]) -> List<Size> {
+  claim result.size == orientations.size
+  claim every page in result { page >= 1 }
+  claim every i in 1..result.size {
+    result[i] == result[i - 1] + 1
+      or (result[i] == result[i - 1]
+        and orientations[i - 1] == :portrait
+        and orientations[i] == :portrait)
+  }
+
+  claim every i in 2..result.size { result[i - 2] < result[i] }
+
+  var pages = List<Size>(), page = 0, has_room = false
+  for orientation in orientations {
+    if has_room and orientation == :portrait {
+      has_room = false
+    } else {
+      page += 1
+      has_room = orientation == :portrait
+    }
+
+    pages.push(page)
+  }
+
+  pages
+}

@@ -1,0 +1,17 @@
+import ./samples { photo }
+
+test "a photo goes in once, in order, and keeps its near duplicates out" {
+  photos = [photo("a", 0, group: "g"), photo("b", 1, group: "g"), photo("c", 2), photo("d", 3)]
+  var selection = Selection(photos, 9)
+  expect selection.add(3) and selection.add(1) and selection.add(2)
+  expect not selection.add(0) and not selection.add(2)
+  expect selection.picks == [1, 2, 3]
+}
+
+test "a landscape photo between two portraits needs two more pages" {
+  photos = [photo("a", 0, :portrait), photo("b", 1), photo("c", 2, :portrait), photo("d", 3)]
+  var selection = Selection(photos, 2)
+  expect selection.add(0) and selection.add(2)
+  expect not selection.add(1) and selection.add(3)
+  expect selection.pages() == [1, 1, 2]
+}
