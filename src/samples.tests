@@ -1,5 +1,6 @@
-// Photos for the tests of picking.
-import ./catalog { Name, Orientation, Photo }
+// Photos, ballots and small weddings for the tests of picking.
+import ./ballot { Ballot, Mark }
+import ./catalog { Catalog, Name, Orientation, Photo, PhotoId }
 
 // The photo is taken at minute `minute`, and an empty `group` means that it has none.
 pub fn photo(
@@ -16,4 +17,65 @@ pub fn photo(
     people: people.map(name => name),
     duplicate_group: if group.is_empty() { none } else { group },
   }
+}
+
+pub fn ballot(favorites: [Str], must_haves: [Str] = [], vetoes: [Str] = []) -> Ballot {
+  var marks = Map<PhotoId, Mark>()
+  for id in favorites { marks[id] = :favorite }
+  for id in must_haves { marks[id] = :must_have }
+  for id in vetoes { marks[id] = :veto }
+  Ballot { marks }
+}
+
+type Few = Int where 0 <= it <= 3
+type Guests = Int where 0 <= it < 32  // one bit for each of five guests
+type SketchPages = Int where 1 <= it <= 5
+
+data PhotoSketch {
+  minute: Few,
+  orientation: Orientation,
+  group: Few?,
+  people: Guests,
+  couple: (Mark?, Mark?),
+  relatives: (Bool, Bool),
+}
+
+type PhotoSketches = List<PhotoSketch> where it.size <= 10
+
+// A small wedding to generate. It has few times, groups and guests, so that they often coincide.
+pub data Sketch { photos: PhotoSketches, required: Guests, page_count: SketchPages }
+
+fn names(guests: Guests) -> List<Name> {
+  var found = List<Name>()
+  for i in 0..5 {
+    if ((guests >> i) & 1) == 1 { found.push("guest {i}") }
+  }
+
+  found
+}
+
+pub fn Sketch.catalog(self) -> Catalog {
+  var photos = List<Photo>()
+  for i, it in @photos {
+    group = it.group.map(number => "group {number}") else ""
+    photos.push(Photo {
+      ..photo("p{i}", it.minute, it.orientation, group: group),
+      people: names(it.people),
+    })
+  }
+
+  Catalog { photos, required_guests: names(@required) }
+}
+
+// The couple's ballots come first.
+pub fn Sketch.ballots(self) -> List<Ballot> {
+  var ballots = List.filled(4, Ballot {})
+  for i, it in @photos {
+    if it.couple.0 is some(mark) { ballots[0].marks["p{i}"] = mark }
+    if it.couple.1 is some(mark) { ballots[1].marks["p{i}"] = mark }
+    if it.relatives.0 { ballots[2].marks["p{i}"] = :favorite }
+    if it.relatives.1 { ballots[3].marks["p{i}"] = :favorite }
+  }
+
+  ballots
 }

@@ -1,0 +1,48 @@
+// An album while it's being chosen.
+import ./ballot { Ballot }
+import ./catalog { Name, Photo }
+import ./fairness { Gain, Tally }
+import ./selection { Selection }
+
+// The tally always counts just the selection's picks.
+pub type Draft { pub readonly selection: Selection, pub readonly tally: Tally }
+
+pub fn Draft.new(
+  photos: [Photo],
+  page_count: Size,
+  required_guests: [Name],
+  ballots: [Ballot],
+) -> Draft {
+  Draft { selection: Selection(photos, page_count), tally: Tally(photos, required_guests, ballots) }
+}
+
+// Returns false if the selection's rules keep this photo out.
+pub fn Draft.add(edit self, at: Size) -> Bool {
+  if not @selection.add(at) { return false }
+  @tally.add(at)
+  true
+}
+
+// The better of two photos has the greater rank, and no two have the same.
+data Rank { gain: Gain, scatter: u32, at: Size }
+Rank is Ordered
+
+// Giving each tie to the earlier photo would fill the album from the morning. Reversing the bits of
+// their positions scatters the winners through the day.
+fn Draft.rank(self, at: Size) -> Rank {
+  Rank { gain: @tally.gain(at), scatter: ~u32(at).reverse_bits(), at }
+}
+
+fn is_better(a: Rank, b: Rank) -> Bool { a > b }
+
+// Keeps adding the best of these photos that can go in, until none can.
+//
+// A photo's gain only falls as others go in, so its last known rank is an upper bound, and only the
+// one on top has to be ranked again. One that's kept out stays out, so it's tried once.
+pub fn Draft.add_best(edit self, candidates: [Size]) {
+  var queue = Heap.of(candidates.map(at => @rank(at)), is_better)
+  while queue.pop(is_better) is some(known) {
+    current = @rank(known.at)
+    if current == known { _ = @add(known.at) } else { queue.push(current, is_better) }
+  }
+}

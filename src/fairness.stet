@@ -1,0 +1,84 @@
+// How much a photo would add to an album, given who is represented in it so far.
+//
+// A photo is worth 1 to someone who has nothing in the album yet, 1/2 to someone who has one photo
+// in it, then 1/3, and so on. This is sequential proportional approval voting.
+import ./ballot { Ballot }
+import ./catalog { Name, Photo }
+
+// Gains are compared a field at a time, so a later field only breaks ties. None of them rises as
+// the album grows.
+pub data Gain {
+  must_have: Int,        // its worth to the partners who must have it
+  required_guests: Int,  // how many it would be the first to show
+  voters: Int,           // its worth to the voters who chose it
+  people: Int,           // its worth to the people in it
+}
+
+pub Gain is Ordered
+
+// This stands for 1. Every number up to 36 divides it, so those fractions add up exactly.
+const whole = 144_403_552_893_600
+
+// For some numbered people: how many photos each has in the album, and what one more is worth.
+type Shares { counts: List<Int>, worths: List<Int> }
+
+fn Shares.new(size: Size) -> Shares {
+  Shares { counts: List.filled(size, 0), worths: List.filled(size, whole) }
+}
+
+fn Shares.worth_to(self, people: [Size]) -> Int { people.sum(person => @worths[person]) }
+
+fn Shares.adjust(edit self, people: [Size], change: Int) {
+  for person in people {
+    @counts[person] += change
+    @worths[person] = whole / (@counts[person] + 1)
+  }
+}
+
+// Who cares about one photo. Voters are numbered by their ballots. The people in photos are
+// numbered from the required guests on, so a required guest's number is their place in that list.
+type Appeal { insisting: List<Size>, fans: List<Size>, people: List<Size>, required: List<Size> }
+
+// Its methods name a photo by its position in the list that it was made from.
+pub type Tally { appeals: Frozen<List<Appeal>>, voters: Shares, people: Shares }
+
+pub fn Tally.new(photos: [Photo], required_guests: [Name], ballots: [Ballot]) -> Tally {
+  var numbers = Map<Text, Size>(), appeals = List<Appeal>()
+  for number, guest in required_guests { numbers[guest] = number }
+
+  for photo in photos {
+    var insisting = List<Size>(), fans = List<Size>(), people = List<Size>()
+    for voter, ballot in ballots {
+      mark = ballot.marks.get(photo.id)
+      if mark is some(:must_have) { insisting.push(voter) }
+      if mark is some(:must_have | :favorite) { fans.push(voter) }
+    }
+
+    for name in photo.people {
+      next = numbers.size
+      people.push(numbers.get_or_insert(name, next))
+    }
+
+    required = people.filter(person => person < required_guests.size)
+    appeals.push(Appeal { insisting, fans, people, required })
+  }
+
+  Tally { appeals: Frozen.of(appeals), voters: Shares(ballots.size), people: Shares(numbers.size) }
+}
+
+pub fn Tally.gain(self, at: Size) -> Gain {
+  appeal = @appeals[at]
+  Gain {
+    must_have: @voters.worth_to(appeal.insisting),
+    required_guests: appeal.required.count(guest => not @shows(guest)),
+    voters: @voters.worth_to(appeal.fans),
+    people: @people.worth_to(appeal.people),
+  }
+}
+
+pub fn Tally.shows(self, guest: Size) -> Bool { @people.counts[guest] > 0 }
+
+pub fn Tally.add(edit self, at: Size) {
+  @voters.adjust(@appeals[at].fans, 1)
+  @people.adjust(@appeals[at].people, 1)
+}
