@@ -13,6 +13,12 @@ pub fn Ballot.apply(edit self, changes: Map<PhotoId, Mark?>) {
   }
 }
 
+pub fn Ballot.must_haves(self) -> List<PhotoId> {
+  claim every id: PhotoId { result.has(id) == (@marks.get(id) == :must_have) }
+
+  @marks.keys().filter(id => @marks.get(id) == :must_have)
+}
+
 pub fn Ballot.only_vetoes(self) -> Ballot {
   var marks = copy @marks
   marks.retain((_, mark) => mark == :veto)

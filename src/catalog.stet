@@ -37,6 +37,11 @@ pub data Catalog is Json { photos: Photos, required_guests: Names = [] }
 
 // Returns the required guests who are in none of these photos.
 pub fn Catalog.guests_missing_from(self, photos: [Photo]) -> List<Name> {
+  claim every guest: Name {
+    result.has(guest)
+      == (@required_guests.has(guest) and every photo in photos { not photo.people.has(guest) })
+  }
+
   var shown = Set<Name>()
   for photo in photos { shown.extend(photo.people) }
   @required_guests.filter(guest => not shown.has(guest))

@@ -1,0 +1,73 @@
+// Makes the album from the photos and everyone's marks.
+import ./ballot { Ballot }
+import ./catalog { Catalog, Name, Photo, PhotoId }
+import ./draft { Draft }
+
+pub data Slot { photo: Photo, page: Int }
+
+// It holds nothing that says who marked what, or why a photo was left out.
+pub data Album { slots: List<Slot>, missing_guests: List<Name>, missing_must_haves: List<PhotoId> }
+
+spec fn is_vetoed(id: Str, ballots: [Ballot]) -> Bool {
+  any ballot in ballots { ballot.marks.get(id) == :veto }
+}
+
+spec fn is_must_have(id: Str, ballots: [Ballot]) -> Bool {
+  any ballot in ballots { ballot.marks.get(id) == :must_have }
+}
+
+pub fn make(catalog: Catalog, page_count: Size, ballots: [Ballot]) -> Album {
+  claim every slot in result.slots {
+    catalog.photos.has(slot.photo) and not is_vetoed(slot.photo.id, ballots)
+  }
+
+  claim every slot in result.slots { 1 <= slot.page <= page_count }
+
+  claim every j in 0..result.slots.size {
+    every i in 0..j {
+      (earlier, later) = (result.slots[i].photo, result.slots[j].photo)
+      earlier.taken_at <= later.taken_at
+        and earlier.id != later.id
+        and (earlier.duplicate_group is none or earlier.duplicate_group != later.duplicate_group)
+    }
+  }
+
+  claim every guest: Name {
+    result.missing_guests.has(guest)
+      == (catalog.required_guests.has(guest)
+        and every slot in result.slots { not slot.photo.people.has(guest) })
+  }
+
+  claim every id: PhotoId {
+    result.missing_must_haves.has(id)
+      == (is_must_have(id, ballots) and every slot in result.slots { slot.photo.id != id })
+  }
+
+  // From here on, a vetoed photo is no different from one that was never listed.
+  photos = allowed_in_order(catalog.photos, ballots)
+  var draft = Draft(photos, page_count, catalog.required_guests, ballots)
+  draft.add_best(List.filled_by(photos.size, at => at))
+
+  picked = draft.selection.picks.map(at => photos[at])
+  pages = draft.selection.pages()
+  Album {
+    slots: List.filled_by(picked.size, i => Slot { photo: picked[i], page: pages[i] }),
+    missing_guests: catalog.guests_missing_from(picked),
+    missing_must_haves: must_haves_missing_from(picked, ballots),
+  }
+}
+
+fn allowed_in_order(photos: [Photo], ballots: [Ballot]) -> List<Photo> {
+  allowed = photos.filter(photo => not ballots.any(ballot => ballot.marks.get(photo.id) == :veto))
+  allowed.sorted_by(photo => (photo.taken_at, photo.id[..]))
+}
+
+// These are sorted, since their order in the ballots would show whose they were.
+fn must_haves_missing_from(picked: [Photo], ballots: [Ballot]) -> List<PhotoId> {
+  claim every id: PhotoId {
+    result.has(id) == (is_must_have(id, ballots) and every photo in picked { photo.id != id })
+  }
+
+  wanted = Set.of(ballots.flat_map(ballot => ballot.must_haves()))
+  wanted.difference(Set.of(picked.map(photo => photo.id))).keys().sorted()
+}
