@@ -4,8 +4,10 @@ import error
 import server/http { SignedIn }
 import server/private_rows { Reader }
 import server/saved_state { Tx }
+import ./album { Album }
 import ./ballot { Ballot, Mark }
 import ./catalog { Catalog, Name, Photo, PhotoId }
+import ./spreads { AlbumResponse }
 import ./state { Role, State, Wedding }
 
 // One of a wedding's people. The reader is for the rows that belong to that wedding.
@@ -83,4 +85,40 @@ pub fn Viewer.required_guests(self, state: State) -> List<Name>? {
 pub fn Viewer.own_ballot(self, state: State) -> Ballot {
   stored = state.ballots.get((@wedding_id(), @member_id)) else return Ballot {}
   stored.read(private_rows.read_as(@member_id)) else panic("a ballot belongs to its voter")
+}
+
+// ## The album
+
+// Everyone's ballots are read only to make the album, and they never leave this module.
+type Inputs { catalog: Catalog, page_count: Size, ballots: List<Ballot> }
+pub type Proposal { inputs: Inputs, album: Album }
+
+fn Viewer.inputs(self, state: State) -> Inputs {
+  ballots: List<Ballot> = state.ballots.all().under(@wedding_id()).values().map(stored => {
+    stored.read(private_rows.read_as(stored.owner)) else panic("an owner can read their own row")
+  })
+
+  Inputs { catalog: @catalog(state), page_count: @wedding(state).page_count, ballots }
+}
+
+fn Inputs.album(self) -> Album { album.make(@catalog, @page_count, @ballots) }
+
+pub fn Viewer.propose_album(self, state: State) -> Proposal {
+  inputs = @inputs(state)
+  Proposal { album: inputs.album(), inputs }
+}
+
+// Picks again if anything has changed since the proposal, such as by a last-moment veto.
+pub fn Viewer.current_album(self, state: State, proposal: Proposal) -> Album {
+  inputs = @inputs(state)
+  if inputs == proposal.inputs { proposal.album } else { inputs.album() }
+}
+
+pub fn Viewer.album(self, state: State) -> AlbumResponse {
+  stored = state.albums.get(@wedding_id()) else fail error.conflict(
+    "The album is made when the photographer closes the wedding.",
+    code: "not_closed",
+  )
+  made = stored.read(@reader) else panic("an album belongs to its wedding")
+  if may(@role, :manage) { spreads.for_photographer(made) } else { spreads.for_family(made) }
 }

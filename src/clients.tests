@@ -82,3 +82,17 @@ pub fn voter_path(photographer: TestClient, wedding: Str, name: Str) -> Text {
 pub fn mark(voter: TestClient, wedding: Str, marks: Str) -> Reply {
   voter.patch("{wedding}/marks", `{"marks":{` + marks + "}}")
 }
+
+pub fn close(client: TestClient, wedding: Str) -> Reply { client.post("{wedding}/close", "") }
+
+// The ids of the photos on each page of an album, as in "dress+suit kiss".
+pub fn pages_in(reply: Reply) -> Text {
+  var pages = List<Text>()
+  for at in 0..reply.int_at("pages_used") {
+    slots = "spreads.{at / 2}.{if at % 2 == 0 { "left" } else { "right" }}.slots"
+    ids = List.filled_by(reply.int_at("{slots}.size"), i => reply.text_at("{slots}.{i}.photo.id"))
+    pages.push(ids.join("+"))
+  }
+
+  pages.join(" ")
+}

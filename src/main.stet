@@ -12,6 +12,7 @@ import server/private_rows
 import server/saved_state
 import ./access
 import ./accounts
+import ./closing
 import ./marks
 import ./people
 import ./photos
@@ -23,6 +24,7 @@ claim never uses private_rows.read_as except [
   access.viewer_for,
   access.writer_for,
   access.Viewer.own_ballot,
+  access.Viewer.inputs,
   state.State.remove_voter,
   state.State.rules,
 ]
@@ -33,6 +35,7 @@ fn add_routes(edit router: http.Router<Text>) {
   photos.add_routes(edit router)
   people.add_routes(edit router)
   marks.add_routes(edit router)
+  closing.add_routes(edit router)
   router.health("/healthz", () => true)
 }
 

@@ -5,8 +5,8 @@ import server/request_search
 import server/scenarios { anonymous, day, kill, start, wait }
 import server/two_worlds
 import ./clients {
-  accept, add_voter, create_wedding, details, Family, gather_family, invite, log_in, mark, sign_up,
-  six_photos, voter_path,
+  accept, add_voter, close, pages_in, create_wedding, details, Family, gather_family, invite,
+  log_in, mark, sign_up, six_photos, voter_path,
 }
 
 fn with_server(scenario: fn()) { scenarios.run(main, scenario) }
@@ -217,13 +217,111 @@ test "marks that are sent at the same time are all kept" with scenarios {
 // fails if they're sent anything different.
 test "until closing, nobody else can tell that Ann has marked anything" with scenarios {
   set_time_limit(2m)
-  two_worlds.run(with_server, worlds => {
+  two_worlds.run(with_server, except: ["POST /weddings/:wedding_id/close"], worlds => {
     Family { wedding, pat, ann, bo, cy } = gather_family()
     _ = worlds.secretly(
       owner: ann,
       outsiders: [pat, bo, cy, anonymous()],
       () => mark(ann, wedding, `"kiss":"veto","cake":"must_have","suit":"favorite"`),
     )
+  })
+}
+
+// ## Closing
+
+test "closing makes the album, and only the photographer is told what was left out" with scenarios {
+  with_server(() => {
+    Family { wedding, pat, ann, bo, cy } = gather_family(page_count: 3)
+    expect mark(ann, wedding, `"kiss":"veto","dress":"must_have"`).status() == 204
+    expect mark(bo, wedding, `"kiss":"must_have","kiss-2":"favorite"`).status() == 204
+    expect mark(cy, wedding, `"kiss":"favorite","kiss-2":"favorite","cake":"favorite"`).status()
+      == 204
+    expect cy.get("{wedding}/album").status() == 409 and close(ann, wedding).status() == 403
+
+    closed = close(pat, wedding)
+    expect pages_in(closed) == "dress+suit kiss-2 toast"
+    expect closed.json_at("left_out") == `{"required_guests":["Uncle Al"],"must_haves":["kiss"]}`
+    expect pat.get("{wedding}/album").body == closed.body
+    for voter in [ann, bo, cy] {
+      seen = voter.get("{wedding}/album")
+      expect pages_in(seen) == pages_in(closed) and not seen.contains("left_out")
+    }
+  })
+}
+
+test "closing is final" with scenarios {
+  with_server(() => {
+    Family { wedding, pat, ann, cy, .. } = gather_family()
+    expect mark(cy, wedding, `"kiss-2":"favorite"`).status() == 204
+    album = close(pat, wedding).body
+    expect ann.get(wedding).json_at("is_closed") == "true"
+    expect mark(ann, wedding, `"cake":"veto"`).status() == 409
+    expect pat.put("{wedding}/photos", six_photos).status() == 409
+    expect pat.put(wedding, details("Longer", 8)).status() == 409
+    expect pat.delete(voter_path(pat, wedding, "cy")).status() == 204
+    expect close(pat, wedding).body == album
+  })
+}
+
+test "a veto outlasts its photo being unlisted, and its partner's account" with scenarios {
+  with_server(() => {
+    Family { wedding, pat, ann, .. } = gather_family(page_count: 9)
+    expect mark(ann, wedding, `"cake":"veto"`).status() == 204
+    expect pat.put("{wedding}/photos", `{"photos":[]}`).status() == 200
+    expect pat.put("{wedding}/photos", six_photos).status() == 200
+    expect ann.delete("/me").status() == 204
+    wait(day)
+    expect pat.get("{wedding}/people").int_at("voters.size") == 2
+    expect pages_in(close(pat, wedding)) == "dress+suit kiss toast"
+  })
+}
+
+test "a veto that's saved while the album is being picked is honored" with scenarios {
+  with_server(() => {
+    Family { wedding, pat, ann, .. } = gather_family(page_count: 9)
+    replies = simulate(only: [], () => tasks.map_index(2, i => {
+      if i == 0 { mark(ann, wedding, `"cake":"veto"`) } else { close(pat, wedding) }
+    }))
+
+    outcome = (replies[0].status(), pages_in(replies[1]))
+    expect outcome is (204, "dress+suit kiss toast") | (409, "dress+suit kiss toast cake")
+  })
+}
+
+// This runs many times, with the server's tasks in other orders, and with crashes and disk faults.
+test "whatever fails, a veto that races with closing is either refused or honored" with scenarios {
+  set_time_limit(2m)
+  with_server(() => {
+    Family { wedding, pat, ann, .. } = gather_family(page_count: 9)
+    replies = simulate(() => tasks.map_index(3, i => {
+      if i == 1 { mark(ann, wedding, `"cake":"veto"`) } else { close(pat, wedding) }
+    }))
+
+    album = close(pat, wedding)
+    is_vetoed = ann.get("{wedding}/marks").contains("cake")
+    if replies[1].end is :status(204) { expect is_vetoed }
+    expect pages_in(album)
+      == if is_vetoed { "dress+suit kiss toast" } else { "dress+suit kiss toast cake" }
+    for reply in [replies[0], replies[2]] {
+      if reply.end is :status(200) { expect reply.body == album.body }
+    }
+  })
+}
+
+// Ann vetoes a photo in one world, and Bo does in the other.
+test "nobody can tell which partner vetoed a photo" with scenarios {
+  set_time_limit(2m)
+  two_worlds.run(with_server, worlds => {
+    Family { wedding, pat, ann, bo, cy } = gather_family()
+    expect mark(cy, wedding, `"cake":"favorite"`).status() == 204
+    _ = worlds.secretly_either(
+      owner: ann,
+      outsiders: [pat, cy, anonymous()],
+      () => mark(ann, wedding, `"cake":"veto"`),
+      () => mark(bo, wedding, `"cake":"veto"`),
+    )
+    expect pat.put(wedding, details("Ann and Bo", 5)).status() == 200
+    expect close(pat, wedding).status() == 200
   })
 }
 
@@ -244,6 +342,10 @@ fn set_up_customer(name: Str) -> Customer {
     photographer.new_request("DELETE", voter_path(photographer, wedding, "{name}-cousin"), "")
   _ = invite(photographer, wedding, "{name}-aunt", "relative")
   _ = invite(photographer, wedding, "{name}-other-partner", "partner")
+  finished = create_wedding(photographer)
+  expect photographer.put("{finished}/photos", six_photos.replace("Gran", "{name}'s gran")).status()
+    == 200
+  expect close(photographer, finished).status() == 200
   Customer {
     people: [photographer, partner, relative],
     leavers: [(spare, spare.new_request("POST", "/logout", "")), (cousin, removal)],

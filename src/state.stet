@@ -1,7 +1,9 @@
 // The stored data, and the rules that every change to it has to follow.
+import error
 import server/private_rows { Private }
 import server/saved_state { Tx }
 import server/store
+import ./album { Album }
 import ./ballot { Ballot }
 import ./catalog { Catalog, Name }
 
@@ -48,6 +50,7 @@ pub type State {
     store.Table(),
   pub catalogs: store.Table<Text, Private<Catalog>> = store.Table(),
   pub ballots: store.Table<(Text, Text), Private<Ballot>> = store.Table(),
+  pub albums: store.Table<Text, Private<Album>> = store.Table(),
 }
 
 pub State is store.Tables
@@ -59,6 +62,14 @@ pub fn State.role(self, wedding_id: Str, member_id: Str) -> Role? {
   wedding = try @weddings.get(wedding_id)
   if wedding.photographer == member_id { return :photographer }
   @voters.get((wedding_id, member_id))?.role
+}
+
+pub fn State.is_closed(self, wedding_id: Str) -> Bool { @albums.has(wedding_id) }
+
+pub fn State.check_open(self, wedding_id: Str) {
+  if @is_closed(wedding_id) {
+    fail error.conflict("This wedding is closed.", code: "closed")
+  }
 }
 
 pub fn State.weddings_photographed_by(self, member_id: Str) -> List<Text> {
@@ -94,11 +105,12 @@ fn unseal<T: Copy + Owned>(stored: Private<T>) -> T {
 
 pub fn State.remove_wedding(edit self, wedding_id: Str) {
   // A new table won't compile until it's listed here.
-  State { weddings: _, voters: _, invitations: _, catalogs: _, ballots: _ } = self
+  State { weddings: _, voters: _, invitations: _, catalogs: _, ballots: _, albums: _ } = self
   @weddings.remove(wedding_id)
   _ = @voters.remove_range(:under(wedding_id))
   _ = @invitations.remove_range(:under(wedding_id))
   @catalogs.remove(wedding_id)
+  @albums.remove(wedding_id)
   _ = @ballots.remove_range(:under(wedding_id))
 }
 
@@ -115,7 +127,7 @@ pub State is saved_state.Stored {
   // This runs after every change, whichever route made it. If a rule is broken, nothing is saved.
   fn rules(before: State, after: State, edit tx: Tx) {
     // A new table won't compile until it's listed here.
-    State { weddings, voters, invitations, catalogs, ballots } = after
+    State { weddings, voters, invitations, catalogs, ballots, albums } = after
 
     only_own_weddings = weddings.all_old_rows(before.weddings, it => it.photographer == tx.user_id)
       and weddings.all_new_values(before.weddings, it => it.photographer, id => id == tx.user_id)
@@ -185,6 +197,42 @@ pub State is saved_state.Stored {
       },
     )
     tx.guard_rule("only the couple have vetoes and must-haves", only_couple_overrules)
+
+    only_photographer_closes = albums.all_changes(before.albums, (wedding_id, _, _) => {
+      before.role(wedding_id, tx.user_id) == :photographer
+    })
+
+    tx.guard_rule("only its photographer closes a wedding", only_photographer_closes)
+
+    // If she could close twice, she could compare the albums to find out what someone had marked.
+    closing_is_final = albums.all_changes(
+      before.albums,
+      (id, was, _) => was is none or not weddings.has(id),
+    )
+      and weddings.all_changes(
+        before.weddings,
+        (id, _, new) => new is none or not before.is_closed(id),
+      )
+      and catalogs.all_changes(
+        before.catalogs,
+        (id, _, _) => not before.is_closed(id) or not weddings.has(id),
+      )
+      and ballots.all_changes(
+        before.ballots,
+        (key, _, _) => not before.is_closed(key.0) or not voters.has(key),
+      )
+    tx.guard_rule("a closed wedding's album, details, photos and marks are final", closing_is_final)
+
+    // album.make is proved to leave vetoed photos out. This checks that it was given every ballot.
+    vetoes_hold = albums.all_changes(before.albums, (wedding_id, _, new) => {
+      ids = unseal(new else return true).slots.map(slot => slot.photo.id)
+      ballots.all().under(wedding_id).all(row => {
+        ballot = unseal(row.value())
+        ids.all(id => ballot.marks.get(id) != :veto)
+      })
+    })
+
+    tx.guard_rule("no album is saved with a vetoed photo", vetoes_hold)
 
     // A request may break the rules below, so each has a message, which is sent with a 409.
     tx.guard_rule(

@@ -1,8 +1,10 @@
 // These tests break each rule in `State.rules` on purpose. The routes never do, so nothing else
 // would notice if a rule were weakened or removed.
 
+import ./album
 import ./ballot { Mark }
 import ./catalog { PhotoId }
+import ./samples { photo }
 
 fn wedding_by(photographer: Str) -> Wedding {
   Wedding { photographer, title: "Ann and Bo", page_count: 2 }
@@ -132,6 +134,41 @@ test "a partner who deletes their account leaves only their vetoes" {
   expect state.role("w", "ann") is none
   expect state.ballots.get(("w", "ann"))
     == Private("ann", Ballot { marks: Map.of_pairs([("kiss", :veto)]) })
+}
+
+fn save_album(edit state: State, photo_id: Str) {
+  made = album.make(Catalog { photos: [photo(photo_id, 0)] }, 2, [])
+  state.albums.put("w", Private("w", made))
+}
+
+test "only its photographer closes a wedding" {
+  expect open_wedding().refusal("pat", it => save_album(edit it, "kiss")) is none
+  expect open_wedding().refusal("ann", it => save_album(edit it, "kiss"))
+    == "only its photographer closes a wedding"
+}
+
+test "a closed wedding's album, details, photos and marks are final" {
+  var state = open_wedding()
+  save_album(edit state, "kiss")
+  rule = "a closed wedding's album, details, photos and marks are final"
+  expect state.refusal("pat", it => it.remove_wedding("w")) is none
+  expect state.refusal("pat", it => save_album(edit it, "cake")) == rule
+  expect state.refusal("pat", it => it.albums.remove("w")) == rule
+  expect state.refusal("pat", it => it.weddings.put("w", Wedding {
+    ..wedding_by("pat"),
+    page_count: 1,
+  })) == rule
+
+  expect state.refusal("pat", it => list_no_photos(edit it)) == rule
+  expect state.refusal("ann", it => mark(edit it, "ann", [("kiss", :veto)])) == rule
+}
+
+test "no album is saved with a vetoed photo" {
+  var state = open_wedding()
+  mark(edit state, "bo", [("kiss", :veto)])
+  expect state.refusal("pat", it => save_album(edit it, "cake")) is none
+  expect state.refusal("pat", it => save_album(edit it, "kiss"))
+    == "no album is saved with a vetoed photo"
 }
 
 test "a wedding has at most two partners and 100 voters" {

@@ -14,12 +14,21 @@ pub fn add_routes(edit router: http.Router<Text>) {
 }
 
 data Details is Json { title: Title, page_count: PageCount }
-pub data WeddingResponse is Json { id: Text, title: Text, page_count: Int, role: Role }
+
+pub data WeddingResponse is Json {
+  id: Text,
+  title: Text,
+  page_count: Int,
+  role: Role,
+  is_closed: Bool,
+}
+
 data WeddingsResponse is Json { weddings: List<WeddingResponse> }
 
 pub fn describe(state: State, viewer: Viewer) -> WeddingResponse {
   Wedding { title, page_count, .. } = viewer.wedding(state)
-  WeddingResponse { id: viewer.wedding_id(), title, page_count, role: viewer.role }
+  id = viewer.wedding_id()
+  WeddingResponse { id, title, page_count, role: viewer.role, is_closed: state.is_closed(id) }
 }
 
 // Whoever creates a wedding is its photographer.
@@ -55,6 +64,7 @@ fn change_details(
 ) -> Response {
   database.write(request, caller, (state, tx) => {
     viewer = access.writer_for(state, tx, wedding_id, :manage)
+    state.check_open(wedding_id)
     wedding = viewer.wedding(state)
     state.weddings.put(wedding_id, Wedding {
       ..wedding,

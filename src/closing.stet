@@ -1,0 +1,40 @@
+// The routes that close a wedding and show its album.
+import server/http { Request, Response, SignedIn }
+import server/private_rows { Private }
+import server/verbs { Verbs }
+import ./access
+import ./spreads { AlbumResponse }
+import ./state { database }
+
+pub fn add_routes(edit router: http.Router<Text>) {
+  router.read("GET /weddings/:wedding_id/album", show)
+  router.with(
+    http.Options { cpu: 10s },
+    group => group.write("POST /weddings/:wedding_id/close", close),
+  )
+}
+
+fn show(caller: SignedIn<Text>, request: Request, wedding_id: Str) -> AlbumResponse {
+  database.read(
+    request,
+    state => access.viewer_for(state, caller, wedding_id, :see_wedding).album(state),
+  )
+}
+
+// Picking can take seconds, so it's done before the change, which every other writer waits for.
+// Closing again just shows the album.
+fn close(caller: SignedIn<Text>, request: Request, wedding_id: Str) -> Response {
+  proposal = database.read(request, state => {
+    viewer = access.viewer_for(state, caller, wedding_id, :manage)
+    if state.is_closed(wedding_id) { none } else { some(viewer.propose_album(state)) }
+  })
+
+  database.write(request, caller, (state, tx) => {
+    viewer = access.writer_for(state, tx, wedding_id, :manage)
+    if proposal is some(earlier) and not state.is_closed(wedding_id) {
+      state.albums.insert(wedding_id, Private(wedding_id, viewer.current_album(state, earlier)))
+    }
+
+    http.json_of(200, viewer.album(state))
+  })
+}
