@@ -1,6 +1,7 @@
 // Makes the album from the photos and everyone's marks.
 import ./ballot { Ballot }
 import ./catalog { Catalog, Name, Photo, PhotoId }
+import ./coverage
 import ./draft { Draft }
 
 pub data Slot { photo: Photo, page: Int }
@@ -45,9 +46,7 @@ pub fn make(catalog: Catalog, page_count: Size, ballots: [Ballot]) -> Album {
 
   // From here on, a vetoed photo is no different from one that was never listed.
   photos = allowed_in_order(catalog.photos, ballots)
-  var draft = Draft(photos, page_count, catalog.required_guests, ballots)
-  draft.add_best(List.filled_by(photos.size, at => at))
-
+  draft = complete(Draft(photos, page_count, catalog.required_guests, ballots))
   picked = draft.selection.picks.map(at => photos[at])
   pages = draft.selection.pages()
   Album {
@@ -60,6 +59,19 @@ pub fn make(catalog: Catalog, page_count: Size, ballots: [Ballot]) -> Album {
 fn allowed_in_order(photos: [Photo], ballots: [Ballot]) -> List<Photo> {
   allowed = photos.filter(photo => not ballots.any(ballot => ballot.marks.get(photo.id) == :veto))
   allowed.sorted_by(photo => (photo.taken_at, photo.id[..]))
+}
+
+// Must-haves go in first, then photos of the required guests, and then the best of the rest.
+fn complete(take draft: Draft) -> Draft {
+  draft.add_best(draft.all_photos().filter(at => draft.tally.gain(at).must_have > 0))
+
+  var greedy = copy draft
+  greedy.add_best(draft.all_photos())
+  better =
+    coverage.find_better(draft, to_beat: greedy.tally.missing_guests().size) else return greedy
+  draft.add_best(better)
+  draft.add_best(draft.all_photos())
+  draft
 }
 
 // These are sorted, since their order in the ballots would show whose they were.

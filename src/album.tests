@@ -1,3 +1,4 @@
+import random
 import ./samples { ballot, photo, Sketch }
 
 fn Album.ids(self) -> List<Text> { @slots.map(slot => slot.photo.id) }
@@ -53,4 +54,97 @@ test "the album is the same whichever partner a veto came from" (sketch: Sketch)
 
   expect make(sketch.catalog(), sketch.page_count, swapped)
     == make(sketch.catalog(), sketch.page_count, sketch.ballots())
+}
+
+test "a group photo gives way to its near duplicate, if only that has a required guest" {
+  photos = [
+    photo("aunts", 0, people: ["Di", "Flo"], group: "g"),
+    photo("gran", 1, people: ["Gran"], group: "g"),
+    photo("di", 2, people: ["Di"]),
+    photo("flo", 3, people: ["Flo"]),
+  ]
+
+  catalog = Catalog { photos, required_guests: ["Di", "Flo", "Gran", "Uncle Al"] }
+  album = make(catalog, 3, [ballot(["aunts"])])
+  expect album.ids() == ["gran", "di", "flo"] and album.missing_guests == ["Uncle Al"]
+}
+
+test "two halves of the family get the two pages, and not the largest photo" {
+  photos = [
+    photo("middle", 0, people: ["b", "c", "d", "e"]),
+    photo("hers", 1, people: ["a", "b", "c"]),
+    photo("his", 2, people: ["d", "e", "f"]),
+  ]
+
+  catalog = Catalog { photos, required_guests: ["a", "b", "c", "d", "e", "f"] }
+  expect make(catalog, 2, []).ids() == ["hers", "his"]
+}
+
+// Whether these photos make an album, worked out from NOTES.md's words alone.
+fn is_allowed(photos: [Photo], page_count: Int, ballots: [Ballot]) -> Bool {
+  runs = photos
+    .sorted_by(it => (it.taken_at, it.id[..]))
+    .chunks_by(it => it.orientation)
+    .map(run => {
+      if run[0].orientation == :portrait { run.size.ceil_div(2) } else { run.size }
+    })
+
+  groups = photos.filter_map(it => it.duplicate_group)
+  runs.sum() <= page_count
+    and Set.of(groups).size == groups.size
+    and not photos.any(it => ballots.any(voter => voter.marks.get(it.id) == :veto))
+}
+
+fn check_coverage(catalog: Catalog, page_count: Size, ballots: [Ballot]) {
+  album = make(catalog, page_count, ballots)
+  must_haves = album.ids().filter(id => ballots.any(voter => voter.marks.get(id) == :must_have))
+  for subset in 0..(1 << catalog.photos.size) {
+    var rival = List<Photo>()
+    for i, it in catalog.photos {
+      if ((subset >> i) & 1) == 1 { rival.push(it) }
+    }
+
+    if must_haves.all(id => rival.any(it => it.id == id))
+        and is_allowed(rival, page_count, ballots) {
+      expect album.missing_guests.size
+        <= catalog.required_guests.count(guest => not rival.any(it => it.people.has(guest)))
+    }
+  }
+}
+
+test "no album with the same must-haves shows more of the required guests" (sketch: Sketch) {
+  set_time_limit(120s)
+  check_coverage(sketch.catalog(), sketch.page_count, sketch.ballots())
+}
+
+// Generated weddings seldom have the tight fit that makes the search matter, and these often do.
+test "nor does any, when ten guests compete for three pages" (seed: u64) {
+  set_time_limit(120s)
+  var rng = random.new(seed)
+  guests: List<Name> = List.filled_by(10, i => "guest {i}")
+  photos = List.filled_by(8, i => Photo {
+    ..photo(
+      "p{i}",
+      i,
+      if rng.below(3) == 0 { :portrait } else { :landscape },
+      group: "g{rng.below(6)}",
+    ),
+    people: guests.filter(_ => rng.below(10) < 3),
+  })
+
+  check_coverage(Catalog { photos, required_guests: guests }, 3, [])
+}
+
+test "a photo is left out only if it's vetoed or can't go in, and a must-have only for other must-haves" (
+  sketch: Sketch,
+) {
+  (catalog, ballots) = (sketch.catalog(), sketch.ballots())
+  album = make(catalog, sketch.page_count, ballots)
+  picked = album.slots.map(slot => slot.photo)
+  must_haves = picked.filter(it => ballots.any(voter => voter.marks.get(it.id) == :must_have))
+  expect is_allowed(picked, sketch.page_count, ballots)
+  for left_out in catalog.photos.filter(it => not picked.has(it)) {
+    others = if album.missing_must_haves.has(left_out.id) { must_haves } else { picked }
+    expect not is_allowed(others + [left_out], sketch.page_count, ballots)
+  }
 }

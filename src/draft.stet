@@ -16,6 +16,8 @@ pub fn Draft.new(
   Draft { selection: Selection(photos, page_count), tally: Tally(photos, required_guests, ballots) }
 }
 
+pub fn Draft.all_photos(self) -> List<Size> { List.filled_by(@selection.photos.size, at => at) }
+
 // Returns false if the selection's rules keep this photo out.
 pub fn Draft.add(edit self, at: Size) -> Bool {
   if not @selection.add(at) { return false }
@@ -34,6 +36,10 @@ fn Draft.rank(self, at: Size) -> Rank {
 }
 
 fn is_better(a: Rank, b: Rank) -> Bool { a > b }
+
+pub fn Draft.best_first(self, candidates: [Size]) -> List<Size> {
+  candidates.map(at => @rank(at)).sorted().reversed().map(rank => rank.at)
+}
 
 // Keeps adding the best of these photos that can go in, until none can.
 //

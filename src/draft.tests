@@ -7,7 +7,7 @@ fn best_of(
   required: [Name] = [],
 ) -> List<Text> {
   var draft = Draft(photos, page_count, required, ballots)
-  draft.add_best(List.filled_by(photos.size, at => at))
+  draft.add_best(draft.all_photos())
   draft.selection.picks.map(at => photos[at].id)
 }
 

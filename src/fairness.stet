@@ -40,7 +40,12 @@ fn Shares.adjust(edit self, people: [Size], change: Int) {
 type Appeal { insisting: List<Size>, fans: List<Size>, people: List<Size>, required: List<Size> }
 
 // Its methods name a photo by its position in the list that it was made from.
-pub type Tally { appeals: Frozen<List<Appeal>>, voters: Shares, people: Shares }
+pub type Tally {
+  pub readonly required_count: Size,
+  appeals: Frozen<List<Appeal>>,
+  voters: Shares,
+  people: Shares,
+}
 
 pub fn Tally.new(photos: [Photo], required_guests: [Name], ballots: [Ballot]) -> Tally {
   var numbers = Map<Text, Size>(), appeals = List<Appeal>()
@@ -63,7 +68,12 @@ pub fn Tally.new(photos: [Photo], required_guests: [Name], ballots: [Ballot]) ->
     appeals.push(Appeal { insisting, fans, people, required })
   }
 
-  Tally { appeals: Frozen.of(appeals), voters: Shares(ballots.size), people: Shares(numbers.size) }
+  Tally {
+    required_count: required_guests.size,
+    appeals: Frozen.of(appeals),
+    voters: Shares(ballots.size),
+    people: Shares(numbers.size),
+  }
 }
 
 pub fn Tally.gain(self, at: Size) -> Gain {
@@ -76,7 +86,13 @@ pub fn Tally.gain(self, at: Size) -> Gain {
   }
 }
 
-pub fn Tally.shows(self, guest: Size) -> Bool { @people.counts[guest] > 0 }
+fn Tally.shows(self, guest: Size) -> Bool { @people.counts[guest] > 0 }
+
+pub fn Tally.missing_guests(self) -> List<Size> {
+  List.filled_by(@required_count, guest => Size(guest)).filter(guest => not @shows(guest))
+}
+
+pub fn Tally.required_guests_in(self, at: Size) -> [Size] { @appeals[at].required }
 
 pub fn Tally.add(edit self, at: Size) {
   @voters.adjust(@appeals[at].fans, 1)

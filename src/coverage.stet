@@ -1,0 +1,74 @@
+// A search for photos that show more of the required guests.
+//
+// Picking one photo at a time can strand a guest, by using up the group or the page that their only
+// photo needed. This backtracks to avoid that.
+import ./draft { Draft }
+import ./selection { Selection }
+
+// Set cover is NP-hard, so the search settles for the best that it has found after this many steps.
+const max_steps = 50_000
+
+// A required guest who isn't in the album yet, and the photos that could show them, best first.
+type Need { guest: Size, photos: List<Size> }
+
+type Search {
+  draft: read Draft,
+  needs: List<Need>,
+  fewest_missed: Int,  // the number of unmet needs that a solution has to get below
+  best: List<Size>? = none,
+  steps_left: Int = max_steps,
+}
+
+// Returns photos that can all be added to the draft, and then leave out fewer than `to_beat` of the
+// required guests, or none if it finds no such thing.
+pub fn find_better(draft: Draft, to_beat: Int) -> List<Size>? {
+  missing = draft.tally.missing_guests()
+  var needs = needs_of(draft, missing)
+  needs.retain(need => not need.photos.is_empty())
+  needs.sort_by(need => need.photos.size)  // Those with fewest photos are easiest to strand.
+
+  hopeless = missing.size - needs.size
+  var search = Search { draft, needs, fewest_missed: to_beat - hopeless }
+  search.explore(
+    draft.selection,
+    List.filled(draft.tally.required_count, false),
+    from: 0,
+    missed: 0,
+  )
+  search.best
+}
+
+fn needs_of(draft: Draft, guests: [Size]) -> List<Need> {
+  var photos_of = List.filled(draft.tally.required_count, List<Size>())
+  for at in draft.best_first(draft.all_photos()) {
+    var trial = copy draft.selection
+    if not trial.add(at) { continue }
+    for guest in draft.tally.required_guests_in(at) { photos_of[guest].push(at) }
+  }
+
+  guests.map(guest => Need { guest, photos: photos_of[guest] })
+}
+
+// Tries every way to meet the needs from `from` on, having given up on `missed` of the earlier
+// ones.
+fn Search.explore(edit self, selection: Selection, shown: [Bool], from: Size, missed: Int) {
+  if missed >= @fewest_missed { return }
+  next = from + (@needs[from..].find_where(need => not shown[need.guest]) else {
+    @fewest_missed = missed
+    @best = copy selection.picks
+    return
+  })
+
+  for i in 0..@needs[next].photos.size {
+    if @steps_left == 0 or missed >= @fewest_missed { return }
+    @steps_left -= 1
+    at = @needs[next].photos[i]
+    var larger = copy selection
+    if not larger.add(at) { continue }
+    var now_shown = copy shown
+    for guest in @draft.tally.required_guests_in(at) { now_shown[guest] = true }
+    @explore(larger, now_shown, next + 1, missed)
+  }
+
+  @explore(selection, shown, next + 1, missed + 1)
+}
