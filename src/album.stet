@@ -4,7 +4,7 @@ import ./catalog { Catalog, Name, Photo, PhotoId }
 import ./coverage
 import ./draft { Draft }
 
-pub data Slot { photo: Photo, page: Int }
+pub data Slot { photo: Photo, page: Int, alternates: List<PhotoId> }
 
 // It holds nothing that says who marked what, or why a photo was left out.
 pub data Album { slots: List<Slot>, missing_guests: List<Name>, missing_must_haves: List<PhotoId> }
@@ -20,6 +20,10 @@ spec fn is_must_have(id: Str, ballots: [Ballot]) -> Bool {
 pub fn make(catalog: Catalog, page_count: Size, ballots: [Ballot]) -> Album {
   claim every slot in result.slots {
     catalog.photos.has(slot.photo) and not is_vetoed(slot.photo.id, ballots)
+  }
+
+  claim every slot in result.slots {
+    every id in slot.alternates { not is_vetoed(id, ballots) }
   }
 
   claim every slot in result.slots { 1 <= slot.page <= page_count }
@@ -49,8 +53,13 @@ pub fn make(catalog: Catalog, page_count: Size, ballots: [Ballot]) -> Album {
   draft = complete(Draft(photos, page_count, catalog.required_guests, ballots))
   picked = draft.selection.picks.map(at => photos[at])
   pages = draft.selection.pages()
+  alternates = draft.alternates()
   Album {
-    slots: List.filled_by(picked.size, i => Slot { photo: picked[i], page: pages[i] }),
+    slots: List.filled_by(picked.size, i => Slot {
+      photo: picked[i],
+      page: pages[i],
+      alternates: alternates[i].map(at => photos[at].id),
+    }),
     missing_guests: catalog.guests_missing_from(picked),
     missing_must_haves: must_haves_missing_from(picked, ballots),
   }

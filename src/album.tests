@@ -148,3 +148,43 @@ test "a photo is left out only if it's vetoed or can't go in, and a must-have on
     expect not is_allowed(others + [left_out], sketch.page_count, ballots)
   }
 }
+
+test "a slot's alternates are the best three, by what they'd add without its photo" {
+  photos = [
+    photo("plain", 0),
+    photo("also-plain", 1),
+    photo("liked", 2),
+    photo("gran", 3, people: ["Gran"], group: "g"),
+    photo("gran-2", 4, people: ["Gran"], group: "g"),
+    photo("loved", 5),
+    photo("tall", 6, :portrait),
+    photo("vetoed", 7, people: ["Gran"]),
+  ]
+
+  ballots = [
+    ballot(["gran", "loved", "tall"], vetoes: ["vetoed"]),
+    ballot(["liked", "loved", "tall"]),
+  ]
+  album = make(Catalog { photos, required_guests: ["Gran"] }, 1, ballots)
+  expect album.ids() == ["gran"] and album.slots[0].alternates == ["gran-2", "loved", "liked"]
+}
+
+test "the alternates are photos that could be swapped in with nothing else moving" (
+  sketch: Sketch,
+) {
+  (catalog, ballots) = (sketch.catalog(), sketch.ballots())
+  album = make(catalog, sketch.page_count, ballots)
+  for i, slot in album.slots {
+    possible = catalog.photos.filter(other => {
+      var swapped = album.slots.map(it => it.photo)
+      swapped[i] = other
+      not album.ids().has(other.id)
+        and other.orientation == slot.photo.orientation
+        and swapped == swapped.sorted_by(it => (it.taken_at, it.id[..]))
+        and is_allowed(swapped, sketch.page_count, ballots)
+    })
+
+    expect Set.of(slot.alternates).size == min(possible.size, 3)
+    expect slot.alternates.all(id => possible.any(it => it.id == id))
+  }
+}

@@ -52,6 +52,8 @@ fn needs_of(draft: Draft, guests: [Size]) -> List<Need> {
 // Tries every way to meet the needs from `from` on, having given up on `missed` of the earlier
 // ones.
 fn Search.explore(edit self, selection: Selection, shown: [Bool], from: Size, missed: Int) {
+  decreases @needs.size - from
+
   if missed >= @fewest_missed { return }
   next = from + (@needs[from..].find_where(need => not shown[need.guest]) else {
     @fewest_missed = missed

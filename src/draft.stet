@@ -52,3 +52,17 @@ pub fn Draft.add_best(edit self, candidates: [Size]) {
     if current == known { _ = @add(known.at) } else { queue.push(current, is_better) }
   }
 }
+
+const max_alternates = 3
+
+// Returns each pick's best stand-ins, ranked by what they'd add to the album without that pick.
+pub fn Draft.alternates(self) -> List<List<Size>> {
+  var others = copy self, found = List<List<Size>>()
+  for slot, pick in @selection.picks {
+    others.tally.remove(pick)
+    found.push(others.best_first(@selection.stand_ins(slot)).first_items(max_alternates))
+    others.tally.add(pick)
+  }
+
+  found
+}

@@ -94,7 +94,10 @@ pub fn Tally.missing_guests(self) -> List<Size> {
 
 pub fn Tally.required_guests_in(self, at: Size) -> [Size] { @appeals[at].required }
 
-pub fn Tally.add(edit self, at: Size) {
-  @voters.adjust(@appeals[at].fans, 1)
-  @people.adjust(@appeals[at].people, 1)
+pub fn Tally.add(edit self, at: Size) { @adjust(at, 1) }
+pub fn Tally.remove(edit self, at: Size) { @adjust(at, -1) }
+
+fn Tally.adjust(edit self, at: Size, change: Int) {
+  @voters.adjust(@appeals[at].fans, change)
+  @people.adjust(@appeals[at].people, change)
 }

@@ -241,10 +241,13 @@ test "closing makes the album, and only the photographer is told what was left o
     closed = close(pat, wedding)
     expect pages_in(closed) == "dress+suit kiss-2 toast"
     expect closed.json_at("left_out") == `{"required_guests":["Uncle Al"],"must_haves":["kiss"]}`
+    expect closed.json_at("spreads.0.right.slots.0.alternates") == "[]"
+    expect closed.json_at("spreads.1.left.slots.0.alternates") == `["cake"]`
     expect pat.get("{wedding}/album").body == closed.body
     for voter in [ann, bo, cy] {
       seen = voter.get("{wedding}/album")
       expect pages_in(seen) == pages_in(closed) and not seen.contains("left_out")
+      expect not seen.contains("alternates")
     }
   })
 }

@@ -52,3 +52,21 @@ pub fn Selection.add(edit self, at: Size) -> Bool {
   @picks = picks
   true
 }
+
+// Returns the photos that could stand in for one pick, and leave every other where it is.
+pub fn Selection.stand_ins(self, slot: Size) -> List<Size> {
+  require slot < @picks.size
+
+  pick = @picks[slot]
+  start = if slot == 0 { 0 } else { @picks[slot - 1] + 1 }
+  end = @picks.get(slot + 1) else @photos.size
+  var found = List<Size>()
+  for at in start..end {
+    if at == pick or @photos[at].orientation != @photos[pick].orientation { continue }
+    if not @picks.any(other => other != pick and clash(@photos[other], @photos[at])) {
+      found.push(at)
+    }
+  }
+
+  found
+}

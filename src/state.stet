@@ -225,7 +225,7 @@ pub State is saved_state.Stored {
 
     // album.make is proved to leave vetoed photos out. This checks that it was given every ballot.
     vetoes_hold = albums.all_changes(before.albums, (wedding_id, _, new) => {
-      ids = unseal(new else return true).slots.map(slot => slot.photo.id)
+      ids = unseal(new else return true).slots.flat_map(slot => slot.alternates + [slot.photo.id])
       ballots.all().under(wedding_id).all(row => {
         ballot = unseal(row.value())
         ids.all(id => ballot.marks.get(id) != :veto)

@@ -137,7 +137,7 @@ test "a partner who deletes their account leaves only their vetoes" {
 }
 
 fn save_album(edit state: State, photo_id: Str) {
-  made = album.make(Catalog { photos: [photo(photo_id, 0)] }, 2, [])
+  made = album.make(Catalog { photos: [photo(photo_id, 0), photo("alternate", 1)] }, 1, [])
   state.albums.put("w", Private("w", made))
 }
 
@@ -168,6 +168,10 @@ test "no album is saved with a vetoed photo" {
   mark(edit state, "bo", [("kiss", :veto)])
   expect state.refusal("pat", it => save_album(edit it, "cake")) is none
   expect state.refusal("pat", it => save_album(edit it, "kiss"))
+    == "no album is saved with a vetoed photo"
+
+  mark(edit state, "bo", [("alternate", :veto)])
+  expect state.refusal("pat", it => save_album(edit it, "cake"))
     == "no album is saved with a vetoed photo"
 }
 
