@@ -66,8 +66,8 @@ pub fn Viewer.wedding(self, state: State) -> Wedding {
   state.weddings.get(@wedding_id()) else panic("a Viewer's wedding exists")
 }
 
-fn Viewer.catalog(self, state: State) -> Catalog {
-  stored = state.catalogs.get(@wedding_id()) else return Catalog { photos: [] }
+fn Viewer.catalog(self, state: State) -> Frozen<Catalog> {
+  stored = state.catalogs.get(@wedding_id()) else return Frozen.of(Catalog { photos: [] })
   stored.read(@reader) else panic("a catalog belongs to its wedding")
 }
 
@@ -90,7 +90,7 @@ pub fn Viewer.own_ballot(self, state: State) -> Ballot {
 // ## The album
 
 // Everyone's ballots are read only to make the album, and they never leave this module.
-type Inputs { catalog: Catalog, page_count: Size, ballots: List<Ballot> }
+type Inputs { catalog: Frozen<Catalog>, page_count: Size, ballots: List<Ballot> }
 pub type Proposal { inputs: Inputs, album: Album }
 
 fn Viewer.inputs(self, state: State) -> Inputs {

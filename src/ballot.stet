@@ -4,13 +4,16 @@ import ./catalog { PhotoId }
 pub type Mark = favorite | must_have | veto
 
 // A mark stays while its photo is off the list, so that listing the photo again can't shed a veto.
-pub data Ballot { marks: Map<PhotoId, Mark> = Map() }
+// The marks are Frozen so that closing can hold every ballot without copying a million of them.
+pub data Ballot { marks: Frozen<Map<PhotoId, Mark>> = Frozen.of(Map()) }
 
 // A photo that's given none loses its mark.
 pub fn Ballot.apply(edit self, changes: Map<PhotoId, Mark?>) {
-  for id, change in changes {
-    if change is some(mark) { @marks[id] = mark } else { _ = @marks.swap_remove(id) }
-  }
+  @marks.edit_value(marks => {
+    for id, change in changes {
+      if change is some(mark) { marks[id] = mark } else { _ = marks.swap_remove(id) }
+    }
+  })
 }
 
 pub fn Ballot.must_haves(self) -> List<PhotoId> {
@@ -20,7 +23,7 @@ pub fn Ballot.must_haves(self) -> List<PhotoId> {
 }
 
 pub fn Ballot.only_vetoes(self) -> Ballot {
-  var marks = copy @marks
+  var marks = copy @marks.value
   marks.retain((_, mark) => mark == :veto)
-  Ballot { marks }
+  Ballot { marks: Frozen.of(marks) }
 }

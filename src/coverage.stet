@@ -51,6 +51,7 @@ fn needs_of(draft: Draft, guests: [Size]) -> List<Need> {
 
 // Tries every way to meet the needs from `from` on, having given up on `missed` of the earlier
 // ones.
+// allow(deep-input): it goes one level deeper for each required guest, and there are at most 1,000.
 fn Search.explore(edit self, selection: Selection, shown: [Bool], from: Size, missed: Int) {
   decreases @needs.size - from
 

@@ -18,7 +18,7 @@ pub fn add_routes(edit router: http.Router<Text>) {
   })
 }
 
-data MarksResponse is Json { marks: Map<PhotoId, Mark> }
+data MarksResponse is Json { marks: Frozen<Map<PhotoId, Mark>> }
 
 fn list(caller: SignedIn<Text>, request: Request, wedding_id: Str) -> MarksResponse {
   database.read(request, state => {

@@ -24,7 +24,7 @@ pub fn ballot(favorites: [Str], must_haves: [Str] = [], vetoes: [Str] = []) -> B
   for id in favorites { marks[id] = :favorite }
   for id in must_haves { marks[id] = :must_have }
   for id in vetoes { marks[id] = :veto }
-  Ballot { marks }
+  Ballot { marks: Frozen.of(marks) }
 }
 
 type Few = Int where 0 <= it <= 3
@@ -69,13 +69,13 @@ pub fn Sketch.catalog(self) -> Catalog {
 
 // The couple's ballots come first.
 pub fn Sketch.ballots(self) -> List<Ballot> {
-  var ballots = List.filled(4, Ballot {})
+  var marks = List.filled(4, Map<PhotoId, Mark>())
   for i, it in @photos {
-    if it.couple.0 is some(mark) { ballots[0].marks["p{i}"] = mark }
-    if it.couple.1 is some(mark) { ballots[1].marks["p{i}"] = mark }
-    if it.relatives.0 { ballots[2].marks["p{i}"] = :favorite }
-    if it.relatives.1 { ballots[3].marks["p{i}"] = :favorite }
+    if it.couple.0 is some(mark) { marks[0]["p{i}"] = mark }
+    if it.couple.1 is some(mark) { marks[1]["p{i}"] = mark }
+    if it.relatives.0 { marks[2]["p{i}"] = :favorite }
+    if it.relatives.1 { marks[3]["p{i}"] = :favorite }
   }
 
-  ballots
+  marks.map(it => Ballot { marks: Frozen.of(it) })
 }

@@ -48,7 +48,7 @@ pub type State {
   pub voters: store.Table<(Text, Text), Voter, store.InMemory, VoterIndexes> = store.Table(),
   pub invitations: store.Table<(Text, Text), Invitation, store.InMemory, InvitationIndexes> =
     store.Table(),
-  pub catalogs: store.Table<Text, Private<Catalog>> = store.Table(),
+  pub catalogs: store.Table<Text, Private<Frozen<Catalog>>> = store.Table(),
   pub ballots: store.Table<(Text, Text), Private<Ballot>> = store.Table(),
   pub albums: store.Table<Text, Private<Album>> = store.Table(),
 }

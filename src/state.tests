@@ -56,7 +56,7 @@ test "a removed photographer's weddings are deleted, and nobody else's are" {
 }
 
 fn list_no_photos(edit state: State) {
-  state.catalogs.put("w", Private("w", Catalog { photos: [] }))
+  state.catalogs.put("w", Private("w", Frozen.of(Catalog { photos: [] })))
 }
 
 test "only its photographer lists a wedding's photos" {
@@ -103,7 +103,7 @@ test "a partner stays unless they leave, and only the photographer removes a rel
 }
 
 fn mark(edit state: State, voter: Str, marks: [(PhotoId, Mark)]) {
-  state.ballots.put(("w", voter), Private(voter, Ballot { marks: Map.of_pairs(marks) }))
+  state.ballots.put(("w", voter), Private(voter, Ballot { marks: Frozen.of(Map.of_pairs(marks)) }))
 }
 
 test "only its voter changes a ballot, unless it goes with a wedding or a relative" {
@@ -132,8 +132,7 @@ test "a partner who deletes their account leaves only their vetoes" {
   mark(edit state, "ann", [("kiss", :veto), ("cake", :must_have), ("suit", :favorite)])
   state.remove_member(edit tx, "ann")
   expect state.role("w", "ann") is none
-  expect state.ballots.get(("w", "ann"))
-    == Private("ann", Ballot { marks: Map.of_pairs([("kiss", :veto)]) })
+  expect state.ballots.get(("w", "ann")) == Private("ann", samples.ballot([], vetoes: ["kiss"]))
 }
 
 fn save_album(edit state: State, photo_id: Str) {

@@ -1,5 +1,5 @@
-// Runs the built server, on real sockets and files. It starts in an empty folder, with the
-// program's path in PROGRAM, and the address that it will listen on in URL.
+// Takes the largest wedding through the built server, on real sockets and files. It starts in an
+// empty folder, with the program's path in PROGRAM, and the address that it will listen on in URL.
 import exec
 import json { Json }
 import settings
@@ -9,6 +9,29 @@ data Login is Json { name: Text, password: Text }
 data Joined is Json { token: Text }
 data Details is Json { title: Text, page_count: Int }
 data Wedding is Json { id: Text }
+
+data Photo is Json {
+  id: Text,
+  taken_at: Moment,
+  orientation: Text,
+  people: List<Text>,
+  duplicate_group: Text,
+}
+
+data Catalog is Json { photos: List<Photo>, required_guests: List<Text> }
+data Invitee is Json { name: Text, role: Text }
+data Code is Json { code: Text }
+data Marks is Json { marks: Map<Text, Text> }
+data Slot is Json { photo: Photo, alternates: List<Text> }
+data Page is Json { slots: List<Slot> }
+data Spread is Json { left: Page, right: Page }
+data LeftOut is Json { required_guests: List<Text>, must_haves: List<Text> }
+data Album is Json { spreads: List<Spread>, left_out: LeftOut }
+
+const photo_count = 10_000
+const guest_count = 1_000
+const voter_count = 100
+const page_count = 200
 
 // Starts the server, and waits until it says that it's ready.
 fn start() -> exec.Child {
@@ -21,16 +44,97 @@ fn start() -> exec.Child {
 
 fn sign_up(name: Str) -> web.Client {
   url = settings.url("URL") else panic("URL isn't set")
-  var client = web.Client { site: web.site(url) }
+  var client = web.Client { site: web.site(url), timeout: 60s }
   login = Login { name, password: "a long password" }
   token = client.post_json<Joined>("/join", json.encode(login)).token
   client.auth = web.bearer_from_secret(copy token, url)
   client
 }
 
+fn send(client: web.Client, method: Str, path: Url, body: Text) {
+  _ = client.request(path, web.Request { method, body: :bytes("application/json", body.bytes) })
+}
+
+fn photo_id(number: Int) -> Text { "photo-{number.zero_pad(60)}" }
+
+// It comes to just under the 4 MiB that a list may take. Portraits make for the most slots.
+fn largest_catalog() -> Catalog {
+  photos = List.filled_by(photo_count, i => Photo {
+    id: photo_id(i),
+    taken_at: Moment.epoch() + 1s * i,
+    orientation: "portrait",
+    people: List.filled_by(41, k => "{(i * 7 + k * 13) % guest_count}"),
+    duplicate_group: "{i / 4}",
+  })
+
+  Catalog { photos, required_guests: List.filled_by(guest_count, i => "{i}") }
+}
+
+// Everyone marks every photo. The first partner vetoes every tenth, which the second must have.
+fn marks_of(voter: Int) -> Marks {
+  tenth = match voter {
+    0 => "veto"
+    1 => "must_have"
+    else => "favorite"
+  }
+
+  var marks = Map<Text, Text>()
+  for i in 0..photo_count {
+    marks[photo_id(i)] = if i % 10 == 0 { tenth } else { "favorite" }
+  }
+
+  Marks { marks }
+}
+
+fn check(album: Album) {
+  slots = album.spreads.flat_map(spread => spread.left.slots + spread.right.slots)
+  if album.spreads.size != page_count / 2 or slots.size != page_count * 2 {
+    panic("the album isn't full")
+  }
+
+  if Set.of(slots.map(slot => slot.photo.duplicate_group)).size != slots.size {
+    panic("a group is used twice")
+  }
+
+  if slots.flat_map(slot => slot.alternates + [slot.photo.id]).any(id => id.ends_with("0")) {
+    panic("a vetoed photo appears")
+  }
+
+  if not album.left_out.required_guests.is_empty() { panic("a required guest was left out") }
+  if album.left_out.must_haves.size != photo_count / 10 {
+    panic("the vetoed must-haves aren't reported")
+  }
+}
+
 fn main() {
+  var server = start()
+  pat = sign_up("pat")
+  id = pat.post_json<Wedding>("/weddings", json.encode(Details {
+    title: "Ann and Bo",
+    page_count,
+  })).id
+
+  send(pat, "PUT", "/weddings/{id}/photos", json.encode(largest_catalog()))
+
+  for number in 0..voter_count {
+    invitee = Invitee {
+      name: "voter{number}",
+      role: if number < 2 { "partner" } else { "relative" },
+    }
+
+    code = pat.post_json<Code>("/weddings/{id}/invitations", json.encode(invitee))
+    voter = sign_up(invitee.name)
+    send(voter, "POST", "/invitations/accept", json.encode(code))
+    send(voter, "PATCH", "/weddings/{id}/marks", json.encode(marks_of(number)))
+  }
+
+  album = pat.post_json<Album>("/weddings/{id}/close", "\{}")
+  check(album)
+
+  // The album is really on the disk.
+  _ = exec.stop(server, :kill, 0s)
   server = start()
-  details = Details { title: "Ann and Bo", page_count: 200 }
-  _ = sign_up("pat").post_json<Wedding>("/weddings", json.encode(details))
-  if exec.stop(server, :term, 10s) is not :exited(0) { panic("the server didn't stop cleanly") }
+  if pat.get_json<Album>("/weddings/{id}/album") != album { panic("the album has changed") }
+  send(pat, "DELETE", "/weddings/{id}", "")
+  if exec.stop(server, :term, 30s) is not :exited(0) { panic("the server didn't stop cleanly") }
 }
