@@ -1,4 +1,6 @@
-// The stored data, and the rules that every change to it has to follow.
+// The stored data. rules.stet has the rules that every change to it has to follow.
+part rules
+
 import error
 import server/private_rows { Private }
 import server/saved_state { Tx }
@@ -80,21 +82,15 @@ pub fn State.weddings_joined_by(self, member_id: Str) -> List<Text> {
   @voters.all_with_key(it => it.member, member_id).keys().map(key => key.0)
 }
 
-// Those who have joined a wedding, and those who are invited to.
-fn State.seats(self, wedding_id: Str) -> List<Voter> {
-  @voters.all().under(wedding_id).values()
-    + @invitations.all().under(wedding_id).map(row => row.value().voter)
-}
-
 // A partner's vetoes stay behind, with no name on them. Every other mark goes with its voter.
 pub fn State.remove_voter(edit self, wedding_id: Str, member_id: Str) {
   key: (Text, Text) = (wedding_id, member_id)
+  is_partner = @role(wedding_id, member_id) == :partner
   @voters.remove(key)
-  vetoes = unseal(@ballots.get(key) else return).only_vetoes()
-  if vetoes.marks.is_empty() {
-    @ballots.remove(key)
+  if is_partner and @ballots.get(key) is some(stored) {
+    @ballots.put(key, Private(member_id, unseal(stored).only_vetoes()))
   } else {
-    @ballots.put(key, Private(member_id, vetoes))
+    @ballots.remove(key)
   }
 }
 
@@ -117,137 +113,11 @@ pub fn State.remove_wedding(edit self, wedding_id: Str) {
 // Deletes a removed member's weddings, and their seats at others. The library calls it as that
 // member.
 pub fn State.remove_member(edit self, edit tx: Tx, _member_id: Str) {
-  for wedding_id in @weddings_photographed_by(tx.user_id) { @remove_wedding(wedding_id) }
-  for wedding_id in @weddings_joined_by(tx.user_id) { @remove_voter(wedding_id, tx.user_id) }
-}
-
-pub State is saved_state.Stored {
-  keeps_members = true
-
-  // This runs after every change, whichever route made it. If a rule is broken, nothing is saved.
-  fn rules(before: State, after: State, edit tx: Tx) {
-    // A new table won't compile until it's listed here.
-    State { weddings, voters, invitations, catalogs, ballots, albums } = after
-
-    only_own_weddings = weddings.all_old_rows(before.weddings, it => it.photographer == tx.user_id)
-      and weddings.all_new_values(before.weddings, it => it.photographer, id => id == tx.user_id)
-    tx.guard_rule("only its photographer changes a wedding", only_own_weddings)
-
-    only_own_photos = catalogs.all_changes(before.catalogs, (wedding_id, _, _) => {
-      before.role(wedding_id, tx.user_id) == :photographer
-    })
-
-    tx.guard_rule("only its photographer lists a wedding's photos", only_own_photos)
-
-    only_photographer_invites = invitations.all_changes(
-      before.invitations,
-      ((wedding_id, _), _, new) => {
-        new is none or before.role(wedding_id, tx.user_id) == :photographer
-      },
-    )
-    tx.guard_rule("only its photographer invites people to a wedding", only_photographer_invites)
-
-    joined_as_invited = voters.all_changes(before.voters, ((wedding_id, member_id), _, new) => {
-      voter = new else return true
-      member_id == tx.user_id
-        and before.invitations.all()
-          .under(wedding_id)
-          .to_list()
-          .any(((key, invitation)) => { invitation.voter == voter and not invitations.has(key) })
-    })
-
-    tx.guard_rule("joining uses up an invitation to that role", joined_as_invited)
-
-    rightly_removed = voters.all_changes(before.voters, ((wedding_id, member_id), was, _) => {
-      voter = was else return true
-      member_id == tx.user_id
-        or (before.role(wedding_id, tx.user_id) == :photographer
-          and (voter.role == :relative or not weddings.has(wedding_id)))
-    })
-
-    tx.guard_rule(
-      "a partner stays unless they leave, and only the photographer removes a relative",
-      rightly_removed,
-    )
-
-    only_own_marks = ballots.all_changes(before.ballots, ((wedding_id, member_id), _, new) => {
-      role = before.role(wedding_id, member_id)
-      if new is some(stored) {
-        return member_id == tx.user_id
-          and stored.owner == member_id
-          and role is some(:partner | :relative)
-      }
-
-      member_id == tx.user_id
-        or not weddings.has(wedding_id)
-        or (role == :relative and not voters.has((wedding_id, member_id)))
-    })
-
-    tx.guard_rule(
-      "only its voter changes a ballot, unless it goes with a wedding or a relative",
-      only_own_marks,
-    )
-
-    only_couple_overrules = ballots.all_changes(
-      before.ballots,
-      ((wedding_id, member_id), _, new) => {
-        stored = new else return true
-        before.role(wedding_id, member_id) == :partner
-          or unseal(stored).marks.all((_, mark) => mark == :favorite)
-      },
-    )
-    tx.guard_rule("only the couple have vetoes and must-haves", only_couple_overrules)
-
-    only_photographer_closes = albums.all_changes(before.albums, (wedding_id, _, _) => {
-      before.role(wedding_id, tx.user_id) == :photographer
-    })
-
-    tx.guard_rule("only its photographer closes a wedding", only_photographer_closes)
-
-    // If she could close twice, she could compare the albums to find out what someone had marked.
-    closing_is_final = albums.all_changes(
-      before.albums,
-      (id, was, _) => was is none or not weddings.has(id),
-    )
-      and weddings.all_changes(
-        before.weddings,
-        (id, _, new) => new is none or not before.is_closed(id),
-      )
-      and catalogs.all_changes(
-        before.catalogs,
-        (id, _, _) => not before.is_closed(id) or not weddings.has(id),
-      )
-      and ballots.all_changes(
-        before.ballots,
-        (key, _, _) => not before.is_closed(key.0) or not voters.has(key),
-      )
-    tx.guard_rule("a closed wedding's album, details, photos and marks are final", closing_is_final)
-
-    // album.make is proved to leave vetoed photos out. This checks that it was given every ballot.
-    vetoes_hold = albums.all_changes(before.albums, (wedding_id, _, new) => {
-      ids = unseal(new else return true).slots.flat_map(slot => slot.alternates + [slot.photo.id])
-      ballots.all().under(wedding_id).all(row => {
-        ballot = unseal(row.value())
-        ids.all(id => ballot.marks.get(id) != :veto)
-      })
-    })
-
-    tx.guard_rule("no album is saved with a vetoed photo", vetoes_hold)
-
-    // A request may break the rules below, so each has a message, which is sent with a 409.
-    tx.guard_rule(
-      "a wedding has at most two partners and 100 voters",
-      invitations.all_changes(before.invitations, ((wedding_id, _), _, _) => {
-        seats = after.seats(wedding_id)
-        seats.count(seat => seat.role == :partner) <= 2 and seats.size <= 100
-      }),
-      message: "A wedding has at most two partners, and 100 voters in all.",
-    )
-
-    tx.guard_rule(
-      "a photographer has at most 100 weddings",
-      weddings.count_by(it => it.photographer, tx.user_id) <= 100,
-      message: "You have 100 weddings. Delete one first.",
-    )
+  // No voter is added or edited. The proof that voters only join by invitation needs this.
+  claim every key: (Text, Text) {
+    @voters.row(key) is none or @voters.row(key) == (old @voters).row(key)
   }
+
+  for wedding_id in @weddings_joined_by(tx.user_id) { @remove_voter(wedding_id, tx.user_id) }
+  for wedding_id in @weddings_photographed_by(tx.user_id) { @remove_wedding(wedding_id) }
 }

@@ -31,7 +31,7 @@ fn State.refusal(self, user_id: Str, make_edit: fn(edit State)) -> Text? {
 }
 
 test "only its photographer changes a wedding" {
-  (state, rule) = (open_wedding(), "only its photographer changes a wedding")
+  (state, rule) = (open_wedding(), "only its photographer manages a wedding")
   expect state.refusal("pat", it => it.weddings.remove("w")) is none
   expect state.refusal("eve", it => it.weddings.remove("w")) == rule
   expect state.refusal("eve", it => it.weddings.put("w", wedding_by("eve"))) == rule
@@ -62,7 +62,7 @@ fn list_no_photos(edit state: State) {
 test "only its photographer lists a wedding's photos" {
   expect open_wedding().refusal("pat", it => list_no_photos(edit it)) is none
   expect open_wedding().refusal("eve", it => list_no_photos(edit it))
-    == "only its photographer lists a wedding's photos"
+    == "only its photographer manages a wedding"
 }
 
 fn invite(edit state: State, id: Str, role: VoterRole) {
@@ -72,7 +72,7 @@ fn invite(edit state: State, id: Str, role: VoterRole) {
 test "only its photographer invites people to a wedding" {
   expect open_wedding().refusal("pat", it => invite(edit it, "i", :relative)) is none
   expect open_wedding().refusal("ann", it => invite(edit it, "i", :relative))
-    == "only its photographer invites people to a wedding"
+    == "only its photographer manages a wedding"
 }
 
 fn join(edit state: State, role: VoterRole, invitation_id: Str) {
@@ -91,10 +91,7 @@ test "joining uses up an invitation to that role" {
 }
 
 test "a partner stays unless they leave, and only the photographer removes a relative" {
-  (state, rule) = (
-    open_wedding(),
-    "a partner stays unless they leave, and only the photographer removes a relative",
-  )
+  (state, rule) = (open_wedding(), "only a relative can be removed, by the photographer")
   expect state.refusal("pat", it => it.remove_voter("w", "cy")) is none
   expect state.refusal("ann", it => it.remove_voter("w", "ann")) is none
   expect state.refusal("pat", it => it.remove_wedding("w")) is none
@@ -110,7 +107,7 @@ test "only its voter changes a ballot, unless it goes with a wedding or a relati
   var state = open_wedding()
   mark(edit state, "ann", [("kiss", :veto)])
   mark(edit state, "cy", [("kiss", :favorite)])
-  rule = "only its voter changes a ballot, unless it goes with a wedding or a relative"
+  rule = "only its voter changes a ballot"
   expect state.refusal("ann", it => mark(edit it, "ann", [])) is none
   expect state.refusal("pat", it => it.remove_voter("w", "cy")) is none
   expect state.refusal("pat", it => it.remove_wedding("w")) is none
@@ -143,13 +140,13 @@ fn save_album(edit state: State, photo_id: Str) {
 test "only its photographer closes a wedding" {
   expect open_wedding().refusal("pat", it => save_album(edit it, "kiss")) is none
   expect open_wedding().refusal("ann", it => save_album(edit it, "kiss"))
-    == "only its photographer closes a wedding"
+    == "only its photographer manages a wedding"
 }
 
 test "a closed wedding's album, details, photos and marks are final" {
   var state = open_wedding()
   save_album(edit state, "kiss")
-  rule = "a closed wedding's album, details, photos and marks are final"
+  rule = "closing is final"
   expect state.refusal("pat", it => it.remove_wedding("w")) is none
   expect state.refusal("pat", it => save_album(edit it, "cake")) == rule
   expect state.refusal("pat", it => it.albums.remove("w")) == rule
