@@ -227,6 +227,18 @@ test "until closing, nobody else can tell that Ann has marked anything" with sce
   })
 }
 
+test "a retried acceptance or mark gets its first answer" with scenarios {
+  with_server(() => {
+    Family { wedding, pat, .. } = gather_family()
+    (invitation, di) = (invite(pat, wedding, "Di", "relative"), sign_up("di"))
+    for _ in 0..2 {
+      expect accept(di.with_header("idempotency-key", "join"), invitation).status() == 200
+      expect mark(di.with_header("idempotency-key", "mark"), wedding, `"cake":"favorite"`).status()
+        == 204
+    }
+  })
+}
+
 // ## Closing
 
 test "closing makes the album, and only the photographer is told what was left out" with scenarios {

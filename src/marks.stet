@@ -11,9 +11,7 @@ import ./state { database }
 
 pub fn add_routes(edit router: http.Router<Text>) {
   router.read("GET /weddings/:wedding_id/marks", list)
-
-  // `sensitive` keeps a hash of the marks out of the stored idempotency keys.
-  router.with(http.Options { max_body: 2 << 20, sensitive: true }, group => {
+  router.with(http.Options { max_body: 2 << 20 }, group => {
     group.write("PATCH /weddings/:wedding_id/marks", change)
   })
 }

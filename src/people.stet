@@ -18,10 +18,7 @@ pub fn add_routes(edit router: http.Router<Text>) {
   router.read("GET /weddings/:wedding_id/people", list)
   router.write("DELETE /weddings/:wedding_id/invitations/:id", withdraw)
   router.write("DELETE /weddings/:wedding_id/voters/:id", remove_relative)
-  router.with(
-    http.Options { sensitive: true },
-    group => group.write("POST /invitations/accept", accept),
-  )
+  router.write("POST /invitations/accept", accept)
 }
 
 fn hash_of(code: Str) -> Text { codec.hex(sha256.sha256(code)) }
