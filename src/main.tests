@@ -239,6 +239,28 @@ test "a retried acceptance or mark gets its first answer" with scenarios {
   })
 }
 
+fn many_photos(count: Int) -> Text {
+  photos = List.filled_by(
+    count,
+    i => `{"id":"` + "{i}" + `","taken_at":"2027-06-05T12:00:00Z","orientation":"portrait"}`,
+  )
+  `{"photos":[` + photos.join(",") + "]}"
+}
+
+test "a list has at most 10,000 photos, and a ballot as many marks" with scenarios {
+  set_time_limit(2m)
+  with_server(() => {
+    Family { wedding, pat, ann, .. } = gather_family()
+    expect mark(ann, wedding, `"cake":"veto"`).status() == 204
+    expect pat.put("{wedding}/photos", many_photos(10_001)).status() == 400
+    expect pat.put("{wedding}/photos", many_photos(10_000)).status() == 200
+
+    every_photo = List.filled_by(10_000, i => "\"{i}\":\"favorite\"").join(",")
+    expect mark(ann, wedding, every_photo).text_at("error") == "too_many_marks"
+    expect mark(ann, wedding, every_photo + `,"cake":null`).status() == 204
+  })
+}
+
 // ## Closing
 
 test "closing makes the album, and only the photographer is told what was left out" with scenarios {
@@ -275,6 +297,19 @@ test "closing is final" with scenarios {
     expect pat.put(wedding, details("Longer", 8)).status() == 409
     expect pat.delete(voter_path(pat, wedding, "cy")).status() == 204
     expect close(pat, wedding).body == album
+  })
+}
+
+test "a removed relative's favorites don't count" with scenarios {
+  with_server(() => {
+    Family { wedding, pat, cy, .. } = gather_family()
+    expect mark(cy, wedding, `"kiss-2":"favorite"`).status() == 204
+    is_removed = each(false, true)
+    if is_removed {
+      expect pat.delete(voter_path(pat, wedding, "cy")).status() == 204
+    }
+
+    expect pages_in(close(pat, wedding)).contains("kiss-2") == not is_removed
   })
 }
 
@@ -363,6 +398,10 @@ fn set_up_customer(name: Str) -> Customer {
   expect close(photographer, finished).status() == 200
   Customer {
     people: [photographer, partner, relative],
+    refused: [
+      (partner, "PUT POST DELETE /weddings/:wedding_id/*"),
+      (relative, "PUT POST DELETE /weddings/:wedding_id/*"),
+    ],
     leavers: [(spare, spare.new_request("POST", "/logout", "")), (cousin, removal)],
   }
 }

@@ -178,3 +178,21 @@ test "a wedding has at most two partners and 100 voters" {
   expect state.refusal("pat", it => for i in 3..101 { invite(edit it, "{i}", :relative) })
     == message
 }
+
+test "deleting a wedding leaves nothing of it" {
+  var state = open_wedding()
+  invite(edit state, "i", :relative)
+  list_no_photos(edit state)
+  mark(edit state, "ann", [("cake", :veto)])
+  save_album(edit state, "kiss")
+  state.remove_wedding("w")
+  State { weddings, voters, invitations, catalogs, ballots, albums } = state
+  expect [
+    weddings.size(),
+    voters.size(),
+    invitations.size(),
+    catalogs.size(),
+    ballots.size(),
+    albums.size(),
+  ] == [0; 6]
+}
