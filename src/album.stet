@@ -28,6 +28,14 @@ pub fn make(catalog: Catalog, page_count: Size, ballots: [Ballot]) -> Album {
 
   claim every slot in result.slots { 1 <= slot.page <= page_count }
 
+  // The page count can't be met by crowding the pages.
+  claim every i in 2..result.slots.size { result.slots[i - 2].page < result.slots[i].page }
+  claim every i in 1..result.slots.size {
+    (earlier, later) = (result.slots[i - 1], result.slots[i])
+    are_portraits = earlier.photo.orientation == :portrait and later.photo.orientation == :portrait
+    later.page == earlier.page + 1 or (later.page == earlier.page and are_portraits)
+  }
+
   claim every j in 0..result.slots.size {
     every i in 0..j {
       (earlier, later) = (result.slots[i].photo, result.slots[j].photo)

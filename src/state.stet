@@ -61,6 +61,12 @@ pub const database = saved_state.Database<State>.new()
 
 // Returns none if the member has no part in this wedding.
 pub fn State.role(self, wedding_id: Str, member_id: Str) -> Role? {
+  // The rules and the routes both call this, so only these claims would notice a mistake in it.
+  claim (result == :photographer) == (@weddings.row(wedding_id)?.photographer == member_id)
+  claim if result is some(:partner | :relative) {
+    result == @voters.row((wedding_id, member_id))?.role
+  }
+
   wedding = try @weddings.get(wedding_id)
   if wedding.photographer == member_id { return :photographer }
   @voters.get((wedding_id, member_id))?.role
