@@ -17,3 +17,17 @@
 5. I'm told of every required guest and every must-have that was left out, and of nothing that wasn't.
 6. The album runs in the order that the photos were taken.
 7. Only our wedding's people see anything of it, and once it's closed its album never changes.
+
+## Other rules
+- Photo ids, people's names and groups have up to 100 characters, and are compared exactly as they're spelled. A photo shows up to 1,000 people.
+- Times need an offset, and are sent back in UTC. Photos taken at the same time go in order of id.
+- A person has one mark on a photo. A must-have also counts as that partner's favorite.
+- A mark belongs to a photo's id. It stays while that id is off the list, so listing it again doesn't shed a veto, but giving the photo a new id does. A must-have that's off the list is reported as left out.
+- Only a listed photo can be marked, and a person has at most 10,000 marks.
+- Spare pages are filled with photos that nobody marked. If photos run out, the album is shorter, and its last right-hand page may be blank.
+- Each alternate is safe as a single swap, though it may cost a required guest or a must-have. Two swaps together may repeat a photo or a group.
+- A wedding has at most two partners, counting open invitations, and nobody has two parts in one wedding.
+- An invitation doesn't expire, and works for whoever has its code. So the photographer is trusted to pass it on. If the wrong person takes a partner's, she has to start a new wedding.
+- The photographer sees who has joined, but not who has marked anything. She may close without waiting for anyone.
+- After closing, the details, photos and marks can't be changed, and closing again returns the same album. People may still join, to see it.
+- A removed relative's favorites no longer count. A partner who deletes their account leaves their vetoes in force, and their other marks go. A photographer's weddings are deleted with her account.

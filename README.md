@@ -1,3 +1,90 @@
 # Family wedding album picks
 
-An HTTP service that merges a couple's and their relatives' private photo choices into one album.
+An HTTP service that merges a couple's and their relatives' private photo choices into one album. The photographer lists the photos and invites the family. Everyone marks favorites, and the couple also have vetoes and must-haves. When she closes the wedding, the service picks the photos, lays them out in two-page spreads, lists alternates for each slot, and tells her what it had to leave out.
+
+## Running it
+
+    stet build
+    tmp/main
+
+It listens on `HOST` and `PORT` (127.0.0.1:8080), and keeps its data in the folder `DATA` (data/). In another shell:
+
+```sh
+api() { curl -s -X "$2" "127.0.0.1:8080$3" -H "Authorization: Bearer $1" ${4:+--json "$4"}; }
+field() { python3 -c "import json, sys; print(json.load(sys.stdin)['$1'])"; }
+join() { curl -s 127.0.0.1:8080/join -d "name=$1&password=a+long+password" | field token; }
+
+pat=$(join pat) ann=$(join ann)
+wedding=/weddings/$(api $pat POST /weddings '{"title": "Ann and Bo", "page_count": 2}' | field id)
+api $pat PUT $wedding/photos '{"required_guests": ["Gran", "Uncle Al"], "photos": [
+  {"id": "kiss-1", "taken_at": "2027-06-05T14:00:00Z", "orientation": "landscape", "duplicate_group": "kiss"},
+  {"id": "kiss-2", "taken_at": "2027-06-05T14:00:01Z", "orientation": "landscape", "duplicate_group": "kiss"},
+  {"id": "toast", "taken_at": "2027-06-05T18:00:00Z", "orientation": "landscape", "people": ["Gran"]},
+  {"id": "cake", "taken_at": "2027-06-05T19:00:00Z", "orientation": "landscape"}]}'
+
+code=$(api $pat POST $wedding/invitations '{"name": "Ann", "role": "partner"}' | field code)
+api $ann POST /invitations/accept "{\"code\": \"$code\"}"
+api $ann PATCH $wedding/marks '{"marks": {"kiss-1": "veto", "kiss-2": "must_have"}}'
+api $pat POST $wedding/close
+```
+
+The album has kiss-2 facing toast, with cake as the alternate to toast, and reports that Uncle Al was left out.
+
+## Routes
+
+`W` stands for `/weddings/ID`. An error is `{"error", "message"}`, and a wedding that you have no part in gets 404. A write may carry an `idempotency-key` header.
+
+| Route | Who | What |
+|-|-|-|
+| `POST /join`, `POST /login` | Anyone | Takes `{name, password}`, and returns a bearer `token` |
+| `POST /logout`, `DELETE /me` | Signed in | Ends the session, or deletes the account, which takes `{password}` after ten minutes |
+| `POST /weddings` | Signed in | Takes `{title, page_count}`, and makes the caller its photographer |
+| `GET /weddings`, `GET W` | Its people | The details, the caller's `role`, and `is_closed` |
+| `PUT W`, `DELETE W` | Photographer | Replaces the details, or deletes the wedding and all that's in it |
+| `PUT W/photos` | Photographer | Replaces the whole list, as above, and names the required guests who are in no photo |
+| `GET W/photos` | Its people | The list. Only the photographer sees `required_guests` |
+| `POST W/invitations` | Photographer | Takes `{name, role}`, for a `partner` or a `relative`, and returns a `code` to pass on |
+| `POST /invitations/accept` | Signed in | Takes `{code}`, which works once |
+| `GET W/people` | Photographer | The `voters` who have joined, and the open `invitations` |
+| `DELETE W/invitations/ID`, `DELETE W/voters/ID` | Photographer | Withdraws an invitation, or removes a relative |
+| `GET W/marks`, `PATCH W/marks` | Voters | The caller's own marks. Each photo's is `favorite`, `must_have` or `veto`, and null clears it |
+| `POST W/close` | Photographer | Makes the album and returns it. This can't be undone |
+| `GET W/album` | Its people | `pages_used` and `spreads`. The photographer also gets `alternates` and `left_out` |
+
+A photographer may have 100 weddings. Each may have 200 pages, 100 voters, 1,000 required guests and 10,000 photos, in a list of up to 4 MiB. The largest takes about 4 seconds to close.
+
+## How photos are picked
+
+Vetoed photos are set aside first. Then photos go in one at a time, until no other fits. A photo is worth 1 to someone who has nothing in the album yet, 1/2 to someone who has one photo in it, then 1/3, and so on. The next one in is the one that:
+
+1. is worth most to the partners who must have it, then
+2. is the first to show the most required guests, then
+3. is worth most to the voters who chose it, then
+4. is worth most to the people in it.
+
+Any ties that remain are scattered through the day. If that would leave out a required guest, a search looks for other photos that show more of them, and keeps the must-haves. It gives up after 50,000 steps, so a large wedding with few pages may miss a guest who could have fitted.
+
+A page holds one landscape photo, or two portraits that follow each other. A slot's alternates are the best three photos that could take its place with nothing else moving.
+
+## What's proved, and what's tested
+
+**Proved of the album that's made,** for any photos and marks (src/album.stet):
+- No vetoed photo is in it, even as an alternate.
+- No photo is on a page past the page count, and no page has more than one photo or two portraits.
+- No photo is in it twice, and no two are from one duplicate group.
+- Its photos are in order of time.
+- Its report lists exactly the required guests and must-haves that it lacks.
+
+**Proved of every route** (src/rules.stet), taking the store and sign-in on trust:
+- Only its photographer changes a wedding or its photos, invites people or closes it.
+- Nobody joins without using up an invitation to that role, and nobody else can remove a partner, short of deleting the wedding.
+- Nobody else changes your marks, except by deleting the wedding or removing you as a relative.
+- Once a wedding is closed, its album can only be deleted with it.
+
+**Checked on every change:** that the saved album has none of the stored vetoes, that only partners have vetoes and must-haves, and the limits on weddings and voters.
+
+**Only tested:**
+- That the album is a good one. An empty one would satisfy the proofs. The picks, the coverage of guests and the alternates are compared with slow models on small weddings.
+- That closing hands over the stored photos, marks and page count, and that the reply's spreads match the album.
+- That nobody is told who vetoed a photo. Only a few listed functions can open a ballot, which the compiler checks, and the replies that others get are compared with the veto coming from each partner.
+- That outsiders see nothing of a wedding, and that a veto which races with closing, a crash or a disk fault is either refused or honored.
