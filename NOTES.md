@@ -4,6 +4,7 @@
 - **Who are the "people least represented"?** Taken to be the voters with the fewest of their choices in the album. The people in the photos count too, but only to break ties.
 - **What if one partner vetoes the other's must-have, or a required guest's only photo?** The veto wins, and the photographer is told what was left out.
 - **Is the photographer told why something was left out?** No. "Vetoed" beside one partner's must-have would point at the other.
+- **Do a partner's must-haves go when they delete their account?** No. If they did, a vetoed must-have in the report could only be the remaining partner's, which would tell the photographer that the one who left had vetoed it.
 - **Does a veto cover the photo's near duplicates?** No. People often veto one frame of a burst so as to get another. A favorite doesn't cover them either.
 - **What fits on a page?** One landscape photo, or two portraits that follow each other in time.
 - **Who sees the alternates?** Only the photographer, since a gap among them hints at a veto.
@@ -30,4 +31,4 @@
 - An invitation doesn't expire, and works for whoever has its code. So the photographer is trusted to pass it on. If the wrong person takes a partner's, she has to start a new wedding.
 - The photographer sees who has joined, but not who has marked anything. She may close without waiting for anyone.
 - After closing, the details, photos and marks can't be changed, and closing again returns the same album. People may still join, to see it.
-- A removed relative's favorites no longer count. A partner who deletes their account leaves their vetoes in force, and their other marks go. A photographer's weddings are deleted with her account.
+- A removed relative's favorites no longer count. A partner who deletes their account leaves their vetoes and must-haves in force, and their favorites go. A photographer's weddings are deleted with her account.

@@ -22,8 +22,12 @@ pub fn Ballot.must_haves(self) -> List<PhotoId> {
   @marks.keys().filter(id => @marks.get(id) == :must_have)
 }
 
-pub fn Ballot.only_vetoes(self) -> Ballot {
+pub fn Ballot.without_favorites(self) -> Ballot {
+  claim every id: PhotoId {
+    result.marks.get(id) == if @marks.get(id) == :favorite { none } else { @marks.get(id) }
+  }
+
   var marks = copy @marks.value
-  marks.retain((_, mark) => mark == :veto)
+  marks.retain((_, mark) => mark != :favorite)
   Ballot { marks: Frozen.of(marks) }
 }

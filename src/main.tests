@@ -2,7 +2,7 @@
 import tasks
 import server/access_test { Customer }
 import server/request_search
-import server/scenarios { anonymous, day, kill, start, wait }
+import server/scenarios { Reply, TestClient, anonymous, day, kill, start, wait }
 import server/two_worlds
 import ./clients {
   accept, add_voter, close, pages_in, create_wedding, details, Family, gather_family, invite,
@@ -373,6 +373,40 @@ test "nobody can tell which partner vetoed a photo" with scenarios {
     expect pat.put(wedding, details("Ann and Bo", 5)).status() == 200
     expect close(pat, wedding).status() == 200
   })
+}
+
+// In one world Ann vetoes Bo's must-have and Gran's only photo, and in the other they change
+// places.
+test "nor when it was the other's must-have or a guest's only photo, even if one of them leaves"
+    with scenarios {
+  set_time_limit(2m)
+  ann_leaves = each(false, true)
+  two_worlds.run(with_server, worlds => {
+    Family { wedding, pat, ann, bo, cy } = gather_family(page_count: 9)
+    expect mark(ann, wedding, `"kiss-2":"favorite"`).status() == 204
+    _ = worlds.secretly_either(
+      owner: bo,
+      outsiders: [pat, cy, anonymous()],
+      () => overrule(ann, bo, wedding),
+      () => overrule(bo, ann, wedding),
+    )
+
+    if ann_leaves {
+      expect ann.delete("/me").status() == 204
+      wait(1h)
+    }
+
+    expect pat.put(wedding, details("Ann and Bo", 8)).status() == 200
+    closed = close(pat, wedding)
+    expect pages_in(closed) == if ann_leaves { "dress+suit kiss" } else { "dress+suit kiss-2" }
+    expect closed.json_at("left_out")
+      == `{"required_guests":["Gran","Uncle Al"],"must_haves":["cake"]}`
+  })
+}
+
+fn overrule(vetoer: TestClient, other: TestClient, wedding: Str) -> Reply {
+  expect mark(other, wedding, `"cake":"must_have"`).status() == 204
+  mark(vetoer, wedding, `"cake":"veto","toast":"veto"`)
 }
 
 // ## Every route

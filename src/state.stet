@@ -88,13 +88,14 @@ pub fn State.weddings_joined_by(self, member_id: Str) -> List<Text> {
   @voters.all_with_key(it => it.member, member_id).keys().map(key => key.0)
 }
 
-// A partner's vetoes stay behind, with no name on them. Every other mark goes with its voter.
+// Favorites go with their voter, but a partner's vetoes and must-haves stay behind. If the
+// must-haves went, a vetoed one in the report would show that the partner who left had vetoed it.
 pub fn State.remove_voter(edit self, wedding_id: Str, member_id: Str) {
   key: (Text, Text) = (wedding_id, member_id)
   is_partner = @role(wedding_id, member_id) == :partner
   @voters.remove(key)
   if is_partner and @ballots.get(key) is some(stored) {
-    @ballots.put(key, Private(member_id, unseal(stored).only_vetoes()))
+    @ballots.put(key, Private(member_id, unseal(stored).without_favorites()))
   } else {
     @ballots.remove(key)
   }

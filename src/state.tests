@@ -124,12 +124,12 @@ test "only the couple have vetoes and must-haves" {
     == "only the couple have vetoes and must-haves"
 }
 
-test "a partner who deletes their account leaves only their vetoes" {
+test "a partner who deletes their account leaves only their vetoes and must-haves" {
   var state = open_wedding(), tx = saved_state.fake_tx("ann", Moment.epoch())
   mark(edit state, "ann", [("kiss", :veto), ("cake", :must_have), ("suit", :favorite)])
   state.remove_member(edit tx, "ann")
   expect state.role("w", "ann") is none
-  expect state.ballots.get(("w", "ann")) == Private("ann", samples.ballot([], vetoes: ["kiss"]))
+  expect state.ballots.get(("w", "ann")) == Private("ann", samples.ballot([], ["cake"], ["kiss"]))
 }
 
 fn save_album(edit state: State, photo_id: Str) {
