@@ -3,19 +3,15 @@ import ./ballot { Ballot }
 import ./catalog { Catalog, Name, Photo, PhotoId }
 import ./coverage
 import ./draft { Draft }
+import ./selection
+import ./promises { is_in_order, is_must_have, is_safe_swap, is_valid, is_vetoed }
 
 pub data Slot { photo: Photo, page: Int, alternates: List<PhotoId> }
 
 // It holds nothing that says who marked what, or why a photo was left out.
 pub data Album { slots: List<Slot>, missing_guests: List<Name>, missing_must_haves: List<PhotoId> }
 
-spec fn is_vetoed(id: Str, ballots: [Ballot]) -> Bool {
-  any ballot in ballots { ballot.marks.get(id) == :veto }
-}
-
-spec fn is_must_have(id: Str, ballots: [Ballot]) -> Bool {
-  any ballot in ballots { ballot.marks.get(id) == :must_have }
-}
+pub spec fn Album.photos(self) -> [Photo] { @slots.map(slot => slot.photo) }
 
 pub fn make(catalog: Catalog, page_count: Size, ballots: [Ballot]) -> Album {
   claim every slot in result.slots {
@@ -26,7 +22,18 @@ pub fn make(catalog: Catalog, page_count: Size, ballots: [Ballot]) -> Album {
     every id in slot.alternates { not is_vetoed(id, ballots) }
   }
 
+  claim is_valid(result.photos(), page_count)
+
+  claim every i, slot in result.slots {
+    every id in slot.alternates {
+      any photo in catalog.photos {
+        photo.id == id and is_safe_swap(result.photos(), i, photo, page_count)
+      }
+    }
+  }
+
   claim every slot in result.slots { 1 <= slot.page <= page_count }
+  claim result.slots.is_empty() or result.slots[0].page == 1
 
   // The page count can't be met by crowding the pages.
   claim every i in 2..result.slots.size { result.slots[i - 2].page < result.slots[i].page }
@@ -59,21 +66,20 @@ pub fn make(catalog: Catalog, page_count: Size, ballots: [Ballot]) -> Album {
   // From here on, a vetoed photo is no different from one that was never listed.
   photos = allowed_in_order(catalog.photos, ballots)
   draft = complete(Draft(photos, page_count, catalog.required_guests, ballots))
-  picked = draft.selection.picks.map(at => photos[at])
-  pages = draft.selection.pages()
-  alternates = draft.alternates()
+  picked = draft.selection.picked()
   Album {
-    slots: List.filled_by(picked.size, i => Slot {
-      photo: picked[i],
-      page: pages[i],
-      alternates: alternates[i].map(at => photos[at].id),
-    }),
+    slots: slots_of(draft),
     missing_guests: catalog.guests_missing_from(picked),
     missing_must_haves: must_haves_missing_from(picked, ballots),
   }
 }
 
 fn allowed_in_order(photos: [Photo], ballots: [Ballot]) -> List<Photo> {
+  proved require photos.all_distinct(photo => photo.id)
+  claim is_in_order(result)
+  claim every photo in result { photos.has(photo) and not is_vetoed(photo.id, ballots) }
+  claim every photo in photos { is_vetoed(photo.id, ballots) or result.has(photo) }
+
   allowed = photos.filter(photo => not ballots.any(ballot => ballot.marks.get(photo.id) == :veto))
   allowed.sorted_by(photo => (photo.taken_at, photo.id[..]))
 }
@@ -89,6 +95,38 @@ fn complete(take draft: Draft) -> Draft {
   draft.add_best(better)
   draft.add_best(draft.all_photos())
   draft
+}
+
+fn slots_of(draft: Draft) -> List<Slot> {
+  spec chosen = draft.selection
+  proved require is_in_order(chosen.photos) and chosen.photos.all_distinct(photo => photo.id)
+  claim result.map(slot => slot.photo) == chosen.picked()
+  claim result.size == chosen.picks.size
+  claim every i, slot in result { slot.page == chosen.pages()[i] }
+  claim every i, slot in result {
+    every id in slot.alternates {
+      any photo in chosen.photos {
+        photo.id == id and is_safe_swap(chosen.picked(), i, photo, chosen.page_count)
+      }
+    }
+  }
+
+  picked = draft.selection.picked()
+  pages = draft.selection.pages()
+  alternates = draft.alternates()
+  prove every i, stand_ins in alternates {
+    every at in stand_ins {
+      is_safe_swap(picked, i, chosen.photos[at], chosen.page_count)
+    }
+  } by {
+    selection.stand_in_is_safe(chosen, i, at)
+  }
+
+  List.filled_by(picked.size, i => Slot {
+    photo: picked[i],
+    page: pages[i],
+    alternates: alternates[i].map(at => draft.selection.photos[at].id),
+  })
 }
 
 // These are sorted, since their order in the ballots would show whose they were.

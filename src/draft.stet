@@ -38,6 +38,8 @@ fn Draft.rank(self, at: Size) -> Rank {
 fn is_better(a: Rank, b: Rank) -> Bool { a > b }
 
 pub fn Draft.best_first(self, candidates: [Size]) -> List<Size> {
+  claim every at in result { candidates.has(at) }
+
   candidates.map(at => @rank(at)).sorted().reversed().map(rank => rank.at)
 }
 
@@ -57,6 +59,11 @@ const max_alternates = 3
 
 // Returns each pick's best stand-ins, ranked by what they'd add to the album without that pick.
 pub fn Draft.alternates(self) -> List<List<Size>> {
+  claim result.size == @selection.picks.size
+  claim every slot, stand_ins in result {
+    every at in stand_ins { @selection.can_stand_in(slot, at) }
+  }
+
   var others = copy self, found = List<List<Size>>()
   for slot, pick in @selection.picks {
     others.tally.remove(pick)

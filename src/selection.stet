@@ -2,6 +2,7 @@
 // build a Selection that breaks them.
 import ./catalog { Photo }
 import ./layout
+import ./promises { are_duplicates, half_pages, is_in_order, is_safe_swap, is_valid }
 
 // `picks` are positions in `photos`.
 pub type Selection {
@@ -31,12 +32,22 @@ fn pages_of(photos: [Photo], picks: [Size]) -> List<Size> {
 }
 
 fn fits(photos: [Photo], picks: [Size], page_count: Size) -> Bool {
+  proved require every at in picks { at < photos.size }
+  claim result == (half_pages(picks.map(at => photos[at].orientation)) <= 2 * page_count)
+
   pages_of(photos, picks).all(page => page <= page_count)
+}
+
+pub fn Selection.picked(self) -> List<Photo> {
+  claim if is_in_order(@photos) { is_valid(result, @page_count) }
+
+  @picks.map(at => @photos[at])
 }
 
 // The page of each pick.
 pub fn Selection.pages(self) -> List<Size> {
   claim result.size == @picks.size and every page in result { 1 <= page <= @page_count }
+  claim result.is_empty() or result[0] == 1
 
   pages_of(@photos, @picks)
 }
@@ -53,15 +64,40 @@ pub fn Selection.add(edit self, at: Size) -> Bool {
   true
 }
 
+// Whether this photo could take one pick's place, and leave every other where it is.
+pub spec fn Selection.can_stand_in(self, slot: Int, at: Int) -> Bool {
+  0 <= slot < @picks.size
+    and 0 <= at < @photos.size
+    and not @picks.has(at)
+    and @photos[at].orientation == @photos[@picks[slot]].orientation
+    and every i, pick in @picks {
+      i == slot or ((i < slot) == (pick < at) and not are_duplicates(@photos[pick], @photos[at]))
+    }
+}
+
+pub proof fn stand_in_is_safe(selection: Selection, slot: Size, at: Size) {
+  require is_in_order(selection.photos), selection.photos.all_distinct(photo => photo.id)
+  require selection.can_stand_in(slot, at)
+  claim is_safe_swap(selection.picked(), slot, selection.photos[at], selection.page_count)
+
+  picked = selection.picked()
+  swapped = picked.with_item_at(slot, selection.photos[at])
+  prove swapped.map(photo => photo.orientation) == picked.map(photo => photo.orientation)
+  prove is_in_order(swapped)
+}
+
 // Returns the photos that could stand in for one pick, and leave every other where it is.
 pub fn Selection.stand_ins(self, slot: Size) -> List<Size> {
   require slot < @picks.size
+  claim every at in result { @can_stand_in(slot, at) }
 
   pick = @picks[slot]
   start = if slot == 0 { 0 } else { @picks[slot - 1] + 1 }
   end = @picks.get(slot + 1) else @photos.size
   var found = List<Size>()
   for at in start..end {
+    invariant every earlier in found { @can_stand_in(slot, earlier) }
+
     if at == pick or @photos[at].orientation != @photos[pick].orientation { continue }
     if not @picks.any(other => other != pick and clash(@photos[other], @photos[at])) {
       found.push(at)

@@ -1,0 +1,54 @@
+// The words in which the album's rules are claimed. They come from NOTES.md, and share no code with
+// the picker.
+import ./ballot { Ballot }
+import ./catalog { Orientation, Photo }
+
+pub spec fn is_vetoed(id: Str, ballots: [Ballot]) -> Bool {
+  any ballot in ballots { ballot.marks.get(id) == :veto }
+}
+
+pub spec fn is_must_have(id: Str, ballots: [Ballot]) -> Bool {
+  any ballot in ballots { ballot.marks.get(id) == :must_have }
+}
+
+pub spec fn is_earlier(a: Photo, b: Photo) -> Bool {
+  a.taken_at < b.taken_at or (a.taken_at == b.taken_at and a.id < b.id)
+}
+
+pub spec fn is_in_order(photos: [Photo]) -> Bool {
+  every j in 0..photos.size {
+    every i in 0..j { is_earlier(photos[i], photos[j]) }
+  }
+}
+
+pub spec fn are_duplicates(a: Photo, b: Photo) -> Bool {
+  a.id == b.id or (a.duplicate_group is not none and a.duplicate_group == b.duplicate_group)
+}
+
+// A portrait takes half a page. A landscape photo takes a whole one, and wastes any half before it.
+pub spec fn half_pages(orientations: [Orientation]) -> Int {
+  claim result >= 0
+
+  last = orientations.last() else return 0
+  used = half_pages(orientations[..orientations.size - 1])
+  if last == :portrait { used + 1 } else { used + used % 2 + 2 }
+}
+
+// Whether an album of this many pages could have just these photos, in this order.
+pub spec fn is_valid(photos: [Photo], page_count: Int) -> Bool {
+  is_in_order(photos)
+    and every j in 0..photos.size {
+      every i in 0..j { not are_duplicates(photos[i], photos[j]) }
+    }
+    and half_pages(photos.map(photo => photo.orientation)) <= 2 * page_count
+}
+
+// Whether this other photo could take the place of the one in this slot, with nothing else moving.
+pub spec fn is_safe_swap(photos: [Photo], slot: Int, other: Photo, page_count: Int) -> Bool {
+  opaque
+
+  0 <= slot < photos.size
+    and other.id != photos[slot].id
+    and other.orientation == photos[slot].orientation
+    and is_valid(photos.with_item_at(slot, other), page_count)
+}
