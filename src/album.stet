@@ -1,10 +1,14 @@
 // Makes the album from the photos and everyone's marks.
+part proofs/album
+
 import ./ballot { Ballot }
 import ./catalog { Catalog, Name, Photo, PhotoId }
 import ./coverage
 import ./draft { Draft }
-import ./selection
-import ./promises { is_in_order, is_must_have, is_safe_swap, is_valid, is_vetoed }
+import ./selection { Selection }
+import ./promises {
+  is_in_order, is_must_have, is_safe_swap, is_shut_out, is_valid, is_vetoed, only_must_haves,
+}
 
 pub data Slot { photo: Photo, page: Int, alternates: List<PhotoId> }
 
@@ -23,6 +27,26 @@ pub fn make(catalog: Catalog, page_count: Size, ballots: [Ballot]) -> Album {
   }
 
   claim is_valid(result.photos(), page_count)
+
+  // A photo is left out only if it's vetoed or can't go in, and a must-have gives way only to other
+  // must-haves.
+  claim every photo in catalog.photos {
+    result.photos().has(photo)
+      or is_vetoed(photo.id, ballots)
+      or is_shut_out(photo, result.photos(), page_count)
+  }
+
+  claim every photo in catalog.photos {
+    if is_must_have(photo.id, ballots) {
+      result.photos().has(photo)
+        or is_vetoed(photo.id, ballots)
+        or is_shut_out(photo, only_must_haves(result.photos(), ballots), page_count)
+    }
+  }
+
+  claim if result.slots.is_empty() and page_count >= 1 {
+    every photo in catalog.photos { is_vetoed(photo.id, ballots) }
+  }
 
   claim every i, slot in result.slots {
     every id in slot.alternates {
@@ -65,10 +89,19 @@ pub fn make(catalog: Catalog, page_count: Size, ballots: [Ballot]) -> Album {
 
   // From here on, a vetoed photo is no different from one that was never listed.
   photos = allowed_in_order(catalog.photos, ballots)
-  draft = complete(Draft(photos, page_count, catalog.required_guests, ballots))
-  picked = draft.selection.picked()
+  var start = Draft(photos, page_count, catalog.required_guests, ballots)
+  start.add_best(must_haves_among(photos, ballots))
+  draft = complete(start)
+  slots = slots_of(draft)
+  picked = slots.map(slot => slot.photo)
+  proof nothing_is_skipped(draft.selection, picked)
+  proof must_haves_come_first(start.selection, draft.selection, picked, ballots)
+  prove every photo in photos { page_count < 1 or not is_shut_out(photo, [], page_count) } by {
+    one_photo_fits(photo, page_count)
+  }
+
   Album {
-    slots: slots_of(draft),
+    slots,
     missing_guests: catalog.guests_missing_from(picked),
     missing_must_haves: must_haves_missing_from(picked, ballots),
   }
@@ -84,10 +117,25 @@ fn allowed_in_order(photos: [Photo], ballots: [Ballot]) -> List<Photo> {
   allowed.sorted_by(photo => (photo.taken_at, photo.id[..]))
 }
 
-// Must-haves go in first, then photos of the required guests, and then the best of the rest.
-fn complete(take draft: Draft) -> Draft {
-  draft.add_best(draft.all_photos().filter(at => draft.tally.gain(at).must_have > 0))
+// Returns their positions.
+fn must_haves_among(photos: [Photo], ballots: [Ballot]) -> List<Size> {
+  claim every at in result { at < photos.size }
+  claim every at, photo in photos { result.has(at) == is_must_have(photo.id, ballots) }
 
+  List
+    .filled_by(photos.size, at => Size(at))
+    .filter(at => ballots.any(ballot => ballot.marks.get(photos[at].id) == :must_have))
+}
+
+// Adds photos of the required guests, and then the best of the rest.
+fn complete(start: Draft) -> Draft {
+  spec chosen = result.selection
+  claim chosen.extends(start.selection)
+  claim if is_in_order(chosen.photos) {
+    every at in 0..chosen.photos.size { chosen.is_settled(at) }
+  }
+
+  var draft = copy start
   var greedy = copy draft
   greedy.add_best(draft.all_photos())
   better =

@@ -2,6 +2,7 @@
 import ./ballot { Ballot }
 import ./catalog { Name, Photo }
 import ./fairness { Gain, Tally }
+import ./promises { is_in_order }
 import ./selection { Selection }
 
 // The tally always counts just the selection's picks.
@@ -48,10 +49,34 @@ pub fn Draft.best_first(self, candidates: [Size]) -> List<Size> {
 // A photo's gain only falls as others go in, so its last known rank is an upper bound, and only the
 // one on top has to be ranked again. One that's kept out stays out, so it's tried once.
 pub fn Draft.add_best(edit self, candidates: [Size]) {
+  claim @selection.extends(old @selection)
+  claim every pick in @selection.picks { candidates.has(pick) or (old @selection).picks.has(pick) }
+  claim if is_in_order(@selection.photos) {
+    every at in candidates { @selection.is_settled(at) }
+  }
+
   var queue = Heap.of(candidates.map(at => @rank(at)), is_better)
   while queue.pop(is_better) is some(known) {
+    invariant @selection.extends(old @selection)
+    invariant every rank in queue.items() { candidates.has(rank.at) }
+    invariant every pick in @selection.picks {
+      candidates.has(pick) or (old @selection).picks.has(pick)
+    }
+
+    invariant if is_in_order(@selection.photos) {
+      every at in candidates {
+        @selection.is_settled(at) or any rank in queue.items() { rank.at == at }
+      }
+    }
+
     current = @rank(known.at)
-    if current == known { _ = @add(known.at) } else { queue.push(current, is_better) }
+    if current == known {
+      _ = @add(known.at)
+    } else {
+      spec waiting = queue.items()
+      queue.push(current, is_better)
+      prove queue.items().has(current) and every rank in waiting { queue.items().has(rank) }
+    }
   }
 }
 

@@ -11,6 +11,10 @@ pub spec fn is_must_have(id: Str, ballots: [Ballot]) -> Bool {
   any ballot in ballots { ballot.marks.get(id) == :must_have }
 }
 
+pub spec fn only_must_haves(photos: [Photo], ballots: [Ballot]) -> [Photo] {
+  photos.filter(photo => is_must_have(photo.id, ballots))
+}
+
 pub spec fn is_earlier(a: Photo, b: Photo) -> Bool {
   a.taken_at < b.taken_at or (a.taken_at == b.taken_at and a.id < b.id)
 }
@@ -51,4 +55,40 @@ pub spec fn is_safe_swap(photos: [Photo], slot: Int, other: Photo, page_count: I
     and other.id != photos[slot].id
     and other.orientation == photos[slot].orientation
     and is_valid(photos.with_item_at(slot, other), page_count)
+}
+
+// Whether no album of this many pages could have this photo as well as all the others.
+pub spec fn is_shut_out(photo: Photo, others: [Photo], page_count: Int) -> Bool {
+  opaque
+
+  every rival: List<Photo> {
+    if rival.has(photo) and every other in others { rival.has(other) } {
+      not is_valid(rival, page_count)
+    }
+  }
+}
+
+pub proof fn stays_shut_out(photo: Photo, few: [Photo], many: [Photo], page_count: Int) {
+  require is_shut_out(photo, few, page_count), every other in few { many.has(other) }
+  claim is_shut_out(photo, many, page_count)
+}
+
+// Adding photos to an album never makes it shorter.
+pub proof fn more_take_longer(few: [Photo], many: [Photo]) {
+  require is_in_order(few), is_in_order(many), every photo in few { many.has(photo) }
+  claim half_pages(few.map(photo => photo.orientation))
+    <= half_pages(many.map(photo => photo.orientation))
+  decreases many.size
+
+  if few.is_empty() { return }
+  (most_of_few, most_of_many) = (few[..few.size - 1], many[..many.size - 1])
+  prove many.map(photo => photo.orientation)[..many.size - 1]
+    == most_of_many.map(photo => photo.orientation)
+  prove few.map(photo => photo.orientation)[..few.size - 1]
+    == most_of_few.map(photo => photo.orientation)
+  if few.last() == many.last() {
+    more_take_longer(most_of_few, most_of_many)
+  } else {
+    more_take_longer(few, most_of_many)
+  }
 }

@@ -1,8 +1,10 @@
 // A set of photos that obeys the album's hard rules. Whatever code does the choosing, it can't
 // build a Selection that breaks them.
+part proofs/selection
+
 import ./catalog { Photo }
 import ./layout
-import ./promises { are_duplicates, half_pages, is_in_order, is_safe_swap, is_valid }
+import ./promises { are_duplicates, half_pages, is_in_order, is_safe_swap, is_shut_out, is_valid }
 
 // `picks` are positions in `photos`.
 pub type Selection {
@@ -52,14 +54,39 @@ pub fn Selection.pages(self) -> List<Size> {
   pages_of(@photos, @picks)
 }
 
+// Whether this photo is in, or can't go in beside those that are.
+pub spec fn Selection.is_settled(self, at: Int) -> Bool {
+  opaque
+
+  0 <= at < @photos.size
+    and (@picks.has(at) or is_shut_out(@photos[at], @picks.map(pick => @photos[pick]), @page_count))
+}
+
+// Whether this is the earlier selection, perhaps with more picks.
+pub spec fn Selection.extends(self, earlier: Selection) -> Bool {
+  @photos == earlier.photos
+    and @page_count == earlier.page_count
+    and every pick in earlier.picks { @picks.has(pick) }
+}
+
 // Adds a photo, unless it or a near duplicate is already in, or it would take too many pages.
 pub fn Selection.add(edit self, at: Size) -> Bool {
   require at < @photos.size
+  claim @extends(old self) and every pick in @picks { pick == at or (old @picks).has(pick) }
+  claim if is_in_order(@photos) { @is_settled(at) }
 
-  if @picks.any(pick => clash(@photos[pick], @photos[at])) { return false }
+  if @picks.any(pick => clash(@photos[pick], @photos[at])) {
+    proof clash_settles(self, at)
+    return false
+  }
+
   var picks = copy @picks
   picks.insert(picks.count(pick => pick < at), at)
-  if not fits(@photos, picks, @page_count) { return false }
+  if not fits(@photos, picks, @page_count) {
+    proof overflow_settles(self, at, picks)
+    return false
+  }
+
   @picks = picks
   true
 }
@@ -73,17 +100,6 @@ pub spec fn Selection.can_stand_in(self, slot: Int, at: Int) -> Bool {
     and every i, pick in @picks {
       i == slot or ((i < slot) == (pick < at) and not are_duplicates(@photos[pick], @photos[at]))
     }
-}
-
-pub proof fn stand_in_is_safe(selection: Selection, slot: Size, at: Size) {
-  require is_in_order(selection.photos), selection.photos.all_distinct(photo => photo.id)
-  require selection.can_stand_in(slot, at)
-  claim is_safe_swap(selection.picked(), slot, selection.photos[at], selection.page_count)
-
-  picked = selection.picked()
-  swapped = picked.with_item_at(slot, selection.photos[at])
-  prove swapped.map(photo => photo.orientation) == picked.map(photo => photo.orientation)
-  prove is_in_order(swapped)
 }
 
 // Returns the photos that could stand in for one pick, and leave every other where it is.
