@@ -1,7 +1,7 @@
 // Makes the album from the photos and everyone's marks.
 part proofs/album
 
-import ./ballot { Ballot }
+import ./ballot { Ballot, marked_rows, votes_on }
 import ./catalog { Catalog, Name, Photo, PhotoId }
 import ./coverage
 import ./draft { Draft }
@@ -87,9 +87,11 @@ pub fn make(catalog: Catalog, page_count: Size, ballots: [Ballot]) -> Album {
       == (is_must_have(id, ballots) and every slot in result.slots { slot.photo.id != id })
   }
 
+  claim result.missing_must_haves.strictly_sorted((a, b) => a < b)
+
   // From here on, a vetoed photo is no different from one that was never listed.
   photos = allowed_in_order(catalog.photos, ballots)
-  var start = Draft(photos, page_count, catalog.required_guests, ballots)
+  var start = Draft(photos, page_count, catalog.required_guests, votes_on(photos, ballots))
   start.add_best(must_haves_among(photos, ballots))
   draft = complete(start)
   slots = slots_of(draft)
@@ -107,6 +109,46 @@ pub fn make(catalog: Catalog, page_count: Size, ballots: [Ballot]) -> Album {
   }
 }
 
+// The album is the same whoever vetoed a photo, and whatever else anyone marked it, so long as it's
+// a must-have in both cases or in neither.
+pub proof fn who_vetoed_is_hidden(catalog: Catalog, page_count: Size, a: [Ballot], b: [Ballot]) {
+  require make(catalog, page_count, a) returns _, make(catalog, page_count, b) returns _
+  require a.size == b.size
+  require every id: PhotoId {
+    is_vetoed(id, a) == is_vetoed(id, b)
+      and is_must_have(id, a) == is_must_have(id, b)
+      and (is_vetoed(id, a) or every i, ballot in a { ballot.marks.get(id) == b[i].marks.get(id) })
+  }
+
+  claim make(catalog, page_count, a) == make(catalog, page_count, b)
+
+  photos = allowed_in_order(catalog.photos, a)
+  prove photos == allowed_in_order(catalog.photos, b)
+  same_rows(photos, a, b)
+  same_album(catalog, page_count, a, b)
+}
+
+// Nor does it show whether someone who marked nothing has a ballot.
+pub proof fn blank_ballot_is_ignored(
+  catalog: Catalog,
+  page_count: Size,
+  a: [Ballot],
+  b: [Ballot],
+  at: Size,
+) {
+  require make(catalog, page_count, a) returns _, make(catalog, page_count, b) returns _
+  require at < a.size, a[at].marks.is_empty(), b == a.without(at)
+  claim make(catalog, page_count, a) == make(catalog, page_count, b)
+
+  prove every id: PhotoId { is_vetoed(id, a) == is_vetoed(id, b) }
+  prove every id: PhotoId { is_must_have(id, a) == is_must_have(id, b) }
+
+  photos = allowed_in_order(catalog.photos, a)
+  prove photos == allowed_in_order(catalog.photos, b)
+  blank_is_dropped(photos, a, b, at)
+  same_album(catalog, page_count, a, b)
+}
+
 fn allowed_in_order(photos: [Photo], ballots: [Ballot]) -> List<Photo> {
   proved require photos.all_distinct(photo => photo.id)
   claim is_in_order(result)
@@ -119,7 +161,7 @@ fn allowed_in_order(photos: [Photo], ballots: [Ballot]) -> List<Photo> {
 
 // Returns their positions.
 fn must_haves_among(photos: [Photo], ballots: [Ballot]) -> List<Size> {
-  claim every at in result { at < photos.size }
+  claim result.strictly_sorted((a, b) => a < b) and every at in result { at < photos.size }
   claim every at, photo in photos { result.has(at) == is_must_have(photo.id, ballots) }
 
   List
@@ -179,6 +221,7 @@ fn slots_of(draft: Draft) -> List<Slot> {
 
 // These are sorted, since their order in the ballots would show whose they were.
 fn must_haves_missing_from(picked: [Photo], ballots: [Ballot]) -> List<PhotoId> {
+  claim result.strictly_sorted((a, b) => a < b)
   claim every id: PhotoId {
     result.has(id) == (is_must_have(id, ballots) and every photo in picked { photo.id != id })
   }

@@ -1,5 +1,5 @@
 // One person's private marks.
-import ./catalog { PhotoId }
+import ./catalog { Photo, PhotoId }
 
 pub type Mark = favorite | must_have | veto
 
@@ -30,4 +30,29 @@ pub fn Ballot.without_favorites(self) -> Ballot {
   var marks = copy @marks.value
   marks.retain((_, mark) => mark != :favorite)
   Ballot { marks: Frozen.of(marks) }
+}
+
+// One voter's mark on each photo of a list.
+pub type Votes = List<Mark?>
+
+// Keeps only what the ballots say of these photos. Someone who marked none of them leaves no trace.
+pub fn votes_on(photos: [Photo], ballots: [Ballot]) -> List<Votes> {
+  claim result == marked_rows(photos, ballots)
+
+  var rows = List<Votes>()
+  for at, ballot in ballots {
+    invariant rows == marked_rows(photos, ballots[..at])
+
+    row = photos.map(photo => ballot.marks.get(photo.id))
+    if row.any(mark => mark is not none) { rows.push(row) }
+  }
+
+  rows
+}
+
+pub spec fn marked_rows(photos: [Photo], ballots: [Ballot]) -> [Votes] {
+  last = ballots.last() else return []
+  row = photos.map(photo => last.marks.get(photo.id))
+  earlier = marked_rows(photos, ballots[..ballots.size - 1])
+  if row.any(mark => mark is not none) { earlier + [row] } else { earlier }
 }

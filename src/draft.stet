@@ -1,5 +1,5 @@
 // An album while it's being chosen.
-import ./ballot { Ballot }
+import ./ballot { Votes }
 import ./catalog { Name, Photo }
 import ./fairness { Gain, Tally }
 import ./promises { is_in_order }
@@ -12,9 +12,9 @@ pub fn Draft.new(
   photos: [Photo],
   page_count: Size,
   required_guests: [Name],
-  ballots: [Ballot],
+  voters: [Votes],
 ) -> Draft {
-  Draft { selection: Selection(photos, page_count), tally: Tally(photos, required_guests, ballots) }
+  Draft { selection: Selection(photos, page_count), tally: Tally(photos, required_guests, voters) }
 }
 
 pub fn Draft.all_photos(self) -> List<Size> { List.filled_by(@selection.photos.size, at => at) }

@@ -1,3 +1,4 @@
+import ./ballot as marks { Ballot }
 import ./samples { ballot, photo, Sketch }
 
 fn best_of(
@@ -6,7 +7,7 @@ fn best_of(
   ballots: [Ballot],
   required: [Name] = [],
 ) -> List<Text> {
-  var draft = Draft(photos, page_count, required, ballots)
+  var draft = Draft(photos, page_count, required, marks.votes_on(photos, ballots))
   draft.add_best(draft.all_photos())
   draft.selection.picks.map(at => photos[at].id)
 }

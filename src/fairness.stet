@@ -2,7 +2,7 @@
 //
 // A photo is worth 1 to someone who has nothing in the album yet, 1/2 to someone who has one photo
 // in it, then 1/3, and so on. This is sequential proportional approval voting.
-import ./ballot { Ballot }
+import ./ballot { Votes }
 import ./catalog { Name, Photo }
 
 // Gains are compared a field at a time, so a later field only breaks ties. None of them rises as
@@ -35,7 +35,7 @@ fn Shares.adjust(edit self, people: [Size], change: Int) {
   }
 }
 
-// Who cares about one photo. Voters are numbered by their ballots. The people in photos are
+// Who cares about one photo. Voters are numbered as they were given. The people in photos are
 // numbered from the required guests on, so a required guest's number is their place in that list.
 type Appeal { insisting: List<Size>, fans: List<Size>, people: List<Size>, required: List<Size> }
 
@@ -47,14 +47,14 @@ pub type Tally {
   people: Shares,
 }
 
-pub fn Tally.new(photos: [Photo], required_guests: [Name], ballots: [Ballot]) -> Tally {
+pub fn Tally.new(photos: [Photo], required_guests: [Name], voters: [Votes]) -> Tally {
   var numbers = Map<Text, Size>(), appeals = List<Appeal>()
   for number, guest in required_guests { numbers[guest] = number }
 
-  for photo in photos {
+  for at, photo in photos {
     var insisting = List<Size>(), fans = List<Size>(), people = List<Size>()
-    for voter, ballot in ballots {
-      mark = ballot.marks.get(photo.id)
+    for voter, votes in voters {
+      mark = votes[at]
       if mark is some(:must_have) { insisting.push(voter) }
       if mark is some(:must_have | :favorite) { fans.push(voter) }
     }
@@ -71,7 +71,7 @@ pub fn Tally.new(photos: [Photo], required_guests: [Name], ballots: [Ballot]) ->
   Tally {
     required_count: required_guests.size,
     appeals: Frozen.of(appeals),
-    voters: Shares(ballots.size),
+    voters: Shares(voters.size),
     people: Shares(numbers.size),
   }
 }

@@ -44,3 +44,53 @@ proof fn one_photo_fits(photo: Photo, page_count: Int) {
 
   if page_count >= 1 { prove is_valid([photo], page_count) }
 }
+
+proof fn same_album(catalog: Catalog, page_count: Size, a: [Ballot], b: [Ballot]) {
+  require make(catalog, page_count, a) returns _, make(catalog, page_count, b) returns _
+  require every id: PhotoId { is_must_have(id, a) == is_must_have(id, b) }
+
+  spec photos = allowed_in_order(catalog.photos, a)
+
+  require photos == allowed_in_order(catalog.photos, b)
+  require marked_rows(photos, a) == marked_rows(photos, b)
+
+  claim make(catalog, page_count, a) == make(catalog, page_count, b)
+
+  same_members_sorted(must_haves_among(photos, a), must_haves_among(photos, b), (x, y) => x < y)
+  (first, second) = (make(catalog, page_count, a), make(catalog, page_count, b))
+  prove first.slots == second.slots
+  prove every id: PhotoId {
+    first.missing_must_haves.has(id) == second.missing_must_haves.has(id)
+  }
+
+  same_members_sorted(first.missing_must_haves, second.missing_must_haves, (x, y) => x < y)
+}
+
+proof fn same_rows(photos: [Photo], a: [Ballot], b: [Ballot]) {
+  require a.size == b.size
+  require every i, ballot in a {
+    every photo in photos { ballot.marks.get(photo.id) == b[i].marks.get(photo.id) }
+  }
+
+  claim marked_rows(photos, a) == marked_rows(photos, b)
+
+  if a.is_empty() { return }
+  last = a.size - 1
+  same_rows(photos, a[..last], b[..last])
+  prove photos.map(photo => a[last].marks.get(photo.id))
+    == photos.map(photo => b[last].marks.get(photo.id))
+}
+
+proof fn blank_is_dropped(photos: [Photo], a: [Ballot], b: [Ballot], at: Size) {
+  require at < a.size, a[at].marks.is_empty(), b == a.without(at)
+  claim marked_rows(photos, a) == marked_rows(photos, b)
+
+  last = a.size - 1
+  if at == last {
+    same_rows(photos, a[..last], b)
+  } else {
+    blank_is_dropped(photos, a[..last], b[..last - 1], at)
+    prove photos.map(photo => a[last].marks.get(photo.id))
+      == photos.map(photo => b[last - 1].marks.get(photo.id))
+  }
+}
