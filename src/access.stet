@@ -115,6 +115,14 @@ pub fn Viewer.current_album(self, state: State, proposal: Proposal) -> Album {
 }
 
 pub fn Viewer.album(self, state: State) -> AlbumResponse {
+  spec saved = state.albums.row(@wedding_id())?.read(@reader)
+  claim fails == (state.albums.row(@wedding_id()) is none)
+  claim if succeeds {
+    saved is some(made)
+      and result.shows(made)
+      and if @role == :photographer { result.has_advice_of(made) } else { result.has_only_photos() }
+  }
+
   stored = state.albums.get(@wedding_id()) else fail error.conflict(
     "The album is made when the photographer closes the wedding.",
     code: "not_closed",
