@@ -35,7 +35,19 @@ pub State is saved_state.Stored {
       "only the couple have vetoes and must-haves",
       only_couple_overrules(before, after),
     )
-    tx.guard_rule("no album is saved with a vetoed photo", vetoes_hold(before, after))
+    tx.guard_rule(
+      "no album is saved with a vetoed photo",
+      every_new_album(before, after, honors_vetoes),
+    )
+    tx.guard_rule("a saved album fits its page count", every_new_album(before, after, fits_pages))
+    tx.guard_rule(
+      "a saved album has listed photos in order, with no near duplicates",
+      every_new_album(before, after, has_listed_photos),
+    )
+    tx.guard_rule(
+      "a saved album reports just what it left out",
+      every_new_album(before, after, reports_omissions),
+    )
 
     // A request may break these, so each has a message, which is sent with a 409.
     tx.guard_rule(
@@ -131,15 +143,65 @@ fn only_couple_overrules(before: State, after: State) -> Bool {
   })
 }
 
-// album.make is proved to leave vetoed photos out. This checks that it was given every veto.
-fn vetoes_hold(before: State, after: State) -> Bool {
-  after.albums.all_changes(before.albums, (wedding_id, _, new) => {
-    ids = unseal(new else return true).slots.flat_map(slot => slot.alternates + [slot.photo.id])
-    after.ballots.all().under(wedding_id).all(row => {
-      ballot = unseal(row.value())
-      ids.all(id => ballot.marks.get(id) != :veto)
-    })
-  })
+// These test an album against its wedding's stored rows, and share no code with the picker. Once
+// it's saved, "closing is final" keeps those rows as they were.
+fn every_new_album(before: State, after: State, holds: fn(State, Str, Album) -> Bool) -> Bool {
+  after.albums.all_changes(
+    before.albums,
+    (wedding_id, _, new) => holds(after, wedding_id, unseal(new else return true)),
+  )
+}
+
+fn stored_catalog(state: State, wedding_id: Str) -> Frozen<Catalog> {
+  unseal(state.catalogs.get(wedding_id) else return Frozen.of(Catalog { photos: [] }))
+}
+
+fn stored_ballots(state: State, wedding_id: Str) -> List<Ballot> {
+  state.ballots.all().under(wedding_id).values().map(stored => unseal(stored))
+}
+
+fn honors_vetoes(state: State, wedding_id: Str, saved: Album) -> Bool {
+  ids = saved.slots.flat_map(slot => slot.alternates + [slot.photo.id])
+  stored_ballots(state, wedding_id).all(ballot => ids.all(id => ballot.marks.get(id) != :veto))
+}
+
+fn fits_pages(state: State, wedding_id: Str, saved: Album) -> Bool {
+  wedding = state.weddings.get(wedding_id) else return false
+  pages = saved.slots.chunks_by(slot => slot.page)
+  for i, slots in pages {
+    are_paired = slots.map(slot => slot.photo.orientation) == [:portrait, :portrait]
+    if slots[0].page != i + 1 or not (slots.size == 1 or are_paired) { return false }
+  }
+
+  pages.size <= wedding.page_count
+}
+
+fn has_listed_photos(state: State, wedding_id: Str, saved: Album) -> Bool {
+  catalog = stored_catalog(state, wedding_id)
+  var places = Map<PhotoId, Size>()
+  for at, photo in catalog.photos { places[photo.id] = at }
+
+  photos = saved.slots.map(slot => slot.photo)
+  groups = photos.filter_map(photo => photo.duplicate_group)
+  photos.all(photo => places.get(photo.id) is some(at) and catalog.photos[at] == photo)
+    and saved.slots.all(slot => slot.alternates.all(id => places.has(id)))
+    and Set.of(photos.map(photo => photo.id)).size == photos.size
+    and Set.of(groups).size == groups.size
+    and photos == photos.sorted_by(photo => (photo.taken_at, photo.id[..]))
+}
+
+fn reports_omissions(state: State, wedding_id: Str, saved: Album) -> Bool {
+  var guests = Set.of(stored_catalog(state, wedding_id).required_guests), wanted = Set<PhotoId>()
+  for ballot in stored_ballots(state, wedding_id) {
+    for id, mark in ballot.marks.value {
+      if mark == :must_have { _ = wanted.add(id) }
+    }
+  }
+
+  guests = guests.difference(Set.of(saved.slots.flat_map(slot => slot.photo.people)))
+  wanted = wanted.difference(Set.of(saved.slots.map(slot => slot.photo.id)))
+  saved.missing_guests.sorted() == guests.keys().sorted()
+    and saved.missing_must_haves == wanted.keys().sorted()
 }
 
 // An invitation holds a seat until it's accepted or withdrawn.

@@ -7,7 +7,7 @@ import server/saved_state { Tx }
 import server/store
 import ./album { Album }
 import ./ballot { Ballot }
-import ./catalog { Catalog, Name }
+import ./catalog { Catalog, Name, PhotoId }
 
 pub type Title = Text where not it.is_blank() and it.char_count() <= 200
 pub type PageCount = Int where 1 <= it <= 200

@@ -1,10 +1,10 @@
 // These tests break each rule in `State.rules` on purpose. The routes never do, so nothing else
 // would notice if a rule were weakened or removed.
 
-import ./album
+import ./album { Slot }
 import ./ballot { Mark }
-import ./catalog { PhotoId }
-import ./samples { photo }
+import ./catalog { Names, Photo }
+import ./samples { photo, Sketch }
 
 fn wedding_by(photographer: Str) -> Wedding {
   Wedding { photographer, title: "Ann and Bo", page_count: 2 }
@@ -132,19 +132,50 @@ test "a partner who deletes their account leaves only their vetoes and must-have
   expect state.ballots.get(("w", "ann")) == Private("ann", samples.ballot([], ["cake"], ["kiss"]))
 }
 
+// Its two pages have room for two of these.
+fn listed_photos() -> List<Photo> {
+  [
+    photo("kiss", 0, group: "kiss"),
+    photo("kiss-2", 1, group: "kiss"),
+    photo("cake", 2, people: ["Gran"]),
+    photo("ann", 3, :portrait),
+    photo("bo", 4, :portrait),
+    photo("cy", 5, :portrait),
+  ]
+}
+
+fn listed_wedding(required_guests: Names = []) -> State {
+  var state = open_wedding()
+  catalog = Catalog { photos: listed_photos(), required_guests }
+  state.catalogs.put("w", Private("w", Frozen.of(catalog)))
+  state
+}
+
+fn slot(id: Str, page: Int, alternates: List<PhotoId> = []) -> Slot {
+  listed = listed_photos().first_where(it => it.id == id)
+  Slot { photo: listed else photo(id, 9), page, alternates }
+}
+
+fn album_of(slots: List<Slot>) -> Album {
+  Album { slots, missing_guests: [], missing_must_haves: [] }
+}
+
 fn save_album(edit state: State, photo_id: Str) {
-  made = album.make(Catalog { photos: [photo(photo_id, 0), photo("alternate", 1)] }, 1, [])
-  state.albums.put("w", Private("w", made))
+  state.albums.put("w", Private("w", album_of([slot(photo_id, 1, alternates: ["kiss-2"])])))
+}
+
+fn State.refusal_of(self, saved: Album) -> Text? {
+  @refusal("pat", it => it.albums.put("w", Private("w", saved)))
 }
 
 test "only its photographer closes a wedding" {
-  expect open_wedding().refusal("pat", it => save_album(edit it, "kiss")) is none
-  expect open_wedding().refusal("ann", it => save_album(edit it, "kiss"))
+  expect listed_wedding().refusal("pat", it => save_album(edit it, "kiss")) is none
+  expect listed_wedding().refusal("ann", it => save_album(edit it, "kiss"))
     == "only its photographer manages a wedding"
 }
 
 test "a closed wedding's album, details, photos and marks are final" {
-  var state = open_wedding()
+  var state = listed_wedding()
   save_album(edit state, "kiss")
   rule = "closing is final"
   expect state.refusal("pat", it => it.remove_wedding("w")) is none
@@ -160,15 +191,78 @@ test "a closed wedding's album, details, photos and marks are final" {
 }
 
 test "no album is saved with a vetoed photo" {
-  var state = open_wedding()
+  var state = listed_wedding()
   mark(edit state, "bo", [("kiss", :veto)])
   expect state.refusal("pat", it => save_album(edit it, "cake")) is none
   expect state.refusal("pat", it => save_album(edit it, "kiss"))
     == "no album is saved with a vetoed photo"
 
-  mark(edit state, "bo", [("alternate", :veto)])
+  mark(edit state, "bo", [("kiss-2", :veto)])
   expect state.refusal("pat", it => save_album(edit it, "cake"))
     == "no album is saved with a vetoed photo"
+}
+
+test "a saved album fits the stored page count, without crowding or skipping a page" {
+  state = listed_wedding()
+  expect state.refusal_of(album_of([slot("kiss", 1), slot("ann", 2), slot("bo", 2)])) is none
+  expect state.refusal_of(
+    album_of(
+      each(
+        [slot("kiss", 1), slot("cake", 2), slot("ann", 3)],
+        [slot("kiss", 1), slot("cake", 1)],
+        [slot("cake", 1), slot("ann", 1)],
+        [slot("ann", 1), slot("bo", 1), slot("cy", 1)],
+        [slot("kiss", 2)],
+        [slot("kiss", 0), slot("cake", 1)],
+      )
+    )
+  ) == "a saved album fits its page count"
+}
+
+test "a saved album has the stored photos, in order, and one from each group" {
+  ungrouped = Slot { ..slot("kiss-2", 2), photo: photo("kiss-2", 1) }
+  expect listed_wedding().refusal_of(
+    album_of(
+      each(
+        [slot("kiss", 1), slot("kiss-2", 2)],
+        [slot("kiss", 1), ungrouped],
+        [slot("cake", 1), slot("cake", 2)],
+        [slot("cake", 1), slot("kiss", 2)],
+        [slot("unlisted", 1)],
+        [slot("cake", 1, alternates: ["unlisted"])],
+      )
+    )
+  ) == "a saved album has listed photos in order, with no near duplicates"
+}
+
+test "a saved album reports every stored guest and must-have that it lacks, and no others" {
+  var state = listed_wedding(required_guests: ["Gran", "Al"])
+  mark(edit state, "ann", [("kiss", :must_have), ("cake", :must_have), ("cy", :favorite)])
+  mark(edit state, "bo", [("bo", :must_have)])
+  right = Album {
+    slots: [slot("cake", 1)],
+    missing_guests: ["Al"],
+    missing_must_haves: ["bo", "kiss"],
+  }
+
+  expect state.refusal_of(right) is none
+  expect state.refusal_of(
+    each(
+      Album { ..right, missing_guests: [] },
+      Album { ..right, missing_guests: ["Gran", "Al"] },
+      Album { ..right, missing_must_haves: ["kiss"] },
+      Album { ..right, missing_must_haves: ["bo", "cake", "kiss"] },
+      Album { ..right, missing_must_haves: ["kiss", "bo"] },  // This order shows whose they were.
+    )
+  ) == "a saved album reports just what it left out"
+}
+
+test "whatever album is made of the stored rows can be saved" (sketch: Sketch) {
+  var state = open_wedding()
+  state.weddings.put("w", Wedding { ..wedding_by("pat"), page_count: sketch.page_count })
+  state.catalogs.put("w", Private("w", Frozen.of(sketch.catalog())))
+  for i, ballot in sketch.ballots() { state.ballots.put(("w", "{i}"), Private("{i}", ballot)) }
+  expect state.refusal_of(album.make(sketch.catalog(), sketch.page_count, sketch.ballots())) is none
 }
 
 test "a wedding has at most two partners and 100 voters" {
