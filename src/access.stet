@@ -4,7 +4,7 @@ import error
 import server/http { SignedIn }
 import server/private_rows { Reader }
 import server/saved_state { Tx }
-import ./album { Album }
+import ./album { Album, Inputs }
 import ./ballot { Ballot, Mark }
 import ./catalog { Catalog, Name, Photo, PhotoId }
 import ./spreads { AlbumResponse }
@@ -90,10 +90,18 @@ pub fn Viewer.own_ballot(self, state: State) -> Ballot {
 // ## The album
 
 // Everyone's ballots are read only to make the album, and they never leave this module.
-type Inputs { catalog: Frozen<Catalog>, page_count: Size, ballots: List<Ballot> }
 pub type Proposal { inputs: Inputs, album: Album }
+  claim @inputs.allow(@album)
+
+fn Proposal.new(inputs: Inputs) -> Proposal {
+  claim identical(result.inputs, inputs)
+
+  Proposal { album: album.make(inputs.catalog, inputs.page_count, inputs.ballots), inputs }
+}
 
 fn Viewer.inputs(self, state: State) -> Inputs {
+  claim state.rows_of(@wedding_id()).is_read_as(result)
+
   ballots: List<Ballot> = state.ballots.all().under(@wedding_id()).values().map(stored => {
     stored.read(private_rows.read_as(stored.owner)) else panic("an owner can read their own row")
   })
@@ -101,17 +109,16 @@ fn Viewer.inputs(self, state: State) -> Inputs {
   Inputs { catalog: @catalog(state), page_count: @wedding(state).page_count, ballots }
 }
 
-fn Inputs.album(self) -> Album { album.make(@catalog, @page_count, @ballots) }
-
-pub fn Viewer.propose_album(self, state: State) -> Proposal {
-  inputs = @inputs(state)
-  Proposal { album: inputs.album(), inputs }
-}
+pub fn Viewer.propose_album(self, state: State) -> Proposal { Proposal(@inputs(state)) }
 
 // Picks again if anything has changed since the proposal, such as by a last-moment veto.
 pub fn Viewer.current_album(self, state: State, proposal: Proposal) -> Album {
+  claim state.rows_of(@wedding_id()).allows(result)
+
   inputs = @inputs(state)
-  if inputs == proposal.inputs { proposal.album } else { inputs.album() }
+  current = if inputs == proposal.inputs { copy proposal } else { Proposal(inputs) }
+  prove state.rows_of(@wedding_id()).is_read_as(current.inputs)
+  current.album
 }
 
 pub fn Viewer.album(self, state: State) -> AlbumResponse {

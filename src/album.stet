@@ -17,74 +17,92 @@ pub data Album { slots: List<Slot>, missing_guests: List<Name>, missing_must_hav
 
 pub spec fn Album.photos(self) -> [Photo] { @slots.map(slot => slot.photo) }
 
-pub fn make(catalog: Catalog, page_count: Size, ballots: [Ballot]) -> Album {
-  claim every slot in result.slots {
-    catalog.photos.has(slot.photo) and not is_vetoed(slot.photo.id, ballots)
+spec fn Album.honors_vetoes(self, catalog: Catalog, ballots: [Ballot]) -> Bool {
+  every slot in @slots {
+    catalog.photos.has(slot.photo)
+      and not is_vetoed(slot.photo.id, ballots)
+      and every id in slot.alternates { not is_vetoed(id, ballots) }
   }
+}
 
-  claim every slot in result.slots {
-    every id in slot.alternates { not is_vetoed(id, ballots) }
-  }
-
-  claim is_valid(result.photos(), page_count)
-
-  // A photo is left out only if it's vetoed or can't go in, and a must-have gives way only to other
-  // must-haves.
-  claim every photo in catalog.photos {
-    result.photos().has(photo)
-      or is_vetoed(photo.id, ballots)
-      or is_shut_out(photo, result.photos(), page_count)
-  }
-
-  claim every photo in catalog.photos {
-    if is_must_have(photo.id, ballots) {
-      result.photos().has(photo)
-        or is_vetoed(photo.id, ballots)
-        or is_shut_out(photo, only_must_haves(result.photos(), ballots), page_count)
+// The page count can't be met by crowding the pages.
+spec fn Album.fits(self, page_count: Int) -> Bool {
+  every slot in @slots { 1 <= slot.page <= page_count }
+    and (@slots.is_empty() or @slots[0].page == 1)
+    and every i in 2..@slots.size { @slots[i - 2].page < @slots[i].page }
+    and every i in 1..@slots.size {
+      (earlier, later) = (@slots[i - 1], @slots[i])
+      are_portraits =
+        earlier.photo.orientation == :portrait and later.photo.orientation == :portrait
+      later.page == earlier.page + 1 or (later.page == earlier.page and are_portraits)
     }
-  }
+}
 
-  claim if result.slots.is_empty() and page_count >= 1 {
-    every photo in catalog.photos { is_vetoed(photo.id, ballots) }
-  }
-
-  claim every i, slot in result.slots {
-    every id in slot.alternates {
-      any photo in catalog.photos {
-        photo.id == id and is_safe_swap(result.photos(), i, photo, page_count)
-      }
-    }
-  }
-
-  claim every slot in result.slots { 1 <= slot.page <= page_count }
-  claim result.slots.is_empty() or result.slots[0].page == 1
-
-  // The page count can't be met by crowding the pages.
-  claim every i in 2..result.slots.size { result.slots[i - 2].page < result.slots[i].page }
-  claim every i in 1..result.slots.size {
-    (earlier, later) = (result.slots[i - 1], result.slots[i])
-    are_portraits = earlier.photo.orientation == :portrait and later.photo.orientation == :portrait
-    later.page == earlier.page + 1 or (later.page == earlier.page and are_portraits)
-  }
-
-  claim every j in 0..result.slots.size {
+spec fn Album.runs_in_order_without_repeats(self) -> Bool {
+  every j in 0..@slots.size {
     every i in 0..j {
-      (earlier, later) = (result.slots[i].photo, result.slots[j].photo)
+      (earlier, later) = (@slots[i].photo, @slots[j].photo)
       earlier.taken_at <= later.taken_at
         and earlier.id != later.id
         and (earlier.duplicate_group is none or earlier.duplicate_group != later.duplicate_group)
     }
   }
+}
 
-  claim every guest: Name {
-    result.missing_guests.has(guest)
-      == (catalog.required_guests.has(guest)
-        and every slot in result.slots { not slot.photo.people.has(guest) })
+// A photo is left out only if it's vetoed or can't go in, and a must-have gives way only to other
+// must-haves.
+spec fn Album.is_full(self, catalog: Catalog, page_count: Int, ballots: [Ballot]) -> Bool {
+  every photo in catalog.photos {
+    if not @photos().has(photo) and not is_vetoed(photo.id, ballots) {
+      is_shut_out(photo, @photos(), page_count)
+        and if is_must_have(photo.id, ballots) {
+          is_shut_out(photo, only_must_haves(@photos(), ballots), page_count)
+        }
+    }
   }
+}
 
-  claim every id: PhotoId {
-    result.missing_must_haves.has(id)
-      == (is_must_have(id, ballots) and every slot in result.slots { slot.photo.id != id })
+spec fn Album.has_safe_alternates(self, catalog: Catalog, page_count: Int) -> Bool {
+  every i, slot in @slots {
+    every id in slot.alternates {
+      any photo in catalog.photos {
+        photo.id == id and is_safe_swap(@photos(), i, photo, page_count)
+      }
+    }
+  }
+}
+
+spec fn Album.reports_omissions(self, catalog: Catalog, ballots: [Ballot]) -> Bool {
+  every guest: Name {
+    @missing_guests.has(guest)
+      == (catalog.required_guests.has(guest)
+        and every slot in @slots { not slot.photo.people.has(guest) })
+  }
+    and every id: PhotoId {
+      @missing_must_haves.has(id)
+        == (is_must_have(id, ballots) and every slot in @slots { slot.photo.id != id })
+    }
+}
+
+pub spec fn Album.keeps_promises(
+  self,
+  catalog: Catalog,
+  page_count: Int,
+  ballots: [Ballot],
+) -> Bool {
+  @honors_vetoes(catalog, ballots)
+    and @fits(page_count)
+    and @runs_in_order_without_repeats()
+    and is_valid(@photos(), page_count)
+    and @is_full(catalog, page_count, ballots)
+    and @has_safe_alternates(catalog, page_count)
+    and @reports_omissions(catalog, ballots)
+}
+
+pub fn make(catalog: Catalog, page_count: Size, ballots: [Ballot]) -> Album {
+  claim result.keeps_promises(catalog, page_count, ballots)
+  claim if result.slots.is_empty() and page_count >= 1 {
+    every photo in catalog.photos { is_vetoed(photo.id, ballots) }
   }
 
   claim result.missing_must_haves.strictly_sorted((a, b) => a < b)
@@ -107,6 +125,15 @@ pub fn make(catalog: Catalog, page_count: Size, ballots: [Ballot]) -> Album {
     missing_guests: catalog.guests_missing_from(picked),
     missing_must_haves: must_haves_missing_from(picked, ballots),
   }
+}
+
+// All that an album is made from.
+pub data Inputs { catalog: Frozen<Catalog>, page_count: Size, ballots: List<Ballot> }
+
+pub spec fn Inputs.allow(self, made: Album) -> Bool {
+  opaque
+
+  made.keeps_promises(@catalog, @page_count, @ballots)
 }
 
 // The album is the same whoever vetoed a photo, and whatever else anyone marked it, so long as it's

@@ -30,6 +30,11 @@ pub State is saved_state.Stored {
     kept_final = tx.keeps_rule("closing is final", closing_is_final(before, after))
     proved require kept_final
 
+    // This is only proved. The rules on albums below check most of it as well.
+    if not tx.skips_proof {
+      proved require albums_keep_promises(before, after)
+    }
+
     // These are only checked.
     tx.guard_rule(
       "only the couple have vetoes and must-haves",
@@ -141,6 +146,64 @@ fn only_couple_overrules(before: State, after: State) -> Bool {
     before.role(wedding_id, member_id) == :partner
       or unseal(stored).marks.all((_, mark) => mark == :favorite)
   })
+}
+
+// What `album.make` promises is true of a new album and its wedding's stored rows, so no route can
+// save one that was made from stale or partial rows.
+spec fn albums_keep_promises(before: State, after: State) -> Bool {
+  every wedding_id: Text {
+    if before.albums.row(wedding_id) is none and after.albums.row(wedding_id) is some(stored) {
+      opened(stored) is some(saved) and after.rows_of(wedding_id).allows(saved)
+    }
+  }
+}
+
+// The rows that a wedding's album is made from. `ballots` has other weddings' too.
+pub spec data Source {
+  wedding_id: Text,
+  wedding: Wedding?,
+  catalog: Private<Frozen<Catalog>>?,
+  ballots: SpecMap<(Text, Text), Private<Ballot>>,
+}
+
+pub spec fn State.rows_of(self, wedding_id: Text) -> Source {
+  Source {
+    wedding_id,
+    wedding: @weddings.row(wedding_id),
+    catalog: @catalogs.row(wedding_id),
+    ballots: @ballots.contents(),
+  }
+}
+
+pub spec fn Source.allows(self, saved: Album) -> Bool {
+  opaque
+
+  any inputs: Inputs { @is_read_as(inputs) and inputs.allow(saved) }
+}
+
+// Whether these are the wedding's page count and photos, and all of its ballots and no others.
+pub spec fn Source.is_read_as(self, inputs: Inputs) -> Bool {
+  @wedding?.page_count == inputs.page_count
+    and match @catalog {
+      some(stored) => opened(stored) == some(inputs.catalog)
+      none => inputs.catalog.photos.is_empty() and inputs.catalog.required_guests.is_empty()
+    }
+    and every key: (Text, Text) {
+      if key.0 == @wedding_id and @ballots.get(key) is some(stored) {
+        any ballot in inputs.ballots { opened(stored) == some(ballot) }
+      }
+    }
+    and every ballot in inputs.ballots {
+      any key: (Text, Text) {
+        key.0 == @wedding_id
+          and @ballots.get(key) is some(stored)
+          and opened(stored) == some(ballot)
+      }
+    }
+}
+
+spec fn opened<T: Copy + Owned>(stored: Private<T>) -> T? {
+  stored.read(private_rows.read_as(stored.owner))
 }
 
 // These test an album against its wedding's stored rows, and share no code with the picker. Once

@@ -5,7 +5,7 @@ import error
 import server/private_rows { Private }
 import server/saved_state { Tx }
 import server/store
-import ./album { Album }
+import ./album { Album, Inputs }
 import ./ballot { Ballot }
 import ./catalog { Catalog, Name, PhotoId }
 
