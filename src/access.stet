@@ -48,6 +48,14 @@ pub fn Viewer.permit_mark(self, mark: Mark) {
 }
 
 pub fn viewer_for(state: State, caller: SignedIn<Text>, wedding_id: Str, action: Action) -> Viewer {
+  spec role = state.role(wedding_id, caller.id)
+  claim succeeds == match action {
+    :see_wedding => role is not none
+    :manage => role == :photographer
+    :vote => role is some(:partner | :relative)
+    :overrule => role == :partner
+  }
+
   viewer = admit(state, caller.id, wedding_id)
   viewer.permit(action)
   viewer
@@ -79,6 +87,8 @@ pub fn Viewer.photo_ids(self, state: State) -> Set<PhotoId> {
 
 // The family isn't shown which of them were thought important.
 pub fn Viewer.required_guests(self, state: State) -> List<Name>? {
+  claim (result is not none) == (@role == :photographer)
+
   if may(@role, :manage) { @catalog(state).required_guests } else { none }
 }
 

@@ -4,7 +4,7 @@ import server/private_rows { Private }
 import server/verbs { Verbs }
 import ./access
 import ./spreads { AlbumResponse }
-import ./state { database }
+import ./state { database, State }
 
 pub fn add_routes(edit router: http.Router<Text>) {
   router.read("GET /weddings/:wedding_id/album", show)
@@ -15,10 +15,11 @@ pub fn add_routes(edit router: http.Router<Text>) {
 }
 
 fn show(caller: SignedIn<Text>, request: Request, wedding_id: Str) -> AlbumResponse {
-  database.read(
-    request,
-    state => access.viewer_for(state, caller, wedding_id, :see_wedding).album(state),
-  )
+  database.read(request, state => show_reply(state, caller, wedding_id))
+}
+
+pub fn show_reply(state: State, caller: SignedIn<Text>, wedding_id: Str) -> AlbumResponse {
+  access.viewer_for(state, caller, wedding_id, :see_wedding).album(state)
 }
 
 // Picking can take seconds, so it's done before the change, which every other writer waits for.

@@ -16,6 +16,7 @@ import ./closing
 import ./marks
 import ./people
 import ./photos
+import ./privacy
 import ./state { database }
 import ./weddings
 

@@ -7,7 +7,7 @@ import server/verbs { Verbs }
 import ./access
 import ./ballot { Mark }
 import ./catalog { max_photos, PhotoId }
-import ./state { database }
+import ./state { database, State }
 
 pub fn add_routes(edit router: http.Router<Text>) {
   router.read("GET /weddings/:wedding_id/marks", list)
@@ -16,14 +16,15 @@ pub fn add_routes(edit router: http.Router<Text>) {
   })
 }
 
-data MarksResponse is Json { marks: Frozen<Map<PhotoId, Mark>> }
+pub data MarksResponse is Json { marks: Frozen<Map<PhotoId, Mark>> }
 
 fn list(caller: SignedIn<Text>, request: Request, wedding_id: Str) -> MarksResponse {
-  database.read(request, state => {
-    MarksResponse {
-      marks: access.viewer_for(state, caller, wedding_id, :vote).own_ballot(state).marks,
-    }
-  })
+  database.read(request, state => list_reply(state, caller, wedding_id))
+}
+
+pub fn list_reply(state: State, caller: SignedIn<Text>, wedding_id: Str) -> MarksResponse {
+  viewer = access.viewer_for(state, caller, wedding_id, :vote)
+  MarksResponse { marks: viewer.own_ballot(state).marks }
 }
 
 data Changes is Json { marks: Map<PhotoId, Mark?> }

@@ -10,7 +10,7 @@ import server/http { Created, Reply, Request, Response, SignedIn }
 import server/verbs { Verbs }
 import ./access
 import ./catalog { Name }
-import ./state { database, Invitation, Voter, VoterRole }
+import ./state { database, Invitation, State, Voter, VoterRole }
 import ./weddings
 
 pub fn add_routes(edit router: http.Router<Text>) {
@@ -62,22 +62,24 @@ fn accept(caller: SignedIn<Text>, request: Request, given: Acceptance) -> Respon
   })
 }
 
-data Person is Json { id: Text, name: Text, role: VoterRole }
-data PeopleResponse is Json { voters: List<Person>, invitations: List<Person> }
+pub data Person is Json { id: Text, name: Text, role: VoterRole }
+pub data PeopleResponse is Json { voters: List<Person>, invitations: List<Person> }
 
 fn person(id: Str, voter: Voter) -> Person { Person { id, name: voter.name, role: voter.role } }
 
-// This doesn't say who has marked anything, since even that could give a veto away.
 fn list(caller: SignedIn<Text>, request: Request, wedding_id: Str) -> PeopleResponse {
-  database.read(request, state => {
-    _ = access.viewer_for(state, caller, wedding_id, :manage)
-    PeopleResponse {
-      voters: state.voters.all().under(wedding_id).map(row => person(row.key().1, row.value())),
-      invitations: state.invitations.all()
-        .under(wedding_id)
-        .map(row => person(row.key().1, row.value().voter)),
-    }
-  })
+  database.read(request, state => list_reply(state, caller, wedding_id))
+}
+
+// This doesn't say who has marked anything, since even that could give a veto away.
+pub fn list_reply(state: State, caller: SignedIn<Text>, wedding_id: Str) -> PeopleResponse {
+  _ = access.viewer_for(state, caller, wedding_id, :manage)
+  PeopleResponse {
+    voters: state.voters.all().under(wedding_id).map(row => person(row.key().1, row.value())),
+    invitations: state.invitations.all()
+      .under(wedding_id)
+      .map(row => person(row.key().1, row.value().voter)),
+  }
 }
 
 fn withdraw(caller: SignedIn<Text>, request: Request, wedding_id: Str, id: Str) -> Response {

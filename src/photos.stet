@@ -5,7 +5,7 @@ import server/private_rows { Private }
 import server/verbs { Verbs }
 import ./access
 import ./catalog { Catalog, Name, Photo }
-import ./state { database }
+import ./state { database, State }
 
 pub fn add_routes(edit router: http.Router<Text>) {
   router.read("GET /weddings/:wedding_id/photos", list)
@@ -15,13 +15,15 @@ pub fn add_routes(edit router: http.Router<Text>) {
   })
 }
 
-data PhotosResponse is Json { photos: List<Photo>, required_guests: List<Name>? }
+pub data PhotosResponse is Json { photos: List<Photo>, required_guests: List<Name>? }
 
 fn list(caller: SignedIn<Text>, request: Request, wedding_id: Str) -> PhotosResponse {
-  database.read(request, state => {
-    viewer = access.viewer_for(state, caller, wedding_id, :see_wedding)
-    PhotosResponse { photos: viewer.photos(state), required_guests: viewer.required_guests(state) }
-  })
+  database.read(request, state => list_reply(state, caller, wedding_id))
+}
+
+pub fn list_reply(state: State, caller: SignedIn<Text>, wedding_id: Str) -> PhotosResponse {
+  viewer = access.viewer_for(state, caller, wedding_id, :see_wedding)
+  PhotosResponse { photos: viewer.photos(state), required_guests: viewer.required_guests(state) }
 }
 
 // Naming the guests who are in no photo lets the photographer mend a misspelling before closing.

@@ -23,7 +23,7 @@ pub data WeddingResponse is Json {
   is_closed: Bool,
 }
 
-data WeddingsResponse is Json { weddings: List<WeddingResponse> }
+pub data WeddingsResponse is Json { weddings: List<WeddingResponse> }
 
 pub fn describe(state: State, viewer: Viewer) -> WeddingResponse {
   Wedding { title, page_count, .. } = viewer.wedding(state)
@@ -42,18 +42,20 @@ fn create(caller: SignedIn<Text>, request: Request, details: Details) -> Respons
 }
 
 fn list(caller: SignedIn<Text>, request: Request) -> WeddingsResponse {
-  database.read(request, state => {
-    ids = state.weddings_photographed_by(caller.id) + state.weddings_joined_by(caller.id)
-    WeddingsResponse {
-      weddings: ids.map(id => describe(state, access.viewer_for(state, caller, id, :see_wedding))),
-    }
-  })
+  database.read(request, state => list_reply(state, caller))
+}
+
+pub fn list_reply(state: State, caller: SignedIn<Text>) -> WeddingsResponse {
+  ids = state.weddings_photographed_by(caller.id) + state.weddings_joined_by(caller.id)
+  WeddingsResponse { weddings: ids.map(id => show_reply(state, caller, id)) }
 }
 
 fn show(caller: SignedIn<Text>, request: Request, wedding_id: Str) -> WeddingResponse {
-  database.read(request, state => {
-    describe(state, access.viewer_for(state, caller, wedding_id, :see_wedding))
-  })
+  database.read(request, state => show_reply(state, caller, wedding_id))
+}
+
+pub fn show_reply(state: State, caller: SignedIn<Text>, wedding_id: Str) -> WeddingResponse {
+  describe(state, access.viewer_for(state, caller, wedding_id, :see_wedding))
 }
 
 fn change_details(
