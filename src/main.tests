@@ -1,9 +1,14 @@
 // These tests run the real server on a simulated network, disk and clock.
+import json
 import tasks
 import server/access_test { Customer }
 import server/request_search
 import server/scenarios { Reply, TestClient, anonymous, day, kill, start, wait }
 import server/two_worlds
+import ./album
+import ./marks { MarksResponse }
+import ./samples { Sketch }
+import ./spreads
 import ./clients {
   accept, add_voter, close, pages_in, create_wedding, details, Family, gather_family, invite,
   log_in, mark, sign_up, six_photos, voter_path,
@@ -283,6 +288,36 @@ test "closing makes the album, and only the photographer is told what was left o
       expect pages_in(seen) == pages_in(closed) and not seen.contains("left_out")
       expect not seen.contains("alternates")
     }
+  })
+}
+
+// The proofs stop short of the JSON, and of how much each stored favorite counts.
+test "each person is sent the album that their wedding's photos and marks make" (sketch: Sketch)
+    with scenarios {
+  set_time_limit(2m)
+  with_server(() => {
+    Family { wedding, pat, ann, bo, cy } = gather_family(sketch.page_count)
+    voters = [ann, bo, cy, add_voter(pat, wedding, "di", "relative")]
+    expect pat.put("{wedding}/photos", json.encode(sketch.catalog())).status() == 200
+    for i, ballot in sketch.ballots() {
+      body = json.encode(MarksResponse { marks: ballot.marks })
+      expect voters[i].patch("{wedding}/marks", body).status() == 204
+    }
+
+    // At another wedding, Cy vetoes photos that have the same ids.
+    other = create_wedding(pat)
+    expect pat.put("{other}/photos", json.encode(sketch.catalog())).status() == 200
+    expect accept(cy, invite(pat, other, "cy", "partner")).status() == 200
+    vetoes = sketch.catalog().photos.map(photo => "\"{photo.id}\":\"veto\"")
+    expect mark(cy, other, vetoes.join(",")).status() == 204
+
+    made = album.make(sketch.catalog(), sketch.page_count, sketch.ballots())
+    expect close(pat, wedding).body == json.encode(spreads.for_photographer(made))
+    for voter in voters {
+      expect voter.get("{wedding}/album").body == json.encode(spreads.for_family(made))
+    }
+
+    expect close(pat, other).int_at("pages_used") == 0
   })
 }
 
