@@ -18,6 +18,7 @@
 5. I'm told of every required guest and every must-have that was left out, and of nothing that wasn't.
 6. The album runs in the order that the photos were taken.
 7. Only our wedding's people see anything of it, and once it's closed its album never changes.
+8. A photo is left out only if it's vetoed or can't go in, and a must-have gives way only to a veto or to other must-haves.
 
 ## Other rules
 - Photo ids, people's names and groups have up to 100 characters, and are compared exactly as they're spelled. A photo shows up to 1,000 people.

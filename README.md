@@ -68,23 +68,42 @@ A page holds one landscape photo, or two portraits that follow each other. A slo
 
 ## What's proved, and what's tested
 
-**Proved of the album that's made,** for any photos and marks (src/album.stet):
-- No vetoed photo is in it, even as an alternate.
+The proofs take the store and sign-in on trust. They don't show that a request finishes, or how long it takes.
+
+**Proved of every album that any route saves,** against its wedding's stored page count, photos, required guests and marks (`Album.keeps_promises` in src/album.stet, and src/rules.stet):
+- It has only listed photos, and no vetoed one, even as an alternate.
 - No photo is on a page past the page count, and no page has more than one photo or two portraits.
 - No photo is in it twice, and no two are from one duplicate group.
-- Its photos are in order of time.
+- Its photos are in order of time, and then of id.
+- A listed photo is left out only if it's vetoed, or adding it would repeat a group or take too many pages. A must-have is left out only if it's vetoed, or couldn't go in even beside just the album's other must-haves.
+- Each alternate is another listed photo with the same orientation. Swapping that one in keeps the order, the page count and the rule on duplicates.
 - Its report lists exactly the required guests and must-haves that it lacks.
 
-**Proved of every route** (src/rules.stet), taking the store and sign-in on trust:
+These don't say which photos are chosen, or that a slot has any alternates.
+
+**Proved of the reply that shows an album** (`Viewer.album` in src/access.stet, and src/spreads.stet):
+- Its spreads have just the saved album's photos, in order, each on its page, and `pages_used` counts those pages.
+- The photographer gets the saved alternates and report. The family gets neither.
+
+That stops at the value that the route is handed, before it's turned into JSON.
+
+**Proved about secrets:**
+- The album that's made, with its alternates and report, is the same whoever vetoed a photo. That's given the same photos vetoed, the same must-haves between the partners, and the same marks on every other photo. An empty ballot makes no difference to it either (src/album.stet).
+- No GET's reply or refusal changes when someone else's stored ballot does, so marks can reach others only through a write or the saved album (src/privacy.stet).
+- Someone with no part in a wedding gets the same 404 from each of its GETs, whether or not it exists.
+
+The last two cover the six GETs that src/privacy.stet lists, so a new one has to be added there.
+
+**Also proved of every route** (src/rules.stet):
 - Only its photographer changes a wedding or its photos, invites people or closes it.
 - Nobody joins without using up an invitation to that role, and nobody else can remove a partner, short of deleting the wedding.
 - Nobody else changes your marks, except by deleting the wedding or removing you as a relative.
 - Once a wedding is closed, its album can only be deleted with it.
 
-**Checked on every change:** that the saved album has none of the stored vetoes, that only partners have vetoes and must-haves, and the limits on weddings and voters.
+**Checked on every change, as it runs:** that only partners have vetoes and must-haves, and the limits on weddings and voters. Code that shares nothing with the picker also checks a new album's vetoes, pages, order, groups and report against the stored rows.
 
 **Only tested:**
-- That the album is a good one. An empty one would satisfy the proofs. The picks, the coverage of guests and the alternates are compared with slow models on small weddings.
-- That closing hands over the stored photos, marks and page count, and that the reply's spreads match the album.
-- That nobody is told who vetoed a photo. Only a few listed functions can open a ballot, which the compiler checks, and the replies that others get are compared with the veto coming from each partner.
-- That outsiders see nothing of a wedding, and that a veto which races with closing, a crash or a disk fault is either refused or honored.
+- That the picks are the best ones, that they show as many required guests as they could, and that the alternates are the best three. These are compared with slow models on small weddings.
+- That valid requests are accepted, that each ballot counts once, and that the JSON which each person is sent matches the album. Generated weddings are taken through the routes.
+- That the replies to writes, and a partner's deleting their account, don't show who vetoed a photo. Others' replies are compared with the veto coming from each partner, also when it's of the other's must-have or of a required guest's only photo. The compiler checks that only a few listed functions can open a ballot.
+- That outsiders learn nothing from a write or from their own list of weddings, and that a veto which races with closing, a crash or a disk fault is either refused or honored.
