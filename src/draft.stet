@@ -57,11 +57,7 @@ pub fn Draft.add_best(edit self, candidates: [Size]) {
 
   var queue = Heap.of(candidates.map(at => @rank(at)), is_better)
   while queue.pop(is_better) is some(known) {
-    invariant @selection.extends(old @selection)
     invariant every rank in queue.items() { candidates.has(rank.at) }
-    invariant every pick in @selection.picks {
-      candidates.has(pick) or (old @selection).picks.has(pick)
-    }
 
     invariant if is_in_order(@selection.photos) {
       every at in candidates {

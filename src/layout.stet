@@ -20,7 +20,6 @@ pub fn page_numbers(orientations: [Orientation]) -> List<Size> {
   var pages = List<Size>(), page = 0, has_room = false
   for at, orientation in orientations {
     invariant half_pages(orientations[..at]) == 2 * page - (if has_room { 1 } else { 0 })
-    invariant every i, earlier in pages { earlier == (half_pages(orientations[..i + 1]) + 1) / 2 }
 
     if has_room and orientation == :portrait {
       has_room = false

@@ -82,10 +82,6 @@ pub proof fn more_take_longer(few: [Photo], many: [Photo]) {
 
   if few.is_empty() { return }
   (most_of_few, most_of_many) = (few[..few.size - 1], many[..many.size - 1])
-  prove many.map(photo => photo.orientation)[..many.size - 1]
-    == most_of_many.map(photo => photo.orientation)
-  prove few.map(photo => photo.orientation)[..few.size - 1]
-    == most_of_few.map(photo => photo.orientation)
   if few.last() == many.last() {
     more_take_longer(most_of_few, most_of_many)
   } else {

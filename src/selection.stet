@@ -75,10 +75,7 @@ pub fn Selection.add(edit self, at: Size) -> Bool {
   claim @extends(old self) and every pick in @picks { pick == at or (old @picks).has(pick) }
   claim if is_in_order(@photos) { @is_settled(at) }
 
-  if @picks.any(pick => clash(@photos[pick], @photos[at])) {
-    proof clash_settles(self, at)
-    return false
-  }
+  if @picks.any(pick => clash(@photos[pick], @photos[at])) { return false }
 
   var picks = copy @picks
   picks.insert(picks.count(pick => pick < at), at)
@@ -112,8 +109,6 @@ pub fn Selection.stand_ins(self, slot: Size) -> List<Size> {
   end = @picks.get(slot + 1) else @photos.size
   var found = List<Size>()
   for at in start..end {
-    invariant every earlier in found { @can_stand_in(slot, earlier) }
-
     if at == pick or @photos[at].orientation != @photos[pick].orientation { continue }
     if not @picks.any(other => other != pick and clash(@photos[other], @photos[at])) {
       found.push(at)

@@ -100,10 +100,6 @@ fn pages_of(slots: [Slot], with_alternates: Bool) -> List<Page> {
   var pages = List<Page>()
   for at, slot in slots {
     invariant slots_in(pages) == slots[..at].map(it => (it.page, response_for(it, with_alternates)))
-    invariant if is_paged(slots) {
-      pages.size == (slots[..at].last()?.page else 0)
-        and every i, page in pages { page.number == i + 1 }
-    }
 
     if pages.last()?.number != slot.page { pages.push(Page { number: slot.page, slots: [] }) }
     spec before = pages
@@ -122,11 +118,6 @@ proof fn one_more_slot(before: [Page], after: [Page], sent: SlotResponse) {
     after[last].slots == before[last].slots + [sent]
 
   claim slots_in(after) == slots_in(before) + [(before[last].number, sent)]
-
-  prove slots_in(before)
-    == slots_in(before[..last]) + before[last].slots.map(slot => (before[last].number, slot))
-  prove slots_in(after)
-    == slots_in(after[..last]) + after[last].slots.map(slot => (after[last].number, slot))
 }
 
 fn paired(pages: [Page]) -> List<Spread> {
@@ -135,8 +126,6 @@ fn paired(pages: [Page]) -> List<Spread> {
 
   var spreads = List<Spread>()
   for i in 0..pages.size.ceil_div(2) {
-    invariant pages_in(spreads) == pages[..min(2 * i, pages.size)]
-
     spreads.push(Spread { left: pages[2 * i], right: pages.get(2 * i + 1) })
   }
 

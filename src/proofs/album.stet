@@ -59,9 +59,6 @@ proof fn same_album(catalog: Catalog, page_count: Size, a: [Ballot], b: [Ballot]
   same_members_sorted(must_haves_among(photos, a), must_haves_among(photos, b), (x, y) => x < y)
   (first, second) = (make(catalog, page_count, a), make(catalog, page_count, b))
   prove first.slots == second.slots
-  prove every id: PhotoId {
-    first.missing_must_haves.has(id) == second.missing_must_haves.has(id)
-  }
 
   same_members_sorted(first.missing_must_haves, second.missing_must_haves, (x, y) => x < y)
 }

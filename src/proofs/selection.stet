@@ -14,14 +14,6 @@ pub proof fn stays_settled(earlier: Selection, later: Selection, at: Int) {
   )
 }
 
-proof fn clash_settles(selection: Selection, at: Size) {
-  spec photos = selection.photos
-
-  require at < photos.size, any pick in selection.picks { are_duplicates(photos[pick], photos[at]) }
-
-  claim if is_in_order(photos) { selection.is_settled(at) }
-}
-
 proof fn overflow_settles(selection: Selection, at: Size, larger: [Size]) {
   spec photos = selection.photos
 
@@ -37,7 +29,6 @@ proof fn overflow_settles(selection: Selection, at: Size, larger: [Size]) {
   if not is_in_order(photos) { return }
   too_many = larger.map(pick => photos[pick])
   picked = selection.picks.map(pick => photos[pick])
-  prove too_many.map(photo => photo.orientation) == larger.map(pick => photos[pick].orientation)
   prove every rival: List<Photo> {
     if is_in_order(rival) and rival.has(photos[at]) and every other in picked { rival.has(other) } {
       not is_valid(rival, selection.page_count)
@@ -45,8 +36,6 @@ proof fn overflow_settles(selection: Selection, at: Size, larger: [Size]) {
   } by {
     promises.more_take_longer(too_many, rival)
   }
-
-  prove is_shut_out(photos[at], picked, selection.page_count)
 }
 
 pub proof fn stand_in_is_safe(selection: Selection, slot: Size, at: Size) {
@@ -56,6 +45,5 @@ pub proof fn stand_in_is_safe(selection: Selection, slot: Size, at: Size) {
 
   picked = selection.picked()
   swapped = picked.with_item_at(slot, selection.photos[at])
-  prove swapped.map(photo => photo.orientation) == picked.map(photo => photo.orientation)
   prove is_in_order(swapped)
 }
