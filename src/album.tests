@@ -80,6 +80,28 @@ test "two halves of the family get the two pages, and not the largest photo" {
   expect make(catalog, 2, []).ids() == ["hers", "his"]
 }
 
+test "Gran isn't left out of an album with pages to spare, however many guests have fewer photos" {
+  others: List<Name> = List.filled_by(12, i => "guest {i}")
+  var photos: List<Photo> = [
+    photo("aunts", 0, people: ["Di", "Flo"], group: "g"),
+    photo("di", 2, people: ["Di"]),
+    photo("flo", 3, people: ["Flo"]),
+  ]
+
+  for i in 0..4 {
+    photos.push(photo("gran-{i}", 1, people: ["Gran"], group: "g"))
+  }
+
+  for guest in others {
+    for i in 0..3 {
+      photos.push(photo("{guest}-{i}", 4, people: [guest], group: guest))
+    }
+  }
+
+  catalog = Catalog { photos, required_guests: others + ["Di", "Flo", "Gran"] }
+  expect make(catalog, 200, []).missing_guests == []
+}
+
 // Whether these photos make an album, worked out from NOTES.md's words alone.
 fn is_allowed(photos: [Photo], page_count: Int, ballots: [Ballot]) -> Bool {
   runs = photos
