@@ -1,4 +1,5 @@
 import random
+import ./catalog { Orientation }
 import ./samples { ballot, photo, Sketch }
 
 fn Album.ids(self) -> List<Text> { @slots.map(slot => slot.photo.id) }
@@ -155,6 +156,36 @@ test "nor does any, when ten guests compete for three pages" (seed: u64) {
   })
 
   check_coverage(Catalog { photos, required_guests: guests }, 3, [])
+}
+
+// A family's eight guests are in four groups of near duplicates. The first photos of those groups
+// show them all, and the other photos are of any of them.
+fn family_photos(family: Int, edit rng: random.Rng) -> List<Photo> {
+  guests: List<Name> = List.filled_by(8, i => "guest {8 * family + i}")
+  var photos = List<Photo>()
+  for number, pair in guests.chunks(2) {
+    group = "{family}-{number}"
+    for i in 0..2 + rng.below(4) {
+      orientation: Orientation = if rng.below(3) == 0 { :portrait } else { :landscape }
+      people = if i == 0 { copy pair } else { guests.filter(_ => rng.below(10) < 3) }
+      for frame in 0..1 + rng.below(3) {
+        id = "{group}-{i}-{frame}"
+        photos.push(Photo { ..photo(id, rng.below(600), orientation, group: group), people })
+      }
+    }
+  }
+
+  photos
+}
+
+// These weddings are too large to try every album, so each is built around one that shows everyone.
+test "given the pages, every required guest is shown if any album shows them all" (seed: u64) {
+  set_time_limit(120s)
+  var rng = random.new(seed), photos = List<Photo>()
+  families = 1 + rng.below(25)
+  for family in 0..families { photos.append(family_photos(family, edit rng)) }
+  catalog = Catalog { photos, required_guests: List.filled_by(8 * families, i => "guest {i}") }
+  expect make(catalog, 4 * families, []).missing_guests == []
 }
 
 test "a photo is left out only if it's vetoed or can't go in, and a must-have only for other must-haves" (
