@@ -6,6 +6,7 @@ import ./catalog { Catalog, Name, Photo, PhotoId }
 import ./coverage
 import ./draft { Draft }
 import ./selection { Selection }
+import ./swaps
 import ./promises {
   is_in_order, is_must_have, is_safe_swap, is_shut_out, is_valid, is_vetoed, only_must_haves,
 }
@@ -207,8 +208,9 @@ fn complete(start: Draft) -> Draft {
   var draft = copy start
   var greedy = copy draft
   greedy.add_best(draft.all_photos())
-  better =
-    coverage.find_better(draft, to_beat: greedy.tally.missing_guests().size) else return greedy
+  searched = coverage.find_better(draft, to_beat: greedy.tally.missing_guests().size)
+  swapped = swaps.find_better(draft, searched else greedy.selection.picks)
+  better = (swapped else searched) else return greedy
   draft.add_best(better)
   draft.add_best(draft.all_photos())
   draft

@@ -23,7 +23,8 @@ type Search {
 // required guests, or none if it finds no such thing.
 pub fn find_better(draft: Draft, to_beat: Int) -> List<Size>? {
   missing = draft.tally.missing_guests()
-  var needs = needs_of(draft, missing)
+  photos_of = draft.photos_of_each_guest()
+  var needs = missing.map(guest => Need { guest, photos: photos_of[guest] })
   needs.retain(need => not need.photos.is_empty())
   needs.sort_by(need => need.photos.size)  // Those with fewest photos are easiest to strand.
 
@@ -36,17 +37,6 @@ pub fn find_better(draft: Draft, to_beat: Int) -> List<Size>? {
     missed: 0,
   )
   search.best
-}
-
-fn needs_of(draft: Draft, guests: [Size]) -> List<Need> {
-  var photos_of = List.filled(draft.tally.required_count, List<Size>())
-  for at in draft.best_first(draft.all_photos()) {
-    var trial = copy draft.selection
-    if not trial.add(at) { continue }
-    for guest in draft.tally.required_guests_in(at) { photos_of[guest].push(at) }
-  }
-
-  guests.map(guest => Need { guest, photos: photos_of[guest] })
 }
 
 // Tries every way to meet the needs from `from` on, having given up on `missed` of the earlier

@@ -44,6 +44,18 @@ pub fn Draft.best_first(self, candidates: [Size]) -> List<Size> {
   candidates.map(at => @rank(at)).sorted().reversed().map(rank => rank.at)
 }
 
+// For each required guest, returns the photos of them that could go in, best first.
+pub fn Draft.photos_of_each_guest(self) -> List<List<Size>> {
+  var photos_of = List.filled(@tally.required_count, List<Size>())
+  for at in @best_first(@all_photos()) {
+    var trial = copy @selection
+    if not trial.add(at) { continue }
+    for guest in @tally.required_guests_in(at) { photos_of[guest].push(at) }
+  }
+
+  photos_of
+}
+
 // Keeps adding the best of these photos that can go in, until none can.
 //
 // A photo's gain only falls as others go in, so its last known rank is an upper bound, and only the

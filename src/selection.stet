@@ -88,6 +88,19 @@ pub fn Selection.add(edit self, at: Size) -> Bool {
   true
 }
 
+pub fn Selection.remove(edit self, pick: Size) {
+  slot = @picks.find(pick) else panic("only a pick is removed")
+  var picks = copy @picks
+  _ = picks.remove(slot)
+  proof one_fewer_fits(@photos, @picks, picks, slot)
+  @picks = picks
+}
+
+// Returns the pick that is this photo, or a near duplicate of it.
+pub fn Selection.duplicate_of(self, at: Size) -> Size? {
+  @picks.first_where(pick => clash(@photos[pick], @photos[at]))
+}
+
 // Whether this photo could take one pick's place, and leave every other where it is.
 pub spec fn Selection.can_stand_in(self, slot: Int, at: Int) -> Bool {
   0 <= slot < @picks.size

@@ -38,6 +38,17 @@ proof fn overflow_settles(selection: Selection, at: Size, larger: [Size]) {
   }
 }
 
+proof fn one_fewer_fits(photos: [Photo], picks: [Size], fewer: [Size], slot: Size) {
+  require slot < picks.size, fewer == picks.without(slot), every at in picks { at < photos.size }
+  claim half_pages(fewer.map(at => photos[at].orientation))
+    <= half_pages(picks.map(at => photos[at].orientation))
+
+  last = picks.size - 1
+  if slot < last {
+    one_fewer_fits(photos, picks[..last], fewer[..last - 1], slot)
+  }
+}
+
 pub proof fn stand_in_is_safe(selection: Selection, slot: Size, at: Size) {
   require is_in_order(selection.photos), selection.photos.all_distinct(photo => photo.id)
   require selection.can_stand_in(slot, at)
