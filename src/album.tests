@@ -103,6 +103,25 @@ test "Gran isn't left out of an album with pages to spare, however many guests h
   expect make(catalog, 200, []).missing_guests == []
 }
 
+test "making room for Gran doesn't give every other page to the larger side of the family" {
+  photos = [
+    photo("aunts", 0, people: ["Di", "Flo"], group: "g"),
+    photo("gran", 1, people: ["Gran"], group: "g"),
+    photo("di", 2, people: ["Di"]),
+    photo("flo", 3, people: ["Flo"]),
+    photo("hers-1", 4, people: ["Al"]),
+    photo("his-1", 5, people: ["Al"]),
+    photo("hers-2", 6, people: ["Jo"]),
+    photo("his-2", 7, people: ["Jo"]),
+  ]
+
+  catalog = Catalog { photos, required_guests: ["Di", "Flo", "Gran", "Al", "Jo"] }
+  ballots =
+    List.filled(3, ballot(["hers-1", "hers-2"])) + List.filled(2, ballot(["his-1", "his-2"]))
+  album = make(catalog, 5, ballots)
+  expect album.missing_guests == [] and album.ids().count(id => id.starts_with("his")) == 1
+}
+
 // Whether these photos make an album, worked out from NOTES.md's words alone.
 fn is_allowed(photos: [Photo], page_count: Int, ballots: [Ballot]) -> Bool {
   runs = photos
