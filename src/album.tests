@@ -207,6 +207,32 @@ test "given the pages, every required guest is shown if any album shows them all
   expect make(catalog, 4 * families, []).missing_guests == []
 }
 
+// Each side of the family likes its own frame of every cousin, and has no view on the other guests.
+test "the sides share the album by their numbers, however the required guests got in" (seed: u64) {
+  set_time_limit(120s)
+  var rng = random.new(seed), photos = List<Photo>(), ballots = List<Ballot>()
+  families = rng.below(4)
+  for family in 0..families { photos.append(family_photos(family, edit rng)) }
+
+  cousins: List<Name> = List.filled_by(1 + rng.below(12), i => "cousin {i}")
+  sizes = List.filled_by(2 + rng.below(2), _ => 1 + rng.below(5))
+  for side, size in sizes {
+    liked = cousins.map(it => photo("side {side}: {it}", rng.below(600), people: [it], group: it))
+    photos.extend(liked)
+    ballots.grow_by(size, ballot(liked.map(it => it.id[..])))
+  }
+
+  required_guests = cousins + List.filled_by(8 * families, i => "guest {i}")
+  ids = make(Catalog { photos, required_guests }, cousins.size + 4 * families, ballots).ids()
+  shares = List.filled_by(sizes.size, side => ids.count(id => id.starts_with("side {side}")))
+  expect shares.sum() == cousins.size
+
+  // No side's last photo would be worth more to another side.
+  for a in 0..sizes.size {
+    for b in 0..sizes.size { expect sizes[a] * (shares[b] + 1) >= sizes[b] * shares[a] }
+  }
+}
+
 test "a photo is left out only if it's vetoed or can't go in, and a must-have only for other must-haves" (
   sketch: Sketch,
 ) {
