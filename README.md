@@ -62,7 +62,7 @@ Vetoed photos are set aside first. Then photos go in one at a time, until no oth
 3. is worth most to the voters who chose it, then
 4. is worth most to the people in it.
 
-Any ties that remain are scattered through the day. If that would leave out a required guest, a search looks for other photos that show more of them, and keeps the must-haves. Then each guest who's still missing is tried by chains of swaps. Both do a limited amount of work, so they may miss a guest who could have fitted, if the pages or the groups leave almost no slack.
+Any ties that remain are scattered through the day. If that would leave out a required guest, a search looks for other photos that show more of them, and keeps the must-haves. Then each guest who's still missing is tried by chains of swaps. Both do a limited amount of work, so they may miss a guest who could have fitted, if the pages or the groups leave almost no slack. Each photo that they find is then traded for the best one by the list above, given the others.
 
 A page holds one landscape photo, or two portraits that follow each other. A slot's alternates are the best three photos that could take its place with nothing else moving.
 
@@ -103,7 +103,7 @@ The last two cover the six GETs that src/privacy.stet lists, so a new one has to
 **Checked on every change, as it runs:** that only partners have vetoes and must-haves, and the limits on weddings and voters. Code that shares nothing with the picker also checks a new album's vetoes, pages, order, groups and report against the stored rows.
 
 **Only tested:**
-- That the picks are the best ones, that they show as many required guests as they could, and that the alternates are the best three. These are compared with slow models on small weddings. Larger ones are built around an album that shows every guest, and have to show them all.
+- That the picks are the best ones, that they show as many required guests as they could, and that the alternates are the best three. These are compared with slow models on small weddings. Larger ones are built around an album that shows every guest, and have to show them all and give each side of the family its share.
 - That valid requests are accepted, that each ballot counts once, and that the JSON which each person is sent matches the album. Generated weddings are taken through the routes.
 - That the replies to writes, and a partner's deleting their account, don't show who vetoed a photo. Others' replies are compared with the veto coming from each partner, also when it's of the other's must-have or of a required guest's only photo. The compiler checks that only a few listed functions can open a ballot.
 - That outsiders learn nothing from a write or from their own list of weddings, and that a veto which races with closing, a crash or a disk fault is either refused or honored.

@@ -211,7 +211,7 @@ fn complete(start: Draft) -> Draft {
   searched = coverage.find_better(draft, to_beat: greedy.tally.missing_guests().size)
   swapped = swaps.find_better(draft, searched else greedy.selection.picks)
   better = (swapped else searched) else return greedy
-  draft.add_best(better)
+  draft.add_best(start.rebalanced(better))
   draft.add_best(draft.all_photos())
   draft
 }

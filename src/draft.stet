@@ -88,6 +88,28 @@ pub fn Draft.add_best(edit self, candidates: [Size]) {
   }
 }
 
+// Takes photos that can all go in, and were chosen only for the required guests in them. Returns
+// photos that show as many guests, with each in turn traded for the one that adds most to the rest.
+pub fn Draft.rebalanced(self, chosen: [Size]) -> List<Size> {
+  photos_of = @photos_of_each_guest()
+  var trial = copy self
+  trial.add_best(chosen)
+  for pick in chosen {
+    if @selection.picks.has(pick) { continue }
+    trial.selection.remove(pick)
+    trial.tally.remove(pick)
+
+    // If no guest needs it, its page is left for anyone's choice.
+    guests = @tally.required_guests_in(pick)
+    lost = guests.first_where(guest => not trial.tally.shows(guest)) else continue
+    for at in trial.best_first(photos_of[lost]) {
+      if trial.add(at) { break }
+    }
+  }
+
+  trial.selection.picks
+}
+
 const max_alternates = 3
 
 // Returns each pick's best stand-ins, ranked by what they'd add to the album without that pick.

@@ -86,7 +86,7 @@ pub fn Tally.gain(self, at: Size) -> Gain {
   }
 }
 
-fn Tally.shows(self, guest: Size) -> Bool { @people.counts[guest] > 0 }
+pub fn Tally.shows(self, guest: Size) -> Bool { @people.counts[guest] > 0 }
 
 pub fn Tally.missing_guests(self) -> List<Size> {
   List.filled_by(@required_count, guest => Size(guest)).filter(guest => not @shows(guest))
