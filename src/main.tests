@@ -335,6 +335,19 @@ test "closing is final" with scenarios {
   })
 }
 
+test "closing again stores nothing, whatever its idempotency key" with scenarios {
+  with_server(() => {
+    Family { wedding, pat, .. } = gather_family()
+    album = close(pat, wedding).body
+    row_count = scenarios.stored_rows().size
+    for key in ["a", "b", "a"] {
+      expect close(pat.with_header("idempotency-key", key), wedding).body == album
+    }
+
+    expect scenarios.stored_rows().size == row_count
+  })
+}
+
 test "a removed relative's favorites don't count" with scenarios {
   with_server(() => {
     Family { wedding, pat, cy, .. } = gather_family()
