@@ -32,7 +32,7 @@ The album has kiss-2 facing toast, with cake as the alternate to toast, and repo
 
 ## Routes
 
-`W` stands for `/weddings/ID`. An error is `{"error", "message"}`, and a wedding that you have no part in gets 404. A write may carry an `idempotency-key` header.
+`W` stands for `/weddings/ID`. An error is `{"error", "message"}`, and a wedding that you have no part in gets 404. A write may carry an `idempotency-key` header. Closing ignores it, and is safe to repeat.
 
 | Route | Who | What |
 |-|-|-|

@@ -1,5 +1,5 @@
 // The routes that close a wedding and show its album.
-import server/http { Request, Response, SignedIn }
+import server/http { Request, SignedIn }
 import server/private_rows { Private }
 import server/verbs { Verbs }
 import ./access
@@ -23,19 +23,20 @@ pub fn show_reply(state: State, caller: SignedIn<Text>, wedding_id: Str) -> Albu
 }
 
 // Picking can take seconds, so it's done before the change, which every other writer waits for.
-// Closing again just shows the album.
-fn close(caller: SignedIn<Text>, request: Request, wedding_id: Str) -> Response {
+// Closing again just shows the album, so it needs no idempotency key. `database.write` would store
+// a copy of the album for each key that it's sent.
+fn close(caller: SignedIn<Text>, request: Request, wedding_id: Str) -> AlbumResponse {
   proposal = database.read(request, state => {
     viewer = access.viewer_for(state, caller, wedding_id, :manage)
     if state.is_closed(wedding_id) { none } else { some(viewer.propose_album(state)) }
   })
 
-  database.write(request, caller, (state, tx) => {
+  database.change(caller, (state, tx) => {
     viewer = access.writer_for(state, tx, wedding_id, :manage)
     if proposal is some(earlier) and not state.is_closed(wedding_id) {
       state.albums.insert(wedding_id, Private(wedding_id, viewer.current_album(state, earlier)))
     }
-
-    http.json_of(200, viewer.album(state))
   })
+
+  show(caller, request, wedding_id)
 }
