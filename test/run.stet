@@ -1,8 +1,10 @@
 // Takes the largest wedding through the built server, on real sockets and files. It starts in an
 // empty folder, with the program's path in PROGRAM, and the address that it will listen on in URL.
 import exec
+import io
 import json { Json }
 import settings
+import tasks
 import web
 
 data Login is Json { name: Text, password: Text }
@@ -32,11 +34,17 @@ const photo_count = 10_000
 const guest_count = 1_000
 const voter_count = 100
 const page_count = 200
+const log_file = "server.log"
 
 // Starts the server, and waits until it says that it's ready.
 fn start() -> exec.Child {
   program = settings.program("PROGRAM") else panic("PROGRAM isn't set")
-  options = exec.Start { output: :pipe, error: :inherit, overrides: exec.any_environment() }
+  options = exec.Start {
+    output: :pipe,
+    error: :file(log_file, :append),
+    overrides: exec.any_environment(),
+  }
+
   :started(server) = exec.start(program, options) else panic("the server didn't start")
   if Exec.stream(server, :output)?.next() is none { panic("the server didn't start") }
   server
@@ -106,6 +114,22 @@ fn check(album: Album) {
   }
 }
 
+// Vetoes one photo after another until that's refused, and returns those whose vetoes were taken.
+fn keep_vetoing(partner: web.Client, wedding_id: Str) -> List<Text> {
+  var vetoed = List<Text>()
+  for number in 0..photo_count {
+    body = json.encode(Marks { marks: Map.of_pairs([(photo_id(number), "veto")]) })
+    request = web.Request { method: "PATCH", body: :bytes("application/json", body.bytes) }
+    status = partner.send("/weddings/{wedding_id}/marks", request).status()
+    if status == 409 { break }
+    if status != 204 { panic("a veto failed") }
+    vetoed.push(photo_id(number))
+    _ = tasks.sleep(100ms)
+  }
+
+  vetoed
+}
+
 fn main() {
   var server = start()
   pat = sign_up("pat")
@@ -116,6 +140,7 @@ fn main() {
 
   send(pat, "PUT", "/weddings/{id}/photos", json.encode(largest_catalog()))
 
+  var voters = List<web.Client>()
   for number in 0..voter_count {
     invitee = Invitee {
       name: "voter{number}",
@@ -126,10 +151,20 @@ fn main() {
     voter = sign_up(invitee.name)
     send(voter, "POST", "/invitations/accept", json.encode(code))
     send(voter, "PATCH", "/weddings/{id}/marks", json.encode(marks_of(number)))
+    voters.push(voter)
   }
 
-  album = pat.post_json<Album>("/weddings/{id}/close", "\{}")
+  // Marks that keep coming can't stop the closing, or make it hold up other weddings.
+  (album, vetoed) = tasks.all(
+    () => pat.post_json<Album>("/weddings/{id}/close", "\{}"),
+    () => keep_vetoing(voters[0], id),
+  )
+
   check(album)
+  sent = json.encode(album.spreads)
+  if vetoed.is_empty() { panic("no last-moment veto was taken") }
+  if vetoed.any(photo => sent.contains(photo)) { panic("a last-moment veto was ignored") }
+  if io.read(log_file).contains("no other change can run") { panic("closing held up every writer") }
 
   // The album is really on the disk.
   _ = exec.stop(server, :kill, 0s)
