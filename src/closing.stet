@@ -2,7 +2,7 @@
 import server/http { Request, SignedIn }
 import server/private_rows { Private }
 import server/verbs { Verbs }
-import ./access
+import ./access { Proposal }
 import ./spreads { AlbumResponse }
 import ./state { database, State }
 
@@ -26,11 +26,7 @@ pub fn show_reply(state: State, caller: SignedIn<Text>, wedding_id: Str) -> Albu
 // Closing again just shows the album, so it needs no idempotency key. `database.write` would store
 // a copy of the album for each key that it's sent.
 fn close(caller: SignedIn<Text>, request: Request, wedding_id: Str) -> AlbumResponse {
-  proposal = database.read(request, state => {
-    viewer = access.viewer_for(state, caller, wedding_id, :manage)
-    if state.is_closed(wedding_id) { none } else { some(viewer.propose_album(state)) }
-  })
-
+  proposal = propose(caller, request, wedding_id)
   database.change(caller, (state, tx) => {
     viewer = access.writer_for(state, tx, wedding_id, :manage)
     if proposal is some(earlier) and not state.is_closed(wedding_id) {
@@ -39,4 +35,12 @@ fn close(caller: SignedIn<Text>, request: Request, wedding_id: Str) -> AlbumResp
   })
 
   show(caller, request, wedding_id)
+}
+
+// Returns none if the wedding is closed already.
+pub fn propose(caller: SignedIn<Text>, request: Request, wedding_id: Str) -> Proposal? {
+  database.read(request, state => {
+    viewer = access.viewer_for(state, caller, wedding_id, :manage)
+    if state.is_closed(wedding_id) { none } else { some(viewer.propose_album(state)) }
+  })
 }

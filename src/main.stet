@@ -12,6 +12,7 @@ import server/private_rows
 import server/saved_state
 import ./access
 import ./accounts
+import ./album
 import ./closing
 import ./marks
 import ./people
@@ -29,6 +30,10 @@ claim never uses private_rows.read_as except [
   state.State.remove_voter,
   state.State.rules,
 ]
+
+// Picking can take seconds, so it's never done in a change, which every other writer waits for. A
+// change can't call `propose`, since that uses ports.
+claim never uses album.make except [closing.propose]
 
 fn add_routes(edit router: http.Router<Text>) {
   accounts.add_routes(edit router)
