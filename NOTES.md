@@ -31,5 +31,6 @@
 - A wedding has at most two partners, counting open invitations, and nobody has two parts in one wedding.
 - An invitation doesn't expire, and works for whoever has its code. So the photographer is trusted to pass it on. If the wrong person takes a partner's, she has to start a new wedding.
 - The photographer sees who has joined, but not who has marked anything. She may close without waiting for anyone.
+- A mark that's accepted during closing counts. Once one is, further edits get 409 `closing` until the album is saved, or for 30 seconds if the closing fails.
 - After closing, the details, photos and marks can't be changed, and closing again returns the same album. People may still join, to see it.
 - A removed relative's favorites no longer count. A partner who deletes their account leaves their vetoes and must-haves in force, and their favorites go. A photographer's weddings are deleted with her account.

@@ -121,14 +121,13 @@ fn Viewer.inputs(self, state: State) -> Inputs {
 
 pub fn Viewer.propose_album(self, state: State) -> Proposal { Proposal(@inputs(state)) }
 
-// Picks again if anything has changed since the proposal, such as by a last-moment veto.
-pub fn Viewer.current_album(self, state: State, proposal: Proposal) -> Album {
-  claim state.rows_of(@wedding_id()).allows(result)
+// Returns none if anything has changed since the proposal, such as by a last-moment veto.
+pub fn Viewer.current_album(self, state: State, proposal: Proposal) -> Album? {
+  claim if result is some(made) { state.rows_of(@wedding_id()).allows(made) }
 
-  inputs = @inputs(state)
-  current = if inputs == proposal.inputs { copy proposal } else { Proposal(inputs) }
-  prove state.rows_of(@wedding_id()).is_read_as(current.inputs)
-  current.album
+  if @inputs(state) != proposal.inputs { return none }
+  prove state.rows_of(@wedding_id()).is_read_as(proposal.inputs)
+  proposal.album
 }
 
 pub fn Viewer.album(self, state: State) -> AlbumResponse {

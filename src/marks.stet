@@ -32,7 +32,7 @@ data Changes is Json { marks: Map<PhotoId, Mark?> }
 fn change(caller: SignedIn<Text>, request: Request, wedding_id: Str, changes: Changes) -> Response {
   database.write(request, caller, (state, tx) => {
     viewer = access.writer_for(state, tx, wedding_id, :vote)
-    state.check_open(wedding_id)
+    state.check_open(wedding_id, tx.now)
     listed = viewer.photo_ids(state)
     for id, change in changes.marks {
       mark = change else continue

@@ -42,7 +42,7 @@ fn replace_all(
 
   database.write(request, caller, (state, tx) => {
     _ = access.writer_for(state, tx, wedding_id, :manage)
-    state.check_open(wedding_id)
+    state.check_open(wedding_id, tx.now)
     state.catalogs.put(wedding_id, Private(wedding_id, Frozen.of(listed)))
     http.json_of(200, reply)
   })

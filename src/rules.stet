@@ -7,7 +7,16 @@ pub State is saved_state.Stored {
 
   fn rules(before: State, after: State, edit tx: Tx) {
     // A new table won't compile until it's listed here. Give it a rule too.
-    State { weddings: _, voters: _, invitations: _, catalogs: _, ballots: _, albums: _ } = after
+    State {
+      weddings: _,
+      voters: _,
+      invitations: _,
+      catalogs: _,
+      ballots: _,
+      albums: _,
+      held_until: _,
+    } = after
+
     user_id = tx.user_id
 
     // These are proved for every route, as well as checked.
@@ -79,6 +88,10 @@ fn only_photographer_manages(before: State, after: State, user_id: Str) -> Bool 
     )
     and after.albums.all_changes(
       before.albums,
+      (id, _, _) => before.role(id, user_id) == :photographer,
+    )
+    and after.held_until.all_changes(
+      before.held_until,
       (id, _, _) => before.role(id, user_id) == :photographer,
     )
     and after.invitations.all_changes(before.invitations, (key, _, new) => {

@@ -53,6 +53,7 @@ pub type State {
   pub catalogs: store.Table<Text, Private<Frozen<Catalog>>> = store.Table(),
   pub ballots: store.Table<(Text, Text), Private<Ballot>> = store.Table(),
   pub albums: store.Table<Text, Private<Album>> = store.Table(),
+  held_until: store.Table<Text, Moment, store.Unsaved> = store.Table(),
 }
 
 pub State is store.Tables
@@ -74,9 +75,19 @@ pub fn State.role(self, wedding_id: Str, member_id: Str) -> Role? {
 
 pub fn State.is_closed(self, wedding_id: Str) -> Bool { @albums.has(wedding_id) }
 
-pub fn State.check_open(self, wedding_id: Str) {
+// Keeps a wedding from being edited while its album is picked. A request has only 30 seconds, so
+// the hold then lapses, in case the closing has failed.
+pub fn State.hold(edit self, wedding_id: Str, now: Moment) {
+  @held_until.put(wedding_id, now + 30s)
+}
+
+pub fn State.check_open(self, wedding_id: Str, now: Moment) {
   if @is_closed(wedding_id) {
     fail error.conflict("This wedding is closed.", code: "closed")
+  }
+
+  if @held_until.get(wedding_id) is some(until) and now < until {
+    fail error.conflict("This wedding is being closed.", code: "closing")
   }
 }
 
@@ -108,12 +119,22 @@ fn unseal<T: Copy + Owned>(stored: Private<T>) -> T {
 
 pub fn State.remove_wedding(edit self, wedding_id: Str) {
   // A new table won't compile until it's listed here.
-  State { weddings: _, voters: _, invitations: _, catalogs: _, ballots: _, albums: _ } = self
+  State {
+    weddings: _,
+    voters: _,
+    invitations: _,
+    catalogs: _,
+    ballots: _,
+    albums: _,
+    held_until: _,
+  } = self
+
   @weddings.remove(wedding_id)
   _ = @voters.remove_range(:under(wedding_id))
   _ = @invitations.remove_range(:under(wedding_id))
   @catalogs.remove(wedding_id)
   @albums.remove(wedding_id)
+  @held_until.remove(wedding_id)
   _ = @ballots.remove_range(:under(wedding_id))
 }
 

@@ -174,6 +174,18 @@ test "only its photographer closes a wedding" {
     == "only its photographer manages a wedding"
 }
 
+test "only its photographer holds a wedding, and it reopens if the closing never finishes" {
+  var state = open_wedding()
+  now = Moment.epoch()
+  expect state.refusal("pat", it => it.hold("w", now)) is none
+  expect state.refusal("ann", it => it.hold("w", now)) == "only its photographer manages a wedding"
+
+  state.hold("w", now)
+  expect state.check_open("w", now + 29s) fails error.Error { status: 409, .. }
+  state.check_open("another", now)
+  state.check_open("w", now + 30s)
+}
+
 test "a closed wedding's album, details, photos and marks are final" {
   var state = listed_wedding()
   save_album(edit state, "kiss")
@@ -279,8 +291,9 @@ test "deleting a wedding leaves nothing of it" {
   list_no_photos(edit state)
   mark(edit state, "ann", [("cake", :veto)])
   save_album(edit state, "kiss")
+  state.hold("w", Moment.epoch())
   state.remove_wedding("w")
-  State { weddings, voters, invitations, catalogs, ballots, albums } = state
+  State { weddings, voters, invitations, catalogs, ballots, albums, held_until } = state
   expect [
     weddings.size(),
     voters.size(),
@@ -288,5 +301,6 @@ test "deleting a wedding leaves nothing of it" {
     catalogs.size(),
     ballots.size(),
     albums.size(),
-  ] == [0; 6]
+    held_until.size(),
+  ] == [0; 7]
 }

@@ -66,7 +66,7 @@ fn change_details(
 ) -> Response {
   database.write(request, caller, (state, tx) => {
     viewer = access.writer_for(state, tx, wedding_id, :manage)
-    state.check_open(wedding_id)
+    state.check_open(wedding_id, tx.now)
     wedding = viewer.wedding(state)
     state.weddings.put(wedding_id, Wedding {
       ..wedding,
