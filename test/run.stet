@@ -29,6 +29,7 @@ data Page is Json { slots: List<Slot> }
 data Spread is Json { left: Page, right: Page }
 data LeftOut is Json { required_guests: List<Text>, must_haves: List<Text> }
 data Album is Json { spreads: List<Spread>, left_out: LeftOut }
+data People is Json { voters: List<Invitee> }
 
 const photo_count = 10_000
 const guest_count = 1_000
@@ -130,6 +131,39 @@ fn keep_vetoing(partner: web.Client, wedding_id: Str) -> List<Text> {
   vetoed
 }
 
+// Ann's ballots come to more than the 64 MiB that one change to the store may write.
+fn check_leaving(pat: web.Client) {
+  photos = List.filled_by(4_000, i => Photo {
+    id: "💍".repeat(96) + i.zero_pad(4),
+    taken_at: Moment.epoch(),
+    orientation: "portrait",
+    people: [],
+    duplicate_group: "all",
+  })
+
+  var marks = Map.of(photos, photo => (photo.id, Text("veto")))
+  marks[photos[0].id] = "favorite"
+
+  ann = sign_up("ann")
+  var ids = List<Text>()
+  for _ in 0..50 {
+    id = pat.post_json<Wedding>("/weddings", json.encode(Details { title: "Ann", page_count })).id
+    send(pat, "PUT", "/weddings/{id}/photos", json.encode(Catalog { photos, required_guests: [] }))
+    invitee = Invitee { name: "ann", role: "partner" }
+    code = pat.post_json<Code>("/weddings/{id}/invitations", json.encode(invitee))
+    send(ann, "POST", "/invitations/accept", json.encode(code))
+    send(ann, "PATCH", "/weddings/{id}/marks", json.encode(Marks { marks }))
+    ids.push(id)
+  }
+
+  send(ann, "DELETE", "/me", "")
+  deadline = Clock.monotonic() + 30s
+  while ids.any(id => not pat.get_json<People>("/weddings/{id}/people").voters.is_empty()) {
+    if Clock.monotonic() > deadline { panic("a deleted account still has its seats") }
+    _ = tasks.sleep(100ms)
+  }
+}
+
 fn main() {
   var server = start()
   pat = sign_up("pat")
@@ -171,5 +205,6 @@ fn main() {
   server = start()
   if pat.get_json<Album>("/weddings/{id}/album") != album { panic("the album has changed") }
   send(pat, "DELETE", "/weddings/{id}", "")
+  check_leaving(pat)
   if exec.stop(server, :term, 30s) is not :exited(0) { panic("the server didn't stop cleanly") }
 }
