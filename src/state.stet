@@ -146,6 +146,15 @@ pub fn State.remove_member(edit self, edit tx: Tx, _member_id: Str) {
     @voters.row(key) is none or @voters.row(key) == (old @voters).row(key)
   }
 
+  // One change may write only 64 MiB, and ballots are the large rows that this writes.
+  claim every a: (Text, Text) {
+    every b: (Text, Text) {
+      a.0 == b.0
+        or @ballots.row(a) == (old @ballots).row(a)
+        or @ballots.row(b) == (old @ballots).row(b)
+    }
+  }
+
   for wedding_id in @weddings_joined_by(tx.user_id) { @remove_voter(wedding_id, tx.user_id) }
   for wedding_id in @weddings_photographed_by(tx.user_id) { @remove_wedding(wedding_id) }
 }
