@@ -138,9 +138,9 @@ pub fn State.remove_wedding(edit self, wedding_id: Str) {
   _ = @ballots.remove_range(:under(wedding_id))
 }
 
-// Deletes a removed member's weddings, and their seats at others. The library calls it as that
-// member.
-pub fn State.remove_member(edit self, edit tx: Tx, _member_id: Str) {
+// Deletes one of a removed member's weddings, or their seat at another. The library calls it as
+// that member, in a new change each time, until it returns false.
+pub fn State.remove_next_part(edit self, edit tx: Tx, _member_id: Str) -> Bool {
   // No voter is added or edited. The proof that voters only join by invitation needs this.
   claim every key: (Text, Text) {
     @voters.row(key) is none or @voters.row(key) == (old @voters).row(key)
@@ -155,6 +155,15 @@ pub fn State.remove_member(edit self, edit tx: Tx, _member_id: Str) {
     }
   }
 
-  for wedding_id in @weddings_joined_by(tx.user_id) { @remove_voter(wedding_id, tx.user_id) }
-  for wedding_id in @weddings_photographed_by(tx.user_id) { @remove_wedding(wedding_id) }
+  if @voters.all_with_key(it => it.member, tx.user_id).limit(1).keys() is [(wedding_id, _)] {
+    @remove_voter(wedding_id, tx.user_id)
+    return true
+  }
+
+  if @weddings.all_with_key(it => it.photographer, tx.user_id).limit(1).keys() is [wedding_id] {
+    @remove_wedding(wedding_id)
+    return true
+  }
+
+  false
 }

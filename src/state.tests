@@ -50,8 +50,9 @@ test "a photographer has at most 100 weddings" {
 
 test "a removed photographer's weddings are deleted, and nobody else's are" {
   var state = open_wedding(), tx = saved_state.fake_tx("pat", Moment.epoch())
+  add_weddings(edit state, 3)
   state.weddings.put("other", wedding_by("eve"))
-  state.remove_member(edit tx, "pat")
+  while state.remove_next_part(edit tx, "pat") {}
   expect state.weddings.all().keys() == ["other"]
 }
 
@@ -127,7 +128,7 @@ test "only the couple have vetoes and must-haves" {
 test "a partner who deletes their account leaves only their vetoes and must-haves" {
   var state = open_wedding(), tx = saved_state.fake_tx("ann", Moment.epoch())
   mark(edit state, "ann", [("kiss", :veto), ("cake", :must_have), ("suit", :favorite)])
-  state.remove_member(edit tx, "ann")
+  while state.remove_next_part(edit tx, "ann") {}
   expect state.role("w", "ann") is none
   expect state.ballots.get(("w", "ann")) == Private("ann", samples.ballot([], ["cake"], ["kiss"]))
 }

@@ -143,16 +143,18 @@ fn check_leaving(pat: web.Client) {
 
   var marks = Map.of(photos, photo => (photo.id, Text("veto")))
   marks[photos[0].id] = "favorite"
+  listing = json.encode(Catalog { photos, required_guests: [] })
+  ballot = json.encode(Marks { marks })
 
   ann = sign_up("ann")
   var ids = List<Text>()
   for _ in 0..50 {
     id = pat.post_json<Wedding>("/weddings", json.encode(Details { title: "Ann", page_count })).id
-    send(pat, "PUT", "/weddings/{id}/photos", json.encode(Catalog { photos, required_guests: [] }))
+    send(pat, "PUT", "/weddings/{id}/photos", listing)
     invitee = Invitee { name: "ann", role: "partner" }
     code = pat.post_json<Code>("/weddings/{id}/invitations", json.encode(invitee))
     send(ann, "POST", "/invitations/accept", json.encode(code))
-    send(ann, "PATCH", "/weddings/{id}/marks", json.encode(Marks { marks }))
+    send(ann, "PATCH", "/weddings/{id}/marks", ballot)
     ids.push(id)
   }
 
