@@ -100,10 +100,13 @@ The last two cover the six GETs that src/privacy.stet lists, so a new one has to
 - Nobody else changes your marks, except by deleting the wedding or removing you as a relative.
 - Once a wedding is closed, its album can only be deleted with it.
 
+**Proved of single steps:** editing a ballot changes just the marks that were given (`Ballot.apply`), and taking away a partner's seat keeps their vetoes (`State.remove_voter`). That the routes go through these is only tested.
+
 **Checked on every change, as it runs:** that only partners have vetoes and must-haves, and the limits on weddings and voters. Code that shares nothing with the picker also checks a new album's vetoes, pages, order, groups and report against the stored rows.
 
 **Only tested:**
 - That the picks are the best ones, that they show as many required guests as they could, and that the alternates are the best three. These are compared with slow models on small weddings. Larger ones are built around an album that shows every guest, and have to show them all and give each side of the family its share.
 - That valid requests are accepted, that each ballot counts once, and that the JSON which each person is sent matches the album. Generated weddings are taken through the routes.
 - That the replies to writes, and a partner's deleting their account, don't show who vetoed a photo. Others' replies are compared with the veto coming from each partner, also when it's of the other's must-have or of a required guest's only photo. The compiler checks that only a few listed functions can open a ballot.
+- That deleting an account removes all of its seats and weddings, and that closing finishes while marks keep coming. The compiler checks that no album is picked inside a change, where other writers would wait for it.
 - That outsiders learn nothing from a write or from their own list of weddings, and that a veto which races with closing, a crash or a disk fault is either refused or honored.

@@ -9,6 +9,10 @@ pub data Ballot { marks: Frozen<Map<PhotoId, Mark>> = Frozen.of(Map()) }
 
 // A photo that's given none loses its mark.
 pub fn Ballot.apply(edit self, changes: Map<PhotoId, Mark?>) {
+  claim every id: PhotoId {
+    @marks.get(id) == if changes.get(id) is some(change) { change } else { (old @marks).get(id) }
+  }
+
   @marks.edit_value(marks => {
     for id, change in changes {
       if change is some(mark) { marks[id] = mark } else { _ = marks.swap_remove(id) }

@@ -99,9 +99,23 @@ pub fn State.weddings_joined_by(self, member_id: Str) -> List<Text> {
   @voters.all_with_key(it => it.member, member_id).keys().map(key => key.0)
 }
 
+spec fn State.has_vetoed(self, wedding_id: Str, member_id: Str, id: PhotoId) -> Bool {
+  @ballots.row((wedding_id, member_id)) is some(stored)
+    and opened(stored) is some(ballot)
+    and ballot.marks.get(id) == :veto
+}
+
 // Favorites go with their voter, but a partner's vetoes and must-haves stay behind. If the
 // must-haves went, a vetoed one in the report would show that the partner who left had vetoed it.
 pub fn State.remove_voter(edit self, wedding_id: Str, member_id: Str) {
+  // The rules let people delete their own ballots, so only this claim keeps a veto from going too.
+  claim every id: PhotoId {
+    if (old self).role(wedding_id, member_id) == :partner
+        and (old self).has_vetoed(wedding_id, member_id, id) {
+      @has_vetoed(wedding_id, member_id, id)
+    }
+  }
+
   key: (Text, Text) = (wedding_id, member_id)
   is_partner = @role(wedding_id, member_id) == :partner
   @voters.remove(key)
