@@ -9,6 +9,10 @@
 - **What fits on a page?** One landscape photo, or two portraits that follow each other in time.
 - **Who sees the alternates?** Only the photographer, since a gap among them hints at a veto.
 - **How far can a veto be hidden?** The service never says that a photo was vetoed, or by whom. But someone who misses their must-have, or any photo in an album with pages to spare, can guess that it was. A partner who guesses that knows who did it, and so does anyone if only one partner has joined.
+- **Should a veto follow a photo that's given a new id?** It doesn't, so renaming the files brings back every vetoed photo, and nobody is warned. The alternative is to match on the time taken too, which would also veto other frames of that moment.
+- **Who may take the seat of a partner who deleted their account?** Anyone whom the photographer invites. The old vetoes and must-haves still count, and nobody can clear them, even that partner under a new account. The alternatives are to keep the seat shut, or to drop the old marks when it's filled.
+- **If the must-haves don't all fit, do the partners get equal numbers of them?** Not always. A partner counts as represented by their favorites too, so one who likes all of the other's must-haves may get none of their own. The alternative is to count only must-haves there.
+- **May anyone sign up and create weddings?** Yes, and there's no quota in bytes. The densest list takes 50 MB of memory, so one account's 100 weddings can take 5 GB, and a full store refuses everyone's new data. A public server needs a quota, or approved photographers.
 
 ## Rules that must always hold
 1. A photo that one of us vetoed is never in our album, not even as an alternate.

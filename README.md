@@ -51,7 +51,7 @@ The album has kiss-2 facing toast, with cake as the alternate to toast, and repo
 | `POST W/close` | Photographer | Makes the album and returns it. This can't be undone |
 | `GET W/album` | Its people | `pages_used` and `spreads`. The photographer also gets `alternates` and `left_out` |
 
-A photographer may have 100 weddings. Each may have 200 pages, 100 voters, 1,000 required guests and 10,000 photos, in a list of up to 4 MiB. The largest takes about 4 seconds to close.
+A photographer may have 100 weddings. Each may have 200 pages, 100 voters, 1,000 required guests and 10,000 photos, in a list of up to 4 MiB. The largest takes about 4 seconds to close, or twice that if a mark comes in meanwhile.
 
 ## How photos are picked
 
