@@ -1,6 +1,7 @@
 // The people and steps that the scenes in main.tests share.
 import json
 import server/scenarios { Reply, TestClient, anonymous, as_user }
+import ./samples { photo }
 
 fn enter(path: Str, name: Str) -> TestClient {
   as_user(name).with_login(anonymous().post(path, "name={name}&password={name}+password", :form))
@@ -33,6 +34,12 @@ pub const six_photos = """
   ]}
   """
 
+// A list of landscapes, an hour apart. `more` has any other fields, such as `"required_guests":[]`.
+pub fn landscapes(ids: [Str], more: [Str] = []) -> Text {
+  photos = json.encode(List.filled_by(ids.size, i => photo(ids[i], 60 * i)))
+  `{"photos":` + photos + more.map(field => ",{field}").join("") + "}"
+}
+
 pub fn invite(photographer: TestClient, wedding: Str, name: Str, role: Str) -> Reply {
   photographer.post(
     "{wedding}/invitations",
@@ -53,10 +60,10 @@ pub fn add_voter(photographer: TestClient, wedding: Str, name: Str, role: Str) -
 // Pat photographs the wedding of Ann and Bo, and Cy is their relative.
 pub data Family { wedding: Text, pat: TestClient, ann: TestClient, bo: TestClient, cy: TestClient }
 
-pub fn gather_family(page_count: Int = 4) -> Family {
+pub fn gather_family(page_count: Int = 4, photos: Str = six_photos) -> Family {
   pat = sign_up("pat")
   wedding = create_wedding(pat, page_count)
-  expect pat.put("{wedding}/photos", six_photos).status() == 200
+  expect pat.put("{wedding}/photos", photos).status() == 200
   Family {
     wedding,
     pat,

@@ -11,7 +11,7 @@ import ./samples { Sketch }
 import ./spreads
 import ./clients {
   accept, add_voter, close, pages_in, create_wedding, details, Family, gather_family, invite,
-  log_in, mark, sign_up, six_photos, voter_path,
+  landscapes, log_in, mark, sign_up, six_photos, voter_path,
 }
 
 fn with_server(scenario: fn()) { scenarios.run(main, scenario) }
@@ -288,6 +288,34 @@ test "closing makes the album, and only the photographer is told what was left o
       expect pages_in(seen) == pages_in(closed) and not seen.contains("left_out")
       expect not seen.contains("alternates")
     }
+  })
+}
+
+test "liking Bo's must-haves costs Ann none of her own, though it gives him an odd page"
+    with scenarios {
+  with_server(() => {
+    (page_count, anns_share) = each((4, 2), (3, 1))
+    ids = ["a1", "a2", "a3", "a4", "b1", "b2", "b3", "b4"]
+    Family { wedding, pat, ann, bo, .. } = gather_family(page_count, landscapes(ids))
+    for i in 1..=4 {
+      expect mark(ann, wedding, "\"a{i}\":\"must_have\",\"b{i}\":\"favorite\"").status() == 204
+      expect mark(bo, wedding, "\"b{i}\":\"must_have\"").status() == 204
+    }
+
+    closed = close(pat, wedding)
+    pages = pages_in(closed)
+    expect (pages.count("a"), pages.count("b")) == (anns_share, 2)
+    expect closed.json_at("left_out.must_haves")
+      == json.encode(ids.filter(id => not pages.contains(id)))
+  })
+}
+
+test "among favorites, a partner's must-have still counts as her share" with scenarios {
+  with_server(() => {
+    Family { wedding, pat, ann, cy, .. } = gather_family(2, landscapes(["a", "b", "c"]))
+    expect mark(ann, wedding, `"a":"must_have","b":"favorite"`).status() == 204
+    expect mark(cy, wedding, `"c":"favorite"`).status() == 204
+    expect pages_in(close(pat, wedding)) == "a c"
   })
 }
 
