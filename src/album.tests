@@ -1,4 +1,5 @@
 import random
+import ./ballot as marks { Mark }
 import ./catalog { Orientation }
 import ./samples { ballot, photo, Sketch }
 
@@ -233,6 +234,38 @@ test "the sides share the album by their numbers, however the required guests go
   }
 }
 
+// Each ballot has its own odds of each mark, so that ballots are often lopsided.
+fn draw_ballot(photos: [Photo], choices: [Mark?], edit rng: random.Rng) -> Ballot {
+  odds = List.filled_by(5, _ => choices[rng.below(choices.size)])
+  var drawn = Ballot {}
+  drawn.apply(Map.of(photos, it => (it.id, odds[rng.below(odds.size)])))
+  drawn
+}
+
+test "when their must-haves don't all fit, the partners get equal numbers, whatever anyone likes" (
+  seed: u64,
+) {
+  set_time_limit(120s)
+  var rng = random.new(seed)
+  guests: List<Name> = List.filled_by(6, i => "guest {i}")
+  photos = List.filled_by(2 + rng.below(20), i => Photo {
+    ..photo("p{i}", rng.below(10)),
+    people: guests.filter(_ => rng.below(4) == 0),
+  })
+
+  catalog = Catalog { photos, required_guests: guests.filter(_ => rng.below(2) == 0) }
+  couple = List.filled_by(2, _ => draw_ballot(photos, [none, :favorite, :must_have], edit rng))
+  relatives = List.filled_by(rng.below(4), _ => draw_ballot(photos, [none, :favorite], edit rng))
+  wanted = couple.map(partner => partner.must_haves())
+  for page_count in 1..Set.of(wanted[0] + wanted[1]).size {
+    ids = make(catalog, page_count, couple + relatives).ids()
+    got = wanted.map(theirs => ids.count(id => theirs.has(id)))
+    for (one, other) in [(0, 1), (1, 0)] {
+      expect got[one] >= got[other] - 1 or got[one] == wanted[one].size
+    }
+  }
+}
+
 test "a photo is left out only if it's vetoed or can't go in, and a must-have only for other must-haves" (
   sketch: Sketch,
 ) {
@@ -265,6 +298,18 @@ test "a slot's alternates are the best three, by what they'd add without its pho
   ]
   album = make(Catalog { photos, required_guests: ["Gran"] }, 1, ballots)
   expect album.ids() == ["gran"] and album.slots[0].alternates == ["gran-2", "loved", "liked"]
+}
+
+test "a partner's favorites don't push her must-haves down the alternates" {
+  photos = [photo("his", 0), photo("hers", 1), photo("his-2", 2), photo("hers-2", 3)]
+  ballots = [
+    ballot(["his", "his-2"], ["hers", "hers-2"]),
+    ballot([], ["his", "his-2"]),
+    ballot(["his", "hers"]),
+  ]
+
+  album = make(Catalog { photos }, 2, ballots)
+  expect album.ids() == ["his", "hers"] and album.slots[1].alternates == ["hers-2", "his-2"]
 }
 
 test "the alternates are photos that could be swapped in with nothing else moving" (

@@ -1,4 +1,5 @@
 import ./ballot as marks { Ballot }
+import ./catalog { Catalog }
 import ./samples { ballot, photo, Sketch }
 
 fn best_of(
@@ -61,9 +62,10 @@ fn model_gain(
 ) -> (Int, Int, Int, Int) {
   var must_have = 0, voters = 0
   for voter in ballots {
-    worth = 2520 / (1 + picked.count(it => voter.marks.get(it.id) is some(:favorite | :must_have)))
-    if voter.marks.get(photo.id) == :must_have { must_have += worth }
-    if voter.marks.get(photo.id) is some(:favorite | :must_have) { voters += worth }
+    own_must_haves = picked.count(it => voter.marks.get(it.id) == :must_have)
+    choices = picked.count(it => voter.marks.get(it.id) is some(:favorite | :must_have))
+    if voter.marks.get(photo.id) == :must_have { must_have += 2520 / (1 + own_must_haves) }
+    if voter.marks.get(photo.id) is some(:favorite | :must_have) { voters += 2520 / (1 + choices) }
   }
 
   times_shown = photo.people.map(name => picked.count(it => it.people.has(name)))
@@ -96,4 +98,18 @@ test "each pick is the best that can go in, as a slow model finds it" (sketch: S
 
   expect best_of(photos, sketch.page_count, ballots, catalog.required_guests)
     == model.picks.map(at => photos[at].id)
+}
+
+test "each slot's alternates are the best by the same model" (sketch: Sketch) {
+  (catalog, ballots) = (sketch.catalog(), sketch.ballots())
+  Catalog { photos, required_guests } = catalog
+  var draft = Draft(photos, sketch.page_count, required_guests, marks.votes_on(photos, ballots))
+  draft.add_best(draft.all_photos())
+  picks = draft.selection.picks
+  for slot, alternates in draft.alternates() {
+    others = picks.filter(at => at != picks[slot]).map(at => photos[at])
+    gains = photos.map(it => model_gain(it, others, ballots, required_guests))
+    possible = draft.selection.stand_ins(slot).map(at => gains[at])
+    expect alternates.map(at => gains[at]) == possible.sorted().reversed().first_items(3)
+  }
 }
