@@ -11,7 +11,6 @@
 - **How far can a veto be hidden?** The service never says that a photo was vetoed, or by whom. But someone who misses their must-have, or any photo in an album with pages to spare, can guess that it was. A partner who guesses that knows who did it, and so does anyone if only one partner has joined.
 - **Should a veto follow a photo that's given a new id?** It doesn't, so renaming the files brings back every vetoed photo, and nobody is warned. The alternative is to match on the time taken too, which would also veto other frames of that moment.
 - **Who may take the seat of a partner who deleted their account?** Anyone whom the photographer invites. The old vetoes and must-haves still count, and nobody can clear them, even that partner under a new account. The alternatives are to keep the seat shut, or to drop the old marks when it's filled.
-- **If the must-haves don't all fit, do the partners get equal numbers of them?** Not always. A partner counts as represented by their favorites too, so one who likes all of the other's must-haves may get none of their own. The alternative is to count only must-haves there.
 - **May anyone sign up and create weddings?** Yes, and there's no quota in bytes. The densest list takes 50 MB of memory, so one account's 100 weddings can take 5 GB, and a full store refuses everyone's new data. A public server needs a quota, or approved photographers.
 
 ## Rules that must always hold
@@ -23,11 +22,12 @@
 6. The album runs in the order that the photos were taken.
 7. Only our wedding's people see anything of it, and once it's closed its album never changes.
 8. A photo is left out only if it's vetoed or can't go in, and a must-have gives way only to a veto or to other must-haves.
+9. Where the two of us have more must-haves than fit, all landscapes, with none vetoed or sharing a group, our numbers in the album differ by one at most, unless whoever has fewer has all of theirs. Nobody's favorites change that.
 
 ## Other rules
 - Photo ids, people's names and groups have up to 100 characters, and are compared exactly as they're spelled. A photo shows up to 1,000 people.
 - Times need an offset, and are sent back in UTC. Photos taken at the same time go in order of id.
-- A person has one mark on a photo. A must-have also counts as that partner's favorite.
+- A person has one mark on a photo. A must-have also counts as that partner's favorite, and a photo that both must have counts for both.
 - A mark belongs to a photo's id. It stays while that id is off the list, so listing it again doesn't shed a veto, but giving the photo a new id does. A must-have that's off the list is reported as left out.
 - Only a listed photo can be marked, and a person has at most 10,000 marks.
 - Spare pages are filled with photos that nobody marked. If photos run out, the album is shorter, and its last right-hand page may be blank.

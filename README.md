@@ -57,9 +57,9 @@ A photographer may have 100 weddings. Each may have 200 pages, 100 voters, 1,000
 
 Vetoed photos are set aside first. Then photos go in one at a time, until no other fits. A photo is worth 1 to someone who has nothing in the album yet, 1/2 to someone who has one photo in it, then 1/3, and so on. The next one in is the one that:
 
-1. is worth most to the partners who must have it, then
+1. is worth most to the partners who must have it, counting only their own must-haves in the album, then
 2. is the first to show the most required guests, then
-3. is worth most to the voters who chose it, then
+3. is worth most to the voters who chose it, counting their favorites and must-haves alike, then
 4. is worth most to the people in it.
 
 Any ties that remain are scattered through the day. If that would leave out a required guest, a search looks for other photos that show more of them, and keeps the must-haves. Then each guest who's still missing is tried by chains of swaps. Both do a limited amount of work, so they may miss a guest who could have fitted, if the pages or the groups leave almost no slack. Each photo that they find is then traded for the best one by the list above, given the others.
@@ -106,6 +106,7 @@ The last two cover the six GETs that src/privacy.stet lists, so a new one has to
 
 **Only tested:**
 - That the picks are the best ones, that they show as many required guests as they could, and that the alternates are the best three. These are compared with slow models on small weddings. Larger ones are built around an album that shows every guest, and have to show them all and give each side of the family its share.
+- That two partners whose must-haves don't all fit get equal numbers of them, give or take one (rule 9 in NOTES.md). Generated weddings are tried at every page count that's too small.
 - That valid requests are accepted, that each ballot counts once, and that the JSON which each person is sent matches the album. Generated weddings are taken through the routes.
 - That the replies to writes, and a partner's deleting their account, don't show who vetoed a photo. Others' replies are compared with the veto coming from each partner, also when it's of the other's must-have or of a required guest's only photo. The compiler checks that only a few listed functions can open a ballot.
 - That deleting an account removes all of its seats and weddings, and that closing finishes while marks keep coming. The compiler checks that no album is picked inside a change, where other writers would wait for it.

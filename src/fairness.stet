@@ -43,7 +43,8 @@ type Appeal { insisting: List<Size>, fans: List<Size>, people: List<Size>, requi
 pub type Tally {
   pub readonly required_count: Size,
   appeals: Frozen<List<Appeal>>,
-  voters: Shares,
+  must_haves: Shares,  // counts only each voter's own must-haves
+  voters: Shares,      // counts their favorites as well
   people: Shares,
 }
 
@@ -71,6 +72,7 @@ pub fn Tally.new(photos: [Photo], required_guests: [Name], voters: [Votes]) -> T
   Tally {
     required_count: required_guests.size,
     appeals: Frozen.of(appeals),
+    must_haves: Shares(voters.size),
     voters: Shares(voters.size),
     people: Shares(numbers.size),
   }
@@ -79,7 +81,7 @@ pub fn Tally.new(photos: [Photo], required_guests: [Name], voters: [Votes]) -> T
 pub fn Tally.gain(self, at: Size) -> Gain {
   appeal = @appeals[at]
   Gain {
-    must_have: @voters.worth_to(appeal.insisting),
+    must_have: @must_haves.worth_to(appeal.insisting),
     required_guests: appeal.required.count(guest => not @shows(guest)),
     voters: @voters.worth_to(appeal.fans),
     people: @people.worth_to(appeal.people),
@@ -98,6 +100,7 @@ pub fn Tally.add(edit self, at: Size) { @adjust(at, 1) }
 pub fn Tally.remove(edit self, at: Size) { @adjust(at, -1) }
 
 fn Tally.adjust(edit self, at: Size, change: Int) {
+  @must_haves.adjust(@appeals[at].insisting, change)
   @voters.adjust(@appeals[at].fans, change)
   @people.adjust(@appeals[at].people, change)
 }
