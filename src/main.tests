@@ -117,6 +117,61 @@ test "photos survive a crash, even from a camera whose clock was far out" with s
   })
 }
 
+const allow_dropping = `"allow_dropping":true`
+
+test "renaming a vetoed photo is refused, in the same words as if nobody had joined"
+    with scenarios {
+  with_server(() => {
+    listed = landscapes(["a", "b", "c"])
+    Family { wedding, pat, ann, .. } = gather_family(3, listed)
+    expect mark(ann, wedding, `"a":"veto"`).status() == 204
+    unjoined = create_wedding(pat)
+    expect pat.put("{unjoined}/photos", listed).status() == 200
+    before = pat.get("{wedding}/photos").body
+
+    (renamed, guests) = (["a-final", "b", "c"], `"required_guests":["Gran"]`)
+    for body in [
+      landscapes(renamed, [guests]),
+      landscapes(renamed, [guests, `"allow_dropping":false`]),
+    ] {
+      reply = pat.put("{wedding}/photos", body)
+      expect reply.status() == 409 and reply.text_at("error") == "would_drop_photos"
+      expect reply.text_at("message")
+        == `This list would drop 1 photo, starting with "a". Marks don't follow a photo to a new `
+          + `id. To go ahead, send "allow_dropping": true.`
+      expect pat.put("{unjoined}/photos", body).body == reply.body
+    }
+
+    expect pat.get("{wedding}/photos").body == before
+    expect pages_in(close(pat, wedding)) == "b c"
+  })
+}
+
+test "dropping is allowed for one request, and adding always is" with scenarios {
+  with_server(() => {
+    Family { wedding, pat, ann, .. } = gather_family(3, landscapes(["a", "b", "c"]))
+    expect mark(ann, wedding, `"a":"veto"`).status() == 204
+    expect pat.put("{wedding}/photos", landscapes(["b", "c"], [allow_dropping])).status() == 200
+    expect pat.put("{wedding}/photos", landscapes(["b"])).status() == 409
+    expect pat.put("{wedding}/photos", landscapes(["a", "b", "c", "d"])).status() == 200
+    expect pages_in(close(pat, wedding)) == "b c d"
+  })
+}
+
+test "a list that would drop a photo gets any other refusal first" with scenarios {
+  with_server(() => {
+    Family { wedding, pat, ann, .. } = gather_family(3, landscapes(["a", "b", "c"]))
+    (photos, shorter) = ("{wedding}/photos", landscapes(["b", "c"]))
+    expect anonymous().put(photos, shorter).status() == 401
+    expect ann.put(photos, shorter).status() == 403
+    expect sign_up("eve").put(photos, shorter).status() == 404
+    expect pat.put(photos, landscapes(["b", "b"])).status() == 400
+    expect close(pat, wedding).status() == 200
+    late = pat.put(photos, shorter)
+    expect late.status() == 409 and late.text_at("error") == "closed"
+  })
+}
+
 // ## People
 
 test "the family sees the photos but not who is required, and manages nothing" with scenarios {
