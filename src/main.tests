@@ -1,5 +1,6 @@
 // These tests run the real server on a simulated network, disk and clock.
 import json
+import random
 import tasks
 import server/access_test { Customer }
 import server/request_search
@@ -169,6 +170,43 @@ test "a list that would drop a photo gets any other refusal first" with scenario
     expect close(pat, wedding).status() == 200
     late = pat.put(photos, shorter)
     expect late.status() == 409 and late.text_at("error") == "closed"
+  })
+}
+
+// The replies are worked out from the lists alone, so they can't depend on Ann's marks.
+test "a list is refused just when it drops ids unasked, and the refusal counts them" (seed: u64)
+    with scenarios {
+  set_time_limit(2m)
+  with_server(() => {
+    Family { wedding, pat, ann, .. } = gather_family(photos: landscapes([]))
+    photos = "{wedding}/photos"
+    in_order: List<Str> = [`"q"`, "10", "9", "B", "a", "a ", "é"]
+    var rng = random.new(seed), listed = List<Str>()
+    for _ in 0..8 {
+      var ids = in_order.filter(_ => rng.below(4) > 0)
+      rng.shuffle(edit ids)
+      is_allowed = rng.below(3) == 0
+      before = pat.get(photos).body
+      reply = pat.put(
+        photos,
+        if is_allowed { landscapes(ids, [allow_dropping]) } else { landscapes(ids) },
+      )
+      dropped = in_order.filter(id => listed.has(id) and not ids.has(id))
+      if is_allowed or dropped.is_empty() {
+        expect reply.status() == 200
+        expect pat.get(photos).body == landscapes(ids, [`"required_guests":[]`])
+        listed = ids
+      } else {
+        expect reply.status() == 409 and pat.get(photos).body == before
+        message = reply.text_at("message")
+        expect message.contains("drop {dropped.size} photo")
+          and message.contains("\"{dropped[0]}\"")
+      }
+
+      id = rng.choice(listed) else continue
+      kind = ["favorite", "must_have", "veto"][rng.below(3)]
+      expect mark(ann, wedding, "{json.quote(id)}:{json.quote(kind)}").status() == 204
+    }
   })
 }
 

@@ -1,7 +1,6 @@
 // The routes for a wedding's list of photos.
 import json { Json }
 import server/http { Request, Response, SignedIn }
-import server/private_rows { Private }
 import server/verbs { Verbs }
 import ./access
 import ./catalog { Catalog, Name, Photo }
@@ -43,7 +42,7 @@ fn replace_all(
   database.write(request, caller, (state, tx) => {
     _ = access.writer_for(state, tx, wedding_id, :manage)
     state.check_open(wedding_id, tx.now)
-    state.catalogs.put(wedding_id, Private(wedding_id, Frozen.of(listed)))
+    state.list_photos(wedding_id, listed, allow_dropping: false)
     http.json_of(200, reply)
   })
 }

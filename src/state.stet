@@ -7,7 +7,7 @@ import server/saved_state { Tx }
 import server/store
 import ./album { Album, Inputs }
 import ./ballot { Ballot }
-import ./catalog { Catalog, Name, PhotoId }
+import ./catalog { Catalog, Name, Photo, PhotoId }
 
 pub type Title = Text where not it.is_blank() and it.char_count() <= 200
 pub type PageCount = Int where 1 <= it <= 200
@@ -50,7 +50,7 @@ pub type State {
   pub voters: store.Table<(Text, Text), Voter, store.InMemory, VoterIndexes> = store.Table(),
   pub invitations: store.Table<(Text, Text), Invitation, store.InMemory, InvitationIndexes> =
     store.Table(),
-  pub catalogs: store.Table<Text, Private<Frozen<Catalog>>> = store.Table(),
+  pub readonly catalogs: store.Table<Text, Private<Frozen<Catalog>>> = store.Table(),
   pub ballots: store.Table<(Text, Text), Private<Ballot>> = store.Table(),
   pub albums: store.Table<Text, Private<Album>> = store.Table(),
   held_until: store.Table<Text, Moment, store.Unsaved> = store.Table(),
@@ -97,6 +97,22 @@ pub fn State.weddings_photographed_by(self, member_id: Str) -> List<Text> {
 
 pub fn State.weddings_joined_by(self, member_id: Str) -> List<Text> {
   @voters.all_with_key(it => it.member, member_id).keys().map(key => key.0)
+}
+
+spec fn State.listed_photos(self, wedding_id: Str) -> [Photo] {
+  stored = @catalogs.row(wedding_id) else return []
+  catalog = opened(stored) else return []
+  catalog.photos
+}
+
+// Other modules can change a wedding's list in no other way.
+pub fn State.list_photos(edit self, wedding_id: Str, catalog: Catalog, allow_dropping: Bool) {
+  // A photo that comes back under a new id has shed its vetoes, so none may leave unasked.
+  proved require allow_dropping or every listed in @listed_photos(wedding_id) {
+    any photo in catalog.photos { photo.id == listed.id }
+  }
+
+  @catalogs.put(wedding_id, Private(wedding_id, Frozen.of(catalog)))
 }
 
 spec fn State.has_vetoed(self, wedding_id: Str, member_id: Str, id: PhotoId) -> Bool {
