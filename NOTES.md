@@ -9,7 +9,6 @@
 - **What fits on a page?** One landscape photo, or two portraits that follow each other in time.
 - **Who sees the alternates?** Only the photographer, since a gap among them hints at a veto.
 - **How far can a veto be hidden?** The service never says that a photo was vetoed, or by whom. But someone who misses their must-have, or any photo in an album with pages to spare, can guess that it was. A partner who guesses that knows who did it, and so does anyone if only one partner has joined.
-- **Should a veto follow a photo that's given a new id?** It doesn't, so renaming the files brings back every vetoed photo, and nobody is warned. The alternative is to match on the time taken too, which would also veto other frames of that moment.
 - **Who may take the seat of a partner who deleted their account?** Anyone whom the photographer invites. The old vetoes and must-haves still count, and nobody can clear them, even that partner under a new account. The alternatives are to keep the seat shut, or to drop the old marks when it's filled.
 - **May anyone sign up and create weddings?** Yes, and there's no quota in bytes. The densest list takes 50 MB of memory, so one account's 100 weddings can take 5 GB, and a full store refuses everyone's new data. A public server needs a quota, or approved photographers.
 
@@ -23,12 +22,14 @@
 7. Only our wedding's people see anything of it, and once it's closed its album never changes.
 8. A photo is left out only if it's vetoed or can't go in, and a must-have gives way only to a veto or to other must-haves.
 9. Where the two of us have more must-haves than fit, all landscapes, with none vetoed or sharing a group, our numbers in the album differ by one at most, unless whoever has fewer has all of theirs. Nobody's favorites change that.
+10. No photo leaves my list unless I said that it may, and the reply tells me nothing of anyone's marks.
 
 ## Other rules
 - Photo ids, people's names and groups have up to 100 characters, and are compared exactly as they're spelled. A photo shows up to 1,000 people.
 - Times need an offset, and are sent back in UTC. Photos taken at the same time go in order of id.
 - A person has one mark on a photo. A must-have also counts as that partner's favorite, and a photo that both must have counts for both.
-- A mark belongs to a photo's id. It stays while that id is off the list, so listing it again doesn't shed a veto, but giving the photo a new id does. A must-have that's off the list is reported as left out.
+- A mark belongs to a photo's id. It stays while that id is off the list, so listing it again doesn't shed a veto, but a photo under a new id starts with no marks. A must-have that's off the list is reported as left out.
+- A list gets `would_drop_photos` only if nothing else is wrong with the request. The id that it names is the first by character code, so `10` is before `9`, and `B` before `a`.
 - Only a listed photo can be marked, and a person has at most 10,000 marks.
 - Spare pages are filled with photos that nobody marked. If photos run out, the album is shorter, and its last right-hand page may be blank.
 - Each alternate is safe as a single swap, though it may cost a required guest or a must-have. Two swaps together may repeat a photo or a group.

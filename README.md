@@ -41,7 +41,7 @@ The album has kiss-2 facing toast, with cake as the alternate to toast, and repo
 | `POST /weddings` | Signed in | Takes `{title, page_count}`, and makes the caller its photographer |
 | `GET /weddings`, `GET W` | Its people | The details, the caller's `role`, and `is_closed` |
 | `PUT W`, `DELETE W` | Photographer | Replaces the details, or deletes the wedding and all that's in it |
-| `PUT W/photos` | Photographer | Replaces the whole list, as above, and names the required guests who are in no photo |
+| `PUT W/photos` | Photographer | Replaces the whole list, as above, and names the required guests who are in no photo. Dropping a photo needs `"allow_dropping": true` |
 | `GET W/photos` | Its people | The list. Only the photographer sees `required_guests` |
 | `POST W/invitations` | Photographer | Takes `{name, role}`, for a `partner` or a `relative`, and returns a `code` to pass on |
 | `POST /invitations/accept` | Signed in | Takes `{code}`, which works once |
@@ -50,6 +50,8 @@ The album has kiss-2 facing toast, with cake as the alternate to toast, and repo
 | `GET W/marks`, `PATCH W/marks` | Voters | The caller's own marks. Each photo's is `favorite`, `must_have` or `veto`, and null clears it |
 | `POST W/close` | Photographer | Makes the album and returns it. This can't be undone |
 | `GET W/album` | Its people | `pages_used` and `spreads`. The photographer also gets `alternates` and `left_out` |
+
+A list that lacks any id of the present one gets 409 `would_drop_photos`, which counts those ids and names the first, and nothing changes. With `"allow_dropping": true` in that request's body, it's taken. The service can't tell that two ids are one picture, so **a renamed photo starts with no marks,** even if it was vetoed.
 
 A photographer may have 100 weddings. Each may have 200 pages, 100 voters, 1,000 required guests and 10,000 photos, in a list of up to 4 MiB. The largest takes about 4 seconds to close, or twice that if a mark comes in meanwhile.
 
@@ -99,6 +101,8 @@ The last two cover the six GETs that src/privacy.stet lists, so a new one has to
 - Nobody joins without using up an invitation to that role, and nobody else can remove a partner, short of deleting the wedding.
 - Nobody else changes your marks, except by deleting the wedding or removing you as a relative.
 - Once a wedding is closed, its album can only be deleted with it.
+
+**Proved of every route that saves a list of photos** (`State.list_photos`): each id that was listed stays, unless the route says that dropping is allowed. That it says so just when the request does, and what the refusal says, are only tested.
 
 **Proved of single steps:** editing a ballot changes just the marks that were given (`Ballot.apply`), and taking away a partner's seat keeps their vetoes (`State.remove_voter`). That the routes go through these is only tested.
 

@@ -85,6 +85,16 @@ pub fn Viewer.photo_ids(self, state: State) -> Set<PhotoId> {
   Set.of(@catalog(state).photos.map(photo => photo.id))
 }
 
+pub fn Viewer.ids_dropped_by(self, state: State, new: Catalog) -> Set<PhotoId> {
+  claim every id: PhotoId {
+    result.has(id)
+      == (any photo in state.listed_photos(@wedding_id()) { photo.id == id }
+        and every photo in new.photos { photo.id != id })
+  }
+
+  @photo_ids(state).difference(Set.of(new.photos.map(photo => photo.id)))
+}
+
 // The family isn't shown which of them were thought important.
 pub fn Viewer.required_guests(self, state: State) -> List<Name>? {
   claim (result is not none) == (@role == :photographer)

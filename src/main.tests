@@ -80,7 +80,7 @@ test "a new list of photos replaces the old, and names the required guests that 
     expect pat.get(photos).json_at("photos.1")
       == `{"id":"dress","taken_at":"2027-06-05T09:00:00.000Z","orientation":"portrait","people":["Ann"]}`
 
-    expect pat.put(photos, `{"photos":[]}`).status() == 200
+    expect pat.put(photos, `{"photos":[],"allow_dropping":true}`).status() == 200
     expect pat.get(photos).int_at("photos.size") == 0
   })
 }
@@ -342,7 +342,7 @@ fn many_photos(count: Int) -> Text {
     count,
     i => `{"id":"` + "{i}" + `","taken_at":"2027-06-05T12:00:00Z","orientation":"portrait"}`,
   )
-  `{"photos":[` + photos.join(",") + "]}"
+  `{"allow_dropping":true,"photos":[` + photos.join(",") + "]}"
 }
 
 test "a list has at most 10,000 photos, and a ballot as many marks" with scenarios {
@@ -417,9 +417,9 @@ test "each person is sent the album that their wedding's photos and marks make" 
     with scenarios {
   set_time_limit(2m)
   with_server(() => {
-    Family { wedding, pat, ann, bo, cy } = gather_family(sketch.page_count)
+    Family { wedding, pat, ann, bo, cy } =
+      gather_family(sketch.page_count, json.encode(sketch.catalog()))
     voters = [ann, bo, cy, add_voter(pat, wedding, "di", "relative")]
-    expect pat.put("{wedding}/photos", json.encode(sketch.catalog())).status() == 200
     for i, ballot in sketch.ballots() {
       body = json.encode(MarksResponse { marks: ballot.marks })
       expect voters[i].patch("{wedding}/marks", body).status() == 204
@@ -486,7 +486,7 @@ test "a veto outlasts its photo being unlisted, and its partner's account" with 
   with_server(() => {
     Family { wedding, pat, ann, .. } = gather_family(page_count: 9)
     expect mark(ann, wedding, `"cake":"veto"`).status() == 204
-    expect pat.put("{wedding}/photos", `{"photos":[]}`).status() == 200
+    expect pat.put("{wedding}/photos", `{"photos":[],"allow_dropping":true}`).status() == 200
     expect pat.put("{wedding}/photos", six_photos).status() == 200
     expect ann.delete("/me").status() == 204
     wait(day)

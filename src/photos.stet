@@ -3,13 +3,12 @@ import json { Json }
 import server/http { Request, Response, SignedIn }
 import server/verbs { Verbs }
 import ./access
-import ./catalog { Catalog, Name, Photo }
+import ./catalog { Catalog, Name, Names, Photo, PhotoId, Photos }
 import ./state { database, State }
 
 pub fn add_routes(edit router: http.Router<Text>) {
   router.read("GET /weddings/:wedding_id/photos", list)
   router.with(http.Options { max_body: 4 << 20, cpu: 2s }, group => {
-    // allow(mass-assignment): the photographer sets every field of a Catalog.
     group.write("PUT /weddings/:wedding_id/photos", replace_all)
   })
 }
@@ -25,6 +24,8 @@ pub fn list_reply(state: State, caller: SignedIn<Text>, wedding_id: Str) -> Phot
   PhotosResponse { photos: viewer.photos(state), required_guests: viewer.required_guests(state) }
 }
 
+data NewList is Json { photos: Photos, required_guests: Names = [], allow_dropping: Bool = false }
+
 // Naming the guests who are in no photo lets the photographer mend a misspelling before closing.
 data Listed is Json { photo_count: Int, required_guests_in_no_photo: List<Name> }
 
@@ -32,17 +33,29 @@ fn replace_all(
   caller: SignedIn<Text>,
   request: Request,
   wedding_id: Str,
-  listed: Catalog,
+  new: NewList,
 ) -> Response {
+  listed = Catalog { photos: new.photos, required_guests: new.required_guests }
   reply = Listed {
     photo_count: listed.photos.size,
     required_guests_in_no_photo: listed.guests_missing_from(listed.photos),
   }
 
   database.write(request, caller, (state, tx) => {
-    _ = access.writer_for(state, tx, wedding_id, :manage)
+    viewer = access.writer_for(state, tx, wedding_id, :manage)
     state.check_open(wedding_id, tx.now)
-    state.list_photos(wedding_id, listed, allow_dropping: false)
+    dropped = viewer.ids_dropped_by(state, listed)
+    if not dropped.is_empty() and not new.allow_dropping { return refuse_dropping(dropped) }
+
+    state.list_photos(wedding_id, listed, new.allow_dropping)
     http.json_of(200, reply)
   })
+}
+
+// This isn't an `error.Error`, since that's logged, and so its message can't have a photo's id.
+fn refuse_dropping(dropped: Set<PhotoId>) -> Response {
+  first = dropped.keys().min() else panic("a list is refused only if it drops a photo")
+  message = "This list would drop {dropped.size.with_noun("photo")}, starting with \"{first}\". "
+    + `Marks don't follow a photo to a new id. To go ahead, send "allow_dropping": true.`
+  http.json(409, json.object().put("error", "would_drop_photos").put("message", message).finish())
 }

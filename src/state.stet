@@ -99,7 +99,7 @@ pub fn State.weddings_joined_by(self, member_id: Str) -> List<Text> {
   @voters.all_with_key(it => it.member, member_id).keys().map(key => key.0)
 }
 
-spec fn State.listed_photos(self, wedding_id: Str) -> [Photo] {
+pub spec fn State.listed_photos(self, wedding_id: Str) -> [Photo] {
   stored = @catalogs.row(wedding_id) else return []
   catalog = opened(stored) else return []
   catalog.photos
