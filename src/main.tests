@@ -67,6 +67,39 @@ test "a photographer lists, changes and deletes her own weddings, and nobody els
   })
 }
 
+// ## The studio key
+
+const studio_key = "0123456789abcdef"
+
+test "once a studio key is set, creating a wedding needs it, and nothing else does" with scenarios {
+  with_server(() => {
+    pat = sign_up("pat")
+    (wedding, body) = (create_wedding(pat), details("Di and Ed", 4))
+    start(["STUDIO_KEY={studio_key}"])
+    for caller in [pat, pat.with_header("studio-key", "0123456789abcde")] {
+      reply = caller.post("/weddings", body)
+      expect reply.status() == 403 and reply.text_at("error") == "not_allowed"
+    }
+
+    expect pat.get("/weddings").int_at("weddings.size") == 1
+    expect pat.with_header("studio-key", studio_key).post("/weddings", body).status() == 201
+
+    expect pat.put("{wedding}/photos", landscapes(["a"])).status() == 200
+    cy = add_voter(pat, wedding, "cy", "relative")
+    expect mark(cy, wedding, `"a":"favorite"`).status() == 204
+    expect pages_in(close(pat, wedding)) == "a"
+  })
+}
+
+test "the server doesn't start with a key of under 16 characters" with scenarios {
+  key = each("short", "", "0123456789abcde", "ééééééééééééééé")
+  scenarios.run(main, autostart: false, () => {
+    ended = scenarios.run_command("STUDIO_KEY={key}")
+    expect ended.exit_code == 2 and ended.stderr.contains("STUDIO_KEY")
+    expect key.is_empty() or not (ended.stdout + ended.stderr).contains(key)
+  })
+}
+
 // ## Photos
 
 test "a new list of photos replaces the old, and names the required guests that it lacks"
