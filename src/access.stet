@@ -1,14 +1,33 @@
 // Who may do what. Handlers reach a wedding only through a Viewer, and don't test the caller
 // themselves.
 import error
-import server/http { SignedIn }
+import settings
+import server/http { Request, SignedIn }
 import server/private_rows { Reader }
 import server/saved_state { Tx }
+import server/verbs
 import ./album { Album, Inputs }
 import ./ballot { Ballot, Mark }
 import ./catalog { Catalog, Name, Photo, PhotoId }
 import ./spreads { AlbumResponse }
 import ./state { Role, State, Wedding }
+import ./studio { Studio }
+
+// A signed-in caller who may create a wedding.
+pub check Creator { pub readonly caller: SignedIn<Text> }
+
+data Sent { request: Request }
+
+pub Creator is verbs.Caller<Text> {
+  checks = ["studio key"]
+
+  fn admit(take caller: SignedIn<Text>, sent: Sent, edit _tx: verbs.NoDatabase) -> Creator {
+    // A header that's repeated or isn't UTF-8 counts as no key, so it's ignored if none is set.
+    key = sent.request.header("studio-key") catch error.Error { status: 400, .. } { none }
+    if not settings.Given<Studio>.get().accepts(key) { fail error.forbidden(code: "not_allowed") }
+    Creator { caller }
+  }
+}
 
 // One of a wedding's people. The reader is for the rows that belong to that wedding.
 pub check Viewer { reader: Reader, member_id: Text, pub readonly role: Role }

@@ -5,6 +5,7 @@ import error
 import server/private_rows { Private }
 import server/saved_state { Tx }
 import server/store
+import ./access { Creator }
 import ./album { Album, Inputs }
 import ./ballot { Ballot }
 import ./catalog { Catalog, Name, Photo, PhotoId }
@@ -46,7 +47,7 @@ pub InvitationIndexes is store.Indexes<(Text, Text), Invitation> {
 // Every key begins with a wedding's id, and a voter's or a ballot's goes on with a member's. A
 // ballot is private to that member, and the other `Private` rows to their wedding.
 pub type State {
-  pub weddings: store.Table<Text, Wedding, store.InMemory, WeddingIndexes> = store.Table(),
+  pub readonly weddings: store.Table<Text, Wedding, store.InMemory, WeddingIndexes> = store.Table(),
   pub voters: store.Table<(Text, Text), Voter, store.InMemory, VoterIndexes> = store.Table(),
   pub invitations: store.Table<(Text, Text), Invitation, store.InMemory, InvitationIndexes> =
     store.Table(),
@@ -71,6 +72,16 @@ pub fn State.role(self, wedding_id: Str, member_id: Str) -> Role? {
   wedding = try @weddings.get(wedding_id)
   if wedding.photographer == member_id { return :photographer }
   @voters.get((wedding_id, member_id))?.role
+}
+
+// Other modules can add a wedding in no other way, so no route can skip the studio key.
+pub fn State.add_wedding(edit self, _by: Creator, wedding_id: Str, wedding: Wedding) {
+  @weddings.insert(wedding_id, wedding)
+}
+
+pub fn State.set_details(edit self, wedding_id: Str, title: Title, page_count: PageCount) {
+  wedding = @weddings.get(wedding_id) else panic("only a wedding that exists is changed")
+  @weddings.put(wedding_id, Wedding { ..wedding, title, page_count })
 }
 
 pub fn State.is_closed(self, wedding_id: Str) -> Bool { @albums.has(wedding_id) }

@@ -67,13 +67,7 @@ fn change_details(
   database.write(request, caller, (state, tx) => {
     viewer = access.writer_for(state, tx, wedding_id, :manage)
     state.check_open(wedding_id, tx.now)
-    wedding = viewer.wedding(state)
-    state.weddings.put(wedding_id, Wedding {
-      ..wedding,
-      title: details.title,
-      page_count: details.page_count,
-    })
-
+    state.set_details(wedding_id, details.title, details.page_count)
     http.json_of(200, describe(state, viewer))
   })
 }
