@@ -10,7 +10,6 @@
 - **Who sees the alternates?** Only the photographer, since a gap among them hints at a veto.
 - **How far can a veto be hidden?** The service never says that a photo was vetoed, or by whom. But someone who misses their must-have, or any photo in an album with pages to spare, can guess that it was. A partner who guesses that knows who did it, and so does anyone if only one partner has joined.
 - **Who may take the seat of a partner who deleted their account?** Anyone whom the photographer invites. The old vetoes and must-haves still count, and nobody can clear them, even that partner under a new account. The alternatives are to keep the seat shut, or to drop the old marks when it's filled.
-- **May anyone sign up and create weddings?** Yes, and there's no quota in bytes. The densest list takes 50 MB of memory, so one account's 100 weddings can take 5 GB, and a full store refuses everyone's new data. A public server needs a quota, or approved photographers.
 
 ## Rules that must always hold
 1. A photo that one of us vetoed is never in our album, not even as an alternate.
@@ -23,6 +22,7 @@
 8. A photo is left out only if it's vetoed or can't go in, and a must-have gives way only to a veto or to other must-haves.
 9. Where the two of us have more must-haves than fit, all landscapes, with none vetoed or sharing a group, our numbers in the album differ by one at most, unless whoever has fewer has all of theirs. Nobody's favorites change that.
 10. No photo leaves my list unless I said that it may, and the reply tells me nothing of anyone's marks.
+11. With a studio key set, nobody creates a wedding without it. The key is never in a reply, a log or the stored data.
 
 ## Other rules
 - Photo ids, people's names and groups have up to 100 characters, and are compared exactly as they're spelled. A photo shows up to 1,000 people.
@@ -39,3 +39,5 @@
 - A mark that's accepted during closing counts. Once one is, further edits get 409 `closing` until the album is saved, or for 30 seconds if the closing fails.
 - After closing, the details, photos and marks can't be changed, and closing again returns the same album. People may still join, to see it.
 - A removed relative's favorites no longer count. A partner who deletes their account leaves their vetoes and must-haves in force, and their favorites go. A photographer's weddings are deleted with her account.
+- A missing or wrong studio key gets 403 even if the body is invalid, or the request repeats an idempotency key. A header that's sent twice counts as missing. HTTP strips spaces from a header's ends, so a key that has any there never matches.
+- Anyone may sign up, and there's no quota in bytes. Weddings that were created before the key was set carry on, whoever created them.

@@ -7,7 +7,11 @@ An HTTP service that merges a couple's and their relatives' private photo choice
     stet build
     tmp/main
 
-It listens on `HOST` and `PORT` (127.0.0.1:8080), and keeps its data in the folder `DATA` (data/). In another shell:
+It listens on `HOST` and `PORT` (127.0.0.1:8080), and keeps its data in the folder `DATA` (data/).
+
+**Set `STUDIO_KEY` on any server that others can reach.** Anyone can sign up, so without it a stranger can create weddings until the store is full. With it, `POST /weddings` needs the header `studio-key` with exactly that value, or gets 403 `not_allowed`. No other route needs it. The server doesn't start if it's set to fewer than 16 characters, or is empty.
+
+To try a server that has no key, in another shell:
 
 ```sh
 api() { curl -s -X "$2" "127.0.0.1:8080$3" -H "Authorization: Bearer $1" ${4:+--json "$4"}; }
@@ -38,7 +42,7 @@ The album has kiss-2 facing toast, with cake as the alternate to toast, and repo
 |-|-|-|
 | `POST /join`, `POST /login` | Anyone | Takes `{name, password}`, and returns a bearer `token` |
 | `POST /logout`, `DELETE /me` | Signed in | Ends the session, or deletes the account, which takes `{password}` after ten minutes |
-| `POST /weddings` | Signed in | Takes `{title, page_count}`, and makes the caller its photographer |
+| `POST /weddings` | Signed in, with the studio key if one is set | Takes `{title, page_count}`, and makes the caller its photographer |
 | `GET /weddings`, `GET W` | Its people | The details, the caller's `role`, and `is_closed` |
 | `PUT W`, `DELETE W` | Photographer | Replaces the details, or deletes the wedding and all that's in it |
 | `PUT W/photos` | Photographer | Replaces the whole list, as above, and names the required guests who are in no photo. Dropping a photo needs `"allow_dropping": true` |
@@ -103,6 +107,8 @@ The last two cover the six GETs that src/privacy.stet lists, so a new one has to
 - Once a wedding is closed, its album can only be deleted with it.
 
 **Proved of every route that saves a list of photos** (`State.list_photos`): each id that was listed stays, unless the route says that dropping is allowed. That it says so just when the request does, and what the refusal says, are only tested.
+
+**Proved of the studio key** (`Studio.accepts`): where one is set, just that value is accepted. The compiler checks that no route adds a wedding without a `Creator`, which only src/access.stet can make, and that only src/studio.stet can read the key that's set. Reading the setting and the header, the refusal, and that the key is in no reply, log or stored data are only tested.
 
 **Proved of single steps:** editing a ballot changes just the marks that were given (`Ballot.apply`), and taking away a partner's seat keeps their vetoes (`State.remove_voter`). That the routes go through these is only tested.
 

@@ -2,7 +2,7 @@
 import json { Json }
 import server/http { Created, Reply, Request, Response, SignedIn }
 import server/verbs { Verbs }
-import ./access { Viewer }
+import ./access { Creator, Viewer }
 import ./state { database, PageCount, Role, State, Title, Wedding }
 
 pub fn add_routes(edit router: http.Router<Text>) {
@@ -32,11 +32,11 @@ pub fn describe(state: State, viewer: Viewer) -> WeddingResponse {
 }
 
 // Whoever creates a wedding is its photographer.
-fn create(caller: SignedIn<Text>, request: Request, details: Details) -> Response {
+fn create(creator: Creator, request: Request, details: Details) -> Response {
   Details { title, page_count } = details
-  database.write(request, caller, (state, tx) => {
+  database.write(request, creator.caller, (state, tx) => {
     id = tx.new_id()
-    state.weddings.insert(id, Wedding { photographer: tx.user_id, title, page_count })
+    state.add_wedding(creator, id, Wedding { photographer: tx.user_id, title, page_count })
     Created(describe(state, access.writer_for(state, tx, id, :see_wedding))).respond()
   })
 }
