@@ -1,15 +1,7 @@
 # Notes
 
 ## Open questions about the spec
-- **Who are the "people least represented"?** Taken to be the voters with the fewest of their choices in the album. The people in the photos count too, but only to break ties.
-- **What if one partner vetoes the other's must-have, or a required guest's only photo?** The veto wins, and the photographer is told what was left out.
-- **Is the photographer told why something was left out?** No. "Vetoed" beside one partner's must-have would point at the other.
-- **Do a partner's must-haves go when they delete their account?** No. If they did, a vetoed must-have in the report could only be the remaining partner's, which would tell the photographer that the one who left had vetoed it.
-- **Does a veto cover the photo's near duplicates?** No. People often veto one frame of a burst so as to get another. A favorite doesn't cover them either.
-- **What fits on a page?** One landscape photo, or two portraits that follow each other in time.
-- **Who sees the alternates?** Only the photographer, since a gap among them hints at a veto.
-- **How far can a veto be hidden?** The service never says that a photo was vetoed, or by whom. But someone who misses their must-have, or any photo in an album with pages to spare, can guess that it was. A partner who guesses that knows who did it, and so does anyone if only one partner has joined.
-- **Who may take the seat of a partner who deleted their account?** Anyone whom the photographer invites. The old vetoes and must-haves still count, and nobody can clear them, even that partner under a new account. The alternatives are to keep the seat shut, or to drop the old marks when it's filled.
+- **Does rule 9 cover a couple where one has taken a departed partner's seat?** The old must-haves stay, so they're counted as a third partner's, and add to the worth of any that a present partner shares. So if Ann deletes her account, joins again and marks the same must-haves, six pages go four to her and two to Bo. Rule 9 is taken to leave out such shared must-haves. Counting them once would make that three each, but Ann would still get four by marking other photos, unless the old must-haves give way when the seat is filled.
 
 ## Rules that must always hold
 1. A photo that one of us vetoed is never in our album, not even as an alternate.
@@ -31,6 +23,13 @@
 - A mark belongs to a photo's id. It stays while that id is off the list, so listing it again doesn't shed a veto, but a photo under a new id starts with no marks. A must-have that's off the list is reported as left out.
 - A list gets `would_drop_photos` only if nothing else is wrong with the request. The id that it names is the first by character code, so `10` is before `9`, and `B` before `a`.
 - Only a listed photo can be marked, and a person has at most 10,000 marks.
+- The "people least represented" are the voters with the fewest of their choices in the album. The people in the photos only break ties.
+- A veto beats the other partner's must-have, and a required guest's only photo. The photographer is told what was left out, but not why, since that could point at a partner.
+- A veto or a favorite doesn't cover the photo's near duplicates.
+- The service never says that a photo was vetoed, but someone who misses it may guess. A partner who guesses knows who did it, and so does anyone if only one partner has joined.
+- Only the photographer sees the alternates, since a gap among them hints at a veto.
+- A page holds one landscape photo, or two portraits that follow each other in time.
+- Where the pages leave no slack, a required guest who could have fitted may be missed, and is then reported.
 - Spare pages are filled with photos that nobody marked. If photos run out, the album is shorter, and its last right-hand page may be blank.
 - Each alternate is safe as a single swap, though it may cost a required guest or a must-have. Two swaps together may repeat a photo or a group.
 - A wedding has at most two partners, counting open invitations, and nobody has two parts in one wedding.
@@ -39,5 +38,6 @@
 - A mark that's accepted during closing counts. Once one is, further edits get 409 `closing` until the album is saved, or for 30 seconds if the closing fails.
 - After closing, the details, photos and marks can't be changed, and closing again returns the same album. People may still join, to see it.
 - A removed relative's favorites no longer count. A partner who deletes their account leaves their vetoes and must-haves in force, and their favorites go. A photographer's weddings are deleted with her account.
+- The photographer may invite anyone to a departed partner's seat. The old vetoes and must-haves still count, and nobody can clear them, even that partner under a new account.
 - A missing or wrong studio key gets 403 even if the body is invalid, or the request repeats an idempotency key. A header that's sent twice counts as missing. HTTP strips spaces from a header's ends, so a key that has any there never matches.
 - Anyone may sign up, and there's no quota in bytes. Weddings that were created before the key was set carry on, whoever created them.

@@ -116,7 +116,7 @@ The last two cover the six GETs that src/privacy.stet lists, so a new one has to
 
 **Only tested:**
 - That the picks are the best ones, that they show as many required guests as they could, and that the alternates are the best three. These are compared with slow models on small weddings. Larger ones are built around an album that shows every guest, and have to show them all and give each side of the family its share.
-- That two partners whose must-haves don't all fit get equal numbers of them, give or take one (rule 9 in NOTES.md). Generated weddings are tried at every page count that's too small.
+- That two partners whose must-haves don't all fit get equal numbers of them, give or take one (rule 9 in NOTES.md). Generated weddings are tried at every page count that's too small. A departed partner's must-haves count as a third partner's once their seat is filled, and can tip that (see the top of NOTES.md).
 - That valid requests are accepted, that each ballot counts once, and that the JSON which each person is sent matches the album. Generated weddings are taken through the routes.
 - That the replies to writes, and a partner's deleting their account, don't show who vetoed a photo. Others' replies are compared with the veto coming from each partner, also when it's of the other's must-have or of a required guest's only photo. The compiler checks that only a few listed functions can open a ballot.
 - That deleting an account removes all of its seats and weddings, and that closing finishes while marks keep coming. The compiler checks that no album is picked inside a change, where other writers would wait for it.

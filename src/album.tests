@@ -266,6 +266,13 @@ test "when their must-haves don't all fit, the partners get equal numbers, whate
   }
 }
 
+test "a departed partner's must-haves take their turn with the couple's" {
+  ids = ["a1", "a2", "a3", "b1", "b2", "b3", "d1", "d2", "d3"]
+  ballots = [ballot(ids[3..], ids[..3]), ballot([], ids[3..6]), ballot([], ids[6..])]
+  picked = make(Catalog { photos: ids.map(id => photo(id, 0)) }, 6, ballots).ids()
+  for partner in ["a", "b", "d"] { expect picked.count(id => id.starts_with(partner)) == 2 }
+}
+
 test "a photo is left out only if it's vetoed or can't go in, and a must-have only for other must-haves" (
   sketch: Sketch,
 ) {
