@@ -115,6 +115,28 @@ fn check(album: Album) {
   }
 }
 
+// The real environment has to show an empty key as set, as the simulated one does.
+fn check_empty_key() {
+  program = settings.program("PROGRAM") else panic("PROGRAM isn't set")
+  options = exec.Start {
+    settings: [exec.EnvVar { name: "STUDIO_KEY", value: "" }],
+    overrides: exec.any_environment(),
+  }
+
+  ended = exec.run(program, options, timeout: 30s)
+  if ended.status is not :exited(2) or not ended.error.contains("STUDIO_KEY") {
+    panic("an empty studio key wasn't refused")
+  }
+}
+
+fn check_renaming(pat: web.Client, wedding_id: Str) {
+  renamed = json.encode(largest_catalog()).replace("photo-", "final-")
+  request = web.Request { method: "PUT", body: :bytes("application/json", renamed.bytes) }
+  if pat.send("/weddings/{wedding_id}/photos", request).status() != 409 {
+    panic("renaming every photo wasn't refused")
+  }
+}
+
 // Vetoes one photo after another until that's refused, and returns those whose vetoes were taken.
 fn keep_vetoing(partner: web.Client, wedding_id: Str) -> List<Text> {
   var vetoed = List<Text>()
@@ -167,6 +189,7 @@ fn check_leaving(pat: web.Client) {
 }
 
 fn main() {
+  check_empty_key()
   var server = start()
   pat = sign_up("pat")
   id = pat.post_json<Wedding>("/weddings", json.encode(Details {
@@ -175,6 +198,7 @@ fn main() {
   })).id
 
   send(pat, "PUT", "/weddings/{id}/photos", json.encode(largest_catalog()))
+  check_renaming(pat, id)
 
   var voters = List<web.Client>()
   for number in 0..voter_count {
