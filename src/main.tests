@@ -258,6 +258,22 @@ test "a list that would drop a photo gets any other refusal first" with scenario
   })
 }
 
+test "of two lists that each add a photo at once, the later can't drop the earlier's"
+    with scenarios {
+  with_server(() => {
+    pat = sign_up("pat")
+    photos = "{create_wedding(pat)}/photos"
+    added = ["b", "c"]
+    statuses = simulate(
+      only: [],
+      () => tasks.map_index(2, i => pat.put(photos, landscapes(["a", added[i]])).status()),
+    )
+
+    expect statuses.sorted() == [200, 409]
+    expect pat.get(photos).text_at("photos.1.id") == if statuses[0] == 200 { "b" } else { "c" }
+  })
+}
+
 // The replies are worked out from the lists alone, so they can't depend on Ann's marks.
 test "a list is refused just when it drops ids unasked, and the refusal counts them" (seed: u64)
     with scenarios {
