@@ -1,23 +1,25 @@
 # Notes
 
 ## Open questions about the spec
-- **Does rule 9 cover a couple where one has taken a departed partner's seat?** The old must-haves stay, so they're counted as a third partner's, and add to the worth of any that a present partner shares. So if Ann deletes her account, joins again and marks the same must-haves, six pages go four to her and two to Bo. Rule 9 is taken to leave out such shared must-haves. Counting them once would make that three each, but Ann would still get four by marking other photos, unless the old must-haves give way when the seat is filled.
+None.
 
 ## Rules that must always hold
 1. A photo that one of us vetoed is never in our album, not even as an alternate.
 2. Nobody is told who vetoed a photo, and nobody but me sees or changes my marks.
-3. The album never has more pages than I set.
+3. The album never has more pages than I set, counting the blank ones between chapters.
 4. The album never has two photos from one group of near duplicates.
 5. I'm told of every required guest and every must-have that was left out, and of nothing that wasn't.
 6. The album runs in the order that the photos were taken.
 7. Only our wedding's people see anything of it, and once it's closed its album never changes.
 8. A photo is left out only if it's vetoed or can't go in, and a must-have gives way only to a veto or to other must-haves.
-9. Where the two of us have more must-haves than fit, all landscapes, with none vetoed or sharing a group, our numbers in the album differ by one at most, unless whoever has fewer has all of theirs. Nobody's favorites change that.
+9. In a wedding without chapters, where the two of us have more must-haves than fit, all landscapes, with none vetoed or sharing a group, our numbers in the album differ by one at most, unless whoever has fewer has all of theirs. Nobody's favorites change that.
 10. No photo leaves my list unless I said that it may, and the reply tells me nothing of anyone's marks.
 11. With a studio key set, nobody creates a wedding without it. The key is never in a reply, a log or the stored data.
+12. No spread mixes two chapters, and no chapter has more spreads than I allowed.
+13. I'm told of every chapter that fell short of its minimum, and of no other.
 
 ## Other rules
-- Photo ids, people's names and groups have up to 100 characters, and are compared exactly as they're spelled. A photo shows up to 1,000 people.
+- Photo ids, people's names, groups and chapters' titles have up to 100 characters, and are compared exactly as they're spelled. A photo shows up to 1,000 people.
 - Times need an offset, and are sent back in UTC. Photos taken at the same time go in order of id.
 - A person has one mark on a photo. A must-have also counts as that partner's favorite, and a photo that both must have counts for both.
 - A mark belongs to a photo's id. It stays while that id is off the list, so listing it again doesn't shed a veto, but a photo under a new id starts with no marks. A must-have that's off the list is reported as left out.
@@ -29,7 +31,9 @@
 - The service never says that a photo was vetoed, but someone who misses it may guess. A partner who guesses knows who did it, and so does anyone if only one partner has joined.
 - Only the photographer sees the alternates, since a gap among them hints at a veto.
 - A page holds one landscape photo, or two portraits that follow each other in time.
-- Where the pages leave no slack, a required guest who could have fitted may be missed, and is then reported.
+- A chapter with a null `min_photos` or `max_spreads` gets 400, and so does one with a `photo_count`. So a reply can't be sent back as it is.
+- A chapter whose `min_photos` is 0 still takes spare pages, and is never reported. One with no listed photos is reported like any other.
+- Where the pages or a chapter's `max_spreads` leave no slack, a required guest who could have fitted may be missed, and is then reported.
 - Spare pages are filled with photos that nobody marked. If photos run out, the album is shorter, and its last right-hand page may be blank.
 - Each alternate is safe as a single swap, though it may cost a required guest or a must-have. Two swaps together may repeat a photo or a group.
 - A wedding has at most two partners, counting open invitations, and nobody has two parts in one wedding.
@@ -39,5 +43,6 @@
 - After closing, the details, photos and marks can't be changed, and closing again returns the same album. People may still join, to see it.
 - A removed relative's favorites no longer count. A partner who deletes their account leaves their vetoes and must-haves in force, and their favorites go. A photographer's weddings are deleted with her account.
 - The photographer may invite anyone to a departed partner's seat. The old vetoes and must-haves still count, and nobody can clear them, even that partner under a new account.
+- Once that seat is refilled, the old must-haves count as a third partner's, and can tip the equal numbers of rule 9. If Ann deletes her account, joins again and marks the same must-haves, six pages go four to her and two to Bo.
 - A missing or wrong studio key gets 403 even if the body is invalid, or the request repeats an idempotency key. A header that's sent twice counts as missing. HTTP strips spaces from a header's ends, so a key that has any there never matches.
 - Anyone may sign up, and there's no quota in bytes. Weddings that were created before the key was set carry on, whoever created them.
