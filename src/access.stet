@@ -9,6 +9,7 @@ import server/verbs
 import ./album { Album, Inputs }
 import ./ballot { Ballot, Mark }
 import ./catalog { Catalog, Name, Photo, PhotoId }
+import ./chapter { Chapters }
 import ./spreads { AlbumResponse }
 import ./state { Role, State, Wedding }
 import ./studio { Studio }
@@ -119,6 +120,11 @@ pub fn Viewer.required_guests(self, state: State) -> List<Name>? {
   claim (result is not none) == (@role == :photographer)
 
   if may(@role, :manage) { @catalog(state).required_guests } else { none }
+}
+
+pub fn Viewer.chapters(self, state: State) -> Chapters {
+  stored = state.chapters.get(@wedding_id()) else return []
+  stored.read(@reader) else panic("chapters belong to their wedding")
 }
 
 pub fn Viewer.own_ballot(self, state: State) -> Ballot {

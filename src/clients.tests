@@ -40,6 +40,47 @@ pub fn landscapes(ids: [Str], more: [Str] = []) -> Text {
   `{"photos":` + photos + more.map(field => ",{field}").join("") + "}"
 }
 
+pub const no_chapters = `{"chapters":[]}`
+
+pub const three_chapters = """
+  \{"chapters": [
+    \{"title": "Prep", "starts_at": "2027-06-05T10:00:00Z"},
+    \{"title": "Vows", "starts_at": "2027-06-05T14:00:00Z"},
+    \{"title": "Party", "starts_at": "2027-06-05T18:00:00Z"}
+  ]}
+  """
+
+// Gives one of those chapters a field, such as `"min_photos":0`.
+pub fn three_chapters_with(title: Str, field: Str) -> Text {
+  three_chapters.replace(json.quote(title), "{json.quote(title)},{field}")
+}
+
+// A list of landscapes for those chapters: p at 11:00, v1 at 15:01 and so on, and d1 at 19:01 and
+// so on.
+pub fn day_photos(ids: Str) -> Text {
+  photos = ids.words().map(id => {
+    time = if id == "p" {
+      "11:00"
+    } else if id.starts_with("v") {
+      "15:0{id[1..]}"
+    } else {
+      "19:0{id[1..]}"
+    }
+
+    json.object()
+      .put("id", id)
+      .put("taken_at", "2027-06-05T{time}:00Z")
+      .put("orientation", "landscape")
+      .finish()
+  })
+
+  `{"photos":[` + photos.join(",") + "]}"
+}
+
+pub fn counts_in(reply: Reply) -> List<Int> {
+  List.filled_by(reply.int_at("chapters.size"), i => reply.int_at("chapters.{i}.photo_count"))
+}
+
 pub fn invite(photographer: TestClient, wedding: Str, name: Str, role: Str) -> Reply {
   photographer.post(
     "{wedding}/invitations",

@@ -13,6 +13,7 @@ import server/saved_state
 import ./access
 import ./accounts
 import ./album
+import ./chapters
 import ./closing
 import ./marks
 import ./people
@@ -40,6 +41,7 @@ fn add_routes(edit router: http.Router<Text>) {
   accounts.add_routes(edit router)
   weddings.add_routes(edit router)
   photos.add_routes(edit router)
+  chapters.add_routes(edit router)
   people.add_routes(edit router)
   marks.add_routes(edit router)
   closing.add_routes(edit router)

@@ -8,11 +8,12 @@ import server/scenarios { Reply, TestClient, anonymous, day, kill, start, wait }
 import server/two_worlds
 import ./album
 import ./marks { MarksResponse }
-import ./samples { Sketch }
+import ./samples { chapter_from, Sketch }
 import ./spreads
 import ./clients {
   accept, add_voter, close, pages_in, create_wedding, details, Family, gather_family, invite,
-  landscapes, log_in, mark, sign_up, six_photos, voter_path,
+  landscapes, log_in, mark, sign_up, six_photos, voter_path, counts_in, day_photos, no_chapters,
+  three_chapters, three_chapters_with,
 }
 
 fn with_server(scenario: fn()) { scenarios.run(main, scenario) }
@@ -308,6 +309,103 @@ test "a list is refused just when it drops ids unasked, and the refusal counts t
       kind = ["favorite", "must_have", "veto"][rng.below(3)]
       expect mark(ann, wedding, "{json.quote(id)}:{json.quote(kind)}").status() == 204
     }
+  })
+}
+
+// ## Chapters
+
+test "chapters outlast a new list and a crash, and count the photos that are listed"
+    with scenarios {
+  with_server(() => {
+    pat = sign_up("pat")
+    wedding = create_wedding(pat, 6)
+    chapters = "{wedding}/chapters"
+    expect pat.get(chapters).body == no_chapters
+    expect counts_in(pat.put(chapters, three_chapters)) == [0, 0, 0]
+    expect pat.put("{wedding}/photos", day_photos("p v1 v2")).status() == 200
+    kill()
+    start([])
+    expect counts_in(pat.get(chapters)) == [1, 2, 0]
+  })
+}
+
+test "new chapters replace the old, and are sent back in the same form" with scenarios {
+  with_server(() => {
+    Family { wedding, pat, .. } = gather_family()
+    chapters = "{wedding}/chapters"
+    expect pat.put(chapters, three_chapters).json_at("chapters.0")
+      == `{"title":"Prep","starts_at":"2027-06-05T10:00:00.000Z","min_photos":1,"photo_count":2}`
+
+    limits = `"min_photos":400,"max_spreads":100`
+    reply = pat.put(
+      chapters,
+      `{"chapters":[{"title":"All","starts_at":"2027-06-05T16:00:00+02:00",` + limits + "}]}",
+    )
+    expect reply.body
+      == `{"chapters":[{"title":"All","starts_at":"2027-06-05T14:00:00.000Z",`
+        + limits
+        + `,"photo_count":6}]}`
+    expect pat.get(chapters).body == reply.body
+    expect pat.put(chapters, no_chapters).body == no_chapters
+  })
+}
+
+// Each title has 100 characters, which take as many bytes as they can.
+fn many_chapters(count: Int) -> Text {
+  chapters = json.pretty(json.encode(List.filled_by(count, i => chapter_from(10 + i, 400, 100))))
+  `{"chapters":`
+    + chapters.replace("from ", `\ud83d\udc8d`.repeat(98)).replace("  ", "      ")
+    + "}"
+}
+
+test "chapters with a mistake in them are refused whole" with scenarios {
+  with_server(() => {
+    pat = sign_up("pat")
+    chapters = "{create_wedding(pat)}/chapters"
+    expect pat.put(chapters, many_chapters(50)).int_at("chapters.size") == 50
+    before = pat.put(chapters, three_chapters).body
+    var bodies: List<Text> = [many_chapters(51), "\{}", `{"chapters":null}`]
+    for time in ["16:00:00+02:00", "13:00:00Z", "18:00:00"] {
+      bodies.push(three_chapters.replace("18:00:00Z", time))
+    }
+
+    for title in ["Prep", "", " ", "x".repeat(101)] {
+      bodies.push(three_chapters.replace("Party", title))
+    }
+
+    for field in [
+      `"min_photos":-1`,
+      `"min_photos":401`,
+      `"min_photos":1.5`,
+      `"min_photos":null`,
+      `"max_spreads":0`,
+      `"max_spreads":101`,
+      `"max_spreads":null`,
+      `"photo_count":0`,
+    ] {
+      bodies.push(three_chapters_with("Vows", field))
+    }
+
+    for body in bodies {
+      expect pat.put(chapters, body).status() == 400 and pat.get(chapters).body == before
+    }
+  })
+}
+
+test "only the photographer sees or sets the chapters, and closing fixes them" with scenarios {
+  with_server(() => {
+    Family { wedding, pat, ann, cy, .. } = gather_family()
+    chapters = "{wedding}/chapters"
+    before = pat.put(chapters, three_chapters).body
+    for (caller, status) in [(ann, 403), (cy, 403), (sign_up("eve"), 404), (anonymous(), 401)] {
+      expect caller.get(chapters).status() == status
+      expect caller.put(chapters, no_chapters).status() == status
+    }
+
+    expect close(pat, wedding).status() == 200
+    late = pat.put(chapters, no_chapters)
+    expect late.status() == 409 and late.text_at("error") == "closed"
+    expect pat.get(chapters).body == before
   })
 }
 
@@ -631,6 +729,7 @@ test "whatever fails, a veto that races with closing is either refused or honore
 // Ann vetoes a photo in one world, and Bo does in the other.
 test "nobody can tell which partner vetoed a photo" with scenarios {
   set_time_limit(2m)
+  chapters = each(no_chapters, three_chapters)
   two_worlds.run(with_server, worlds => {
     Family { wedding, pat, ann, bo, cy } = gather_family()
     expect mark(cy, wedding, `"cake":"favorite"`).status() == 204
@@ -641,6 +740,7 @@ test "nobody can tell which partner vetoed a photo" with scenarios {
       () => mark(bo, wedding, `"cake":"veto"`),
     )
     expect pat.put(wedding, details("Ann and Bo", 5)).status() == 200
+    expect pat.put("{wedding}/chapters", chapters).status() == 200
     expect close(pat, wedding).status() == 200
   })
 }
@@ -667,6 +767,7 @@ test "nor when it was the other's must-have or a guest's only photo, even if one
     }
 
     expect pat.put(wedding, details("Ann and Bo", 8)).status() == 200
+    expect pat.put("{wedding}/chapters", no_chapters).status() == 200
     closed = close(pat, wedding)
     expect pages_in(closed) == if ann_leaves { "dress+suit kiss" } else { "dress+suit kiss-2" }
     expect closed.json_at("left_out")
@@ -687,6 +788,8 @@ fn set_up_customer(name: Str) -> Customer {
   wedding = create_wedding(photographer)
   expect photographer.put("{wedding}/photos", six_photos.replace("Gran", "{name}'s gran")).status()
     == 200
+  chapters = three_chapters.replace("Vows", "{name}'s vows")
+  expect photographer.put("{wedding}/chapters", chapters).status() == 200
   relative = add_voter(photographer, wedding, "{name}-relative", "relative")
   partner = add_voter(photographer, wedding, "{name}-partner", "partner")
   expect mark(relative, wedding, `"cake":"favorite"`).status() == 204

@@ -3,6 +3,7 @@ import error
 import server/http { SignedIn }
 import server/private_rows { Private }
 import ./ballot { Ballot }
+import ./chapters { ChaptersResponse }
 import ./closing
 import ./marks { MarksResponse }
 import ./people { PeopleResponse }
@@ -12,12 +13,13 @@ import ./state { State }
 import ./weddings { WeddingResponse, WeddingsResponse }
 
 // Every GET route that reads the stored data. Add a case for each new one.
-pub type Get = weddings | wedding | photos | people | marks | album
+pub type Get = weddings | wedding | photos | chapters | people | marks | album
 
 type Outcome =
   | weddings(WeddingsResponse)
   | wedding(WeddingResponse)
   | photos(PhotosResponse)
+  | chapters(ChaptersResponse)
   | people(PeopleResponse)
   | marks(MarksResponse)
   | album(AlbumResponse)
@@ -28,6 +30,7 @@ fn reply_to(state: State, caller: SignedIn<Text>, get: Get, wedding_id: Str) -> 
     :weddings => :weddings(weddings.list_reply(state, caller))
     :wedding => :wedding(weddings.show_reply(state, caller, wedding_id))
     :photos => :photos(photos.list_reply(state, caller, wedding_id))
+    :chapters => :chapters(chapters.list_reply(state, caller, wedding_id))
     :people => :people(people.list_reply(state, caller, wedding_id))
     :marks => :marks(marks.list_reply(state, caller, wedding_id))
     :album => :album(closing.show_reply(state, caller, wedding_id))

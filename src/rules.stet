@@ -12,6 +12,7 @@ pub State is saved_state.Stored {
       voters: _,
       invitations: _,
       catalogs: _,
+      chapters: _,
       ballots: _,
       albums: _,
       held_until: _,
@@ -78,12 +79,16 @@ pub State is saved_state.Stored {
   }
 }
 
-// That's its details, its photos, closing it, and inviting people.
+// That's its details, its photos, its chapters, closing it, and inviting people.
 fn only_photographer_manages(before: State, after: State, user_id: Str) -> Bool {
   after.weddings.all_old_rows(before.weddings, it => it.photographer == user_id)
     and after.weddings.all_new_values(before.weddings, it => it.photographer, id => id == user_id)
     and after.catalogs.all_changes(
       before.catalogs,
+      (id, _, _) => before.role(id, user_id) == :photographer,
+    )
+    and after.chapters.all_changes(
+      before.chapters,
       (id, _, _) => before.role(id, user_id) == :photographer,
     )
     and after.albums.all_changes(
@@ -145,6 +150,10 @@ fn closing_is_final(before: State, after: State) -> Bool {
     )
     and after.catalogs.all_changes(
       before.catalogs,
+      (id, _, _) => not before.is_closed(id) or not after.weddings.has(id),
+    )
+    and after.chapters.all_changes(
+      before.chapters,
       (id, _, _) => not before.is_closed(id) or not after.weddings.has(id),
     )
     and after.ballots.all_changes(

@@ -1,6 +1,7 @@
 // Photos, ballots and small weddings for the tests of picking.
 import ./ballot { Ballot, Mark }
 import ./catalog { Catalog, Name, Orientation, Photo, PhotoId }
+import ./chapter { Chapter, MaxSpreads, MinPhotos }
 
 // The photo is taken at minute `minute`, and an empty `group` means that it has none.
 pub fn photo(
@@ -16,6 +17,19 @@ pub fn photo(
     orientation,
     people: people.map(name => name),
     duplicate_group: if group.is_empty() { none } else { group },
+  }
+}
+
+pub fn chapter_from(
+  minute: Int,
+  min_photos: MinPhotos = 1,
+  max_spreads: MaxSpreads? = none,
+) -> Chapter {
+  Chapter {
+    title: "from {minute}",
+    starts_at: Moment.epoch() + 1m * minute,
+    min_photos,
+    max_spreads,
   }
 }
 

@@ -9,6 +9,7 @@ import ./access { Creator }
 import ./album { Album, Inputs }
 import ./ballot { Ballot }
 import ./catalog { Catalog, Name, Photo, PhotoId }
+import ./chapter { Chapters }
 
 pub type Title = Text where not it.is_blank() and it.char_count() <= 200
 pub type PageCount = Int where 1 <= it <= 200
@@ -52,6 +53,7 @@ pub type State {
   pub invitations: store.Table<(Text, Text), Invitation, store.InMemory, InvitationIndexes> =
     store.Table(),
   pub readonly catalogs: store.Table<Text, Private<Frozen<Catalog>>> = store.Table(),
+  pub chapters: store.Table<Text, Private<Chapters>> = store.Table(),
   pub ballots: store.Table<(Text, Text), Private<Ballot>> = store.Table(),
   pub albums: store.Table<Text, Private<Album>> = store.Table(),
   held_until: store.Table<Text, Moment, store.Unsaved> = store.Table(),
@@ -165,6 +167,7 @@ pub fn State.remove_wedding(edit self, wedding_id: Str) {
     voters: _,
     invitations: _,
     catalogs: _,
+    chapters: _,
     ballots: _,
     albums: _,
     held_until: _,
@@ -174,6 +177,7 @@ pub fn State.remove_wedding(edit self, wedding_id: Str) {
   _ = @voters.remove_range(:under(wedding_id))
   _ = @invitations.remove_range(:under(wedding_id))
   @catalogs.remove(wedding_id)
+  @chapters.remove(wedding_id)
   @albums.remove(wedding_id)
   @held_until.remove(wedding_id)
   _ = @ballots.remove_range(:under(wedding_id))

@@ -4,7 +4,7 @@
 import ./album { Slot }
 import ./ballot { Mark }
 import ./catalog { Names, Photo }
-import ./samples { photo, Sketch }
+import ./samples { chapter_from, photo, Sketch }
 
 fn wedding_by(photographer: Str) -> Wedding {
   Wedding { photographer, title: "Ann and Bo", page_count: 2 }
@@ -63,6 +63,16 @@ fn list_no_photos(edit state: State) {
 test "only its photographer lists a wedding's photos" {
   expect open_wedding().refusal("pat", it => list_no_photos(edit it)) is none
   expect open_wedding().refusal("eve", it => list_no_photos(edit it))
+    == "only its photographer manages a wedding"
+}
+
+fn set_chapters(edit state: State, chapters: Chapters) {
+  state.chapters.put("w", Private("w", chapters))
+}
+
+test "only its photographer sets a wedding's chapters" {
+  expect open_wedding().refusal("pat", it => set_chapters(edit it, [chapter_from(0)])) is none
+  expect open_wedding().refusal("ann", it => set_chapters(edit it, [chapter_from(0)]))
     == "only its photographer manages a wedding"
 }
 
@@ -187,7 +197,7 @@ test "only its photographer holds a wedding, and it reopens if the closing never
   state.check_open("w", now + 30s)
 }
 
-test "a closed wedding's album, details, photos and marks are final" {
+test "a closed wedding's album, details, photos, chapters and marks are final" {
   var state = listed_wedding()
   save_album(edit state, "kiss")
   rule = "closing is final"
@@ -200,6 +210,7 @@ test "a closed wedding's album, details, photos and marks are final" {
   })) == rule
 
   expect state.refusal("pat", it => list_no_photos(edit it)) == rule
+  expect state.refusal("pat", it => set_chapters(edit it, [chapter_from(0)])) == rule
   expect state.refusal("ann", it => mark(edit it, "ann", [("kiss", :veto)])) == rule
 }
 
@@ -290,18 +301,20 @@ test "deleting a wedding leaves nothing of it" {
   var state = open_wedding()
   invite(edit state, "i", :relative)
   list_no_photos(edit state)
+  set_chapters(edit state, [chapter_from(0)])
   mark(edit state, "ann", [("cake", :veto)])
   save_album(edit state, "kiss")
   state.hold("w", Moment.epoch())
   state.remove_wedding("w")
-  State { weddings, voters, invitations, catalogs, ballots, albums, held_until } = state
+  State { weddings, voters, invitations, catalogs, chapters, ballots, albums, held_until } = state
   expect [
     weddings.size(),
     voters.size(),
     invitations.size(),
     catalogs.size(),
+    chapters.size(),
     ballots.size(),
     albums.size(),
     held_until.size(),
-  ] == [0; 7]
+  ] == [0; 8]
 }
