@@ -2,7 +2,7 @@
 part proofs/album
 
 import ./ballot { Ballot, marked_rows, votes_on }
-import ./catalog { Catalog, Name, Photo, PhotoId }
+import ./catalog { Catalog, Label, Name, Photo, PhotoId }
 import ./coverage
 import ./draft { Draft }
 import ./selection { Selection }
@@ -11,7 +11,8 @@ import ./promises {
   is_in_order, is_must_have, is_safe_swap, is_shut_out, is_valid, is_vetoed, only_must_haves,
 }
 
-pub data Slot { photo: Photo, page: Int, alternates: List<PhotoId> }
+// `chapter` is its title, if the wedding has chapters.
+pub data Slot { photo: Photo, page: Int, alternates: List<PhotoId>, chapter: Label? = none }
 
 // It holds nothing that says who marked what, or why a photo was left out.
 pub data Album { slots: List<Slot>, missing_guests: List<Name>, missing_must_haves: List<PhotoId> }

@@ -29,6 +29,9 @@ pub spec fn are_duplicates(a: Photo, b: Photo) -> Bool {
   a.id == b.id or (a.duplicate_group is not none and a.duplicate_group == b.duplicate_group)
 }
 
+// Pages 1 and 2 are spread 1.
+pub spec fn spread_of(page: Int) -> Int { (page + 1) / 2 }
+
 // A portrait takes half a page. A landscape photo takes a whole one, and wastes any half before it.
 pub spec fn half_pages(orientations: [Orientation]) -> Int {
   claim result >= 0

@@ -2,13 +2,14 @@
 import json { Json }
 import ./album { Album, make, Slot }
 import ./ballot { Ballot }
-import ./catalog { Catalog, Name, Photo, PhotoId }
+import ./catalog { Catalog, Label, Name, Photo, PhotoId }
+import ./promises { spread_of }
 
 pub data SlotResponse is Json { photo: Photo, alternates: List<PhotoId>? }
 pub data Page is Json { number: Int, slots: List<SlotResponse> }
 
-// The last spread's right page may be blank.
-pub data Spread { left: Page, right: Page? }
+// A chapter's last right page may be blank. Without chapters, `chapter` is left out and not null.
+pub data Spread { chapter: Label??, left: Page, right: Page? }
 pub Spread is Json { writes_null = true }
 
 pub data LeftOut is Json { required_guests: List<Name>, must_haves: List<PhotoId> }
@@ -25,16 +26,36 @@ pub spec fn slots_in(pages: [Page]) -> [(Int, SlotResponse)] {
 
 // Whether the reply has just the album's photos, in order, each on its page.
 pub spec fn AlbumResponse.shows(self, album: Album) -> Bool {
-  pages = pages_in(@spreads)
-  sent = slots_in(pages)
+  sent = slots_in(pages_in(@spreads))
   sent.size == album.slots.size
     and every i, slot in album.slots { sent[i].0 == slot.page and sent[i].1.photo == slot.photo }
-    and @pages_used == pages.size
-    and every i in 1..@spreads.size { @spreads[i - 1].right is not none }
+    and @pages_used == (album.slots.last()?.page else 0)
     and if is_paged(album.slots) {
-      pages.size == (album.slots.last()?.page else 0)
-        and every i, page in pages { page.number == i + 1 }
+      @spreads.size == spread_of(@pages_used)
+        and are_numbered(@spreads)
+        and are_titled(@spreads, album.slots)
     }
+}
+
+pub spec fn are_numbered(spreads: [Spread]) -> Bool {
+  every i, spread in spreads {
+    spread.left.number == 2 * i + 1 and if spread.right is some(right) { right.number == 2 * i + 2 }
+  }
+}
+
+// Whether each spread is sent under the chapter of every photo on it.
+pub spec fn are_titled(spreads: [Spread], slots: [Slot]) -> Bool {
+  every i, spread in spreads {
+    every slot in slots {
+      if spread_of(slot.page) == i + 1 {
+        if slot.chapter is none {
+          spread.chapter is none
+        } else {
+          spread.chapter == some(slot.chapter)
+        }
+      }
+    }
+  }
 }
 
 pub spec fn AlbumResponse.has_only_photos(self) -> Bool {
@@ -50,26 +71,38 @@ pub spec fn AlbumResponse.has_advice_of(self, album: Album) -> Bool {
     }
 }
 
-// Whether the pages count up from 1 with no gaps, as `album.make` claims that they do.
+// Whether the pages count up from 1, skipping only right pages, and each chapter begins a spread,
+// as `album.make` claims.
 pub spec fn is_paged(slots: [Slot]) -> Bool {
-  (slots.is_empty() or slots[0].page == 1)
-    and every i in 1..slots.size { 0 <= slots[i].page - slots[i - 1].page <= 1 }
+  (slots.is_empty() or slots[0].page == 1) and every i in 1..slots.size {
+    (earlier, later) = (slots[i - 1], slots[i])
+    later.page == 2 * spread_of(earlier.page) + 1
+      or (later.chapter == earlier.chapter and 0 <= later.page - earlier.page <= 1)
+  }
 }
 
 // The family gets neither the report nor the alternates, which would help them to guess at vetoes.
 pub fn for_family(album: Album) -> AlbumResponse {
   claim result.shows(album) and result.has_only_photos()
 
-  pages = pages_of(album.slots, with_alternates: false)
-  AlbumResponse { pages_used: pages.size, spreads: paired(pages), left_out: none }
+  laid_out(album, with_alternates: false)
 }
 
 pub fn for_photographer(album: Album) -> AlbumResponse {
   claim result.shows(album) and result.has_advice_of(album)
 
-  pages = pages_of(album.slots, with_alternates: true)
   left_out = LeftOut { required_guests: album.missing_guests, must_haves: album.missing_must_haves }
-  AlbumResponse { pages_used: pages.size, spreads: paired(pages), left_out }
+  AlbumResponse { ..laid_out(album, with_alternates: true), left_out }
+}
+
+fn laid_out(album: Album, with_alternates: Bool) -> AlbumResponse {
+  claim result.shows(album)
+
+  AlbumResponse {
+    pages_used: album.slots.last()?.page else 0,
+    spreads: paired(pages_of(album.slots, with_alternates), album.slots),
+    left_out: none,
+  }
 }
 
 // So the reply never has more pages than the photographer set.
@@ -80,7 +113,9 @@ pub proof fn sent_pages_fit(
   sent: AlbumResponse,
 ) {
   require sent.shows(make(catalog, page_count, ballots))
-  claim sent.pages_used <= page_count and pages_in(sent.spreads).size == sent.pages_used
+  claim sent.pages_used <= page_count and sent.spreads.size == spread_of(sent.pages_used)
+  claim are_numbered(sent.spreads)
+  claim pages_in(sent.spreads).size == sent.pages_used
   claim every i, page in pages_in(sent.spreads) { page.number == i + 1 }
 }
 
@@ -91,10 +126,17 @@ fn response_for(slot: Slot, with_alternates: Bool) -> SlotResponse {
   }
 }
 
+spec fn skip_only_right_pages(pages: [Page]) -> Bool {
+  (pages.is_empty() or pages[0].number == 1) and every i in 1..pages.size {
+    (earlier, later) = (pages[i - 1].number, pages[i].number)
+    later == earlier + 1 or later == 2 * spread_of(earlier) + 1
+  }
+}
+
 fn pages_of(slots: [Slot], with_alternates: Bool) -> List<Page> {
   claim slots_in(result) == slots.map(slot => (slot.page, response_for(slot, with_alternates)))
   claim if is_paged(slots) {
-    result.size == (slots.last()?.page else 0) and every i, page in result { page.number == i + 1 }
+    result.last()?.number == slots.last()?.page and skip_only_right_pages(result)
   }
 
   var pages = List<Page>()
@@ -120,14 +162,25 @@ proof fn one_more_slot(before: [Page], after: [Page], sent: SlotResponse) {
   claim slots_in(after) == slots_in(before) + [(before[last].number, sent)]
 }
 
-fn paired(pages: [Page]) -> List<Spread> {
+fn paired(pages: [Page], slots: [Slot]) -> List<Spread> {
   claim pages_in(result) == pages
-  claim every i in 1..result.size { result[i - 1].right is not none }
+  claim if skip_only_right_pages(pages) {
+    are_numbered(result) and result.size == spread_of(pages.last()?.number else 0)
+  }
 
   var spreads = List<Spread>()
-  for i in 0..pages.size.ceil_div(2) {
-    spreads.push(Spread { left: pages[2 * i], right: pages.get(2 * i + 1) })
+  for page in pages {
+    if page.number % 2 == 0 and spreads.last() is some(Spread { right: none, .. }) {
+      spreads[spreads.size - 1].right = page
+    } else {
+      spreads.push(Spread { chapter: title_on(page.number, slots), left: page, right: none })
+    }
   }
 
   spreads
+}
+
+fn title_on(page: Int, slots: [Slot]) -> Label?? {
+  title = try slots.first_where(slot => slot.page == page)?.chapter
+  some(some(title))
 }

@@ -1,5 +1,5 @@
 import ./album
-import ./samples { Sketch }
+import ./samples { photo, Sketch }
 
 test "the spreads have every photo in order, on pages numbered from 1" (sketch: Sketch) {
   made = album.make(sketch.catalog(), sketch.page_count, sketch.ballots())
@@ -19,4 +19,24 @@ test "the spreads have every photo in order, on pages numbered from 1" (sketch: 
 
   expect pages.flat_map(page => page.slots.map(slot => slot.photo))
     == made.slots.map(slot => slot.photo)
+}
+
+test "a blank right page keeps its number, and each spread has its chapter's title" {
+  slots = [(1, "Prep"), (3, "Vows"), (4, "Vows"), (5, "Party")].map(((page, title)) => {
+    Slot { photo: photo("{page}", page), page, alternates: [], chapter: title }
+  })
+
+  sent = for_family(Album { slots, missing_guests: [], missing_must_haves: [] })
+  expect sent.pages_used == 5
+  expect sent.spreads.map(it => (it.left.number, it.right?.number))
+    == [(1, none), (3, some(4)), (5, none)]
+  expect sent.spreads.map(it => it.chapter else none) == ["Prep", "Vows", "Party"]
+}
+
+test "an album without chapters is sent with no field for them" {
+  made = album.make(Catalog { photos: [photo("a", 0)] }, 2, [])
+  expect json.encode(for_photographer(made))
+    == `{"pages_used":1,"spreads":[{"left":{"number":1,"slots":[{"photo":{"id":"a",`
+      + `"taken_at":"1970-01-01T00:00:00.000Z","orientation":"landscape","people":[]},`
+      + `"alternates":[]}]},"right":null}],"left_out":{"required_guests":[],"must_haves":[]}}`
 }
