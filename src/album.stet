@@ -3,12 +3,14 @@ part proofs/album
 
 import ./ballot { Ballot, marked_rows, votes_on }
 import ./catalog { Catalog, Label, Name, Photo, PhotoId }
+import ./chapter { Chapter, number_for }
 import ./coverage
 import ./draft { Draft }
 import ./selection { Selection }
 import ./swaps
 import ./promises {
-  is_in_order, is_must_have, is_safe_swap, is_shut_out, is_valid, is_vetoed, only_must_haves,
+  chapter_of, spread_of, is_in_order, is_must_have, is_safe_swap, is_shut_out, is_valid, is_vetoed,
+  only_must_haves,
 }
 
 // `chapter` is its title, if the wedding has chapters.
@@ -27,8 +29,9 @@ spec fn Album.honors_vetoes(self, catalog: Catalog, ballots: [Ballot]) -> Bool {
   }
 }
 
-// The page count can't be met by crowding the pages.
-spec fn Album.fits(self, page_count: Int) -> Bool {
+// The page count can't be met by crowding the pages, or by starting a chapter partway through a
+// spread.
+spec fn Album.fits(self, page_count: Int, chapters: [Chapter]) -> Bool {
   every slot in @slots { 1 <= slot.page <= page_count }
     and (@slots.is_empty() or @slots[0].page == 1)
     and every i in 2..@slots.size { @slots[i - 2].page < @slots[i].page }
@@ -36,7 +39,24 @@ spec fn Album.fits(self, page_count: Int) -> Bool {
       (earlier, later) = (@slots[i - 1], @slots[i])
       are_portraits =
         earlier.photo.orientation == :portrait and later.photo.orientation == :portrait
-      later.page == earlier.page + 1 or (later.page == earlier.page and are_portraits)
+      if chapter_of(later.photo, chapters) != chapter_of(earlier.photo, chapters) {
+        later.page == 2 * spread_of(earlier.page) + 1
+      } else {
+        later.page == earlier.page + 1 or (later.page == earlier.page and are_portraits)
+      }
+    }
+}
+
+spec fn Album.keeps_chapters_apart(self, chapters: [Chapter]) -> Bool {
+  every slot in @slots {
+    slot.chapter == chapters.get(chapter_of(slot.photo, chapters))?.title
+  }
+    and every a in @slots {
+      every b in @slots {
+        if spread_of(a.page) == spread_of(b.page) {
+          chapter_of(a.photo, chapters) == chapter_of(b.photo, chapters)
+        }
+      }
     }
 }
 
@@ -53,22 +73,33 @@ spec fn Album.runs_in_order_without_repeats(self) -> Bool {
 
 // A photo is left out only if it's vetoed or can't go in, and a must-have gives way only to other
 // must-haves.
-spec fn Album.is_full(self, catalog: Catalog, page_count: Int, ballots: [Ballot]) -> Bool {
+spec fn Album.is_full(
+  self,
+  catalog: Catalog,
+  page_count: Int,
+  ballots: [Ballot],
+  chapters: [Chapter],
+) -> Bool {
   every photo in catalog.photos {
     if not @photos().has(photo) and not is_vetoed(photo.id, ballots) {
-      is_shut_out(photo, @photos(), page_count)
+      is_shut_out(photo, @photos(), page_count, chapters)
         and if is_must_have(photo.id, ballots) {
-          is_shut_out(photo, only_must_haves(@photos(), ballots), page_count)
+          is_shut_out(photo, only_must_haves(@photos(), ballots), page_count, chapters)
         }
     }
   }
 }
 
-spec fn Album.has_safe_alternates(self, catalog: Catalog, page_count: Int) -> Bool {
+spec fn Album.has_safe_alternates(
+  self,
+  catalog: Catalog,
+  page_count: Int,
+  chapters: [Chapter],
+) -> Bool {
   every i, slot in @slots {
     every id in slot.alternates {
       any photo in catalog.photos {
-        photo.id == id and is_safe_swap(@photos(), i, photo, page_count)
+        photo.id == id and is_safe_swap(@photos(), i, photo, page_count, chapters)
       }
     }
   }
@@ -91,18 +122,25 @@ pub spec fn Album.keeps_promises(
   catalog: Catalog,
   page_count: Int,
   ballots: [Ballot],
+  chapters: [Chapter],
 ) -> Bool {
   @honors_vetoes(catalog, ballots)
-    and @fits(page_count)
+    and @fits(page_count, chapters)
+    and @keeps_chapters_apart(chapters)
     and @runs_in_order_without_repeats()
-    and is_valid(@photos(), page_count)
-    and @is_full(catalog, page_count, ballots)
-    and @has_safe_alternates(catalog, page_count)
+    and is_valid(@photos(), page_count, chapters)
+    and @is_full(catalog, page_count, ballots, chapters)
+    and @has_safe_alternates(catalog, page_count, chapters)
     and @reports_omissions(catalog, ballots)
 }
 
-pub fn make(catalog: Catalog, page_count: Size, ballots: [Ballot]) -> Album {
-  claim result.keeps_promises(catalog, page_count, ballots)
+pub fn make(
+  catalog: Catalog,
+  page_count: Size,
+  ballots: [Ballot],
+  chapters: [Chapter] = [],
+) -> Album {
+  claim result.keeps_promises(catalog, page_count, ballots, chapters)
   claim if result.slots.is_empty() and page_count >= 1 {
     every photo in catalog.photos { is_vetoed(photo.id, ballots) }
   }
@@ -111,15 +149,18 @@ pub fn make(catalog: Catalog, page_count: Size, ballots: [Ballot]) -> Album {
 
   // From here on, a vetoed photo is no different from one that was never listed.
   photos = allowed_in_order(catalog.photos, ballots)
-  var start = Draft(photos, page_count, catalog.required_guests, votes_on(photos, ballots))
+  var start =
+    Draft(photos, page_count, catalog.required_guests, votes_on(photos, ballots), chapters)
   start.add_best(must_haves_among(photos, ballots))
   draft = complete(start)
   slots = slots_of(draft)
   picked = slots.map(slot => slot.photo)
   proof nothing_is_skipped(draft.selection, picked)
   proof must_haves_come_first(start.selection, draft.selection, picked, ballots)
-  prove every photo in photos { page_count < 1 or not is_shut_out(photo, [], page_count) } by {
-    one_photo_fits(photo, page_count)
+  prove every photo in photos {
+    page_count < 1 or not is_shut_out(photo, [], page_count, chapters)
+  } by {
+    one_photo_fits(photo, page_count, chapters)
   }
 
   Album {
@@ -135,13 +176,20 @@ pub data Inputs { catalog: Frozen<Catalog>, page_count: Size, ballots: List<Ball
 pub spec fn Inputs.allow(self, made: Album) -> Bool {
   opaque
 
-  made.keeps_promises(@catalog, @page_count, @ballots)
+  made.keeps_promises(@catalog, @page_count, @ballots, [])
 }
 
 // The album is the same whoever vetoed a photo, and whatever else anyone marked it, so long as it's
 // a must-have in both cases or in neither.
-pub proof fn who_vetoed_is_hidden(catalog: Catalog, page_count: Size, a: [Ballot], b: [Ballot]) {
-  require make(catalog, page_count, a) returns _, make(catalog, page_count, b) returns _
+pub proof fn who_vetoed_is_hidden(
+  catalog: Catalog,
+  page_count: Size,
+  chapters: [Chapter],
+  a: [Ballot],
+  b: [Ballot],
+) {
+  require make(catalog, page_count, a, chapters) returns _,
+    make(catalog, page_count, b, chapters) returns _
   require a.size == b.size
   require every id: PhotoId {
     is_vetoed(id, a) == is_vetoed(id, b)
@@ -149,25 +197,27 @@ pub proof fn who_vetoed_is_hidden(catalog: Catalog, page_count: Size, a: [Ballot
       and (is_vetoed(id, a) or every i, ballot in a { ballot.marks.get(id) == b[i].marks.get(id) })
   }
 
-  claim make(catalog, page_count, a) == make(catalog, page_count, b)
+  claim make(catalog, page_count, a, chapters) == make(catalog, page_count, b, chapters)
 
   photos = allowed_in_order(catalog.photos, a)
   prove photos == allowed_in_order(catalog.photos, b)
   same_rows(photos, a, b)
-  same_album(catalog, page_count, a, b)
+  same_album(catalog, page_count, chapters, a, b)
 }
 
 // Nor does it show whether someone who marked nothing has a ballot.
 pub proof fn blank_ballot_is_ignored(
   catalog: Catalog,
   page_count: Size,
+  chapters: [Chapter],
   a: [Ballot],
   b: [Ballot],
   at: Size,
 ) {
-  require make(catalog, page_count, a) returns _, make(catalog, page_count, b) returns _
+  require make(catalog, page_count, a, chapters) returns _,
+    make(catalog, page_count, b, chapters) returns _
   require at < a.size, a[at].marks.is_empty(), b == a.without(at)
-  claim make(catalog, page_count, a) == make(catalog, page_count, b)
+  claim make(catalog, page_count, a, chapters) == make(catalog, page_count, b, chapters)
 
   prove every id: PhotoId { is_vetoed(id, a) == is_vetoed(id, b) }
   prove every id: PhotoId { is_must_have(id, a) == is_must_have(id, b) }
@@ -175,7 +225,7 @@ pub proof fn blank_ballot_is_ignored(
   photos = allowed_in_order(catalog.photos, a)
   prove photos == allowed_in_order(catalog.photos, b)
   blank_is_dropped(photos, a, b, at)
-  same_album(catalog, page_count, a, b)
+  same_album(catalog, page_count, chapters, a, b)
 }
 
 fn allowed_in_order(photos: [Photo], ballots: [Ballot]) -> List<Photo> {
@@ -223,20 +273,26 @@ fn slots_of(draft: Draft) -> List<Slot> {
   claim result.map(slot => slot.photo) == chosen.picked()
   claim result.size == chosen.picks.size
   claim every i, slot in result { slot.page == chosen.pages()[i] }
+  claim every slot in result {
+    slot.chapter == chosen.chapters.get(chapter_of(slot.photo, chosen.chapters))?.title
+  }
+
   claim every i, slot in result {
     every id in slot.alternates {
       any photo in chosen.photos {
-        photo.id == id and is_safe_swap(chosen.picked(), i, photo, chosen.page_count)
+        photo.id == id
+          and is_safe_swap(chosen.picked(), i, photo, chosen.page_count, chosen.chapters)
       }
     }
   }
 
   picked = draft.selection.picked()
   pages = draft.selection.pages()
+  chapters = draft.selection.chapters
   alternates = draft.alternates()
   prove every i, stand_ins in alternates {
     every at in stand_ins {
-      is_safe_swap(picked, i, chosen.photos[at], chosen.page_count)
+      is_safe_swap(picked, i, chosen.photos[at], chosen.page_count, chosen.chapters)
     }
   } by {
     selection.stand_in_is_safe(chosen, i, at)
@@ -246,6 +302,7 @@ fn slots_of(draft: Draft) -> List<Slot> {
     photo: picked[i],
     page: pages[i],
     alternates: alternates[i].map(at => draft.selection.photos[at].id),
+    chapter: chapters.get(number_for(picked[i], chapters))?.title,
   })
 }
 

@@ -1,7 +1,7 @@
 import random
 import ./ballot as marks { Mark }
 import ./catalog { Orientation }
-import ./samples { ballot, photo, Sketch }
+import ./samples { ballot, chapter_from, photo, Sketch }
 
 fn Album.ids(self) -> List<Text> { @slots.map(slot => slot.photo.id) }
 
@@ -38,10 +38,10 @@ test "photos go in order of time, and then of id" {
 }
 
 test "the order of the photos and of the ballots makes no difference" (sketch: Sketch) {
-  (catalog, ballots) = (sketch.catalog(), sketch.ballots())
+  (catalog, ballots, chapters) = (sketch.catalog(), sketch.ballots(), sketch.chapters())
   backward = Catalog { ..catalog, photos: catalog.photos.reversed() }
-  expect make(backward, sketch.page_count, ballots.reversed())
-    == make(catalog, sketch.page_count, ballots)
+  expect make(backward, sketch.page_count, ballots.reversed(), chapters)
+    == make(catalog, sketch.page_count, ballots, chapters)
 }
 
 test "the album is the same whichever partner a veto came from" (sketch: Sketch) {
@@ -54,8 +54,8 @@ test "the album is the same whichever partner a veto came from" (sketch: Sketch)
     }
   }
 
-  expect make(sketch.catalog(), sketch.page_count, swapped)
-    == make(sketch.catalog(), sketch.page_count, sketch.ballots())
+  expect make(sketch.catalog(), sketch.page_count, swapped, sketch.chapters())
+    == make(sketch.catalog(), sketch.page_count, sketch.ballots(), sketch.chapters())
 }
 
 test "a group photo gives way to its near duplicate, if only that has a required guest" {
@@ -123,23 +123,32 @@ test "making room for Gran doesn't give every other page to the larger side of t
   expect album.missing_guests == [] and album.ids().count(id => id.starts_with("his")) == 1
 }
 
+fn chapter_at(it: Photo, chapters: [Chapter]) -> Chapter? {
+  chapters.filter(chapter => chapter.starts_at <= it.taken_at).last() else chapters.first()
+}
+
+// The pages that one chapter's photos take, if they're in order.
+fn pages_for(photos: [Photo]) -> Int {
+  runs = photos.chunks_by(it => it.orientation)
+  runs.sum(run => if run[0].orientation == :portrait { run.size.ceil_div(2) } else { run.size })
+}
+
 // Whether these photos make an album, worked out from NOTES.md's words alone.
-fn is_allowed(photos: [Photo], page_count: Int, ballots: [Ballot]) -> Bool {
-  runs = photos
-    .sorted_by(it => (it.taken_at, it.id[..]))
-    .chunks_by(it => it.orientation)
-    .map(run => {
-      if run[0].orientation == :portrait { run.size.ceil_div(2) } else { run.size }
-    })
+fn is_allowed(photos: [Photo], page_count: Int, ballots: [Ballot], chapters: [Chapter]) -> Bool {
+  in_order = photos.sorted_by(it => (it.taken_at, it.id[..]))
+  var pages = 0
+  for part in in_order.chunks_by(it => chapter_at(it, chapters)?.starts_at) {
+    pages = pages.round_up(2) + pages_for(part)
+  }
 
   groups = photos.filter_map(it => it.duplicate_group)
-  runs.sum() <= page_count
+  pages <= page_count
     and Set.of(groups).size == groups.size
     and not photos.any(it => ballots.any(voter => voter.marks.get(it.id) == :veto))
 }
 
-fn check_coverage(catalog: Catalog, page_count: Size, ballots: [Ballot]) {
-  album = make(catalog, page_count, ballots)
+fn check_coverage(catalog: Catalog, page_count: Size, ballots: [Ballot], chapters: [Chapter]) {
+  album = make(catalog, page_count, ballots, chapters)
   must_haves = album.ids().filter(id => ballots.any(voter => voter.marks.get(id) == :must_have))
   for subset in 0..(1 << catalog.photos.size) {
     var rival = List<Photo>()
@@ -148,7 +157,7 @@ fn check_coverage(catalog: Catalog, page_count: Size, ballots: [Ballot]) {
     }
 
     if must_haves.all(id => rival.any(it => it.id == id))
-        and is_allowed(rival, page_count, ballots) {
+        and is_allowed(rival, page_count, ballots, chapters) {
       expect album.missing_guests.size
         <= catalog.required_guests.count(guest => not rival.any(it => it.people.has(guest)))
     }
@@ -157,7 +166,7 @@ fn check_coverage(catalog: Catalog, page_count: Size, ballots: [Ballot]) {
 
 test "no album with the same must-haves shows more of the required guests" (sketch: Sketch) {
   set_time_limit(120s)
-  check_coverage(sketch.catalog(), sketch.page_count, sketch.ballots())
+  check_coverage(sketch.catalog(), sketch.page_count, sketch.ballots(), sketch.chapters())
 }
 
 // Generated weddings seldom have the tight fit that makes the search matter, and these often do.
@@ -175,7 +184,9 @@ test "nor does any, when ten guests compete for three pages" (seed: u64) {
     people: guests.filter(_ => rng.below(10) < 3),
   })
 
-  check_coverage(Catalog { photos, required_guests: guests }, 3, [])
+  catalog = Catalog { photos, required_guests: guests }
+  check_coverage(catalog, 3, [], [])
+  check_coverage(catalog, 3, [], [chapter_from(0), chapter_from(3), chapter_from(6)])
 }
 
 // A family's eight guests are in four groups of near duplicates. The first photos of those groups
@@ -276,14 +287,14 @@ test "a departed partner's must-haves take their turn with the couple's" {
 test "a photo is left out only if it's vetoed or can't go in, and a must-have only for other must-haves" (
   sketch: Sketch,
 ) {
-  (catalog, ballots) = (sketch.catalog(), sketch.ballots())
-  album = make(catalog, sketch.page_count, ballots)
+  (catalog, ballots, chapters) = (sketch.catalog(), sketch.ballots(), sketch.chapters())
+  album = make(catalog, sketch.page_count, ballots, chapters)
   picked = album.slots.map(slot => slot.photo)
   must_haves = picked.filter(it => ballots.any(voter => voter.marks.get(it.id) == :must_have))
-  expect is_allowed(picked, sketch.page_count, ballots)
+  expect is_allowed(picked, sketch.page_count, ballots, chapters)
   for left_out in catalog.photos.filter(it => not picked.has(it)) {
     others = if album.missing_must_haves.has(left_out.id) { must_haves } else { picked }
-    expect not is_allowed(others + [left_out], sketch.page_count, ballots)
+    expect not is_allowed(others + [left_out], sketch.page_count, ballots, chapters)
   }
 }
 
@@ -322,19 +333,26 @@ test "a partner's favorites don't push her must-haves down the alternates" {
 test "the alternates are photos that could be swapped in with nothing else moving" (
   sketch: Sketch,
 ) {
-  (catalog, ballots) = (sketch.catalog(), sketch.ballots())
-  album = make(catalog, sketch.page_count, ballots)
+  (catalog, ballots, chapters) = (sketch.catalog(), sketch.ballots(), sketch.chapters())
+  album = make(catalog, sketch.page_count, ballots, chapters)
   for i, slot in album.slots {
     possible = catalog.photos.filter(other => {
       var swapped = album.slots.map(it => it.photo)
       swapped[i] = other
       not album.ids().has(other.id)
         and other.orientation == slot.photo.orientation
+        and chapter_at(other, chapters) == chapter_at(slot.photo, chapters)
         and swapped == swapped.sorted_by(it => (it.taken_at, it.id[..]))
-        and is_allowed(swapped, sketch.page_count, ballots)
+        and is_allowed(swapped, sketch.page_count, ballots, chapters)
     })
 
     expect Set.of(slot.alternates).size == min(possible.size, 3)
     expect slot.alternates.all(id => possible.any(it => it.id == id))
   }
+}
+
+test "a slot's alternates come from its own chapter" {
+  catalog = Catalog { photos: [photo("a", 0), photo("b", 1), photo("c", 2), photo("d", 3)] }
+  album = make(catalog, 1, [ballot(["b"])], [chapter_from(0), chapter_from(1), chapter_from(3)])
+  expect album.ids() == ["b"] and album.slots[0].alternates == ["c"]
 }

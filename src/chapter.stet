@@ -1,6 +1,7 @@
 // The parts that the photographer divides the day into.
 import json { Json }
 import ./catalog { Label, Photo }
+import ./promises { chapter_of }
 
 pub type MinPhotos = Int where 0 <= it <= 400
 pub type MaxSpreads = Int where 1 <= it <= 100
@@ -28,11 +29,18 @@ fn are_distinct_and_in_order(chapters: [Chapter]) -> Bool {
 
 // Returns the position of the photo's chapter. A day without chapters is all one part, numbered 0.
 pub fn number_for(photo: Photo, chapters: [Chapter]) -> Size {
+  claim result == chapter_of(photo, chapters)
+
   chapters.find_last_where(chapter => chapter.starts_at <= photo.taken_at) else 0
 }
 
 // Returns how many of these photos belong to each chapter.
 pub fn photo_counts(photos: [Photo], chapters: [Chapter]) -> List<Size> {
+  claim result.size == chapters.size
+  claim every number, count in result {
+    count == photos.count(photo => chapter_of(photo, chapters) == number)
+  }
+
   numbers = photos.map(photo => number_for(photo, chapters))
   List.filled_by(chapters.size, number => numbers.count(it => it == number))
 }

@@ -1,6 +1,7 @@
 // An album while it's being chosen.
 import ./ballot { Votes }
 import ./catalog { Name, Photo }
+import ./chapter { Chapter }
 import ./fairness { Gain, Tally }
 import ./promises { is_in_order }
 import ./selection { Selection }
@@ -13,8 +14,12 @@ pub fn Draft.new(
   page_count: Size,
   required_guests: [Name],
   voters: [Votes],
+  chapters: [Chapter],
 ) -> Draft {
-  Draft { selection: Selection(photos, page_count), tally: Tally(photos, required_guests, voters) }
+  Draft {
+    selection: Selection(photos, page_count, chapters),
+    tally: Tally(photos, required_guests, voters),
+  }
 }
 
 pub fn Draft.all_photos(self) -> List<Size> { List.filled_by(@selection.photos.size, at => at) }

@@ -8,7 +8,7 @@ fn best_of(
   ballots: [Ballot],
   required: [Name] = [],
 ) -> List<Text> {
-  var draft = Draft(photos, page_count, required, marks.votes_on(photos, ballots))
+  var draft = Draft(photos, page_count, required, marks.votes_on(photos, ballots), [])
   draft.add_best(draft.all_photos())
   draft.selection.picks.map(at => photos[at].id)
 }
@@ -77,7 +77,7 @@ fn model_gain(
 test "each pick is the best that can go in, as a slow model finds it" (sketch: Sketch) {
   (catalog, ballots) = (sketch.catalog(), sketch.ballots())
   photos = catalog.photos
-  var model = Selection(photos, sketch.page_count)
+  var model = Selection(photos, sketch.page_count, [])
   loop {
     picked = model.picks.map(at => photos[at])
     open = List.filled_by(photos.size, at => at).filter(at => {
@@ -103,7 +103,7 @@ test "each pick is the best that can go in, as a slow model finds it" (sketch: S
 test "each slot's alternates are the best by the same model" (sketch: Sketch) {
   (catalog, ballots) = (sketch.catalog(), sketch.ballots())
   Catalog { photos, required_guests } = catalog
-  var draft = Draft(photos, sketch.page_count, required_guests, marks.votes_on(photos, ballots))
+  var draft = Draft(photos, sketch.page_count, required_guests, marks.votes_on(photos, ballots), [])
   draft.add_best(draft.all_photos())
   picks = draft.selection.picks
   for slot, alternates in draft.alternates() {

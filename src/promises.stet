@@ -1,7 +1,9 @@
 // The words in which the album's rules are claimed. They come from NOTES.md, and share no code with
 // the picker.
 import ./ballot { Ballot }
-import ./catalog { Orientation, Photo }
+import ./catalog { Photo }
+import ./chapter { Chapter }
+import ./layout { Shape }
 
 pub spec fn is_vetoed(id: Str, ballots: [Ballot]) -> Bool {
   any ballot in ballots { ballot.marks.get(id) == :veto }
@@ -32,62 +34,98 @@ pub spec fn are_duplicates(a: Photo, b: Photo) -> Bool {
 // Pages 1 and 2 are spread 1.
 pub spec fn spread_of(page: Int) -> Int { (page + 1) / 2 }
 
+// A photo belongs to the last chapter that has started by its time, or else to the first.
+pub spec fn chapter_of(photo: Photo, chapters: [Chapter]) -> Int {
+  claim result == 0 or 0 < result < chapters.size
+
+  last = chapters.size - 1
+  if last <= 0 { return 0 }
+  if chapters[last].starts_at <= photo.taken_at {
+    last
+  } else {
+    chapter_of(photo, chapters[..last])
+  }
+}
+
+pub spec fn shapes_of(photos: [Photo], chapters: [Chapter]) -> [Shape] {
+  photos.map(photo => (photo.orientation, chapter_of(photo, chapters)))
+}
+
 // A portrait takes half a page. A landscape photo takes a whole one, and wastes any half before it.
-pub spec fn half_pages(orientations: [Orientation]) -> Int {
+// A new chapter wastes the rest of the spread before it.
+pub spec fn half_pages(shapes: [Shape]) -> Int {
   claim result >= 0
 
-  last = orientations.last() else return 0
-  used = half_pages(orientations[..orientations.size - 1])
-  if last == :portrait { used + 1 } else { used + used % 2 + 2 }
+  (orientation, chapter) = shapes.last() else return 0
+  earlier = shapes[..shapes.size - 1]
+  var used = half_pages(earlier)
+  if earlier.last() is some(previous) and previous.1 != chapter { used = (used + 3) / 4 * 4 }
+  if orientation == :portrait { used + 1 } else { used + used % 2 + 2 }
 }
 
 // Whether an album of this many pages could have just these photos, in this order.
-pub spec fn is_valid(photos: [Photo], page_count: Int) -> Bool {
+pub spec fn is_valid(photos: [Photo], page_count: Int, chapters: [Chapter]) -> Bool {
   is_in_order(photos)
     and every j in 0..photos.size {
       every i in 0..j { not are_duplicates(photos[i], photos[j]) }
     }
-    and half_pages(photos.map(photo => photo.orientation)) <= 2 * page_count
+    and half_pages(shapes_of(photos, chapters)) <= 2 * page_count
 }
 
 // Whether this other photo could take the place of the one in this slot, with nothing else moving.
-pub spec fn is_safe_swap(photos: [Photo], slot: Int, other: Photo, page_count: Int) -> Bool {
+pub spec fn is_safe_swap(
+  photos: [Photo],
+  slot: Int,
+  other: Photo,
+  page_count: Int,
+  chapters: [Chapter],
+) -> Bool {
   opaque
 
   0 <= slot < photos.size
     and other.id != photos[slot].id
     and other.orientation == photos[slot].orientation
-    and is_valid(photos.with_item_at(slot, other), page_count)
+    and is_valid(photos.with_item_at(slot, other), page_count, chapters)
 }
 
 // Whether no album of this many pages could have this photo as well as all the others.
-pub spec fn is_shut_out(photo: Photo, others: [Photo], page_count: Int) -> Bool {
+pub spec fn is_shut_out(
+  photo: Photo,
+  others: [Photo],
+  page_count: Int,
+  chapters: [Chapter],
+) -> Bool {
   opaque
 
   every rival: List<Photo> {
     if rival.has(photo) and every other in others { rival.has(other) } {
-      not is_valid(rival, page_count)
+      not is_valid(rival, page_count, chapters)
     }
   }
 }
 
-pub proof fn stays_shut_out(photo: Photo, few: [Photo], many: [Photo], page_count: Int) {
-  require is_shut_out(photo, few, page_count), every other in few { many.has(other) }
-  claim is_shut_out(photo, many, page_count)
+pub proof fn stays_shut_out(
+  photo: Photo,
+  few: [Photo],
+  many: [Photo],
+  page_count: Int,
+  chapters: [Chapter],
+) {
+  require is_shut_out(photo, few, page_count, chapters), every other in few { many.has(other) }
+  claim is_shut_out(photo, many, page_count, chapters)
 }
 
 // Adding photos to an album never makes it shorter.
-pub proof fn more_take_longer(few: [Photo], many: [Photo]) {
+pub proof fn more_take_longer(few: [Photo], many: [Photo], chapters: [Chapter]) {
   require is_in_order(few), is_in_order(many), every photo in few { many.has(photo) }
-  claim half_pages(few.map(photo => photo.orientation))
-    <= half_pages(many.map(photo => photo.orientation))
+  claim half_pages(shapes_of(few, chapters)) <= half_pages(shapes_of(many, chapters))
   decreases many.size
 
   if few.is_empty() { return }
   (most_of_few, most_of_many) = (few[..few.size - 1], many[..many.size - 1])
   if few.last() == many.last() {
-    more_take_longer(most_of_few, most_of_many)
+    more_take_longer(most_of_few, most_of_many, chapters)
   } else {
-    more_take_longer(few, most_of_many)
+    more_take_longer(few, most_of_many, chapters)
   }
 }

@@ -43,7 +43,7 @@ pub fn ballot(favorites: [Str], must_haves: [Str] = [], vetoes: [Str] = []) -> B
 
 type Few = Int where 0 <= it <= 3
 type Guests = Int where 0 <= it < 32  // one bit for each of five guests
-type SketchPages = Int where 1 <= it <= 5
+type SketchPages = Int where 1 <= it <= 8
 
 data PhotoSketch {
   minute: Few,
@@ -56,8 +56,16 @@ data PhotoSketch {
 
 type PhotoSketches = List<PhotoSketch> where it.size <= 10
 
+data ChapterSketch { min_photos: Few }
+
 // A small wedding to generate. It has few times, groups and guests, so that they often coincide.
-pub data Sketch { photos: PhotoSketches, required: Guests, page_count: SketchPages }
+pub data Sketch {
+  photos: PhotoSketches,
+  required: Guests,
+  page_count: SketchPages,
+  has_chapters: Bool,
+  starts: [ChapterSketch?; 5],  // the chapter that starts at each minute
+}
 
 fn names(guests: Guests) -> List<Name> {
   var found = List<Name>()
@@ -79,6 +87,15 @@ pub fn Sketch.catalog(self) -> Catalog {
   }
 
   Catalog { photos, required_guests: names(@required) }
+}
+
+pub fn Sketch.chapters(self) -> List<Chapter> {
+  var chapters = List<Chapter>()
+  for minute, start in @starts {
+    if @has_chapters and start is some(it) { chapters.push(chapter_from(minute, it.min_photos)) }
+  }
+
+  chapters
 }
 
 // The couple's ballots come first.

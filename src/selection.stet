@@ -3,15 +3,21 @@
 part proofs/selection
 
 import ./catalog { Photo }
-import ./layout
-import ./promises { are_duplicates, half_pages, is_in_order, is_safe_swap, is_shut_out, is_valid }
+import ./chapter { Chapter, number_for }
+import ./layout { Shape }
+import ./promises {
+  are_duplicates, half_pages, is_in_order, is_safe_swap, is_shut_out, is_valid, shapes_of,
+}
 
 // `picks` are positions in `photos`.
 pub type Selection {
   pub readonly photos: [Photo],
   pub readonly page_count: Size,
+  pub readonly chapters: [Chapter],
   pub readonly picks: List<Size>,
+  shapes: Frozen<List<Shape>>,
 }
+  claim @shapes.value == shapes_of(@photos, @chapters)
   claim every at in @picks { at < @photos.size }
   claim every j in 0..@picks.size {
     every i in 0..j { @picks[i] < @picks[j] }
@@ -19,29 +25,30 @@ pub type Selection {
   claim every a in @picks {
     every b in @picks { a == b or not clash(@photos[a], @photos[b]) }
   }
-  claim fits(@photos, @picks, @page_count)
+  claim fits(@shapes, @picks, @page_count)
 
-pub fn Selection.new(photos: [Photo], page_count: Size) -> Selection {
-  Selection { photos, page_count, picks: [] }
+pub fn Selection.new(photos: [Photo], page_count: Size, chapters: [Chapter]) -> Selection {
+  shapes: List<Shape> = photos.map(photo => (photo.orientation, number_for(photo, chapters)))
+  Selection { photos, page_count, chapters, picks: [], shapes: Frozen.of(shapes) }
 }
 
 fn clash(a: Photo, b: Photo) -> Bool {
   a.id == b.id or (a.duplicate_group is not none and a.duplicate_group == b.duplicate_group)
 }
 
-fn pages_of(photos: [Photo], picks: [Size]) -> List<Size> {
-  layout.page_numbers(picks.map(at => photos[at].orientation))
+fn pages_of(shapes: [Shape], picks: [Size]) -> List<Size> {
+  layout.page_numbers(picks.map(at => shapes[at]))
 }
 
-fn fits(photos: [Photo], picks: [Size], page_count: Size) -> Bool {
-  proved require every at in picks { at < photos.size }
-  claim result == (half_pages(picks.map(at => photos[at].orientation)) <= 2 * page_count)
+fn fits(shapes: [Shape], picks: [Size], page_count: Size) -> Bool {
+  proved require every at in picks { at < shapes.size }
+  claim result == (half_pages(picks.map(at => shapes[at])) <= 2 * page_count)
 
-  pages_of(photos, picks).all(page => page <= page_count)
+  pages_of(shapes, picks).all(page => page <= page_count)
 }
 
 pub fn Selection.picked(self) -> List<Photo> {
-  claim if is_in_order(@photos) { is_valid(result, @page_count) }
+  claim if is_in_order(@photos) { is_valid(result, @page_count, @chapters) }
 
   @picks.map(at => @photos[at])
 }
@@ -51,7 +58,7 @@ pub fn Selection.pages(self) -> List<Size> {
   claim result.size == @picks.size and every page in result { 1 <= page <= @page_count }
   claim result.is_empty() or result[0] == 1
 
-  pages_of(@photos, @picks)
+  pages_of(@shapes, @picks)
 }
 
 // Whether this photo is in, or can't go in beside those that are.
@@ -59,13 +66,15 @@ pub spec fn Selection.is_settled(self, at: Int) -> Bool {
   opaque
 
   0 <= at < @photos.size
-    and (@picks.has(at) or is_shut_out(@photos[at], @picks.map(pick => @photos[pick]), @page_count))
+    and (@picks.has(at)
+      or is_shut_out(@photos[at], @picks.map(pick => @photos[pick]), @page_count, @chapters))
 }
 
 // Whether this is the earlier selection, perhaps with more picks.
 pub spec fn Selection.extends(self, earlier: Selection) -> Bool {
   @photos == earlier.photos
     and @page_count == earlier.page_count
+    and @chapters == earlier.chapters
     and every pick in earlier.picks { @picks.has(pick) }
 }
 
@@ -79,7 +88,7 @@ pub fn Selection.add(edit self, at: Size) -> Bool {
 
   var picks = copy @picks
   picks.insert(picks.count(pick => pick < at), at)
-  if not fits(@photos, picks, @page_count) {
+  if not fits(@shapes, picks, @page_count) {
     proof overflow_settles(self, at, picks)
     return false
   }
@@ -92,7 +101,7 @@ pub fn Selection.remove(edit self, pick: Size) {
   slot = @picks.find(pick) else panic("only a pick is removed")
   var picks = copy @picks
   _ = picks.remove(slot)
-  proof one_fewer_fits(@photos, @picks, picks, slot)
+  proof one_fewer_fits(@shapes, @picks, picks, slot)
   @picks = picks
 }
 
@@ -106,7 +115,7 @@ pub spec fn Selection.can_stand_in(self, slot: Int, at: Int) -> Bool {
   0 <= slot < @picks.size
     and 0 <= at < @photos.size
     and not @picks.has(at)
-    and @photos[at].orientation == @photos[@picks[slot]].orientation
+    and @shapes[at] == @shapes[@picks[slot]]
     and every i, pick in @picks {
       i == slot or ((i < slot) == (pick < at) and not are_duplicates(@photos[pick], @photos[at]))
     }
@@ -122,7 +131,7 @@ pub fn Selection.stand_ins(self, slot: Size) -> List<Size> {
   end = @picks.get(slot + 1) else @photos.size
   var found = List<Size>()
   for at in start..end {
-    if at == pick or @photos[at].orientation != @photos[pick].orientation { continue }
+    if at == pick or @shapes[at] != @shapes[pick] { continue }
     if not @picks.any(other => other != pick and clash(@photos[other], @photos[at])) {
       found.push(at)
     }

@@ -3,6 +3,7 @@ import json { Json }
 import ./album { Album, make, Slot }
 import ./ballot { Ballot }
 import ./catalog { Catalog, Label, Name, Photo, PhotoId }
+import ./chapter { Chapter }
 import ./promises { spread_of }
 
 pub data SlotResponse is Json { photo: Photo, alternates: List<PhotoId>? }
@@ -110,13 +111,16 @@ pub proof fn sent_pages_fit(
   catalog: Catalog,
   page_count: Size,
   ballots: [Ballot],
+  chapters: [Chapter],
   sent: AlbumResponse,
 ) {
-  require sent.shows(make(catalog, page_count, ballots))
+  require sent.shows(make(catalog, page_count, ballots, chapters))
   claim sent.pages_used <= page_count and sent.spreads.size == spread_of(sent.pages_used)
   claim are_numbered(sent.spreads)
-  claim pages_in(sent.spreads).size == sent.pages_used
-  claim every i, page in pages_in(sent.spreads) { page.number == i + 1 }
+  claim if chapters.is_empty() {
+    pages_in(sent.spreads).size == sent.pages_used
+      and every i, page in pages_in(sent.spreads) { page.number == i + 1 }
+  }
 }
 
 fn response_for(slot: Slot, with_alternates: Bool) -> SlotResponse {

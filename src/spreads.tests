@@ -21,6 +21,31 @@ test "the spreads have every photo in order, on pages numbered from 1" (sketch: 
     == made.slots.map(slot => slot.photo)
 }
 
+test "each spread is of one chapter, and only a chapter's last page is blank" (sketch: Sketch) {
+  chapters = sketch.chapters()
+  made = album.make(sketch.catalog(), sketch.page_count, sketch.ballots(), chapters)
+  sent = for_family(made)
+  var shown = List<Photo>(), last_page = 0
+  for i, spread in sent.spreads {
+    for side, page in [some(spread.left), spread.right].filter_map(it => it) {
+      expect page.number == 2 * i + side + 1 and not page.slots.is_empty()
+      last_page = page.number
+      for slot in page.slots {
+        own = chapters.last_where(it => it.starts_at <= slot.photo.taken_at) else chapters.first()
+        expect (spread.chapter else none) == own?.title
+        shown.push(slot.photo)
+      }
+    }
+
+    if spread.right is none and sent.spreads.get(i + 1) is some(next) {
+      expect next.chapter != spread.chapter
+    }
+  }
+
+  expect sent.pages_used == last_page and last_page <= sketch.page_count
+  expect shown == made.slots.map(slot => slot.photo)
+}
+
 test "a blank right page keeps its number, and each spread has its chapter's title" {
   slots = [(1, "Prep"), (3, "Vows"), (4, "Vows"), (5, "Party")].map(((page, title)) => {
     Slot { photo: photo("{page}", page), page, alternates: [], chapter: title }

@@ -36,7 +36,9 @@ pub fn find_better(draft: Draft, picks: [Size]) -> List<Size>? {
   }
 
   var cover = Cover {
-    selection: Selection(draft.selection.photos, draft.selection.page_count),
+    selection: Selection(
+      draft.selection.photos, draft.selection.page_count, draft.selection.chapters,
+    ),
     times_shown: List.filled(draft.tally.required_count, 0),
   }
 

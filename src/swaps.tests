@@ -8,7 +8,7 @@ test "a full album gives up the photo that's needed least, unless that's a must-
     photo("his", 3, people: ["d", "e"]),
   ]
 
-  var draft = Draft(photos, 2, ["a", "b", "c", "d", "e"], [])
+  var draft = Draft(photos, 2, ["a", "b", "c", "d", "e"], [], [])
   expect find_better(draft, [0, 1]) == [2, 3]
   expect find_better(draft, [2, 3]) is none
 

@@ -5,7 +5,7 @@ proof fn nothing_is_skipped(end: Selection, picked: [Photo]) {
   require picked == end.picks.map(at => end.photos[at])
   require every at in 0..end.photos.size { end.is_settled(at) }
   claim every photo in end.photos {
-    picked.has(photo) or is_shut_out(photo, picked, end.page_count)
+    picked.has(photo) or is_shut_out(photo, picked, end.page_count, end.chapters)
   }
 }
 
@@ -24,7 +24,7 @@ proof fn must_haves_come_first(
   spec kept = only_must_haves(picked, ballots)
   claim every photo in end.photos {
     if is_must_have(photo.id, ballots) {
-      picked.has(photo) or is_shut_out(photo, kept, end.page_count)
+      picked.has(photo) or is_shut_out(photo, kept, end.page_count, end.chapters)
     }
   }
 
@@ -32,21 +32,28 @@ proof fn must_haves_come_first(
   prove every photo in first { kept.has(photo) }
   prove every at, photo in start.photos {
     if is_must_have(photo.id, ballots) and not start.picks.has(at) {
-      is_shut_out(photo, kept, end.page_count)
+      is_shut_out(photo, kept, end.page_count, end.chapters)
     }
   } by {
-    promises.stays_shut_out(photo, first, kept, end.page_count)
+    promises.stays_shut_out(photo, first, kept, end.page_count, end.chapters)
   }
 }
 
-proof fn one_photo_fits(photo: Photo, page_count: Int) {
-  claim if page_count >= 1 { not is_shut_out(photo, [], page_count) }
+proof fn one_photo_fits(photo: Photo, page_count: Int, chapters: [Chapter]) {
+  claim if page_count >= 1 { not is_shut_out(photo, [], page_count, chapters) }
 
-  if page_count >= 1 { prove is_valid([photo], page_count) }
+  if page_count >= 1 { prove is_valid([photo], page_count, chapters) }
 }
 
-proof fn same_album(catalog: Catalog, page_count: Size, a: [Ballot], b: [Ballot]) {
-  require make(catalog, page_count, a) returns _, make(catalog, page_count, b) returns _
+proof fn same_album(
+  catalog: Catalog,
+  page_count: Size,
+  chapters: [Chapter],
+  a: [Ballot],
+  b: [Ballot],
+) {
+  require make(catalog, page_count, a, chapters) returns _,
+    make(catalog, page_count, b, chapters) returns _
   require every id: PhotoId { is_must_have(id, a) == is_must_have(id, b) }
 
   spec photos = allowed_in_order(catalog.photos, a)
@@ -54,10 +61,10 @@ proof fn same_album(catalog: Catalog, page_count: Size, a: [Ballot], b: [Ballot]
   require photos == allowed_in_order(catalog.photos, b)
   require marked_rows(photos, a) == marked_rows(photos, b)
 
-  claim make(catalog, page_count, a) == make(catalog, page_count, b)
+  claim make(catalog, page_count, a, chapters) == make(catalog, page_count, b, chapters)
 
   same_members_sorted(must_haves_among(photos, a), must_haves_among(photos, b), (x, y) => x < y)
-  (first, second) = (make(catalog, page_count, a), make(catalog, page_count, b))
+  (first, second) = (make(catalog, page_count, a, chapters), make(catalog, page_count, b, chapters))
   prove first.slots == second.slots
 
   same_members_sorted(first.missing_must_haves, second.missing_must_haves, (x, y) => x < y)

@@ -11,6 +11,7 @@ pub proof fn stays_settled(earlier: Selection, later: Selection, at: Int) {
     earlier.picks.map(pick => earlier.photos[pick]),
     later.picks.map(pick => later.photos[pick]),
     later.page_count,
+    later.chapters,
   )
 }
 
@@ -22,7 +23,7 @@ proof fn overflow_settles(selection: Selection, at: Size, larger: [Size]) {
     every i in 0..j { larger[i] < larger[j] }
   }
 
-  require half_pages(larger.map(pick => photos[pick].orientation)) > 2 * selection.page_count
+  require half_pages(larger.map(pick => selection.shapes[pick])) > 2 * selection.page_count
 
   claim if is_in_order(photos) { selection.is_settled(at) }
 
@@ -31,28 +32,33 @@ proof fn overflow_settles(selection: Selection, at: Size, larger: [Size]) {
   picked = selection.picks.map(pick => photos[pick])
   prove every rival: List<Photo> {
     if is_in_order(rival) and rival.has(photos[at]) and every other in picked { rival.has(other) } {
-      not is_valid(rival, selection.page_count)
+      not is_valid(rival, selection.page_count, selection.chapters)
     }
   } by {
-    promises.more_take_longer(too_many, rival)
+    promises.more_take_longer(too_many, rival, selection.chapters)
   }
 }
 
-proof fn one_fewer_fits(photos: [Photo], picks: [Size], fewer: [Size], slot: Size) {
-  require slot < picks.size, fewer == picks.without(slot), every at in picks { at < photos.size }
-  claim half_pages(fewer.map(at => photos[at].orientation))
-    <= half_pages(picks.map(at => photos[at].orientation))
+proof fn one_fewer_fits(shapes: [Shape], picks: [Size], fewer: [Size], slot: Size) {
+  require slot < picks.size, fewer == picks.without(slot), every at in picks { at < shapes.size }
+  claim half_pages(fewer.map(at => shapes[at])) <= half_pages(picks.map(at => shapes[at]))
 
   last = picks.size - 1
   if slot < last {
-    one_fewer_fits(photos, picks[..last], fewer[..last - 1], slot)
+    one_fewer_fits(shapes, picks[..last], fewer[..last - 1], slot)
   }
 }
 
 pub proof fn stand_in_is_safe(selection: Selection, slot: Size, at: Size) {
   require is_in_order(selection.photos), selection.photos.all_distinct(photo => photo.id)
   require selection.can_stand_in(slot, at)
-  claim is_safe_swap(selection.picked(), slot, selection.photos[at], selection.page_count)
+  claim is_safe_swap(
+    selection.picked(),
+    slot,
+    selection.photos[at],
+    selection.page_count,
+    selection.chapters,
+  )
 
   picked = selection.picked()
   swapped = picked.with_item_at(slot, selection.photos[at])
