@@ -141,7 +141,8 @@ pub type Proposal { inputs: Inputs, album: Album }
 fn Proposal.new(inputs: Inputs) -> Proposal {
   claim identical(result.inputs, inputs)
 
-  Proposal { album: album.make(inputs.catalog, inputs.page_count, inputs.ballots), inputs }
+  made = album.make(inputs.catalog, inputs.page_count, inputs.ballots, inputs.chapters)
+  Proposal { album: made, inputs }
 }
 
 fn Viewer.inputs(self, state: State) -> Inputs {
@@ -151,7 +152,12 @@ fn Viewer.inputs(self, state: State) -> Inputs {
     stored.read(private_rows.read_as(stored.owner)) else panic("an owner can read their own row")
   })
 
-  Inputs { catalog: @catalog(state), page_count: @wedding(state).page_count, ballots }
+  Inputs {
+    catalog: @catalog(state),
+    page_count: @wedding(state).page_count,
+    ballots,
+    chapters: @chapters(state),
+  }
 }
 
 pub fn Viewer.propose_album(self, state: State) -> Proposal { Proposal(@inputs(state)) }

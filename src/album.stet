@@ -3,7 +3,7 @@ part proofs/album
 
 import ./ballot { Ballot, marked_rows, votes_on }
 import ./catalog { Catalog, Label, Name, Photo, PhotoId }
-import ./chapter { Chapter, number_for }
+import ./chapter { Chapter, Chapters, number_for }
 import ./coverage
 import ./draft { Draft }
 import ./selection { Selection }
@@ -171,12 +171,17 @@ pub fn make(
 }
 
 // All that an album is made from.
-pub data Inputs { catalog: Frozen<Catalog>, page_count: Size, ballots: List<Ballot> }
+pub data Inputs {
+  catalog: Frozen<Catalog>,
+  page_count: Size,
+  ballots: List<Ballot>,
+  chapters: Chapters,
+}
 
 pub spec fn Inputs.allow(self, made: Album) -> Bool {
   opaque
 
-  made.keeps_promises(@catalog, @page_count, @ballots, [])
+  made.keeps_promises(@catalog, @page_count, @ballots, @chapters)
 }
 
 // The album is the same whoever vetoed a photo, and whatever else anyone marked it, so long as it's

@@ -133,14 +133,26 @@ pub fn mark(voter: TestClient, wedding: Str, marks: Str) -> Reply {
 
 pub fn close(client: TestClient, wedding: Str) -> Reply { client.post("{wedding}/close", "") }
 
-// The ids of the photos on each page of an album, as in "dress+suit kiss".
+// The ids of the photos on each page of an album, as in "dress+suit kiss". A blank page is "-".
 pub fn pages_in(reply: Reply) -> Text {
   var pages = List<Text>()
   for at in 0..reply.int_at("pages_used") {
-    slots = "spreads.{at / 2}.{if at % 2 == 0 { "left" } else { "right" }}.slots"
+    page = "spreads.{at / 2}.{if at % 2 == 0 { "left" } else { "right" }}"
+    if reply.json_at(page) == "null" {
+      pages.push("-")
+      continue
+    }
+
+    expect reply.int_at("{page}.number") == at + 1
+    slots = "{page}.slots"
     ids = List.filled_by(reply.int_at("{slots}.size"), i => reply.text_at("{slots}.{i}.photo.id"))
     pages.push(ids.join("+"))
   }
 
   pages.join(" ")
+}
+
+// The chapter of each spread of an album.
+pub fn titles_in(reply: Reply) -> List<Text> {
+  List.filled_by(reply.int_at("spreads.size"), i => reply.text_at("spreads.{i}.chapter"))
 }

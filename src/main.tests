@@ -12,8 +12,8 @@ import ./samples { chapter_from, Sketch }
 import ./spreads
 import ./clients {
   accept, add_voter, close, pages_in, create_wedding, details, Family, gather_family, invite,
-  landscapes, log_in, mark, sign_up, six_photos, voter_path, counts_in, day_photos, no_chapters,
-  three_chapters, three_chapters_with,
+  landscapes, log_in, mark, sign_up, six_photos, titles_in, voter_path, counts_in, day_photos,
+  no_chapters, three_chapters, three_chapters_with,
 }
 
 fn with_server(scenario: fn()) { scenarios.run(main, scenario) }
@@ -624,6 +624,11 @@ test "each person is sent the album that their wedding's photos and marks make" 
       expect voters[i].patch("{wedding}/marks", body).status() == 204
     }
 
+    chapters = json.object().put("chapters", sketch.chapters()).finish()
+    if sketch.has_chapters {
+      expect pat.put("{wedding}/chapters", chapters).status() == 200
+    }
+
     // At another wedding, Cy vetoes photos that have the same ids.
     other = create_wedding(pat)
     expect pat.put("{other}/photos", json.encode(sketch.catalog())).status() == 200
@@ -631,7 +636,7 @@ test "each person is sent the album that their wedding's photos and marks make" 
     vetoes = sketch.catalog().photos.map(photo => "\"{photo.id}\":\"veto\"")
     expect mark(cy, other, vetoes.join(",")).status() == 204
 
-    made = album.make(sketch.catalog(), sketch.page_count, sketch.ballots())
+    made = album.make(sketch.catalog(), sketch.page_count, sketch.ballots(), sketch.chapters())
     expect close(pat, wedding).body == json.encode(spreads.for_photographer(made))
     for voter in voters {
       expect voter.get("{wedding}/album").body == json.encode(spreads.for_family(made))
@@ -778,6 +783,61 @@ test "nor when it was the other's must-have or a guest's only photo, even if one
 fn overrule(vetoer: TestClient, other: TestClient, wedding: Str) -> Reply {
   expect mark(other, wedding, `"cake":"must_have"`).status() == 204
   mark(vetoer, wedding, `"cake":"veto","toast":"veto"`)
+}
+
+// ## Albums in chapters
+
+fn divided_family(page_count: Int, photos: Str, chapters: Str = three_chapters) -> Family {
+  family = gather_family(page_count, photos)
+  expect family.pat.put("{family.wedding}/chapters", chapters).status() == 200
+  family
+}
+
+// x is from before Prep, and y from the moment that Vows starts.
+const edge_photos = """
+  \{"photos": [
+    \{"id": "x", "taken_at": "2027-06-05T09:00:00Z", "orientation": "portrait"},
+    \{"id": "y", "taken_at": "2027-06-05T16:00:00+02:00", "orientation": "portrait"},
+    \{"id": "v1", "taken_at": "2027-06-05T15:01:00Z", "orientation": "landscape"},
+    \{"id": "d1", "taken_at": "2027-06-05T19:01:00Z", "orientation": "landscape"}
+  ]}
+  """
+
+test "each chapter begins a spread, and everyone sees its title" with scenarios {
+  with_server(() => {
+    Family { wedding, pat, cy, .. } = divided_family(5, edge_photos)
+    expect counts_in(pat.get("{wedding}/chapters")) == [1, 2, 1]
+    closed = close(pat, wedding)
+    kill()
+    start([])
+    seen = cy.get("{wedding}/album")
+    for reply in [closed, seen] {
+      expect pages_in(reply) == "x - y v1 d1" and titles_in(reply) == ["Prep", "Vows", "Party"]
+    }
+
+    expect not seen.contains("left_out") and pat.get("{wedding}/album").body == closed.body
+  })
+}
+
+test "an empty list removes the chapters" with scenarios {
+  with_server(() => {
+    Family { wedding, pat, .. } = divided_family(5, edge_photos)
+    expect pat.put("{wedding}/chapters", no_chapters).status() == 200
+    closed = close(pat, wedding)
+    expect pages_in(closed) == "x+y v1 d1" and not closed.contains("chapter")
+  })
+}
+
+test "chapters that race with closing are either refused or followed" with scenarios {
+  with_server(() => {
+    Family { wedding, pat, .. } = gather_family(5, edge_photos)
+    replies = simulate(only: [], () => tasks.map_index(2, i => {
+      if i == 0 { pat.put("{wedding}/chapters", three_chapters) } else { close(pat, wedding) }
+    }))
+
+    outcome = (replies[0].status(), pages_in(replies[1]))
+    expect outcome is (200, "x - y v1 d1") | (409, "x+y v1 d1")
+  })
 }
 
 // ## Every route

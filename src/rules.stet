@@ -56,6 +56,10 @@ pub State is saved_state.Stored {
     )
     tx.guard_rule("a saved album fits its page count", every_new_album(before, after, fits_pages))
     tx.guard_rule(
+      "each spread of a saved album is of one chapter",
+      every_new_album(before, after, keeps_chapters_apart),
+    )
+    tx.guard_rule(
       "a saved album has listed photos in order, with no near duplicates",
       every_new_album(before, after, has_listed_photos),
     )
@@ -185,6 +189,7 @@ pub spec data Source {
   wedding_id: Text,
   wedding: Wedding?,
   catalog: Private<Frozen<Catalog>>?,
+  chapters: Private<Chapters>?,
   ballots: SpecMap<(Text, Text), Private<Ballot>>,
 }
 
@@ -193,6 +198,7 @@ pub spec fn State.rows_of(self, wedding_id: Text) -> Source {
     wedding_id,
     wedding: @weddings.row(wedding_id),
     catalog: @catalogs.row(wedding_id),
+    chapters: @chapters.row(wedding_id),
     ballots: @ballots.contents(),
   }
 }
@@ -203,12 +209,17 @@ pub spec fn Source.allows(self, saved: Album) -> Bool {
   any inputs: Inputs { @is_read_as(inputs) and inputs.allow(saved) }
 }
 
-// Whether these are the wedding's page count and photos, and all of its ballots and no others.
+// Whether these are the wedding's page count, photos and chapters, and all of its ballots and no
+// others.
 pub spec fn Source.is_read_as(self, inputs: Inputs) -> Bool {
   @wedding?.page_count == inputs.page_count
     and match @catalog {
       some(stored) => opened(stored) == some(inputs.catalog)
       none => inputs.catalog.photos.is_empty() and inputs.catalog.required_guests.is_empty()
+    }
+    and match @chapters {
+      some(stored) => opened(stored) == some(inputs.chapters)
+      none => inputs.chapters.is_empty()
     }
     and every key: (Text, Text) {
       if key.0 == @wedding_id and @ballots.get(key) is some(stored) {
@@ -245,6 +256,14 @@ fn stored_ballots(state: State, wedding_id: Str) -> List<Ballot> {
   state.ballots.all().under(wedding_id).values().map(stored => unseal(stored))
 }
 
+fn stored_chapters(state: State, wedding_id: Str) -> Chapters {
+  unseal(state.chapters.get(wedding_id) else return [])
+}
+
+fn title_at(time: Moment, chapters: Chapters) -> Label? {
+  (chapters.last_where(it => it.starts_at <= time) else chapters.first())?.title
+}
+
 fn honors_vetoes(state: State, wedding_id: Str, saved: Album) -> Bool {
   ids = saved.slots.flat_map(slot => slot.alternates + [slot.photo.id])
   stored_ballots(state, wedding_id).all(ballot => ids.all(id => ballot.marks.get(id) != :veto))
@@ -252,13 +271,22 @@ fn honors_vetoes(state: State, wedding_id: Str, saved: Album) -> Bool {
 
 fn fits_pages(state: State, wedding_id: Str, saved: Album) -> Bool {
   wedding = state.weddings.get(wedding_id) else return false
-  pages = saved.slots.chunks_by(slot => slot.page)
-  for i, slots in pages {
+  var last_page = 0, chapter = saved.slots.first()?.chapter
+  for slots in saved.slots.chunks_by(slot => slot.page) {
+    if slots[0].chapter != chapter { last_page = last_page.round_up(2) }
     are_paired = slots.map(slot => slot.photo.orientation) == [:portrait, :portrait]
-    if slots[0].page != i + 1 or not (slots.size == 1 or are_paired) { return false }
+    if slots[0].page != last_page + 1 or not (slots.size == 1 or are_paired) { return false }
+    (last_page, chapter) = (slots[0].page, slots[0].chapter)
   }
 
-  pages.size <= wedding.page_count
+  last_page <= wedding.page_count
+}
+
+fn keeps_chapters_apart(state: State, wedding_id: Str, saved: Album) -> Bool {
+  chapters = stored_chapters(state, wedding_id)
+  spreads = saved.slots.chunks_by(slot => slot.page.ceil_div(2))
+  saved.slots.all(slot => slot.chapter == title_at(slot.photo.taken_at, chapters))
+    and spreads.all(slots => slots.all(slot => slot.chapter == slots[0].chapter))
 }
 
 fn has_listed_photos(state: State, wedding_id: Str, saved: Album) -> Bool {

@@ -8,7 +8,7 @@ import server/store
 import ./access { Creator }
 import ./album { Album, Inputs }
 import ./ballot { Ballot }
-import ./catalog { Catalog, Name, Photo, PhotoId }
+import ./catalog { Catalog, Label, Name, Photo, PhotoId }
 import ./chapter { Chapters }
 
 pub type Title = Text where not it.is_blank() and it.char_count() <= 200

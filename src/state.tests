@@ -243,6 +243,42 @@ test "a saved album fits the stored page count, without crowding or skipping a p
   ) == "a saved album fits its page count"
 }
 
+fn divided_wedding(page_count: PageCount, chapters: Chapters) -> State {
+  var state = listed_wedding()
+  state.set_details("w", "Ann and Bo", page_count)
+  set_chapters(edit state, chapters)
+  state
+}
+
+fn slot_in(start: Int, id: Str, page: Int) -> Slot {
+  Slot { ..slot(id, page), chapter: chapter_from(start).title }
+}
+
+test "a saved album begins each stored chapter on the next spread, within the page count" {
+  state = divided_wedding(4, [chapter_from(0, 0), chapter_from(2, 0), chapter_from(3, 0)])
+  kiss = slot_in(0, "kiss", 1)
+  expect state.refusal_of(album_of([kiss, slot_in(2, "cake", 3)])) is none
+  expect state.refusal_of(
+    album_of(
+      each(
+        [kiss, slot_in(2, "cake", 2)],
+        [kiss, slot_in(2, "cake", 4)],
+        [kiss, slot_in(2, "cake", 3), slot_in(3, "ann", 5)],
+        [slot_in(3, "ann", 1), slot_in(3, "bo", 3)],
+      )
+    )
+  ) == "a saved album fits its page count"
+
+  expect state.refusal_of(album_of(each([kiss, slot_in(0, "cake", 2)], [slot("kiss", 1)])))
+    == "each spread of a saved album is of one chapter"
+}
+
+test "two chapters' portraits can't share a saved page" {
+  state = divided_wedding(4, [chapter_from(3, 0), chapter_from(4, 0)])
+  expect state.refusal_of(album_of([slot_in(3, "ann", 1), slot_in(4, "bo", 1)]))
+    == "each spread of a saved album is of one chapter"
+}
+
 test "a saved album has the stored photos, in order, and one from each group" {
   ungrouped = Slot { ..slot("kiss-2", 2), photo: photo("kiss-2", 1) }
   expect listed_wedding().refusal_of(
@@ -286,7 +322,9 @@ test "whatever album is made of the stored rows can be saved" (sketch: Sketch) {
   state.weddings.put("w", Wedding { ..wedding_by("pat"), page_count: sketch.page_count })
   state.catalogs.put("w", Private("w", Frozen.of(sketch.catalog())))
   for i, ballot in sketch.ballots() { state.ballots.put(("w", "{i}"), Private("{i}", ballot)) }
-  expect state.refusal_of(album.make(sketch.catalog(), sketch.page_count, sketch.ballots())) is none
+  set_chapters(edit state, sketch.chapters())
+  made = album.make(sketch.catalog(), sketch.page_count, sketch.ballots(), sketch.chapters())
+  expect state.refusal_of(made) is none
 }
 
 test "a wedding has at most two partners and 100 voters" {
