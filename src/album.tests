@@ -1,7 +1,7 @@
 import random
 import ./ballot as marks { Mark }
 import ./catalog { Orientation }
-import ./samples { ballot, chapter_from, photo, Sketch }
+import ./samples { ballot, chapter_at, chapter_from, photo, Sketch }
 
 fn Album.ids(self) -> List<Text> { @slots.map(slot => slot.photo.id) }
 
@@ -121,10 +121,6 @@ test "making room for Gran doesn't give every other page to the larger side of t
     List.filled(3, ballot(["hers-1", "hers-2"])) + List.filled(2, ballot(["his-1", "his-2"]))
   album = make(catalog, 5, ballots)
   expect album.missing_guests == [] and album.ids().count(id => id.starts_with("his")) == 1
-}
-
-fn chapter_at(it: Photo, chapters: [Chapter]) -> Chapter? {
-  chapters.filter(chapter => chapter.starts_at <= it.taken_at).last() else chapters.first()
 }
 
 // The pages that one chapter's photos take, if they're in order.

@@ -131,6 +131,12 @@ pub fn mark(voter: TestClient, wedding: Str, marks: Str) -> Reply {
   voter.patch("{wedding}/marks", `{"marks":{` + marks + "}}")
 }
 
+// Gives the same mark to each of some ids, as in "v1 v2".
+pub fn mark_all(voter: TestClient, wedding: Str, kind: Str, ids: Str) {
+  marks = ids.words().map(id => "{json.quote(id)}:{json.quote(kind)}")
+  expect mark(voter, wedding, marks.join(",")).status() == 204
+}
+
 pub fn close(client: TestClient, wedding: Str) -> Reply { client.post("{wedding}/close", "") }
 
 // The ids of the photos on each page of an album, as in "dress+suit kiss". A blank page is "-".

@@ -18,7 +18,7 @@ pub fn Draft.new(
 ) -> Draft {
   Draft {
     selection: Selection(photos, page_count, chapters),
-    tally: Tally(photos, required_guests, voters),
+    tally: Tally(photos, required_guests, voters, chapters),
   }
 }
 

@@ -1,14 +1,15 @@
 import ./ballot as marks { Ballot }
 import ./catalog { Catalog }
-import ./samples { ballot, photo, Sketch }
+import ./samples { ballot, chapter_at, chapter_from, photo, Sketch }
 
 fn best_of(
   photos: [Photo],
   page_count: Size,
   ballots: [Ballot],
   required: [Name] = [],
+  chapters: [Chapter] = [],
 ) -> List<Text> {
-  var draft = Draft(photos, page_count, required, marks.votes_on(photos, ballots), [])
+  var draft = Draft(photos, page_count, required, marks.votes_on(photos, ballots), chapters)
   draft.add_best(draft.all_photos())
   draft.selection.picks.map(at => photos[at].id)
 }
@@ -27,6 +28,26 @@ test "must-haves come before required guests, and those before favorites" {
   ballots = [ballot([], must_haves: ["rings"]), ballot(["loved"]), ballot(["loved"])]
   expect best_of(photos, 1, ballots, ["Gran"]) == ["rings"]
   expect best_of(photos, 2, ballots, ["Gran"]) == ["gran", "rings"]
+}
+
+test "a chapter's minimum gives way to must-haves and required guests, but not to favorites" {
+  photos = [
+    photo("loved", 0),
+    photo("gran", 1, people: ["Gran"]),
+    photo("rings", 2),
+    photo("dance", 3),
+  ]
+  chapters = [chapter_from(0, 0), chapter_from(3)]
+  expect best_of(photos, 1, [ballot([], ["rings"])], [], chapters) == ["rings"]
+  expect best_of(photos, 1, [], ["Gran"], chapters) == ["gran"]
+  expect best_of(photos, 1, List.filled(100, ballot(["loved"])), [], chapters) == ["dance"]
+}
+
+test "chapters that wish for more than fits take turns" {
+  photos = List.filled_by(8, i => photo("{if i < 4 { "a" } else { "b" }}{i}", i))
+  chapters = [chapter_from(0, 400), chapter_from(4, 3)]
+  picked = best_of(photos, 4, [ballot(["a0", "a1", "a2", "a3"])], [], chapters)
+  expect picked.count(id => id.starts_with("b")) == 2
 }
 
 test "when their must-haves don't all fit, the partners take turns" {
@@ -59,7 +80,8 @@ fn model_gain(
   picked: [Photo],
   ballots: [Ballot],
   required: [Name],
-) -> (Int, Int, Int, Int) {
+  chapters: [Chapter],
+) -> (Int, Int, Int, Int, Int) {
   var must_have = 0, voters = 0
   for voter in ballots {
     own_must_haves = picked.count(it => voter.marks.get(it.id) == :must_have)
@@ -71,13 +93,16 @@ fn model_gain(
   times_shown = photo.people.map(name => picked.count(it => it.people.has(name)))
   first_shown =
     required.count(name => photo.people.has(name) and not picked.any(it => it.people.has(name)))
-  (must_have, first_shown, voters, times_shown.sum(times => 2520 / (1 + times)))
+  own = chapter_at(photo, chapters)
+  in_chapter = picked.count(it => chapter_at(it, chapters) == own)
+  chapter = if in_chapter < (own?.min_photos else 0) { 2520 / (1 + in_chapter) } else { 0 }
+  (must_have, first_shown, chapter, voters, times_shown.sum(times => 2520 / (1 + times)))
 }
 
 test "each pick is the best that can go in, as a slow model finds it" (sketch: Sketch) {
-  (catalog, ballots) = (sketch.catalog(), sketch.ballots())
+  (catalog, ballots, chapters) = (sketch.catalog(), sketch.ballots(), sketch.chapters())
   photos = catalog.photos
-  var model = Selection(photos, sketch.page_count, [])
+  var model = Selection(photos, sketch.page_count, chapters)
   loop {
     picked = model.picks.map(at => photos[at])
     open = List.filled_by(photos.size, at => at).filter(at => {
@@ -88,7 +113,7 @@ test "each pick is the best that can go in, as a slow model finds it" (sketch: S
     scattered = [0, 8, 4, 2, 6, 1, 9, 5, 3, 7]
     best = open.max_by(at => {
       (
-        model_gain(photos[at], picked, ballots, catalog.required_guests),
+        model_gain(photos[at], picked, ballots, catalog.required_guests, chapters),
         -(scattered.find(at) else panic("too many")),
       )
     }) else break
@@ -96,19 +121,20 @@ test "each pick is the best that can go in, as a slow model finds it" (sketch: S
     expect model.add(best)
   }
 
-  expect best_of(photos, sketch.page_count, ballots, catalog.required_guests)
+  expect best_of(photos, sketch.page_count, ballots, catalog.required_guests, chapters)
     == model.picks.map(at => photos[at].id)
 }
 
 test "each slot's alternates are the best by the same model" (sketch: Sketch) {
-  (catalog, ballots) = (sketch.catalog(), sketch.ballots())
+  (catalog, ballots, chapters) = (sketch.catalog(), sketch.ballots(), sketch.chapters())
   Catalog { photos, required_guests } = catalog
-  var draft = Draft(photos, sketch.page_count, required_guests, marks.votes_on(photos, ballots), [])
+  var draft =
+    Draft(photos, sketch.page_count, required_guests, marks.votes_on(photos, ballots), chapters)
   draft.add_best(draft.all_photos())
   picks = draft.selection.picks
   for slot, alternates in draft.alternates() {
     others = picks.filter(at => at != picks[slot]).map(at => photos[at])
-    gains = photos.map(it => model_gain(it, others, ballots, required_guests))
+    gains = photos.map(it => model_gain(it, others, ballots, required_guests, chapters))
     possible = draft.selection.stand_ins(slot).map(at => gains[at])
     expect alternates.map(at => gains[at]) == possible.sorted().reversed().first_items(3)
   }

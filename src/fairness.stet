@@ -4,12 +4,14 @@
 // in it, then 1/3, and so on. This is sequential proportional approval voting.
 import ./ballot { Votes }
 import ./catalog { Name, Photo }
+import ./chapter { Chapter, MinPhotos, number_for }
 
 // Gains are compared a field at a time, so a later field only breaks ties. None of them rises as
 // the album grows.
 pub data Gain {
   must_have: Int,        // its worth to the partners who must have it
   required_guests: Int,  // how many it would be the first to show
+  chapter: Int,          // its worth to its chapter, while that's short of its minimum
   voters: Int,           // its worth to the voters who chose it
   people: Int,           // its worth to the people in it
 }
@@ -37,7 +39,13 @@ fn Shares.adjust(edit self, people: [Size], change: Int) {
 
 // Who cares about one photo. Voters are numbered as they were given. The people in photos are
 // numbered from the required guests on, so a required guest's number is their place in that list.
-type Appeal { insisting: List<Size>, fans: List<Size>, people: List<Size>, required: List<Size> }
+type Appeal {
+  insisting: List<Size>,
+  fans: List<Size>,
+  people: List<Size>,
+  required: List<Size>,
+  chapter: Size?,
+}
 
 // Its methods name a photo by its position in the list that it was made from.
 pub type Tally {
@@ -46,9 +54,16 @@ pub type Tally {
   must_haves: Shares,  // counts only each voter's own must-haves
   voters: Shares,      // counts their favorites as well
   people: Shares,
+  chapters: Shares,
+  min_photos: List<MinPhotos>,
 }
 
-pub fn Tally.new(photos: [Photo], required_guests: [Name], voters: [Votes]) -> Tally {
+pub fn Tally.new(
+  photos: [Photo],
+  required_guests: [Name],
+  voters: [Votes],
+  chapters: [Chapter],
+) -> Tally {
   var numbers = Map<Text, Size>(), appeals = List<Appeal>()
   for number, guest in required_guests { numbers[guest] = number }
 
@@ -66,7 +81,8 @@ pub fn Tally.new(photos: [Photo], required_guests: [Name], voters: [Votes]) -> T
     }
 
     required = people.filter(person => person < required_guests.size)
-    appeals.push(Appeal { insisting, fans, people, required })
+    chapter = if chapters.is_empty() { none } else { some(number_for(photo, chapters)) }
+    appeals.push(Appeal { insisting, fans, people, required, chapter })
   }
 
   Tally {
@@ -75,6 +91,8 @@ pub fn Tally.new(photos: [Photo], required_guests: [Name], voters: [Votes]) -> T
     must_haves: Shares(voters.size),
     voters: Shares(voters.size),
     people: Shares(numbers.size),
+    chapters: Shares(chapters.size),
+    min_photos: chapters.map(chapter => chapter.min_photos),
   }
 }
 
@@ -83,9 +101,15 @@ pub fn Tally.gain(self, at: Size) -> Gain {
   Gain {
     must_have: @must_haves.worth_to(appeal.insisting),
     required_guests: appeal.required.count(guest => not @shows(guest)),
+    chapter: @worth_to_chapter(appeal),
     voters: @voters.worth_to(appeal.fans),
     people: @people.worth_to(appeal.people),
   }
+}
+
+fn Tally.worth_to_chapter(self, appeal: Appeal) -> Int {
+  chapter = appeal.chapter else return 0
+  if @chapters.counts[chapter] < @min_photos[chapter] { @chapters.worths[chapter] } else { 0 }
 }
 
 pub fn Tally.shows(self, guest: Size) -> Bool { @people.counts[guest] > 0 }
@@ -103,4 +127,5 @@ fn Tally.adjust(edit self, at: Size, change: Int) {
   @must_haves.adjust(@appeals[at].insisting, change)
   @voters.adjust(@appeals[at].fans, change)
   @people.adjust(@appeals[at].people, change)
+  if @appeals[at].chapter is some(chapter) { @chapters.adjust([chapter], change) }
 }

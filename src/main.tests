@@ -11,9 +11,9 @@ import ./marks { MarksResponse }
 import ./samples { chapter_from, Sketch }
 import ./spreads
 import ./clients {
-  accept, add_voter, close, pages_in, create_wedding, details, Family, gather_family, invite,
-  landscapes, log_in, mark, sign_up, six_photos, titles_in, voter_path, counts_in, day_photos,
-  no_chapters, three_chapters, three_chapters_with,
+  accept, add_voter, close, mark_all, pages_in, create_wedding, details, Family, gather_family,
+  invite, landscapes, log_in, mark, sign_up, six_photos, titles_in, voter_path, counts_in,
+  day_photos, no_chapters, three_chapters, three_chapters_with,
 }
 
 fn with_server(scenario: fn()) { scenarios.run(main, scenario) }
@@ -825,6 +825,44 @@ test "an empty list removes the chapters" with scenarios {
     expect pat.put("{wedding}/chapters", no_chapters).status() == 200
     closed = close(pat, wedding)
     expect pages_in(closed) == "x+y v1 d1" and not closed.contains("chapter")
+  })
+}
+
+test "favorites don't crowd out a chapter, unless its minimum is 0" with scenarios {
+  with_server(() => {
+    wants_prep = each(true, false)
+    chapters = if wants_prep {
+      Text(three_chapters)
+    } else {
+      three_chapters_with("Prep", `"min_photos":0`)
+    }
+
+    Family { wedding, pat, ann, cy, .. } =
+      divided_family(6, day_photos("p v1 v2 v3 v4 v5 v6 d1"), chapters)
+    mark_all(cy, wedding, "favorite", "v1 v2 v3 v4 v5 v6")
+    mark_all(ann, wedding, "favorite", "v1 v2")
+    closed = close(pat, wedding)
+    pages = pages_in(closed)
+    if wants_prep {
+      expect pages == "p - v1 v2 d1"
+    } else {
+      expect pages.words().list() is ["v1", "v2", _, _, "d1"] and pages.count("v") == 4
+    }
+  })
+}
+
+test "a chapter gets as much of its minimum as fits" with scenarios {
+  with_server(() => {
+    (page_count, dances) = each((8, 4), (7, 3))
+    chapters = three_chapters_with("Party", `"min_photos":4`)
+    Family { wedding, pat, ann, cy, .. } =
+      divided_family(page_count, day_photos("p v1 v2 v3 v4 d1 d2 d3 d4"), chapters)
+    mark_all(cy, wedding, "favorite", "v1 v2 v3 v4")
+    mark_all(ann, wedding, "favorite", "v1 v2")
+    closed = close(pat, wedding)
+    pages = pages_in(closed)
+    expect pages.starts_with("p - v1 v2 d") and pages.count("d") == dances
+    expect closed.int_at("pages_used") == page_count
   })
 }
 

@@ -33,6 +33,11 @@ pub fn chapter_from(
   }
 }
 
+// The slow models use this, and not the picker's way of finding a photo's chapter.
+pub fn chapter_at(it: Photo, chapters: [Chapter]) -> Chapter? {
+  chapters.filter(chapter => chapter.starts_at <= it.taken_at).last() else chapters.first()
+}
+
 pub fn ballot(favorites: [Str], must_haves: [Str] = [], vetoes: [Str] = []) -> Ballot {
   var marks = Map<PhotoId, Mark>()
   for id in favorites { marks[id] = :favorite }

@@ -1,5 +1,5 @@
 import ./album
-import ./samples { photo, Sketch }
+import ./samples { chapter_at, photo, Sketch }
 
 test "the spreads have every photo in order, on pages numbered from 1" (sketch: Sketch) {
   made = album.make(sketch.catalog(), sketch.page_count, sketch.ballots())
@@ -31,8 +31,7 @@ test "each spread is of one chapter, and only a chapter's last page is blank" (s
       expect page.number == 2 * i + side + 1 and not page.slots.is_empty()
       last_page = page.number
       for slot in page.slots {
-        own = chapters.last_where(it => it.starts_at <= slot.photo.taken_at) else chapters.first()
-        expect (spread.chapter else none) == own?.title
+        expect (spread.chapter else none) == chapter_at(slot.photo, chapters)?.title
         shown.push(slot.photo)
       }
     }
