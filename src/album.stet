@@ -3,21 +3,26 @@ part proofs/album
 
 import ./ballot { Ballot, marked_rows, votes_on }
 import ./catalog { Catalog, Label, Name, Photo, PhotoId }
-import ./chapter { Chapter, Chapters, number_for }
+import ./chapter { Chapter, Chapters, number_for, titles_short_in }
 import ./coverage
 import ./draft { Draft }
 import ./selection { Selection }
 import ./swaps
 import ./promises {
-  chapter_of, spread_of, is_in_order, is_must_have, is_safe_swap, is_shut_out, is_valid, is_vetoed,
-  only_must_haves,
+  chapter_of, short_titles, spread_of, is_in_order, is_must_have, is_safe_swap, is_shut_out,
+  is_valid, is_vetoed, only_must_haves,
 }
 
 // `chapter` is its title, if the wedding has chapters.
 pub data Slot { photo: Photo, page: Int, alternates: List<PhotoId>, chapter: Label? = none }
 
 // It holds nothing that says who marked what, or why a photo was left out.
-pub data Album { slots: List<Slot>, missing_guests: List<Name>, missing_must_haves: List<PhotoId> }
+pub data Album {
+  slots: List<Slot>,
+  missing_guests: List<Name>,
+  missing_must_haves: List<PhotoId>,
+  short_chapters: List<Label>? = none,  // none if the wedding has no chapters
+}
 
 pub spec fn Album.photos(self) -> [Photo] { @slots.map(slot => slot.photo) }
 
@@ -117,6 +122,13 @@ spec fn Album.reports_omissions(self, catalog: Catalog, ballots: [Ballot]) -> Bo
     }
 }
 
+spec fn Album.reports_short_chapters(self, chapters: [Chapter]) -> Bool {
+  match @short_chapters {
+    some(titles) => not chapters.is_empty() and titles == short_titles(@photos(), chapters)
+    none => chapters.is_empty()
+  }
+}
+
 pub spec fn Album.keeps_promises(
   self,
   catalog: Catalog,
@@ -132,6 +144,7 @@ pub spec fn Album.keeps_promises(
     and @is_full(catalog, page_count, ballots, chapters)
     and @has_safe_alternates(catalog, page_count, chapters)
     and @reports_omissions(catalog, ballots)
+    and @reports_short_chapters(chapters)
 }
 
 pub fn make(
@@ -167,6 +180,7 @@ pub fn make(
     slots,
     missing_guests: catalog.guests_missing_from(picked),
     missing_must_haves: must_haves_missing_from(picked, ballots),
+    short_chapters: if chapters.is_empty() { none } else { titles_short_in(picked, chapters) },
   }
 }
 

@@ -1,7 +1,7 @@
 // The parts that the photographer divides the day into.
 import json { Json }
 import ./catalog { Label, Photo }
-import ./promises { chapter_of }
+import ./promises { chapter_of, short_titles }
 
 pub type MinPhotos = Int where 0 <= it <= 400
 pub type MaxSpreads = Int where 1 <= it <= 100
@@ -43,4 +43,16 @@ pub fn photo_counts(photos: [Photo], chapters: [Chapter]) -> List<Size> {
 
   numbers = photos.map(photo => number_for(photo, chapters))
   List.filled_by(chapters.size, number => numbers.count(it => it == number))
+}
+
+pub fn titles_short_in(photos: [Photo], chapters: [Chapter]) -> List<Label> {
+  claim result == short_titles(photos, chapters)
+
+  counts = photo_counts(photos, chapters)
+  var titles = List<Label>()
+  for number, chapter in chapters {
+    if counts[number] < chapter.min_photos { titles.push(chapter.title) }
+  }
+
+  titles
 }

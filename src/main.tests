@@ -326,6 +326,7 @@ test "chapters outlast a new list and a crash, and count the photos that are lis
     kill()
     start([])
     expect counts_in(pat.get(chapters)) == [1, 2, 0]
+    expect close(pat, wedding).json_at("left_out.chapters") == `["Party"]`
   })
 }
 
@@ -815,6 +816,7 @@ test "each chapter begins a spread, and everyone sees its title" with scenarios 
       expect pages_in(reply) == "x - y v1 d1" and titles_in(reply) == ["Prep", "Vows", "Party"]
     }
 
+    expect closed.json_at("left_out.chapters") == "[]"
     expect not seen.contains("left_out") and pat.get("{wedding}/album").body == closed.body
   })
 }
@@ -843,6 +845,7 @@ test "favorites don't crowd out a chapter, unless its minimum is 0" with scenari
     mark_all(ann, wedding, "favorite", "v1 v2")
     closed = close(pat, wedding)
     pages = pages_in(closed)
+    expect closed.json_at("left_out.chapters") == "[]"
     if wants_prep {
       expect pages == "p - v1 v2 d1"
     } else {
@@ -853,7 +856,7 @@ test "favorites don't crowd out a chapter, unless its minimum is 0" with scenari
 
 test "a chapter gets as much of its minimum as fits" with scenarios {
   with_server(() => {
-    (page_count, dances) = each((8, 4), (7, 3))
+    (page_count, dances, short) = each((8, 4, "[]"), (7, 3, `["Party"]`))
     chapters = three_chapters_with("Party", `"min_photos":4`)
     Family { wedding, pat, ann, cy, .. } =
       divided_family(page_count, day_photos("p v1 v2 v3 v4 d1 d2 d3 d4"), chapters)
@@ -863,6 +866,44 @@ test "a chapter gets as much of its minimum as fits" with scenarios {
     pages = pages_in(closed)
     expect pages.starts_with("p - v1 v2 d") and pages.count("d") == dances
     expect closed.int_at("pages_used") == page_count
+    expect closed.json_at("left_out.chapters") == short
+  })
+}
+
+test "a chapter that gives way to a must-have and a required guest is reported" with scenarios {
+  with_server(() => {
+    photos = day_photos("p v1 d1")
+      .replace(`"v1"`, `"v1","people":["Gran"]`)
+      .replace(`"photos"`, `"required_guests":["Gran"],"photos"`)
+    Family { wedding, pat, ann, cy, .. } = divided_family(4, photos)
+    mark_all(cy, wedding, "favorite", "p")
+    mark_all(ann, wedding, "must_have", "d1")
+    closed = close(pat, wedding)
+    expect pages_in(closed) == "v1 - d1"
+    expect closed.json_at("left_out")
+      == `{"required_guests":[],"must_haves":[],"chapters":["Prep"]}`
+    expect closed.json_at("spreads.0.left.slots.0.alternates") == "[]"
+  })
+}
+
+test "a chapter that's lost to a veto is reported just like one that's lost to a near duplicate"
+    with scenarios {
+  with_server(() => {
+    (is_vetoed, photos) = (each(true, false), day_photos("p v1 d1"))
+    grouped = photos.replace(`1",`, `1","duplicate_group":"g",`)
+    Family { wedding, pat, ann, cy, .. } =
+      divided_family(6, if is_vetoed { photos } else { grouped })
+    if is_vetoed {
+      mark_all(ann, wedding, "veto", "v1")
+    } else {
+      mark_all(cy, wedding, "favorite", "d1")
+    }
+
+    expect counts_in(pat.get("{wedding}/chapters")) == [1, 1, 1]
+    closed = close(pat, wedding)
+    expect pages_in(closed) == "p - d1" and titles_in(closed) == ["Prep", "Party"]
+    expect closed.json_at("left_out")
+      == `{"required_guests":[],"must_haves":[],"chapters":["Vows"]}`
   })
 }
 

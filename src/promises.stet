@@ -1,7 +1,7 @@
 // The words in which the album's rules are claimed. They come from NOTES.md, and share no code with
 // the picker.
 import ./ballot { Ballot }
-import ./catalog { Photo }
+import ./catalog { Label, Photo }
 import ./chapter { Chapter }
 import ./layout { Shape }
 
@@ -45,6 +45,13 @@ pub spec fn chapter_of(photo: Photo, chapters: [Chapter]) -> Int {
   } else {
     chapter_of(photo, chapters[..last])
   }
+}
+
+// The titles, in order, of the chapters that have fewer than their minimum among these photos.
+pub spec fn short_titles(photos: [Photo], chapters: [Chapter]) -> [Label] {
+  range_list(0, chapters.size)
+    .filter(n => photos.count(photo => chapter_of(photo, chapters) == n) < chapters[n].min_photos)
+    .map(n => chapters[n].title)
 }
 
 pub spec fn shapes_of(photos: [Photo], chapters: [Chapter]) -> [Shape] {

@@ -67,6 +67,10 @@ pub State is saved_state.Stored {
       "a saved album reports just what it left out",
       every_new_album(before, after, reports_omissions),
     )
+    tx.guard_rule(
+      "a saved album reports just the chapters that fell short",
+      every_new_album(before, after, reports_short_chapters),
+    )
 
     // A request may break these, so each has a message, which is sent with a 409.
     tx.guard_rule(
@@ -315,6 +319,14 @@ fn reports_omissions(state: State, wedding_id: Str, saved: Album) -> Bool {
   wanted = wanted.difference(Set.of(saved.slots.map(slot => slot.photo.id)))
   saved.missing_guests.sorted() == guests.keys().sorted()
     and saved.missing_must_haves == wanted.keys().sorted()
+}
+
+fn reports_short_chapters(state: State, wedding_id: Str, saved: Album) -> Bool {
+  chapters = stored_chapters(state, wedding_id)
+  if chapters.is_empty() { return saved.short_chapters is none }
+
+  short = chapters.filter(it => saved.slots.count(slot => slot.chapter == it.title) < it.min_photos)
+  saved.short_chapters == short.map(it => it.title)
 }
 
 // An invitation holds a seat until it's accepted or withdrawn.

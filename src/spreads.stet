@@ -13,7 +13,12 @@ pub data Page is Json { number: Int, slots: List<SlotResponse> }
 pub data Spread { chapter: Label??, left: Page, right: Page? }
 pub Spread is Json { writes_null = true }
 
-pub data LeftOut is Json { required_guests: List<Name>, must_haves: List<PhotoId> }
+pub data LeftOut is Json {
+  required_guests: List<Name>,
+  must_haves: List<PhotoId>,
+  chapters: List<Label>?,
+}
+
 pub data AlbumResponse is Json { pages_used: Int, spreads: List<Spread>, left_out: LeftOut? }
 
 pub spec fn pages_in(spreads: [Spread]) -> [Page] {
@@ -67,6 +72,7 @@ pub spec fn AlbumResponse.has_only_photos(self) -> Bool {
 pub spec fn AlbumResponse.has_advice_of(self, album: Album) -> Bool {
   @left_out?.required_guests == album.missing_guests
     and @left_out?.must_haves == album.missing_must_haves
+    and @left_out?.chapters == album.short_chapters
     and every i, sent in slots_in(pages_in(@spreads)) {
       sent.1.alternates == album.slots.get(i)?.alternates
     }
@@ -92,7 +98,12 @@ pub fn for_family(album: Album) -> AlbumResponse {
 pub fn for_photographer(album: Album) -> AlbumResponse {
   claim result.shows(album) and result.has_advice_of(album)
 
-  left_out = LeftOut { required_guests: album.missing_guests, must_haves: album.missing_must_haves }
+  left_out = LeftOut {
+    required_guests: album.missing_guests,
+    must_haves: album.missing_must_haves,
+    chapters: album.short_chapters,
+  }
+
   AlbumResponse { ..laid_out(album, with_alternates: true), left_out }
 }
 

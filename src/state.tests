@@ -257,7 +257,8 @@ fn slot_in(start: Int, id: Str, page: Int) -> Slot {
 test "a saved album begins each stored chapter on the next spread, within the page count" {
   state = divided_wedding(4, [chapter_from(0, 0), chapter_from(2, 0), chapter_from(3, 0)])
   kiss = slot_in(0, "kiss", 1)
-  expect state.refusal_of(album_of([kiss, slot_in(2, "cake", 3)])) is none
+  right = Album { ..album_of([kiss, slot_in(2, "cake", 3)]), short_chapters: [] }
+  expect state.refusal_of(right) is none
   expect state.refusal_of(
     album_of(
       each(
@@ -315,6 +316,27 @@ test "a saved album reports every stored guest and must-have that it lacks, and 
       Album { ..right, missing_must_haves: ["kiss", "bo"] },  // This order shows whose they were.
     )
   ) == "a saved album reports just what it left out"
+}
+
+test "a saved album reports every stored chapter that fell short, in order, and no others" {
+  state =
+    divided_wedding(4, [chapter_from(0, 2), chapter_from(2), chapter_from(3), chapter_from(9, 0)])
+  right = Album {
+    ..album_of([slot_in(0, "kiss", 1), slot_in(2, "cake", 3)]),
+    short_chapters: ["from 0", "from 3"],
+  }
+
+  rule = "a saved album reports just the chapters that fell short"
+  expect state.refusal_of(right) is none
+  expect listed_wedding().refusal_of(Album { ..album_of([]), short_chapters: [] }) == rule
+  expect state.refusal_of(
+    each(
+      Album { ..right, short_chapters: none },
+      Album { ..right, short_chapters: ["from 3"] },
+      Album { ..right, short_chapters: ["from 3", "from 0"] },
+      Album { ..right, short_chapters: ["from 0", "from 3", "from 9"] },
+    )
+  ) == rule
 }
 
 test "whatever album is made of the stored rows can be saved" (sketch: Sketch) {
