@@ -65,6 +65,18 @@ spec fn Album.keeps_chapters_apart(self, chapters: [Chapter]) -> Bool {
     }
 }
 
+spec fn Album.keeps_max_spreads(self, chapters: [Chapter]) -> Bool {
+  every a in @slots {
+    every b in @slots {
+      number = chapter_of(a.photo, chapters)
+      if chapter_of(b.photo, chapters) == number
+          and chapters.get(number)?.max_spreads is some(limit) {
+        spread_of(b.page) - spread_of(a.page) < limit
+      }
+    }
+  }
+}
+
 spec fn Album.runs_in_order_without_repeats(self) -> Bool {
   every j in 0..@slots.size {
     every i in 0..j {
@@ -139,6 +151,7 @@ pub spec fn Album.keeps_promises(
   @honors_vetoes(catalog, ballots)
     and @fits(page_count, chapters)
     and @keeps_chapters_apart(chapters)
+    and @keeps_max_spreads(chapters)
     and @runs_in_order_without_repeats()
     and is_valid(@photos(), page_count, chapters)
     and @is_full(catalog, page_count, ballots, chapters)

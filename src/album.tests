@@ -134,6 +134,10 @@ fn is_allowed(photos: [Photo], page_count: Int, ballots: [Ballot], chapters: [Ch
   in_order = photos.sorted_by(it => (it.taken_at, it.id[..]))
   var pages = 0
   for part in in_order.chunks_by(it => chapter_at(it, chapters)?.starts_at) {
+    if chapter_at(part[0], chapters)?.max_spreads is some(limit) and pages_for(part) > 2 * limit {
+      return false
+    }
+
     pages = pages.round_up(2) + pages_for(part)
   }
 
@@ -183,6 +187,7 @@ test "nor does any, when ten guests compete for three pages" (seed: u64) {
   catalog = Catalog { photos, required_guests: guests }
   check_coverage(catalog, 3, [], [])
   check_coverage(catalog, 3, [], [chapter_from(0), chapter_from(3), chapter_from(6)])
+  check_coverage(catalog, 9, [], [chapter_from(0, 1, 1), chapter_from(5, 1, 1)])
 }
 
 // A family's eight guests are in four groups of near duplicates. The first photos of those groups

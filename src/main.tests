@@ -870,6 +870,20 @@ test "a chapter gets as much of its minimum as fits" with scenarios {
   })
 }
 
+test "a chapter's limit on spreads binds even must-haves" with scenarios {
+  with_server(() => {
+    chapters = three_chapters_with("Vows", `"max_spreads":1`)
+    Family { wedding, pat, ann, cy, .. } = divided_family(10, day_photos("p v1 v2 v3 d1"), chapters)
+    mark_all(ann, wedding, "must_have", "v1 v2 v3")
+    mark_all(cy, wedding, "favorite", "v1 v3")
+    closed = close(pat, wedding)
+    expect pages_in(closed) == "p - v1 v3 d1" and closed.json_at("left_out.must_haves") == `["v2"]`
+    for side in ["left", "right"] {
+      expect closed.json_at("spreads.1.{side}.slots.0.alternates") == `["v2"]`
+    }
+  })
+}
+
 test "a chapter that gives way to a must-have and a required guest is reported" with scenarios {
   with_server(() => {
     photos = day_photos("p v1 d1")

@@ -70,6 +70,15 @@ pub spec fn half_pages(shapes: [Shape]) -> Int {
   if orientation == :portrait { used + 1 } else { used + used % 2 + 2 }
 }
 
+pub spec fn in_chapter(shapes: [Shape], number: Int) -> [Shape] {
+  shapes.filter(shape => shape.1 == number)
+}
+
+pub spec fn is_within_max_spreads(shapes: [Shape], chapters: [Chapter], number: Int) -> Bool {
+  limit = chapters.get(number)?.max_spreads else return true
+  half_pages(in_chapter(shapes, number)) <= 4 * limit
+}
+
 // Whether an album of this many pages could have just these photos, in this order.
 pub spec fn is_valid(photos: [Photo], page_count: Int, chapters: [Chapter]) -> Bool {
   is_in_order(photos)
@@ -77,6 +86,9 @@ pub spec fn is_valid(photos: [Photo], page_count: Int, chapters: [Chapter]) -> B
       every i in 0..j { not are_duplicates(photos[i], photos[j]) }
     }
     and half_pages(shapes_of(photos, chapters)) <= 2 * page_count
+    and every number in 0..chapters.size {
+      is_within_max_spreads(shapes_of(photos, chapters), chapters, number)
+    }
 }
 
 // Whether this other photo could take the place of the one in this slot, with nothing else moving.

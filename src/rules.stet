@@ -60,6 +60,10 @@ pub State is saved_state.Stored {
       every_new_album(before, after, keeps_chapters_apart),
     )
     tx.guard_rule(
+      "a saved album keeps each chapter within its spreads",
+      every_new_album(before, after, keeps_max_spreads),
+    )
+    tx.guard_rule(
       "a saved album has listed photos in order, with no near duplicates",
       every_new_album(before, after, has_listed_photos),
     )
@@ -291,6 +295,14 @@ fn keeps_chapters_apart(state: State, wedding_id: Str, saved: Album) -> Bool {
   spreads = saved.slots.chunks_by(slot => slot.page.ceil_div(2))
   saved.slots.all(slot => slot.chapter == title_at(slot.photo.taken_at, chapters))
     and spreads.all(slots => slots.all(slot => slot.chapter == slots[0].chapter))
+}
+
+fn keeps_max_spreads(state: State, wedding_id: Str, saved: Album) -> Bool {
+  titles = saved.slots.chunks_by(slot => slot.page.ceil_div(2)).map(slots => slots[0].chapter)
+  stored_chapters(state, wedding_id).all(chapter => {
+    limit = chapter.max_spreads else return true
+    titles.count(title => title == chapter.title) <= limit
+  })
 }
 
 fn has_listed_photos(state: State, wedding_id: Str, saved: Album) -> Bool {

@@ -49,6 +49,7 @@ pub fn ballot(favorites: [Str], must_haves: [Str] = [], vetoes: [Str] = []) -> B
 type Few = Int where 0 <= it <= 3
 type Guests = Int where 0 <= it < 32  // one bit for each of five guests
 type SketchPages = Int where 1 <= it <= 8
+type SketchSpreads = Int where 1 <= it <= 2
 
 data PhotoSketch {
   minute: Few,
@@ -61,7 +62,7 @@ data PhotoSketch {
 
 type PhotoSketches = List<PhotoSketch> where it.size <= 10
 
-data ChapterSketch { min_photos: Few }
+data ChapterSketch { min_photos: Few, max_spreads: SketchSpreads? }
 
 // A small wedding to generate. It has few times, groups and guests, so that they often coincide.
 pub data Sketch {
@@ -97,7 +98,9 @@ pub fn Sketch.catalog(self) -> Catalog {
 pub fn Sketch.chapters(self) -> List<Chapter> {
   var chapters = List<Chapter>()
   for minute, start in @starts {
-    if @has_chapters and start is some(it) { chapters.push(chapter_from(minute, it.min_photos)) }
+    if @has_chapters and start is some(it) {
+      chapters.push(chapter_from(minute, it.min_photos, it.max_spreads))
+    }
   }
 
   chapters

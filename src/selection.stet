@@ -6,7 +6,8 @@ import ./catalog { Photo }
 import ./chapter { Chapter, number_for }
 import ./layout { Shape }
 import ./promises {
-  are_duplicates, half_pages, is_in_order, is_safe_swap, is_shut_out, is_valid, shapes_of,
+  are_duplicates, half_pages, is_in_order, is_safe_swap, is_shut_out, is_valid,
+  is_within_max_spreads, shapes_of,
 }
 
 // `picks` are positions in `photos`.
@@ -26,6 +27,9 @@ pub type Selection {
     every b in @picks { a == b or not clash(@photos[a], @photos[b]) }
   }
   claim fits(@shapes, @picks, @page_count)
+  claim every number in 0..@chapters.size {
+    is_within_max_spreads(@picks.map(at => @shapes[at]), @chapters, number)
+  }
 
 pub fn Selection.new(photos: [Photo], page_count: Size, chapters: [Chapter]) -> Selection {
   shapes: List<Shape> = photos.map(photo => (photo.orientation, number_for(photo, chapters)))
@@ -45,6 +49,14 @@ fn fits(shapes: [Shape], picks: [Size], page_count: Size) -> Bool {
   claim result == (half_pages(picks.map(at => shapes[at])) <= 2 * page_count)
 
   pages_of(shapes, picks).all(page => page <= page_count)
+}
+
+fn Selection.chapter_fits(self, picks: [Size], number: Int) -> Bool {
+  proved require every at in picks { at < @shapes.size }
+  claim result == is_within_max_spreads(picks.map(at => @shapes[at]), @chapters, number)
+
+  limit = @chapters.get(number)?.max_spreads else return true
+  fits(@shapes, picks.filter(at => @shapes[at].1 == number), 2 * limit)
 }
 
 pub fn Selection.picked(self) -> List<Photo> {
@@ -78,7 +90,8 @@ pub spec fn Selection.extends(self, earlier: Selection) -> Bool {
     and every pick in earlier.picks { @picks.has(pick) }
 }
 
-// Adds a photo, unless it or a near duplicate is already in, or it would take too many pages.
+// Adds a photo, unless it or a near duplicate is already in, or it would take too many pages
+// or give its chapter too many spreads.
 pub fn Selection.add(edit self, at: Size) -> Bool {
   require at < @photos.size
   claim @extends(old self) and every pick in @picks { pick == at or (old @picks).has(pick) }
@@ -88,7 +101,7 @@ pub fn Selection.add(edit self, at: Size) -> Bool {
 
   var picks = copy @picks
   picks.insert(picks.count(pick => pick < at), at)
-  if not fits(@shapes, picks, @page_count) {
+  if not fits(@shapes, picks, @page_count) or not @chapter_fits(picks, @shapes[at].1) {
     proof overflow_settles(self, at, picks)
     return false
   }

@@ -23,3 +23,13 @@ test "a blank page counts, unless it ends the album" {
   expect selection.add(1) and selection.add(0) and not selection.add(2)
   expect selection.pages() == [1, 3]
 }
+
+test "a chapter's one spread holds four portraits, or two pages of any kind" {
+  var photos = List.filled_by(7, i => photo("{i}", i, :portrait))
+  photos[1].orientation = :landscape
+  chapters = [chapter_from(0, max_spreads: 1), chapter_from(6)]
+  var selection = Selection(photos, 9, chapters)
+  expect selection.add(0) and selection.add(2) and not selection.add(1)
+  expect selection.add(3) and selection.add(4) and not selection.add(5) and selection.add(6)
+  expect selection.pages() == [1, 1, 2, 2, 3]
+}

@@ -280,6 +280,14 @@ test "two chapters' portraits can't share a saved page" {
     == "each spread of a saved album is of one chapter"
 }
 
+test "a saved album gives no chapter more than its stored spreads" {
+  slots = [slot_in(0, "kiss", 1), slot_in(0, "cake", 2), slot_in(0, "ann", 3)]
+  saved = Album { ..album_of(slots), short_chapters: [] }
+  expect divided_wedding(4, [chapter_from(0, max_spreads: 2)]).refusal_of(saved) is none
+  expect divided_wedding(4, [chapter_from(0, max_spreads: 1)]).refusal_of(saved)
+    == "a saved album keeps each chapter within its spreads"
+}
+
 test "a saved album has the stored photos, in order, and one from each group" {
   ungrouped = Slot { ..slot("kiss-2", 2), photo: photo("kiss-2", 1) }
   expect listed_wedding().refusal_of(
