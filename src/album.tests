@@ -220,6 +220,28 @@ test "given the pages, every required guest is shown if any album shows them all
   expect make(catalog, 4 * families, []).missing_guests == []
 }
 
+// Each guest is alone in their photos, which are in up to three chapters. Their first ones fill
+// every chapter's spreads but for two pages. The search isn't exhaustive, so the weddings are fixed
+// ones.
+test "guests move to other chapters, to make room in one that has all its spreads" {
+  set_time_limit(120s)
+  var rng = random.new(u64(each(0..50))), photos = List<Photo>()
+  (chapter_count, spreads) = (2 + rng.below(15), 1 + rng.below(5))
+  guests: List<Name> = List.filled_by(2 * spreads * chapter_count - 2, i => "guest {i}")
+  for i, guest in guests {
+    for pose in 0..1 + rng.below(3) {
+      hour = if pose == 0 { i % chapter_count } else { rng.below(chapter_count) }
+      (minute, group) = (60 * hour + rng.below(60), "{i}-{pose}")
+      for frame in 0..1 + rng.below(3) {
+        photos.push(photo("{group}-{frame}", minute, people: [guest], group: group))
+      }
+    }
+  }
+
+  chapters = List.filled_by(chapter_count, hour => chapter_from(60 * hour, max_spreads: spreads))
+  expect make(Catalog { photos, required_guests: guests }, 200, [], chapters).missing_guests == []
+}
+
 // Each side of the family likes its own frame of every cousin, and has no view on the other guests.
 test "the sides share the album by their numbers, however the required guests got in" (seed: u64) {
   set_time_limit(120s)

@@ -40,6 +40,12 @@ fn clash(a: Photo, b: Photo) -> Bool {
   a.id == b.id or (a.duplicate_group is not none and a.duplicate_group == b.duplicate_group)
 }
 
+fn with_pick(picks: [Size], at: Size) -> List<Size> {
+  var larger = copy picks
+  larger.insert(picks.count(pick => pick < at), at)
+  larger
+}
+
 fn pages_of(shapes: [Shape], picks: [Size]) -> List<Size> {
   layout.page_numbers(picks.map(at => shapes[at]))
 }
@@ -99,8 +105,7 @@ pub fn Selection.add(edit self, at: Size) -> Bool {
 
   if @picks.any(pick => clash(@photos[pick], @photos[at])) { return false }
 
-  var picks = copy @picks
-  picks.insert(picks.count(pick => pick < at), at)
+  picks = with_pick(@picks, at)
   if not fits(@shapes, picks, @page_count) or not @chapter_fits(picks, @shapes[at].1) {
     proof overflow_settles(self, at, picks)
     return false
@@ -121,6 +126,15 @@ pub fn Selection.remove(edit self, pick: Size) {
 // Returns the pick that is this photo, or a near duplicate of it.
 pub fn Selection.duplicate_of(self, at: Size) -> Size? {
   @picks.first_where(pick => clash(@photos[pick], @photos[at]))
+}
+
+pub fn Selection.share_chapter(self, a: Size, b: Size) -> Bool { @shapes[a].1 == @shapes[b].1 }
+
+// Returns the picks that compete with this photo for room. If it would give its chapter too many
+// spreads, those of other chapters don't.
+pub fn Selection.rivals_of(self, at: Size) -> List<Size> {
+  if @chapter_fits(with_pick(@picks, at), @shapes[at].1) { return @picks }
+  @picks.filter(pick => @share_chapter(pick, at))
 }
 
 // Whether this photo could take one pick's place, and leave every other where it is.

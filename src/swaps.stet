@@ -23,16 +23,19 @@ type Search {
   tally: Tally,
   fixed: List<Size>,  // the draft's own picks
   photos_of: List<List<Size>>,
+  is_confined: List<Bool>,  // whether each guest's photos are all in one chapter
   work_left: Int = max_work,
 }
 
 // Returns photos that can all be added to the draft, and then show more of the required guests than
 // `picks` would, or none if it finds no such thing.
 pub fn find_better(draft: Draft, picks: [Size]) -> List<Size>? {
+  photos_of = draft.photos_of_each_guest()
   var search = Search {
     tally: draft.tally,
     fixed: draft.selection.picks,
-    photos_of: draft.photos_of_each_guest(),
+    is_confined: photos_of.map(own => own.all(at => draft.selection.share_chapter(at, own[0]))),
+    photos_of,
   }
 
   var cover = Cover {
@@ -114,9 +117,9 @@ fn Search.swap_in(edit self, take cover: Cover, at: Size, kept: [Size]) -> Cover
   // Its guests are counted first, so that the photos which it makes needless are the first to go.
   @count(edit swapped, at, 1)
   while not swapped.selection.add(at) {
-    movable = swapped.selection.picks.filter(pick => not kept.has(pick))
-    losses = movable.map(pick => @loss(swapped, pick))
-    @remove(edit swapped, movable[try losses.find_min_by(loss => loss)])
+    movable = swapped.selection.rivals_of(at).filter(pick => not kept.has(pick))
+    costs = movable.map(pick => @cost(swapped, pick, at))
+    @remove(edit swapped, movable[try costs.find_min_by(cost => cost)])
   }
 
   @drop_unneeded(edit swapped, kept + [at])
@@ -141,6 +144,15 @@ fn Search.loss(edit self, cover: Cover, pick: Size) -> Int {
   guests = @tally.required_guests_in(pick)
   @work_left -= guests.size
   guests.count(guest => cover.times_shown[guest] == 1)
+}
+
+// What it costs to push out a pick for the photo `at`. Guests who can't move to another chapter
+// count first. A tie goes to that photo's own chapter, since a page that's freed in another may
+// just be left blank. Without chapters, only the loss matters.
+fn Search.cost(edit self, cover: Cover, pick: Size, at: Size) -> (Int, Int, Bool) {
+  guests = @tally.required_guests_in(pick)
+  confined = guests.count(guest => cover.times_shown[guest] == 1 and @is_confined[guest])
+  (confined, @loss(cover, pick), not cover.selection.share_chapter(pick, at))
 }
 
 fn Search.add(edit self, edit cover: Cover, at: Size) {
