@@ -21,13 +21,15 @@ data Photo is Json {
 }
 
 data Catalog is Json { photos: List<Photo>, required_guests: List<Text> }
+data Chapter is Json { title: Text, starts_at: Moment, min_photos: Int, max_spreads: Int }
+data Chapters is Json { chapters: List<Chapter> }
 data Invitee is Json { name: Text, role: Text }
 data Code is Json { code: Text }
 data Marks is Json { marks: Map<Text, Text> }
 data Slot is Json { photo: Photo, alternates: List<Text> }
 data Page is Json { slots: List<Slot> }
-data Spread is Json { left: Page, right: Page }
-data LeftOut is Json { required_guests: List<Text>, must_haves: List<Text> }
+data Spread is Json { chapter: Text?, left: Page, right: Page }
+data LeftOut is Json { required_guests: List<Text>, must_haves: List<Text>, chapters: List<Text>? }
 data Album is Json { spreads: List<Spread>, left_out: LeftOut }
 data People is Json { voters: List<Invitee> }
 
@@ -79,6 +81,16 @@ fn largest_catalog() -> Catalog {
   Catalog { photos, required_guests: List.filled_by(guest_count, i => "{i}") }
 }
 
+// Each has room for eight portraits, and every other one wishes for more.
+fn most_chapters() -> List<Chapter> {
+  List.filled_by(50, i => Chapter {
+    title: "💍".repeat(98) + i.zero_pad(2),
+    starts_at: Moment.epoch() + 200s * i,
+    min_photos: if i % 2 == 0 { 8 } else { 400 },
+    max_spreads: 2,
+  })
+}
+
 // Everyone marks every photo. The first partner vetoes every tenth, which the second must have.
 fn marks_of(voter: Int) -> Marks {
   tenth = match voter {
@@ -113,6 +125,15 @@ fn check(album: Album) {
   if album.left_out.must_haves.size != photo_count / 10 {
     panic("the vetoed must-haves aren't reported")
   }
+}
+
+fn check_chapters(album: Album, chapters: [Chapter]) {
+  if album.spreads.filter_map(it => it.chapter) != chapters.flat_map(it => [it.title, it.title]) {
+    panic("a chapter doesn't have its two spreads")
+  }
+
+  short = chapters.filter(it => it.min_photos > 8).map(it => it.title)
+  if (album.left_out.chapters else []) != short { panic("the wrong chapters are reported") }
 }
 
 // The real environment has to show an empty key as set, as the simulated one does.
@@ -188,30 +209,26 @@ fn check_leaving(pat: web.Client) {
   }
 }
 
-fn main() {
-  check_empty_key()
-  var server = start()
-  pat = sign_up("pat")
+// Returns the wedding's id and its album.
+fn close_largest(pat: web.Client, voters: [web.Client], chapters: [Chapter]) -> (Text, Album) {
   id = pat.post_json<Wedding>("/weddings", json.encode(Details {
     title: "Ann and Bo",
     page_count,
   })).id
 
   send(pat, "PUT", "/weddings/{id}/photos", json.encode(largest_catalog()))
+  send(pat, "PUT", "/weddings/{id}/chapters", json.encode(Chapters { chapters }))
   check_renaming(pat, id)
 
-  var voters = List<web.Client>()
-  for number in 0..voter_count {
+  for number, voter in voters {
     invitee = Invitee {
       name: "voter{number}",
       role: if number < 2 { "partner" } else { "relative" },
     }
 
     code = pat.post_json<Code>("/weddings/{id}/invitations", json.encode(invitee))
-    voter = sign_up(invitee.name)
     send(voter, "POST", "/invitations/accept", json.encode(code))
     send(voter, "PATCH", "/weddings/{id}/marks", json.encode(marks_of(number)))
-    voters.push(voter)
   }
 
   // Marks that keep coming can't stop the closing, or make it hold up other weddings.
@@ -221,16 +238,29 @@ fn main() {
   )
 
   check(album)
+  check_chapters(album, chapters)
   sent = json.encode(album.spreads)
   if vetoed.is_empty() { panic("no last-moment veto was taken") }
   if vetoed.any(photo => sent.contains(photo)) { panic("a last-moment veto was ignored") }
   if io.read(log_file).contains("no other change can run") { panic("closing held up every writer") }
+  (id, album)
+}
 
-  // The album is really on the disk.
-  _ = exec.stop(server, :kill, 0s)
-  server = start()
-  if pat.get_json<Album>("/weddings/{id}/album") != album { panic("the album has changed") }
-  send(pat, "DELETE", "/weddings/{id}", "")
+fn main() {
+  check_empty_key()
+  var server = start()
+  pat = sign_up("pat")
+  voters = List.filled_by(voter_count, number => sign_up("voter{number}"))
+  for chapters in [List<Chapter>(), most_chapters()] {
+    (id, album) = close_largest(pat, voters, chapters)
+
+    // The album is really on the disk.
+    _ = exec.stop(server, :kill, 0s)
+    server = start()
+    if pat.get_json<Album>("/weddings/{id}/album") != album { panic("the album has changed") }
+    send(pat, "DELETE", "/weddings/{id}", "")
+  }
+
   check_leaving(pat)
   if exec.stop(server, :term, 30s) is not :exited(0) { panic("the server didn't stop cleanly") }
 }
