@@ -52,12 +52,12 @@ spec fn Album.fits(self, page_count: Int, chapters: [Chapter]) -> Bool {
     }
 }
 
-spec fn Album.keeps_chapters_apart(self, chapters: [Chapter]) -> Bool {
-  every slot in @slots {
+spec fn keep_chapters_apart(slots: [Slot], chapters: [Chapter]) -> Bool {
+  every slot in slots {
     slot.chapter == chapters.get(chapter_of(slot.photo, chapters))?.title
   }
-    and every a in @slots {
-      every b in @slots {
+    and every a in slots {
+      every b in slots {
         if spread_of(a.page) == spread_of(b.page) {
           chapter_of(a.photo, chapters) == chapter_of(b.photo, chapters)
         }
@@ -65,9 +65,9 @@ spec fn Album.keeps_chapters_apart(self, chapters: [Chapter]) -> Bool {
     }
 }
 
-spec fn Album.keeps_max_spreads(self, chapters: [Chapter]) -> Bool {
-  every a in @slots {
-    every b in @slots {
+spec fn keep_max_spreads(slots: [Slot], chapters: [Chapter]) -> Bool {
+  every a in slots {
+    every b in slots {
       number = chapter_of(a.photo, chapters)
       if chapter_of(b.photo, chapters) == number
           and chapters.get(number)?.max_spreads is some(limit) {
@@ -150,8 +150,8 @@ pub spec fn Album.keeps_promises(
 ) -> Bool {
   @honors_vetoes(catalog, ballots)
     and @fits(page_count, chapters)
-    and @keeps_chapters_apart(chapters)
-    and @keeps_max_spreads(chapters)
+    and keep_chapters_apart(@slots, chapters)
+    and keep_max_spreads(@slots, chapters)
     and @runs_in_order_without_repeats()
     and is_valid(@photos(), page_count, chapters)
     and @is_full(catalog, page_count, ballots, chapters)
@@ -182,6 +182,7 @@ pub fn make(
   slots = slots_of(draft)
   picked = slots.map(slot => slot.photo)
   proof nothing_is_skipped(draft.selection, picked)
+  proof chapters_are_kept(draft.selection, slots)
   proof must_haves_come_first(start.selection, draft.selection, picked, ballots)
   prove every photo in photos {
     page_count < 1 or not is_shut_out(photo, [], page_count, chapters)

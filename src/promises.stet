@@ -1,5 +1,7 @@
 // The words in which the album's rules are claimed. They come from NOTES.md, and share no code with
 // the picker.
+part proofs/promises
+
 import ./ballot { Ballot }
 import ./catalog { Label, Photo }
 import ./chapter { Chapter }
@@ -132,19 +134,4 @@ pub proof fn stays_shut_out(
 ) {
   require is_shut_out(photo, few, page_count, chapters), every other in few { many.has(other) }
   claim is_shut_out(photo, many, page_count, chapters)
-}
-
-// Adding photos to an album never makes it shorter.
-pub proof fn more_take_longer(few: [Photo], many: [Photo], chapters: [Chapter]) {
-  require is_in_order(few), is_in_order(many), every photo in few { many.has(photo) }
-  claim half_pages(shapes_of(few, chapters)) <= half_pages(shapes_of(many, chapters))
-  decreases many.size
-
-  if few.is_empty() { return }
-  (most_of_few, most_of_many) = (few[..few.size - 1], many[..many.size - 1])
-  if few.last() == many.last() {
-    more_take_longer(most_of_few, most_of_many, chapters)
-  } else {
-    more_take_longer(few, most_of_many, chapters)
-  }
 }

@@ -41,6 +41,14 @@ fn clash(a: Photo, b: Photo) -> Bool {
 }
 
 fn with_pick(picks: [Size], at: Size) -> List<Size> {
+  spec slot = picks.count(pick => pick < at)
+  claim slot < result.size and result[slot] == at and result.without(slot) == picks
+  claim result.has(at) and every pick in picks { result.has(pick) }
+  claim every pick in result { pick == at or picks.has(pick) }
+  claim if picks.strictly_sorted((a, b) => a < b) and not picks.has(at) {
+    result.strictly_sorted((a, b) => a < b)
+  }
+
   var larger = copy picks
   larger.insert(picks.count(pick => pick < at), at)
   larger
@@ -62,6 +70,7 @@ fn Selection.chapter_fits(self, picks: [Size], number: Int) -> Bool {
   claim result == is_within_max_spreads(picks.map(at => @shapes[at]), @chapters, number)
 
   limit = @chapters.get(number)?.max_spreads else return true
+  proof picks_in_chapter(@shapes, picks, number)
   fits(@shapes, picks.filter(at => @shapes[at].1 == number), 2 * limit)
 }
 
@@ -75,7 +84,11 @@ pub fn Selection.picked(self) -> List<Photo> {
 pub fn Selection.pages(self) -> List<Size> {
   claim result.size == @picks.size and every page in result { 1 <= page <= @page_count }
   claim result.is_empty() or result[0] == 1
+  claim every i, page in result {
+    page == (half_pages(shapes_of(@picks.map(at => @photos[at]), @chapters)[..i + 1]) + 1) / 2
+  }
 
+  prove @picks.map(at => @shapes[at]) == shapes_of(@picks.map(at => @photos[at]), @chapters)
   pages_of(@shapes, @picks)
 }
 
@@ -111,6 +124,7 @@ pub fn Selection.add(edit self, at: Size) -> Bool {
     return false
   }
 
+  proof other_chapters_fit(self, picks, @picks.count(pick => pick < at))
   @picks = picks
   true
 }
@@ -119,7 +133,7 @@ pub fn Selection.remove(edit self, pick: Size) {
   slot = @picks.find(pick) else panic("only a pick is removed")
   var picks = copy @picks
   _ = picks.remove(slot)
-  proof one_fewer_fits(@shapes, @picks, picks, slot)
+  proof one_fewer_fits(self, picks, slot)
   @picks = picks
 }
 

@@ -1,4 +1,6 @@
 // An album as it's sent: in two-page spreads.
+part proofs/spreads
+
 import json { Json }
 import ./album { Album, make, Slot }
 import ./ballot { Ballot }
@@ -32,14 +34,19 @@ pub spec fn slots_in(pages: [Page]) -> [(Int, SlotResponse)] {
 
 // Whether the reply has just the album's photos, in order, each on its page.
 pub spec fn AlbumResponse.shows(self, album: Album) -> Bool {
-  sent = slots_in(pages_in(@spreads))
+  pages = pages_in(@spreads)
+  sent = slots_in(pages)
   sent.size == album.slots.size
     and every i, slot in album.slots { sent[i].0 == slot.page and sent[i].1.photo == slot.photo }
     and @pages_used == (album.slots.last()?.page else 0)
+    and every page in pages { not page.slots.is_empty() }
     and if is_paged(album.slots) {
       @spreads.size == spread_of(@pages_used)
         and are_numbered(@spreads)
         and are_titled(@spreads, album.slots)
+    }
+    and if has_no_blanks(album.slots) {
+      pages.size == @pages_used and every i, page in pages { page.number == i + 1 }
     }
 }
 
@@ -88,6 +95,11 @@ pub spec fn is_paged(slots: [Slot]) -> Bool {
   }
 }
 
+pub spec fn has_no_blanks(slots: [Slot]) -> Bool {
+  (slots.is_empty() or slots[0].page == 1)
+    and every i in 1..slots.size { 0 <= slots[i].page - slots[i - 1].page <= 1 }
+}
+
 // The family gets neither the report nor the alternates, which would help them to guess at vetoes.
 pub fn for_family(album: Album) -> AlbumResponse {
   claim result.shows(album) and result.has_only_photos()
@@ -110,11 +122,9 @@ pub fn for_photographer(album: Album) -> AlbumResponse {
 fn laid_out(album: Album, with_alternates: Bool) -> AlbumResponse {
   claim result.shows(album)
 
-  AlbumResponse {
-    pages_used: album.slots.last()?.page else 0,
-    spreads: paired(pages_of(album.slots, with_alternates), album.slots),
-    left_out: none,
-  }
+  spreads = paired(pages_of(album.slots, with_alternates), album.slots)
+  proof titled_by_left_pages(spreads, album.slots)
+  AlbumResponse { pages_used: album.slots.last()?.page else 0, spreads, left_out: none }
 }
 
 // So the reply never has more pages than the photographer set.
@@ -154,6 +164,15 @@ fn pages_of(slots: [Slot], with_alternates: Bool) -> List<Page> {
     result.last()?.number == slots.last()?.page and skip_only_right_pages(result)
   }
 
+  claim every page in result { not page.slots.is_empty() }
+  claim every page in result {
+    any slot in slots { slot.page == page.number }
+  }
+
+  claim if has_no_blanks(slots) {
+    result.size == (slots.last()?.page else 0) and every i, page in result { page.number == i + 1 }
+  }
+
   var pages = List<Page>()
   for at, slot in slots {
     invariant slots_in(pages) == slots[..at].map(it => (it.page, response_for(it, with_alternates)))
@@ -167,26 +186,33 @@ fn pages_of(slots: [Slot], with_alternates: Bool) -> List<Page> {
   pages
 }
 
-proof fn one_more_slot(before: [Page], after: [Page], sent: SlotResponse) {
-  spec last = before.size - 1
-
-  require last >= 0, after.size == before.size, after[..last] == before[..last]
-  require after[last].number == before[last].number,
-    after[last].slots == before[last].slots + [sent]
-
-  claim slots_in(after) == slots_in(before) + [(before[last].number, sent)]
-}
-
 fn paired(pages: [Page], slots: [Slot]) -> List<Spread> {
   claim pages_in(result) == pages
+  claim every spread in result {
+    pages.has(spread.left) and spread.chapter == title_on(spread.left.number, slots)
+  }
+
   claim if skip_only_right_pages(pages) {
     are_numbered(result) and result.size == spread_of(pages.last()?.number else 0)
   }
 
   var spreads = List<Spread>()
-  for page in pages {
+  for at, page in pages {
+    invariant pages_in(spreads) == pages[..at]
+    invariant every spread in spreads {
+      pages.has(spread.left) and spread.chapter == title_on(spread.left.number, slots)
+    }
+
+    invariant if skip_only_right_pages(pages) {
+      are_numbered(spreads)
+        and spreads.size == (if at == 0 { 0 } else { spread_of(pages[at - 1].number) })
+        and if spreads.last() is some(last) { (last.right else last.left) == pages[at - 1] }
+    }
+
+    spec before = spreads
     if page.number % 2 == 0 and spreads.last() is some(Spread { right: none, .. }) {
       spreads[spreads.size - 1].right = page
+      proof one_more_page(before, spreads, page)
     } else {
       spreads.push(Spread { chapter: title_on(page.number, slots), left: page, right: none })
     }

@@ -39,6 +39,50 @@ proof fn must_haves_come_first(
   }
 }
 
+proof fn chapters_are_kept(end: Selection, slots: [Slot]) {
+  spec shapes = promises.shapes_of(slots.map(slot => slot.photo), end.chapters)
+
+  require is_valid(slots.map(slot => slot.photo), end.page_count, end.chapters)
+  require every i, slot in slots { slot.page == (promises.half_pages(shapes[..i + 1]) + 1) / 2 }
+  require every slot in slots {
+    slot.chapter == end.chapters.get(chapter_of(slot.photo, end.chapters))?.title
+  }
+
+  claim keep_chapters_apart(slots, end.chapters)
+  claim keep_max_spreads(slots, end.chapters)
+
+  prove every i, slot in slots {
+    shapes[i].1 == chapter_of(slot.photo, end.chapters)
+      and spread_of(slot.page) == (promises.half_pages(shapes[..i + 1]) + 3) / 4
+  }
+
+  prove every j in 0..slots.size {
+    every i in 0..j { shapes[i].1 <= shapes[j].1 }
+  } by {
+    promises.chapters_follow_time(slots[i].photo, slots[j].photo, end.chapters)
+  }
+
+  prove every i, a in slots {
+    every j, b in slots {
+      spread_of(a.page) != spread_of(b.page) or shapes[i].1 == shapes[j].1
+    }
+  } by {
+    promises.spread_has_one_chapter(shapes, min(i, j), max(i, j))
+  }
+
+  prove every i, a in slots {
+    every j, b in slots {
+      if shapes[i].1 == shapes[j].1 {
+        4 * (spread_of(b.page) - spread_of(a.page))
+          < promises.half_pages(promises.in_chapter(shapes, shapes[i].1))
+      }
+    }
+  } by {
+    promises.spread_has_one_chapter(shapes, min(i, j), max(i, j))
+    promises.chapter_stays_within(shapes, min(i, j), max(i, j))
+  }
+}
+
 proof fn one_photo_fits(photo: Photo, page_count: Int, chapters: [Chapter]) {
   claim if page_count >= 1 { not is_shut_out(photo, [], page_count, chapters) }
 

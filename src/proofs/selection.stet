@@ -23,30 +23,69 @@ proof fn overflow_settles(selection: Selection, at: Size, larger: [Size]) {
     every i in 0..j { larger[i] < larger[j] }
   }
 
-  require half_pages(larger.map(pick => selection.shapes[pick])) > 2 * selection.page_count
+  spec shapes = larger.map(pick => selection.shapes[pick])
+  spec number = selection.shapes[at].1
+
+  require half_pages(shapes) > 2 * selection.page_count
+    or not is_within_max_spreads(shapes, selection.chapters, number)
 
   claim if is_in_order(photos) { selection.is_settled(at) }
 
   if not is_in_order(photos) { return }
   too_many = larger.map(pick => photos[pick])
   picked = selection.picks.map(pick => photos[pick])
+  prove shapes == shapes_of(too_many, selection.chapters)
   prove every rival: List<Photo> {
     if is_in_order(rival) and rival.has(photos[at]) and every other in picked { rival.has(other) } {
       not is_valid(rival, selection.page_count, selection.chapters)
     }
   } by {
-    promises.more_take_longer(too_many, rival, selection.chapters)
+    promises.more_take_longer(too_many, rival, selection.chapters, number)
   }
 }
 
-proof fn one_fewer_fits(shapes: [Shape], picks: [Size], fewer: [Size], slot: Size) {
-  require slot < picks.size, fewer == picks.without(slot), every at in picks { at < shapes.size }
-  claim half_pages(fewer.map(at => shapes[at])) <= half_pages(picks.map(at => shapes[at]))
+proof fn picks_in_chapter(shapes: [Shape], picks: [Size], number: Int) {
+  require every at in picks { at < shapes.size }
+  claim promises.in_chapter(picks.map(at => shapes[at]), number)
+    == picks.filter(at => shapes[at].1 == number).map(at => shapes[at])
 
-  last = picks.size - 1
-  if slot < last {
-    one_fewer_fits(shapes, picks[..last], fewer[..last - 1], slot)
+  if not picks.is_empty() { picks_in_chapter(shapes, picks[..picks.size - 1], number) }
+}
+
+proof fn other_chapters_fit(selection: Selection, larger: [Size], slot: Int) {
+  require 0 <= slot < larger.size, larger.without(slot) == selection.picks
+  require every at in larger { at < selection.shapes.size }
+
+  spec shapes = larger.map(at => selection.shapes[at])
+  claim every number in 0..selection.chapters.size {
+    number == shapes[slot].1 or is_within_max_spreads(shapes, selection.chapters, number)
+  } by {
+    promises.removal_is_no_longer(
+      shapes,
+      selection.picks.map(at => selection.shapes[at]),
+      slot,
+      number,
+    )
   }
+}
+
+proof fn one_fewer_fits(selection: Selection, fewer: [Size], slot: Size) {
+  require slot < selection.picks.size, fewer == selection.picks.without(slot)
+
+  spec left = fewer.map(at => selection.shapes[at])
+  claim half_pages(left) <= 2 * selection.page_count
+  claim every number in 0..selection.chapters.size {
+    is_within_max_spreads(left, selection.chapters, number)
+  } by {
+    promises.removal_is_no_longer(
+      selection.picks.map(at => selection.shapes[at]),
+      left,
+      slot,
+      number,
+    )
+  }
+
+  promises.removal_is_no_longer(selection.picks.map(at => selection.shapes[at]), left, slot, 0)
 }
 
 pub proof fn stand_in_is_safe(selection: Selection, slot: Size, at: Size) {
