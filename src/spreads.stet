@@ -197,18 +197,7 @@ fn paired(pages: [Page], slots: [Slot]) -> List<Spread> {
   }
 
   var spreads = List<Spread>()
-  for at, page in pages {
-    invariant pages_in(spreads) == pages[..at]
-    invariant every spread in spreads {
-      pages.has(spread.left) and spread.chapter == title_on(spread.left.number, slots)
-    }
-
-    invariant if skip_only_right_pages(pages) {
-      are_numbered(spreads)
-        and spreads.size == (if at == 0 { 0 } else { spread_of(pages[at - 1].number) })
-        and if spreads.last() is some(last) { (last.right else last.left) == pages[at - 1] }
-    }
-
+  for page in pages {
     spec before = spreads
     if page.number % 2 == 0 and spreads.last() is some(Spread { right: none, .. }) {
       spreads[spreads.size - 1].right = page

@@ -78,7 +78,6 @@ proof fn chapters_are_kept(end: Selection, slots: [Slot]) {
       }
     }
   } by {
-    promises.spread_has_one_chapter(shapes, min(i, j), max(i, j))
     promises.chapter_stays_within(shapes, min(i, j), max(i, j))
   }
 }

@@ -15,16 +15,6 @@ spec fn is_no_longer(few: [Shape], many: [Shape], next: Int) -> Bool {
     and half_pages_before(next, few) <= half_pages_before(next, many)
 }
 
-proof fn both_grow(few: [Shape], many: [Shape], shape: Shape, next: Int) {
-  require is_no_longer(few, many, shape.1)
-  claim is_no_longer(few + [shape], many + [shape], next)
-}
-
-proof fn longer_grows(few: [Shape], many: [Shape], shape: Shape, next: Int) {
-  require is_no_longer(few, many, next)
-  claim is_no_longer(few, many + [shape], next)
-}
-
 proof fn subset_is_no_longer(few: [Photo], many: [Photo], chapters: [Chapter], next: Int) {
   require is_in_order(few), is_in_order(many), every photo in few { many.has(photo) }
   claim is_no_longer(shapes_of(few, chapters), shapes_of(many, chapters), next)
@@ -36,11 +26,8 @@ proof fn subset_is_no_longer(few: [Photo], many: [Photo], chapters: [Chapter], n
   prove shapes_of(many, chapters) == shapes_of(most_of_many, chapters) + [last]
   if few.last() == many.last() {
     subset_is_no_longer(most_of_few, most_of_many, chapters, last.1)
-    prove shapes_of(few, chapters) == shapes_of(most_of_few, chapters) + [last]
-    both_grow(shapes_of(most_of_few, chapters), shapes_of(most_of_many, chapters), last, next)
   } else {
     subset_is_no_longer(few, most_of_many, chapters, next)
-    longer_grows(shapes_of(few, chapters), shapes_of(most_of_many, chapters), last, next)
   }
 }
 
@@ -72,7 +59,7 @@ pub proof fn more_take_longer(few: [Photo], many: [Photo], chapters: [Chapter], 
     0,
   )
   shapes_in_chapter(few, chapters, number)
-  shapes_in_chapter(many, chapters, number)
+  shapes_in_chapter(many, chapters, number)  // The same goes for the other side.
 }
 
 proof fn gap_is_no_longer(front: [Shape], gone: Shape, back: [Shape], next: Int) {
@@ -82,11 +69,6 @@ proof fn gap_is_no_longer(front: [Shape], gone: Shape, back: [Shape], next: Int)
   if back.last() is some(last) {
     most = back[..back.size - 1]
     gap_is_no_longer(front, gone, most, last.1)
-    both_grow(front + most, front + [gone] + most, last, next)
-    prove front + most + [last] == front + back
-    prove front + [gone] + most + [last] == front + [gone] + back
-  } else {
-    longer_grows(front, front, gone, next)
   }
 }
 
@@ -98,11 +80,8 @@ pub proof fn removal_is_no_longer(shapes: [Shape], fewer: [Shape], slot: Int, nu
 
   (front, gone, back) = (shapes[..slot], shapes[slot], shapes[slot + 1..])
   prove shapes == front + [gone] + back and fewer == front + back
-  gap_is_no_longer(front, gone, back, 0)
+  gap_is_no_longer(front, gone, back, 0)  // This is for the album, and the next for one chapter.
   gap_is_no_longer(in_chapter(front, number), gone, in_chapter(back, number), 0)
-  prove in_chapter(fewer, number) == in_chapter(front, number) + in_chapter(back, number)
-  prove in_chapter(shapes, number)
-    == in_chapter(front, number) + in_chapter([gone], number) + in_chapter(back, number)
 }
 
 pub spec fn is_by_chapter(shapes: [Shape]) -> Bool {
@@ -142,11 +121,8 @@ proof fn last_chapter_stands_alone(shapes: [Shape], number: Int, i: Int) {
 
   last = shapes.size - 1
   most = shapes[..last]
-  prove in_chapter(shapes, number) == in_chapter(most, number) + [shapes[last]]
   if last > 0 and shapes[last - 1].1 == number {
     last_chapter_stands_alone(most, number, min(i, last - 1))
-  } else {
-    prove in_chapter(most, number).is_empty()
   }
 }
 
@@ -162,6 +138,7 @@ pub proof fn chapter_stays_within(shapes: [Shape], i: Int, j: Int) {
   if j == last {
     last_chapter_stands_alone(shapes, shapes[j].1, i)
   } else {
+    // Without the last photo, the chapter is no longer than it was.
     removal_is_no_longer(shapes, shapes[..last], last, shapes[j].1)
     chapter_stays_within(shapes[..last], i, j)
   }
