@@ -106,6 +106,7 @@ pub spec fn is_safe_swap(
   0 <= slot < photos.size
     and other.id != photos[slot].id
     and other.orientation == photos[slot].orientation
+    and chapter_of(other, chapters) == chapter_of(photos[slot], chapters)
     and is_valid(photos.with_item_at(slot, other), page_count, chapters)
 }
 
