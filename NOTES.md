@@ -29,8 +29,9 @@ None.
 - A veto beats the other partner's must-have, and a required guest's only photo. The photographer is told what was left out, but not why, since that could point at a partner.
 - A veto or a favorite doesn't cover the photo's near duplicates.
 - The service never says that a photo was vetoed, but someone who misses it may guess. A partner who guesses knows who did it, and so does anyone if only one partner has joined.
+- The family sees a chapter's title only on its spreads, so they aren't told of one that got no photo.
 - Only the photographer sees the alternates, since a gap among them hints at a veto.
-- A page holds one landscape photo, or two portraits that follow each other in time.
+- A page holds one landscape photo, or two portraits that follow each other in time, in one chapter.
 - A chapter with a null `min_photos` or `max_spreads` gets 400, and so does one with a `photo_count`. So a reply can't be sent back as it is.
 - A chapter whose `min_photos` is 0 still takes spare pages, and is never reported. One with no listed photos is reported like any other.
 - Where the pages or a chapter's `max_spreads` leave no slack, a required guest who could have fitted may be missed, and is then reported.

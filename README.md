@@ -1,6 +1,6 @@
 # Family wedding album picks
 
-An HTTP service that merges a couple's and their relatives' private photo choices into one album. The photographer lists the photos and invites the family. Everyone marks favorites, and the couple also have vetoes and must-haves. When she closes the wedding, the service picks the photos, lays them out in two-page spreads, lists alternates for each slot, and tells her what it had to leave out.
+An HTTP service that merges a couple's and their relatives' private photo choices into one album. The photographer lists the photos, may divide the day into chapters, and invites the family. Everyone marks favorites, and the couple also have vetoes and must-haves. When she closes the wedding, the service picks the photos, lays them out in two-page spreads, lists alternates for each slot, and tells her what it had to leave out.
 
 ## Running it
 
@@ -47,6 +47,7 @@ The album has kiss-2 facing toast, with cake as the alternate to toast, and repo
 | `PUT W`, `DELETE W` | Photographer | Replaces the details, or deletes the wedding and all that's in it |
 | `PUT W/photos` | Photographer | Replaces the whole list, as above, and names the required guests who are in no photo. Dropping a photo needs `"allow_dropping": true` |
 | `GET W/photos` | Its people | The list. Only the photographer sees `required_guests` |
+| `PUT W/chapters`, `GET W/chapters` | Photographer | Replaces or lists the `chapters` (see below). Each is sent back with the `photo_count` of its listed photos |
 | `POST W/invitations` | Photographer | Takes `{name, role}`, for a `partner` or a `relative`, and returns a `code` to pass on |
 | `POST /invitations/accept` | Signed in | Takes `{code}`, which works once |
 | `GET W/people` | Photographer | The `voters` who have joined, and the open `invitations` |
@@ -57,7 +58,19 @@ The album has kiss-2 facing toast, with cake as the alternate to toast, and repo
 
 A list that lacks any id of the present one gets 409 `would_drop_photos`, which counts those ids and names the first, and nothing changes. With `"allow_dropping": true` in that request's body, it's taken. The service can't tell that two ids are one picture, so **a renamed photo starts with no marks,** even if it was vetoed.
 
-A photographer may have 100 weddings. Each may have 200 pages, 100 voters, 1,000 required guests and 10,000 photos, in a list of up to 4 MiB. The largest takes about 4 seconds to close, or twice that if a mark comes in meanwhile.
+A photographer may have 100 weddings. Each may have 200 pages, 100 voters, 1,000 required guests, 50 chapters and 10,000 photos, in a list of up to 4 MiB. The largest takes about 4 seconds to close, or twice that if a mark comes in meanwhile.
+
+## Chapters
+
+    {"chapters": [
+      {"title": "Vows", "starts_at": "2027-06-05T14:00:00Z", "max_spreads": 3},
+      {"title": "Party", "starts_at": "2027-06-05T18:00:00Z", "min_photos": 4}]}
+
+Each chapter has its own `title` of up to 100 characters, and starts later than the one before. `min_photos` is a wish, from 0 to 400, and 1 if absent. `max_spreads` is a limit, from 1 to 100, that binds even must-haves and required guests. An empty list removes the chapters.
+
+A photo belongs to the last chapter that starts at or before its time, or else to the first. Each chapter with photos in the album begins on the left page of a new spread, and each spread has its title as `chapter`. If a chapter ends on a left page, `right` is null. That blank page has a number and counts toward the page count, unless it ends the album, and `pages_used` is the number of the last page with a photo. `left_out.chapters` lists the chapters that fell short of `min_photos`. A wedding without chapters has neither field.
+
+Once any chapters are saved, a build from before chapters won't open the data.
 
 ## How photos are picked
 
@@ -65,30 +78,32 @@ Vetoed photos are set aside first. Then photos go in one at a time, until no oth
 
 1. is worth most to the partners who must have it, counting only their own must-haves in the album, then
 2. is the first to show the most required guests, then
-3. is worth most to the voters who chose it, counting their favorites and must-haves alike, then
-4. is worth most to the people in it.
+3. is worth most to its chapter, which counts like a person until it has its `min_photos`, and then not at all, then
+4. is worth most to the voters who chose it, counting their favorites and must-haves alike, then
+5. is worth most to the people in it.
 
-Any ties that remain are scattered through the day. If that would leave out a required guest, a search looks for other photos that show more of them, and keeps the must-haves. Then each guest who's still missing is tried by chains of swaps. Both do a limited amount of work, so they may miss a guest who could have fitted, if the pages or the groups leave almost no slack. Each photo that they find is then traded for the best one by the list above, given the others.
+Any ties that remain are scattered through the day. If that would leave out a required guest, a search looks for other photos that show more of them, and keeps the must-haves. Then each guest who's still missing is tried by chains of swaps. Both do a limited amount of work, so they may miss a guest who could have fitted, if the pages, the chapters' spreads or the groups leave almost no slack. Each photo that they find is then traded for the best one by the list above, given the others.
 
-A page holds one landscape photo, or two portraits that follow each other. A slot's alternates are the best three photos that could take its place with nothing else moving.
+A page holds one landscape photo, or two portraits that follow each other. A slot's alternates are the best three photos of its chapter that could take its place with nothing else moving.
 
 ## What's proved, and what's tested
 
 The proofs take the store and sign-in on trust. They don't show that a request finishes, or how long it takes.
 
-**Proved of every album that any route saves,** against its wedding's stored page count, photos, required guests and marks (`Album.keeps_promises` in src/album.stet, and src/rules.stet):
+**Proved of every album that any route saves,** against its wedding's stored page count, photos, chapters, required guests and marks (`Album.keeps_promises` in src/album.stet, and src/rules.stet):
 - It has only listed photos, and no vetoed one, even as an alternate.
-- No photo is on a page past the page count, and no page has more than one photo or two portraits.
+- No photo is on a page past the page count, counting blank pages, and no page has more than one photo or two portraits.
+- Each chapter begins on the left page of the next spread. No spread mixes two chapters, and no chapter has more than its `max_spreads`.
 - No photo is in it twice, and no two are from one duplicate group.
 - Its photos are in order of time, and then of id.
-- A listed photo is left out only if it's vetoed, or adding it would repeat a group or take too many pages. A must-have is left out only if it's vetoed, or couldn't go in even beside just the album's other must-haves.
-- Each alternate is another listed photo with the same orientation. Swapping that one in keeps the order, the page count and the rule on duplicates.
-- Its report lists exactly the required guests and must-haves that it lacks.
+- A listed photo is left out only if it's vetoed, or adding it would repeat a group, take too many pages or give its chapter too many spreads. A must-have is left out only if it's vetoed, or couldn't go in even beside just the album's other must-haves.
+- Each alternate is another listed photo with the same orientation, from the same chapter. Swapping that one in keeps the order, the limits on pages and spreads, and the rule on duplicates.
+- Its report lists exactly the required guests and must-haves that it lacks, and, in order, exactly the chapters that have fewer than their `min_photos`.
 
 These don't say which photos are chosen, or that a slot has any alternates.
 
 **Proved of the reply that shows an album** (`Viewer.album` in src/access.stet, and src/spreads.stet):
-- Its spreads have just the saved album's photos, in order, each on its page, and `pages_used` counts those pages.
+- Its spreads have just the saved album's photos, in order, each on its page and under its chapter's title. No empty page is sent, and `pages_used` is the last photo's page.
 - The photographer gets the saved alternates and report. The family gets neither.
 
 That stops at the value that the route is handed, before it's turned into JSON.
@@ -98,26 +113,26 @@ That stops at the value that the route is handed, before it's turned into JSON.
 - No GET's reply or refusal changes when someone else's stored ballot does, so marks can reach others only through a write or the saved album (src/privacy.stet).
 - Someone with no part in a wedding gets the same 404 from each of its GETs, whether or not it exists.
 
-The last two cover the six GETs that src/privacy.stet lists, so a new one has to be added there.
+The last two cover the seven GETs that src/privacy.stet lists, so a new one has to be added there.
 
 **Also proved of every route** (src/rules.stet):
-- Only its photographer changes a wedding or its photos, invites people or closes it.
+- Only its photographer changes a wedding, its photos or its chapters, invites people or closes it.
 - Nobody joins without using up an invitation to that role, and nobody else can remove a partner, short of deleting the wedding.
 - Nobody else changes your marks, except by deleting the wedding or removing you as a relative.
-- Once a wedding is closed, its album can only be deleted with it.
+- Once a wedding is closed, its album can only be deleted with it, and so can its chapters.
 
 **Proved of every route that saves a list of photos** (`State.list_photos`): each id that was listed stays, unless the route says that dropping is allowed. That it says so just when the request does, and what the refusal says, are only tested.
 
 **Proved of the studio key** (`Studio.accepts`): where one is set, just that value is accepted. The compiler checks that no route adds a wedding without a `Creator`, which only src/access.stet can make, and that only src/studio.stet can read the key that's set. Reading the setting and the header, the refusal, and that the key is in no reply, log or stored data are only tested.
 
-**Proved of single steps:** editing a ballot changes just the marks that were given (`Ballot.apply`), and taking away a partner's seat keeps their vetoes (`State.remove_voter`). That the routes go through these is only tested.
+**Proved of single steps:** editing a ballot changes just the marks that were given (`Ballot.apply`), taking away a partner's seat keeps their vetoes (`State.remove_voter`), and each chapter's count is of the photos that belong to it (`photo_counts`). That the routes go through these is only tested.
 
-**Checked on every change, as it runs:** that only partners have vetoes and must-haves, and the limits on weddings and voters. Code that shares nothing with the picker also checks a new album's vetoes, pages, order, groups and report against the stored rows.
+**Checked on every change, as it runs:** that only partners have vetoes and must-haves, and the limits on weddings and voters. Code that shares nothing with the picker also checks a new album's vetoes, pages, chapters, order, groups and report against the stored rows.
 
 **Only tested:**
-- That the picks are the best ones, that they show as many required guests as they could, and that the alternates are the best three. These are compared with slow models on small weddings. Larger ones are built around an album that shows every guest, and have to show them all and give each side of the family its share.
-- That two partners whose must-haves don't all fit get equal numbers of them, give or take one (rule 9 in NOTES.md). Generated weddings are tried at every page count that's too small. A departed partner's must-haves count as a third partner's once their seat is filled, and can tip that (see the top of NOTES.md).
-- That valid requests are accepted, that each ballot counts once, and that the JSON which each person is sent matches the album. Generated weddings are taken through the routes.
+- That the picks are the best ones, including for the chapters' minimums, that they show as many required guests as they could, and that the alternates are the best three. These are compared with slow models on small weddings. Larger ones are built around an album that shows every guest, and have to show them all and give each side of the family its share.
+- That two partners whose must-haves don't all fit get equal numbers of them, give or take one, in a wedding without chapters (rule 9 in NOTES.md). Generated weddings are tried at every page count that's too small. A departed partner's must-haves count as a third partner's once their seat is filled, and can tip that.
+- That valid requests are accepted and invalid chapters refused, that each ballot counts once, and that the JSON which each person is sent matches the album. Generated weddings are taken through the routes.
 - That the replies to writes, and a partner's deleting their account, don't show who vetoed a photo. Others' replies are compared with the veto coming from each partner, also when it's of the other's must-have or of a required guest's only photo. The compiler checks that only a few listed functions can open a ballot.
 - That deleting an account removes all of its seats and weddings, and that closing finishes while marks keep coming. The compiler checks that no album is picked inside a change, where other writers would wait for it.
-- That outsiders learn nothing from a write or from their own list of weddings, and that a veto which races with closing, a crash or a disk fault is either refused or honored.
+- That outsiders learn nothing from a write or from their own list of weddings, and that a veto which races with closing, a crash or a disk fault is either refused or honored. Chapters that race with closing are too.
