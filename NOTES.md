@@ -1,13 +1,14 @@
 # Notes
 
 ## Open questions about the spec
-None.
+- May the cover be a near duplicate of a photo on the pages? The ticket doesn't say. The cover is part of the album, so rule 4 holds for it, and such a choice is passed over. That happens even if nobody marked the photo on the page, since the pages may not change (rule 15).
+- Should the alternates leave out the cover's near duplicates? The cover counts for nothing in the picking, so they don't, and swapping one in calls for another cover.
 
 ## Rules that must always hold
-1. A photo that one of us vetoed is never in our album, not even as an alternate.
+1. A photo that one of us vetoed is never in our album, not even as an alternate or on the cover.
 2. Nobody is told who vetoed a photo, and nobody but me sees or changes my marks.
 3. The album never has more pages than I set, counting the blank ones between chapters.
-4. The album never has two photos from one group of near duplicates.
+4. The album never has two photos from one group of near duplicates, counting the cover. The cover may be the very photo that's on a page.
 5. I'm told of every required guest and every must-have that was left out, and of nothing that wasn't.
 6. The album runs in the order that the photos were taken.
 7. Only our wedding's people see anything of it, and once it's closed its album never changes.
@@ -17,6 +18,8 @@ None.
 11. With a studio key set, nobody creates a wedding without it. The key is never in a reply, a log or the stored data.
 12. No spread mixes two chapters, and no chapter has more spreads than I allowed.
 13. I'm told of every chapter that fell short of its minimum, and of no other.
+14. The cover is only ever a listed photo that I chose for it.
+15. Choosing a cover never changes which photos are on the pages.
 
 ## Other rules
 - Photo ids, people's names, groups and chapters' titles have up to 100 characters, and are compared exactly as they're spelled. A photo shows up to 1,000 people.
@@ -36,7 +39,10 @@ None.
 - A chapter whose `min_photos` is 0 still takes spare pages, and is never reported. One with no listed photos is reported like any other.
 - Where the pages or a chapter's `max_spreads` leave no slack, a required guest who could have fitted may be missed, and is then reported.
 - Spare pages are filled with photos that nobody marked. If photos run out, the album is shorter, and its last right-hand page may be blank.
-- Each alternate is safe as a single swap, though it may cost a required guest or a must-have. Two swaps together may repeat a photo or a group.
+- Each alternate is safe as a single swap, though it may cost a required guest or a must-have, or be a near duplicate of the cover. Two swaps together may repeat a photo or a group.
+- A vetoed photo is accepted as a choice for the cover, since a refusal would give the veto away, and is passed over at closing. The photographer isn't told why, though she can work out that it was vetoed if it's listed and has no near duplicate on the pages.
+- Choices for the cover get `unknown_photo` only if nothing else is wrong with the request. An id that's blank or has over 100 characters gets 400. A choice that has left the list can't be sent again.
+- A must-have that's only on the cover is reported as left out.
 - A wedding has at most two partners, counting open invitations, and nobody has two parts in one wedding.
 - An invitation doesn't expire, and works for whoever has its code. So the photographer is trusted to pass it on. If the wrong person takes a partner's, she has to start a new wedding.
 - The photographer sees who has joined, but not who has marked anything. She may close without waiting for anyone.
