@@ -10,6 +10,7 @@ import ./album { Album, Inputs }
 import ./ballot { Ballot, Mark }
 import ./catalog { Catalog, Name, Photo, PhotoId }
 import ./chapter { Chapters }
+import ./cover { CoverChoices }
 import ./spreads { AlbumResponse }
 import ./state { Role, State, Wedding }
 import ./studio { Studio }
@@ -125,6 +126,11 @@ pub fn Viewer.required_guests(self, state: State) -> List<Name>? {
 pub fn Viewer.chapters(self, state: State) -> Chapters {
   stored = state.chapters.get(@wedding_id()) else return []
   stored.read(@reader) else panic("chapters belong to their wedding")
+}
+
+pub fn Viewer.cover_choices(self, state: State) -> CoverChoices {
+  stored = state.cover_choices.get(@wedding_id()) else return []
+  stored.read(@reader) else panic("choices of cover belong to their wedding")
 }
 
 pub fn Viewer.own_ballot(self, state: State) -> Ballot {

@@ -81,6 +81,13 @@ pub fn counts_in(reply: Reply) -> List<Int> {
   List.filled_by(reply.int_at("chapters.size"), i => reply.int_at("chapters.{i}.photo_count"))
 }
 
+// Choices of cover as they're sent and sent back, from ids such as "c d".
+pub fn choices(ids: Str) -> Text { json.object().put("choices", ids.words().list()).finish() }
+
+pub fn choose_cover(client: TestClient, wedding: Str, ids: Str) -> Reply {
+  client.put("{wedding}/cover", choices(ids))
+}
+
 pub fn invite(photographer: TestClient, wedding: Str, name: Str, role: Str) -> Reply {
   photographer.post(
     "{wedding}/invitations",

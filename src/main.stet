@@ -15,6 +15,7 @@ import ./accounts
 import ./album
 import ./chapters
 import ./closing
+import ./covers
 import ./marks
 import ./people
 import ./photos
@@ -42,6 +43,7 @@ fn add_routes(edit router: http.Router<Text>) {
   weddings.add_routes(edit router)
   photos.add_routes(edit router)
   chapters.add_routes(edit router)
+  covers.add_routes(edit router)
   people.add_routes(edit router)
   marks.add_routes(edit router)
   closing.add_routes(edit router)

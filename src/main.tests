@@ -13,7 +13,7 @@ import ./spreads
 import ./clients {
   accept, add_voter, close, mark_all, pages_in, create_wedding, details, Family, gather_family,
   invite, landscapes, log_in, mark, sign_up, six_photos, titles_in, voter_path, counts_in,
-  day_photos, no_chapters, three_chapters, three_chapters_with,
+  day_photos, no_chapters, three_chapters, three_chapters_with, choices, choose_cover,
 }
 
 fn with_server(scenario: fn()) { scenarios.run(main, scenario) }
@@ -522,6 +522,7 @@ test "until closing, nobody else can tell that Ann has marked anything" with sce
       outsiders: [pat, bo, cy, anonymous()],
       () => mark(ann, wedding, `"kiss":"veto","cake":"must_have","suit":"favorite"`),
     )
+    expect choose_cover(pat, wedding, "kiss cake suit").body == choices("kiss cake suit")
   })
 }
 
@@ -747,6 +748,7 @@ test "nobody can tell which partner vetoed a photo" with scenarios {
     )
     expect pat.put(wedding, details("Ann and Bo", 5)).status() == 200
     expect pat.put("{wedding}/chapters", chapters).status() == 200
+    expect choose_cover(pat, wedding, "cake toast").status() == 200
     expect close(pat, wedding).status() == 200
   })
 }
@@ -774,6 +776,7 @@ test "nor when it was the other's must-have or a guest's only photo, even if one
 
     expect pat.put(wedding, details("Ann and Bo", 8)).status() == 200
     expect pat.put("{wedding}/chapters", no_chapters).status() == 200
+    expect choose_cover(pat, wedding, "cake toast suit").status() == 200
     closed = close(pat, wedding)
     expect pages_in(closed) == if ann_leaves { "dress+suit kiss" } else { "dress+suit kiss-2" }
     expect closed.json_at("left_out")
@@ -933,6 +936,83 @@ test "chapters that race with closing are either refused or followed" with scena
   })
 }
 
+// ## The cover
+
+const a_to_f: List<Str> = ["a", "b", "c", "d", "e", "f"]
+
+// The album has two pages, and Cy likes a and b.
+fn cover_family(photos: Str) -> Family {
+  family = gather_family(2, photos)
+  mark_all(family.cy, family.wedding, "favorite", "a b")
+  family
+}
+
+test "new choices of cover replace the old, and outlast a new list and a crash" with scenarios {
+  with_server(() => {
+    Family { wedding, pat, .. } = cover_family(landscapes(a_to_f))
+    expect pat.get("{wedding}/cover").body == `{"choices":[]}`
+    for ids in ["f a e b c", "", "e c"] {
+      reply = choose_cover(pat, wedding, ids)
+      expect reply.status() == 200 and reply.body == choices(ids)
+      expect pat.get("{wedding}/cover").body == choices(ids)
+    }
+
+    expect pat.put("{wedding}/photos", landscapes(["c"], [allow_dropping])).status() == 200
+    kill()
+    start([])
+    expect pat.get("{wedding}/cover").body == `{"choices":["e","c"]}`
+  })
+}
+
+test "choices of cover with a mistake in them are refused whole" with scenarios {
+  with_server(() => {
+    Family { wedding, pat, .. } = cover_family(landscapes(a_to_f))
+    expect choose_cover(pat, wedding, "c").status() == 200
+    for ids in ["a b c d e f", "d d", "zz zz", "a b c d e zz", "x".repeat(101)] {
+      expect choose_cover(pat, wedding, ids).status() == 400
+    }
+
+    for body in [
+      `{"choices":`,
+      `{}`,
+      `{"choices":null}`,
+      `{"choices":"d"}`,
+      `{"choices":[4]}`,
+      `{"choices":[" "]}`,
+      `{"choices":[],"cover":"d"}`,
+    ] {
+      expect pat.put("{wedding}/cover", body).status() == 400
+    }
+
+    for ids in ["d zz", "D"] {
+      reply = choose_cover(pat, wedding, ids)
+      expect reply.status() == 422 and reply.text_at("error") == "unknown_photo"
+    }
+
+    expect pat.get("{wedding}/cover").body == choices("c")
+  })
+}
+
+test "only the photographer sees or makes the choices of cover, and closing fixes them"
+    with scenarios {
+  with_server(() => {
+    Family { wedding, pat, ann, cy, .. } = cover_family(landscapes(a_to_f))
+    expect choose_cover(pat, wedding, "c").status() == 200
+    for (caller, status) in [(ann, 403), (cy, 403), (sign_up("eve"), 404), (anonymous(), 401)] {
+      expect caller.get("{wedding}/cover").status() == status
+      for id in ["d", "zz"] { expect choose_cover(caller, wedding, id).status() == status }
+    }
+
+    expect close(pat, wedding).status() == 200
+    for ids in ["d", "zz", ""] {
+      late = choose_cover(pat, wedding, ids)
+      expect late.status() == 409 and late.text_at("error") == "closed"
+    }
+
+    expect pat.get("{wedding}/cover").body == choices("c")
+  })
+}
+
 // ## Every route
 
 // Creates one wedding and its people. The tests below find each route by themselves.
@@ -943,6 +1023,7 @@ fn set_up_customer(name: Str) -> Customer {
     == 200
   chapters = three_chapters.replace("Vows", "{name}'s vows")
   expect photographer.put("{wedding}/chapters", chapters).status() == 200
+  expect choose_cover(photographer, wedding, "kiss toast").status() == 200
   relative = add_voter(photographer, wedding, "{name}-relative", "relative")
   partner = add_voter(photographer, wedding, "{name}-partner", "partner")
   expect mark(relative, wedding, `"cake":"favorite"`).status() == 204

@@ -7,6 +7,7 @@ import server/verbs { Verbs }
 import ./access
 import ./ballot { Mark }
 import ./catalog { max_photos, PhotoId }
+import ./photos { unknown_photo }
 import ./state { database, State }
 
 pub fn add_routes(edit router: http.Router<Text>) {
@@ -37,9 +38,7 @@ fn change(caller: SignedIn<Text>, request: Request, wedding_id: Str, changes: Ch
     for id, change in changes.marks {
       mark = change else continue
       viewer.permit_mark(mark)
-      if not listed.has(id) {
-        fail error.new(422, "One of those photos isn't listed.", code: "unknown_photo")
-      }
+      if not listed.has(id) { fail unknown_photo() }
     }
 
     var ballot = viewer.own_ballot(state)

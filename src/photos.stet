@@ -1,4 +1,5 @@
 // The routes for a wedding's list of photos.
+import error
 import json { Json }
 import server/http { Request, Response, SignedIn }
 import server/verbs { Verbs }
@@ -58,4 +59,8 @@ fn refuse_dropping(dropped: Set<PhotoId>) -> Response {
   message = "This list would drop {dropped.size.with_noun("photo")}, starting with \"{first}\". "
     + `Marks don't follow a photo to a new id. To go ahead, send "allow_dropping": true.`
   http.json(409, json.object().put("error", "would_drop_photos").put("message", message).finish())
+}
+
+pub fn unknown_photo() -> error.Error {
+  error.new(422, "One of those photos isn't listed.", code: "unknown_photo")
 }

@@ -5,6 +5,7 @@ import server/private_rows { Private }
 import ./ballot { Ballot }
 import ./chapters { ChaptersResponse }
 import ./closing
+import ./covers { CoverBody }
 import ./marks { MarksResponse }
 import ./people { PeopleResponse }
 import ./photos { PhotosResponse }
@@ -13,13 +14,14 @@ import ./state { State }
 import ./weddings { WeddingResponse, WeddingsResponse }
 
 // Every GET route that reads the stored data. Add a case for each new one.
-pub type Get = weddings | wedding | photos | chapters | people | marks | album
+pub type Get = weddings | wedding | photos | chapters | cover | people | marks | album
 
 type Outcome =
   | weddings(WeddingsResponse)
   | wedding(WeddingResponse)
   | photos(PhotosResponse)
   | chapters(ChaptersResponse)
+  | cover(CoverBody)
   | people(PeopleResponse)
   | marks(MarksResponse)
   | album(AlbumResponse)
@@ -31,6 +33,7 @@ fn reply_to(state: State, caller: SignedIn<Text>, get: Get, wedding_id: Str) -> 
     :wedding => :wedding(weddings.show_reply(state, caller, wedding_id))
     :photos => :photos(photos.list_reply(state, caller, wedding_id))
     :chapters => :chapters(chapters.list_reply(state, caller, wedding_id))
+    :cover => :cover(covers.list_reply(state, caller, wedding_id))
     :people => :people(people.list_reply(state, caller, wedding_id))
     :marks => :marks(marks.list_reply(state, caller, wedding_id))
     :album => :album(closing.show_reply(state, caller, wedding_id))

@@ -13,6 +13,7 @@ pub State is saved_state.Stored {
       invitations: _,
       catalogs: _,
       chapters: _,
+      cover_choices: _,
       ballots: _,
       albums: _,
       held_until: _,
@@ -91,7 +92,7 @@ pub State is saved_state.Stored {
   }
 }
 
-// That's its details, its photos, its chapters, closing it, and inviting people.
+// That's its details, its photos, its chapters, its cover, closing it, and inviting people.
 fn only_photographer_manages(before: State, after: State, user_id: Str) -> Bool {
   after.weddings.all_old_rows(before.weddings, it => it.photographer == user_id)
     and after.weddings.all_new_values(before.weddings, it => it.photographer, id => id == user_id)
@@ -101,6 +102,10 @@ fn only_photographer_manages(before: State, after: State, user_id: Str) -> Bool 
     )
     and after.chapters.all_changes(
       before.chapters,
+      (id, _, _) => before.role(id, user_id) == :photographer,
+    )
+    and after.cover_choices.all_changes(
+      before.cover_choices,
       (id, _, _) => before.role(id, user_id) == :photographer,
     )
     and after.albums.all_changes(
@@ -166,6 +171,10 @@ fn closing_is_final(before: State, after: State) -> Bool {
     )
     and after.chapters.all_changes(
       before.chapters,
+      (id, _, _) => not before.is_closed(id) or not after.weddings.has(id),
+    )
+    and after.cover_choices.all_changes(
+      before.cover_choices,
       (id, _, _) => not before.is_closed(id) or not after.weddings.has(id),
     )
     and after.ballots.all_changes(

@@ -10,6 +10,7 @@ import ./album { Album, Inputs }
 import ./ballot { Ballot }
 import ./catalog { Catalog, Label, Name, Photo, PhotoId }
 import ./chapter { Chapters }
+import ./cover { CoverChoices }
 
 pub type Title = Text where not it.is_blank() and it.char_count() <= 200
 pub type PageCount = Int where 1 <= it <= 200
@@ -54,6 +55,7 @@ pub type State {
     store.Table(),
   pub readonly catalogs: store.Table<Text, Private<Frozen<Catalog>>> = store.Table(),
   pub chapters: store.Table<Text, Private<Chapters>> = store.Table(),
+  pub cover_choices: store.Table<Text, Private<CoverChoices>> = store.Table(),
   pub ballots: store.Table<(Text, Text), Private<Ballot>> = store.Table(),
   pub albums: store.Table<Text, Private<Album>> = store.Table(),
   held_until: store.Table<Text, Moment, store.Unsaved> = store.Table(),
@@ -168,6 +170,7 @@ pub fn State.remove_wedding(edit self, wedding_id: Str) {
     invitations: _,
     catalogs: _,
     chapters: _,
+    cover_choices: _,
     ballots: _,
     albums: _,
     held_until: _,
@@ -178,6 +181,7 @@ pub fn State.remove_wedding(edit self, wedding_id: Str) {
   _ = @invitations.remove_range(:under(wedding_id))
   @catalogs.remove(wedding_id)
   @chapters.remove(wedding_id)
+  @cover_choices.remove(wedding_id)
   @albums.remove(wedding_id)
   @held_until.remove(wedding_id)
   _ = @ballots.remove_range(:under(wedding_id))

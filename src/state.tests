@@ -76,6 +76,16 @@ test "only its photographer sets a wedding's chapters" {
     == "only its photographer manages a wedding"
 }
 
+fn choose_cover(edit state: State, choices: CoverChoices) {
+  state.cover_choices.put("w", Private("w", choices))
+}
+
+test "only its photographer chooses a wedding's cover" {
+  expect open_wedding().refusal("pat", it => choose_cover(edit it, ["kiss"])) is none
+  expect open_wedding().refusal("ann", it => choose_cover(edit it, ["kiss"]))
+    == "only its photographer manages a wedding"
+}
+
 fn invite(edit state: State, id: Str, role: VoterRole) {
   state.invitations.put(("w", id), Invitation { voter: Voter { name: "Di", role }, code_hash: id })
 }
@@ -197,7 +207,7 @@ test "only its photographer holds a wedding, and it reopens if the closing never
   state.check_open("w", now + 30s)
 }
 
-test "a closed wedding's album, details, photos, chapters and marks are final" {
+test "a closed wedding's album, details, photos, chapters, cover and marks are final" {
   var state = listed_wedding()
   save_album(edit state, "kiss")
   rule = "closing is final"
@@ -211,6 +221,7 @@ test "a closed wedding's album, details, photos, chapters and marks are final" {
 
   expect state.refusal("pat", it => list_no_photos(edit it)) == rule
   expect state.refusal("pat", it => set_chapters(edit it, [chapter_from(0)])) == rule
+  expect state.refusal("pat", it => choose_cover(edit it, ["kiss"])) == rule
   expect state.refusal("ann", it => mark(edit it, "ann", [("kiss", :veto)])) == rule
 }
 
@@ -370,19 +381,32 @@ test "deleting a wedding leaves nothing of it" {
   invite(edit state, "i", :relative)
   list_no_photos(edit state)
   set_chapters(edit state, [chapter_from(0)])
+  choose_cover(edit state, ["kiss"])
   mark(edit state, "ann", [("cake", :veto)])
   save_album(edit state, "kiss")
   state.hold("w", Moment.epoch())
   state.remove_wedding("w")
-  State { weddings, voters, invitations, catalogs, chapters, ballots, albums, held_until } = state
+  State {
+    weddings,
+    voters,
+    invitations,
+    catalogs,
+    chapters,
+    cover_choices,
+    ballots,
+    albums,
+    held_until,
+  } = state
+
   expect [
     weddings.size(),
     voters.size(),
     invitations.size(),
     catalogs.size(),
     chapters.size(),
+    cover_choices.size(),
     ballots.size(),
     albums.size(),
     held_until.size(),
-  ] == [0; 8]
+  ] == [0; 9]
 }
