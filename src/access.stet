@@ -147,7 +147,9 @@ pub type Proposal { inputs: Inputs, album: Album }
 fn Proposal.new(inputs: Inputs) -> Proposal {
   claim identical(result.inputs, inputs)
 
-  made = album.make(inputs.catalog, inputs.page_count, inputs.ballots, inputs.chapters)
+  made = album.make(
+    inputs.catalog, inputs.page_count, inputs.ballots, inputs.chapters, inputs.cover_choices,
+  )
   Proposal { album: made, inputs }
 }
 
@@ -163,6 +165,7 @@ fn Viewer.inputs(self, state: State) -> Inputs {
     page_count: @wedding(state).page_count,
     ballots,
     chapters: @chapters(state),
+    cover_choices: @cover_choices(state),
   }
 }
 

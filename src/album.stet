@@ -4,6 +4,7 @@ part proofs/album
 import ./ballot { Ballot, marked_rows, votes_on }
 import ./catalog { Catalog, Label, Name, Photo, PhotoId }
 import ./chapter { Chapter, Chapters, number_for, titles_short_in }
+import ./cover { CoverChoices, first_usable }
 import ./coverage
 import ./draft { Draft }
 import ./selection { Selection }
@@ -22,6 +23,7 @@ pub data Album {
   missing_guests: List<Name>,
   missing_must_haves: List<PhotoId>,
   short_chapters: List<Label>? = none,  // none if the wedding has no chapters
+  cover: Photo?? = none,  // none if there were no choices, and some(none) if none could be used
 }
 
 pub spec fn Album.photos(self) -> [Photo] { @slots.map(slot => slot.photo) }
@@ -165,6 +167,7 @@ pub fn make(
   page_count: Size,
   ballots: [Ballot],
   chapters: [Chapter] = [],
+  cover_choices: [PhotoId] = [],
 ) -> Album {
   claim result.keeps_promises(catalog, page_count, ballots, chapters)
   claim if result.slots.is_empty() and page_count >= 1 {
@@ -195,6 +198,11 @@ pub fn make(
     missing_guests: catalog.guests_missing_from(picked),
     missing_must_haves: must_haves_missing_from(picked, ballots),
     short_chapters: if chapters.is_empty() { none } else { titles_short_in(picked, chapters) },
+    cover: if cover_choices.is_empty() {
+      none
+    } else {
+      some(first_usable(cover_choices, photos, picked))
+    },
   }
 }
 
@@ -204,6 +212,7 @@ pub data Inputs {
   page_count: Size,
   ballots: List<Ballot>,
   chapters: Chapters,
+  cover_choices: CoverChoices,
 }
 
 pub spec fn Inputs.allow(self, made: Album) -> Bool {

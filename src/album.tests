@@ -379,3 +379,19 @@ test "a slot's alternates come from its own chapter" {
   album = make(catalog, 1, [ballot(["b"])], [chapter_from(0), chapter_from(1), chapter_from(3)])
   expect album.ids() == ["b"] and album.slots[0].alternates == ["c"]
 }
+
+test "the cover is the first choice that's listed, not vetoed and no near duplicate of the pages" (
+  sketch: Sketch,
+) {
+  (catalog, ballots, choices) = (sketch.catalog(), sketch.ballots(), sketch.cover_choices())
+  plain = make(catalog, sketch.page_count, ballots, sketch.chapters())
+  listed = choices.flat_map(id => catalog.photos.filter(it => it.id == id))
+  usable = listed.filter(choice => {
+    // The cover takes no page, so these are given all the pages that they could need.
+    whole = catalog.photos.filter(it => it == choice or plain.ids().has(it.id))
+    is_allowed(whole, whole.size, ballots, [])
+  })
+
+  expect make(catalog, sketch.page_count, ballots, sketch.chapters(), choices)
+    == Album { ..plain, cover: if choices.is_empty() { none } else { some(usable.first()) } }
+}

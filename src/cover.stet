@@ -1,7 +1,23 @@
 // The photo for the front of the album.
-import ./catalog { PhotoId }
+import ./catalog { Photo, PhotoId }
 
 // The photographer's best choice comes first.
 pub type CoverChoices = List<PhotoId>
   where it.size <= 5 and Set.of(it).size == it.size,
     "must have up to five photo ids, with no repeats"
+
+// Returns the first choice that's among the allowed photos, and isn't a near duplicate of another
+// photo on the pages.
+pub fn first_usable(choices: [PhotoId], allowed: [Photo], on_pages: [Photo]) -> Photo? {
+  for id in choices {
+    photo = allowed.first_where(it => it.id == id) else continue
+    if not has_near_duplicate(photo, on_pages) { return photo }
+  }
+
+  none
+}
+
+fn has_near_duplicate(photo: Photo, others: [Photo]) -> Bool {
+  group = photo.duplicate_group else return false
+  others.any(other => other.id != photo.id and other.duplicate_group == group)
+}

@@ -631,6 +631,9 @@ test "each person is sent the album that their wedding's photos and marks make" 
       expect pat.put("{wedding}/chapters", chapters).status() == 200
     }
 
+    chosen = sketch.cover_choices().filter(id => sketch.catalog().photos.any(it => it.id == id))
+    expect choose_cover(pat, wedding, chosen.join(" ")).status() == 200
+
     // At another wedding, Cy vetoes photos that have the same ids.
     other = create_wedding(pat)
     expect pat.put("{other}/photos", json.encode(sketch.catalog())).status() == 200
@@ -638,7 +641,8 @@ test "each person is sent the album that their wedding's photos and marks make" 
     vetoes = sketch.catalog().photos.map(photo => "\"{photo.id}\":\"veto\"")
     expect mark(cy, other, vetoes.join(",")).status() == 204
 
-    made = album.make(sketch.catalog(), sketch.page_count, sketch.ballots(), sketch.chapters())
+    made =
+      album.make(sketch.catalog(), sketch.page_count, sketch.ballots(), sketch.chapters(), chosen)
     expect close(pat, wedding).body == json.encode(spreads.for_photographer(made))
     for voter in voters {
       expect voter.get("{wedding}/album").body == json.encode(spreads.for_family(made))
@@ -779,6 +783,7 @@ test "nor when it was the other's must-have or a guest's only photo, even if one
     expect choose_cover(pat, wedding, "cake toast suit").status() == 200
     closed = close(pat, wedding)
     expect pages_in(closed) == if ann_leaves { "dress+suit kiss" } else { "dress+suit kiss-2" }
+    expect closed.text_at("cover.id") == "suit"
     expect closed.json_at("left_out")
       == `{"required_guests":["Gran","Uncle Al"],"must_haves":["cake"]}`
   })
@@ -1010,6 +1015,150 @@ test "only the photographer sees or makes the choices of cover, and closing fixe
     }
 
     expect pat.get("{wedding}/cover").body == choices("c")
+  })
+}
+
+// Photo c is taken at 02:00, and `fields` replaces its orientation and people.
+fn a_to_f_with_c(fields: Str, more: [Str] = []) -> Text {
+  time = `T02:00:00.000Z",`
+  landscapes(a_to_f, more).replace(time + `"orientation":"landscape","people":[]`, time + fields)
+}
+
+test "everyone sees the cover, which may be a portrait and takes no page" with scenarios {
+  with_server(() => {
+    Family { wedding, pat, cy, .. } = cover_family(a_to_f_with_c(`"orientation":"portrait"`))
+    expect choose_cover(pat, wedding, "c d").body == `{"choices":["c","d"]}`
+    expect pat.get("{wedding}/cover").body == `{"choices":["c","d"]}`
+    for reply in [close(pat, wedding), cy.get("{wedding}/album")] {
+      expect pages_in(reply) == "a b" and reply.int_at("pages_used") == 2
+      expect reply.json_at("cover")
+        == `{"id":"c","taken_at":"1970-01-01T02:00:00.000Z","orientation":"portrait","people":[]}`
+    }
+  })
+}
+
+test "the cover may also be on a page" with scenarios {
+  with_server(() => {
+    Family { wedding, pat, .. } = cover_family(landscapes(a_to_f))
+    expect choose_cover(pat, wedding, "b c").status() == 200
+    closed = close(pat, wedding)
+    expect closed.text_at("cover.id") == "b" and pages_in(closed) == "a b"
+  })
+}
+
+test "a choice is passed over while it's off the list" with scenarios {
+  with_server(() => {
+    Family { wedding, pat, .. } = cover_family(landscapes(a_to_f))
+    expect choose_cover(pat, wedding, "d c").status() == 200
+    drop_d(pat, wedding)
+    expect pat.get("{wedding}/cover").body == choices("d c")
+    is_back = each(false, true)
+    if is_back {
+      expect pat.put("{wedding}/photos", landscapes(a_to_f)).status() == 200
+    }
+
+    expect close(pat, wedding).text_at("cover.id") == if is_back { "d" } else { "c" }
+  })
+}
+
+fn drop_d(photographer: TestClient, wedding: Str) {
+  rest = landscapes(a_to_f.filter(id => id != "d"), [allow_dropping])
+  expect photographer.put("{wedding}/photos", rest).status() == 200
+}
+
+test "if no choice can be used, the cover is null, even after a crash" with scenarios {
+  with_server(() => {
+    Family { wedding, pat, cy, .. } = cover_family(landscapes(a_to_f))
+    expect choose_cover(pat, wedding, "d").status() == 200
+    drop_d(pat, wedding)
+    closed = close(pat, wedding)
+    kill()
+    start([])
+    for reply in [closed, cy.get("{wedding}/album")] {
+      expect reply.body.contains(`"cover":null`) and pages_in(reply) == "a b"
+    }
+  })
+}
+
+test "once the choices are removed, the album has no field for a cover" with scenarios {
+  with_server(() => {
+    Family { wedding, pat, cy, .. } = cover_family(landscapes(a_to_f))
+    for ids in ["c", ""] { expect choose_cover(pat, wedding, ids).status() == 200 }
+    for reply in [close(pat, wedding), cy.get("{wedding}/album")] {
+      expect pages_in(reply) == "a b" and not reply.contains("cover")
+    }
+  })
+}
+
+test "a guest and a chapter that are only on the cover are reported" with scenarios {
+  with_server(() => {
+    photos =
+      a_to_f_with_c(`"orientation":"landscape","people":["Gran"]`, [`"required_guests":["Gran"]`])
+    chapters = `{"chapters":[{"title":"Vows","starts_at":"1970-01-01T00:00:00Z"},`
+      + `{"title":"Party","starts_at":"1970-01-01T02:00:00Z"}]}`
+    Family { wedding, pat, ann, .. } = cover_family(photos)
+    mark_all(ann, wedding, "must_have", "a b")
+    expect pat.put("{wedding}/chapters", chapters).status() == 200
+    expect choose_cover(pat, wedding, "c").status() == 200
+    closed = close(pat, wedding)
+    expect closed.text_at("cover.id") == "c" and pages_in(closed) == "a b"
+    expect closed.json_at("left_out")
+      == `{"required_guests":["Gran"],"must_haves":[],"chapters":["Party"]}`
+  })
+}
+
+test "the choices and the cover outlast a crash" with scenarios {
+  with_server(() => {
+    Family { wedding, pat, .. } = cover_family(landscapes(a_to_f))
+    expect choose_cover(pat, wedding, "e c").status() == 200
+    kill()
+    start([])
+    expect pat.get("{wedding}/cover").body == choices("e c")
+    expect close(pat, wedding).text_at("cover.id") == "e"
+    expect choose_cover(pat, wedding, "c").text_at("error") == "closed"
+    kill()
+    start([])
+    expect pat.get("{wedding}/cover").body == choices("e c")
+    expect pat.get("{wedding}/album").text_at("cover.id") == "e"
+  })
+}
+
+test "a vetoed choice is passed over, even if it's the other partner's must-have" with scenarios {
+  with_server(() => {
+    Family { wedding, pat, ann, bo, .. } = cover_family(landscapes(a_to_f))
+    mark_all(ann, wedding, "veto", "c")
+    expect choose_cover(pat, wedding, "c d e").status() == 200
+    mark_all(ann, wedding, "veto", "d")
+    mark_all(bo, wedding, "must_have", "c")
+    expect close(pat, wedding).text_at("cover.id") == "e"
+  })
+}
+
+test "a choice is passed over if its near duplicate is on a page, but not if it's there itself"
+    with scenarios {
+  with_server(() => {
+    Family { wedding, pat, cy, .. } = gather_family()
+    mark_all(cy, wedding, "favorite", "kiss-2")
+    expect choose_cover(pat, wedding, "kiss kiss-2 cake").status() == 200
+    closed = close(pat, wedding)
+    expect pages_in(closed) == "dress+suit kiss-2 toast cake"
+    expect closed.json_at("cover") == closed.json_at("spreads.0.right.slots.0.photo")
+  })
+}
+
+test "new choices and a veto that race with closing are each either refused or followed"
+    with scenarios {
+  with_server(() => {
+    Family { wedding, pat, ann, .. } = cover_family(landscapes(a_to_f))
+    expect choose_cover(pat, wedding, "c d").status() == 200
+    replies = simulate(only: [], () => tasks.map_index(3, i => match i {
+      0 => choose_cover(pat, wedding, "e f")
+      1 => mark(ann, wedding, `"c":"veto","e":"veto"`)
+      else => close(pat, wedding)
+    }))
+
+    outcome = (replies[0].status(), replies[1].status(), replies[2].text_at("cover.id"))
+    expect outcome is (409, 409, "c") | (409, 204, "d") | (200, 409, "e") | (200, 204, "f")
   })
 }
 

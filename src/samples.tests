@@ -50,6 +50,7 @@ type Few = Int where 0 <= it <= 3
 type Guests = Int where 0 <= it < 32  // one bit for each of five guests
 type SketchPages = Int where 1 <= it <= 8
 type SketchSpreads = Int where 1 <= it <= 2
+type PhotoNumber = Int where 0 <= it < 10
 
 data PhotoSketch {
   minute: Few,
@@ -71,6 +72,7 @@ pub data Sketch {
   page_count: SketchPages,
   has_chapters: Bool,
   starts: [ChapterSketch?; 5],  // the chapter that starts at each minute
+  cover: [PhotoNumber?; 5],
 }
 
 fn names(guests: Guests) -> List<Name> {
@@ -104,6 +106,11 @@ pub fn Sketch.chapters(self) -> List<Chapter> {
   }
 
   chapters
+}
+
+// Some of these may not be listed.
+pub fn Sketch.cover_choices(self) -> List<PhotoId> {
+  Set.of(@cover.filter_map(it => it)).keys().map(number => "p{number}")
 }
 
 // The couple's ballots come first.

@@ -21,7 +21,13 @@ pub data LeftOut is Json {
   chapters: List<Label>?,
 }
 
-pub data AlbumResponse is Json { pages_used: Int, spreads: List<Spread>, left_out: LeftOut? }
+// `cover` is left out if there were no choices, and null if none of them could be used.
+pub data AlbumResponse is Json {
+  cover: Photo??,
+  pages_used: Int,
+  spreads: List<Spread>,
+  left_out: LeftOut?,
+}
 
 pub spec fn pages_in(spreads: [Spread]) -> [Page] {
   spreads.flat_map(it => if it.right is some(right) { [it.left, right] } else { [it.left] })
@@ -124,7 +130,12 @@ fn laid_out(album: Album, with_alternates: Bool) -> AlbumResponse {
 
   spreads = paired(pages_of(album.slots, with_alternates), album.slots)
   proof titled_by_left_pages(spreads, album.slots)
-  AlbumResponse { pages_used: album.slots.last()?.page else 0, spreads, left_out: none }
+  AlbumResponse {
+    cover: album.cover,
+    pages_used: album.slots.last()?.page else 0,
+    spreads,
+    left_out: none,
+  }
 }
 
 // So the reply never has more pages than the photographer set.
