@@ -76,6 +76,10 @@ pub State is saved_state.Stored {
       "a saved album reports just the chapters that fell short",
       every_new_album(before, after, reports_short_chapters),
     )
+    tx.guard_rule(
+      "a saved album's cover is a listed choice, with no near duplicate on the pages",
+      every_new_album(before, after, has_chosen_cover),
+    )
 
     // A request may break these, so each has a message, which is sent with a 409.
     tx.guard_rule(
@@ -282,7 +286,8 @@ fn title_at(time: Moment, chapters: Chapters) -> Label? {
 }
 
 fn honors_vetoes(state: State, wedding_id: Str, saved: Album) -> Bool {
-  ids = saved.slots.flat_map(slot => slot.alternates + [slot.photo.id])
+  var ids = saved.slots.flat_map(slot => slot.alternates + [slot.photo.id])
+  if saved.cover is some(some(front)) { ids.push(front.id) }
   stored_ballots(state, wedding_id).all(ballot => ids.all(id => ballot.marks.get(id) != :veto))
 }
 
@@ -348,6 +353,15 @@ fn reports_short_chapters(state: State, wedding_id: Str, saved: Album) -> Bool {
 
   short = chapters.filter(it => saved.slots.count(slot => slot.chapter == it.title) < it.min_photos)
   saved.short_chapters == short.map(it => it.title)
+}
+
+fn has_chosen_cover(state: State, wedding_id: Str, saved: Album) -> Bool {
+  some(some(front)) = saved.cover else return true
+  choices = unseal(state.cover_choices.get(wedding_id) else return false)
+  others = saved.slots.map(slot => slot.photo).filter(photo => photo != front)
+  choices.has(front.id)
+    and stored_catalog(state, wedding_id).photos.has(front)
+    and others.filter_map(photo => photo.duplicate_group).all(it => it != front.duplicate_group)
 }
 
 // An invitation holds a seat until it's accepted or withdrawn.

@@ -358,13 +358,40 @@ test "a saved album reports every stored chapter that fell short, in order, and 
   ) == rule
 }
 
+fn covered_by(front: Photo) -> Album {
+  Album { ..album_of([slot("kiss", 1)]), cover: some(some(front)) }
+}
+
+test "a saved album's cover is a stored choice that's listed, and breaks no other rule" {
+  var state = listed_wedding()
+  [kiss, kiss_2, cake, ann, ..] = listed_photos() else panic("six photos are listed")
+  rule = "a saved album's cover is a listed choice, with no near duplicate on the pages"
+  expect state.refusal_of(covered_by(cake)) == rule
+
+  choose_cover(edit state, ["kiss", "kiss-2", "cake", "unlisted"])
+  for front in [kiss, cake] { expect state.refusal_of(covered_by(front)) is none }
+  for front in [ann, kiss_2, Photo { ..kiss_2, duplicate_group: none }, photo("unlisted", 9)] {
+    expect state.refusal_of(covered_by(front)) == rule
+  }
+
+  mark(edit state, "bo", [("cake", :veto)])
+  expect state.refusal_of(covered_by(cake)) == "no album is saved with a vetoed photo"
+}
+
 test "whatever album is made of the stored rows can be saved" (sketch: Sketch) {
   var state = open_wedding()
   state.weddings.put("w", Wedding { ..wedding_by("pat"), page_count: sketch.page_count })
   state.catalogs.put("w", Private("w", Frozen.of(sketch.catalog())))
   for i, ballot in sketch.ballots() { state.ballots.put(("w", "{i}"), Private("{i}", ballot)) }
   set_chapters(edit state, sketch.chapters())
-  made = album.make(sketch.catalog(), sketch.page_count, sketch.ballots(), sketch.chapters())
+  choose_cover(edit state, sketch.cover_choices())
+  made = album.make(
+    sketch.catalog(),
+    sketch.page_count,
+    sketch.ballots(),
+    sketch.chapters(),
+    sketch.cover_choices(),
+  )
   expect state.refusal_of(made) is none
 }
 
