@@ -23,6 +23,7 @@ data Photo is Json {
 data Catalog is Json { photos: List<Photo>, required_guests: List<Text> }
 data Chapter is Json { title: Text, starts_at: Moment, min_photos: Int, max_spreads: Int }
 data Chapters is Json { chapters: List<Chapter> }
+data Cover is Json { choices: List<Text> }
 data Invitee is Json { name: Text, role: Text }
 data Code is Json { code: Text }
 data Marks is Json { marks: Map<Text, Text> }
@@ -30,7 +31,7 @@ data Slot is Json { photo: Photo, alternates: List<Text> }
 data Page is Json { slots: List<Slot> }
 data Spread is Json { chapter: Text?, left: Page, right: Page }
 data LeftOut is Json { required_guests: List<Text>, must_haves: List<Text>, chapters: List<Text>? }
-data Album is Json { spreads: List<Spread>, left_out: LeftOut }
+data Album is Json { cover: Photo??, spreads: List<Spread>, left_out: LeftOut }
 data People is Json { voters: List<Invitee> }
 
 const photo_count = 10_000
@@ -136,6 +137,19 @@ fn check_chapters(album: Album, chapters: [Chapter]) {
   if (album.left_out.chapters else []) != short { panic("the wrong chapters are reported") }
 }
 
+// The first four are vetoed, and all come late in the list, so they take the longest to look up.
+fn hardest_cover() -> Cover {
+  Cover { choices: [40, 30, 20, 10, 1].map(from_end => photo_id(photo_count - from_end)) }
+}
+
+fn check_cover(album: Album) {
+  last = largest_catalog().photos[photo_count - 1]
+  slots = album.spreads.flat_map(spread => spread.left.slots + spread.right.slots)
+  is_repeat = slots.any(it => it.photo != last and it.photo.duplicate_group == last.duplicate_group)
+  expected: Photo? = if is_repeat { none } else { last }
+  if album.cover != some(expected) { panic("the album has the wrong cover") }
+}
+
 // The real environment has to show an empty key as set, as the simulated one does.
 fn check_empty_key() {
   program = settings.program("PROGRAM") else panic("PROGRAM isn't set")
@@ -218,6 +232,7 @@ fn close_largest(pat: web.Client, voters: [web.Client], chapters: [Chapter]) -> 
 
   send(pat, "PUT", "/weddings/{id}/photos", json.encode(largest_catalog()))
   send(pat, "PUT", "/weddings/{id}/chapters", json.encode(Chapters { chapters }))
+  send(pat, "PUT", "/weddings/{id}/cover", json.encode(hardest_cover()))
   check_renaming(pat, id)
 
   for number, voter in voters {
@@ -239,6 +254,7 @@ fn close_largest(pat: web.Client, voters: [web.Client], chapters: [Chapter]) -> 
 
   check(album)
   check_chapters(album, chapters)
+  check_cover(album)
   sent = json.encode(album.spreads)
   if vetoed.is_empty() { panic("no last-moment veto was taken") }
   if vetoed.any(photo => sent.contains(photo)) { panic("a last-moment veto was ignored") }
