@@ -11,7 +11,7 @@ import ./selection { Selection }
 import ./swaps
 import ./promises {
   chapter_of, short_titles, spread_of, is_in_order, is_must_have, is_safe_swap, is_shut_out,
-  is_valid, is_vetoed, only_must_haves,
+  is_valid, is_vetoed, only_must_haves, can_be_cover,
 }
 
 // `chapter` is its title, if the wedding has chapters.
@@ -143,12 +143,39 @@ spec fn Album.reports_short_chapters(self, chapters: [Chapter]) -> Bool {
   }
 }
 
+spec fn Album.has_safe_cover(
+  self,
+  catalog: Catalog,
+  ballots: [Ballot],
+  choices: [PhotoId],
+) -> Bool {
+  some(some(front)) = @cover else return true
+  catalog.photos.has(front) and choices.has(front.id) and can_be_cover(front, @photos(), ballots)
+}
+
+// A choice that could be used gives way only to an earlier one.
+spec fn Album.has_best_cover(
+  self,
+  catalog: Catalog,
+  ballots: [Ballot],
+  choices: [PhotoId],
+) -> Bool {
+  (@cover is none) == choices.is_empty() and every rank, id in choices {
+    every photo in catalog.photos {
+      if photo.id == id and can_be_cover(photo, @photos(), ballots) {
+        @cover is some(some(front)) and any i in 0..=rank { choices[i] == front.id }
+      }
+    }
+  }
+}
+
 pub spec fn Album.keeps_promises(
   self,
   catalog: Catalog,
   page_count: Int,
   ballots: [Ballot],
   chapters: [Chapter],
+  cover_choices: [PhotoId],
 ) -> Bool {
   @honors_vetoes(catalog, ballots)
     and @fits(page_count, chapters)
@@ -160,6 +187,8 @@ pub spec fn Album.keeps_promises(
     and @has_safe_alternates(catalog, page_count, chapters)
     and @reports_omissions(catalog, ballots)
     and @reports_short_chapters(chapters)
+    and @has_safe_cover(catalog, ballots, cover_choices)
+    and @has_best_cover(catalog, ballots, cover_choices)
 }
 
 pub fn make(
@@ -169,7 +198,7 @@ pub fn make(
   chapters: [Chapter] = [],
   cover_choices: [PhotoId] = [],
 ) -> Album {
-  claim result.keeps_promises(catalog, page_count, ballots, chapters)
+  claim result.keeps_promises(catalog, page_count, ballots, chapters, cover_choices)
   claim if result.slots.is_empty() and page_count >= 1 {
     every photo in catalog.photos { is_vetoed(photo.id, ballots) }
   }
@@ -218,7 +247,7 @@ pub data Inputs {
 pub spec fn Inputs.allow(self, made: Album) -> Bool {
   opaque
 
-  made.keeps_promises(@catalog, @page_count, @ballots, @chapters)
+  made.keeps_promises(@catalog, @page_count, @ballots, @chapters, @cover_choices)
 }
 
 // The album is the same whoever vetoed a photo, and whatever else anyone marked it, so long as it's
@@ -227,11 +256,12 @@ pub proof fn who_vetoed_is_hidden(
   catalog: Catalog,
   page_count: Size,
   chapters: [Chapter],
+  choices: [PhotoId],
   a: [Ballot],
   b: [Ballot],
 ) {
-  require make(catalog, page_count, a, chapters) returns _,
-    make(catalog, page_count, b, chapters) returns _
+  require make(catalog, page_count, a, chapters, choices) returns _,
+    make(catalog, page_count, b, chapters, choices) returns _
   require a.size == b.size
   require every id: PhotoId {
     is_vetoed(id, a) == is_vetoed(id, b)
@@ -239,12 +269,13 @@ pub proof fn who_vetoed_is_hidden(
       and (is_vetoed(id, a) or every i, ballot in a { ballot.marks.get(id) == b[i].marks.get(id) })
   }
 
-  claim make(catalog, page_count, a, chapters) == make(catalog, page_count, b, chapters)
+  claim make(catalog, page_count, a, chapters, choices)
+    == make(catalog, page_count, b, chapters, choices)
 
   photos = allowed_in_order(catalog.photos, a)
   prove photos == allowed_in_order(catalog.photos, b)
   same_rows(photos, a, b)
-  same_album(catalog, page_count, chapters, a, b)
+  same_album(catalog, page_count, chapters, choices, a, b)
 }
 
 // Nor does it show whether someone who marked nothing has a ballot.
@@ -252,14 +283,16 @@ pub proof fn blank_ballot_is_ignored(
   catalog: Catalog,
   page_count: Size,
   chapters: [Chapter],
+  choices: [PhotoId],
   a: [Ballot],
   b: [Ballot],
   at: Size,
 ) {
-  require make(catalog, page_count, a, chapters) returns _,
-    make(catalog, page_count, b, chapters) returns _
+  require make(catalog, page_count, a, chapters, choices) returns _,
+    make(catalog, page_count, b, chapters, choices) returns _
   require at < a.size, a[at].marks.is_empty(), b == a.without(at)
-  claim make(catalog, page_count, a, chapters) == make(catalog, page_count, b, chapters)
+  claim make(catalog, page_count, a, chapters, choices)
+    == make(catalog, page_count, b, chapters, choices)
 
   prove every id: PhotoId { is_vetoed(id, a) == is_vetoed(id, b) }
   prove every id: PhotoId { is_must_have(id, a) == is_must_have(id, b) }
@@ -267,7 +300,21 @@ pub proof fn blank_ballot_is_ignored(
   photos = allowed_in_order(catalog.photos, a)
   prove photos == allowed_in_order(catalog.photos, b)
   blank_is_dropped(photos, a, b, at)
-  same_album(catalog, page_count, chapters, a, b)
+  same_album(catalog, page_count, chapters, choices, a, b)
+}
+
+// The pages, the alternates and the report are those of the same wedding with no choices of cover.
+pub proof fn cover_changes_nothing_else(
+  catalog: Catalog,
+  page_count: Size,
+  ballots: [Ballot],
+  chapters: [Chapter],
+  choices: [PhotoId],
+) {
+  require make(catalog, page_count, ballots, chapters, choices) returns _,
+    make(catalog, page_count, ballots, chapters, []) returns _
+  claim Album { ..make(catalog, page_count, ballots, chapters, choices), cover: none }
+    == make(catalog, page_count, ballots, chapters, [])
 }
 
 fn allowed_in_order(photos: [Photo], ballots: [Ballot]) -> List<Photo> {

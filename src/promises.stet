@@ -33,6 +33,12 @@ pub spec fn are_duplicates(a: Photo, b: Photo) -> Bool {
   a.id == b.id or (a.duplicate_group is not none and a.duplicate_group == b.duplicate_group)
 }
 
+// The cover is part of the album, so the rules on vetoes and near duplicates hold for it too.
+pub spec fn can_be_cover(photo: Photo, on_pages: [Photo], ballots: [Ballot]) -> Bool {
+  not is_vetoed(photo.id, ballots)
+    and every other in on_pages { other.id == photo.id or not are_duplicates(other, photo) }
+}
+
 // Pages 1 and 2 are spread 1.
 pub spec fn spread_of(page: Int) -> Int { (page + 1) / 2 }
 

@@ -211,6 +211,7 @@ pub spec data Source {
   wedding: Wedding?,
   catalog: Private<Frozen<Catalog>>?,
   chapters: Private<Chapters>?,
+  cover_choices: Private<CoverChoices>?,
   ballots: SpecMap<(Text, Text), Private<Ballot>>,
 }
 
@@ -220,6 +221,7 @@ pub spec fn State.rows_of(self, wedding_id: Text) -> Source {
     wedding: @weddings.row(wedding_id),
     catalog: @catalogs.row(wedding_id),
     chapters: @chapters.row(wedding_id),
+    cover_choices: @cover_choices.row(wedding_id),
     ballots: @ballots.contents(),
   }
 }
@@ -230,8 +232,8 @@ pub spec fn Source.allows(self, saved: Album) -> Bool {
   any inputs: Inputs { @is_read_as(inputs) and inputs.allow(saved) }
 }
 
-// Whether these are the wedding's page count, photos and chapters, and all of its ballots and no
-// others.
+// Whether these are the wedding's page count, photos, chapters and choices of cover, and all of its
+// ballots and no others.
 pub spec fn Source.is_read_as(self, inputs: Inputs) -> Bool {
   @wedding?.page_count == inputs.page_count
     and match @catalog {
@@ -241,6 +243,10 @@ pub spec fn Source.is_read_as(self, inputs: Inputs) -> Bool {
     and match @chapters {
       some(stored) => opened(stored) == some(inputs.chapters)
       none => inputs.chapters.is_empty()
+    }
+    and match @cover_choices {
+      some(stored) => opened(stored) == some(inputs.cover_choices)
+      none => inputs.cover_choices.is_empty()
     }
     and every key: (Text, Text) {
       if key.0 == @wedding_id and @ballots.get(key) is some(stored) {

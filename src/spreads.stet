@@ -38,11 +38,12 @@ pub spec fn slots_in(pages: [Page]) -> [(Int, SlotResponse)] {
   pages.flat_map(page => page.slots.map(slot => (page.number, slot)))
 }
 
-// Whether the reply has just the album's photos, in order, each on its page.
+// Whether the reply has the album's cover, and just its photos, in order, each on its page.
 pub spec fn AlbumResponse.shows(self, album: Album) -> Bool {
   pages = pages_in(@spreads)
   sent = slots_in(pages)
   sent.size == album.slots.size
+    and @cover == album.cover
     and every i, slot in album.slots { sent[i].0 == slot.page and sent[i].1.photo == slot.photo }
     and @pages_used == (album.slots.last()?.page else 0)
     and every page in pages { not page.slots.is_empty() }
@@ -144,9 +145,10 @@ pub proof fn sent_pages_fit(
   page_count: Size,
   ballots: [Ballot],
   chapters: [Chapter],
+  cover_choices: [PhotoId],
   sent: AlbumResponse,
 ) {
-  require sent.shows(make(catalog, page_count, ballots, chapters))
+  require sent.shows(make(catalog, page_count, ballots, chapters, cover_choices))
   claim sent.pages_used <= page_count and sent.spreads.size == spread_of(sent.pages_used)
   claim are_numbered(sent.spreads)
   claim if chapters.is_empty() {

@@ -92,11 +92,12 @@ proof fn same_album(
   catalog: Catalog,
   page_count: Size,
   chapters: [Chapter],
+  choices: [PhotoId],
   a: [Ballot],
   b: [Ballot],
 ) {
-  require make(catalog, page_count, a, chapters) returns _,
-    make(catalog, page_count, b, chapters) returns _
+  require make(catalog, page_count, a, chapters, choices) returns _,
+    make(catalog, page_count, b, chapters, choices) returns _
   require every id: PhotoId { is_must_have(id, a) == is_must_have(id, b) }
 
   spec photos = allowed_in_order(catalog.photos, a)
@@ -104,10 +105,14 @@ proof fn same_album(
   require photos == allowed_in_order(catalog.photos, b)
   require marked_rows(photos, a) == marked_rows(photos, b)
 
-  claim make(catalog, page_count, a, chapters) == make(catalog, page_count, b, chapters)
+  claim make(catalog, page_count, a, chapters, choices)
+    == make(catalog, page_count, b, chapters, choices)
 
   same_members_sorted(must_haves_among(photos, a), must_haves_among(photos, b), (x, y) => x < y)
-  (first, second) = (make(catalog, page_count, a, chapters), make(catalog, page_count, b, chapters))
+  (first, second) = (
+    make(catalog, page_count, a, chapters, choices),
+    make(catalog, page_count, b, chapters, choices),
+  )
   prove first.slots == second.slots
 
   same_members_sorted(first.missing_must_haves, second.missing_must_haves, (x, y) => x < y)
