@@ -1,6 +1,6 @@
 # Family wedding album picks
 
-An HTTP service that merges a couple's and their relatives' private photo choices into one album. The photographer lists the photos, may divide the day into chapters, and invites the family. Everyone marks favorites, and the couple also have vetoes and must-haves. When she closes the wedding, the service picks the photos, lays them out in two-page spreads, lists alternates for each slot, and tells her what it had to leave out.
+An HTTP service that merges a couple's and their relatives' private photo choices into one album. The photographer lists the photos, may divide the day into chapters and choose a cover, and invites the family. Everyone marks favorites, and the couple also have vetoes and must-haves. When she closes the wedding, the service picks the photos, lays them out in two-page spreads, lists alternates for each slot, and tells her what it had to leave out.
 
 ## Running it
 
@@ -48,13 +48,14 @@ The album has kiss-2 facing toast, with cake as the alternate to toast, and repo
 | `PUT W/photos` | Photographer | Replaces the whole list, as above, and names the required guests who are in no photo. Dropping a photo needs `"allow_dropping": true` |
 | `GET W/photos` | Its people | The list. Only the photographer sees `required_guests` |
 | `PUT W/chapters`, `GET W/chapters` | Photographer | Replaces or lists the `chapters` (see below). Each is sent back with the `photo_count` of its listed photos |
+| `PUT W/cover`, `GET W/cover` | Photographer | Replaces or lists her `choices` of cover (see below) |
 | `POST W/invitations` | Photographer | Takes `{name, role}`, for a `partner` or a `relative`, and returns a `code` to pass on |
 | `POST /invitations/accept` | Signed in | Takes `{code}`, which works once |
 | `GET W/people` | Photographer | The `voters` who have joined, and the open `invitations` |
 | `DELETE W/invitations/ID`, `DELETE W/voters/ID` | Photographer | Withdraws an invitation, or removes a relative |
 | `GET W/marks`, `PATCH W/marks` | Voters | The caller's own marks. Each photo's is `favorite`, `must_have` or `veto`, and null clears it |
 | `POST W/close` | Photographer | Makes the album and returns it. This can't be undone |
-| `GET W/album` | Its people | `pages_used` and `spreads`. The photographer also gets `alternates` and `left_out` |
+| `GET W/album` | Its people | `pages_used`, `spreads` and any `cover`. The photographer also gets `alternates` and `left_out` |
 
 A list that lacks any id of the present one gets 409 `would_drop_photos`, which counts those ids and names the first, and nothing changes. With `"allow_dropping": true` in that request's body, it's taken. The service can't tell that two ids are one picture, so **a renamed photo starts with no marks,** even if it was vetoed.
 
@@ -71,6 +72,16 @@ Each chapter has its own `title` of up to 100 characters, and starts later than 
 A photo belongs to the last chapter that starts at or before its time, or else to the first. Each chapter with photos in the album begins on the left page of a new spread, and each spread has its title as `chapter`. If a chapter ends on a left page, `right` is null. That blank page has a number and counts toward the page count, unless it ends the album, and `pages_used` is the number of the last page with a photo. `left_out.chapters` lists the chapters that fell short of `min_photos`. A wedding without chapters has neither field.
 
 Once any chapters are saved, a build from before chapters won't open the data.
+
+## The cover
+
+    {"choices": ["kiss-2", "toast"]}
+
+The photographer sends up to five different photo ids, best first. One that isn't listed gets 422 `unknown_photo`. An empty list removes her choices, and a new list of photos keeps them.
+
+At closing, the cover is her first choice that's still listed, **isn't vetoed, and isn't a near duplicate of another photo on the pages.** It may be on a page itself. Everyone gets it as the album's `cover`, in the same form as a slot's `photo`. That's null if no choice can be used, and absent if she made none. The cover takes no page, and makes no difference to the pages, the alternates or the report.
+
+A build from before covers may not open data that this one has saved, so take a backup if you may want to go back.
 
 ## How photos are picked
 
@@ -90,36 +101,40 @@ A page holds one landscape photo, or two portraits that follow each other. A slo
 
 The proofs take the store and sign-in on trust. They don't show that a request finishes, or how long it takes.
 
-**Proved of every album that any route saves,** against its wedding's stored page count, photos, chapters, required guests and marks (`Album.keeps_promises` in src/album.stet, and src/rules.stet):
-- It has only listed photos, and no vetoed one, even as an alternate.
+**Proved of every album that any route saves,** against its wedding's stored page count, photos, chapters, choices of cover, required guests and marks (`Album.keeps_promises` in src/album.stet, and src/rules.stet):
+- It has only listed photos, and no vetoed one, even as an alternate or on the cover.
 - No photo is on a page past the page count, counting blank pages, and no page has more than one photo or two portraits.
 - Each chapter begins on the left page of the next spread. No spread mixes two chapters, and no chapter has more than its `max_spreads`.
-- No photo is in it twice, and no two are from one duplicate group.
-- Its photos are in order of time, and then of id.
+- No photo is on its pages twice, and no two different photos are from one duplicate group, counting the cover.
+- The photos on its pages are in order of time, and then of id.
 - A listed photo is left out only if it's vetoed, or adding it would repeat a group, take too many pages or give its chapter too many spreads. A must-have is left out only if it's vetoed, or couldn't go in even beside just the album's other must-haves.
-- Each alternate is another listed photo with the same orientation, from the same chapter. Swapping that one in keeps the order, the limits on pages and spreads, and the rule on duplicates.
-- Its report lists exactly the required guests and must-haves that it lacks, and, in order, exactly the chapters that have fewer than their `min_photos`.
+- Each alternate is another listed photo with the same orientation, from the same chapter. Swapping that one in keeps the order, the limits on pages and spreads, and the rule on duplicates among the pages. It may be a near duplicate of the cover.
+- Its report lists exactly the required guests and must-haves that its pages lack, and, in order, exactly the chapters that have fewer than their `min_photos`.
+- Its cover is the first of the photographer's choices that can be used. It's null just if none of them can be, and absent just if she made none.
 
-These don't say which photos are chosen, or that a slot has any alternates.
+These don't say which photos are chosen for the pages, or that a slot has any alternates.
+
+**Proved of the picking** (`cover_changes_nothing_else` in src/album.stet): whatever the choices of cover, the pages, alternates and report are the same as with none.
 
 **Proved of the reply that shows an album** (`Viewer.album` in src/access.stet, and src/spreads.stet):
 - Its spreads have just the saved album's photos, in order, each on its page and under its chapter's title. No empty page is sent, and `pages_used` is the last photo's page.
+- Everyone gets the saved cover.
 - The photographer gets the saved alternates and report. The family gets neither.
 
 That stops at the value that the route is handed, before it's turned into JSON.
 
 **Proved about secrets:**
-- The album that's made, with its alternates and report, is the same whoever vetoed a photo. That's given the same photos vetoed, the same must-haves between the partners, and the same marks on every other photo. An empty ballot makes no difference to it either (src/album.stet).
+- The album that's made, with its cover, alternates and report, is the same whoever vetoed a photo. That's given the same photos vetoed, the same must-haves between the partners, and the same marks on every other photo. An empty ballot makes no difference to it either (src/album.stet).
 - No GET's reply or refusal changes when someone else's stored ballot does, so marks can reach others only through a write or the saved album (src/privacy.stet).
 - Someone with no part in a wedding gets the same 404 from each of its GETs, whether or not it exists.
 
-The last two cover the seven GETs that src/privacy.stet lists, so a new one has to be added there.
+The last two cover the eight GETs that src/privacy.stet lists, so a new one has to be added there.
 
 **Also proved of every route** (src/rules.stet):
-- Only its photographer changes a wedding, its photos or its chapters, invites people or closes it.
+- Only its photographer changes a wedding, its photos, its chapters or its choices of cover, invites people or closes it.
 - Nobody joins without using up an invitation to that role, and nobody else can remove a partner, short of deleting the wedding.
 - Nobody else changes your marks, except by deleting the wedding or removing you as a relative.
-- Once a wedding is closed, its album can only be deleted with it, and so can its chapters.
+- Once a wedding is closed, its album can only be deleted with it, and so can its chapters and its choices of cover.
 
 **Proved of every route that saves a list of photos** (`State.list_photos`): each id that was listed stays, unless the route says that dropping is allowed. That it says so just when the request does, and what the refusal says, are only tested.
 
@@ -127,12 +142,12 @@ The last two cover the seven GETs that src/privacy.stet lists, so a new one has 
 
 **Proved of single steps:** editing a ballot changes just the marks that were given (`Ballot.apply`), taking away a partner's seat keeps their vetoes (`State.remove_voter`), and each chapter's count is of the photos that belong to it (`photo_counts`). That the routes go through these is only tested.
 
-**Checked on every change, as it runs:** that only partners have vetoes and must-haves, and the limits on weddings and voters. Code that shares nothing with the picker also checks a new album's vetoes, pages, chapters, order, groups and report against the stored rows.
+**Checked on every change, as it runs:** that only partners have vetoes and must-haves, and the limits on weddings and voters. Code that shares nothing with the picker also checks a new album's vetoes, pages, chapters, order, groups and report against the stored rows, and that its cover is a listed choice.
 
 **Only tested:**
 - That the picks are the best ones, including for the chapters' minimums, that they show as many required guests as they could, and that the alternates are the best three. These are compared with slow models on small weddings. Larger ones are built around an album that shows every guest, and have to show them all and give each side of the family its share.
 - That two partners whose must-haves don't all fit get equal numbers of them, give or take one, in a wedding without chapters (rule 9 in NOTES.md). Generated weddings are tried at every page count that's too small. A departed partner's must-haves count as a third partner's once their seat is filled, and can tip that.
-- That valid requests are accepted and invalid chapters refused, that each ballot counts once, and that the JSON which each person is sent matches the album. Generated weddings are taken through the routes.
+- That valid requests are accepted and invalid chapters and choices of cover refused, that each ballot counts once, and that the JSON which each person is sent matches the album. Generated weddings are taken through the routes.
 - That the replies to writes, and a partner's deleting their account, don't show who vetoed a photo. Others' replies are compared with the veto coming from each partner, also when it's of the other's must-have or of a required guest's only photo. The compiler checks that only a few listed functions can open a ballot.
 - That deleting an account removes all of its seats and weddings, and that closing finishes while marks keep coming. The compiler checks that no album is picked inside a change, where other writers would wait for it.
-- That outsiders learn nothing from a write or from their own list of weddings, and that a veto which races with closing, a crash or a disk fault is either refused or honored. Chapters that race with closing are too.
+- That outsiders learn nothing from a write or from their own list of weddings, and that a veto which races with closing, a crash or a disk fault is either refused or honored. Chapters and choices of cover that race with closing are too.
