@@ -99,7 +99,7 @@ A page holds one landscape photo, or two portraits that follow each other. A slo
 
 ## What's proved, and what's tested
 
-The proofs take the store and sign-in on trust. They don't show that a request finishes, or how long it takes.
+The proofs take the store and sign-in on trust. They don't show that a request finishes, or how long it takes. They're about the stored data and the replies that are built from it. That a route stores what it was sent, and sends the reply that was built, is only tested.
 
 **Proved of every album that any route saves,** against its wedding's stored page count, photos, chapters, choices of cover, required guests and marks (`Album.keeps_promises` in src/album.stet, and src/rules.stet):
 - It has only listed photos, and no vetoed one, even as an alternate or on the cover.
@@ -110,33 +110,36 @@ The proofs take the store and sign-in on trust. They don't show that a request f
 - A listed photo is left out only if it's vetoed, or adding it would repeat a group, take too many pages or give its chapter too many spreads. A must-have is left out only if it's vetoed, or couldn't go in even beside just the album's other must-haves.
 - Each alternate is another listed photo with the same orientation, from the same chapter. Swapping that one in keeps the order, the limits on pages and spreads, and the rule on duplicates among the pages. It may be a near duplicate of the cover.
 - Its report lists exactly the required guests and must-haves that its pages lack, and, in order, exactly the chapters that have fewer than their `min_photos`.
-- Its cover is the first of the photographer's choices that can be used. It's null just if none of them can be, and absent just if she made none.
+- Its cover is the photographer's first choice that's listed, isn't vetoed and has no near duplicate on the pages. It's null if no choice passes, and absent if she made none.
 
-These don't say which photos are chosen for the pages, or that a slot has any alternates.
+These don't say which photos are chosen for the pages, that a required guest is shown when there's room, or that a slot has any alternates.
 
-**Proved of the picking** (`cover_changes_nothing_else` in src/album.stet): whatever the choices of cover, the pages, alternates and report are the same as with none.
+**Proved of the picker** (`make` in src/album.stet):
+- Choosing a cover doesn't change the pages, the alternates or the report.
+- The album, with its cover, alternates and report, is the same whichever partner vetoed a photo. That assumes the same must-haves between the two of them, and the same marks on the photos that aren't vetoed.
+- It's also the same with or without a voter who has no marks.
+
+That closing saves exactly what the picker makes of the stored wedding is only tested.
 
 **Proved of the reply that shows an album** (`Viewer.album` in src/access.stet, and src/spreads.stet):
 - Its spreads have just the saved album's photos, in order, each on its page and under its chapter's title. No empty page is sent, and `pages_used` is the last photo's page.
 - Everyone gets the saved cover.
 - The photographer gets the saved alternates and report. The family gets neither.
 
-That stops at the value that the route is handed, before it's turned into JSON.
-
-**Proved about secrets:**
-- The album that's made, with its cover, alternates and report, is the same whoever vetoed a photo. That's given the same photos vetoed, the same must-haves between the partners, and the same marks on every other photo. An empty ballot makes no difference to it either (src/album.stet).
-- No GET's reply or refusal changes when someone else's stored ballot does, so marks can reach others only through a write or the saved album (src/privacy.stet).
+**Proved about secrets,** for the eight GETs that src/privacy.stet lists (a new one has to be added there):
+- Other people's marks make no difference to a GET's reply or refusal, except through the saved album.
 - Someone with no part in a wedding gets the same 404 from each of its GETs, whether or not it exists.
 
-The last two cover the eight GETs that src/privacy.stet lists, so a new one has to be added there.
+No proof stops someone from working out who vetoed a photo. A missing photo or a skipped choice of cover can show that there was a veto. The other partner then knows whose it was, and so does anyone who knows that only one partner has joined.
 
 **Also proved of every route** (src/rules.stet):
 - Only its photographer changes a wedding, its photos, its chapters or its choices of cover, invites people or closes it.
-- Nobody joins without using up an invitation to that role, and nobody else can remove a partner, short of deleting the wedding.
+- Nobody joins without using up an invitation to that role. That they need its code is only tested.
+- A partner stays unless they leave or the wedding is deleted.
 - Nobody else changes your marks, except by deleting the wedding or removing you as a relative.
-- Once a wedding is closed, its album can only be deleted with it, and so can its chapters and its choices of cover.
+- Once a wedding is closed, its album, details, photos, chapters and choices of cover never change, unless the whole wedding is deleted.
 
-**Proved of every route that saves a list of photos** (`State.list_photos`): each id that was listed stays, unless the route says that dropping is allowed. That it says so just when the request does, and what the refusal says, are only tested.
+**Proved of every route that saves a list of photos** (`State.list_photos`): no photo leaves the list unless dropping is allowed. That only the request's `allow_dropping` allows it, and the wording of the refusal, are only tested.
 
 **Proved of the studio key** (`Studio.accepts`): where one is set, just that value is accepted. The compiler checks that no route adds a wedding without a `Creator`, which only src/access.stet can make, and that only src/studio.stet can read the key that's set. Reading the setting and the header, the refusal, and that the key is in no reply, log or stored data are only tested.
 
@@ -145,9 +148,10 @@ The last two cover the eight GETs that src/privacy.stet lists, so a new one has 
 **Checked on every change, as it runs:** that only partners have vetoes and must-haves, and the limits on weddings and voters. Code that shares nothing with the picker also checks a new album's vetoes, pages, chapters, order, groups and report against the stored rows, and that its cover is a listed choice.
 
 **Only tested:**
-- That the picks are the best ones, including for the chapters' minimums, that they show as many required guests as they could, and that the alternates are the best three. These are compared with slow models on small weddings. Larger ones are built around an album that shows every guest, and have to show them all and give each side of the family its share.
+- That the picks are the best ones, including for the chapters' minimums, that they show as many required guests as they could, and that the alternates are the best three. These are compared with slow models on small weddings. Larger ones are built around an album that shows every guest, and have to show them all and give each side of the family its share. REVIEWS.md has a wedding where guests are missed although there's room.
 - That two partners whose must-haves don't all fit get equal numbers of them, give or take one, in a wedding without chapters (rule 9 in NOTES.md). Generated weddings are tried at every page count that's too small. A departed partner's must-haves count as a third partner's once their seat is filled, and can tip that.
 - That valid requests are accepted and invalid chapters and choices of cover refused, that each ballot counts once, and that the JSON which each person is sent matches the album. Generated weddings are taken through the routes.
 - That the replies to writes, and a partner's deleting their account, don't show who vetoed a photo. Others' replies are compared with the veto coming from each partner, also when it's of the other's must-have or of a required guest's only photo. The compiler checks that only a few listed functions can open a ballot.
 - That deleting an account removes all of its seats and weddings, and that closing finishes while marks keep coming. The compiler checks that no album is picked inside a change, where other writers would wait for it.
+- That only the photographer can read the chapters, the choices of cover and the list of people, or withdraw an invitation.
 - That outsiders learn nothing from a write or from their own list of weddings, and that a veto which races with closing, a crash or a disk fault is either refused or honored. Chapters and choices of cover that race with closing are too.
