@@ -312,6 +312,49 @@ test "a list is refused just when it drops ids unasked, and the refusal counts t
   })
 }
 
+const gran_and_al = `"required_guests":["Gran","Al"]`
+
+// Only b shows Gran, and no photo shows Al.
+fn gran_in_b(ids: [Str], more: [Str] = []) -> Text {
+  rest = `T01:00:00.000Z","orientation":"landscape","people":[`
+  landscapes(ids, more).replace(rest, rest + `"Gran"`)
+}
+
+test "a list without required guests keeps them, and an empty list of them clears them"
+    with scenarios {
+  with_server(() => {
+    Family { wedding, pat, cy, .. } = gather_family(1, gran_in_b(["a", "b"], [gran_and_al]))
+    mark_all(cy, wedding, "favorite", "a")
+    (photos, is_kept) = ("{wedding}/photos", each(true, false))
+    more: List<Str> = if is_kept { [] } else { [`"required_guests":[]`] }
+    (required, missing, picked) = if is_kept {
+      (`["Gran","Al"]`, `["Al"]`, "b")
+    } else {
+      ("[]", "[]", "a")
+    }
+
+    reply = pat.put(photos, gran_in_b(["a", "b", "c"], more))
+    expect reply.status() == 200 and reply.json_at("required_guests_in_no_photo") == missing
+    expect pat.get(photos).json_at("required_guests") == required
+    kill()
+    start([])
+    expect pat.get(photos).json_at("required_guests") == required
+    closed = close(pat, wedding)
+    expect pages_in(closed) == picked and closed.json_at("left_out.required_guests") == missing
+  })
+}
+
+test "a first list without required guests has none, and null is refused" with scenarios {
+  with_server(() => {
+    pat = sign_up("pat")
+    photos = "{create_wedding(pat)}/photos"
+    expect pat.put(photos, landscapes(["a"], [`"required_guests":null`])).status() == 400
+    ungrouped = landscapes(["a"]).replace(`"people"`, `"duplicate_group":null,"people"`)
+    expect pat.put(photos, ungrouped).json_at("required_guests_in_no_photo") == "[]"
+    expect pat.get(photos).json_at("required_guests") == "[]"
+  })
+}
+
 // ## Chapters
 
 test "chapters outlast a new list and a crash, and count the photos that are listed"
