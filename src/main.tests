@@ -355,6 +355,55 @@ test "a first list without required guests has none, and null is refused" with s
   })
 }
 
+test "the required guests are always the last that were sent in a list that was taken" (seed: u64)
+    with scenarios {
+  set_time_limit(2m)
+  with_server(() => {
+    Family { wedding, pat, ann, .. } = gather_family(1, gran_in_b(["a", "b"], [gran_and_al]))
+    (photos, names) = ("{wedding}/photos", ["Gran", "Al", "Di"])
+    var rng = random.new(seed), required: List<Str> = ["Gran", "Al"]
+    for _ in 0..8 {
+      (sent, is_sent) = (rng.sample(names, rng.below(4)), rng.below(3) == 0)
+      var more: List<Text> = if is_sent { [`"required_guests":` + json.encode(sent)] } else { [] }
+      if rng.below(2) == 0 { more.push(allow_dropping) }
+      ids = a_to_f[..1 + rng.below(4)]
+      match rng.below(8) {
+        0 => expect pat.put(wedding, details("Ann and Bo", 1 + rng.below(3))).status() == 200
+        1 => expect pat.put("{wedding}/chapters", three_chapters).status() == 200
+        2 => expect choose_cover(pat, wedding, "a").status() == 200
+        3 => expect ann.put(photos, gran_in_b(ids, more.map(it => it[..]))).status() == 403
+        else => {
+          reply = pat.put(photos, gran_in_b(ids, more.map(it => it[..])))
+          if reply.status() == 200 {
+            if is_sent { required = sent }
+            expect reply.json_at("required_guests_in_no_photo")
+              == json.encode(required.filter(name => name != "Gran" or not ids.has("b")))
+          } else {
+            expect reply.text_at("error") == "would_drop_photos"
+          }
+        }
+      }
+
+      expect pat.get(photos).json_at("required_guests") == json.encode(required)
+    }
+  })
+}
+
+test "a list without required guests can't undo new ones that are sent at the same time"
+    with scenarios {
+  with_server(() => {
+    Family { wedding, pat, .. } = gather_family(1, landscapes(["a"], [gran_and_al]))
+    bodies = [landscapes(["a"]), landscapes(["a"], [`"required_guests":["Di"]`])]
+    statuses = simulate(
+      only: [],
+      () => tasks.map_index(2, i => pat.put("{wedding}/photos", bodies[i]).status()),
+    )
+
+    expect statuses == [200, 200]
+    expect pat.get("{wedding}/photos").json_at("required_guests") == `["Di"]`
+  })
+}
+
 // ## Chapters
 
 test "chapters outlast a new list and a crash, and count the photos that are listed"
