@@ -20,6 +20,7 @@
 13. I'm told of every chapter that fell short of its minimum, and of no other.
 14. The cover is only ever a listed photo that I chose for it.
 15. Choosing a cover never changes which photos are on the pages.
+16. My required guests change only when I send new ones.
 
 ## Other rules
 - Photo ids, people's names, groups and chapters' titles have up to 100 characters, and are compared exactly as they're spelled. A photo shows up to 1,000 people.

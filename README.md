@@ -57,6 +57,8 @@ The album has kiss-2 facing toast, with cake as the alternate to toast, and repo
 | `POST W/close` | Photographer | Makes the album and returns it. This can't be undone |
 | `GET W/album` | Its people | `pages_used`, `spreads` and any `cover`. The photographer also gets `alternates` and `left_out` |
 
+A list without `required_guests` keeps the present ones, and its reply names those who are in none of its photos. Sending the field replaces them, `[]` clears them, and null gets 400.
+
 A list that lacks any id of the present one gets 409 `would_drop_photos`, which counts those ids and names the first, and nothing changes. With `"allow_dropping": true` in that request's body, it's taken. The service can't tell that two ids are one picture, so **a renamed photo starts with no marks,** even if it was vetoed.
 
 A photographer may have 100 weddings. Each may have 200 pages, 100 voters, 1,000 required guests, 50 chapters and 10,000 photos, in a list of up to 4 MiB. The largest takes about 4 seconds to close, or twice that if a mark comes in meanwhile.

@@ -8,7 +8,7 @@ import server/saved_state { Tx }
 import server/verbs
 import ./album { Album, Inputs }
 import ./ballot { Ballot, Mark }
-import ./catalog { Catalog, Name, Photo, PhotoId }
+import ./catalog { Catalog, Name, Names, Photo, PhotoId, Photos }
 import ./chapter { Chapters }
 import ./cover { CoverChoices }
 import ./spreads { AlbumResponse }
@@ -104,6 +104,11 @@ pub fn Viewer.photos(self, state: State) -> List<Photo> { @catalog(state).photos
 
 pub fn Viewer.photo_ids(self, state: State) -> Set<PhotoId> {
   Set.of(@catalog(state).photos.map(photo => photo.id))
+}
+
+// The catalog that a new list makes. Without new required guests, it has the present ones.
+pub fn Viewer.catalog_with(self, state: State, photos: Photos, required_guests: Names?) -> Catalog {
+  Catalog { photos, required_guests: required_guests else @catalog(state).required_guests }
 }
 
 pub fn Viewer.ids_dropped_by(self, state: State, new: Catalog) -> Set<PhotoId> {

@@ -4,7 +4,7 @@ import json { Json }
 import server/http { Request, Response, SignedIn }
 import server/verbs { Verbs }
 import ./access
-import ./catalog { Catalog, Name, Names, Photo, PhotoId, Photos }
+import ./catalog { Name, Names, Photo, PhotoId, Photos }
 import ./state { database, State }
 
 pub fn add_routes(edit router: http.Router<Text>) {
@@ -25,7 +25,9 @@ pub fn list_reply(state: State, caller: SignedIn<Text>, wedding_id: Str) -> Phot
   PhotosResponse { photos: viewer.photos(state), required_guests: viewer.required_guests(state) }
 }
 
-data NewList is Json { photos: Photos, required_guests: Names = [], allow_dropping: Bool = false }
+// Leaving out `required_guests` keeps the present ones.
+data NewList { photos: Photos, required_guests: Names?, allow_dropping: Bool = false }
+NewList is Json { null_is_none = false }
 
 // Naming the guests who are in no photo lets the photographer mend a misspelling before closing.
 data Listed is Json { photo_count: Int, required_guests_in_no_photo: List<Name> }
@@ -36,20 +38,18 @@ fn replace_all(
   wedding_id: Str,
   new: NewList,
 ) -> Response {
-  listed = Catalog { photos: new.photos, required_guests: new.required_guests }
-  reply = Listed {
-    photo_count: listed.photos.size,
-    required_guests_in_no_photo: listed.guests_missing_from(listed.photos),
-  }
-
   database.write(request, caller, (state, tx) => {
     viewer = access.writer_for(state, tx, wedding_id, :manage)
     state.check_open(wedding_id, tx.now)
+    listed = viewer.catalog_with(state, new.photos, new.required_guests)
     dropped = viewer.ids_dropped_by(state, listed)
     if not dropped.is_empty() and not new.allow_dropping { return refuse_dropping(dropped) }
 
     state.list_photos(wedding_id, listed, new.allow_dropping)
-    http.json_of(200, reply)
+    http.json_of(200, Listed {
+      photo_count: listed.photos.size,
+      required_guests_in_no_photo: listed.guests_missing_from(listed.photos),
+    })
   })
 }
 
