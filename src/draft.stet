@@ -4,10 +4,15 @@ import ./catalog { Name, Photo }
 import ./chapter { Chapter }
 import ./fairness { Gain, Tally }
 import ./promises { is_in_order }
+import ./room { Room }
 import ./selection { Selection }
 
-// The tally always counts just the selection's picks.
-pub type Draft { pub readonly selection: Selection, pub readonly tally: Tally }
+// The tally and the room always count just the selection's picks.
+pub type Draft {
+  pub readonly selection: Selection,
+  pub readonly tally: Tally,
+  pub readonly room: Room,
+}
 
 pub fn Draft.new(
   photos: [Photo],
@@ -19,6 +24,7 @@ pub fn Draft.new(
   Draft {
     selection: Selection(photos, page_count, chapters),
     tally: Tally(photos, required_guests, voters, chapters),
+    room: Room(photos, page_count, chapters),
   }
 }
 
@@ -28,7 +34,14 @@ pub fn Draft.all_photos(self) -> List<Size> { List.filled_by(@selection.photos.s
 pub fn Draft.add(edit self, at: Size) -> Bool {
   if not @selection.add(at) { return false }
   @tally.add(at)
+  @room.add(at)
   true
+}
+
+pub fn Draft.remove(edit self, pick: Size) {
+  @selection.remove(pick)
+  @tally.remove(pick)
+  @room.remove(pick)
 }
 
 // The better of two photos has the greater rank, and no two have the same.
@@ -53,8 +66,7 @@ pub fn Draft.best_first(self, candidates: [Size]) -> List<Size> {
 pub fn Draft.photos_of_each_guest(self) -> List<List<Size>> {
   var photos_of = List.filled(@tally.required_count, List<Size>())
   for at in @best_first(@all_photos()) {
-    var trial = copy @selection
-    if not trial.add(at) { continue }
+    if not @room.fits(at) { continue }
     for guest in @tally.required_guests_in(at) { photos_of[guest].push(at) }
   }
 
@@ -101,8 +113,7 @@ pub fn Draft.rebalanced(self, chosen: [Size]) -> List<Size> {
   trial.add_best(chosen)
   for pick in chosen {
     if @selection.picks.has(pick) { continue }
-    trial.selection.remove(pick)
-    trial.tally.remove(pick)
+    trial.remove(pick)
 
     // If no guest needs it, its page is left for anyone's choice.
     guests = @tally.required_guests_in(pick)
