@@ -395,3 +395,57 @@ test "the cover is the first choice that's listed, not vetoed and no near duplic
   expect make(catalog, sketch.page_count, ballots, sketch.chapters(), choices)
     == Album { ..plain, cover: if choices.is_empty() { none } else { some(usable.first()) } }
 }
+
+// ## Guests that the album has room for
+
+fn guests_named(prefix: Str, count: Size) -> List<Name> {
+  List.filled_by(count, i => "{prefix}{i}")
+}
+
+fn photo_of(people: [Name], id: Str, minute: Int, orientation: Orientation = :landscape) -> Photo {
+  Photo { ..photo(id, minute, orientation), people }
+}
+
+// Each shows one to `most` of these guests, in the ten hours from minute `from`.
+fn candids(guests: [Name], count: Size, most: Int, from: Int, edit rng: random.Rng) -> List<Photo> {
+  List.filled_by(count, i => {
+    people = rng.sample(guests, 1 + rng.below(most))
+    photo_of(people, "candid {from}-{i}", from + rng.below(600))
+  })
+}
+
+test "sixty guests who each have a landscape and a portrait fit on thirty pages" {
+  set_time_limit(120s)
+  guests = guests_named("g", 60)
+  var photos = List<Photo>()
+  for i, guest in guests {
+    photos.push(photo_of([guest], "l{i}", 2 * i))
+    photos.push(photo_of([guest], "p{i}", 2 * i + 1, :portrait))
+  }
+
+  catalog = Catalog { photos, required_guests: guests }
+  expect make(catalog, each(30, 33, 40, 49), []).missing_guests == []
+}
+
+test "twenty guests who each have one portrait among eight landscapes fit on twelve pages" {
+  set_time_limit(120s)
+  var rng = random.new(u64(each(0..20))), photos = List<Photo>()
+  guests = guests_named("g", 20)
+  for guest in guests {
+    for i in 0..9 {
+      orientation: Orientation = if i == 0 { :portrait } else { :landscape }
+      photos.push(photo_of([guest], "{guest}-{i}", rng.below(600), orientation))
+    }
+  }
+
+  expect make(Catalog { photos, required_guests: guests }, 12, []).missing_guests == []
+}
+
+test "eighty guests at ten tables fit on thirteen pages, among 500 candids" {
+  set_time_limit(120s)
+  var rng = random.new(u64(each(0..20)))
+  guests = guests_named("g", 80)
+  var photos = candids(guests, 500, 8, 0, edit rng)
+  for i, seated in guests.chunks(8) { photos.push(photo_of(seated, "table {i}", rng.below(600))) }
+  expect make(Catalog { photos, required_guests: guests }, 13, []).missing_guests == []
+}
