@@ -449,3 +449,25 @@ test "eighty guests at ten tables fit on thirteen pages, among 500 candids" {
   for i, seated in guests.chunks(8) { photos.push(photo_of(seated, "table {i}", rng.below(600))) }
   expect make(Catalog { photos, required_guests: guests }, 13, []).missing_guests == []
 }
+
+// The wedding is built around an album that shows each guest once. No other photo shows more guests
+// than that album's do, and the others' orientations needn't match.
+test "with a quarter of the pages to spare, every required guest is shown" (seed: u64) {
+  set_time_limit(120s)
+  var rng = random.new(seed), photos = List<Photo>()
+  (per_photo, portrait_odds) = (1 + rng.below(8), rng.below(4))
+  guests = guests_named("g", per_photo * (8 + rng.below(12)))
+  for i, people in guests.chunks(per_photo) {
+    orientation: Orientation = if rng.below(3) < portrait_odds { :portrait } else { :landscape }
+    photos.push(photo_of(people, "planned {i}", rng.below(600), orientation))
+  }
+
+  page_count = (4 * pages_for(photos.sorted_by(it => (it.taken_at, it.id[..])))).ceil_div(3)
+  other_odds = rng.below(3)
+  for other in candids(guests, rng.below(8 * guests.size), per_photo, 0, edit rng) {
+    orientation: Orientation = if rng.below(4) < other_odds { :portrait } else { :landscape }
+    photos.push(Photo { ..other, orientation })
+  }
+
+  expect make(Catalog { photos, required_guests: guests }, page_count, []).missing_guests == []
+}
