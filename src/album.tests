@@ -471,3 +471,31 @@ test "with a quarter of the pages to spare, every required guest is shown" (seed
 
   expect make(Catalog { photos, required_guests: guests }, page_count, []).missing_guests == []
 }
+
+// k1 and k2 are near duplicates, and only k2 shows Gran.
+fn gran_in_k2() -> List<Photo> {
+  [
+    photo("k1", 0, people: ["Al", "Di"], group: "k"),
+    photo("k2", 1, people: ["Gran"], group: "k"),
+    photo("x", 2, people: ["Al", "Di"]),
+  ]
+}
+
+test "a crowded party doesn't cost Gran her place in the vows, wherever she's listed" {
+  set_time_limit(120s)
+  var rng = random.new(0)
+  crowd = guests_named("g", 200)
+  (page_count, is_first) = each((60, false), (60, true), (200, false))
+  catalog = Catalog {
+    photos: gran_in_k2() + candids(crowd, 3_000, 12, 600, edit rng),
+    required_guests: if is_first {
+      ["Gran"] + crowd + ["Al", "Di"]
+    } else {
+      crowd + ["Al", "Di", "Gran"]
+    },
+  }
+
+  album = make(catalog, page_count, [], [chapter_from(0), chapter_from(600, max_spreads: 5)])
+  expect album.ids().filter(id => not id.starts_with("candid")) == ["k2", "x"]
+  expect album.missing_guests.all(guest => crowd.has(guest))
+}
