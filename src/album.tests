@@ -499,3 +499,31 @@ test "a crowded party doesn't cost Gran her place in the vows, wherever she's li
   expect album.ids().filter(id => not id.starts_with("candid")) == ["k2", "x"]
   expect album.missing_guests.all(guest => crowd.has(guest))
 }
+
+// The families' chapter comes between two crowded ones, and has room for all of their guests. Some
+// of those may be in the crowds' photos too.
+test "full chapters cost no guest in a chapter that has room" (seed: u64) {
+  set_time_limit(120s)
+  var rng = random.new(seed), photos = List<Photo>()
+  families = 1 + rng.below(12)
+  for family in 0..families { photos.append(family_photos(family, edit rng)) }
+
+  own = guests_named("guest ", 8 * families)
+  var required_guests = copy own
+  for from in [-600, 600] {
+    crowd = guests_named("{from}: ", 120)
+    wanderers = rng.sample(own, 4 * rng.below(2))
+    photos.append(candids(crowd + wanderers, 400, 6, from, edit rng))
+    required_guests.extend(crowd)
+  }
+
+  rng.shuffle(edit required_guests)
+  chapters = [
+    chapter_from(-600, max_spreads: 1 + rng.below(5)),
+    chapter_from(0, max_spreads: if rng.below(2) == 0 { none } else { 2 * families }),
+    chapter_from(600, max_spreads: 1 + rng.below(5)),
+  ]
+
+  missing = make(Catalog { photos, required_guests }, 200, [], chapters).missing_guests
+  expect not missing.is_empty() and missing.filter(guest => own.has(guest)) == []
+}
