@@ -21,6 +21,7 @@
 14. The cover is only ever a listed photo that I chose for it.
 15. Choosing a cover never changes which photos are on the pages.
 16. My required guests change only when I send new ones.
+17. A full chapter never costs a required guest in another that has room and shares no guest or group with it.
 
 ## Other rules
 - Photo ids, people's names, groups and chapters' titles have up to 100 characters, and are compared exactly as they're spelled. A photo shows up to 1,000 people.
@@ -38,7 +39,6 @@
 - A page holds one landscape photo, or two portraits that follow each other in time, in one chapter.
 - A chapter with a null `min_photos` or `max_spreads` gets 400, and so does one with a `photo_count`. So a reply can't be sent back as it is.
 - A chapter whose `min_photos` is 0 still takes spare pages, and is never reported. One with no listed photos is reported like any other.
-- Where the pages or a chapter's `max_spreads` leave no slack, a required guest who could have fitted may be missed, and is then reported.
 - Spare pages are filled with photos that nobody marked. If photos run out, the album is shorter, and its last right-hand page may be blank.
 - Each alternate is safe as a single swap, though it may cost a required guest or a must-have, or be a near duplicate of the cover. Two swaps together may repeat a photo or a group.
 - A vetoed photo is accepted as a choice for the cover, since a refusal would give the veto away, and is passed over at closing. The photographer isn't told why, though she can work out that it was vetoed if it's listed and has no near duplicate on the pages.

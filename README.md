@@ -95,7 +95,9 @@ Vetoed photos are set aside first. Then photos go in one at a time, until no oth
 4. is worth most to the voters who chose it, counting their favorites and must-haves alike, then
 5. is worth most to the people in it.
 
-Any ties that remain are scattered through the day. If that would leave out a required guest, a search looks for other photos that show more of them, and keeps the must-haves. Then each guest who's still missing is tried by chains of swaps. Both do a limited amount of work, so they may miss a guest who could have fitted, if the pages, the chapters' spreads or the groups leave almost no slack. Each photo that they find is then traded for the best one by the list above, given the others.
+Any ties that remain are scattered through the day. If that would leave out a required guest, a search looks for other photos that show more of them, and keeps the must-haves. Then each guest who's still missing is tried by chains of swaps. Each photo that they find is then traded for the best one by the list above that shows the same guests, given the others.
+
+**A required guest can still be missed although some album shows them all,** since the searches can try every album only of a very small wedding. That takes a wedding where very few albums would do: the pages, the spreads of the guest's own chapters or the groups leave little slack, or only one rare mix of group photos shows everyone. Spare pages make it unlikely, but don't rule it out. In trials, 80 guests whom ten table photos showed among 500 candids were all found even on ten pages, but 200 guests at 25 tables among 3,000 candids usually lost one or two on 32 pages. Each chapter gets its own share of the work, so a crowded one doesn't use up another's. Every miss is reported.
 
 A page holds one landscape photo, or two portraits that follow each other. A slot's alternates are the best three photos of its chapter that could take its place with nothing else moving.
 
@@ -150,7 +152,7 @@ No proof stops someone from working out who vetoed a photo. A missing photo or a
 **Checked on every change, as it runs:** that only partners have vetoes and must-haves, and the limits on weddings and voters. Code that shares nothing with the picker also checks a new album's vetoes, pages, chapters, order, groups and report against the stored rows, and that its cover is a listed choice.
 
 **Only tested:**
-- That the picks are the best ones, including for the chapters' minimums, that they show as many required guests as they could, and that the alternates are the best three. These are compared with slow models on small weddings. Larger ones are built around an album that shows every guest, and have to show them all and give each side of the family its share. REVIEWS.md has a wedding where guests are missed although there's room.
+- That the picks are the best ones, including for the chapters' minimums, that they show as many required guests as they could, and that the alternates are the best three. These are compared with slow models on small weddings. Larger ones are built around an album that shows every guest, and have to show them all and give each side of the family its share.
 - That two partners whose must-haves don't all fit get equal numbers of them, give or take one, in a wedding without chapters (rule 9 in NOTES.md). Generated weddings are tried at every page count that's too small. A departed partner's must-haves count as a third partner's once their seat is filled, and can tip that.
 - That valid requests are accepted and invalid chapters and choices of cover refused, that each ballot counts once, and that the JSON which each person is sent matches the album. Generated weddings are taken through the routes.
 - That the replies to writes, and a partner's deleting their account, don't show who vetoed a photo. Others' replies are compared with the veto coming from each partner, also when it's of the other's must-have or of a required guest's only photo. The compiler checks that only a few listed functions can open a ballot.

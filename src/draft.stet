@@ -106,7 +106,7 @@ pub fn Draft.add_best(edit self, candidates: [Size]) {
 }
 
 // Takes photos that can all go in, and were chosen only for the required guests in them. Returns
-// photos that show as many guests, with each in turn traded for the one that adds most to the rest.
+// photos that show those guests too, each in turn traded for the one that adds most to the rest.
 pub fn Draft.rebalanced(self, chosen: [Size]) -> List<Size> {
   photos_of = @photos_of_each_guest()
   var trial = copy self
@@ -116,9 +116,10 @@ pub fn Draft.rebalanced(self, chosen: [Size]) -> List<Size> {
     trial.remove(pick)
 
     // If no guest needs it, its page is left for anyone's choice.
-    guests = @tally.required_guests_in(pick)
-    lost = guests.first_where(guest => not trial.tally.shows(guest)) else continue
-    for at in trial.best_first(photos_of[lost]) {
+    lost = @tally.required_guests_in(pick).filter(guest => not trial.tally.shows(guest))
+    photos = photos_of[lost.first() else continue]
+    showing = photos.filter(at => lost.all(guest => @tally.required_guests_in(at).has(guest)))
+    for at in trial.best_first(showing) {
       if trial.add(at) { break }
     }
   }

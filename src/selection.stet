@@ -137,20 +137,6 @@ pub fn Selection.remove(edit self, pick: Size) {
   @picks = picks
 }
 
-// Returns the pick that is this photo, or a near duplicate of it.
-pub fn Selection.duplicate_of(self, at: Size) -> Size? {
-  @picks.first_where(pick => clash(@photos[pick], @photos[at]))
-}
-
-pub fn Selection.share_chapter(self, a: Size, b: Size) -> Bool { @shapes[a].1 == @shapes[b].1 }
-
-// Returns the picks that compete with this photo for room. If it would give its chapter too many
-// spreads, those of other chapters don't.
-pub fn Selection.rivals_of(self, at: Size) -> List<Size> {
-  if @chapter_fits(with_pick(@picks, at), @shapes[at].1) { return @picks }
-  @picks.filter(pick => @share_chapter(pick, at))
-}
-
 // Whether this photo could take one pick's place, and leave every other where it is.
 pub spec fn Selection.can_stand_in(self, slot: Int, at: Int) -> Bool {
   0 <= slot < @picks.size

@@ -1,170 +1,270 @@
 // Brings missing required guests into an album by chains of swaps.
 //
-// A photo of the guest goes in, and pushes out its near duplicate or the photo that's needed least.
-// If that loses another guest, a photo of them goes in the same way. Unlike coverage.stet, this
-// spends nothing on the guests who aren't involved, so it also works at a large wedding.
-import ./catalog { max_names }
+// A photo of the guest goes in, and pushes out its near duplicate or the photos that are needed
+// least for the room that they take. If that loses other guests, photos of them go in the same way.
+// A guest weighs more for each swap that they stay out, so a chain doesn't keep losing the same
+// ones. Unlike coverage.stet, this spends nothing on the guests who aren't involved, so it also
+// works at a large wedding.
+import random
 import ./draft { Draft }
-import ./selection { Selection }
-import ./fairness { Tally }
+import ./room { Room }
 
-// The search settles for what it has after it has looked at this many picks and guests.
-const max_work = 30_000_000
+// Each chapter has its own allowance of work, so a crowded one can't use up another's. Looking at
+// one guest of a photo counts as 1.
+const allowance_to_share = 10_000_000
+const allowance_per_chapter = 1_000_000
+const allowance_per_photo = 4_000
+const work_per_look = 10
+const work_per_swap = 200
 
-// Short chains are tried first. Each swap is for a different guest, so the last limit allows any.
-const chain_limits = [1, 2, 3, 4, 8, max_names]
+// Chains get twice as long whenever a round of them gains nothing, up to this for each need.
+const max_swaps_per_need = 16
 
-// Some photos, and how many of them show each required guest.
-type Cover { selection: Selection, times_shown: List<Int> }
+// A need's weight starts at this in each chain, and grows by one.
+const first_weight = 32
 
-fn missing_count(times_shown: [Int]) -> Int { times_shown.count(times => times == 0) }
+// A photo that has just moved is left where it is for this many swaps, if there's another. That
+// doesn't stop every circle, so now and then a swap is made at random.
+const rest = 3
+const swaps_per_gamble = 16
+
+// Prices are whole numbers, so weights are multiplied by this, which every photo's size divides.
+const unit = 12
+
+// A need is a required guest. These are some photos, how many of them meet each need, and how many
+// needs are met.
+type Cover { room: Room, times_met: List<Int>, score: Int = 0 }
+
+// `chapter` is the only one whose photos may go in or make room, if it's confined to one.
+type Chain { cover: Cover, chapter: Size?, weights: List<Int> }
 
 type Search {
-  tally: Tally,
-  fixed: List<Size>,  // the draft's own picks
-  photos_of: List<List<Size>>,
-  is_confined: List<Bool>,  // whether each guest's photos are all in one chapter
-  work_left: Int = max_work,
+  photos_of: List<List<Size>>,  // for each need, best first
+  needs_of: List<List<Size>>,   // for each photo, in order
+  is_fixed: List<Bool>,         // whether each photo is a pick that has to stay
+  moved_at: List<Int>,          // the number of the swap that last moved each photo
+  swap_count: Int = rest,
+  work_left: Int = 0,
+  rng: random.Rng = random.new(0),  // The seed is fixed, so a wedding always gets the same album.
 }
 
-// Returns photos that can all be added to the draft, and then show more of the required guests than
-// `picks` would, or none if it finds no such thing.
+// Takes photos that include the draft's. Returns others that do too, can all go in and show more
+// required guests, or none if it finds none.
 pub fn find_better(draft: Draft, picks: [Size]) -> List<Size>? {
-  photos_of = draft.photos_of_each_guest()
-  var search = Search {
-    tally: draft.tally,
-    fixed: draft.selection.picks,
-    is_confined: photos_of.map(own => own.all(at => draft.selection.share_chapter(at, own[0]))),
-    photos_of,
+  var search = Search(draft)
+  var cover = Cover { room: draft.room, times_met: List.filled(search.photos_of.size, 0) }
+  for at in picks.filter(at => not search.is_fixed[at]) {
+    cover.room.add(at)
+    search.count(edit cover, at, 1)
   }
 
-  var cover = Cover {
-    selection: Selection(
-      draft.selection.photos, draft.selection.page_count, draft.selection.chapters,
-    ),
-    times_shown: List.filled(draft.tally.required_count, 0),
-  }
-
-  for at in draft.selection.picks + picks { search.add(edit cover, at) }
-  search.drop_unneeded(edit cover, draft.selection.picks)
-
-  to_beat = missing_count(cover.times_shown)
-  for limit in chain_limits {
-    while search.improve(edit cover, limit) {}
-  }
-
-  if missing_count(cover.times_shown) < to_beat { cover.selection.picks } else { none }
+  to_beat = cover.score
+  search.improve(edit cover)
+  if cover.score > to_beat { cover.room.picks } else { none }
 }
 
-// Tries to bring in each missing guest, and returns whether any came in.
-fn Search.improve(edit self, edit cover: Cover, limit: Size) -> Bool {
-  missed = missing_count(cover.times_shown)
-  for guest in 0..cover.times_shown.size {
-    if cover.times_shown[guest] > 0 { continue }
-    start = copy cover.times_shown
-    cover = @bring_in(guest, start, copy cover, @fixed, limit) else continue
+fn Search.new(draft: Draft) -> Search {
+  var photos_of = draft.photos_of_each_guest()
+  for guest, edit photos in photos_of {
+    if draft.tally.shows(guest) { photos.clear() }
   }
 
-  missing_count(cover.times_shown) < missed
-}
-
-// Goes on with a chain until the cover shows more guests than it did when its counts were `start`.
-// The `kept` photos are the draft's and the chain's own, and can't be pushed out.
-// allow(deep-input): it goes one level deeper for each required guest, and there are at most 1,000.
-fn Search.bring_in(
-  edit self,
-  guest: Size,
-  start: [Int],
-  take cover: Cover,
-  kept: [Size],
-  swaps_left: Size,
-) -> Cover? {
-  decreases swaps_left
-
-  if swaps_left == 0 { return none }
-  for i in 0..@photos_of[guest].size {
-    if @work_left <= 0 { return none }
-    at = @photos_of[guest][i]
-    var swapped = @swap_in(cover, at, kept) else continue
-
-    // Most of those who were lost have another photo that just goes in.
-    for lost in lost_guests(start, swapped.times_shown) { @show_if_room(edit swapped, lost) }
-    if missing_count(swapped.times_shown) < missing_count(start) { return swapped }
-
-    next = lost_guests(start, swapped.times_shown).min_by(lost => @photos_of[lost].size)
-      else panic("a chain gains its first guest, so one that's no better has lost another")
-    return @bring_in(next, start, swapped, kept + [at], swaps_left - 1) else continue
+  photo_count = draft.selection.photos.size
+  var needs_of = List.filled(photo_count, List<Size>()), is_fixed = List.filled(photo_count, false)
+  for need, photos in photos_of {
+    for at in photos { needs_of[at].push(need) }
   }
 
-  none
+  for pick in draft.selection.picks { is_fixed[pick] = true }
+  Search { photos_of, needs_of, is_fixed, moved_at: List.filled(photo_count, 0) }
 }
 
-fn lost_guests(before: [Int], after: [Int]) -> List<Size> {
-  List
-    .filled_by(before.size, guest => Size(guest))
-    .filter(guest => before[guest] > 0 and after[guest] == 0)
-}
-
-// Returns none if the `kept` photos leave no room for this one.
-fn Search.swap_in(edit self, take cover: Cover, at: Size, kept: [Size]) -> Cover? {
-  @work_left -= cover.times_shown.size + cover.selection.picks.size
-  var swapped = cover
-  if cover.selection.duplicate_of(at) is some(duplicate) {
-    if kept.has(duplicate) { return none }
-    @remove(edit swapped, duplicate)
+// The chapters take turns, each starting chains for the missing guests who are in its photos.
+fn Search.improve(edit self, edit cover: Cover) {
+  chapter_count = cover.room.chapter_count()
+  allowance = allowance_per_chapter + allowance_to_share / chapter_count
+  var allowances = List.filled(chapter_count, allowance)
+  var needs_in = List.filled(chapter_count, Set<Size>())
+  for at, needs in @needs_of {
+    if not needs.is_empty() { allowances[cover.room.chapter_of(at)] += allowance_per_photo }
+    needs_in[cover.room.chapter_of(at)].extend(needs)
   }
+
+  var limit = 1
+  while limit <= max_swaps_per_need * @photos_of.size {
+    score = cover.score
+    for chapter, needs in needs_in {
+      @work_left = allowances[chapter]
+      for need in needs {
+        // A chain that may leave the chapter can lose its way in a crowded one.
+        if chapter_count > 1 { @bring_in(edit cover, need, limit, chapter) }
+        @bring_in(edit cover, need, limit, none)
+      }
+
+      allowances[chapter] = @work_left
+    }
+
+    if cover.score == score { limit *= 2 }
+  }
+}
+
+fn Search.bring_in(edit self, edit cover: Cover, need: Size, limit: Int, chapter: Size?) {
+  if cover.times_met[need] > 0 or @work_left <= 0 { return }
+  var wanted = cover.times_met.map(times => times > 0)
+  wanted[need] = true
+  reached = @follow(Chain(cover, chapter), wanted, cover.score + 1, limit) else return
+
+  // An even trade gives the next chain a new start. But a confined chain's would keep the guests
+  // who are missing from ever looking in other chapters.
+  if reached.score > cover.score or chapter is none { cover = reached }
+}
+
+fn Chain.new(take cover: Cover, chapter: Size?) -> Chain {
+  Chain { weights: List.filled(cover.times_met.size, first_weight), cover, chapter }
+}
+
+// Makes up to `limit` swaps for the `wanted` needs, until the score reaches the goal. Failing that,
+// returns the last cover that was one guest short of it, if any was.
+fn Search.follow(edit self, take start: Chain, wanted: [Bool], goal: Int, limit: Int) -> Cover? {
+  var chain = start, nearest: Cover? = none
+  @swap_count += rest
+  for number in 1..=limit {
+    if chain.cover.score >= goal or @work_left <= 0 { break }
+    @work_left -= work_per_swap + wanted.size / 4
+    var unmet = List<Size>()
+    for need, times in chain.cover.times_met {
+      if times == 0 and wanted[need] { unmet.push(need) }
+    }
+
+    for need in unmet { chain.weights[need] += 1 }
+    need = @rng.choice(unmet) else panic("meeting every wanted need reaches the goal")
+    photos = @photos_of[need].filter(at => @may_add(chain, at))
+    @work_left -= @photos_of[need].size
+    chosen = if number % swaps_per_gamble == 0 { @rng.choice(photos) } else { @best(chain, photos) }
+    if not @swap_in(edit chain, chosen else continue) { return nearest }
+    if chain.cover.score == goal - 1 { nearest = copy chain.cover }
+  }
+
+  if chain.cover.score >= goal { chain.cover } else { nearest }
+}
+
+fn Search.may_add(self, chain: Chain, at: Size) -> Bool {
+  room = chain.cover.room
+  (chain.chapter is none or chain.chapter == room.chapter_of(at))
+    and not (room.duplicate_of(at) is some(duplicate) and @is_fixed[duplicate])
+}
+
+// Returns the photo that gains most, after an estimate of what it would push out.
+fn Search.best(edit self, chain: Chain, photos: [Size]) -> Size? {
+  room = chain.cover.room
+  var prices = Map<Size?, Int>()
+  ranks = photos.map(at => {
+    var value = @weight(chain, at, met: 0), size = size_of(room, at)
+    scope = chain.scope_for(at)
+    if room.duplicate_of(at) is some(duplicate) {
+      value -= @weight(chain, duplicate, met: 1, unless_met_by: at)
+      if scope is none or scope == room.chapter_of(duplicate) { size -= size_of(room, duplicate) }
+    }
+
+    // Even spare room isn't free, so the smaller of two equal photos wins.
+    price = if room.has_pages_for(at) {
+      1
+    } else {
+      prices.get_or_insert_by(scope, () => @cheapest(chain, scope)?.price else 0)
+    }
+
+    (@has_rested(at), value - size * price, -@moved_at[at])
+  })
+
+  photos[try ranks.find_max_by(rank => rank)]
+}
+
+// The chapter that has to make room for a photo, or none if any may.
+fn Chain.scope_for(self, at: Size) -> Size? {
+  if @cover.room.overfills_chapter(at) { @cover.room.chapter_of(at) } else { @chapter }
+}
+
+// A photo's size counts the pages that it takes where it stands, which are none for a portrait that
+// fills half a page, and also the half pages that it would take at best.
+fn size_of(room: Room, at: Size) -> Int {
+  2 * room.pages_for(at) + if room.is_portrait(at) { 1 } else { 2 }
+}
+
+fn Search.has_rested(self, at: Size) -> Bool { @swap_count - @moved_at[at] >= rest }
+
+fn Search.meets(self, at: Size, need: Size) -> Bool {
+  @needs_of[at].get(@needs_of[at].partition_point(it => it < need)) == need
+}
+
+// The weight of a photo's needs that just `met` picks meet.
+fn Search.weight(edit self, chain: Chain, at: Size, met: Int, unless_met_by: Size? = none) -> Int {
+  @work_left -= work_per_look + @needs_of[at].size
+  unit * @needs_of[at].sum(need => {
+    if chain.cover.times_met[need] != met { return 0 }
+    if unless_met_by is some(other) and @meets(other, need) { 0 } else { chain.weights[need] }
+  })
+}
+
+// A pick that could be pushed out. Its price is the weight that would be lost, divided by its size.
+data Offer { is_resting: Bool, price: Int, moved_at: Int, pick: Size }
+Offer is Ordered
+
+fn Search.cheapest(edit self, chain: Chain, scope: Size?) -> Offer? {
+  room = chain.cover.room
+  movable = room.picks.filter(pick => {
+    not @is_fixed[pick] and (scope is none or scope == room.chapter_of(pick))
+  })
+
+  offers = movable.map(pick => {
+    price = @weight(chain, pick, met: 1) / size_of(room, pick)
+    is_resting = price > 0 and not @has_rested(pick)
+    Offer { is_resting, price, moved_at: @moved_at[pick], pick }
+  })
+
+  offers.min()
+}
+
+// Another chapter can only give up whole spreads. So a pick of the photo's own may go first even if
+// its price is a few times higher, and the `donor` that has started giving goes on.
+fn Search.next_out(edit self, chain: Chain, at: Size, donor: Size?) -> Offer? {
+  if chain.scope_for(at) is some(only) { return @cheapest(chain, only) }
+  if donor is not none and @cheapest(chain, donor) is some(offer) { return offer }
+
+  (anywhere, own) = (try @cheapest(chain, none), chain.cover.room.chapter_of(at))
+  if chain.cover.room.chapter_of(anywhere.pick) == own { return anywhere }
+  near = @cheapest(chain, own) else return anywhere
+  if near.is_resting or near.price > anywhere.price * (1 + @rng.below(4)) { anywhere } else { near }
+}
+
+// Returns false, with the chain left unusable, if no room can be made.
+fn Search.swap_in(edit self, edit chain: Chain, at: Size) -> Bool {
+  @swap_count += 1
+  if chain.cover.room.duplicate_of(at) is some(duplicate) { @remove(edit chain.cover, duplicate) }
 
   // Its guests are counted first, so that the photos which it makes needless are the first to go.
-  @count(edit swapped, at, 1)
-  while not swapped.selection.add(at) {
-    movable = swapped.selection.rivals_of(at).filter(pick => not kept.has(pick))
-    costs = movable.map(pick => @cost(swapped, pick, at))
-    @remove(edit swapped, movable[try costs.find_min_by(cost => cost)])
+  @count(edit chain.cover, at, 1)
+  var donor: Size? = none
+  while not chain.cover.room.fits(at) {
+    offer = @next_out(chain, at, donor) else return false
+    if offer.price > 0 { donor = chain.cover.room.chapter_of(offer.pick) }
+    @remove(edit chain.cover, offer.pick)
   }
 
-  @drop_unneeded(edit swapped, kept + [at])
-  swapped
+  chain.cover.room.add(at)
+  @moved_at[at] = @swap_count
+  true
 }
 
-fn Search.show_if_room(edit self, edit cover: Cover, guest: Size) {
-  for i in 0..@photos_of[guest].size {
-    if cover.times_shown[guest] > 0 or @work_left <= 0 { return }
-    @add(edit cover, @photos_of[guest][i])
-  }
-}
-
-fn Search.drop_unneeded(edit self, edit cover: Cover, kept: [Size]) {
-  for pick in copy cover.selection.picks {
-    if not kept.has(pick) and @loss(cover, pick) == 0 { @remove(edit cover, pick) }
-  }
-}
-
-// How many required guests only this pick shows.
-fn Search.loss(edit self, cover: Cover, pick: Size) -> Int {
-  guests = @tally.required_guests_in(pick)
-  @work_left -= guests.size
-  guests.count(guest => cover.times_shown[guest] == 1)
-}
-
-// What it costs to push out a pick for the photo `at`. Guests who can't move to another chapter
-// count first. A tie goes to that photo's own chapter, since a page that's freed in another may
-// just be left blank. Without chapters, only the loss matters.
-fn Search.cost(edit self, cover: Cover, pick: Size, at: Size) -> (Int, Int, Bool) {
-  guests = @tally.required_guests_in(pick)
-  confined = guests.count(guest => cover.times_shown[guest] == 1 and @is_confined[guest])
-  (confined, @loss(cover, pick), not cover.selection.share_chapter(pick, at))
-}
-
-fn Search.add(edit self, edit cover: Cover, at: Size) {
-  @work_left -= cover.selection.picks.size
-  if cover.selection.add(at) { @count(edit cover, at, 1) }
-}
-
-fn Search.remove(self, edit cover: Cover, pick: Size) {
-  cover.selection.remove(pick)
+fn Search.remove(edit self, edit cover: Cover, pick: Size) {
+  cover.room.remove(pick)
   @count(edit cover, pick, -1)
+  @moved_at[pick] = @swap_count
 }
 
 fn Search.count(self, edit cover: Cover, at: Size, change: Int) {
-  for guest in @tally.required_guests_in(at) { cover.times_shown[guest] += change }
+  for need in @needs_of[at] {
+    was_met = cover.times_met[need] > 0
+    cover.times_met[need] += change
+    if was_met != (cover.times_met[need] > 0) { cover.score += change }
+  }
 }
