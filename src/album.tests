@@ -527,3 +527,52 @@ test "full chapters cost no guest in a chapter that has room" (seed: u64) {
   missing = make(Catalog { photos, required_guests }, 200, [], chapters).missing_guests
   expect not missing.is_empty() and missing.filter(guest => own.has(guest)) == []
 }
+
+// ## Photos that no guest needs
+
+// u and v show all of t's guests.
+fn groups_and_dance() -> Catalog {
+  photos = [
+    photo("t", 0, people: ["A", "B", "C", "D"]),
+    photo("u", 1, people: ["A", "B", "E"]),
+    photo("v", 2, people: ["C", "D", "F"]),
+    photo("dance", 3),
+  ]
+
+  Catalog { photos, required_guests: ["A", "B", "C", "D", "E", "F"] }
+}
+
+test "a group photo that no guest needs doesn't cost a chapter" {
+  ballots: List<Ballot> = if each(true, false) { [ballot(["dance"])] } else { [] }
+  album = make(groups_and_dance(), 4, ballots, [chapter_from(0), chapter_from(3)])
+  expect album.ids() == ["u", "v", "dance"] and album.slots.map(slot => slot.page) == [1, 2, 3]
+  expect album.missing_guests == [] and album.short_chapters == []
+}
+
+test "a group photo that no guest needs competes with the favorites, unless it's a must-have" {
+  (catalog, cy) = (groups_and_dance(), ballot(["dance"]))
+  expect make(catalog, 3, [cy]).ids() == ["u", "v", "dance"]
+  expect make(catalog, 4, [cy]).ids() == ["t", "u", "v", "dance"]
+  expect make(catalog, 3, [ballot([], ["t"]), cy]).ids() == ["t", "u", "v"]
+  expect make(catalog, 3, [ballot(["t"]), ballot(["t"]), cy]).ids() == ["t", "u", "v"]
+}
+
+test "so does one whose guests turn out to be in the favorites" {
+  photos = [
+    photo("both", 0, people: ["A", "B"]),
+    photo("a", 1, people: ["A"]),
+    photo("b", 2, people: ["B"]),
+    photo("dance", 3),
+  ]
+
+  ballots = [ballot(["a", "dance"]), ballot(["a"]), ballot(["b"]), ballot(["b"])]
+  album = make(Catalog { photos, required_guests: ["A", "B"] }, 3, ballots)
+  expect album.ids() == ["a", "b", "dance"]
+}
+
+test "a photo that a chapter no longer needs gives way to a near duplicate that's a favorite" {
+  photos = [photo("k1", 0, group: "k"), photo("k2", 1, people: ["Al"], group: "k"), photo("a", 2)]
+
+  chapters = [chapter_from(0, 0), chapter_from(1)]
+  expect make(Catalog { photos }, 9, [ballot(["k1"])], chapters).ids() == ["k1", "a"]
+}
