@@ -576,3 +576,89 @@ test "a photo that a chapter no longer needs gives way to a near duplicate that'
   chapters = [chapter_from(0, 0), chapter_from(1)]
   expect make(Catalog { photos }, 9, [ballot(["k1"])], chapters).ids() == ["k1", "a"]
 }
+
+// A small wedding with more overlapping group photos, and fewer marks, than a Sketch usually has.
+data Drawn { catalog: Catalog, page_count: Size, ballots: List<Ballot>, chapters: List<Chapter> }
+
+// Each partner's marks are drawn from `marks`.
+fn draw_wedding(photo_count: Size, marks: [Mark?], edit rng: random.Rng) -> Drawn {
+  guests = guests_named("guest ", 4 + rng.below(8))
+  (portrait_odds, group_odds) = (rng.below(3), rng.below(4))
+  photos = List.filled_by(photo_count, i => Photo {
+    ..photo(
+      "p{i}",
+      rng.below(12),
+      if rng.below(3) < portrait_odds { :portrait } else { :landscape },
+    ),
+    people: rng.sample(guests, rng.below(5)),
+    duplicate_group: if rng.below(4) < group_odds { "{rng.below(photo_count / 2)}" } else { none },
+  })
+
+  starts: List<Int> = if rng.below(2) == 0 { [] } else { [0, 4, 8] }
+  Drawn {
+    catalog: Catalog { photos, required_guests: guests },
+    page_count: 1 + rng.below(photo_count),
+    ballots: List.filled_by(2, _ => draw_ballot(photos, marks, edit rng)),
+    chapters: starts.map(minute => {
+      chapter_from(minute, rng.below(3), if rng.below(3) == 0 { 1 + rng.below(2) } else { none })
+    }),
+  }
+}
+
+fn Sketch.drawn(self) -> Drawn {
+  Drawn { catalog: @catalog(), page_count: @page_count, ballots: @ballots(), chapters: @chapters() }
+}
+
+fn Drawn.picked(self) -> List<Photo> {
+  make(@catalog, @page_count, @ballots, @chapters).slots.map(slot => slot.photo)
+}
+
+fn Drawn.allows(self, photos: [Photo]) -> Bool {
+  is_allowed(photos, @page_count, @ballots, @chapters)
+}
+
+fn Drawn.missed_by(self, photos: [Photo]) -> Int {
+  @catalog.required_guests.count(guest => not photos.any(it => it.people.has(guest)))
+}
+
+// For each ballot, whether it has this photo as a must-have.
+fn Drawn.insisting_on(self, it: Photo) -> List<Bool> {
+  @ballots.map(voter => voter.marks.get(it.id) == :must_have)
+}
+
+fn Drawn.is_chosen(self, it: Photo) -> Bool { @ballots.any(voter => voter.marks.has(it.id)) }
+
+// Whether this photo's chapter would be short with just these others.
+fn Drawn.chapter_needs(self, it: Photo, others: [Photo]) -> Bool {
+  own = chapter_at(it, @chapters) else return false
+  others.count(other => chapter_at(other, @chapters) == own) < own.min_photos
+}
+
+// Tries each photo that's left out in the place of each pick that nothing needs.
+fn Drawn.check_unneeded(self) {
+  picked = @picked()
+  is_plain = @catalog.photos.all(it => it.orientation == :landscape and it.duplicate_group is none)
+  for pick in picked.filter(it => not @insisting_on(it).has(true)) {
+    others = picked.filter(it => it != pick)
+    if @missed_by(others) > @missed_by(picked) or @chapter_needs(pick, others) { continue }
+    for rival in @catalog.photos.filter(it => not picked.has(it) and @allows(others + [it])) {
+      expect @is_chosen(pick) or not @is_chosen(rival)
+
+      // A chapter's turn may have taken a group or half a page that another chapter could have
+      // used.
+      if is_plain { expect not @chapter_needs(rival, others) }
+    }
+  }
+}
+
+test "a photo that nothing needs keeps out no short chapter, nor a favorite unless it's one too" (
+  sketch: Sketch,
+  seed: u64,
+) {
+  set_time_limit(120s)
+  sketch.drawn().check_unneeded()
+  var rng = random.new(seed)
+  for _ in 0..5 {
+    draw_wedding(6 + rng.below(14), [none, none, :favorite], edit rng).check_unneeded()
+  }
+}
