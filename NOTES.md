@@ -22,6 +22,7 @@
 15. Choosing a cover never changes which photos are on the pages.
 16. My required guests change only when I send new ones.
 17. A full chapter never costs a required guest in another that has room and shares no guest or group with it.
+18. A photo that nobody chose, and that no required guest or chapter's minimum needs, never keeps out a favorite that would fit in its place.
 
 ## Other rules
 - Photo ids, people's names, groups and chapters' titles have up to 100 characters, and are compared exactly as they're spelled. A photo shows up to 1,000 people.

@@ -5,10 +5,9 @@ import ./ballot { Ballot, marked_rows, votes_on }
 import ./catalog { Catalog, Label, Name, Photo, PhotoId }
 import ./chapter { Chapter, Chapters, number_for, titles_short_in }
 import ./cover { CoverChoices, first_usable }
-import ./coverage
 import ./draft { Draft }
+import ./picking
 import ./selection { Selection }
-import ./swaps
 import ./promises {
   chapter_of, short_titles, spread_of, is_in_order, is_must_have, is_safe_swap, is_shut_out,
   is_valid, is_vetoed, only_must_haves, can_be_cover,
@@ -209,8 +208,13 @@ pub fn make(
   photos = allowed_in_order(catalog.photos, ballots)
   var start =
     Draft(photos, page_count, catalog.required_guests, votes_on(photos, ballots), chapters)
-  start.add_best(must_haves_among(photos, ballots))
-  draft = complete(start)
+  must_haves = must_haves_among(photos, ballots)
+  proposed = picking.propose(start, must_haves)
+
+  // The promises don't depend on what's proposed, since every photo is then tried in its turn.
+  start.add_each(must_haves.filter(at => proposed.has(at)))
+  start.add_each(must_haves)
+  draft = complete(start, proposed)
   slots = slots_of(draft)
   picked = slots.map(slot => slot.photo)
   proof nothing_is_skipped(draft.selection, picked)
@@ -337,8 +341,7 @@ fn must_haves_among(photos: [Photo], ballots: [Ballot]) -> List<Size> {
     .filter(at => ballots.any(ballot => ballot.marks.get(photos[at].id) == :must_have))
 }
 
-// Adds photos of the required guests, and then the best of the rest.
-fn complete(start: Draft) -> Draft {
+fn complete(start: Draft, proposed: [Size]) -> Draft {
   spec chosen = result.selection
   claim chosen.extends(start.selection)
   claim if is_in_order(chosen.photos) {
@@ -346,13 +349,8 @@ fn complete(start: Draft) -> Draft {
   }
 
   var draft = copy start
-  var greedy = copy draft
-  greedy.add_best(draft.all_photos())
-  searched = coverage.find_better(draft, to_beat: greedy.tally.missing_guests().size)
-  swapped = swaps.find_better(draft, searched else greedy.selection.picks)
-  better = (swapped else searched) else return greedy
-  draft.add_best(start.rebalanced(better))
-  draft.add_best(draft.all_photos())
+  draft.add_each(proposed)
+  draft.add_each(draft.all_photos())
   draft
 }
 

@@ -14,6 +14,7 @@ pub type Draft {
   pub readonly room: Room,
 }
 
+// The photos are in order of time.
 pub fn Draft.new(
   photos: [Photo],
   page_count: Size,
@@ -42,6 +43,17 @@ pub fn Draft.remove(edit self, pick: Size) {
   @selection.remove(pick)
   @tally.remove(pick)
   @room.remove(pick)
+}
+
+// Adds each of these photos in turn, unless the selection's rules keep it out.
+pub fn Draft.add_each(edit self, candidates: [Size]) {
+  claim @selection.extends(old @selection)
+  claim every pick in @selection.picks { candidates.has(pick) or (old @selection).picks.has(pick) }
+  claim if is_in_order(@selection.photos) {
+    every at in candidates { @selection.is_settled(at) }
+  }
+
+  for at in candidates { _ = @add(at) }
 }
 
 // The better of two photos has the greater rank, and no two have the same.
@@ -73,36 +85,45 @@ pub fn Draft.photos_of_each_guest(self) -> List<List<Size>> {
   photos_of
 }
 
-// Keeps adding the best of these photos that can go in, until none can.
-//
+// Keeps adding the best of these photos that can go in, until none can, and returns those.
+pub fn Draft.add_best(edit self, candidates: [Size]) -> ignorable List<Size> {
+  @add_while(candidates, _ => true)
+}
+
+// Does the same with the photos that would be the first to show a required guest.
+pub fn Draft.add_for_guests(edit self) -> ignorable List<Size> {
+  @add_while(@all_photos(), gain => gain.required_guests > 0)
+}
+
 // A photo's gain only falls as others go in, so its last known rank is an upper bound, and only the
 // one on top has to be ranked again. One that's kept out stays out, so it's tried once.
-pub fn Draft.add_best(edit self, candidates: [Size]) {
-  claim @selection.extends(old @selection)
-  claim every pick in @selection.picks { candidates.has(pick) or (old @selection).picks.has(pick) }
-  claim if is_in_order(@selection.photos) {
-    every at in candidates { @selection.is_settled(at) }
-  }
-
-  var queue = Heap.of(candidates.map(at => @rank(at)), is_better)
+fn Draft.add_while(edit self, candidates: [Size], is_enough: fn(Gain) -> Bool) -> List<Size> {
+  ranks = candidates.filter(at => @room.fits(at)).map(at => @rank(at))
+  var queue = Heap.of(ranks, is_better), added = List<Size>()
   while queue.pop(is_better) is some(known) {
-    invariant every rank in queue.items() { candidates.has(rank.at) }
-
-    invariant if is_in_order(@selection.photos) {
-      every at in candidates {
-        @selection.is_settled(at) or any rank in queue.items() { rank.at == at }
-      }
-    }
-
+    if not is_enough(known.gain) or not @room.fits(known.at) { continue }
     current = @rank(known.at)
-    if current == known {
-      _ = @add(known.at)
-    } else {
-      spec waiting = queue.items()
+    if current != known {
       queue.push(current, is_better)
-      prove queue.items().has(current) and every rank in waiting { queue.items().has(rank) }
+    } else if @add(known.at) {
+      added.push(known.at)
     }
   }
+
+  added
+}
+
+// What a pick adds to the others.
+pub fn Draft.worth_of(edit self, pick: Size) -> Gain {
+  @tally.remove(pick)
+  gain = @tally.gain(pick)
+  @tally.add(pick)
+  gain
+}
+
+// Sorts picks by what each adds to the others.
+pub fn Draft.worst_first(edit self, picks: [Size]) -> List<Size> {
+  picks.map(pick => Rank { ..@rank(pick), gain: @worth_of(pick) }).sorted().map(rank => rank.at)
 }
 
 // Takes photos that can all go in, and were chosen only for the required guests in them. Returns

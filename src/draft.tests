@@ -1,5 +1,4 @@
 import ./ballot as marks { Ballot }
-import ./catalog { Catalog }
 import ./samples { ballot, chapter_at, chapter_from, photo, Sketch }
 
 fn best_of(
@@ -101,7 +100,7 @@ fn model_gain(
 
 test "each pick is the best that can go in, as a slow model finds it" (sketch: Sketch) {
   (catalog, ballots, chapters) = (sketch.catalog(), sketch.ballots(), sketch.chapters())
-  photos = catalog.photos
+  photos = catalog.photos.sorted_by(it => it.taken_at)
   var model = Selection(photos, sketch.page_count, chapters)
   loop {
     picked = model.picks.map(at => photos[at])
@@ -127,7 +126,7 @@ test "each pick is the best that can go in, as a slow model finds it" (sketch: S
 
 test "each slot's alternates are the best by the same model" (sketch: Sketch) {
   (catalog, ballots, chapters) = (sketch.catalog(), sketch.ballots(), sketch.chapters())
-  Catalog { photos, required_guests } = catalog
+  (photos, required_guests) = (catalog.photos.sorted_by(it => it.taken_at), catalog.required_guests)
   var draft =
     Draft(photos, sketch.page_count, required_guests, marks.votes_on(photos, ballots), chapters)
   draft.add_best(draft.all_photos())
