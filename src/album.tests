@@ -662,3 +662,38 @@ test "a photo that nothing needs keeps out no short chapter, nor a favorite unle
     draw_wedding(6 + rng.below(14), [none, none, :favorite], edit rng).check_unneeded()
   }
 }
+
+// ## Must-haves that are near duplicates
+
+test "of near duplicates that the same partners must have, the one that costs no guest goes in" {
+  catalog = Catalog { photos: gran_in_k2(), required_guests: ["Al", "Di", "Gran"] }
+  album = make(catalog, 10, List.filled(each(1, 2), ballot([], ["k1", "k2"])))
+  expect album.ids() == ["k2", "x"]
+  expect album.missing_guests == [] and album.missing_must_haves == ["k1"]
+}
+
+test "a must-have doesn't give way to a near duplicate that its partners didn't all insist on" {
+  catalog = Catalog { photos: gran_in_k2(), required_guests: ["Al", "Di", "Gran"] }
+  (ann, bo) = each(
+    (ballot([], ["k1"]), ballot([])),
+    (ballot([], ["k1"]), ballot([], ["k2"])),
+    (ballot([], ["k1", "k2"]), ballot([], ["k1"])),
+  )
+
+  album = make(catalog, 10, [ann, bo])
+  expect album.ids() == ["k1", "x"] and album.missing_guests == ["Gran"]
+}
+
+test "nor to one that would cost another must-have" {
+  photos = [
+    photo("k1", 0, :portrait, ["Al", "Di"], "k"),
+    photo("rings", 1, :portrait),
+    photo("k2", 2, people: ["Gran"], group: "k"),
+    photo("kiss", 3, people: ["Al", "Di"]),
+  ]
+
+  catalog = Catalog { photos, required_guests: ["Al", "Di", "Gran"] }
+  ann = ballot([], ["k1", "k2", "rings", "kiss"])
+  expect make(catalog, 2, [ann, ballot(["k1"])]).ids() == ["k1", "rings", "kiss"]
+  expect make(catalog, 3, [ann, ballot(["k1"])]).ids() == ["rings", "k2", "kiss"]
+}
