@@ -147,15 +147,21 @@ fn is_allowed(photos: [Photo], page_count: Int, ballots: [Ballot], chapters: [Ch
     and not photos.any(it => ballots.any(voter => voter.marks.get(it.id) == :veto))
 }
 
+// `subset` has a bit for each photo.
+fn photos_in(subset: Int, photos: [Photo]) -> List<Photo> {
+  var found = List<Photo>()
+  for i, it in photos {
+    if ((subset >> i) & 1) == 1 { found.push(it) }
+  }
+
+  found
+}
+
 fn check_coverage(catalog: Catalog, page_count: Size, ballots: [Ballot], chapters: [Chapter]) {
   album = make(catalog, page_count, ballots, chapters)
   must_haves = album.ids().filter(id => ballots.any(voter => voter.marks.get(id) == :must_have))
   for subset in 0..(1 << catalog.photos.size) {
-    var rival = List<Photo>()
-    for i, it in catalog.photos {
-      if ((subset >> i) & 1) == 1 { rival.push(it) }
-    }
-
+    rival = photos_in(subset, catalog.photos)
     if must_haves.all(id => rival.any(it => it.id == id))
         and is_allowed(rival, page_count, ballots, chapters) {
       expect album.missing_guests.size
@@ -696,4 +702,79 @@ test "nor to one that would cost another must-have" {
   ann = ballot([], ["k1", "k2", "rings", "kiss"])
   expect make(catalog, 2, [ann, ballot(["k1"])]).ids() == ["k1", "rings", "kiss"]
   expect make(catalog, 3, [ann, ballot(["k1"])]).ids() == ["rings", "k2", "kiss"]
+}
+
+// Whether two photos are near duplicates that just the same partners must have, or are one photo.
+fn Drawn.are_equals(self, a: Photo, b: Photo) -> Bool {
+  (a == b or (a.duplicate_group is not none and a.duplicate_group == b.duplicate_group))
+    and @insisting_on(a) == @insisting_on(b)
+}
+
+// The must-haves that go in one at a time by the steps of picking, which draft.tests checks.
+fn Drawn.first_must_haves(self) -> List<Photo> {
+  photos = allowed_in_order(@catalog.photos, @ballots)
+  var draft =
+    Draft(photos, @page_count, @catalog.required_guests, votes_on(photos, @ballots), @chapters)
+  draft.add_best(must_haves_among(photos, @ballots))
+  draft.selection.picked()
+}
+
+// Compares the album with every other whose must-haves are the first ones or their equals.
+fn Drawn.check_choices(self) {
+  (picked, first) = (@picked(), @first_must_haves())
+  expect first.all(it => picked.any(other => @are_equals(it, other)))
+
+  wanted = @catalog.photos.filter(it => @insisting_on(it).has(true))
+  for subset in 0..(1 << @catalog.photos.size) {
+    rival = photos_in(subset, @catalog.photos)
+    kept = rival.filter(it => wanted.has(it))
+    if kept.size != first.size
+        or not first.all(it => kept.any(other => @are_equals(it, other)))
+        or not @allows(rival)
+        or wanted.any(it => not kept.has(it) and @allows(kept + [it])) {
+      continue
+    }
+
+    expect @missed_by(picked) <= @missed_by(rival)
+    if @missed_by(picked) == @missed_by(rival) and first.all(it => kept.has(it)) {
+      expect first.all(it => picked.has(it))
+    }
+  }
+}
+
+test "another choice of must-have is taken just if it shows more guests, and costs no partner any" (
+  seed: u64,
+) {
+  set_time_limit(120s)
+  var rng = random.new(seed)
+  for _ in 0..3 {
+    draw_wedding(4 + rng.below(5), [none, :must_have], edit rng).check_choices()
+  }
+}
+
+// There are too many choices to try every album. A family's second photo has to go in if it's the
+// only one of their gran, and otherwise the first stays.
+test "at a large wedding, just the must-haves that cost a guest are changed" (seed: u64) {
+  set_time_limit(120s)
+  var rng = random.new(seed), photos = List<Photo>(), guests = List<Name>()
+  is_only_photo = List.filled_by(20 + rng.below(20), _ => rng.below(2) == 0)
+  for i, is_only in is_only_photo {
+    people: List<Name> = ["Al {i}", "Di {i}", "Gran {i}"]
+    for (id, shown) in [("first {i}", people[..2]), ("second {i}", people[2..])] {
+      photos.push(Photo { ..photo_of(shown, id, rng.below(600)), duplicate_group: "{i}" })
+    }
+
+    photos.push(photo_of(people[..2], "couple {i}", rng.below(600)))
+    if not is_only {
+      photos.push(photo_of(people[2..], "gran {i}", rng.below(600)))
+    }
+
+    guests.extend(people)
+  }
+
+  grouped = photos.filter(it => it.duplicate_group is not none)
+  ann = ballot([], grouped.map(it => it.id[..]))
+  album = make(Catalog { photos, required_guests: guests }, 2 * is_only_photo.size, [ann])
+  expect album.missing_guests == []
+  for i, is_only in is_only_photo { expect album.ids().has("second {i}") == is_only }
 }
