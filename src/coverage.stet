@@ -3,6 +3,7 @@
 // Picking one photo at a time can strand a guest, by using up the group or the page that their only
 // photo needed. This backtracks to avoid that.
 import ./draft { Draft }
+import ./must_haves { MustHaves }
 import ./selection { Selection }
 
 // Set cover is NP-hard, so the search settles for the best that it has found after this many steps.
@@ -12,16 +13,17 @@ const max_steps = 50_000
 type Need { guest: Size, photos: List<Size> }
 
 type Search {
-  draft: read Draft,
+  must_haves: read MustHaves,
   needs: List<Need>,
   fewest_missed: Int,  // the number of unmet needs that a solution has to get below
   best: List<Size>? = none,
   steps_left: Int = max_steps,
 }
 
-// Returns photos that can all be added to the draft, and then leave out fewer than `to_beat` of the
-// required guests, or none if it finds no such thing.
-pub fn find_better(draft: Draft, to_beat: Int) -> List<Size>? {
+// Returns photos that include the must-haves, can all go in, and leave out fewer than `to_beat` of
+// the required guests, or none if it finds no such thing.
+pub fn find_better(must_haves: MustHaves, to_beat: Int) -> List<Size>? {
+  var draft = copy must_haves.settled
   missing = draft.tally.missing_guests()
   photos_of = draft.photos_of_each_guest()
   var needs = missing.map(guest => Need { guest, photos: photos_of[guest] })
@@ -29,14 +31,28 @@ pub fn find_better(draft: Draft, to_beat: Int) -> List<Size>? {
   needs.sort_by(need => need.photos.size)  // Those with fewest photos are easiest to strand.
 
   hopeless = missing.size - needs.size
-  var search = Search { draft, needs, fewest_missed: to_beat - hopeless }
-  search.explore(
-    draft.selection,
-    List.filled(draft.tally.required_count, false),
-    from: 0,
-    missed: 0,
-  )
+  var search = Search { must_haves, needs, fewest_missed: to_beat - hopeless }
+  search.choose(edit draft, from: 0)
   search.best
+}
+
+// Tries every way to make the choices of must-have from `from` on. The first choices are tried
+// first, so another is taken only if it shows more guests.
+// allow(may-not-terminate): it goes one level deeper for each pick, and there are at most 400.
+fn Search.choose(edit self, edit draft: Draft, from: Size) {
+  if from >= @must_haves.choices.size { @steps_left -= @must_haves.all.size }
+  equals = (@must_haves.choices.get(from) else @must_haves.let_in_by(draft)) else {
+    shown = List.filled_by(draft.tally.required_count, guest => draft.tally.shows(guest))
+    return @explore(draft.selection, shown, from: 0, missed: 0)
+  }
+
+  for at in equals {
+    if @steps_left <= 0 or @fewest_missed == 0 { return }
+    @steps_left -= 1
+    if not draft.add(at) { continue }
+    @choose(edit draft, from + 1)
+    draft.remove(at)
+  }
 }
 
 // Tries every way to meet the needs from `from` on, having given up on `missed` of the earlier
@@ -53,13 +69,13 @@ fn Search.explore(edit self, selection: Selection, shown: [Bool], from: Size, mi
   })
 
   for i in 0..@needs[next].photos.size {
-    if @steps_left == 0 or missed >= @fewest_missed { return }
+    if @steps_left <= 0 or missed >= @fewest_missed { return }
     @steps_left -= 1
     at = @needs[next].photos[i]
     var larger = copy selection
     if not larger.add(at) { continue }
     var now_shown = copy shown
-    for guest in @draft.tally.required_guests_in(at) { now_shown[guest] = true }
+    for guest in @must_haves.settled.tally.required_guests_in(at) { now_shown[guest] = true }
     @explore(larger, now_shown, next + 1, missed)
   }
 

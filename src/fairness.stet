@@ -120,6 +120,11 @@ pub fn Tally.missing_guests(self) -> List<Size> {
 
 pub fn Tally.required_guests_in(self, at: Size) -> [Size] { @appeals[at].required }
 
+// Whether just the same partners must have these two photos.
+pub fn Tally.share_partners(self, a: Size, b: Size) -> Bool {
+  @appeals[a].insisting == @appeals[b].insisting
+}
+
 pub fn Tally.add(edit self, at: Size) { @adjust(at, 1) }
 pub fn Tally.remove(edit self, at: Size) { @adjust(at, -1) }
 

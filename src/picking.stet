@@ -2,16 +2,38 @@
 import ./coverage
 import ./draft { Draft }
 import ./filling
+import ./must_haves { MustHaves }
 import ./swaps
 
+// The must-haves and photos of the required guests, and how many guests they leave out.
+type Plan { picks: List<Size>, missed: Int }
+
 // Returns the positions of photos that can all go into this empty draft.
-pub fn propose(blank: Draft, must_haves: [Size]) -> List<Size> {
-  var start = copy blank
-  start.add_best(must_haves)
-  var greedy = copy start
-  greedy.add_for_guests()
-  searched = coverage.find_better(start, to_beat: greedy.tally.missing_guests().size)
-  swapped = swaps.find_better(start, searched else greedy.selection.picks)
-  better = (swapped else searched).map(picks => start.rebalanced(picks))
-  filling.fill(start, better else greedy.selection.picks)
+pub fn propose(blank: Draft, wanted: [Size]) -> List<Size> {
+  must_haves = MustHaves(blank, wanted)
+  greedy = Plan(must_haves, must_haves.first_choices())
+  var plan = copy greedy
+  plan.consider(must_haves, coverage.find_better(must_haves, to_beat: plan.missed))
+  plan.consider(must_haves, swaps.find_better(must_haves.as_in(plan.picks), plan.picks))
+
+  // Swaps change a choice of must-have only for guests who couldn't be shown otherwise.
+  if not must_haves.choices.is_empty() {
+    plan.consider(must_haves, swaps.find_better(must_haves.settled, plan.picks, must_haves.choices))
+  }
+
+  start = must_haves.as_in(plan.picks)
+  filling.fill(start, if plan == greedy { plan.picks } else { start.rebalanced(plan.picks) })
+}
+
+fn Plan.new(must_haves: MustHaves, picks: [Size]) -> Plan {
+  var draft = must_haves.as_in(picks)
+  draft.add_best(picks)
+  draft.add_for_guests()
+  Plan { picks: draft.selection.picks, missed: draft.tally.missing_guests().size }
+}
+
+// What a search found may be no better, once its choices have let in other must-haves.
+fn Plan.consider(edit self, must_haves: MustHaves, found: List<Size>?) {
+  rival = Plan(must_haves, found else return)
+  if rival.missed < @missed { self = rival }
 }

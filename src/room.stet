@@ -42,6 +42,7 @@ pub fn Room.new(photos: [Photo], page_count: Size, chapters: [Chapter]) -> Room 
 pub fn Room.chapter_count(self) -> Size { @parts.size }
 pub fn Room.chapter_of(self, at: Size) -> Size { @spots[at].chapter }
 pub fn Room.is_portrait(self, at: Size) -> Bool { @spots[at].is_portrait }
+pub fn Room.share_group(self, a: Size, b: Size) -> Bool { @spots[a].group == @spots[b].group }
 
 // Returns the pick that is this photo, or a near duplicate of it.
 pub fn Room.duplicate_of(self, at: Size) -> Size? { @holders.get(@spots[at].group) }

@@ -6,6 +6,7 @@
 // ones. Unlike coverage.stet, this spends nothing on the guests who aren't involved, so it also
 // works at a large wedding.
 import random
+import ./catalog { max_names }
 import ./draft { Draft }
 import ./room { Room }
 
@@ -14,11 +15,13 @@ import ./room { Room }
 const allowance_to_share = 10_000_000
 const allowance_per_chapter = 1_000_000
 const allowance_per_photo = 4_000
+const allowance_to_restore = 100_000
 const work_per_look = 10
 const work_per_swap = 200
 
 // Chains get twice as long whenever a round of them gains nothing, up to this for each need.
 const max_swaps_per_need = 16
+const max_swaps_to_restore = 64
 
 // A need's weight starts at this in each chain, and grows by one.
 const first_weight = 32
@@ -31,14 +34,17 @@ const swaps_per_gamble = 16
 // Prices are whole numbers, so weights are multiplied by this, which every photo's size divides.
 const unit = 12
 
-// A need is a required guest. These are some photos, how many of them meet each need, and how many
-// needs are met.
+// A need is a required guest, or a choice of must-have, which outweighs all of them.
+const must_have_score = max_names + 1
+
+// Some photos, how many of them meet each need, and the total for the needs that are met.
 type Cover { room: Room, times_met: List<Int>, score: Int = 0 }
 
 // `chapter` is the only one whose photos may go in or make room, if it's confined to one.
 type Chain { cover: Cover, chapter: Size?, weights: List<Int> }
 
 type Search {
+  guest_count: Size,            // The guests are the first needs, and the choices follow.
   photos_of: List<List<Size>>,  // for each need, best first
   needs_of: List<List<Size>>,   // for each photo, in order
   is_fixed: List<Bool>,         // whether each photo is a pick that has to stay
@@ -48,10 +54,10 @@ type Search {
   rng: random.Rng = random.new(0),  // The seed is fixed, so a wedding always gets the same album.
 }
 
-// Takes photos that include the draft's. Returns others that do too, can all go in and show more
-// required guests, or none if it finds none.
-pub fn find_better(draft: Draft, picks: [Size]) -> List<Size>? {
-  var search = Search(draft)
+// Takes photos that include the draft's, and one from each of the `choices` of must-have. Returns
+// others that do too, can all go in and show more required guests, or none if it finds none.
+pub fn find_better(draft: Draft, picks: [Size], choices: [List<Size>] = []) -> List<Size>? {
+  var search = Search(draft, choices)
   var cover = Cover { room: draft.room, times_met: List.filled(search.photos_of.size, 0) }
   for at in picks.filter(at => not search.is_fixed[at]) {
     cover.room.add(at)
@@ -60,15 +66,19 @@ pub fn find_better(draft: Draft, picks: [Size]) -> List<Size>? {
 
   to_beat = cover.score
   search.improve(edit cover)
-  if cover.score > to_beat { cover.room.picks } else { none }
+  if cover.score == to_beat { return none }
+
+  search.restore(edit cover, choices.map(equals => equals[0]))
+  cover.room.picks
 }
 
-fn Search.new(draft: Draft) -> Search {
+fn Search.new(draft: Draft, choices: [List<Size>]) -> Search {
   var photos_of = draft.photos_of_each_guest()
   for guest, edit photos in photos_of {
     if draft.tally.shows(guest) { photos.clear() }
   }
 
+  photos_of.extend(choices.map(equals => equals.filter(at => draft.room.fits(at))))
   photo_count = draft.selection.photos.size
   var needs_of = List.filled(photo_count, List<Size>()), is_fixed = List.filled(photo_count, false)
   for need, photos in photos_of {
@@ -76,7 +86,13 @@ fn Search.new(draft: Draft) -> Search {
   }
 
   for pick in draft.selection.picks { is_fixed[pick] = true }
-  Search { photos_of, needs_of, is_fixed, moved_at: List.filled(photo_count, 0) }
+  Search {
+    guest_count: draft.tally.required_count,
+    photos_of,
+    needs_of,
+    is_fixed,
+    moved_at: List.filled(photo_count, 0),
+  }
 }
 
 // The chapters take turns, each starting chains for the missing guests who are in its photos.
@@ -117,6 +133,22 @@ fn Search.bring_in(edit self, edit cover: Cover, need: Size, limit: Int, chapter
   // An even trade gives the next chain a new start. But a confined chain's would keep the guests
   // who are missing from ever looking in other chapters.
   if reached.score > cover.score or chapter is none { cover = reached }
+}
+
+// Puts back each of these must-haves that a short chain can, without showing fewer guests.
+fn Search.restore(edit self, edit cover: Cover, first_choices: [Size]) {
+  for at in first_choices { @is_fixed[at] = cover.room.picks.has(at) }
+  for at in first_choices.filter(at => not @is_fixed[at]) {
+    @work_left = allowance_to_restore
+    var chain = Chain(cover, none)
+    if not cover.room.picks.has(at) and not @swap_in(edit chain, at) { continue }
+    @is_fixed[at] = true
+    wanted = cover.times_met.map(times => times > 0)
+    match @follow(chain, wanted, cover.score, max_swaps_to_restore) {
+      some(reached) if reached.score >= cover.score => cover = reached
+      else => @is_fixed[at] = cover.room.picks.has(at)
+    }
+  }
 }
 
 fn Chain.new(take cover: Cover, chapter: Size?) -> Chain {
@@ -265,6 +297,8 @@ fn Search.count(self, edit cover: Cover, at: Size, change: Int) {
   for need in @needs_of[at] {
     was_met = cover.times_met[need] > 0
     cover.times_met[need] += change
-    if was_met != (cover.times_met[need] > 0) { cover.score += change }
+    if was_met != (cover.times_met[need] > 0) {
+      cover.score += change * if need < @guest_count { 1 } else { must_have_score }
+    }
   }
 }
