@@ -1,8 +1,7 @@
 # Notes
 
 ## Open questions about the spec
-- May the cover be a near duplicate of a photo on the pages? The ticket doesn't say. The cover is part of the album, so rule 4 holds for it, and such a choice is passed over. That happens even if nobody marked the photo on the page, since the pages may not change (rule 15).
-- Should the alternates leave out the cover's near duplicates? The cover counts for nothing in the picking, so they don't, and swapping one in calls for another cover.
+- Does a required guest "need" an unchosen photo (rule 18) if a favorite that was left out shows them too? The ticket speaks of the album's other photos, so a guest needs any photo that's their only one in the album, and it keeps its place.
 
 ## Rules that must always hold
 1. A photo that one of us vetoed is never in our album, not even as an alternate or on the cover.
@@ -40,14 +39,17 @@
 - A page holds one landscape photo, or two portraits that follow each other in time, in one chapter.
 - A chapter with a null `min_photos` or `max_spreads` gets 400, and so does one with a `photo_count`. So a reply can't be sent back as it is.
 - A chapter whose `min_photos` is 0 still takes spare pages, and is never reported. One with no listed photos is reported like any other.
+- If a choice between near-duplicate must-haves takes less room, that room goes first to any must-have that was left out.
 - Spare pages are filled with photos that nobody marked. If photos run out, the album is shorter, and its last right-hand page may be blank.
 - Each alternate is safe as a single swap, though it may cost a required guest or a must-have, or be a near duplicate of the cover. Two swaps together may repeat a photo or a group.
+- A choice for the cover is passed over if it's a near duplicate of a photo on the pages, even one that nobody marked, since the pages may not change (rule 15).
+- The cover counts for nothing in the picking, so the alternates may include its near duplicates. Swapping one in calls for another cover.
 - A vetoed photo is accepted as a choice for the cover, since a refusal would give the veto away, and is passed over at closing. The photographer isn't told why, though she can work out that it was vetoed if it's listed and has no near duplicate on the pages.
 - Choices for the cover get `unknown_photo` only if nothing else is wrong with the request. An id that's blank or has over 100 characters gets 400. A choice that has left the list can't be sent again.
 - A must-have that's only on the cover is reported as left out.
 - A wedding has at most two partners, counting open invitations, and nobody has two parts in one wedding.
 - An invitation doesn't expire, and works for whoever has its code. So the photographer is trusted to pass it on. If the wrong person takes a partner's, she has to start a new wedding.
-- The photographer sees who has joined, but not who has marked anything. She may close without waiting for anyone.
+- The photographer is told who has joined, but not who has marked anything, though the server's log shows it. She may close without waiting for anyone.
 - A mark that's accepted during closing counts. Once one is, further edits get 409 `closing` until the album is saved, or for 30 seconds if the closing fails.
 - After closing, the details, photos and marks can't be changed, and closing again returns the same album. People may still join, to see it.
 - A removed relative's favorites no longer count. A partner who deletes their account leaves their vetoes and must-haves in force, and their favorites go. A photographer's weddings are deleted with her account.

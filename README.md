@@ -34,6 +34,12 @@ api $pat POST $wedding/close
 
 The album has kiss-2 facing toast, with cake as the alternate to toast, and reports that Uncle Al was left out.
 
+## Three things to beware of
+
+- **Renumbering an export leaves marks, even vetoes, on the wrong pictures.** A mark belongs to an id. If photos 1 and 2 are sent again as 1, 2 and 3 with a new picture first, no id is dropped, so nothing warns you, and a vetoed picture can go into the album. Keep each picture's id for good.
+- **A forgotten password can't be reset.** A partner who forgets theirs can mark nothing more once their session ends, and can't be removed or replaced. The only way out is a new wedding, without anyone's marks.
+- **The server's log shows who has marked,** and at which wedding, though not what. If only one partner has marked, whoever reads the log knows whose any veto is.
+
 ## Routes
 
 `W` stands for `/weddings/ID`. An error is `{"error", "message"}`, and a wedding that you have no part in gets 404. A write may carry an `idempotency-key` header. Closing ignores it, and is safe to repeat.
@@ -45,7 +51,7 @@ The album has kiss-2 facing toast, with cake as the alternate to toast, and repo
 | `POST /weddings` | Signed in, with the studio key if one is set | Takes `{title, page_count}`, and makes the caller its photographer |
 | `GET /weddings`, `GET W` | Its people | The details, the caller's `role`, and `is_closed` |
 | `PUT W`, `DELETE W` | Photographer | Replaces the details, or deletes the wedding and all that's in it |
-| `PUT W/photos` | Photographer | Replaces the whole list, as above, and names the required guests who are in no photo. Dropping a photo needs `"allow_dropping": true` |
+| `PUT W/photos` | Photographer | Replaces the whole list of photos, as above, and names the required guests who are in no photo. Dropping a photo needs `"allow_dropping": true` |
 | `GET W/photos` | Its people | The list. Only the photographer sees `required_guests` |
 | `PUT W/chapters`, `GET W/chapters` | Photographer | Replaces or lists the `chapters` (see below). Each is sent back with the `photo_count` of its listed photos |
 | `PUT W/cover`, `GET W/cover` | Photographer | Replaces or lists her `choices` of cover (see below) |
@@ -101,7 +107,7 @@ Where just the same partners must have several near duplicates, the searches may
 
 Once the album's other photos show all of a photo's required guests, those guests no longer earn it a place. Unless it's a must-have, it's taken out, and competes for its page by steps 3 to 5. If only one of two such photos can go, it's the one that's worth less. Last, a photo that nobody chose, and that no required guest or chapter's minimum needs, gives way to any favorite that fits in its place.
 
-**A required guest can still be missed although some album shows them all,** since the searches can try every album only of a very small wedding. That takes a wedding where very few albums would do: the pages, the spreads of the guest's own chapters or the groups leave little slack, or only one rare mix of group photos shows everyone. Spare pages make it unlikely, but don't rule it out. In trials, 80 guests whom ten table photos showed among 500 candids were all found even on ten pages, but 200 guests at 25 tables among 3,000 candids usually lost one or two on 32 pages. Each chapter gets its own share of the work, so a crowded one doesn't use up another's. Every miss is reported.
+**A required guest can still be missed although some album shows them all,** since the searches can try every album only of a very small wedding. That takes a wedding where very few albums would do: the pages, the spreads of the guest's own chapters or the groups leave little slack, or only one rare mix of group photos shows everyone. Spare pages make it unlikely, but don't rule it out. And where no album shows them all, it may show a few fewer than the best one would. In trials, 80 guests whom ten table photos showed among 500 candids were all found even on ten pages, but 200 guests at 25 tables among 3,000 candids usually lost one or two on 32 pages. Each chapter gets its own share of the work, so a crowded one doesn't use up another's. Every miss is reported.
 
 A page holds one landscape photo, or two portraits that follow each other. A slot's alternates are the best three photos of its chapter that could take its place with nothing else moving.
 
@@ -156,7 +162,11 @@ No proof stops someone from working out who vetoed a photo. A missing photo or a
 **Checked on every change, as it runs:** that only partners have vetoes and must-haves, and the limits on weddings and voters. Code that shares nothing with the picker also checks a new album's vetoes, pages, chapters, order, groups and report against the stored rows, and that its cover is a listed choice.
 
 **Only tested:**
-- That the picks are the best ones, including for the chapters' minimums, that they show as many required guests as they could, and that the alternates are the best three. These are compared with slow models on small weddings. Larger ones are built around an album that shows every guest, and have to show them all and give each side of the family its share.
+- That the picks are the best ones, including for the chapters' minimums, that they show as many required guests as they could, and that the alternates are the best three. These are compared with slow models on small weddings. Larger ones are built around an album that shows every guest, and have to show them all and give each side of the family its share. Some hide that album among hundreds of other photos, with a quarter of the pages spare.
+- That a full chapter costs no guest in one that has room (rule 17 in NOTES.md). Generated families are put between two crowded chapters.
+- That a photo which nobody chose and nothing needs keeps out no favorite (rule 18). In generated weddings, each photo that's left out is tried in the place of each such pick.
+- That the choice among near-duplicate must-haves shows the most guests, changes only to show more, and costs no partner a must-have. Small weddings are compared with every other choice.
+- That the required guests change only when new ones are sent (rule 16), over generated sequences of requests and when two lists race.
 - That two partners whose must-haves don't all fit get equal numbers of them, give or take one, in a wedding without chapters (rule 9 in NOTES.md). Generated weddings are tried at every page count that's too small. A departed partner's must-haves count as a third partner's once their seat is filled, and can tip that.
 - That valid requests are accepted and invalid chapters and choices of cover refused, that each ballot counts once, and that the JSON which each person is sent matches the album. Generated weddings are taken through the routes.
 - That the replies to writes, and a partner's deleting their account, don't show who vetoed a photo. Others' replies are compared with the veto coming from each partner, also when it's of the other's must-have or of a required guest's only photo. The compiler checks that only a few listed functions can open a ballot.
