@@ -217,6 +217,7 @@ pub fn make(
   draft = complete(start, proposed)
   slots = slots_of(draft)
   picked = slots.map(slot => slot.photo)
+  prove draft.selection.page_count == page_count and is_valid(picked, page_count, chapters)
   proof nothing_is_skipped(draft.selection, picked)
   proof chapters_are_kept(draft.selection, slots)
   proof must_haves_come_first(start.selection, draft.selection, picked, ballots)
