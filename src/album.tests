@@ -778,3 +778,14 @@ test "at a large wedding, just the must-haves that cost a guest are changed" (se
   expect album.missing_guests == []
   for i, is_only in is_only_photo { expect album.ids().has("second {i}") == is_only }
 }
+
+test "a crowded party doesn't keep that choice from being made in the vows" {
+  set_time_limit(120s)
+  var rng = random.new(0)
+  crowd = guests_named("g", 200)
+  photos = gran_in_k2() + candids(crowd, 1_000, 6, 600, edit rng)
+  catalog = Catalog { photos, required_guests: crowd + ["Al", "Di", "Gran"] }
+  chapters = [chapter_from(0), chapter_from(600, max_spreads: 5)]
+  album = make(catalog, 60, [ballot([], ["k1", "k2"])], chapters)
+  expect album.ids().first_items(2) == ["k2", "x"]
+}
