@@ -227,7 +227,7 @@ pub fn make(
     one_photo_fits(photo, page_count, chapters)
   }
 
-  Album {
+  made = Album {
     slots,
     missing_guests: catalog.guests_missing_from(picked),
     missing_must_haves: must_haves_missing_from(picked, ballots),
@@ -238,6 +238,9 @@ pub fn make(
       some(first_usable(cover_choices, photos, picked))
     },
   }
+
+  proof pages_are_in_order(draft.selection, made)
+  made
 }
 
 // All that an album is made from.

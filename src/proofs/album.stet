@@ -82,6 +82,19 @@ proof fn chapters_are_kept(end: Selection, slots: [Slot]) {
   }
 }
 
+proof fn pages_are_in_order(end: Selection, made: Album) {
+  spec shapes = promises.shapes_of(made.photos(), end.chapters)
+
+  require is_valid(made.photos(), end.page_count, end.chapters)
+  require every slot in made.slots { 1 <= slot.page <= end.page_count }
+  require every i, slot in made.slots {
+    slot.page == (promises.half_pages(shapes[..i + 1]) + 1) / 2
+  }
+
+  claim made.fits(end.page_count, end.chapters)
+  claim made.runs_in_order_without_repeats()
+}
+
 proof fn one_photo_fits(photo: Photo, page_count: Int, chapters: [Chapter]) {
   claim if page_count >= 1 { not is_shut_out(photo, [], page_count, chapters) }
 
