@@ -105,9 +105,11 @@ Any ties that remain are scattered through the day. If that would leave out a re
 
 Where just the same partners must have several near duplicates, the searches may take another of them, if that leaves fewer required guests out and costs no other must-have. Otherwise the list above chooses.
 
-Once the album's other photos show all of a photo's required guests, those guests no longer earn it a place. Unless it's a must-have, it's taken out, and competes for its page by steps 3 to 5. If only one of two such photos can go, it's the one that's worth less. Last, a photo that nobody chose, and that no required guest or chapter's minimum needs, gives way to any favorite that fits in its place.
+Once the album's other photos show all of a photo's required guests, those guests no longer earn it a place. Unless it's a must-have, it's taken out, and competes for its page by steps 3 to 5. If only one of two such photos can go, it's the one that's worth less. Last, a photo that nobody chose, and that no required guest or chapter's minimum needs, gives way to any favorite that fits in its place. A guest needs any photo that's their only one in the album, so it stays even if a favorite that was left out shows them too.
 
 **A required guest can still be missed although some album shows them all,** since the searches can try every album only of a very small wedding. That takes a wedding where very few albums would do: the pages, the spreads of the guest's own chapters or the groups leave little slack, or only one rare mix of group photos shows everyone. Spare pages make it unlikely, but don't rule it out. And where no album shows them all, it may show a few fewer than the best one would. In trials, 80 guests whom ten table photos showed among 500 candids were all found even on ten pages, but 200 guests at 25 tables among 3,000 candids usually lost one or two on 32 pages. Each chapter gets its own share of the work, so a crowded one doesn't use up another's. Every miss is reported.
+
+**A favorite can cost a chapter its minimum,** by winning a tie and taking the group or the page that the chapter needed. And **one partner can get all of their must-haves and the other none,** as when her only one is a near duplicate of one of his that a relative likes. Portraits, which share a page, can also make their numbers uneven.
 
 A page holds one landscape photo, or two portraits that follow each other. A slot's alternates are the best three photos of its chapter that could take its place with nothing else moving.
 
