@@ -402,6 +402,13 @@ test "the cover is the first choice that's listed, not vetoed and no near duplic
     == Album { ..plain, cover: if choices.is_empty() { none } else { some(usable.first()) } }
 }
 
+test "a must-have that's only on the cover is reported, and its group stays among the alternates" {
+  photos = [photo("a", 0), photo("k1", 1, group: "k"), photo("k2", 2, group: "k")]
+  album = make(Catalog { photos }, 1, [ballot([], ["a", "k2"]), ballot(["a"])], [], ["k2"])
+  expect album.ids() == ["a"] and album.slots[0].alternates == ["k2", "k1"]
+  expect album.cover == some(some(photos[2])) and album.missing_must_haves == ["k2"]
+}
+
 // ## Guests that the album has room for
 
 fn guests_named(prefix: Str, count: Size) -> List<Name> {
@@ -576,6 +583,36 @@ test "so does one whose guests turn out to be in the favorites" {
   expect album.ids() == ["a", "b", "dance"]
 }
 
+test "a guest's only photo in the album stays, though a favorite that's left out shows them too" {
+  photos = [
+    photo("f", 0, people: ["C"]),
+    photo("t", 1, people: ["A", "B", "C"]),
+    photo("u", 2, people: ["A", "D"]),
+    photo("v", 3, people: ["B", "E"]),
+  ]
+
+  album = make(Catalog { photos, required_guests: ["A", "B", "C", "D", "E"] }, 3, [ballot(["f"])])
+  expect album.ids() == ["t", "u", "v"] and album.slots[0].alternates == ["f"]
+  expect album.missing_guests == [] and album.missing_must_haves == []
+}
+
+test "if a guest needs just one of two photos, the one that's worth less goes" {
+  photos = [
+    photo("s", 0, people: ["A", "B", "C", "X"]),
+    photo("t", 1, people: ["D", "E", "F", "X"]),
+    photo("u", 2, people: ["A", "D", "P"]),
+    photo("v", 3, people: ["B", "E", "Q"]),
+    photo("w", 4, people: ["C", "F", "R"]),
+    photo("dance", 5),
+  ]
+
+  catalog = Catalog { photos, required_guests: ["A", "B", "C", "D", "E", "F", "P", "Q", "R", "X"] }
+  liked = each("s", "t")
+  album = make(catalog, 5, [ballot(["dance"]), ballot([liked])])
+  expect album.ids() == [liked, "u", "v", "w", "dance"]
+  expect album.missing_guests == [] and album.missing_must_haves == []
+}
+
 test "a photo that a chapter no longer needs gives way to a near duplicate that's a favorite" {
   photos = [photo("k1", 0, group: "k"), photo("k2", 1, people: ["Al"], group: "k"), photo("a", 2)]
 
@@ -702,6 +739,20 @@ test "nor to one that would cost another must-have" {
   ann = ballot([], ["k1", "k2", "rings", "kiss"])
   expect make(catalog, 2, [ann, ballot(["k1"])]).ids() == ["k1", "rings", "kiss"]
   expect make(catalog, 3, [ann, ballot(["k1"])]).ids() == ["rings", "k2", "kiss"]
+}
+
+test "the room that a smaller one frees goes to another must-have, and not to a favorite" {
+  photos = [
+    photo("k1", 0, :landscape, ["Al", "Di", "Ed"], "k"),
+    photo("k2", 1, :portrait, ["Al", "Gran"], "k"),
+    photo("rings", 2, :portrait, ["Di", "Ed"]),
+    photo("toast", 3, :portrait, ["Di", "Ed"]),
+  ]
+
+  catalog = Catalog { photos, required_guests: ["Al", "Di", "Ed", "Gran"] }
+  album = make(catalog, 1, [ballot([], ["k1", "k2", "rings"]), ballot(["toast"])])
+  expect album.ids() == ["k2", "rings"]
+  expect album.missing_guests == [] and album.missing_must_haves == ["k1"]
 }
 
 // Whether two photos are near duplicates that just the same partners must have, or are one photo.

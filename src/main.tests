@@ -758,6 +758,19 @@ test "closing is final" with scenarios {
   })
 }
 
+test "someone who joins after closing sees the album, and can mark nothing" with scenarios {
+  with_server(() => {
+    Family { wedding, pat, .. } = gather_family(2, landscapes(["a", "b"]))
+    expect close(pat, wedding).status() == 200
+    di = add_voter(pat, wedding, "di", "relative")
+    seen = di.get("{wedding}/album")
+    expect pages_in(seen) == "a b"
+    expect not seen.contains("alternates") and not seen.contains("left_out")
+    late = mark(di, wedding, `"a":"favorite"`)
+    expect late.status() == 409 and late.text_at("error") == "closed"
+  })
+}
+
 test "closing again stores nothing, whatever its idempotency key" with scenarios {
   with_server(() => {
     Family { wedding, pat, .. } = gather_family()
@@ -794,6 +807,24 @@ test "a veto outlasts its photo being unlisted, and its partner's account" with 
     wait(day)
     expect pat.get("{wedding}/people").int_at("voters.size") == 2
     expect pages_in(close(pat, wedding)) == "dress+suit kiss toast"
+  })
+}
+
+test "whoever takes a departed partner's seat can't see or clear their marks" with scenarios {
+  with_server(() => {
+    Family { wedding, pat, ann, .. } = gather_family(1, landscapes(["a", "b", "c"]))
+    expect mark(ann, wedding, `"a":"veto","c":"must_have"`).status() == 204
+    expect ann.delete("/me").status() == 204
+    wait(1h)
+
+    eve = add_voter(pat, wedding, "eve", "partner")
+    expect eve.get("{wedding}/marks").body == `{"marks":{}}`
+    expect mark(eve, wedding, `"a":"must_have","b":"favorite","c":null`).status() == 204
+
+    closed = close(pat, wedding)
+    expect pages_in(closed) == "c"
+    expect closed.json_at("spreads.0.left.slots.0.alternates") == `["b"]`
+    expect closed.json_at("left_out.must_haves") == `["a"]`
   })
 }
 
@@ -1150,6 +1181,24 @@ test "a choice is passed over while it's off the list" with scenarios {
     }
 
     expect close(pat, wedding).text_at("cover.id") == if is_back { "d" } else { "c" }
+  })
+}
+
+test "a choice that has left the list can't be sent again, and its must-have is reported"
+    with scenarios {
+  with_server(() => {
+    Family { wedding, pat, ann, .. } = gather_family(2, landscapes(["a", "b", "c"]))
+    mark_all(ann, wedding, "must_have", "c")
+    expect choose_cover(pat, wedding, "c b").status() == 200
+    expect pat.put("{wedding}/photos", landscapes(["a", "b"], [allow_dropping])).status() == 200
+
+    again = choose_cover(pat, wedding, "c a")
+    expect again.status() == 422 and again.text_at("error") == "unknown_photo"
+    expect pat.get("{wedding}/cover").body == choices("c b")
+
+    closed = close(pat, wedding)
+    expect pages_in(closed) == "a b" and closed.text_at("cover.id") == "b"
+    expect closed.json_at("left_out.must_haves") == `["c"]`
   })
 }
 
