@@ -756,7 +756,7 @@ test "the room that a smaller one frees goes to another must-have, and not to a 
 }
 
 // Whether two photos are near duplicates that just the same partners must have, or are one photo.
-fn Drawn.are_equals(self, a: Photo, b: Photo) -> Bool {
+fn Drawn.are_twins(self, a: Photo, b: Photo) -> Bool {
   (a == b or (a.duplicate_group is not none and a.duplicate_group == b.duplicate_group))
     and @insisting_on(a) == @insisting_on(b)
 }
@@ -770,17 +770,17 @@ fn Drawn.first_must_haves(self) -> List<Photo> {
   draft.selection.picked()
 }
 
-// Compares the album with every other whose must-haves are the first ones or their equals.
-fn Drawn.check_choices(self) {
+// Compares the album with every other whose must-haves are the first ones or their twins.
+fn Drawn.check_twins(self) {
   (picked, first) = (@picked(), @first_must_haves())
-  expect first.all(it => picked.any(other => @are_equals(it, other)))
+  expect first.all(it => picked.any(other => @are_twins(it, other)))
 
   wanted = @catalog.photos.filter(it => @insisting_on(it).has(true))
   for subset in 0..(1 << @catalog.photos.size) {
     rival = photos_in(subset, @catalog.photos)
     kept = rival.filter(it => wanted.has(it))
     if kept.size != first.size
-        or not first.all(it => kept.any(other => @are_equals(it, other)))
+        or not first.all(it => kept.any(other => @are_twins(it, other)))
         or not @allows(rival)
         or wanted.any(it => not kept.has(it) and @allows(kept + [it])) {
       continue
@@ -799,7 +799,7 @@ test "another choice of must-have is taken just if it shows more guests, and cos
   set_time_limit(120s)
   var rng = random.new(seed)
   for _ in 0..3 {
-    draw_wedding(4 + rng.below(5), [none, :must_have], edit rng).check_choices()
+    draw_wedding(4 + rng.below(5), [none, :must_have], edit rng).check_twins()
   }
 }
 

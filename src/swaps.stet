@@ -1,9 +1,9 @@
-// Brings missing required guests into an album by chains of swaps.
+// The second search for required guests, which repairs an album by chains of swaps.
 //
 // A photo of the guest goes in, and pushes out its near duplicate or the photos that are needed
 // least for the room that they take. If that loses other guests, photos of them go in the same way.
 // A guest weighs more for each swap that they stay out, so a chain doesn't keep losing the same
-// ones. Unlike coverage.stet, this spends nothing on the guests who aren't involved, so it also
+// ones. Unlike backtracking, this spends nothing on the guests who aren't involved, so it also
 // works at a large wedding.
 import random
 import ./catalog { max_names }
@@ -34,17 +34,17 @@ const swaps_per_gamble = 16
 // Prices are whole numbers, so weights are multiplied by this, which every photo's size divides.
 const unit = 12
 
-// A need is a required guest, or a choice of must-have, which outweighs all of them.
+// A need is a required guest, or one of a set of twins, which outweighs all the guests.
 const must_have_score = max_names + 1
 
 // Some photos, how many of them meet each need, and the total for the needs that are met.
-type Cover { room: Room, times_met: List<Int>, score: Int = 0 }
+type Lineup { room: Room, times_met: List<Int>, score: Int = 0 }
 
 // `chapter` is the only one whose photos may go in or make room, if it's confined to one.
-type Chain { cover: Cover, chapter: Size?, weights: List<Int> }
+type Chain { lineup: Lineup, chapter: Size?, weights: List<Int> }
 
-type Search {
-  guest_count: Size,            // The guests are the first needs, and the choices follow.
+type Swapper {
+  guest_count: Size,            // The guests are the first needs, and the sets of twins follow.
   photos_of: List<List<Size>>,  // for each need, best first
   needs_of: List<List<Size>>,   // for each photo, in order
   is_fixed: List<Bool>,         // whether each photo is a pick that has to stay
@@ -54,31 +54,31 @@ type Search {
   rng: random.Rng = random.new(0),  // The seed is fixed, so a wedding always gets the same album.
 }
 
-// Takes photos that include the draft's, and one from each of the `choices` of must-have. Returns
-// others that do too, can all go in and show more required guests, or none if it finds none.
-pub fn find_better(draft: Draft, picks: [Size], choices: [List<Size>] = []) -> List<Size>? {
-  var search = Search(draft, choices)
-  var cover = Cover { room: draft.room, times_met: List.filled(search.photos_of.size, 0) }
-  for at in picks.filter(at => not search.is_fixed[at]) {
-    cover.room.add(at)
-    search.count(edit cover, at, 1)
+// Takes photos that include the draft's, and one from each of the `twin_sets`. Returns others that
+// do too, can all go in and show more required guests, or none if it finds none.
+pub fn repair(draft: Draft, picks: [Size], twin_sets: [List<Size>] = []) -> List<Size>? {
+  var swapper = Swapper(draft, twin_sets)
+  var lineup = Lineup { room: draft.room, times_met: List.filled(swapper.photos_of.size, 0) }
+  for at in picks.filter(at => not swapper.is_fixed[at]) {
+    lineup.room.add(at)
+    swapper.count(edit lineup, at, 1)
   }
 
-  to_beat = cover.score
-  search.improve(edit cover)
-  if cover.score == to_beat { return none }
+  to_beat = lineup.score
+  swapper.improve(edit lineup)
+  if lineup.score == to_beat { return none }
 
-  search.restore(edit cover, choices.map(equals => equals[0]))
-  cover.room.picks
+  swapper.restore(edit lineup, twin_sets.map(twins => twins[0]))
+  lineup.room.picks
 }
 
-fn Search.new(draft: Draft, choices: [List<Size>]) -> Search {
+fn Swapper.new(draft: Draft, twin_sets: [List<Size>]) -> Swapper {
   var photos_of = draft.photos_of_each_guest()
   for guest, edit photos in photos_of {
     if draft.tally.shows(guest) { photos.clear() }
   }
 
-  photos_of.extend(choices.map(equals => equals.filter(at => draft.room.fits(at))))
+  photos_of.extend(twin_sets.map(twins => twins.filter(at => draft.room.fits(at))))
   photo_count = draft.selection.photos.size
   var needs_of = List.filled(photo_count, List<Size>()), is_fixed = List.filled(photo_count, false)
   for need, photos in photos_of {
@@ -86,7 +86,7 @@ fn Search.new(draft: Draft, choices: [List<Size>]) -> Search {
   }
 
   for pick in draft.selection.picks { is_fixed[pick] = true }
-  Search {
+  Swapper {
     guest_count: draft.tally.required_count,
     photos_of,
     needs_of,
@@ -96,75 +96,78 @@ fn Search.new(draft: Draft, choices: [List<Size>]) -> Search {
 }
 
 // The chapters take turns, each starting chains for the missing guests who are in its photos.
-fn Search.improve(edit self, edit cover: Cover) {
-  chapter_count = cover.room.chapter_count()
+fn Swapper.improve(edit self, edit lineup: Lineup) {
+  chapter_count = lineup.room.chapter_count()
   allowance = allowance_per_chapter + allowance_to_share / chapter_count
   var allowances = List.filled(chapter_count, allowance)
   var needs_in = List.filled(chapter_count, Set<Size>())
   for at, needs in @needs_of {
-    if not needs.is_empty() { allowances[cover.room.chapter_of(at)] += allowance_per_photo }
-    needs_in[cover.room.chapter_of(at)].extend(needs)
+    if not needs.is_empty() {
+      allowances[lineup.room.chapter_of(at)] += allowance_per_photo
+    }
+
+    needs_in[lineup.room.chapter_of(at)].extend(needs)
   }
 
   var limit = 1
   while limit <= max_swaps_per_need * @photos_of.size {
-    score = cover.score
+    score = lineup.score
     for chapter, needs in needs_in {
       @work_left = allowances[chapter]
       for need in needs {
         // A chain that may leave the chapter can lose its way in a crowded one.
-        if chapter_count > 1 { @bring_in(edit cover, need, limit, chapter) }
-        @bring_in(edit cover, need, limit, none)
+        if chapter_count > 1 { @bring_in(edit lineup, need, limit, chapter) }
+        @bring_in(edit lineup, need, limit, none)
       }
 
       allowances[chapter] = @work_left
     }
 
-    if cover.score == score { limit *= 2 }
+    if lineup.score == score { limit *= 2 }
   }
 }
 
-fn Search.bring_in(edit self, edit cover: Cover, need: Size, limit: Int, chapter: Size?) {
-  if cover.times_met[need] > 0 or @work_left <= 0 { return }
-  var wanted = cover.times_met.map(times => times > 0)
+fn Swapper.bring_in(edit self, edit lineup: Lineup, need: Size, limit: Int, chapter: Size?) {
+  if lineup.times_met[need] > 0 or @work_left <= 0 { return }
+  var wanted = lineup.times_met.map(times => times > 0)
   wanted[need] = true
-  reached = @follow(Chain(cover, chapter), wanted, cover.score + 1, limit) else return
+  reached = @follow(Chain(lineup, chapter), wanted, lineup.score + 1, limit) else return
 
   // An even trade gives the next chain a new start. But a confined chain's would keep the guests
   // who are missing from ever looking in other chapters.
-  if reached.score > cover.score or chapter is none { cover = reached }
+  if reached.score > lineup.score or chapter is none { lineup = reached }
 }
 
 // Puts back each of these must-haves that a short chain can, without showing fewer guests.
-fn Search.restore(edit self, edit cover: Cover, first_choices: [Size]) {
-  for at in first_choices { @is_fixed[at] = cover.room.picks.has(at) }
-  for at in first_choices.filter(at => not @is_fixed[at]) {
+fn Swapper.restore(edit self, edit lineup: Lineup, first_twins: [Size]) {
+  for at in first_twins { @is_fixed[at] = lineup.room.picks.has(at) }
+  for at in first_twins.filter(at => not @is_fixed[at]) {
     @work_left = allowance_to_restore
-    var chain = Chain(cover, none)
-    if not cover.room.picks.has(at) and not @swap_in(edit chain, at) { continue }
+    var chain = Chain(lineup, none)
+    if not lineup.room.picks.has(at) and not @swap_in(edit chain, at) { continue }
     @is_fixed[at] = true
-    wanted = cover.times_met.map(times => times > 0)
-    match @follow(chain, wanted, cover.score, max_swaps_to_restore) {
-      some(reached) if reached.score >= cover.score => cover = reached
-      else => @is_fixed[at] = cover.room.picks.has(at)
+    wanted = lineup.times_met.map(times => times > 0)
+    match @follow(chain, wanted, lineup.score, max_swaps_to_restore) {
+      some(reached) if reached.score >= lineup.score => lineup = reached
+      else => @is_fixed[at] = lineup.room.picks.has(at)
     }
   }
 }
 
-fn Chain.new(take cover: Cover, chapter: Size?) -> Chain {
-  Chain { weights: List.filled(cover.times_met.size, first_weight), cover, chapter }
+fn Chain.new(take lineup: Lineup, chapter: Size?) -> Chain {
+  Chain { weights: List.filled(lineup.times_met.size, first_weight), lineup, chapter }
 }
 
 // Makes up to `limit` swaps for the `wanted` needs, until the score reaches the goal. Failing that,
-// returns the last cover that was one guest short of it, if any was.
-fn Search.follow(edit self, take start: Chain, wanted: [Bool], goal: Int, limit: Int) -> Cover? {
-  var chain = start, nearest: Cover? = none
+// returns the last lineup that was one guest short of it, if any was.
+fn Swapper.follow(edit self, take start: Chain, wanted: [Bool], goal: Int, limit: Int) -> Lineup? {
+  var chain = start, nearest: Lineup? = none
   @swap_count += rest
   for number in 1..=limit {
-    if chain.cover.score >= goal or @work_left <= 0 { break }
+    if chain.lineup.score >= goal or @work_left <= 0 { break }
     @work_left -= work_per_swap + wanted.size / 4
     var unmet = List<Size>()
-    for need, times in chain.cover.times_met {
+    for need, times in chain.lineup.times_met {
       if times == 0 and wanted[need] { unmet.push(need) }
     }
 
@@ -174,21 +177,21 @@ fn Search.follow(edit self, take start: Chain, wanted: [Bool], goal: Int, limit:
     @work_left -= @photos_of[need].size
     chosen = if number % swaps_per_gamble == 0 { @rng.choice(photos) } else { @best(chain, photos) }
     if not @swap_in(edit chain, chosen else continue) { return nearest }
-    if chain.cover.score == goal - 1 { nearest = copy chain.cover }
+    if chain.lineup.score == goal - 1 { nearest = copy chain.lineup }
   }
 
-  if chain.cover.score >= goal { chain.cover } else { nearest }
+  if chain.lineup.score >= goal { chain.lineup } else { nearest }
 }
 
-fn Search.may_add(self, chain: Chain, at: Size) -> Bool {
-  room = chain.cover.room
+fn Swapper.may_add(self, chain: Chain, at: Size) -> Bool {
+  room = chain.lineup.room
   (chain.chapter is none or chain.chapter == room.chapter_of(at))
     and not (room.duplicate_of(at) is some(duplicate) and @is_fixed[duplicate])
 }
 
 // Returns the photo that gains most, after an estimate of what it would push out.
-fn Search.best(edit self, chain: Chain, photos: [Size]) -> Size? {
-  room = chain.cover.room
+fn Swapper.best(edit self, chain: Chain, photos: [Size]) -> Size? {
+  room = chain.lineup.room
   var prices = Map<Size?, Int>()
   ranks = photos.map(at => {
     var value = @weight(chain, at, met: 0), size = size_of(room, at)
@@ -213,7 +216,7 @@ fn Search.best(edit self, chain: Chain, photos: [Size]) -> Size? {
 
 // The chapter that has to make room for a photo, or none if any may.
 fn Chain.scope_for(self, at: Size) -> Size? {
-  if @cover.room.overfills_chapter(at) { @cover.room.chapter_of(at) } else { @chapter }
+  if @lineup.room.overfills_chapter(at) { @lineup.room.chapter_of(at) } else { @chapter }
 }
 
 // A photo's size counts the pages that it takes where it stands, which are none for a portrait that
@@ -222,17 +225,17 @@ fn size_of(room: Room, at: Size) -> Int {
   2 * room.pages_for(at) + if room.is_portrait(at) { 1 } else { 2 }
 }
 
-fn Search.has_rested(self, at: Size) -> Bool { @swap_count - @moved_at[at] >= rest }
+fn Swapper.has_rested(self, at: Size) -> Bool { @swap_count - @moved_at[at] >= rest }
 
-fn Search.meets(self, at: Size, need: Size) -> Bool {
+fn Swapper.meets(self, at: Size, need: Size) -> Bool {
   @needs_of[at].get(@needs_of[at].partition_point(it => it < need)) == need
 }
 
 // The weight of a photo's needs that just `met` picks meet.
-fn Search.weight(edit self, chain: Chain, at: Size, met: Int, unless_met_by: Size? = none) -> Int {
+fn Swapper.weight(edit self, chain: Chain, at: Size, met: Int, unless_met_by: Size? = none) -> Int {
   @work_left -= work_per_look + @needs_of[at].size
   unit * @needs_of[at].sum(need => {
-    if chain.cover.times_met[need] != met { return 0 }
+    if chain.lineup.times_met[need] != met { return 0 }
     if unless_met_by is some(other) and @meets(other, need) { 0 } else { chain.weights[need] }
   })
 }
@@ -241,8 +244,8 @@ fn Search.weight(edit self, chain: Chain, at: Size, met: Int, unless_met_by: Siz
 data Offer { is_resting: Bool, price: Int, moved_at: Int, pick: Size }
 Offer is Ordered
 
-fn Search.cheapest(edit self, chain: Chain, scope: Size?) -> Offer? {
-  room = chain.cover.room
+fn Swapper.cheapest(edit self, chain: Chain, scope: Size?) -> Offer? {
+  room = chain.lineup.room
   movable = room.picks.filter(pick => {
     not @is_fixed[pick] and (scope is none or scope == room.chapter_of(pick))
   })
@@ -258,47 +261,47 @@ fn Search.cheapest(edit self, chain: Chain, scope: Size?) -> Offer? {
 
 // Another chapter can only give up whole spreads. So a pick of the photo's own may go first even if
 // its price is a few times higher, and the `donor` that has started giving goes on.
-fn Search.next_out(edit self, chain: Chain, at: Size, donor: Size?) -> Offer? {
+fn Swapper.next_out(edit self, chain: Chain, at: Size, donor: Size?) -> Offer? {
   if chain.scope_for(at) is some(only) { return @cheapest(chain, only) }
   if donor is not none and @cheapest(chain, donor) is some(offer) { return offer }
 
-  (anywhere, own) = (try @cheapest(chain, none), chain.cover.room.chapter_of(at))
-  if chain.cover.room.chapter_of(anywhere.pick) == own { return anywhere }
+  (anywhere, own) = (try @cheapest(chain, none), chain.lineup.room.chapter_of(at))
+  if chain.lineup.room.chapter_of(anywhere.pick) == own { return anywhere }
   near = @cheapest(chain, own) else return anywhere
   if near.is_resting or near.price > anywhere.price * (1 + @rng.below(4)) { anywhere } else { near }
 }
 
 // Returns false, with the chain left unusable, if no room can be made.
-fn Search.swap_in(edit self, edit chain: Chain, at: Size) -> Bool {
+fn Swapper.swap_in(edit self, edit chain: Chain, at: Size) -> Bool {
   @swap_count += 1
-  if chain.cover.room.duplicate_of(at) is some(duplicate) { @remove(edit chain.cover, duplicate) }
+  if chain.lineup.room.duplicate_of(at) is some(duplicate) { @remove(edit chain.lineup, duplicate) }
 
   // Its guests are counted first, so that the photos which it makes needless are the first to go.
-  @count(edit chain.cover, at, 1)
+  @count(edit chain.lineup, at, 1)
   var donor: Size? = none
-  while not chain.cover.room.fits(at) {
+  while not chain.lineup.room.fits(at) {
     offer = @next_out(chain, at, donor) else return false
-    if offer.price > 0 { donor = chain.cover.room.chapter_of(offer.pick) }
-    @remove(edit chain.cover, offer.pick)
+    if offer.price > 0 { donor = chain.lineup.room.chapter_of(offer.pick) }
+    @remove(edit chain.lineup, offer.pick)
   }
 
-  chain.cover.room.add(at)
+  chain.lineup.room.add(at)
   @moved_at[at] = @swap_count
   true
 }
 
-fn Search.remove(edit self, edit cover: Cover, pick: Size) {
-  cover.room.remove(pick)
-  @count(edit cover, pick, -1)
+fn Swapper.remove(edit self, edit lineup: Lineup, pick: Size) {
+  lineup.room.remove(pick)
+  @count(edit lineup, pick, -1)
   @moved_at[pick] = @swap_count
 }
 
-fn Search.count(self, edit cover: Cover, at: Size, change: Int) {
+fn Swapper.count(self, edit lineup: Lineup, at: Size, change: Int) {
   for need in @needs_of[at] {
-    was_met = cover.times_met[need] > 0
-    cover.times_met[need] += change
-    if was_met != (cover.times_met[need] > 0) {
-      cover.score += change * if need < @guest_count { 1 } else { must_have_score }
+    was_met = lineup.times_met[need] > 0
+    lineup.times_met[need] += change
+    if was_met != (lineup.times_met[need] > 0) {
+      lineup.score += change * if need < @guest_count { 1 } else { must_have_score }
     }
   }
 }

@@ -9,9 +9,9 @@ test "a full album gives up the photo that's needed least, unless that's a must-
   ]
 
   var draft = Draft(photos, 2, ["a", "b", "c", "d", "e"], [], [])
-  expect find_better(draft, [0, 1]) == [2, 3]
-  expect find_better(draft, [2, 3]) is none
+  expect repair(draft, [0, 1]) == [2, 3]
+  expect repair(draft, [2, 3]) is none
 
   expect draft.add(0)
-  expect find_better(draft, [0, 1]) is none
+  expect repair(draft, [0, 1]) is none
 }

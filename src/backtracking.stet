@@ -1,18 +1,18 @@
-// A search for photos that show more of the required guests.
+// The first search for required guests, which starts from the must-haves and tries every album.
 //
 // Picking one photo at a time can strand a guest, by using up the group or the page that their only
-// photo needed. This backtracks to avoid that.
+// photo needed. Backtracking avoids that, but only gets through a small wedding.
 import ./draft { Draft }
 import ./must_haves { MustHaves }
 import ./selection { Selection }
 
-// Set cover is NP-hard, so the search settles for the best that it has found after this many steps.
+// The problem is NP-hard, so the search settles for the best that it finds in this many steps.
 const max_steps = 50_000
 
 // A required guest who isn't in the album yet, and the photos that could show them, best first.
 type Need { guest: Size, photos: List<Size> }
 
-type Search {
+type Backtracker {
   must_haves: read MustHaves,
   needs: List<Need>,
   fewest_missed: Int,  // the number of unmet needs that a solution has to get below
@@ -22,7 +22,7 @@ type Search {
 
 // Returns photos that include the must-haves, can all go in, and leave out fewer than `to_beat` of
 // the required guests, or none if it finds no such thing.
-pub fn find_better(must_haves: MustHaves, to_beat: Int) -> List<Size>? {
+pub fn search_from_scratch(must_haves: MustHaves, to_beat: Int) -> List<Size>? {
   var draft = copy must_haves.settled
   missing = draft.tally.missing_guests()
   photos_of = draft.photos_of_each_guest()
@@ -31,26 +31,26 @@ pub fn find_better(must_haves: MustHaves, to_beat: Int) -> List<Size>? {
   needs.sort_by(need => need.photos.size)  // Those with fewest photos are easiest to strand.
 
   hopeless = missing.size - needs.size
-  var search = Search { must_haves, needs, fewest_missed: to_beat - hopeless }
-  search.choose(edit draft, from: 0)
+  var search = Backtracker { must_haves, needs, fewest_missed: to_beat - hopeless }
+  search.try_twins(edit draft, from: 0)
   search.best
 }
 
-// Tries every way to make the choices of must-have from `from` on. The first choices are tried
-// first, so another is taken only if it shows more guests.
+// Tries every way to take one twin from each set, from `from` on. The first twins are tried first,
+// so another is taken only if it shows more guests.
 // allow(may-not-terminate): it goes one level deeper for each pick, and there are at most 400.
-fn Search.choose(edit self, edit draft: Draft, from: Size) {
-  if from >= @must_haves.choices.size { @steps_left -= @must_haves.all.size }
-  equals = (@must_haves.choices.get(from) else @must_haves.let_in_by(draft)) else {
+fn Backtracker.try_twins(edit self, edit draft: Draft, from: Size) {
+  if from >= @must_haves.twin_sets.size { @steps_left -= @must_haves.all.size }
+  twins = (@must_haves.twin_sets.get(from) else @must_haves.let_in_by(draft)) else {
     shown = List.filled_by(draft.tally.required_count, guest => draft.tally.shows(guest))
-    return @explore(draft.selection, shown, from: 0, missed: 0)
+    return @try_guests(draft.selection, shown, from: 0, missed: 0)
   }
 
-  for at in equals {
+  for at in twins {
     if @steps_left <= 0 or @fewest_missed == 0 { return }
     @steps_left -= 1
     if not draft.add(at) { continue }
-    @choose(edit draft, from + 1)
+    @try_twins(edit draft, from + 1)
     draft.remove(at)
   }
 }
@@ -58,7 +58,7 @@ fn Search.choose(edit self, edit draft: Draft, from: Size) {
 // Tries every way to meet the needs from `from` on, having given up on `missed` of the earlier
 // ones.
 // allow(deep-input): it goes one level deeper for each required guest, and there are at most 1,000.
-fn Search.explore(edit self, selection: Selection, shown: [Bool], from: Size, missed: Int) {
+fn Backtracker.try_guests(edit self, selection: Selection, shown: [Bool], from: Size, missed: Int) {
   decreases @needs.size - from
 
   if missed >= @fewest_missed { return }
@@ -76,8 +76,8 @@ fn Search.explore(edit self, selection: Selection, shown: [Bool], from: Size, mi
     if not larger.add(at) { continue }
     var now_shown = copy shown
     for guest in @must_haves.settled.tally.required_guests_in(at) { now_shown[guest] = true }
-    @explore(larger, now_shown, next + 1, missed)
+    @try_guests(larger, now_shown, next + 1, missed)
   }
 
-  @explore(selection, shown, next + 1, missed + 1)
+  @try_guests(selection, shown, next + 1, missed + 1)
 }
