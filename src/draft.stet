@@ -126,28 +126,6 @@ pub fn Draft.worst_first(edit self, picks: [Size]) -> List<Size> {
   picks.map(pick => Rank { ..@rank(pick), gain: @worth_of(pick) }).sorted().map(rank => rank.at)
 }
 
-// Takes photos that can all go in, and were chosen only for the required guests in them. Returns
-// photos that show those guests too, each in turn traded for the one that adds most to the rest.
-pub fn Draft.rebalanced(self, chosen: [Size]) -> List<Size> {
-  photos_of = @photos_of_each_guest()
-  var trial = copy self
-  trial.add_best(chosen)
-  for pick in chosen {
-    if @selection.picks.has(pick) { continue }
-    trial.remove(pick)
-
-    // If no guest needs it, its page is left for anyone's choice.
-    lost = @tally.required_guests_in(pick).filter(guest => not trial.tally.shows(guest))
-    photos = photos_of[lost.first() else continue]
-    showing = photos.filter(at => lost.all(guest => @tally.required_guests_in(at).has(guest)))
-    for at in trial.best_first(showing) {
-      if trial.add(at) { break }
-    }
-  }
-
-  trial.selection.picks
-}
-
 const max_alternates = 3
 
 // Returns each pick's best stand-ins, ranked by what they'd add to the album without that pick.

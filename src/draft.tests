@@ -138,16 +138,3 @@ test "each slot's alternates are the best by the same model" (sketch: Sketch) {
     expect alternates.map(at => gains[at]) == possible.sorted().reversed().first_items(3)
   }
 }
-
-// Otherwise a guest could be lost from a chapter that had relied on this photo of them.
-test "a photo of guests is traded only for one that shows the same guests" {
-  photos = [
-    photo("found", 0, people: ["Al", "Gran"]),
-    photo("liked", 1, people: ["Al", "Di"]),
-    photo("also", 2, people: ["Al", "Gran"]),
-  ]
-
-  ballots = [ballot(["liked", "also"]), ballot(["liked"])]
-  draft = Draft(photos, 1, ["Al", "Di", "Gran"], marks.votes_on(photos, ballots), [])
-  expect draft.rebalanced([0]) == [2]
-}
