@@ -10,14 +10,23 @@ import ./catalog { max_names }
 import ./draft { Draft }
 import ./room { Room }
 
-// Each chapter has its own allowance of work, so a crowded one can't use up another's. Looking at
-// one guest of a photo counts as 1.
+// Work is counted and not timed, so a wedding always gets the same album. Looking at one guest of a
+// photo counts as 1, on top of these for each photo that's weighed and each swap.
+const work_per_look = 10
+const work_per_swap = 200
+
+// Each chapter has its own allowance of work, so a crowded one can't use up another's. It's made of
+// an equal share of the first of these, which gives a small wedding a long search, the second,
+// which is a floor where many chapters share that, and the third for each photo that meets a need.
+//
+// The limit on their size is the 20 seconds of CPU time that closing has, in which `repair` may run
+// four times. With 50 chapters and 10,000 photos they come to 100 million, or about a second.
 const allowance_to_share = 10_000_000
 const allowance_per_chapter = 1_000_000
 const allowance_per_photo = 4_000
+
+// This is for each twin that's put back, so 400 of them cost no more than 10,000 photos do.
 const allowance_to_restore = 100_000
-const work_per_look = 10
-const work_per_swap = 200
 
 // Chains get twice as long whenever a round of them gains nothing, up to this for each need.
 const max_swaps_per_need = 16
@@ -34,6 +43,8 @@ const swaps_per_gamble = 16
 // Prices are whole numbers, so weights are multiplied by this, which every photo's size divides.
 const unit = 12
 
+const max_photos_per_spread = 4
+
 // A need is a required guest, or one of a set of twins, which outweighs all the guests.
 const must_have_score = max_names + 1
 
@@ -43,6 +54,9 @@ type Lineup { room: Room, times_met: List<Int>, score: Int = 0 }
 // `chapter` is the only one whose photos may go in or make room, if it's confined to one.
 type Chain { lineup: Lineup, chapter: Size?, weights: List<Int> }
 
+// One chapter's part in every round: the needs that its photos meet, and the work that it has left.
+type Turn { chapter: Size, needs: Set<Size> = Set(), allowance: Int }
+
 type Swapper {
   guest_count: Size,            // The guests are the first needs, and the sets of twins follow.
   photos_of: List<List<Size>>,  // for each need, best first
@@ -50,7 +64,7 @@ type Swapper {
   is_fixed: List<Bool>,         // whether each photo is a pick that has to stay
   moved_at: List<Int>,          // the number of the swap that last moved each photo
   swap_count: Int = rest,
-  work_left: Int = 0,
+  work_left: Int = 0,  // for the turn that's under way, or the twin that's being put back
   rng: random.Rng = random.new(0),  // The seed is fixed, so a wedding always gets the same album.
 }
 
@@ -65,7 +79,7 @@ pub fn repair(draft: Draft, picks: [Size], twin_sets: [List<Size>] = []) -> List
   }
 
   to_beat = lineup.score
-  swapper.improve(edit lineup)
+  swapper.run_rounds(edit lineup, swapper.plan_turns(lineup.room))
   if lineup.score == to_beat { return none }
 
   swapper.restore(edit lineup, twin_sets.map(twins => twins[0]))
@@ -95,36 +109,38 @@ fn Swapper.new(draft: Draft, twin_sets: [List<Size>]) -> Swapper {
   }
 }
 
-// The chapters take turns, each starting chains for the missing guests who are in its photos.
-fn Swapper.improve(edit self, edit lineup: Lineup) {
-  chapter_count = lineup.room.chapter_count()
-  allowance = allowance_per_chapter + allowance_to_share / chapter_count
-  var allowances = List.filled(chapter_count, allowance)
-  var needs_in = List.filled(chapter_count, Set<Size>())
+fn Swapper.plan_turns(self, room: Room) -> List<Turn> {
+  allowance = allowance_per_chapter + allowance_to_share / room.chapter_count()
+  var turns = List.filled_by(room.chapter_count(), chapter => Turn { chapter, allowance })
   for at, needs in @needs_of {
-    if not needs.is_empty() {
-      allowances[lineup.room.chapter_of(at)] += allowance_per_photo
-    }
-
-    needs_in[lineup.room.chapter_of(at)].extend(needs)
+    if needs.is_empty() { continue }
+    edit turn = turns[room.chapter_of(at)]
+    turn.needs.extend(needs)
+    turn.allowance += allowance_per_photo
   }
 
+  turns
+}
+
+fn Swapper.run_rounds(edit self, edit lineup: Lineup, take turns: List<Turn>) {
   var limit = 1
   while limit <= max_swaps_per_need * @photos_of.size {
     score = lineup.score
-    for chapter, needs in needs_in {
-      @work_left = allowances[chapter]
-      for need in needs {
-        // A chain that may leave the chapter can lose its way in a crowded one.
-        if chapter_count > 1 { @bring_in(edit lineup, need, limit, chapter) }
-        @bring_in(edit lineup, need, limit, none)
-      }
-
-      allowances[chapter] = @work_left
-    }
-
+    for edit turn in turns { @take_turn(edit lineup, edit turn, limit) }
     if lineup.score == score { limit *= 2 }
   }
+}
+
+// Starts chains of up to `limit` swaps, for the missing guests who are in one chapter's photos.
+fn Swapper.take_turn(edit self, edit lineup: Lineup, edit turn: Turn, limit: Int) {
+  @work_left = turn.allowance
+  for need in turn.needs {
+    // A chain that may leave the chapter can lose its way in a crowded one.
+    if lineup.room.chapter_count() > 1 { @bring_in(edit lineup, need, limit, turn.chapter) }
+    @bring_in(edit lineup, need, limit, none)
+  }
+
+  turn.allowance = @work_left
 }
 
 fn Swapper.bring_in(edit self, edit lineup: Lineup, need: Size, limit: Int, chapter: Size?) {
@@ -268,7 +284,12 @@ fn Swapper.next_out(edit self, chain: Chain, at: Size, donor: Size?) -> Offer? {
   (anywhere, own) = (try @cheapest(chain, none), chain.lineup.room.chapter_of(at))
   if chain.lineup.room.chapter_of(anywhere.pick) == own { return anywhere }
   near = @cheapest(chain, own) else return anywhere
-  if near.is_resting or near.price > anywhere.price * (1 + @rng.below(4)) { anywhere } else { near }
+  if near.is_resting { return anywhere }
+
+  // Freeing a spread costs the other chapter anything from one pick to a spread's worth. That
+  // number is guessed afresh each time, so that different chains try both chapters.
+  picks_lost = 1 + @rng.below(max_photos_per_spread)
+  if near.price > anywhere.price * picks_lost { anywhere } else { near }
 }
 
 // Returns false, with the chain left unusable, if no room can be made.
