@@ -620,6 +620,21 @@ test "a photo that a chapter no longer needs gives way to a near duplicate that'
   expect make(Catalog { photos }, 9, [ballot(["k1"])], chapters).ids() == ["k1", "a"]
 }
 
+// k2 takes the group in its chapter's turn, which releases Gran's other photo. In the end nothing
+// needs k2, and the first chapter needs k1.
+test "once a pick is released, a photo that nothing needs gives way to a short chapter too" {
+  photos = [
+    photo("k1", 0, group: "k"),
+    photo("gran", 1, people: ["Gran"]),
+    photo("dance", 2),
+    photo("k2", 3, people: ["Gran"], group: "k"),
+  ]
+
+  chapters = [chapter_from(0, min_photos: 2), chapter_from(2)]
+  album = make(Catalog { photos, required_guests: ["Gran"] }, 4, [], chapters)
+  expect album.ids() == ["k1", "gran", "dance"] and album.short_chapters == []
+}
+
 // A small wedding with more overlapping group photos, and fewer marks, than a Sketch usually has.
 data Drawn { catalog: Catalog, page_count: Size, ballots: List<Ballot>, chapters: List<Chapter> }
 

@@ -1,13 +1,18 @@
-// Fills the pages that the must-haves and the required guests leave, and takes back those of photos
-// that turn out not to be needed.
+// The last step of picking. It fills the pages that the must-haves and the required guests leave,
+// and takes back those of photos that turn out not to be needed.
 import ./draft { Draft }
 import ./fairness { Gain }
 
 type Filling {
   draft: Draft,
-  for_guests: List<Size>,      // the picks that owe their places to required guests
-  has_released: Bool = false,  // whether any of those has been taken out
+  for_guests: List<Size>,  // the picks that owe their places to required guests
+  challengers: Challengers = :favorites,
 }
+
+// The photos that may displace a pick which nothing needs. At first only favorites may, since each
+// missing guest and short chapter has already had its turn at every page. Releasing a pick makes
+// room that they were never offered, so from then on the photos that they need may too.
+type Challengers = favorites | favorites_and_needed
 
 // Returns the whole album's picks, given a draft of its must-haves, and photos of the required
 // guests that can all go in with them.
@@ -24,8 +29,11 @@ pub fn fill(take start: Draft, photos_of_guests: [Size]) -> List<Size> {
 fn Filling.refill(edit self) {
   loop {
     @for_guests.append(@draft.add_for_guests())
-    if @release() { continue }
-    if @draft.add_best(@draft.all_photos()).is_empty() { return }
+    if @release() {
+      @challengers = :favorites_and_needed
+    } else if @draft.add_best(@draft.all_photos()).is_empty() {
+      return
+    }
   }
 }
 
@@ -37,7 +45,6 @@ fn Filling.release(edit self) -> Bool {
     if @draft.worth_of(pick).required_guests > 0 { continue }
     @draft.remove(pick)
     @for_guests.retain(at => at != pick)
-    @has_released = true
   }
 
   @for_guests.size < count
@@ -56,7 +63,7 @@ fn Filling.make_way(edit self) -> Bool {
 
     var room = copy @draft.room
     room.remove(pick)
-    if photos.any(at => @displaces(gains[at], worth) and room.fits(at)) {
+    if photos.any(at => displaces(gains[at], worth, @challengers) and room.fits(at)) {
       @draft.remove(pick)
       @refill()
       gains = photos.map(at => @draft.tally.gain(at))
@@ -69,7 +76,11 @@ fn Filling.make_way(edit self) -> Bool {
 
 fn is_needed(gain: Gain) -> Bool { gain.required_guests > 0 or gain.chapter > 0 }
 
-// Until a pick is released, each short chapter has already had its turn at every page.
-fn Filling.displaces(self, gain: Gain, worth: Gain) -> Bool {
-  (gain.voters > 0 and worth.voters == 0) or (@has_released and is_needed(gain))
+// Whether a photo with this gain should have the place of an unneeded pick of this worth.
+fn displaces(gain: Gain, worth: Gain, challengers: Challengers) -> Bool {
+  wins_as_favorite = gain.voters > 0 and worth.voters == 0
+  match challengers {
+    :favorites => wins_as_favorite
+    :favorites_and_needed => wins_as_favorite or is_needed(gain)
+  }
 }
