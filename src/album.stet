@@ -1,6 +1,7 @@
 // Makes the album from the photos and everyone's marks.
 part proofs/album
 
+import ./alternates { alternates_for }
 import ./ballot { Ballot, marked_rows, votes_on }
 import ./catalog { Catalog, Label, Name, Photo, PhotoId }
 import ./chapter { Chapter, Chapters, number_for, titles_short_in }
@@ -206,21 +207,21 @@ pub fn make(
 
   // From here on, a vetoed photo is no different from one that was never listed.
   photos = allowed_in_order(catalog.photos, ballots)
-  var start =
-    Draft(photos, page_count, catalog.required_guests, votes_on(photos, ballots), chapters)
+  blank = Draft(photos, page_count, catalog.required_guests, votes_on(photos, ballots), chapters)
   must_haves = must_haves_among(photos, ballots)
-  proposed = picking.propose(start, must_haves)
+  proposed = picking.propose(blank, must_haves)
 
   // The promises don't depend on what's proposed, since every photo is then tried in its turn.
+  var start = Selection(photos, page_count, chapters)
   start.add_each(must_haves.filter(at => proposed.has(at)))
   start.add_each(must_haves)
-  draft = complete(start, proposed)
-  slots = slots_of(draft)
+  chosen = complete(start, proposed)
+  slots = slots_of(chosen, blank)
   picked = slots.map(slot => slot.photo)
-  prove draft.selection.page_count == page_count and is_valid(picked, page_count, chapters)
-  proof nothing_is_skipped(draft.selection, picked)
-  proof chapters_are_kept(draft.selection, slots)
-  proof must_haves_come_first(start.selection, draft.selection, picked, ballots)
+  prove chosen.page_count == page_count and is_valid(picked, page_count, chapters)
+  proof nothing_is_skipped(chosen, picked)
+  proof chapters_are_kept(chosen, slots)
+  proof must_haves_come_first(start, chosen, picked, ballots)
   prove every photo in photos {
     page_count < 1 or not is_shut_out(photo, [], page_count, chapters)
   } by {
@@ -239,7 +240,7 @@ pub fn make(
     },
   }
 
-  proof pages_are_in_order(draft.selection, made)
+  proof pages_are_in_order(chosen, made)
   made
 }
 
@@ -345,21 +346,19 @@ fn must_haves_among(photos: [Photo], ballots: [Ballot]) -> List<Size> {
     .filter(at => ballots.any(ballot => ballot.marks.get(photos[at].id) == :must_have))
 }
 
-fn complete(start: Draft, proposed: [Size]) -> Draft {
-  spec chosen = result.selection
-  claim chosen.extends(start.selection)
-  claim if is_in_order(chosen.photos) {
-    every at in 0..chosen.photos.size { chosen.is_settled(at) }
+fn complete(start: Selection, proposed: [Size]) -> Selection {
+  claim result.extends(start)
+  claim if is_in_order(result.photos) {
+    every at in 0..result.photos.size { result.is_settled(at) }
   }
 
-  var draft = copy start
-  draft.add_each(proposed)
-  draft.add_each(draft.all_photos())
-  draft
+  var chosen = copy start
+  chosen.add_each(proposed)
+  chosen.add_each(List.filled_by(start.photos.size, at => Size(at)))
+  chosen
 }
 
-fn slots_of(draft: Draft) -> List<Slot> {
-  spec chosen = draft.selection
+fn slots_of(chosen: Selection, take blank: Draft) -> List<Slot> {
   proved require is_in_order(chosen.photos) and chosen.photos.all_distinct(photo => photo.id)
   claim result.map(slot => slot.photo) == chosen.picked()
   claim result.size == chosen.picks.size
@@ -377,10 +376,10 @@ fn slots_of(draft: Draft) -> List<Slot> {
     }
   }
 
-  picked = draft.selection.picked()
-  pages = draft.selection.pages()
-  chapters = draft.selection.chapters
-  alternates = draft.alternates()
+  picked = chosen.picked()
+  pages = chosen.pages()
+  chapters = chosen.chapters
+  alternates = alternates_for(chosen, blank)
   prove every i, stand_ins in alternates {
     every at in stand_ins {
       is_safe_swap(picked, i, chosen.photos[at], chosen.page_count, chosen.chapters)
@@ -392,7 +391,7 @@ fn slots_of(draft: Draft) -> List<Slot> {
   List.filled_by(picked.size, i => Slot {
     photo: picked[i],
     page: pages[i],
-    alternates: alternates[i].map(at => draft.selection.photos[at].id),
+    alternates: alternates[i].map(at => chosen.photos[at].id),
     chapter: chapters.get(number_for(picked[i], chapters))?.title,
   })
 }

@@ -782,7 +782,7 @@ fn Drawn.first_must_haves(self) -> List<Photo> {
   var draft =
     Draft(photos, @page_count, @catalog.required_guests, votes_on(photos, @ballots), @chapters)
   draft.add_best(must_haves_among(photos, @ballots))
-  draft.selection.picked()
+  draft.room.picks.map(at => photos[at])
 }
 
 // Compares the album with every other whose must-haves are the first ones or their twins.

@@ -4,7 +4,6 @@
 // photo needed. Backtracking avoids that, but only gets through a small wedding.
 import ./draft { Draft }
 import ./must_haves { MustHaves }
-import ./selection { Selection }
 
 // The problem is NP-hard, so the search settles for the best that it finds in this many steps.
 const max_steps = 50_000
@@ -41,15 +40,14 @@ pub fn search_from_scratch(must_haves: MustHaves, to_beat: Int) -> List<Size>? {
 // allow(may-not-terminate): it goes one level deeper for each pick, and there are at most 400.
 fn Backtracker.try_twins(edit self, edit draft: Draft, from: Size) {
   if from >= @must_haves.twin_sets.size { @steps_left -= @must_haves.all.size }
-  twins = (@must_haves.twin_sets.get(from) else @must_haves.let_in_by(draft)) else {
-    shown = List.filled_by(draft.tally.required_count, guest => draft.tally.shows(guest))
-    return @try_guests(draft.selection, shown, from: 0, missed: 0)
-  }
+  twins = (@must_haves.twin_sets.get(from) else @must_haves.let_in_by(draft))
+    else return @try_guests(edit draft, from: 0, missed: 0)
 
   for at in twins {
     if @steps_left <= 0 or @fewest_missed == 0 { return }
     @steps_left -= 1
-    if not draft.add(at) { continue }
+    if not draft.room.fits(at) { continue }
+    draft.add(at)
     @try_twins(edit draft, from + 1)
     draft.remove(at)
   }
@@ -58,13 +56,13 @@ fn Backtracker.try_twins(edit self, edit draft: Draft, from: Size) {
 // Tries every way to meet the needs from `from` on, having given up on `missed` of the earlier
 // ones.
 // allow(deep-input): it goes one level deeper for each required guest, and there are at most 1,000.
-fn Backtracker.try_guests(edit self, selection: Selection, shown: [Bool], from: Size, missed: Int) {
+fn Backtracker.try_guests(edit self, edit draft: Draft, from: Size, missed: Int) {
   decreases @needs.size - from
 
   if missed >= @fewest_missed { return }
-  next = from + (@needs[from..].find_where(need => not shown[need.guest]) else {
+  next = from + (@needs[from..].find_where(need => not draft.tally.shows(need.guest)) else {
     @fewest_missed = missed
-    @best = copy selection.picks
+    @best = copy draft.room.picks
     return
   })
 
@@ -72,12 +70,11 @@ fn Backtracker.try_guests(edit self, selection: Selection, shown: [Bool], from: 
     if @steps_left <= 0 or missed >= @fewest_missed { return }
     @steps_left -= 1
     at = @needs[next].photos[i]
-    var larger = copy selection
-    if not larger.add(at) { continue }
-    var now_shown = copy shown
-    for guest in @must_haves.settled.tally.required_guests_in(at) { now_shown[guest] = true }
-    @try_guests(larger, now_shown, next + 1, missed)
+    if not draft.room.fits(at) { continue }
+    draft.add(at)
+    @try_guests(edit draft, next + 1, missed)
+    draft.remove(at)
   }
 
-  @try_guests(selection, shown, next + 1, missed + 1)
+  @try_guests(edit draft, next + 1, missed + 1)
 }

@@ -1,18 +1,13 @@
-// An album while it's being chosen.
+// An album while it's being picked. It can be changed quickly, and isn't proved to keep the rules,
+// so `album.make` passes the finished picks through a Selection, which is.
 import ./ballot { Votes }
 import ./catalog { Name, Photo }
 import ./chapter { Chapter }
 import ./fairness { Gain, Tally }
-import ./promises { is_in_order }
 import ./room { Room }
-import ./selection { Selection }
 
-// The tally and the room always count just the selection's picks.
-pub type Draft {
-  pub readonly selection: Selection,
-  pub readonly tally: Tally,
-  pub readonly room: Room,
-}
+// The room says what fits, and the tally says what it's worth. They always have the same picks.
+pub type Draft { pub readonly room: Room, pub readonly tally: Tally }
 
 // The photos are in order of time.
 pub fn Draft.new(
@@ -23,37 +18,22 @@ pub fn Draft.new(
   chapters: [Chapter],
 ) -> Draft {
   Draft {
-    selection: Selection(photos, page_count, chapters),
     tally: Tally(photos, required_guests, voters, chapters),
     room: Room(photos, page_count, chapters),
   }
 }
 
-pub fn Draft.all_photos(self) -> List<Size> { List.filled_by(@selection.photos.size, at => at) }
+pub fn Draft.all_photos(self) -> List<Size> { List.filled_by(@room.photo_count(), at => at) }
 
-// Returns false if the selection's rules keep this photo out.
-pub fn Draft.add(edit self, at: Size) -> Bool {
-  if not @selection.add(at) { return false }
-  @tally.add(at)
+pub fn Draft.add(edit self, at: Size) {
+  if not @room.fits(at) { panic("only a photo that fits is added") }
   @room.add(at)
-  true
+  @tally.add(at)
 }
 
 pub fn Draft.remove(edit self, pick: Size) {
-  @selection.remove(pick)
-  @tally.remove(pick)
   @room.remove(pick)
-}
-
-// Adds each of these photos in turn, unless the selection's rules keep it out.
-pub fn Draft.add_each(edit self, candidates: [Size]) {
-  claim @selection.extends(old @selection)
-  claim every pick in @selection.picks { candidates.has(pick) or (old @selection).picks.has(pick) }
-  claim if is_in_order(@selection.photos) {
-    every at in candidates { @selection.is_settled(at) }
-  }
-
-  for at in candidates { _ = @add(at) }
+  @tally.remove(pick)
 }
 
 // The better of two photos has the greater rank, and no two have the same.
@@ -105,7 +85,8 @@ fn Draft.add_while(edit self, candidates: [Size], is_enough: fn(Gain) -> Bool) -
     current = @rank(known.at)
     if current != known {
       queue.push(current, is_better)
-    } else if @add(known.at) {
+    } else {
+      @add(known.at)
       added.push(known.at)
     }
   }
@@ -124,23 +105,4 @@ pub fn Draft.worth_of(edit self, pick: Size) -> Gain {
 // Sorts picks by what each adds to the others.
 pub fn Draft.worst_first(edit self, picks: [Size]) -> List<Size> {
   picks.map(pick => Rank { ..@rank(pick), gain: @worth_of(pick) }).sorted().map(rank => rank.at)
-}
-
-const max_alternates = 3
-
-// Returns each pick's best stand-ins, ranked by what they'd add to the album without that pick.
-pub fn Draft.alternates(self) -> List<List<Size>> {
-  claim result.size == @selection.picks.size
-  claim every slot, stand_ins in result {
-    every at in stand_ins { @selection.can_stand_in(slot, at) }
-  }
-
-  var others = copy self, found = List<List<Size>>()
-  for slot, pick in @selection.picks {
-    others.tally.remove(pick)
-    found.push(others.best_first(@selection.stand_ins(slot)).first_items(max_alternates))
-    others.tally.add(pick)
-  }
-
-  found
 }

@@ -1,5 +1,7 @@
+import ./alternates { alternates_for }
 import ./ballot as marks { Ballot }
 import ./samples { ballot, chapter_at, chapter_from, photo, Sketch }
+import ./selection { Selection }
 
 fn best_of(
   photos: [Photo],
@@ -10,7 +12,7 @@ fn best_of(
 ) -> List<Text> {
   var draft = Draft(photos, page_count, required, marks.votes_on(photos, ballots), chapters)
   draft.add_best(draft.all_photos())
-  draft.selection.picks.map(at => photos[at].id)
+  draft.room.picks.map(at => photos[at].id)
 }
 
 fn plain_photos(ids: [Str]) -> List<Photo> { ids.map(id => photo(id, 0)) }
@@ -127,14 +129,15 @@ test "each pick is the best that can go in, as a slow model finds it" (sketch: S
 test "each slot's alternates are the best by the same model" (sketch: Sketch) {
   (catalog, ballots, chapters) = (sketch.catalog(), sketch.ballots(), sketch.chapters())
   (photos, required_guests) = (catalog.photos.sorted_by(it => it.taken_at), catalog.required_guests)
-  var draft =
+  blank =
     Draft(photos, sketch.page_count, required_guests, marks.votes_on(photos, ballots), chapters)
-  draft.add_best(draft.all_photos())
-  picks = draft.selection.picks
-  for slot, alternates in draft.alternates() {
+  var draft = copy blank, chosen = Selection(photos, sketch.page_count, chapters)
+  chosen.add_each(draft.add_best(draft.all_photos()))
+  picks = chosen.picks
+  for slot, alternates in alternates_for(chosen, blank) {
     others = picks.filter(at => at != picks[slot]).map(at => photos[at])
     gains = photos.map(it => model_gain(it, others, ballots, required_guests, chapters))
-    possible = draft.selection.stand_ins(slot).map(at => gains[at])
+    possible = chosen.stand_ins(slot).map(at => gains[at])
     expect alternates.map(at => gains[at]) == possible.sorted().reversed().first_items(3)
   }
 }

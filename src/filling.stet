@@ -22,7 +22,7 @@ pub fn fill(take start: Draft, photos_of_guests: [Size]) -> List<Size> {
   var filling = Filling { draft, for_guests }
   filling.refill()
   while filling.make_way() {}
-  filling.draft.selection.picks
+  filling.draft.room.picks
 }
 
 // Whatever goes in may show the guests of an earlier pick, whose page is then filled in turn.
@@ -56,8 +56,8 @@ fn Filling.release(edit self) -> Bool {
 fn Filling.make_way(edit self) -> Bool {
   photos = @draft.all_photos()
   var gains = photos.map(at => @draft.tally.gain(at)), has_changed = false
-  for pick in @draft.worst_first(@draft.selection.picks) {
-    if not @draft.selection.picks.has(pick) { continue }
+  for pick in @draft.worst_first(@draft.room.picks) {
+    if not @draft.room.picks.has(pick) { continue }
     worth = @draft.worth_of(pick)
     if worth.must_have > 0 or is_needed(worth) { continue }
 

@@ -41,7 +41,7 @@ fn Plan.new(must_haves: MustHaves, picks: [Size]) -> Plan {
   var draft = must_haves.as_in(picks)
   draft.add_best(picks)
   draft.add_for_guests()
-  Plan { picks: draft.selection.picks, missed: draft.tally.missing_guests().size }
+  Plan { picks: draft.room.picks, missed: draft.tally.missing_guests().size }
 }
 
 // What a search found may be no better, once its twins have let in other must-haves.

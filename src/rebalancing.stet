@@ -9,17 +9,16 @@ pub fn rebalance(start: Draft, found: [Size]) -> List<Size> {
   var draft = copy start
   draft.add_best(found)
   for pick in found {
-    if start.selection.picks.has(pick) { continue }
+    if start.room.picks.has(pick) { continue }
     draft.remove(pick)
 
     // If no guest needs it, its page is left for filling.
     lost = draft.tally.required_guests_in(pick).filter(guest => not draft.tally.shows(guest))
     photos = photos_of[lost.first() else continue]
     showing = photos.filter(at => lost.all(guest => draft.tally.required_guests_in(at).has(guest)))
-    for at in draft.best_first(showing) {
-      if draft.add(at) { break }
-    }
+    best = draft.best_first(showing).first_where(at => draft.room.fits(at))
+    draft.add(best else panic("the pick itself fits again"))
   }
 
-  draft.selection.picks
+  draft.room.picks
 }

@@ -1,5 +1,5 @@
 // Tells quickly whether a photo could go into an album, and how much room it would take. The
-// searches ask that far too often to try each photo on a Selection, which still has the last word.
+// picker asks that far too often to try each photo on a Selection, which still has the last word.
 import ./catalog { Photo }
 import ./chapter { Chapter, number_for }
 
@@ -37,6 +37,8 @@ pub fn Room.new(photos: [Photo], page_count: Size, chapters: [Chapter]) -> Room 
   room.share_pages()
   room
 }
+
+pub fn Room.photo_count(self) -> Size { @spots.size }
 
 // A day without chapters is all one.
 pub fn Room.chapter_count(self) -> Size { @parts.size }

@@ -129,12 +129,15 @@ pub fn Selection.add(edit self, at: Size) -> Bool {
   true
 }
 
-pub fn Selection.remove(edit self, pick: Size) {
-  slot = @picks.find(pick) else panic("only a pick is removed")
-  var picks = copy @picks
-  _ = picks.remove(slot)
-  proof one_fewer_fits(self, picks, slot)
-  @picks = picks
+// Adds each of these photos in turn, unless the rules keep it out.
+pub fn Selection.add_each(edit self, candidates: [Size]) {
+  claim @extends(old self)
+  claim every pick in @picks { candidates.has(pick) or (old @picks).has(pick) }
+  claim if is_in_order(@photos) {
+    every at in candidates { @is_settled(at) }
+  }
+
+  for at in candidates { _ = @add(at) }
 }
 
 // Whether this photo could take one pick's place, and leave every other where it is.

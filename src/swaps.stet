@@ -49,6 +49,7 @@ const max_photos_per_spread = 4
 const must_have_score = max_names + 1
 
 // Some photos, how many of them meet each need, and the total for the needs that are met.
+// Chains copy this often, and never ask what a photo is worth, so it has no tally as a Draft does.
 type Lineup { room: Room, times_met: List<Int>, score: Int = 0 }
 
 // `chapter` is the only one whose photos may go in or make room, if it's confined to one.
@@ -93,13 +94,13 @@ fn Swapper.new(draft: Draft, twin_sets: [List<Size>]) -> Swapper {
   }
 
   photos_of.extend(twin_sets.map(twins => twins.filter(at => draft.room.fits(at))))
-  photo_count = draft.selection.photos.size
+  photo_count = draft.room.photo_count()
   var needs_of = List.filled(photo_count, List<Size>()), is_fixed = List.filled(photo_count, false)
   for need, photos in photos_of {
     for at in photos { needs_of[at].push(need) }
   }
 
-  for pick in draft.selection.picks { is_fixed[pick] = true }
+  for pick in draft.room.picks { is_fixed[pick] = true }
   Swapper {
     guest_count: draft.tally.required_count,
     photos_of,

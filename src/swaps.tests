@@ -12,6 +12,6 @@ test "a full album gives up the photo that's needed least, unless that's a must-
   expect repair(draft, [0, 1]) == [2, 3]
   expect repair(draft, [2, 3]) is none
 
-  expect draft.add(0)
+  draft.add(0)
   expect repair(draft, [0, 1]) is none
 }

@@ -69,25 +69,6 @@ proof fn other_chapters_fit(selection: Selection, larger: [Size], slot: Int) {
   }
 }
 
-proof fn one_fewer_fits(selection: Selection, fewer: [Size], slot: Size) {
-  require slot < selection.picks.size, fewer == selection.picks.without(slot)
-
-  spec left = fewer.map(at => selection.shapes[at])
-  claim half_pages(left) <= 2 * selection.page_count
-  claim every number in 0..selection.chapters.size {
-    is_within_max_spreads(left, selection.chapters, number)
-  } by {
-    promises.removal_is_no_longer(
-      selection.picks.map(at => selection.shapes[at]),
-      left,
-      slot,
-      number,
-    )
-  }
-
-  promises.removal_is_no_longer(selection.picks.map(at => selection.shapes[at]), left, slot, 0)
-}
-
 pub proof fn stand_in_is_safe(selection: Selection, slot: Size, at: Size) {
   require is_in_order(selection.photos), selection.photos.all_distinct(photo => photo.id)
   require selection.can_stand_in(slot, at)
