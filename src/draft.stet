@@ -42,9 +42,9 @@ Rank is Ordered
 
 // Giving each tie to the earlier photo would fill the album from the morning. Reversing the bits of
 // their positions scatters the winners through the day.
-fn Draft.rank(self, at: Size) -> Rank {
-  Rank { gain: @tally.gain(at), scatter: ~u32(at).reverse_bits(), at }
-}
+fn Rank.new(at: Size, gain: Gain) -> Rank { Rank { gain, scatter: ~u32(at).reverse_bits(), at } }
+
+fn Draft.rank(self, at: Size) -> Rank { Rank(at, @tally.gain(at)) }
 
 fn is_better(a: Rank, b: Rank) -> Bool { a > b }
 
@@ -94,15 +94,7 @@ fn Draft.add_while(edit self, candidates: [Size], is_enough: fn(Gain) -> Bool) -
   added
 }
 
-// What a pick adds to the others.
-pub fn Draft.worth_of(edit self, pick: Size) -> Gain {
-  @tally.remove(pick)
-  gain = @tally.gain(pick)
-  @tally.add(pick)
-  gain
-}
-
 // Sorts picks by what each adds to the others.
-pub fn Draft.worst_first(edit self, picks: [Size]) -> List<Size> {
-  picks.map(pick => Rank { ..@rank(pick), gain: @worth_of(pick) }).sorted().map(rank => rank.at)
+pub fn Draft.worst_first(self, picks: [Size]) -> List<Size> {
+  picks.map(pick => Rank(pick, @tally.worth_of(pick))).sorted().map(rank => rank.at)
 }

@@ -126,6 +126,18 @@ test "each pick is the best that can go in, as a slow model finds it" (sketch: S
     == model.picks.map(at => photos[at].id)
 }
 
+test "a pick is worth just what it would gain if it were taken out" (sketch: Sketch) {
+  (catalog, ballots, chapters) = (sketch.catalog(), sketch.ballots(), sketch.chapters())
+  photos = catalog.photos.sorted_by(it => it.taken_at)
+  votes = marks.votes_on(photos, ballots)
+  var draft = Draft(photos, sketch.page_count, catalog.required_guests, votes, chapters)
+  for pick in draft.add_best(draft.all_photos()) {
+    var others = copy draft
+    others.remove(pick)
+    expect draft.tally.worth_of(pick) == others.tally.gain(pick)
+  }
+}
+
 test "each slot's alternates are the best by the same model" (sketch: Sketch) {
   (catalog, ballots, chapters) = (sketch.catalog(), sketch.ballots(), sketch.chapters())
   (photos, required_guests) = (catalog.photos.sorted_by(it => it.taken_at), catalog.required_guests)

@@ -3,7 +3,7 @@
 // A photo is worth 1 to someone who has nothing in the album yet, 1/2 to someone who has one photo
 // in it, then 1/3, and so on. This is sequential proportional approval voting.
 import ./ballot { Votes }
-import ./catalog { Name, Photo }
+import ./catalog { max_photos, Name, Photo }
 import ./chapter { Chapter, MinPhotos, number_for }
 
 // Gains are compared a field at a time, so a later field only breaks ties. None of them rises as
@@ -21,6 +21,10 @@ pub Gain is Ordered
 // This stands for 1. Every number up to 36 divides it, so those fractions add up exactly.
 const whole = 144_403_552_893_600
 
+// What one more photo is worth to someone who has this many. Backtracking adds and removes photos
+// too often to divide each time.
+const worth_after: List<Int> = List.filled_by(max_photos + 1, count => whole / (count + 1))
+
 // For some numbered people: how many photos each has in the album, and what one more is worth.
 type Shares { counts: List<Int>, worths: List<Int> }
 
@@ -30,10 +34,15 @@ fn Shares.new(size: Size) -> Shares {
 
 fn Shares.worth_to(self, people: [Size]) -> Int { people.sum(person => @worths[person]) }
 
+// What these people would lose with a photo that they all have.
+fn Shares.loss_to(self, people: [Size]) -> Int {
+  people.sum(person => worth_after[@counts[person] - 1])
+}
+
 fn Shares.adjust(edit self, people: [Size], change: Int) {
   for person in people {
     @counts[person] += change
-    @worths[person] = whole / (@counts[person] + 1)
+    @worths[person] = worth_after[@counts[person]]
   }
 }
 
@@ -110,6 +119,23 @@ pub fn Tally.gain(self, at: Size) -> Gain {
 fn Tally.worth_to_chapter(self, appeal: Appeal) -> Int {
   chapter = appeal.chapter else return 0
   if @chapters.counts[chapter] < @min_photos[chapter] { @chapters.worths[chapter] } else { 0 }
+}
+
+// What a pick adds to the others, which is what it would gain if it were taken out.
+pub fn Tally.worth_of(self, pick: Size) -> Gain {
+  appeal = @appeals[pick]
+  Gain {
+    must_have: @must_haves.loss_to(appeal.insisting),
+    required_guests: appeal.required.count(guest => @people.counts[guest] == 1),
+    chapter: @loss_to_chapter(appeal),
+    voters: @voters.loss_to(appeal.fans),
+    people: @people.loss_to(appeal.people),
+  }
+}
+
+fn Tally.loss_to_chapter(self, appeal: Appeal) -> Int {
+  chapter = appeal.chapter else return 0
+  if @chapters.counts[chapter] <= @min_photos[chapter] { @chapters.loss_to([chapter]) } else { 0 }
 }
 
 pub fn Tally.shows(self, guest: Size) -> Bool { @people.counts[guest] > 0 }

@@ -42,7 +42,7 @@ fn Filling.refill(edit self) {
 fn Filling.release(edit self) -> Bool {
   count = @for_guests.size
   for pick in @draft.worst_first(@for_guests) {
-    if @draft.worth_of(pick).required_guests > 0 { continue }
+    if @draft.tally.worth_of(pick).required_guests > 0 { continue }
     @draft.remove(pick)
     @for_guests.retain(at => at != pick)
   }
@@ -58,7 +58,7 @@ fn Filling.make_way(edit self) -> Bool {
   var gains = photos.map(at => @draft.tally.gain(at)), has_changed = false
   for pick in @draft.worst_first(@draft.room.picks) {
     if not @draft.room.picks.has(pick) { continue }
-    worth = @draft.worth_of(pick)
+    worth = @draft.tally.worth_of(pick)
     if worth.must_have > 0 or is_needed(worth) { continue }
 
     var room = copy @draft.room
