@@ -1,5 +1,6 @@
-// Makes the album from the photos and everyone's marks.
-part proofs/album
+// Makes the album from the photos and everyone's marks. album_promises.stet says what's proved of
+// every album, and album_sameness.stet says what makes no difference to one.
+part album_promises, album_sameness, proofs/album
 
 import ./alternates { alternates_for }
 import ./ballot { Ballot, marked_rows, votes_on }
@@ -26,169 +27,13 @@ pub data Album {
   cover: Photo?? = none,  // none if there were no choices, and some(none) if none could be used
 }
 
-pub spec fn Album.photos(self) -> [Photo] { @slots.map(slot => slot.photo) }
-
-spec fn Album.honors_vetoes(self, catalog: Catalog, ballots: [Ballot]) -> Bool {
-  every slot in @slots {
-    catalog.photos.has(slot.photo)
-      and not is_vetoed(slot.photo.id, ballots)
-      and every id in slot.alternates { not is_vetoed(id, ballots) }
-  }
-}
-
-// The page count can't be met by crowding the pages, or by starting a chapter partway through a
-// spread.
-spec fn Album.fits(self, page_count: Int, chapters: [Chapter]) -> Bool {
-  every slot in @slots { 1 <= slot.page <= page_count }
-    and (@slots.is_empty() or @slots[0].page == 1)
-    and every i in 2..@slots.size { @slots[i - 2].page < @slots[i].page }
-    and every i in 1..@slots.size {
-      (earlier, later) = (@slots[i - 1], @slots[i])
-      are_portraits =
-        earlier.photo.orientation == :portrait and later.photo.orientation == :portrait
-      if chapter_of(later.photo, chapters) != chapter_of(earlier.photo, chapters) {
-        later.page == 2 * spread_of(earlier.page) + 1
-      } else {
-        later.page == earlier.page + 1 or (later.page == earlier.page and are_portraits)
-      }
-    }
-}
-
-spec fn keep_chapters_apart(slots: [Slot], chapters: [Chapter]) -> Bool {
-  every slot in slots {
-    slot.chapter == chapters.get(chapter_of(slot.photo, chapters))?.title
-  }
-    and every a in slots {
-      every b in slots {
-        if spread_of(a.page) == spread_of(b.page) {
-          chapter_of(a.photo, chapters) == chapter_of(b.photo, chapters)
-        }
-      }
-    }
-}
-
-spec fn keep_max_spreads(slots: [Slot], chapters: [Chapter]) -> Bool {
-  every a in slots {
-    every b in slots {
-      number = chapter_of(a.photo, chapters)
-      if chapter_of(b.photo, chapters) == number
-          and chapters.get(number)?.max_spreads is some(limit) {
-        spread_of(b.page) - spread_of(a.page) < limit
-      }
-    }
-  }
-}
-
-spec fn Album.runs_in_order_without_repeats(self) -> Bool {
-  every j in 0..@slots.size {
-    every i in 0..j {
-      (earlier, later) = (@slots[i].photo, @slots[j].photo)
-      earlier.taken_at <= later.taken_at
-        and earlier.id != later.id
-        and (earlier.duplicate_group is none or earlier.duplicate_group != later.duplicate_group)
-    }
-  }
-}
-
-// A photo is left out only if it's vetoed or can't go in, and a must-have gives way only to other
-// must-haves.
-spec fn Album.is_full(
-  self,
-  catalog: Catalog,
-  page_count: Int,
-  ballots: [Ballot],
-  chapters: [Chapter],
-) -> Bool {
-  every photo in catalog.photos {
-    if not @photos().has(photo) and not is_vetoed(photo.id, ballots) {
-      is_shut_out(photo, @photos(), page_count, chapters)
-        and if is_must_have(photo.id, ballots) {
-          is_shut_out(photo, only_must_haves(@photos(), ballots), page_count, chapters)
-        }
-    }
-  }
-}
-
-spec fn Album.has_safe_alternates(
-  self,
-  catalog: Catalog,
-  page_count: Int,
-  chapters: [Chapter],
-) -> Bool {
-  every i, slot in @slots {
-    every id in slot.alternates {
-      any photo in catalog.photos {
-        photo.id == id and is_safe_swap(@photos(), i, photo, page_count, chapters)
-      }
-    }
-  }
-}
-
-spec fn Album.reports_omissions(self, catalog: Catalog, ballots: [Ballot]) -> Bool {
-  every guest: Name {
-    @missing_guests.has(guest)
-      == (catalog.required_guests.has(guest)
-        and every slot in @slots { not slot.photo.people.has(guest) })
-  }
-    and every id: PhotoId {
-      @missing_must_haves.has(id)
-        == (is_must_have(id, ballots) and every slot in @slots { slot.photo.id != id })
-    }
-}
-
-spec fn Album.reports_short_chapters(self, chapters: [Chapter]) -> Bool {
-  match @short_chapters {
-    some(titles) => not chapters.is_empty() and titles == short_titles(@photos(), chapters)
-    none => chapters.is_empty()
-  }
-}
-
-spec fn Album.has_safe_cover(
-  self,
-  catalog: Catalog,
-  ballots: [Ballot],
-  choices: [PhotoId],
-) -> Bool {
-  some(some(front)) = @cover else return true
-  catalog.photos.has(front) and choices.has(front.id) and can_be_cover(front, @photos(), ballots)
-}
-
-// A choice that could be used gives way only to an earlier one.
-spec fn Album.has_best_cover(
-  self,
-  catalog: Catalog,
-  ballots: [Ballot],
-  choices: [PhotoId],
-) -> Bool {
-  (@cover is none) == choices.is_empty() and every rank, id in choices {
-    every photo in catalog.photos {
-      if photo.id == id and can_be_cover(photo, @photos(), ballots) {
-        @cover is some(some(front)) and any i in 0..=rank { choices[i] == front.id }
-      }
-    }
-  }
-}
-
-pub spec fn Album.keeps_promises(
-  self,
-  catalog: Catalog,
-  page_count: Int,
-  ballots: [Ballot],
-  chapters: [Chapter],
-  cover_choices: [PhotoId],
-) -> Bool {
-  @honors_vetoes(catalog, ballots)
-    and @fits(page_count, chapters)
-    and keep_chapters_apart(@slots, chapters)
-    and keep_max_spreads(@slots, chapters)
-    and @runs_in_order_without_repeats()
-    and is_valid(@photos(), page_count, chapters)
-    and @is_full(catalog, page_count, ballots, chapters)
-    and @has_safe_alternates(catalog, page_count, chapters)
-    and @reports_omissions(catalog, ballots)
-    and @reports_short_chapters(chapters)
-    and @has_safe_cover(catalog, ballots, cover_choices)
-    and @has_best_cover(catalog, ballots, cover_choices)
+// All that an album is made from.
+pub data Inputs {
+  catalog: Frozen<Catalog>,
+  page_count: Size,
+  ballots: List<Ballot>,
+  chapters: Chapters,
+  cover_choices: CoverChoices,
 }
 
 pub fn make(
@@ -242,88 +87,6 @@ pub fn make(
 
   proof pages_are_in_order(chosen, made)
   made
-}
-
-// All that an album is made from.
-pub data Inputs {
-  catalog: Frozen<Catalog>,
-  page_count: Size,
-  ballots: List<Ballot>,
-  chapters: Chapters,
-  cover_choices: CoverChoices,
-}
-
-pub spec fn Inputs.allow(self, made: Album) -> Bool {
-  opaque
-
-  made.keeps_promises(@catalog, @page_count, @ballots, @chapters, @cover_choices)
-}
-
-// The album is the same whoever vetoed a photo, and whatever else anyone marked it, so long as it's
-// a must-have in both cases or in neither.
-pub proof fn who_vetoed_is_hidden(
-  catalog: Catalog,
-  page_count: Size,
-  chapters: [Chapter],
-  choices: [PhotoId],
-  a: [Ballot],
-  b: [Ballot],
-) {
-  require make(catalog, page_count, a, chapters, choices) returns _,
-    make(catalog, page_count, b, chapters, choices) returns _
-  require a.size == b.size
-  require every id: PhotoId {
-    is_vetoed(id, a) == is_vetoed(id, b)
-      and is_must_have(id, a) == is_must_have(id, b)
-      and (is_vetoed(id, a) or every i, ballot in a { ballot.marks.get(id) == b[i].marks.get(id) })
-  }
-
-  claim make(catalog, page_count, a, chapters, choices)
-    == make(catalog, page_count, b, chapters, choices)
-
-  photos = allowed_in_order(catalog.photos, a)
-  prove photos == allowed_in_order(catalog.photos, b)
-  same_rows(photos, a, b)
-  same_album(catalog, page_count, chapters, choices, a, b)
-}
-
-// Nor does it show whether someone who marked nothing has a ballot.
-pub proof fn blank_ballot_is_ignored(
-  catalog: Catalog,
-  page_count: Size,
-  chapters: [Chapter],
-  choices: [PhotoId],
-  a: [Ballot],
-  b: [Ballot],
-  at: Size,
-) {
-  require make(catalog, page_count, a, chapters, choices) returns _,
-    make(catalog, page_count, b, chapters, choices) returns _
-  require at < a.size, a[at].marks.is_empty(), b == a.without(at)
-  claim make(catalog, page_count, a, chapters, choices)
-    == make(catalog, page_count, b, chapters, choices)
-
-  prove every id: PhotoId { is_vetoed(id, a) == is_vetoed(id, b) }
-  prove every id: PhotoId { is_must_have(id, a) == is_must_have(id, b) }
-
-  photos = allowed_in_order(catalog.photos, a)
-  prove photos == allowed_in_order(catalog.photos, b)
-  blank_is_dropped(photos, a, b, at)
-  same_album(catalog, page_count, chapters, choices, a, b)
-}
-
-// The pages, the alternates and the report are those of the same wedding with no choices of cover.
-pub proof fn cover_changes_nothing_else(
-  catalog: Catalog,
-  page_count: Size,
-  ballots: [Ballot],
-  chapters: [Chapter],
-  choices: [PhotoId],
-) {
-  require make(catalog, page_count, ballots, chapters, choices) returns _,
-    make(catalog, page_count, ballots, chapters, []) returns _
-  claim Album { ..make(catalog, page_count, ballots, chapters, choices), cover: none }
-    == make(catalog, page_count, ballots, chapters, [])
 }
 
 fn allowed_in_order(photos: [Photo], ballots: [Ballot]) -> List<Photo> {
