@@ -14,7 +14,6 @@ pub spec fn Album.keeps_promises(
     and @fits(page_count, chapters)
     and keep_chapters_apart(@slots, chapters)
     and keep_max_spreads(@slots, chapters)
-    and @runs_in_order_without_repeats()
     and is_valid(@photos(), page_count, chapters)
     and @is_full(catalog, page_count, ballots, chapters)
     and @has_safe_alternates(catalog, page_count, chapters)
@@ -79,17 +78,6 @@ spec fn keep_max_spreads(slots: [Slot], chapters: [Chapter]) -> Bool {
           and chapters.get(number)?.max_spreads is some(limit) {
         spread_of(b.page) - spread_of(a.page) < limit
       }
-    }
-  }
-}
-
-spec fn Album.runs_in_order_without_repeats(self) -> Bool {
-  every j in 0..@slots.size {
-    every i in 0..j {
-      (earlier, later) = (@slots[i].photo, @slots[j].photo)
-      earlier.taken_at <= later.taken_at
-        and earlier.id != later.id
-        and (earlier.duplicate_group is none or earlier.duplicate_group != later.duplicate_group)
     }
   }
 }

@@ -102,6 +102,9 @@ pub spec fn is_paged(slots: [Slot]) -> Bool {
   }
 }
 
+// `is_paged` doesn't make this redundant. That lets any right page be blank, so it only gives the
+// number of spreads. This gives the number of pages, and that none is skipped, whatever the slots'
+// titles are. `sent_pages_fit` claims that of a wedding without chapters.
 pub spec fn has_no_blanks(slots: [Slot]) -> Bool {
   (slots.is_empty() or slots[0].page == 1)
     and every i in 1..slots.size { 0 <= slots[i].page - slots[i - 1].page <= 1 }

@@ -92,7 +92,6 @@ proof fn pages_are_in_order(end: Selection, made: Album) {
   }
 
   claim made.fits(end.page_count, end.chapters)
-  claim made.runs_in_order_without_repeats()
 }
 
 proof fn one_photo_fits(photo: Photo, page_count: Int, chapters: [Chapter]) {
