@@ -1,6 +1,8 @@
 // The people and steps that the scenes in main.tests share.
-import json
+import json { Json }
+import time
 import server/scenarios { Reply, TestClient, anonymous, as_user }
+import ./catalog { Photo }
 import ./samples { photo }
 
 fn enter(path: Str, name: Str) -> TestClient {
@@ -20,24 +22,41 @@ pub fn create_wedding(photographer: TestClient, page_count: Int = 4) -> Text {
   "/weddings/{reply.text_at("id")}"
 }
 
-// "kiss" and "kiss-2" are near duplicates, and Uncle Al is in no photo.
-pub const six_photos = """
-  \{"required_guests": ["Gran", "Uncle Al"], "photos": [
-    \{"id": "cake", "taken_at": "2027-06-05T19:00:00Z", "orientation": "landscape"},
-    \{"id": "dress", "taken_at": "2027-06-05T11:00:00+02:00", "orientation": "portrait", "people": ["Ann"]},
-    \{"id": "suit", "taken_at": "2027-06-05T10:00:00Z", "orientation": "portrait", "people": ["Bo"]},
-    \{"id": "kiss", "taken_at": "2027-06-05T14:00:00Z", "orientation": "landscape",
-      "people": ["Ann", "Bo"], "duplicate_group": "kiss"},
-    \{"id": "kiss-2", "taken_at": "2027-06-05T14:00:01Z", "orientation": "landscape",
-      "people": ["Ann", "Bo"], "duplicate_group": "kiss"},
-    \{"id": "toast", "taken_at": "2027-06-05T18:00:00Z", "orientation": "landscape", "people": ["Gran"]}
-  ]}
-  """
+// A time of the wedding day, 2027-06-05 in UTC, as the minute that `photo` takes.
+pub fn time_of_day(hour: Int, minute: Int = 0) -> Int {
+  midnight = time.parse("2027-06-05T00:00:00Z") else panic("that's a time")
+  midnight.seconds() / 60 + 60 * hour + minute
+}
 
-// A list of landscapes, an hour apart. `more` has any other fields, such as `"required_guests":[]`.
-pub fn landscapes(ids: [Str], more: [Str] = []) -> Text {
-  photos = json.encode(List.filled_by(ids.size, i => photo(ids[i], 60 * i)))
-  `{"photos":` + photos + more.map(field => ",{field}").join("") + "}"
+// Photos with nobody in them, from ids such as "a b c", taken a minute apart.
+pub fn landscapes(ids: Str, from: Int = 0) -> List<Photo> {
+  words = ids.words().list()
+  List.filled_by(words.size, i => photo(words[i], from + i))
+}
+
+data PhotoList is Json { photos: List<Photo>, required_guests: List<Text>?, allow_dropping: Bool? }
+
+// Replaces a wedding's list of photos. A field that's none is left out of the request.
+pub fn list_photos(
+  client: TestClient,
+  wedding: Str,
+  photos: [Photo],
+  required_guests: List<Text>? = none,
+  allow_dropping: Bool? = none,
+) -> Reply {
+  client.put("{wedding}/photos", json.encode(PhotoList { photos, required_guests, allow_dropping }))
+}
+
+// The photos of `usual_family`.
+pub fn usual_photos(gran: Str = "Gran") -> List<Photo> {
+  [
+    photo("cake", time_of_day(19)),
+    photo("dress", time_of_day(9), :portrait, ["Ann"]),
+    photo("suit", time_of_day(10), :portrait, ["Bo"]),
+    photo("kiss", time_of_day(14), people: ["Ann", "Bo"], group: "kiss"),
+    photo("kiss-2", time_of_day(14, 1), people: ["Ann", "Bo"], group: "kiss"),
+    photo("toast", time_of_day(18), people: [gran]),
+  ]
 }
 
 pub const no_chapters = `{"chapters":[]}`
@@ -50,31 +69,14 @@ pub const three_chapters = """
   ]}
   """
 
+// A time in each of those chapters.
+pub const in_prep = time_of_day(11)
+pub const in_vows = time_of_day(15)
+pub const in_party = time_of_day(19)
+
 // Gives one of those chapters a field, such as `"min_photos":0`.
 pub fn three_chapters_with(title: Str, field: Str) -> Text {
   three_chapters.replace(json.quote(title), "{json.quote(title)},{field}")
-}
-
-// A list of landscapes for those chapters: p at 11:00, v1 at 15:01 and so on, and d1 at 19:01 and
-// so on.
-pub fn day_photos(ids: Str) -> Text {
-  photos = ids.words().map(id => {
-    time = if id == "p" {
-      "11:00"
-    } else if id.starts_with("v") {
-      "15:0{id[1..]}"
-    } else {
-      "19:0{id[1..]}"
-    }
-
-    json.object()
-      .put("id", id)
-      .put("taken_at", "2027-06-05T{time}:00Z")
-      .put("orientation", "landscape")
-      .finish()
-  })
-
-  `{"photos":[` + photos.join(",") + "]}"
 }
 
 pub fn counts_in(reply: Reply) -> List<Int> {
@@ -108,10 +110,14 @@ pub fn add_voter(photographer: TestClient, wedding: Str, name: Str, role: Str) -
 // Pat photographs the wedding of Ann and Bo, and Cy is their relative.
 pub data Family { wedding: Text, pat: TestClient, ann: TestClient, bo: TestClient, cy: TestClient }
 
-pub fn gather_family(page_count: Int = 4, photos: Str = six_photos) -> Family {
+pub fn gather_family(
+  page_count: Int,
+  photos: [Photo],
+  required_guests: List<Text>? = none,
+) -> Family {
   pat = sign_up("pat")
   wedding = create_wedding(pat, page_count)
-  expect pat.put("{wedding}/photos", photos).status() == 200
+  expect list_photos(pat, wedding, photos, required_guests).status() == 200
   Family {
     wedding,
     pat,
@@ -119,6 +125,11 @@ pub fn gather_family(page_count: Int = 4, photos: Str = six_photos) -> Family {
     bo: add_voter(pat, wedding, "bo", "partner"),
     cy: add_voter(pat, wedding, "cy", "relative"),
   }
+}
+
+// Gran is only in the toast, and Uncle Al is in no photo.
+pub fn usual_family(page_count: Int = 4) -> Family {
+  gather_family(page_count, usual_photos(), ["Gran", "Uncle Al"])
 }
 
 // Returns the path of the voter whom the photographer invited under this name.

@@ -7,13 +7,15 @@ import server/request_search
 import server/scenarios { Reply, TestClient, anonymous, day, kill, start, wait }
 import server/two_worlds
 import ./album
+import ./catalog { Photo }
 import ./marks { MarksResponse }
-import ./samples { chapter_from, Sketch }
+import ./samples { chapter_from, photo, Sketch }
 import ./spreads
 import ./clients {
   accept, add_voter, close, mark_all, pages_in, create_wedding, details, Family, gather_family,
-  invite, landscapes, log_in, mark, sign_up, six_photos, titles_in, voter_path, counts_in,
-  day_photos, no_chapters, three_chapters, three_chapters_with, choices, choose_cover,
+  invite, landscapes, log_in, mark, sign_up, list_photos, usual_photos, usual_family, time_of_day,
+  in_prep, in_vows, in_party, titles_in, voter_path, counts_in, no_chapters, three_chapters,
+  three_chapters_with, choices, choose_cover,
 }
 
 fn with_server(scenario: fn()) { scenarios.run(main, scenario) }
@@ -85,7 +87,7 @@ test "once a studio key is set, creating a wedding needs it, and nothing else do
     expect pat.get("/weddings").int_at("weddings.size") == 1
     expect pat.with_header("studio-key", studio_key).post("/weddings", body).status() == 201
 
-    expect pat.put("{wedding}/photos", landscapes(["a"])).status() == 200
+    expect list_photos(pat, wedding, landscapes("a")).status() == 200
     cy = add_voter(pat, wedding, "cy", "relative")
     expect mark(cy, wedding, `"a":"favorite"`).status() == 204
     expect pages_in(close(pat, wedding)) == "a"
@@ -155,14 +157,29 @@ test "the server doesn't start with a key of under 16 characters" with scenarios
 
 // ## Photos
 
+// A list as a client might write it, for the tests of the JSON's exact form.
+const written_list = """
+  \{"required_guests": ["Gran", "Uncle Al"], "photos": [
+    \{"id": "cake", "taken_at": "2027-06-05T19:00:00Z", "orientation": "landscape"},
+    \{"id": "dress", "taken_at": "2027-06-05T11:00:00+02:00", "orientation": "portrait", "people": ["Ann"]},
+    \{"id": "suit", "taken_at": "2027-06-05T10:00:00Z", "orientation": "portrait", "people": ["Bo"]},
+    \{"id": "kiss", "taken_at": "2027-06-05T14:00:00Z", "orientation": "landscape",
+      "people": ["Ann", "Bo"], "duplicate_group": "kiss"},
+    \{"id": "kiss-2", "taken_at": "2027-06-05T14:00:01Z", "orientation": "landscape",
+      "people": ["Ann", "Bo"], "duplicate_group": "kiss"},
+    \{"id": "toast", "taken_at": "2027-06-05T18:00:00Z", "orientation": "landscape", "people": ["Gran"]}
+  ]}
+  """
+
 test "a new list of photos replaces the old, and names the required guests that it lacks"
     with scenarios {
   with_server(() => {
     pat = sign_up("pat")
     photos = "{create_wedding(pat)}/photos"
     expect pat.get(photos).body == `{"photos":[],"required_guests":[]}`
-    expect pat.put(photos, six_photos).body
+    expect pat.put(photos, written_list).body
       == `{"photo_count":6,"required_guests_in_no_photo":["Uncle Al"]}`
+    expect pat.get(photos).json_at("photos.0.people") == "[]"
     expect pat.get(photos).json_at("photos.1")
       == `{"id":"dress","taken_at":"2027-06-05T09:00:00.000Z","orientation":"portrait","people":["Ann"]}`
 
@@ -183,7 +200,7 @@ test "a list with a mistake in it is refused whole" with scenarios {
       ("19:00:00Z", "19:00:00", "photos[0].taken_at"),
       ("portrait", "round", "photos[1].orientation"),
     ] {
-      reply = pat.put(photos, six_photos.replace(right, wrong))
+      reply = pat.put(photos, written_list.replace(right, wrong))
       expect reply.status() == 400 and reply.text_at("field") == field
     }
 
@@ -196,7 +213,7 @@ test "photos survive a crash, even from a camera whose clock was far out" with s
     pat = sign_up("pat")
     photos = "{create_wedding(pat)}/photos"
     time = each("0000-01-01T00:00:00+23:00", "9999-12-31T23:59:59-23:00")
-    expect pat.put(photos, six_photos.replace("2027-06-05T19:00:00Z", time)).status() == 200
+    expect pat.put(photos, written_list.replace("2027-06-05T19:00:00Z", time)).status() == 200
     listed = pat.get(photos).body
     kill()
     start([])
@@ -204,29 +221,24 @@ test "photos survive a crash, even from a camera whose clock was far out" with s
   })
 }
 
-const allow_dropping = `"allow_dropping":true`
-
 test "renaming a vetoed photo is refused, in the same words as if nobody had joined"
     with scenarios {
   with_server(() => {
-    listed = landscapes(["a", "b", "c"])
+    listed = landscapes("a b c")
     Family { wedding, pat, ann, .. } = gather_family(3, listed)
     expect mark(ann, wedding, `"a":"veto"`).status() == 204
     unjoined = create_wedding(pat)
-    expect pat.put("{unjoined}/photos", listed).status() == 200
+    expect list_photos(pat, unjoined, listed).status() == 200
     before = pat.get("{wedding}/photos").body
 
-    (renamed, guests) = (["a-final", "b", "c"], `"required_guests":["Gran"]`)
-    for body in [
-      landscapes(renamed, [guests]),
-      landscapes(renamed, [guests, `"allow_dropping":false`]),
-    ] {
-      reply = pat.put("{wedding}/photos", body)
+    renamed = landscapes("a-final b c")
+    for allow_dropping in [none, some(false)] {
+      reply = list_photos(pat, wedding, renamed, ["Gran"], allow_dropping)
       expect reply.status() == 409 and reply.text_at("error") == "would_drop_photos"
       expect reply.text_at("message")
         == `This list would drop 1 photo, starting with "a". Marks don't follow a photo to a new `
           + `id. To go ahead, send "allow_dropping": true.`
-      expect pat.put("{unjoined}/photos", body).body == reply.body
+      expect list_photos(pat, unjoined, renamed, ["Gran"], allow_dropping).body == reply.body
     }
 
     expect pat.get("{wedding}/photos").body == before
@@ -236,25 +248,25 @@ test "renaming a vetoed photo is refused, in the same words as if nobody had joi
 
 test "dropping is allowed for one request, and adding always is" with scenarios {
   with_server(() => {
-    Family { wedding, pat, ann, .. } = gather_family(3, landscapes(["a", "b", "c"]))
+    Family { wedding, pat, ann, .. } = gather_family(3, landscapes("a b c"))
     expect mark(ann, wedding, `"a":"veto"`).status() == 204
-    expect pat.put("{wedding}/photos", landscapes(["b", "c"], [allow_dropping])).status() == 200
-    expect pat.put("{wedding}/photos", landscapes(["b"])).status() == 409
-    expect pat.put("{wedding}/photos", landscapes(["a", "b", "c", "d"])).status() == 200
+    expect list_photos(pat, wedding, landscapes("b c"), allow_dropping: true).status() == 200
+    expect list_photos(pat, wedding, landscapes("b")).status() == 409
+    expect list_photos(pat, wedding, landscapes("a b c d")).status() == 200
     expect pages_in(close(pat, wedding)) == "b c d"
   })
 }
 
 test "a list that would drop a photo gets any other refusal first" with scenarios {
   with_server(() => {
-    Family { wedding, pat, ann, .. } = gather_family(3, landscapes(["a", "b", "c"]))
-    (photos, shorter) = ("{wedding}/photos", landscapes(["b", "c"]))
-    expect anonymous().put(photos, shorter).status() == 401
-    expect ann.put(photos, shorter).status() == 403
-    expect sign_up("eve").put(photos, shorter).status() == 404
-    expect pat.put(photos, landscapes(["b", "b"])).status() == 400
+    Family { wedding, pat, ann, .. } = gather_family(3, landscapes("a b c"))
+    shorter = landscapes("b c")
+    expect list_photos(anonymous(), wedding, shorter).status() == 401
+    expect list_photos(ann, wedding, shorter).status() == 403
+    expect list_photos(sign_up("eve"), wedding, shorter).status() == 404
+    expect list_photos(pat, wedding, landscapes("b b")).status() == 400
     expect close(pat, wedding).status() == 200
-    late = pat.put(photos, shorter)
+    late = list_photos(pat, wedding, shorter)
     expect late.status() == 409 and late.text_at("error") == "closed"
   })
 }
@@ -263,15 +275,16 @@ test "of two lists that each add a photo at once, the later can't drop the earli
     with scenarios {
   with_server(() => {
     pat = sign_up("pat")
-    photos = "{create_wedding(pat)}/photos"
-    added = ["b", "c"]
+    wedding = create_wedding(pat)
+    lists = [landscapes("a b"), landscapes("a c")]
     statuses = simulate(
       only: [],
-      () => tasks.map_index(2, i => pat.put(photos, landscapes(["a", added[i]])).status()),
+      () => tasks.map_index(2, i => list_photos(pat, wedding, lists[i]).status()),
     )
 
     expect statuses.sorted() == [200, 409]
-    expect pat.get(photos).text_at("photos.1.id") == if statuses[0] == 200 { "b" } else { "c" }
+    expect pat.get("{wedding}/photos").text_at("photos.1.id")
+      == if statuses[0] == 200 { "b" } else { "c" }
   })
 }
 
@@ -280,7 +293,7 @@ test "a list is refused just when it drops ids unasked, and the refusal counts t
     with scenarios {
   set_time_limit(2m)
   with_server(() => {
-    Family { wedding, pat, ann, .. } = gather_family(photos: landscapes([]))
+    Family { wedding, pat, ann, .. } = gather_family(4, [])
     photos = "{wedding}/photos"
     in_order: List<Str> = [`"q"`, "10", "9", "B", "a", "a ", "é"]
     var rng = random.new(seed), listed = List<Str>()
@@ -289,14 +302,12 @@ test "a list is refused just when it drops ids unasked, and the refusal counts t
       rng.shuffle(edit ids)
       is_allowed = rng.below(3) == 0
       before = pat.get(photos).body
-      reply = pat.put(
-        photos,
-        if is_allowed { landscapes(ids, [allow_dropping]) } else { landscapes(ids) },
-      )
+      sent = List.filled_by(ids.size, i => photo(ids[i], i))
+      reply = list_photos(pat, wedding, sent, allow_dropping: if is_allowed { true } else { none })
       dropped = in_order.filter(id => listed.has(id) and not ids.has(id))
       if is_allowed or dropped.is_empty() {
         expect reply.status() == 200
-        expect pat.get(photos).body == landscapes(ids, [`"required_guests":[]`])
+        expect pat.get(photos).body == `{"photos":` + json.encode(sent) + `,"required_guests":[]}`
         listed = ids
       } else {
         expect reply.status() == 409 and pat.get(photos).body == before
@@ -312,28 +323,21 @@ test "a list is refused just when it drops ids unasked, and the refusal counts t
   })
 }
 
-const gran_and_al = `"required_guests":["Gran","Al"]`
-
-// Only b shows Gran, and no photo shows Al.
-fn gran_in_b(ids: [Str], more: [Str] = []) -> Text {
-  rest = `T01:00:00.000Z","orientation":"landscape","people":[`
-  landscapes(ids, more).replace(rest, rest + `"Gran"`)
-}
-
 test "a list without required guests keeps them, and an empty list of them clears them"
     with scenarios {
   with_server(() => {
-    Family { wedding, pat, cy, .. } = gather_family(1, gran_in_b(["a", "b"], [gran_and_al]))
+    listed = [photo("a", 0), photo("b", 1, people: ["Gran"]), photo("c", 2)]
+    Family { wedding, pat, cy, .. } = gather_family(1, listed[..2], ["Gran", "Al"])
     mark_all(cy, wedding, "favorite", "a")
     (photos, is_kept) = ("{wedding}/photos", each(true, false))
-    more: List<Str> = if is_kept { [] } else { [`"required_guests":[]`] }
+    sent: List<Text>? = if is_kept { none } else { some([]) }
     (required, missing, picked) = if is_kept {
       (`["Gran","Al"]`, `["Al"]`, "b")
     } else {
       ("[]", "[]", "a")
     }
 
-    reply = pat.put(photos, gran_in_b(["a", "b", "c"], more))
+    reply = list_photos(pat, wedding, listed, sent)
     expect reply.status() == 200 and reply.json_at("required_guests_in_no_photo") == missing
     expect pat.get(photos).json_at("required_guests") == required
     kill()
@@ -348,8 +352,9 @@ test "a first list without required guests has none, and null is refused" with s
   with_server(() => {
     pat = sign_up("pat")
     photos = "{create_wedding(pat)}/photos"
-    expect pat.put(photos, landscapes(["a"], [`"required_guests":null`])).status() == 400
-    ungrouped = landscapes(["a"]).replace(`"people"`, `"duplicate_group":null,"people"`)
+    expect pat.put(photos, `{"photos":[],"required_guests":null}`).status() == 400
+    ungrouped = `{"photos":[{"id":"a","taken_at":"2027-06-05T12:00:00Z",`
+      + `"orientation":"landscape","duplicate_group":null}]}`
     expect pat.put(photos, ungrouped).json_at("required_guests_in_no_photo") == "[]"
     expect pat.get(photos).json_at("required_guests") == "[]"
   })
@@ -359,32 +364,34 @@ test "the required guests are always the last that were sent in a list that was 
     with scenarios {
   set_time_limit(2m)
   with_server(() => {
-    Family { wedding, pat, ann, .. } = gather_family(1, gran_in_b(["a", "b"], [gran_and_al]))
-    (photos, names) = ("{wedding}/photos", ["Gran", "Al", "Di"])
-    var rng = random.new(seed), required: List<Str> = ["Gran", "Al"]
+    taken = [photo("a", 0), photo("b", 1, people: ["Gran"]), photo("c", 2), photo("d", 3)]
+    Family { wedding, pat, ann, .. } = gather_family(1, taken[..2], ["Gran", "Al"])
+    names: List<Text> = ["Gran", "Al", "Di"]
+    var rng = random.new(seed), required: List<Text> = ["Gran", "Al"]
     for _ in 0..8 {
-      (sent, is_sent) = (rng.sample(names, rng.below(4)), rng.below(3) == 0)
-      var more: List<Text> = if is_sent { [`"required_guests":` + json.encode(sent)] } else { [] }
-      if rng.below(2) == 0 { more.push(allow_dropping) }
-      ids = a_to_f[..1 + rng.below(4)]
+      guests = rng.sample(names, rng.below(4))
+      sent = if rng.below(3) == 0 { some(guests) } else { none }
+      allow_dropping = if rng.below(2) == 0 { some(true) } else { none }
+      listed = taken[..1 + rng.below(4)]
       match rng.below(8) {
         0 => expect pat.put(wedding, details("Ann and Bo", 1 + rng.below(3))).status() == 200
         1 => expect pat.put("{wedding}/chapters", three_chapters).status() == 200
         2 => expect choose_cover(pat, wedding, "a").status() == 200
-        3 => expect ann.put(photos, gran_in_b(ids, more.map(it => it[..]))).status() == 403
+        3 => expect list_photos(ann, wedding, listed, sent, allow_dropping).status() == 403
         else => {
-          reply = pat.put(photos, gran_in_b(ids, more.map(it => it[..])))
+          reply = list_photos(pat, wedding, listed, sent, allow_dropping)
           if reply.status() == 200 {
-            if is_sent { required = sent }
-            expect reply.json_at("required_guests_in_no_photo")
-              == json.encode(required.filter(name => name != "Gran" or not ids.has("b")))
+            if sent is not none { required = guests }
+            expect reply.json_at("required_guests_in_no_photo") == json.encode(
+              required.filter(name => name != "Gran" or not listed.any(it => it.id == "b"))
+            )
           } else {
             expect reply.text_at("error") == "would_drop_photos"
           }
         }
       }
 
-      expect pat.get(photos).json_at("required_guests") == json.encode(required)
+      expect pat.get("{wedding}/photos").json_at("required_guests") == json.encode(required)
     }
   })
 }
@@ -392,11 +399,11 @@ test "the required guests are always the last that were sent in a list that was 
 test "a list without required guests can't undo new ones that are sent at the same time"
     with scenarios {
   with_server(() => {
-    Family { wedding, pat, .. } = gather_family(1, landscapes(["a"], [gran_and_al]))
-    bodies = [landscapes(["a"]), landscapes(["a"], [`"required_guests":["Di"]`])]
+    Family { wedding, pat, .. } = gather_family(1, landscapes("a"), ["Gran", "Al"])
+    sent: List<List<Text>?> = [none, some(["Di"])]
     statuses = simulate(
       only: [],
-      () => tasks.map_index(2, i => pat.put("{wedding}/photos", bodies[i]).status()),
+      () => tasks.map_index(2, i => list_photos(pat, wedding, landscapes("a"), sent[i]).status()),
     )
 
     expect statuses == [200, 200]
@@ -414,7 +421,8 @@ test "chapters outlast a new list and a crash, and count the photos that are lis
     chapters = "{wedding}/chapters"
     expect pat.get(chapters).body == no_chapters
     expect counts_in(pat.put(chapters, three_chapters)) == [0, 0, 0]
-    expect pat.put("{wedding}/photos", day_photos("p v1 v2")).status() == 200
+    photos = landscapes("p", in_prep) + landscapes("v1 v2", in_vows)
+    expect list_photos(pat, wedding, photos).status() == 200
     kill()
     start([])
     expect counts_in(pat.get(chapters)) == [1, 2, 0]
@@ -424,7 +432,7 @@ test "chapters outlast a new list and a crash, and count the photos that are lis
 
 test "new chapters replace the old, and are sent back in the same form" with scenarios {
   with_server(() => {
-    Family { wedding, pat, .. } = gather_family()
+    Family { wedding, pat, .. } = usual_family()
     chapters = "{wedding}/chapters"
     expect pat.put(chapters, three_chapters).json_at("chapters.0")
       == `{"title":"Prep","starts_at":"2027-06-05T10:00:00.000Z","min_photos":1,"photo_count":2}`
@@ -440,6 +448,16 @@ test "new chapters replace the old, and are sent back in the same form" with sce
         + `,"photo_count":6}]}`
     expect pat.get(chapters).body == reply.body
     expect pat.put(chapters, no_chapters).body == no_chapters
+  })
+}
+
+test "a photo from the moment that a chapter starts is in it, whatever its offset" with scenarios {
+  with_server(() => {
+    pat = sign_up("pat")
+    wedding = create_wedding(pat)
+    body = `{"photos":[{"id":"y","taken_at":"2027-06-05T16:00:00+02:00","orientation":"portrait"}]}`
+    expect pat.put("{wedding}/photos", body).status() == 200
+    expect counts_in(pat.put("{wedding}/chapters", three_chapters)) == [0, 1, 0]
   })
 }
 
@@ -487,7 +505,7 @@ test "chapters with a mistake in them are refused whole" with scenarios {
 
 test "only the photographer sees or sets the chapters, and closing fixes them" with scenarios {
   with_server(() => {
-    Family { wedding, pat, ann, cy, .. } = gather_family()
+    Family { wedding, pat, ann, cy, .. } = usual_family()
     chapters = "{wedding}/chapters"
     before = pat.put(chapters, three_chapters).body
     for (caller, status) in [(ann, 403), (cy, 403), (sign_up("eve"), 404), (anonymous(), 401)] {
@@ -506,12 +524,12 @@ test "only the photographer sees or sets the chapters, and closing fixes them" w
 
 test "the family sees the photos but not who is required, and manages nothing" with scenarios {
   with_server(() => {
-    Family { wedding, ann, cy, .. } = gather_family()
+    Family { wedding, ann, cy, .. } = usual_family()
     for (voter, role) in [(ann, "partner"), (cy, "relative")] {
       expect voter.get("/weddings").text_at("weddings.0.role") == role
       photos = voter.get("{wedding}/photos")
       expect photos.int_at("photos.size") == 6 and not photos.contains("required_guests")
-      expect voter.put("{wedding}/photos", six_photos).status() == 403
+      expect list_photos(voter, wedding, usual_photos()).status() == 403
       expect voter.put(wedding, details("Mine", 8)).status() == 403
       expect voter.delete(wedding).status() == 403
       expect invite(voter, wedding, "Di", "relative").status() == 403
@@ -521,7 +539,7 @@ test "the family sees the photos but not who is required, and manages nothing" w
 
 test "nobody has two parts in a wedding, and it has no third partner" with scenarios {
   with_server(() => {
-    Family { wedding, pat, cy, .. } = gather_family()
+    Family { wedding, pat, cy, .. } = usual_family()
     expect invite(pat, wedding, "Di", "partner").status() == 409
     expect invite(pat, wedding, "Di", "photographer").status() == 400
     invitation = invite(pat, wedding, "Di", "relative")
@@ -542,7 +560,7 @@ test "when two people accept one invitation at once, only one joins" with scenar
 
 test "an invitation is listed until it's withdrawn, and then its code doesn't work" with scenarios {
   with_server(() => {
-    Family { wedding, pat, ann, .. } = gather_family()
+    Family { wedding, pat, ann, .. } = usual_family()
     invitation = invite(pat, wedding, "Di", "relative")
     expect pat.get("{wedding}/people").text_at("invitations.0.name") == "Di"
     expect ann.get("{wedding}/people").status() == 403
@@ -556,7 +574,7 @@ test "an invitation is listed until it's withdrawn, and then its code doesn't wo
 
 test "the photographer can remove a relative, but not a partner" with scenarios {
   with_server(() => {
-    Family { wedding, pat, ann, cy, .. } = gather_family()
+    Family { wedding, pat, ann, cy, .. } = usual_family()
     expect pat.delete(voter_path(pat, wedding, "ann")).status() == 409
     expect ann.delete(voter_path(pat, wedding, "cy")).status() == 403
     expect pat.delete(voter_path(pat, wedding, "cy")).status() == 204
@@ -568,7 +586,7 @@ test "the photographer can remove a relative, but not a partner" with scenarios 
 
 test "a voter sets, changes and clears their own marks" with scenarios {
   with_server(() => {
-    Family { wedding, ann, bo, .. } = gather_family()
+    Family { wedding, ann, bo, .. } = usual_family()
     expect mark(ann, wedding, `"kiss":"veto","cake":"favorite","suit":"favorite"`).status() == 204
     expect mark(ann, wedding, `"cake":"must_have","suit":null`).status() == 204
     expect ann.get("{wedding}/marks").body == `{"marks":{"kiss":"veto","cake":"must_have"}}`
@@ -579,7 +597,7 @@ test "a voter sets, changes and clears their own marks" with scenarios {
 test "a relative has only favorites, the photographer has no marks, and a refusal saves nothing"
     with scenarios {
   with_server(() => {
-    Family { wedding, pat, cy, .. } = gather_family()
+    Family { wedding, pat, cy, .. } = usual_family()
     expect mark(cy, wedding, `"cake":"favorite","kiss":"veto"`).status() == 403
     expect mark(cy, wedding, `"cake":"favorite","kiss":"must_have"`).status() == 403
     expect mark(cy, wedding, `"cake":"favorite","moon":"favorite"`).status() == 422
@@ -592,7 +610,7 @@ test "a relative has only favorites, the photographer has no marks, and a refusa
 
 test "marks that are sent at the same time are all kept" with scenarios {
   with_server(() => {
-    Family { wedding, ann, bo, .. } = gather_family()
+    Family { wedding, ann, bo, .. } = usual_family()
     sent = [(ann, `"kiss":"veto"`), (ann, `"cake":"veto"`), (bo, `"kiss":"favorite"`)]
     statuses = simulate(
       only: [],
@@ -608,7 +626,7 @@ test "marks that are sent at the same time are all kept" with scenarios {
 test "until closing, nobody else can tell that Ann has marked anything" with scenarios {
   set_time_limit(2m)
   two_worlds.run(with_server, except: ["POST /weddings/:wedding_id/close"], worlds => {
-    Family { wedding, pat, ann, bo, cy } = gather_family()
+    Family { wedding, pat, ann, bo, cy } = usual_family()
     _ = worlds.secretly(
       owner: ann,
       outsiders: [pat, bo, cy, anonymous()],
@@ -620,7 +638,7 @@ test "until closing, nobody else can tell that Ann has marked anything" with sce
 
 test "a retried acceptance or mark gets its first answer" with scenarios {
   with_server(() => {
-    Family { wedding, pat, .. } = gather_family()
+    Family { wedding, pat, .. } = usual_family()
     (invitation, di) = (invite(pat, wedding, "Di", "relative"), sign_up("di"))
     for _ in 0..2 {
       expect accept(di.with_header("idempotency-key", "join"), invitation).status() == 200
@@ -630,21 +648,14 @@ test "a retried acceptance or mark gets its first answer" with scenarios {
   })
 }
 
-fn many_photos(count: Int) -> Text {
-  photos = List.filled_by(
-    count,
-    i => `{"id":"` + "{i}" + `","taken_at":"2027-06-05T12:00:00Z","orientation":"portrait"}`,
-  )
-  `{"allow_dropping":true,"photos":[` + photos.join(",") + "]}"
-}
-
 test "a list has at most 10,000 photos, and a ballot as many marks" with scenarios {
   set_time_limit(2m)
   with_server(() => {
-    Family { wedding, pat, ann, .. } = gather_family()
+    Family { wedding, pat, ann, .. } = usual_family()
     expect mark(ann, wedding, `"cake":"veto"`).status() == 204
-    expect pat.put("{wedding}/photos", many_photos(10_001)).status() == 400
-    expect pat.put("{wedding}/photos", many_photos(10_000)).status() == 200
+    photos = List.filled_by(10_001, i => photo("{i}", 0, :portrait))
+    expect list_photos(pat, wedding, photos, allow_dropping: true).status() == 400
+    expect list_photos(pat, wedding, photos[..10_000], allow_dropping: true).status() == 200
 
     every_photo = List.filled_by(10_000, i => "\"{i}\":\"favorite\"").join(",")
     expect mark(ann, wedding, every_photo).text_at("error") == "too_many_marks"
@@ -656,7 +667,7 @@ test "a list has at most 10,000 photos, and a ballot as many marks" with scenari
 
 test "closing makes the album, and only the photographer is told what was left out" with scenarios {
   with_server(() => {
-    Family { wedding, pat, ann, bo, cy } = gather_family(page_count: 3)
+    Family { wedding, pat, ann, bo, cy } = usual_family(page_count: 3)
     expect mark(ann, wedding, `"kiss":"veto","dress":"must_have"`).status() == 204
     expect mark(bo, wedding, `"kiss":"must_have","kiss-2":"favorite"`).status() == 204
     expect mark(cy, wedding, `"kiss":"favorite","kiss-2":"favorite","cake":"favorite"`).status()
@@ -681,8 +692,8 @@ test "liking Bo's must-haves costs Ann none of her own, though it gives him an o
     with scenarios {
   with_server(() => {
     (page_count, anns_share) = each((4, 2), (3, 1))
-    ids = ["a1", "a2", "a3", "a4", "b1", "b2", "b3", "b4"]
-    Family { wedding, pat, ann, bo, .. } = gather_family(page_count, landscapes(ids))
+    photos = landscapes("a1 a2 a3 a4 b1 b2 b3 b4")
+    Family { wedding, pat, ann, bo, .. } = gather_family(page_count, photos)
     for i in 1..=4 {
       expect mark(ann, wedding, "\"a{i}\":\"must_have\",\"b{i}\":\"favorite\"").status() == 204
       expect mark(bo, wedding, "\"b{i}\":\"must_have\"").status() == 204
@@ -692,13 +703,13 @@ test "liking Bo's must-haves costs Ann none of her own, though it gives him an o
     pages = pages_in(closed)
     expect (pages.count("a"), pages.count("b")) == (anns_share, 2)
     expect closed.json_at("left_out.must_haves")
-      == json.encode(ids.filter(id => not pages.contains(id)))
+      == json.encode(photos.map(it => it.id).filter(id => not pages.contains(id)))
   })
 }
 
 test "among favorites, a partner's must-have still counts as her share" with scenarios {
   with_server(() => {
-    Family { wedding, pat, ann, cy, .. } = gather_family(2, landscapes(["a", "b", "c"]))
+    Family { wedding, pat, ann, cy, .. } = gather_family(2, landscapes("a b c"))
     expect mark(ann, wedding, `"a":"must_have","b":"favorite"`).status() == 204
     expect mark(cy, wedding, `"c":"favorite"`).status() == 204
     expect pages_in(close(pat, wedding)) == "a c"
@@ -710,8 +721,8 @@ test "each person is sent the album that their wedding's photos and marks make" 
     with scenarios {
   set_time_limit(2m)
   with_server(() => {
-    Family { wedding, pat, ann, bo, cy } =
-      gather_family(sketch.page_count, json.encode(sketch.catalog()))
+    (photos, required_guests) = (sketch.catalog().photos, sketch.catalog().required_guests)
+    Family { wedding, pat, ann, bo, cy } = gather_family(sketch.page_count, photos, required_guests)
     voters = [ann, bo, cy, add_voter(pat, wedding, "di", "relative")]
     for i, ballot in sketch.ballots() {
       body = json.encode(MarksResponse { marks: ballot.marks })
@@ -723,14 +734,14 @@ test "each person is sent the album that their wedding's photos and marks make" 
       expect pat.put("{wedding}/chapters", chapters).status() == 200
     }
 
-    chosen = sketch.cover_choices().filter(id => sketch.catalog().photos.any(it => it.id == id))
+    chosen = sketch.cover_choices().filter(id => photos.any(it => it.id == id))
     expect choose_cover(pat, wedding, chosen.join(" ")).status() == 200
 
     // At another wedding, Cy vetoes photos that have the same ids.
     other = create_wedding(pat)
-    expect pat.put("{other}/photos", json.encode(sketch.catalog())).status() == 200
+    expect list_photos(pat, other, photos, required_guests).status() == 200
     expect accept(cy, invite(pat, other, "cy", "partner")).status() == 200
-    vetoes = sketch.catalog().photos.map(photo => "\"{photo.id}\":\"veto\"")
+    vetoes = photos.map(it => "\"{it.id}\":\"veto\"")
     expect mark(cy, other, vetoes.join(",")).status() == 204
 
     made =
@@ -746,12 +757,12 @@ test "each person is sent the album that their wedding's photos and marks make" 
 
 test "closing is final" with scenarios {
   with_server(() => {
-    Family { wedding, pat, ann, cy, .. } = gather_family()
+    Family { wedding, pat, ann, cy, .. } = usual_family()
     expect mark(cy, wedding, `"kiss-2":"favorite"`).status() == 204
     album = close(pat, wedding).body
     expect ann.get(wedding).json_at("is_closed") == "true"
     expect mark(ann, wedding, `"cake":"veto"`).status() == 409
-    expect pat.put("{wedding}/photos", six_photos).status() == 409
+    expect list_photos(pat, wedding, usual_photos()).status() == 409
     expect pat.put(wedding, details("Longer", 8)).status() == 409
     expect pat.delete(voter_path(pat, wedding, "cy")).status() == 204
     expect close(pat, wedding).body == album
@@ -760,7 +771,7 @@ test "closing is final" with scenarios {
 
 test "someone who joins after closing sees the album, and can mark nothing" with scenarios {
   with_server(() => {
-    Family { wedding, pat, .. } = gather_family(2, landscapes(["a", "b"]))
+    Family { wedding, pat, .. } = gather_family(2, landscapes("a b"))
     expect close(pat, wedding).status() == 200
     di = add_voter(pat, wedding, "di", "relative")
     seen = di.get("{wedding}/album")
@@ -773,7 +784,7 @@ test "someone who joins after closing sees the album, and can mark nothing" with
 
 test "closing again stores nothing, whatever its idempotency key" with scenarios {
   with_server(() => {
-    Family { wedding, pat, .. } = gather_family()
+    Family { wedding, pat, .. } = usual_family()
     album = close(pat, wedding).body
     row_count = scenarios.stored_rows().size
     for key in ["a", "b", "a"] {
@@ -786,7 +797,7 @@ test "closing again stores nothing, whatever its idempotency key" with scenarios
 
 test "a removed relative's favorites don't count" with scenarios {
   with_server(() => {
-    Family { wedding, pat, cy, .. } = gather_family()
+    Family { wedding, pat, cy, .. } = usual_family()
     expect mark(cy, wedding, `"kiss-2":"favorite"`).status() == 204
     is_removed = each(false, true)
     if is_removed {
@@ -799,10 +810,10 @@ test "a removed relative's favorites don't count" with scenarios {
 
 test "a veto outlasts its photo being unlisted, and its partner's account" with scenarios {
   with_server(() => {
-    Family { wedding, pat, ann, .. } = gather_family(page_count: 9)
+    Family { wedding, pat, ann, .. } = usual_family(page_count: 9)
     expect mark(ann, wedding, `"cake":"veto"`).status() == 204
-    expect pat.put("{wedding}/photos", `{"photos":[],"allow_dropping":true}`).status() == 200
-    expect pat.put("{wedding}/photos", six_photos).status() == 200
+    expect list_photos(pat, wedding, [], allow_dropping: true).status() == 200
+    expect list_photos(pat, wedding, usual_photos()).status() == 200
     expect ann.delete("/me").status() == 204
     wait(day)
     expect pat.get("{wedding}/people").int_at("voters.size") == 2
@@ -812,7 +823,7 @@ test "a veto outlasts its photo being unlisted, and its partner's account" with 
 
 test "whoever takes a departed partner's seat can't see or clear their marks" with scenarios {
   with_server(() => {
-    Family { wedding, pat, ann, .. } = gather_family(1, landscapes(["a", "b", "c"]))
+    Family { wedding, pat, ann, .. } = gather_family(1, landscapes("a b c"))
     expect mark(ann, wedding, `"a":"veto","c":"must_have"`).status() == 204
     expect ann.delete("/me").status() == 204
     wait(1h)
@@ -830,7 +841,7 @@ test "whoever takes a departed partner's seat can't see or clear their marks" wi
 
 test "a veto that's saved while the album is being picked is honored" with scenarios {
   with_server(() => {
-    Family { wedding, pat, ann, .. } = gather_family(page_count: 9)
+    Family { wedding, pat, ann, .. } = usual_family(page_count: 9)
     replies = simulate(only: [], () => tasks.map_index(2, i => {
       if i == 0 { mark(ann, wedding, `"cake":"veto"`) } else { close(pat, wedding) }
     }))
@@ -844,7 +855,7 @@ test "a veto that's saved while the album is being picked is honored" with scena
 test "whatever fails, a veto that races with closing is either refused or honored" with scenarios {
   set_time_limit(2m)
   with_server(() => {
-    Family { wedding, pat, ann, .. } = gather_family(page_count: 9)
+    Family { wedding, pat, ann, .. } = usual_family(page_count: 9)
     replies = simulate(() => tasks.map_index(3, i => {
       if i == 1 { mark(ann, wedding, `"cake":"veto"`) } else { close(pat, wedding) }
     }))
@@ -865,7 +876,7 @@ test "nobody can tell which partner vetoed a photo" with scenarios {
   set_time_limit(2m)
   chapters = each(no_chapters, three_chapters)
   two_worlds.run(with_server, worlds => {
-    Family { wedding, pat, ann, bo, cy } = gather_family()
+    Family { wedding, pat, ann, bo, cy } = usual_family()
     expect mark(cy, wedding, `"cake":"favorite"`).status() == 204
     _ = worlds.secretly_either(
       owner: ann,
@@ -887,7 +898,7 @@ test "nor when it was the other's must-have or a guest's only photo, even if one
   set_time_limit(2m)
   ann_leaves = each(false, true)
   two_worlds.run(with_server, worlds => {
-    Family { wedding, pat, ann, bo, cy } = gather_family(page_count: 9)
+    Family { wedding, pat, ann, bo, cy } = usual_family(page_count: 9)
     expect mark(ann, wedding, `"kiss-2":"favorite"`).status() == 204
     _ = worlds.secretly_either(
       owner: bo,
@@ -919,25 +930,28 @@ fn overrule(vetoer: TestClient, other: TestClient, wedding: Str) -> Reply {
 
 // ## Albums in chapters
 
-fn divided_family(page_count: Int, photos: Str, chapters: Str = three_chapters) -> Family {
-  family = gather_family(page_count, photos)
+fn divided_family(
+  page_count: Int,
+  photos: [Photo],
+  chapters: Str = three_chapters,
+  required_guests: List<Text>? = none,
+) -> Family {
+  family = gather_family(page_count, photos, required_guests)
   expect family.pat.put("{family.wedding}/chapters", chapters).status() == 200
   family
 }
 
 // x is from before Prep, and y from the moment that Vows starts.
-const edge_photos = """
-  \{"photos": [
-    \{"id": "x", "taken_at": "2027-06-05T09:00:00Z", "orientation": "portrait"},
-    \{"id": "y", "taken_at": "2027-06-05T16:00:00+02:00", "orientation": "portrait"},
-    \{"id": "v1", "taken_at": "2027-06-05T15:01:00Z", "orientation": "landscape"},
-    \{"id": "d1", "taken_at": "2027-06-05T19:01:00Z", "orientation": "landscape"}
-  ]}
-  """
+const at_the_edges: List<Photo> = [
+  photo("x", time_of_day(9), :portrait),
+  photo("y", time_of_day(14), :portrait),
+  photo("v1", in_vows),
+  photo("d1", in_party),
+]
 
 test "each chapter begins a spread, and everyone sees its title" with scenarios {
   with_server(() => {
-    Family { wedding, pat, cy, .. } = divided_family(5, edge_photos)
+    Family { wedding, pat, cy, .. } = divided_family(5, at_the_edges)
     expect counts_in(pat.get("{wedding}/chapters")) == [1, 2, 1]
     closed = close(pat, wedding)
     kill()
@@ -954,7 +968,7 @@ test "each chapter begins a spread, and everyone sees its title" with scenarios 
 
 test "an empty list removes the chapters" with scenarios {
   with_server(() => {
-    Family { wedding, pat, .. } = divided_family(5, edge_photos)
+    Family { wedding, pat, .. } = divided_family(5, at_the_edges)
     expect pat.put("{wedding}/chapters", no_chapters).status() == 200
     closed = close(pat, wedding)
     expect pages_in(closed) == "x+y v1 d1" and not closed.contains("chapter")
@@ -970,8 +984,10 @@ test "favorites don't crowd out a chapter, unless its minimum is 0" with scenari
       three_chapters_with("Prep", `"min_photos":0`)
     }
 
-    Family { wedding, pat, ann, cy, .. } =
-      divided_family(6, day_photos("p v1 v2 v3 v4 v5 v6 d1"), chapters)
+    photos = landscapes("p", in_prep)
+      + landscapes("v1 v2 v3 v4 v5 v6", in_vows)
+      + landscapes("d1", in_party)
+    Family { wedding, pat, ann, cy, .. } = divided_family(6, photos, chapters)
     mark_all(cy, wedding, "favorite", "v1 v2 v3 v4 v5 v6")
     mark_all(ann, wedding, "favorite", "v1 v2")
     closed = close(pat, wedding)
@@ -989,8 +1005,10 @@ test "a chapter gets as much of its minimum as fits" with scenarios {
   with_server(() => {
     (page_count, dances, short) = each((8, 4, "[]"), (7, 3, `["Party"]`))
     chapters = three_chapters_with("Party", `"min_photos":4`)
-    Family { wedding, pat, ann, cy, .. } =
-      divided_family(page_count, day_photos("p v1 v2 v3 v4 d1 d2 d3 d4"), chapters)
+    photos = landscapes("p", in_prep)
+      + landscapes("v1 v2 v3 v4", in_vows)
+      + landscapes("d1 d2 d3 d4", in_party)
+    Family { wedding, pat, ann, cy, .. } = divided_family(page_count, photos, chapters)
     mark_all(cy, wedding, "favorite", "v1 v2 v3 v4")
     mark_all(ann, wedding, "favorite", "v1 v2")
     closed = close(pat, wedding)
@@ -1004,7 +1022,8 @@ test "a chapter gets as much of its minimum as fits" with scenarios {
 test "a chapter's limit on spreads binds even must-haves" with scenarios {
   with_server(() => {
     chapters = three_chapters_with("Vows", `"max_spreads":1`)
-    Family { wedding, pat, ann, cy, .. } = divided_family(10, day_photos("p v1 v2 v3 d1"), chapters)
+    photos = landscapes("p", in_prep) + landscapes("v1 v2 v3", in_vows) + landscapes("d1", in_party)
+    Family { wedding, pat, ann, cy, .. } = divided_family(10, photos, chapters)
     mark_all(ann, wedding, "must_have", "v1 v2 v3")
     mark_all(cy, wedding, "favorite", "v1 v3")
     closed = close(pat, wedding)
@@ -1017,10 +1036,8 @@ test "a chapter's limit on spreads binds even must-haves" with scenarios {
 
 test "a chapter that gives way to a must-have and a required guest is reported" with scenarios {
   with_server(() => {
-    photos = day_photos("p v1 d1")
-      .replace(`"v1"`, `"v1","people":["Gran"]`)
-      .replace(`"photos"`, `"required_guests":["Gran"],"photos"`)
-    Family { wedding, pat, ann, cy, .. } = divided_family(4, photos)
+    photos = [photo("p", in_prep), photo("v1", in_vows, people: ["Gran"]), photo("d1", in_party)]
+    Family { wedding, pat, ann, cy, .. } = divided_family(4, photos, required_guests: ["Gran"])
     mark_all(cy, wedding, "favorite", "p")
     mark_all(ann, wedding, "must_have", "d1")
     closed = close(pat, wedding)
@@ -1034,10 +1051,14 @@ test "a chapter that gives way to a must-have and a required guest is reported" 
 test "a chapter that's lost to a veto is reported just like one that's lost to a near duplicate"
     with scenarios {
   with_server(() => {
-    (is_vetoed, photos) = (each(true, false), day_photos("p v1 d1"))
-    grouped = photos.replace(`1",`, `1","duplicate_group":"g",`)
-    Family { wedding, pat, ann, cy, .. } =
-      divided_family(6, if is_vetoed { photos } else { grouped })
+    is_vetoed = each(true, false)
+    group = if is_vetoed { "" } else { "g" }
+    photos = [
+      photo("p", in_prep),
+      photo("v1", in_vows, group: group),
+      photo("d1", in_party, group: group),
+    ]
+    Family { wedding, pat, ann, cy, .. } = divided_family(6, photos)
     if is_vetoed {
       mark_all(ann, wedding, "veto", "v1")
     } else {
@@ -1054,7 +1075,7 @@ test "a chapter that's lost to a veto is reported just like one that's lost to a
 
 test "chapters that race with closing are either refused or followed" with scenarios {
   with_server(() => {
-    Family { wedding, pat, .. } = gather_family(5, edge_photos)
+    Family { wedding, pat, .. } = gather_family(5, at_the_edges)
     replies = simulate(only: [], () => tasks.map_index(2, i => {
       if i == 0 { pat.put("{wedding}/chapters", three_chapters) } else { close(pat, wedding) }
     }))
@@ -1066,18 +1087,16 @@ test "chapters that race with closing are either refused or followed" with scena
 
 // ## The cover
 
-const a_to_f: List<Str> = ["a", "b", "c", "d", "e", "f"]
-
 // The album has two pages, and Cy likes a and b.
-fn cover_family(photos: Str) -> Family {
-  family = gather_family(2, photos)
+fn cover_family(photos: [Photo], required_guests: List<Text>? = none) -> Family {
+  family = gather_family(2, photos, required_guests)
   mark_all(family.cy, family.wedding, "favorite", "a b")
   family
 }
 
 test "new choices of cover replace the old, and outlast a new list and a crash" with scenarios {
   with_server(() => {
-    Family { wedding, pat, .. } = cover_family(landscapes(a_to_f))
+    Family { wedding, pat, .. } = cover_family(landscapes("a b c d e f"))
     expect pat.get("{wedding}/cover").body == `{"choices":[]}`
     for ids in ["f a e b c", "", "e c"] {
       reply = choose_cover(pat, wedding, ids)
@@ -1085,7 +1104,7 @@ test "new choices of cover replace the old, and outlast a new list and a crash" 
       expect pat.get("{wedding}/cover").body == choices(ids)
     }
 
-    expect pat.put("{wedding}/photos", landscapes(["c"], [allow_dropping])).status() == 200
+    expect list_photos(pat, wedding, landscapes("c"), allow_dropping: true).status() == 200
     kill()
     start([])
     expect pat.get("{wedding}/cover").body == `{"choices":["e","c"]}`
@@ -1094,7 +1113,7 @@ test "new choices of cover replace the old, and outlast a new list and a crash" 
 
 test "choices of cover with a mistake in them are refused whole" with scenarios {
   with_server(() => {
-    Family { wedding, pat, .. } = cover_family(landscapes(a_to_f))
+    Family { wedding, pat, .. } = cover_family(landscapes("a b c d e f"))
     expect choose_cover(pat, wedding, "c").status() == 200
     for ids in ["a b c d e f", "d d", "zz zz", "a b c d e zz", "x".repeat(101)] {
       expect choose_cover(pat, wedding, ids).status() == 400
@@ -1124,7 +1143,7 @@ test "choices of cover with a mistake in them are refused whole" with scenarios 
 test "only the photographer sees or makes the choices of cover, and closing fixes them"
     with scenarios {
   with_server(() => {
-    Family { wedding, pat, ann, cy, .. } = cover_family(landscapes(a_to_f))
+    Family { wedding, pat, ann, cy, .. } = cover_family(landscapes("a b c d e f"))
     expect choose_cover(pat, wedding, "c").status() == 200
     for (caller, status) in [(ann, 403), (cy, 403), (sign_up("eve"), 404), (anonymous(), 401)] {
       expect caller.get("{wedding}/cover").status() == status
@@ -1141,15 +1160,10 @@ test "only the photographer sees or makes the choices of cover, and closing fixe
   })
 }
 
-// Photo c is taken at 02:00, and `fields` replaces its orientation and people.
-fn a_to_f_with_c(fields: Str, more: [Str] = []) -> Text {
-  time = `T02:00:00.000Z",`
-  landscapes(a_to_f, more).replace(time + `"orientation":"landscape","people":[]`, time + fields)
-}
-
 test "everyone sees the cover, which may be a portrait and takes no page" with scenarios {
   with_server(() => {
-    Family { wedding, pat, cy, .. } = cover_family(a_to_f_with_c(`"orientation":"portrait"`))
+    photos = landscapes("a b") + [photo("c", 120, :portrait)] + landscapes("d e f", from: 180)
+    Family { wedding, pat, cy, .. } = cover_family(photos)
     expect choose_cover(pat, wedding, "c d").body == `{"choices":["c","d"]}`
     expect pat.get("{wedding}/cover").body == `{"choices":["c","d"]}`
     for reply in [close(pat, wedding), cy.get("{wedding}/album")] {
@@ -1162,7 +1176,7 @@ test "everyone sees the cover, which may be a portrait and takes no page" with s
 
 test "the cover may also be on a page" with scenarios {
   with_server(() => {
-    Family { wedding, pat, .. } = cover_family(landscapes(a_to_f))
+    Family { wedding, pat, .. } = cover_family(landscapes("a b c d e f"))
     expect choose_cover(pat, wedding, "b c").status() == 200
     closed = close(pat, wedding)
     expect closed.text_at("cover.id") == "b" and pages_in(closed) == "a b"
@@ -1171,13 +1185,13 @@ test "the cover may also be on a page" with scenarios {
 
 test "a choice is passed over while it's off the list" with scenarios {
   with_server(() => {
-    Family { wedding, pat, .. } = cover_family(landscapes(a_to_f))
+    Family { wedding, pat, .. } = cover_family(landscapes("a b c d e f"))
     expect choose_cover(pat, wedding, "d c").status() == 200
-    drop_d(pat, wedding)
+    expect list_photos(pat, wedding, landscapes("a b c e f"), allow_dropping: true).status() == 200
     expect pat.get("{wedding}/cover").body == choices("d c")
     is_back = each(false, true)
     if is_back {
-      expect pat.put("{wedding}/photos", landscapes(a_to_f)).status() == 200
+      expect list_photos(pat, wedding, landscapes("a b c d e f")).status() == 200
     }
 
     expect close(pat, wedding).text_at("cover.id") == if is_back { "d" } else { "c" }
@@ -1187,10 +1201,10 @@ test "a choice is passed over while it's off the list" with scenarios {
 test "a choice that has left the list can't be sent again, and its must-have is reported"
     with scenarios {
   with_server(() => {
-    Family { wedding, pat, ann, .. } = gather_family(2, landscapes(["a", "b", "c"]))
+    Family { wedding, pat, ann, .. } = gather_family(2, landscapes("a b c"))
     mark_all(ann, wedding, "must_have", "c")
     expect choose_cover(pat, wedding, "c b").status() == 200
-    expect pat.put("{wedding}/photos", landscapes(["a", "b"], [allow_dropping])).status() == 200
+    expect list_photos(pat, wedding, landscapes("a b"), allow_dropping: true).status() == 200
 
     again = choose_cover(pat, wedding, "c a")
     expect again.status() == 422 and again.text_at("error") == "unknown_photo"
@@ -1202,16 +1216,11 @@ test "a choice that has left the list can't be sent again, and its must-have is 
   })
 }
 
-fn drop_d(photographer: TestClient, wedding: Str) {
-  rest = landscapes(a_to_f.filter(id => id != "d"), [allow_dropping])
-  expect photographer.put("{wedding}/photos", rest).status() == 200
-}
-
 test "if no choice can be used, the cover is null, even after a crash" with scenarios {
   with_server(() => {
-    Family { wedding, pat, cy, .. } = cover_family(landscapes(a_to_f))
+    Family { wedding, pat, cy, .. } = cover_family(landscapes("a b c d e f"))
     expect choose_cover(pat, wedding, "d").status() == 200
-    drop_d(pat, wedding)
+    expect list_photos(pat, wedding, landscapes("a b c e f"), allow_dropping: true).status() == 200
     closed = close(pat, wedding)
     kill()
     start([])
@@ -1223,7 +1232,7 @@ test "if no choice can be used, the cover is null, even after a crash" with scen
 
 test "once the choices are removed, the album has no field for a cover" with scenarios {
   with_server(() => {
-    Family { wedding, pat, cy, .. } = cover_family(landscapes(a_to_f))
+    Family { wedding, pat, cy, .. } = cover_family(landscapes("a b c d e f"))
     for ids in ["c", ""] { expect choose_cover(pat, wedding, ids).status() == 200 }
     for reply in [close(pat, wedding), cy.get("{wedding}/album")] {
       expect pages_in(reply) == "a b" and not reply.contains("cover")
@@ -1233,11 +1242,11 @@ test "once the choices are removed, the album has no field for a cover" with sce
 
 test "a guest and a chapter that are only on the cover are reported" with scenarios {
   with_server(() => {
-    photos =
-      a_to_f_with_c(`"orientation":"landscape","people":["Gran"]`, [`"required_guests":["Gran"]`])
-    chapters = `{"chapters":[{"title":"Vows","starts_at":"1970-01-01T00:00:00Z"},`
-      + `{"title":"Party","starts_at":"1970-01-01T02:00:00Z"}]}`
-    Family { wedding, pat, ann, .. } = cover_family(photos)
+    gran = photo("c", time_of_day(18), people: ["Gran"])
+    photos = landscapes("a b", in_vows) + [gran] + landscapes("d e f", in_party)
+    chapters = `{"chapters":[{"title":"Vows","starts_at":"2027-06-05T14:00:00Z"},`
+      + `{"title":"Party","starts_at":"2027-06-05T18:00:00Z"}]}`
+    Family { wedding, pat, ann, .. } = cover_family(photos, ["Gran"])
     mark_all(ann, wedding, "must_have", "a b")
     expect pat.put("{wedding}/chapters", chapters).status() == 200
     expect choose_cover(pat, wedding, "c").status() == 200
@@ -1250,7 +1259,7 @@ test "a guest and a chapter that are only on the cover are reported" with scenar
 
 test "the choices and the cover outlast a crash" with scenarios {
   with_server(() => {
-    Family { wedding, pat, .. } = cover_family(landscapes(a_to_f))
+    Family { wedding, pat, .. } = cover_family(landscapes("a b c d e f"))
     expect choose_cover(pat, wedding, "e c").status() == 200
     kill()
     start([])
@@ -1266,7 +1275,7 @@ test "the choices and the cover outlast a crash" with scenarios {
 
 test "a vetoed choice is passed over, even if it's the other partner's must-have" with scenarios {
   with_server(() => {
-    Family { wedding, pat, ann, bo, .. } = cover_family(landscapes(a_to_f))
+    Family { wedding, pat, ann, bo, .. } = cover_family(landscapes("a b c d e f"))
     mark_all(ann, wedding, "veto", "c")
     expect choose_cover(pat, wedding, "c d e").status() == 200
     mark_all(ann, wedding, "veto", "d")
@@ -1278,7 +1287,7 @@ test "a vetoed choice is passed over, even if it's the other partner's must-have
 test "a choice is passed over if its near duplicate is on a page, but not if it's there itself"
     with scenarios {
   with_server(() => {
-    Family { wedding, pat, cy, .. } = gather_family()
+    Family { wedding, pat, cy, .. } = usual_family()
     mark_all(cy, wedding, "favorite", "kiss-2")
     expect choose_cover(pat, wedding, "kiss kiss-2 cake").status() == 200
     closed = close(pat, wedding)
@@ -1290,7 +1299,7 @@ test "a choice is passed over if its near duplicate is on a page, but not if it'
 test "new choices and a veto that race with closing are each either refused or followed"
     with scenarios {
   with_server(() => {
-    Family { wedding, pat, ann, .. } = cover_family(landscapes(a_to_f))
+    Family { wedding, pat, ann, .. } = cover_family(landscapes("a b c d e f"))
     expect choose_cover(pat, wedding, "c d").status() == 200
     replies = simulate(only: [], () => tasks.map_index(3, i => match i {
       0 => choose_cover(pat, wedding, "e f")
@@ -1308,9 +1317,8 @@ test "new choices and a veto that race with closing are each either refused or f
 // Creates one wedding and its people. The tests below find each route by themselves.
 fn set_up_customer(name: Str) -> Customer {
   (photographer, spare) = (sign_up(name), log_in(name))
-  wedding = create_wedding(photographer)
-  expect photographer.put("{wedding}/photos", six_photos.replace("Gran", "{name}'s gran")).status()
-    == 200
+  (wedding, gran) = (create_wedding(photographer), "{name}'s gran")
+  expect list_photos(photographer, wedding, usual_photos(gran), [gran, "Uncle Al"]).status() == 200
   chapters = three_chapters.replace("Vows", "{name}'s vows")
   expect photographer.put("{wedding}/chapters", chapters).status() == 200
   expect choose_cover(photographer, wedding, "kiss toast").status() == 200
@@ -1324,8 +1332,7 @@ fn set_up_customer(name: Str) -> Customer {
   _ = invite(photographer, wedding, "{name}-aunt", "relative")
   _ = invite(photographer, wedding, "{name}-other-partner", "partner")
   finished = create_wedding(photographer)
-  expect photographer.put("{finished}/photos", six_photos.replace("Gran", "{name}'s gran")).status()
-    == 200
+  expect list_photos(photographer, finished, usual_photos(gran), [gran, "Uncle Al"]).status() == 200
   expect close(photographer, finished).status() == 200
   Customer {
     people: [photographer, partner, relative],
