@@ -1,9 +1,9 @@
-// The people and steps that the scenes in main.tests share.
+// The people, photos and steps that the scenes share.
 import json { Json }
 import time
 import server/scenarios { Reply, TestClient, anonymous, as_user }
-import ./catalog { Photo }
-import ./samples { photo }
+import ../catalog { Photo }
+import ../samples { photo }
 
 fn enter(path: Str, name: Str) -> TestClient {
   as_user(name).with_login(anonymous().post(path, "name={name}&password={name}+password", :form))
