@@ -1,7 +1,7 @@
 import random
-import ./ballot as marks { Mark }
 import ./catalog { Orientation }
-import ./samples { ballot, chapter_at, chapter_from, photo, Sketch }
+import ./model { chapter_at, in_order, pages_for, Wedding }
+import ./samples { ballot, chapter_from, draw_ballot, draw_wedding, guests_named, photo, Sketch }
 
 fn Album.ids(self) -> List<Text> { @slots.map(slot => slot.photo.id) }
 
@@ -38,15 +38,17 @@ test "photos go in order of time, and then of id" {
 }
 
 test "the order of the photos and of the ballots makes no difference" (sketch: Sketch) {
-  (catalog, ballots, chapters) = (sketch.catalog(), sketch.ballots(), sketch.chapters())
-  backward = Catalog { ..catalog, photos: catalog.photos.reversed() }
-  expect make(backward, sketch.page_count, ballots.reversed(), chapters)
-    == make(catalog, sketch.page_count, ballots, chapters)
+  wedding = sketch.wedding()
+  var backward = copy wedding
+  backward.catalog.photos.reverse()
+  backward.ballots.reverse()
+  expect backward.album() == wedding.album()
 }
 
 test "the album is the same whichever partner a veto came from" (sketch: Sketch) {
-  var swapped = sketch.ballots()
-  for photo in sketch.catalog().photos {
+  wedding = sketch.wedding()
+  var swapped = copy wedding.ballots
+  for photo in wedding.catalog.photos {
     (first, second) = (swapped[0].marks.get(photo.id), swapped[1].marks.get(photo.id))
     if first == :veto or second == :veto {
       swapped[0].apply(Map.of_pairs([(photo.id, second)]))
@@ -54,8 +56,7 @@ test "the album is the same whichever partner a veto came from" (sketch: Sketch)
     }
   }
 
-  expect make(sketch.catalog(), sketch.page_count, swapped, sketch.chapters())
-    == make(sketch.catalog(), sketch.page_count, sketch.ballots(), sketch.chapters())
+  expect Wedding { ..wedding, ballots: swapped }.album() == wedding.album()
 }
 
 test "a group photo gives way to its near duplicate, if only that has a required guest" {
@@ -83,7 +84,7 @@ test "two halves of the family get the two pages, and not the largest photo" {
 }
 
 test "Gran isn't left out of an album with pages to spare, however many guests have fewer photos" {
-  others: List<Name> = List.filled_by(12, i => "guest {i}")
+  others = guests_named("guest ", 12)
   var photos: List<Photo> = [
     photo("aunts", 0, people: ["Di", "Flo"], group: "g"),
     photo("di", 2, people: ["Di"]),
@@ -123,92 +124,51 @@ test "making room for Gran doesn't give every other page to the larger side of t
   expect album.missing_guests == [] and album.ids().count(id => id.starts_with("his")) == 1
 }
 
-// The pages that one chapter's photos take, if they're in order.
-fn pages_for(photos: [Photo]) -> Int {
-  runs = photos.chunks_by(it => it.orientation)
-  runs.sum(run => if run[0].orientation == :portrait { run.size.ceil_div(2) } else { run.size })
-}
-
-// Whether these photos make an album, worked out from NOTES.md's words alone.
-fn is_allowed(photos: [Photo], page_count: Int, ballots: [Ballot], chapters: [Chapter]) -> Bool {
-  in_order = photos.sorted_by(it => (it.taken_at, it.id[..]))
-  var pages = 0
-  for part in in_order.chunks_by(it => chapter_at(it, chapters)?.starts_at) {
-    if chapter_at(part[0], chapters)?.max_spreads is some(limit) and pages_for(part) > 2 * limit {
-      return false
-    }
-
-    pages = pages.round_up(2) + pages_for(part)
-  }
-
-  groups = photos.filter_map(it => it.duplicate_group)
-  pages <= page_count
-    and Set.of(groups).size == groups.size
-    and not photos.any(it => ballots.any(voter => voter.marks.get(it.id) == :veto))
-}
-
-// `subset` has a bit for each photo.
-fn photos_in(subset: Int, photos: [Photo]) -> List<Photo> {
-  var found = List<Photo>()
-  for i, it in photos {
-    if ((subset >> i) & 1) == 1 { found.push(it) }
-  }
-
-  found
-}
-
-fn check_coverage(catalog: Catalog, page_count: Size, ballots: [Ballot], chapters: [Chapter]) {
-  album = make(catalog, page_count, ballots, chapters)
-  must_haves = album.ids().filter(id => ballots.any(voter => voter.marks.get(id) == :must_have))
-  for subset in 0..(1 << catalog.photos.size) {
-    rival = photos_in(subset, catalog.photos)
-    if must_haves.all(id => rival.any(it => it.id == id))
-        and is_allowed(rival, page_count, ballots, chapters) {
-      expect album.missing_guests.size
-        <= catalog.required_guests.count(guest => not rival.any(it => it.people.has(guest)))
-    }
+fn check_fewest_missed(wedding: Wedding) {
+  picked = wedding.picked()
+  must_haves = picked.filter(it => wedding.is_must_have(it))
+  for rival in wedding.albums_where(photos => must_haves.all(it => photos.has(it))) {
+    expect wedding.missed_by(picked) <= wedding.missed_by(rival)
   }
 }
 
 test "no album with the same must-haves shows more of the required guests" (sketch: Sketch) {
   set_time_limit(120s)
-  check_coverage(sketch.catalog(), sketch.page_count, sketch.ballots(), sketch.chapters())
+  check_fewest_missed(sketch.wedding())
 }
 
 // Generated weddings seldom have the tight fit that makes the search matter, and these often do.
 test "nor does any, when ten guests compete for three pages" (seed: u64) {
   set_time_limit(120s)
   var rng = random.new(seed)
-  guests: List<Name> = List.filled_by(10, i => "guest {i}")
-  photos = List.filled_by(8, i => Photo {
-    ..photo(
-      "p{i}",
-      i,
-      if rng.below(3) == 0 { :portrait } else { :landscape },
-      group: "g{rng.below(6)}",
-    ),
-    people: guests.filter(_ => rng.below(10) < 3),
+  guests = guests_named("guest ", 10)
+  photos = List.filled_by(8, i => {
+    orientation: Orientation = if rng.below(3) == 0 { :portrait } else { :landscape }
+    group = "g{rng.below(6)}"
+    photo("p{i}", i, orientation, guests.filter(_ => rng.below(10) < 3), group)
   })
 
   catalog = Catalog { photos, required_guests: guests }
-  check_coverage(catalog, 3, [], [])
-  check_coverage(catalog, 3, [], [chapter_from(0), chapter_from(3), chapter_from(6)])
-  check_coverage(catalog, 9, [], [chapter_from(0, 1, 1), chapter_from(5, 1, 1)])
+  check_fewest_missed(Wedding { catalog, page_count: 3 })
+  thirds = [chapter_from(0), chapter_from(3), chapter_from(6)]
+  check_fewest_missed(Wedding { catalog, page_count: 3, chapters: thirds })
+  one_spread_each = [chapter_from(0, 1, 1), chapter_from(5, 1, 1)]
+  check_fewest_missed(Wedding { catalog, page_count: 9, chapters: one_spread_each })
 }
 
-// A family's eight guests are in four groups of near duplicates. The first photos of those groups
-// show them all, and the other photos are of any of them.
-fn family_photos(family: Int, edit rng: random.Rng) -> List<Photo> {
-  guests: List<Name> = List.filled_by(8, i => "guest {8 * family + i}")
+// Each eight of these guests are a family, who are in four groups of near duplicates. The first
+// photos of those groups show them all, and the other photos are of any of them.
+fn family_photos(guests: [Name], edit rng: random.Rng) -> List<Photo> {
   var photos = List<Photo>()
-  for number, pair in guests.chunks(2) {
-    group = "{family}-{number}"
-    for i in 0..2 + rng.below(4) {
-      orientation: Orientation = if rng.below(3) == 0 { :portrait } else { :landscape }
-      people = if i == 0 { copy pair } else { guests.filter(_ => rng.below(10) < 3) }
-      for frame in 0..1 + rng.below(3) {
-        id = "{group}-{i}-{frame}"
-        photos.push(Photo { ..photo(id, rng.below(600), orientation, group: group), people })
+  for family, members in guests.chunks(8) {
+    for number, pair in members.chunks(2) {
+      group = "{family}-{number}"
+      for i in 0..2 + rng.below(4) {
+        orientation: Orientation = if rng.below(3) == 0 { :portrait } else { :landscape }
+        people = if i == 0 { copy pair } else { members.filter(_ => rng.below(10) < 3) }
+        for frame in 0..1 + rng.below(3) {
+          photos.push(photo("{group}-{i}-{frame}", rng.below(600), orientation, people, group))
+        }
       }
     }
   }
@@ -219,10 +179,10 @@ fn family_photos(family: Int, edit rng: random.Rng) -> List<Photo> {
 // These weddings are too large to try every album, so each is built around one that shows everyone.
 test "given the pages, every required guest is shown if any album shows them all" (seed: u64) {
   set_time_limit(120s)
-  var rng = random.new(seed), photos = List<Photo>()
+  var rng = random.new(seed)
   families = 1 + rng.below(25)
-  for family in 0..families { photos.append(family_photos(family, edit rng)) }
-  catalog = Catalog { photos, required_guests: List.filled_by(8 * families, i => "guest {i}") }
+  guests = guests_named("guest ", 8 * families)
+  catalog = Catalog { photos: family_photos(guests, edit rng), required_guests: guests }
   expect make(catalog, 4 * families, []).missing_guests == []
 }
 
@@ -233,7 +193,7 @@ test "guests move to other chapters, to make room in one that has all its spread
   set_time_limit(120s)
   var rng = random.new(u64(each(0..50))), photos = List<Photo>()
   (chapter_count, spreads) = (2 + rng.below(15), 1 + rng.below(5))
-  guests: List<Name> = List.filled_by(2 * spreads * chapter_count - 2, i => "guest {i}")
+  guests = guests_named("guest ", 2 * spreads * chapter_count - 2)
   for i, guest in guests {
     for pose in 0..1 + rng.below(3) {
       hour = if pose == 0 { i % chapter_count } else { rng.below(chapter_count) }
@@ -251,11 +211,12 @@ test "guests move to other chapters, to make room in one that has all its spread
 // Each side of the family likes its own frame of every cousin, and has no view on the other guests.
 test "the sides share the album by their numbers, however the required guests got in" (seed: u64) {
   set_time_limit(120s)
-  var rng = random.new(seed), photos = List<Photo>(), ballots = List<Ballot>()
+  var rng = random.new(seed)
   families = rng.below(4)
-  for family in 0..families { photos.append(family_photos(family, edit rng)) }
+  guests = guests_named("guest ", 8 * families)
+  var photos = family_photos(guests, edit rng), ballots = List<Ballot>()
 
-  cousins: List<Name> = List.filled_by(1 + rng.below(12), i => "cousin {i}")
+  cousins = guests_named("cousin ", 1 + rng.below(12))
   sizes = List.filled_by(2 + rng.below(2), _ => 1 + rng.below(5))
   for side, size in sizes {
     liked = cousins.map(it => photo("side {side}: {it}", rng.below(600), people: [it], group: it))
@@ -263,7 +224,7 @@ test "the sides share the album by their numbers, however the required guests go
     ballots.grow_by(size, ballot(liked.map(it => it.id[..])))
   }
 
-  required_guests = cousins + List.filled_by(8 * families, i => "guest {i}")
+  required_guests = cousins + guests
   ids = make(Catalog { photos, required_guests }, cousins.size + 4 * families, ballots).ids()
   shares = List.filled_by(sizes.size, side => ids.count(id => id.starts_with("side {side}")))
   expect shares.sum() == cousins.size
@@ -274,23 +235,14 @@ test "the sides share the album by their numbers, however the required guests go
   }
 }
 
-// Each ballot has its own odds of each mark, so that ballots are often lopsided.
-fn draw_ballot(photos: [Photo], choices: [Mark?], edit rng: random.Rng) -> Ballot {
-  odds = List.filled_by(5, _ => choices[rng.below(choices.size)])
-  var drawn = Ballot {}
-  drawn.apply(Map.of(photos, it => (it.id, odds[rng.below(odds.size)])))
-  drawn
-}
-
 test "when their must-haves don't all fit, the partners get equal numbers, whatever anyone likes" (
   seed: u64,
 ) {
   set_time_limit(120s)
   var rng = random.new(seed)
-  guests: List<Name> = List.filled_by(6, i => "guest {i}")
-  photos = List.filled_by(2 + rng.below(20), i => Photo {
-    ..photo("p{i}", rng.below(10)),
-    people: guests.filter(_ => rng.below(4) == 0),
+  guests = guests_named("guest ", 6)
+  photos = List.filled_by(2 + rng.below(20), i => {
+    photo("p{i}", rng.below(10), people: guests.filter(_ => rng.below(4) == 0))
   })
 
   catalog = Catalog { photos, required_guests: guests.filter(_ => rng.below(2) == 0) }
@@ -316,14 +268,14 @@ test "a departed partner's must-haves take their turn with the couple's" {
 test "a photo is left out only if it's vetoed or can't go in, and a must-have only for other must-haves" (
   sketch: Sketch,
 ) {
-  (catalog, ballots, chapters) = (sketch.catalog(), sketch.ballots(), sketch.chapters())
-  album = make(catalog, sketch.page_count, ballots, chapters)
+  wedding = sketch.wedding()
+  album = wedding.album()
   picked = album.slots.map(slot => slot.photo)
-  must_haves = picked.filter(it => ballots.any(voter => voter.marks.get(it.id) == :must_have))
-  expect is_allowed(picked, sketch.page_count, ballots, chapters)
-  for left_out in catalog.photos.filter(it => not picked.has(it)) {
+  must_haves = picked.filter(it => wedding.is_must_have(it))
+  expect wedding.allows(picked)
+  for left_out in wedding.catalog.photos.filter(it => not picked.has(it)) {
     others = if album.missing_must_haves.has(left_out.id) { must_haves } else { picked }
-    expect not is_allowed(others + [left_out], sketch.page_count, ballots, chapters)
+    expect not wedding.allows(others + [left_out])
   }
 }
 
@@ -362,17 +314,17 @@ test "a partner's favorites don't push her must-haves down the alternates" {
 test "the alternates are photos that could be swapped in with nothing else moving" (
   sketch: Sketch,
 ) {
-  (catalog, ballots, chapters) = (sketch.catalog(), sketch.ballots(), sketch.chapters())
-  album = make(catalog, sketch.page_count, ballots, chapters)
+  wedding = sketch.wedding()
+  album = wedding.album()
   for i, slot in album.slots {
-    possible = catalog.photos.filter(other => {
+    possible = wedding.catalog.photos.filter(other => {
       var swapped = album.slots.map(it => it.photo)
       swapped[i] = other
       not album.ids().has(other.id)
         and other.orientation == slot.photo.orientation
-        and chapter_at(other, chapters) == chapter_at(slot.photo, chapters)
-        and swapped == swapped.sorted_by(it => (it.taken_at, it.id[..]))
-        and is_allowed(swapped, sketch.page_count, ballots, chapters)
+        and chapter_at(other, wedding.chapters) == chapter_at(slot.photo, wedding.chapters)
+        and swapped == in_order(swapped)
+        and wedding.allows(swapped)
     })
 
     expect Set.of(slot.alternates).size == min(possible.size, 3)
@@ -389,16 +341,16 @@ test "a slot's alternates come from its own chapter" {
 test "the cover is the first choice that's listed, not vetoed and no near duplicate of the pages" (
   sketch: Sketch,
 ) {
-  (catalog, ballots, choices) = (sketch.catalog(), sketch.ballots(), sketch.cover_choices())
-  plain = make(catalog, sketch.page_count, ballots, sketch.chapters())
+  (wedding, choices) = (sketch.wedding(), sketch.cover_choices())
+  (catalog, plain) = (wedding.catalog, wedding.album())
   listed = choices.flat_map(id => catalog.photos.filter(it => it.id == id))
   usable = listed.filter(choice => {
     // The cover takes no page, so these are given all the pages that they could need.
     whole = catalog.photos.filter(it => it == choice or plain.ids().has(it.id))
-    is_allowed(whole, whole.size, ballots, [])
+    Wedding { ..wedding, page_count: whole.size, chapters: [] }.allows(whole)
   })
 
-  expect make(catalog, sketch.page_count, ballots, sketch.chapters(), choices)
+  expect wedding.album(choices)
     == Album { ..plain, cover: if choices.is_empty() { none } else { some(usable.first()) } }
 }
 
@@ -411,19 +363,11 @@ test "a must-have that's only on the cover is reported, and its group stays amon
 
 // ## Guests that the album has room for
 
-fn guests_named(prefix: Str, count: Size) -> List<Name> {
-  List.filled_by(count, i => "{prefix}{i}")
-}
-
-fn photo_of(people: [Name], id: Str, minute: Int, orientation: Orientation = :landscape) -> Photo {
-  Photo { ..photo(id, minute, orientation), people }
-}
-
 // Each shows one to `most` of these guests, in the ten hours from minute `from`.
 fn candids(guests: [Name], count: Size, most: Int, from: Int, edit rng: random.Rng) -> List<Photo> {
   List.filled_by(count, i => {
     people = rng.sample(guests, 1 + rng.below(most))
-    photo_of(people, "candid {from}-{i}", from + rng.below(600))
+    photo("candid {from}-{i}", from + rng.below(600), people: people)
   })
 }
 
@@ -432,8 +376,8 @@ test "sixty guests who each have a landscape and a portrait fit on thirty pages"
   guests = guests_named("g", 60)
   var photos = List<Photo>()
   for i, guest in guests {
-    photos.push(photo_of([guest], "l{i}", 2 * i))
-    photos.push(photo_of([guest], "p{i}", 2 * i + 1, :portrait))
+    photos.push(photo("l{i}", 2 * i, people: [guest]))
+    photos.push(photo("p{i}", 2 * i + 1, :portrait, [guest]))
   }
 
   catalog = Catalog { photos, required_guests: guests }
@@ -447,7 +391,7 @@ test "twenty guests who each have one portrait among eight landscapes fit on twe
   for guest in guests {
     for i in 0..9 {
       orientation: Orientation = if i == 0 { :portrait } else { :landscape }
-      photos.push(photo_of([guest], "{guest}-{i}", rng.below(600), orientation))
+      photos.push(photo("{guest}-{i}", rng.below(600), orientation, [guest]))
     }
   }
 
@@ -459,7 +403,10 @@ test "eighty guests at ten tables fit on thirteen pages, among 500 candids" {
   var rng = random.new(u64(each(0..20)))
   guests = guests_named("g", 80)
   var photos = candids(guests, 500, 8, 0, edit rng)
-  for i, seated in guests.chunks(8) { photos.push(photo_of(seated, "table {i}", rng.below(600))) }
+  for i, seated in guests.chunks(8) {
+    photos.push(photo("table {i}", rng.below(600), people: seated))
+  }
+
   expect make(Catalog { photos, required_guests: guests }, 13, []).missing_guests == []
 }
 
@@ -472,10 +419,10 @@ test "with a quarter of the pages to spare, every required guest is shown" (seed
   guests = guests_named("g", per_photo * (8 + rng.below(12)))
   for i, people in guests.chunks(per_photo) {
     orientation: Orientation = if rng.below(3) < portrait_odds { :portrait } else { :landscape }
-    photos.push(photo_of(people, "planned {i}", rng.below(600), orientation))
+    photos.push(photo("planned {i}", rng.below(600), orientation, people))
   }
 
-  page_count = (4 * pages_for(photos.sorted_by(it => (it.taken_at, it.id[..])))).ceil_div(3)
+  page_count = (4 * pages_for(in_order(photos))).ceil_div(3)
   other_odds = rng.below(3)
   for other in candids(guests, rng.below(8 * guests.size), per_photo, 0, edit rng) {
     orientation: Orientation = if rng.below(4) < other_odds { :portrait } else { :landscape }
@@ -517,12 +464,10 @@ test "a crowded party doesn't cost Gran her place in the vows, wherever she's li
 // of those may be in the crowds' photos too.
 test "full chapters cost no guest in a chapter that has room" (seed: u64) {
   set_time_limit(120s)
-  var rng = random.new(seed), photos = List<Photo>()
+  var rng = random.new(seed)
   families = 1 + rng.below(12)
-  for family in 0..families { photos.append(family_photos(family, edit rng)) }
-
   own = guests_named("guest ", 8 * families)
-  var required_guests = copy own
+  var photos = family_photos(own, edit rng), required_guests = copy own
   for from in [-600, 600] {
     crowd = guests_named("{from}: ", 120)
     wanderers = rng.sample(own, 4 * rng.below(2))
@@ -635,76 +580,23 @@ test "once a pick is released, a photo that nothing needs gives way to a short c
   expect album.ids() == ["k1", "gran", "dance"] and album.short_chapters == []
 }
 
-// A small wedding with more overlapping group photos, and fewer marks, than a Sketch usually has.
-data Drawn { catalog: Catalog, page_count: Size, ballots: List<Ballot>, chapters: List<Chapter> }
-
-// Each partner's marks are drawn from `marks`.
-fn draw_wedding(photo_count: Size, marks: [Mark?], edit rng: random.Rng) -> Drawn {
-  guests = guests_named("guest ", 4 + rng.below(8))
-  (portrait_odds, group_odds) = (rng.below(3), rng.below(4))
-  photos = List.filled_by(photo_count, i => Photo {
-    ..photo(
-      "p{i}",
-      rng.below(12),
-      if rng.below(3) < portrait_odds { :portrait } else { :landscape },
-    ),
-    people: rng.sample(guests, rng.below(5)),
-    duplicate_group: if rng.below(4) < group_odds { "{rng.below(photo_count / 2)}" } else { none },
-  })
-
-  starts: List<Int> = if rng.below(2) == 0 { [] } else { [0, 4, 8] }
-  Drawn {
-    catalog: Catalog { photos, required_guests: guests },
-    page_count: 1 + rng.below(photo_count),
-    ballots: List.filled_by(2, _ => draw_ballot(photos, marks, edit rng)),
-    chapters: starts.map(minute => {
-      chapter_from(minute, rng.below(3), if rng.below(3) == 0 { 1 + rng.below(2) } else { none })
-    }),
-  }
-}
-
-fn Sketch.drawn(self) -> Drawn {
-  Drawn { catalog: @catalog(), page_count: @page_count, ballots: @ballots(), chapters: @chapters() }
-}
-
-fn Drawn.picked(self) -> List<Photo> {
-  make(@catalog, @page_count, @ballots, @chapters).slots.map(slot => slot.photo)
-}
-
-fn Drawn.allows(self, photos: [Photo]) -> Bool {
-  is_allowed(photos, @page_count, @ballots, @chapters)
-}
-
-fn Drawn.missed_by(self, photos: [Photo]) -> Int {
-  @catalog.required_guests.count(guest => not photos.any(it => it.people.has(guest)))
-}
-
-// For each ballot, whether it has this photo as a must-have.
-fn Drawn.insisting_on(self, it: Photo) -> List<Bool> {
-  @ballots.map(voter => voter.marks.get(it.id) == :must_have)
-}
-
-fn Drawn.is_chosen(self, it: Photo) -> Bool { @ballots.any(voter => voter.marks.has(it.id)) }
-
-// Whether this photo's chapter would be short with just these others.
-fn Drawn.chapter_needs(self, it: Photo, others: [Photo]) -> Bool {
-  own = chapter_at(it, @chapters) else return false
-  others.count(other => chapter_at(other, @chapters) == own) < own.min_photos
-}
-
 // Tries each photo that's left out in the place of each pick that nothing needs.
-fn Drawn.check_unneeded(self) {
-  picked = @picked()
-  is_plain = @catalog.photos.all(it => it.orientation == :landscape and it.duplicate_group is none)
-  for pick in picked.filter(it => not @insisting_on(it).has(true)) {
+fn check_unneeded(wedding: Wedding) {
+  (photos, picked) = (wedding.catalog.photos, wedding.picked())
+  is_plain = photos.all(it => it.orientation == :landscape and it.duplicate_group is none)
+  for pick in picked.filter(it => not wedding.is_must_have(it)) {
     others = picked.filter(it => it != pick)
-    if @missed_by(others) > @missed_by(picked) or @chapter_needs(pick, others) { continue }
-    for rival in @catalog.photos.filter(it => not picked.has(it) and @allows(others + [it])) {
-      expect @is_chosen(pick) or not @is_chosen(rival)
+    if wedding.missed_by(others) > wedding.missed_by(picked)
+        or wedding.chapter_needs(pick, others) {
+      continue
+    }
+
+    for rival in photos.filter(it => not picked.has(it) and wedding.allows(others + [it])) {
+      expect wedding.is_chosen(pick) or not wedding.is_chosen(rival)
 
       // A chapter's turn may have taken a group or half a page that another chapter could have
       // used.
-      if is_plain { expect not @chapter_needs(rival, others) }
+      if is_plain { expect not wedding.chapter_needs(rival, others) }
     }
   }
 }
@@ -714,10 +606,10 @@ test "a photo that nothing needs keeps out no short chapter, nor a favorite unle
   seed: u64,
 ) {
   set_time_limit(120s)
-  sketch.drawn().check_unneeded()
+  check_unneeded(sketch.wedding())
   var rng = random.new(seed)
   for _ in 0..5 {
-    draw_wedding(6 + rng.below(14), [none, none, :favorite], edit rng).check_unneeded()
+    check_unneeded(draw_wedding(6 + rng.below(14), [none, none, :favorite], edit rng))
   }
 }
 
@@ -771,38 +663,35 @@ test "the room that a smaller one frees goes to another must-have, and not to a 
 }
 
 // Whether two photos are near duplicates that just the same partners must have, or are one photo.
-fn Drawn.are_twins(self, a: Photo, b: Photo) -> Bool {
+fn are_twins(a: Photo, b: Photo, wedding: Wedding) -> Bool {
   (a == b or (a.duplicate_group is not none and a.duplicate_group == b.duplicate_group))
-    and @insisting_on(a) == @insisting_on(b)
+    and wedding.insisting_on(a) == wedding.insisting_on(b)
 }
 
 // The must-haves that go in one at a time by the steps of picking, which draft.tests checks.
-fn Drawn.first_must_haves(self) -> List<Photo> {
-  photos = allowed_in_order(@catalog.photos, @ballots)
-  var draft =
-    Draft(photos, @page_count, @catalog.required_guests, votes_on(photos, @ballots), @chapters)
-  draft.add_best(must_haves_among(photos, @ballots))
+fn first_must_haves(wedding: Wedding) -> List<Photo> {
+  photos = in_order(wedding.catalog.photos.filter(it => not wedding.is_vetoed(it)))
+  var draft = wedding.blank_draft(photos)
+  draft.add_best(draft.all_photos().filter(at => wedding.is_must_have(photos[at])))
   draft.room.picks.map(at => photos[at])
 }
 
 // Compares the album with every other whose must-haves are the first ones or their twins.
-fn Drawn.check_twins(self) {
-  (picked, first) = (@picked(), @first_must_haves())
-  expect first.all(it => picked.any(other => @are_twins(it, other)))
+fn check_twins(wedding: Wedding) {
+  (picked, first) = (wedding.picked(), first_must_haves(wedding))
+  expect first.all(it => picked.any(other => are_twins(it, other, wedding)))
 
-  wanted = @catalog.photos.filter(it => @insisting_on(it).has(true))
-  for subset in 0..(1 << @catalog.photos.size) {
-    rival = photos_in(subset, @catalog.photos)
-    kept = rival.filter(it => wanted.has(it))
-    if kept.size != first.size
-        or not first.all(it => kept.any(other => @are_twins(it, other)))
-        or not @allows(rival)
-        or wanted.any(it => not kept.has(it) and @allows(kept + [it])) {
-      continue
-    }
+  wanted = wedding.catalog.photos.filter(it => wedding.is_must_have(it))
+  rivals = wedding.albums_where(photos => {
+    kept = photos.filter(it => wanted.has(it))
+    kept.size == first.size
+      and first.all(it => kept.any(other => are_twins(it, other, wedding)))
+      and not wanted.any(it => not kept.has(it) and wedding.allows(kept + [it]))
+  })
 
-    expect @missed_by(picked) <= @missed_by(rival)
-    if @missed_by(picked) == @missed_by(rival) and first.all(it => kept.has(it)) {
+  for rival in rivals {
+    expect wedding.missed_by(picked) <= wedding.missed_by(rival)
+    if wedding.missed_by(picked) == wedding.missed_by(rival) and first.all(it => rival.has(it)) {
       expect first.all(it => picked.has(it))
     }
   }
@@ -814,7 +703,7 @@ test "another choice of must-have is taken just if it shows more guests, and cos
   set_time_limit(120s)
   var rng = random.new(seed)
   for _ in 0..3 {
-    draw_wedding(4 + rng.below(5), [none, :must_have], edit rng).check_twins()
+    check_twins(draw_wedding(4 + rng.below(5), [none, :must_have], edit rng))
   }
 }
 
@@ -827,12 +716,12 @@ test "at a large wedding, just the must-haves that cost a guest are changed" (se
   for i, is_only in is_only_photo {
     people: List<Name> = ["Al {i}", "Di {i}", "Gran {i}"]
     for (id, shown) in [("first {i}", people[..2]), ("second {i}", people[2..])] {
-      photos.push(Photo { ..photo_of(shown, id, rng.below(600)), duplicate_group: "{i}" })
+      photos.push(photo(id, rng.below(600), people: shown, group: "{i}"))
     }
 
-    photos.push(photo_of(people[..2], "couple {i}", rng.below(600)))
+    photos.push(photo("couple {i}", rng.below(600), people: people[..2]))
     if not is_only {
-      photos.push(photo_of(people[2..], "gran {i}", rng.below(600)))
+      photos.push(photo("gran {i}", rng.below(600), people: people[2..]))
     }
 
     guests.extend(people)

@@ -1,6 +1,7 @@
 import ./alternates { alternates_for }
 import ./ballot as marks { Ballot }
-import ./samples { ballot, chapter_at, chapter_from, photo, Sketch }
+import ./model { chapter_at, in_order, Wedding }
+import ./samples { ballot, chapter_from, photo, Sketch }
 import ./selection { Selection }
 
 fn best_of(
@@ -76,15 +77,10 @@ test "ties are scattered through the day" {
 }
 
 // What `photo` adds to `picked`, worked out afresh from README.md's words, in 2,520ths.
-fn model_gain(
-  photo: Photo,
-  picked: [Photo],
-  ballots: [Ballot],
-  required: [Name],
-  chapters: [Chapter],
-) -> (Int, Int, Int, Int, Int) {
+fn model_gain(photo: Photo, picked: [Photo], wedding: Wedding) -> (Int, Int, Int, Int, Int) {
+  (required, chapters) = (wedding.catalog.required_guests, wedding.chapters)
   var must_have = 0, voters = 0
-  for voter in ballots {
+  for voter in wedding.ballots {
     own_must_haves = picked.count(it => voter.marks.get(it.id) == :must_have)
     choices = picked.count(it => voter.marks.get(it.id) is some(:favorite | :must_have))
     if voter.marks.get(photo.id) == :must_have { must_have += 2520 / (1 + own_must_haves) }
@@ -101,36 +97,33 @@ fn model_gain(
 }
 
 test "each pick is the best that can go in, as a slow model finds it" (sketch: Sketch) {
-  (catalog, ballots, chapters) = (sketch.catalog(), sketch.ballots(), sketch.chapters())
-  photos = catalog.photos.sorted_by(it => it.taken_at)
-  var model = Selection(photos, sketch.page_count, chapters)
+  wedding = sketch.wedding()
+  photos = in_order(wedding.catalog.photos)
+  var expected = Selection(photos, wedding.page_count, wedding.chapters)
   loop {
-    picked = model.picks.map(at => photos[at])
+    picked = expected.picks.map(at => photos[at])
     open = List.filled_by(photos.size, at => at).filter(at => {
-      var trial = copy model
+      var trial = copy expected
       trial.add(at)
     })
 
     scattered = [0, 8, 4, 2, 6, 1, 9, 5, 3, 7]
     best = open.max_by(at => {
-      (
-        model_gain(photos[at], picked, ballots, catalog.required_guests, chapters),
-        -(scattered.find(at) else panic("too many")),
-      )
+      (model_gain(photos[at], picked, wedding), -(scattered.find(at) else panic("too many")))
     }) else break
 
-    expect model.add(best)
+    expect expected.add(best)
   }
 
-  expect best_of(photos, sketch.page_count, ballots, catalog.required_guests, chapters)
-    == model.picks.map(at => photos[at].id)
+  var draft = wedding.blank_draft(photos)
+  draft.add_best(draft.all_photos())
+  expect draft.room.picks == expected.picks
 }
 
 test "a pick is worth just what it would gain if it were taken out" (sketch: Sketch) {
-  (catalog, ballots, chapters) = (sketch.catalog(), sketch.ballots(), sketch.chapters())
-  photos = catalog.photos.sorted_by(it => it.taken_at)
-  votes = marks.votes_on(photos, ballots)
-  var draft = Draft(photos, sketch.page_count, catalog.required_guests, votes, chapters)
+  wedding = sketch.wedding()
+  photos = in_order(wedding.catalog.photos)
+  var draft = wedding.blank_draft(photos)
   for pick in draft.add_best(draft.all_photos()) {
     var others = copy draft
     others.remove(pick)
@@ -139,16 +132,15 @@ test "a pick is worth just what it would gain if it were taken out" (sketch: Ske
 }
 
 test "each slot's alternates are the best by the same model" (sketch: Sketch) {
-  (catalog, ballots, chapters) = (sketch.catalog(), sketch.ballots(), sketch.chapters())
-  (photos, required_guests) = (catalog.photos.sorted_by(it => it.taken_at), catalog.required_guests)
-  blank =
-    Draft(photos, sketch.page_count, required_guests, marks.votes_on(photos, ballots), chapters)
-  var draft = copy blank, chosen = Selection(photos, sketch.page_count, chapters)
+  wedding = sketch.wedding()
+  photos = in_order(wedding.catalog.photos)
+  blank = wedding.blank_draft(photos)
+  var draft = copy blank, chosen = Selection(photos, wedding.page_count, wedding.chapters)
   chosen.add_each(draft.add_best(draft.all_photos()))
   picks = chosen.picks
   for slot, alternates in alternates_for(chosen, blank) {
     others = picks.filter(at => at != picks[slot]).map(at => photos[at])
-    gains = photos.map(it => model_gain(it, others, ballots, required_guests, chapters))
+    gains = photos.map(it => model_gain(it, others, wedding))
     possible = chosen.stand_ins(slot).map(at => gains[at])
     expect alternates.map(at => gains[at]) == possible.sorted().reversed().first_items(3)
   }

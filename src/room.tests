@@ -1,3 +1,4 @@
+import ./model { in_order, Wedding }
 import ./samples { chapter_from, photo, Sketch }
 import ./selection { Selection }
 
@@ -5,14 +6,14 @@ type PhotoNumber = Int where 0 <= it < 10
 
 // Each step takes a photo out if it's in, and otherwise puts it in if it can go.
 test "a photo fits just when a Selection would take it" (sketch: Sketch, steps: List<PhotoNumber>) {
-  photos = sketch.catalog().photos.sorted_by(it => it.taken_at)
-  chapters = sketch.chapters()
-  var room = Room(photos, sketch.page_count, chapters)
-  var selection = Selection(photos, sketch.page_count, chapters)
+  Wedding { catalog, page_count, chapters, .. } = sketch.wedding()
+  photos = in_order(catalog.photos)
+  var room = Room(photos, page_count, chapters)
+  var selection = Selection(photos, page_count, chapters)
   for moved in steps.filter(at => at < photos.size) {
     if selection.picks.has(moved) {
       others = selection.picks.filter(at => at != moved)
-      selection = Selection(photos, sketch.page_count, chapters)
+      selection = Selection(photos, page_count, chapters)
       selection.add_each(others)
       room.remove(moved)
     } else if selection.add(moved) {

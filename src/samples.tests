@@ -1,23 +1,29 @@
 // Photos, ballots and small weddings for the tests of picking.
+import random
 import ./ballot { Ballot, Mark }
 import ./catalog { Catalog, Name, Orientation, Photo, PhotoId }
 import ./chapter { Chapter, MaxSpreads, MinPhotos }
+import ./model { Wedding }
 
 // The photo is taken at minute `minute`, and an empty `group` means that it has none.
 pub fn photo(
   id: Str,
   minute: Int,
   orientation: Orientation = :landscape,
-  people: [Str] = [],
+  people: [Name] = [],
   group: Str = "",
 ) -> Photo {
   Photo {
     id,
     taken_at: Moment.epoch() + 1m * minute,
     orientation,
-    people: people.map(name => name),
+    people,
     duplicate_group: if group.is_empty() { none } else { group },
   }
+}
+
+pub fn guests_named(prefix: Str, count: Size) -> List<Name> {
+  List.filled_by(count, i => "{prefix}{i}")
 }
 
 pub fn chapter_from(
@@ -31,11 +37,6 @@ pub fn chapter_from(
     min_photos,
     max_spreads,
   }
-}
-
-// The slow models use this, and not the picker's way of finding a photo's chapter.
-pub fn chapter_at(it: Photo, chapters: [Chapter]) -> Chapter? {
-  chapters.filter(chapter => chapter.starts_at <= it.taken_at).last() else chapters.first()
 }
 
 pub fn ballot(favorites: [Str], must_haves: [Str] = [], vetoes: [Str] = []) -> Ballot {
@@ -65,7 +66,8 @@ type PhotoSketches = List<PhotoSketch> where it.size <= 10
 
 data ChapterSketch { min_photos: Few, max_spreads: SketchSpreads? }
 
-// A small wedding to generate. It has few times, groups and guests, so that they often coincide.
+// What a test takes as a parameter, to get a small Wedding that shrinks if the test fails. It has
+// few times, groups and guests, so that they often coincide.
 pub data Sketch {
   photos: PhotoSketches,
   required: Guests,
@@ -73,6 +75,20 @@ pub data Sketch {
   has_chapters: Bool,
   starts: [ChapterSketch?; 5],  // the chapter that starts at each minute
   cover: [PhotoNumber?; 5],
+}
+
+pub fn Sketch.wedding(self) -> Wedding {
+  Wedding {
+    catalog: @catalog(),
+    page_count: @page_count,
+    ballots: @ballots(),
+    chapters: @chapters(),
+  }
+}
+
+// Some of these may not be listed.
+pub fn Sketch.cover_choices(self) -> List<PhotoId> {
+  Set.of(@cover.filter_map(it => it)).keys().map(number => "p{number}")
 }
 
 fn names(guests: Guests) -> List<Name> {
@@ -84,20 +100,17 @@ fn names(guests: Guests) -> List<Name> {
   found
 }
 
-pub fn Sketch.catalog(self) -> Catalog {
+fn Sketch.catalog(self) -> Catalog {
   var photos = List<Photo>()
   for i, it in @photos {
     group = it.group.map(number => "group {number}") else ""
-    photos.push(Photo {
-      ..photo("p{i}", it.minute, it.orientation, group: group),
-      people: names(it.people),
-    })
+    photos.push(photo("p{i}", it.minute, it.orientation, names(it.people), group))
   }
 
   Catalog { photos, required_guests: names(@required) }
 }
 
-pub fn Sketch.chapters(self) -> List<Chapter> {
+fn Sketch.chapters(self) -> List<Chapter> {
   var chapters = List<Chapter>()
   for minute, start in @starts {
     if @has_chapters and start is some(it) {
@@ -108,13 +121,8 @@ pub fn Sketch.chapters(self) -> List<Chapter> {
   chapters
 }
 
-// Some of these may not be listed.
-pub fn Sketch.cover_choices(self) -> List<PhotoId> {
-  Set.of(@cover.filter_map(it => it)).keys().map(number => "p{number}")
-}
-
 // The couple's ballots come first.
-pub fn Sketch.ballots(self) -> List<Ballot> {
+fn Sketch.ballots(self) -> List<Ballot> {
   var marks = List.filled(4, Map<PhotoId, Mark>())
   for i, it in @photos {
     if it.couple.0 is some(mark) { marks[0]["p{i}"] = mark }
@@ -124,4 +132,39 @@ pub fn Sketch.ballots(self) -> List<Ballot> {
   }
 
   marks.map(it => Ballot { marks: Frozen.of(it) })
+}
+
+// Each ballot has its own odds of each mark, so that ballots are often lopsided.
+pub fn draw_ballot(photos: [Photo], choices: [Mark?], edit rng: random.Rng) -> Ballot {
+  odds = List.filled_by(5, _ => choices[rng.below(choices.size)])
+  var drawn = Ballot {}
+  drawn.apply(Map.of(photos, it => (it.id, odds[rng.below(odds.size)])))
+  drawn
+}
+
+// This has more overlapping group photos, and fewer marks, than a Sketch's wedding usually has.
+// Each partner's marks are drawn from `marks`.
+pub fn draw_wedding(photo_count: Size, marks: [Mark?], edit rng: random.Rng) -> Wedding {
+  guests = guests_named("guest ", 4 + rng.below(8))
+  (portrait_odds, group_odds) = (rng.below(3), rng.below(4))
+  photos = List.filled_by(
+    photo_count,
+    i => photo(
+      "p{i}",
+      rng.below(12),
+      if rng.below(3) < portrait_odds { :portrait } else { :landscape },
+      people: rng.sample(guests, rng.below(5)),
+      group: if rng.below(4) < group_odds { "{rng.below(photo_count / 2)}" } else { "" },
+    ),
+  )
+
+  starts: List<Int> = if rng.below(2) == 0 { [] } else { [0, 4, 8] }
+  Wedding {
+    catalog: Catalog { photos, required_guests: guests },
+    page_count: 1 + rng.below(photo_count),
+    ballots: List.filled_by(2, _ => draw_ballot(photos, marks, edit rng)),
+    chapters: starts.map(minute => {
+      chapter_from(minute, rng.below(3), if rng.below(3) == 0 { 1 + rng.below(2) } else { none })
+    }),
+  }
 }

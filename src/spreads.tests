@@ -1,8 +1,10 @@
 import ./album
-import ./samples { chapter_at, photo, Sketch }
+import ./model { chapter_at, Wedding }
+import ./samples { photo, Sketch }
 
 test "the spreads have every photo in order, on pages numbered from 1" (sketch: Sketch) {
-  made = album.make(sketch.catalog(), sketch.page_count, sketch.ballots())
+  wedding = Wedding { ..sketch.wedding(), chapters: [] }
+  made = wedding.album()
   sent = for_photographer(made)
   var pages = List<Page>()
   for i, spread in sent.spreads {
@@ -10,7 +12,7 @@ test "the spreads have every photo in order, on pages numbered from 1" (sketch: 
     if spread.right is some(page) { pages.push(page) } else { expect i == sent.spreads.size - 1 }
   }
 
-  expect sent.pages_used == pages.size and pages.size <= sketch.page_count
+  expect sent.pages_used == pages.size and pages.size <= wedding.page_count
   for i, page in pages {
     expect page.number == i + 1
     orientations = page.slots.map(slot => slot.photo.orientation)
@@ -22,8 +24,8 @@ test "the spreads have every photo in order, on pages numbered from 1" (sketch: 
 }
 
 test "each spread is of one chapter, and only a chapter's last page is blank" (sketch: Sketch) {
-  chapters = sketch.chapters()
-  made = album.make(sketch.catalog(), sketch.page_count, sketch.ballots(), chapters)
+  wedding = sketch.wedding()
+  made = wedding.album()
   sent = for_family(made)
   var shown = List<Photo>(), last_page = 0
   for i, spread in sent.spreads {
@@ -31,7 +33,7 @@ test "each spread is of one chapter, and only a chapter's last page is blank" (s
       expect page.number == 2 * i + side + 1 and not page.slots.is_empty()
       last_page = page.number
       for slot in page.slots {
-        expect (spread.chapter else none) == chapter_at(slot.photo, chapters)?.title
+        expect (spread.chapter else none) == chapter_at(slot.photo, wedding.chapters)?.title
         shown.push(slot.photo)
       }
     }
@@ -41,7 +43,7 @@ test "each spread is of one chapter, and only a chapter's last page is blank" (s
     }
   }
 
-  expect sent.pages_used == last_page and last_page <= sketch.page_count
+  expect sent.pages_used == last_page and last_page <= wedding.page_count
   expect shown == made.slots.map(slot => slot.photo)
 }
 

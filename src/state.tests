@@ -379,19 +379,14 @@ test "a saved album's cover is a stored choice that's listed, and breaks no othe
 }
 
 test "whatever album is made of the stored rows can be saved" (sketch: Sketch) {
+  sample = sketch.wedding()
   var state = open_wedding()
-  state.weddings.put("w", Wedding { ..wedding_by("pat"), page_count: sketch.page_count })
-  state.catalogs.put("w", Private("w", Frozen.of(sketch.catalog())))
-  for i, ballot in sketch.ballots() { state.ballots.put(("w", "{i}"), Private("{i}", ballot)) }
-  set_chapters(edit state, sketch.chapters())
+  state.weddings.put("w", Wedding { ..wedding_by("pat"), page_count: sample.page_count })
+  state.catalogs.put("w", Private("w", Frozen.of(sample.catalog)))
+  for i, ballot in sample.ballots { state.ballots.put(("w", "{i}"), Private("{i}", ballot)) }
+  set_chapters(edit state, sample.chapters)
   choose_cover(edit state, sketch.cover_choices())
-  made = album.make(
-    sketch.catalog(),
-    sketch.page_count,
-    sketch.ballots(),
-    sketch.chapters(),
-    sketch.cover_choices(),
-  )
+  made = sample.album(sketch.cover_choices())
   expect state.refusal_of(made) is none
 }
 

@@ -2,7 +2,6 @@
 import json
 import tasks
 import server/scenarios { day, wait }
-import ../album
 import ../main { with_server }
 import ../marks { MarksResponse }
 import ../samples { Sketch }
@@ -70,15 +69,16 @@ test "each person is sent the album that their wedding's photos and marks make" 
     with scenarios {
   set_time_limit(2m)
   with_server(() => {
-    (photos, required_guests) = (sketch.catalog().photos, sketch.catalog().required_guests)
-    Family { wedding, pat, ann, bo, cy } = gather_family(sketch.page_count, photos, required_guests)
+    sample = sketch.wedding()
+    (photos, required_guests) = (sample.catalog.photos, sample.catalog.required_guests)
+    Family { wedding, pat, ann, bo, cy } = gather_family(sample.page_count, photos, required_guests)
     voters = [ann, bo, cy, add_voter(pat, wedding, "di", "relative")]
-    for i, ballot in sketch.ballots() {
+    for i, ballot in sample.ballots {
       body = json.encode(MarksResponse { marks: ballot.marks })
       expect voters[i].patch("{wedding}/marks", body).status() == 204
     }
 
-    chapters = json.object().put("chapters", sketch.chapters()).finish()
+    chapters = json.object().put("chapters", sample.chapters).finish()
     if sketch.has_chapters {
       expect pat.put("{wedding}/chapters", chapters).status() == 200
     }
@@ -93,8 +93,7 @@ test "each person is sent the album that their wedding's photos and marks make" 
     vetoes = photos.map(it => "\"{it.id}\":\"veto\"")
     expect mark(cy, other, vetoes.join(",")).status() == 204
 
-    made =
-      album.make(sketch.catalog(), sketch.page_count, sketch.ballots(), sketch.chapters(), chosen)
+    made = sample.album(chosen)
     expect close(pat, wedding).body == json.encode(spreads.for_photographer(made))
     for voter in voters {
       expect voter.get("{wedding}/album").body == json.encode(spreads.for_family(made))
