@@ -18,6 +18,8 @@ pub fn Wedding.album(self, cover_choices: [PhotoId] = []) -> Album {
   make(@catalog, @page_count, @ballots, @chapters, cover_choices)
 }
 
+pub fn ids_in(made: Album) -> List<Text> { made.slots.map(slot => slot.photo.id) }
+
 pub fn Wedding.picked(self) -> List<Photo> { @album().slots.map(slot => slot.photo) }
 
 // Takes the photos to pick from, in order of time.

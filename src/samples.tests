@@ -26,6 +26,29 @@ pub fn guests_named(prefix: Str, count: Size) -> List<Name> {
   List.filled_by(count, i => "{prefix}{i}")
 }
 
+// Each shows one to `most` of these guests, in the ten hours from minute `from`.
+pub fn candids(
+  guests: [Name],
+  count: Size,
+  most: Int,
+  from: Int,
+  edit rng: random.Rng,
+) -> List<Photo> {
+  List.filled_by(count, i => {
+    people = rng.sample(guests, 1 + rng.below(most))
+    photo("candid {from}-{i}", from + rng.below(600), people: people)
+  })
+}
+
+// k1 and k2 are near duplicates, and only k2 shows Gran.
+pub fn gran_in_k2() -> List<Photo> {
+  [
+    photo("k1", 0, people: ["Al", "Di"], group: "k"),
+    photo("k2", 1, people: ["Gran"], group: "k"),
+    photo("x", 2, people: ["Al", "Di"]),
+  ]
+}
+
 pub fn chapter_from(
   minute: Int,
   min_photos: MinPhotos = 1,
