@@ -15,15 +15,13 @@ import ./room { Room }
 const work_per_look = 10
 const work_per_swap = 200
 
-// Each chapter has its own allowance of work, so a crowded one can't use up another's. It's made of
-// an equal share of the first of these, which gives a small wedding a long search, the second,
-// which is a floor where many chapters share that, and the third for each photo that meets a need.
-//
-// The limit on their size is the 20 seconds of CPU time that closing has, in which `repair` may run
-// four times. With 50 chapters and 10,000 photos they come to 100 million, or about a second.
-const allowance_to_share = 10_000_000
-const allowance_per_chapter = 1_000_000
-const allowance_per_photo = 4_000
+// Each chapter has its own allowance of work, so a crowded one can't use up another's. The sizes
+// have to be large enough to find ten table photos among 500 candids, as picking.tests asks, and
+// small enough for `repair` to run four times in closing's 20 seconds of CPU time. With 50 chapters
+// and 10,000 photos they come to 100 million, which takes about a second.
+const allowance_to_share = 10_000_000  // split equally, so even a small wedding gets a long search
+const allowance_per_chapter = 1_000_000  // so that each of many chapters still gets some
+const allowance_per_photo = 4_000  // for each that meets a need, since swaps have more to weigh
 
 // This is for each twin that's put back, so 400 of them cost no more than 10,000 photos do.
 const allowance_to_restore = 100_000
